@@ -1,0 +1,129 @@
+// Reads a scene from CSV files, in which each row's first cell says what the row describes.
+import csv
+import ./geometry { Millimeters, Panel, Place, max_millimeters }
+import ./meters
+import ./scene { Curtain, Fixture, Scene, Seat, Target, Track }
+
+// A row that can't be used, or what a whole scene lacks.
+pub data BadRow { line: Int, message: Text }
+pub data Incomplete { message: Text }
+
+type Mistake { message: Text }
+
+table Kind | cells: Str {
+  seat     | "SECTION,NAME,X,Y,Z"
+  point    | "NAME,X,Y,Z"
+  lamp     | "NAME,X,Y,Z"
+  panel    | "NAME and X,Y,Z for two or three corners"
+  curtain  | "NAME, X,Y,Z for two corners, and the X of each end of its track"
+}
+
+// Collects the rows of any number of files.
+pub type Reader { scene: Scene = Scene {}, names: Set<(Text, Text)> = Set() }
+
+pub fn Reader.new() -> Reader { Reader {} }
+
+pub fn Reader.add_file(edit self, text: Str) {
+  for index, line in text.trim_prefix("\u{feff}").lines() {
+    @add_line(line) catch mistake { fail BadRow { line: index + 1, message: mistake.message } }
+  }
+}
+
+pub fn Reader.finish(take self) -> Scene {
+  if @scene.seats.is_empty() { fail Incomplete { message: "the files have no seat" } }
+
+  // With nothing to see, every seat would pass.
+  if @scene.points.is_empty() { fail Incomplete { message: "the files have no point" } }
+  @scene
+}
+
+fn Reader.add_line(edit self, line: Str) {
+  cells = cells_of(line)
+  first = cells.first() else return
+  kind = Kind.from_name(first.lower_ascii()) else fail Mistake {
+    message: "expected seat, point, lamp, panel or curtain, but got \"{first}\"",
+  }
+
+  match (kind, cells.size) {
+    (:seat, 6) => {
+      if cells[1].is_empty() { fail Mistake { message: "a seat needs a section" } }
+      @reserve("seat in {cells[1]}", cells[2])
+      @scene.seats.push(Seat { section: cells[1], name: cells[2], eye: place(cells[3..]) })
+    }
+    (:point, 5) => {
+      @reserve("point", cells[1])
+      @scene.points.push(Target { name: cells[1], place: place(cells[2..]) })
+    }
+    (:lamp, 5) => {
+      @reserve("lamp", cells[1])
+      @scene.lamps.push(Target { name: cells[1], place: place(cells[2..]) })
+    }
+    (:panel, 8) | (:panel, 11) => {
+      @reserve("panel or curtain", cells[1])
+      @scene.fixtures.push(Fixture { name: cells[1], panel: panel(cells[2..]) })
+    }
+    (:curtain, 10) => {
+      @reserve("panel or curtain", cells[1])
+      @scene.curtains.push(curtain(cells[1], cells[2..]))
+    }
+    else => fail Mistake { message: "a {kind.name} needs {kind.cells}" }
+  }
+}
+
+// An explanation names things, so each needs a name that no other of its sort has.
+fn Reader.reserve(edit self, sort: Str, name: Str) {
+  if name.is_empty() { fail Mistake { message: "a {sort} needs a name" } }
+  if @names.has((sort, name)) {
+    fail Mistake { message: "another {sort} is named \"{name}\"" }
+  }
+
+  @names.add((sort, name))
+}
+
+// Returns no cells for a comment, and leaves out the empty ones that a spreadsheet pads rows with.
+fn cells_of(line: Str) -> List<Text> {
+  if line.trim_start().starts_with("#") or line.starts_with("\"#") { return [] }
+  rows = csv.rows(line, ',') catch e { fail Mistake { message: "{e.kind.message()}" } }
+  var cells: List<Text> = rows.flat_map(row => row.map(cell => copy cell.trim()))
+  while cells.last() is some(last) and last.is_empty() { _ = cells.pop() }
+  if cells.any(cell => cell.chars.any(c => c.is_unsafe_to_print())) {
+    fail Mistake { message: "a cell has a control character" }
+  }
+
+  cells
+}
+
+fn length(cell: Str) -> Millimeters {
+  meters.parse(cell) else {
+    limit = meters.show(max_millimeters)
+    fail Mistake {
+      message: "expected meters from -{limit} to {limit} with at most 3 decimals, but got \"{cell}\"",
+    }
+  }
+}
+
+// Reads the first three cells.
+fn place(cells: [Text]) -> Place {
+  Place { x: length(cells[0]), y: length(cells[1]), z: length(cells[2]) }
+}
+
+fn panel(cells: [Text]) -> Panel {
+  corner = place(cells)
+  second = place(cells[3..])
+  found = if cells.size == 6 {
+    Panel.upright(corner, second)
+  } else {
+    Panel { corner, along: second, up: place(cells[6..]) }
+  }
+
+  if not found.has_area() { fail Mistake { message: "these corners enclose no area" } }
+  found
+}
+
+fn curtain(name: Str, cells: [Text]) -> Curtain {
+  _ = panel(cells[..6])
+  (end, other_end) = (length(cells[6]), length(cells[7]))
+  track = Track { left: min(end, other_end), right: max(end, other_end) }
+  Curtain.hang(name, place(cells), place(cells[3..]), track)
+    else fail Mistake { message: "both edges of a curtain have to be on its track" }
+}

@@ -1,0 +1,58 @@
+const smallest = "seat,Stalls,A1,0,-5,1\npoint,feet,0,4,0.05\n"
+
+fn read(text: Str) -> Scene {
+  var reader = Reader.new()
+  reader.add_file(text)
+  reader.finish()
+}
+
+test "each kind of row is read, from any of the files" {
+  var reader = Reader.new()
+  reader.add_file(smallest + "lamp,boom,9,3,2\npanel,tree,1,5,0,2,6,3")
+  reader.add_file("panel,ceiling,-9,-9,4,9,-9,4,-9,-20,5\ncurtain,leg,6,2,0,9,2,8,11,4")
+  scene = reader.finish()
+
+  eye = Place { x: 0, y: -5000, z: 1000 }
+  expect scene.seats == [Seat { section: "Stalls", name: "A1", eye }]
+  expect scene.points == [Target { name: "feet", place: Place { x: 0, y: 4000, z: 50 } }]
+  expect scene.lamps == [Target { name: "boom", place: Place { x: 9000, y: 3000, z: 2000 } }]
+  expect [0, 1, 2].map(at => scene.panel_name(at)) == ["tree", "ceiling", "leg"]
+  expect scene.panels()[0].along == Place { x: 2000, y: 6000, z: 0 }
+  expect scene.panels()[1].up == Place { x: -9000, y: -20_000, z: 5000 }
+  expect scene.curtains[0].track == Track { left: 4000, right: 11_000 }
+}
+
+test "what a spreadsheet or a person adds is passed over" {
+  exported = "\u{feff}\"# Plan, 2027\",,\r\n# the 6\" riser\r\n,,,\r\n\r\n"
+    + "Seat, Stalls , A1, 0, -5, 1,,\r\npoint,\"feet\",0,4,0.050,,,\r\n"
+  expect read(exported) == read(smallest)
+}
+
+test "a bad row is refused, with its line and the reason" {
+  for (row, message) in [
+    ("chair,A2", "expected seat, point, lamp, panel or curtain, but got \"chair\""),
+    ("seat,A2,0,0,0", "a seat needs SECTION,NAME,X,Y,Z"),
+    ("lamp,boom,0,0,0,0", "a lamp needs NAME,X,Y,Z"),
+    ("lamp,boom,0,,0", "expected meters from -500 to 500 with at most 3 decimals, but got \"\""),
+    ("lamp,,0,0,0", "a lamp needs a name"),
+    ("lamp,\u{1b}[2J,0,0,0", "a cell has a control character"),
+    ("lamp,\"boom,0,0,0", "a quote isn't closed"),
+    ("seat,,A2,0,0,0", "a seat needs a section"),
+    ("seat,Stalls,A1,1,1,1", "another seat in Stalls is named \"A1\""),
+    ("panel,floor,0,0,0,5,5,0", "these corners enclose no area"),
+    ("curtain,leg,6,2,0,9,2,0,4,11", "these corners enclose no area"),
+    ("curtain,leg,6,2,0,9,2,8,4,8.999", "both edges of a curtain have to be on its track"),
+  ] {
+    expect read(smallest + row) fails BadRow { line: 3, message }
+  }
+}
+
+expect read(smallest + "seat,Circle,A1,0,-15,5").seats.size == 2
+expect read("seat,Stalls,A1,0,-5,1") fails Incomplete { message: "the files have no point" }
+expect read("") fails Incomplete { message: "the files have no seat" }
+
+test "a damaged file is read or refused, without a panic" (position: u16, byte: u8) {
+  var input = copy "{smallest}panel,a,1,5,0,2,6,3\ncurtain,b,6,2,0,9,2,8,11,4".bytes
+  input[Int(position) % input.size] = byte
+  _ = read(input.utf8_lossy()) catch _ { return }
+}

@@ -1,0 +1,59 @@
+// What the production office supplies: a theater's seats and lamps, and a ballet's scenery.
+import ./geometry { Millimeters, Panel, Place }
+
+pub data Seat { section: Text, name: Text, eye: Place }
+
+// Something to look at: a point of the dancing, or a backstage lamp.
+pub data Target { name: Text, place: Place }
+
+// A panel that can't move, such as a wall, a pillar or a piece of scenery.
+pub data Fixture { name: Text, panel: Panel }
+
+// The x of each end of a track, which runs straight across the stage.
+pub data Track { left: Millimeters, right: Millimeters }
+
+// An upright panel, given by two opposite corners, that slides along a track.
+pub type Curtain {
+  pub readonly name: Text,
+  pub readonly corner: Place,
+  pub readonly opposite: Place,
+  pub readonly track: Track,
+}
+  // Both edges of every curtain are on its track.
+  claim @track.left <= @corner.x <= @track.right and @track.left <= @opposite.x <= @track.right
+
+pub Curtain is Equal
+
+// Returns none if an edge would be off the track.
+pub fn Curtain.hang(name: Str, corner: Place, opposite: Place, track: Track) -> Curtain? {
+  if min(corner.x, opposite.x) < track.left or max(corner.x, opposite.x) > track.right {
+    return none
+  }
+
+  Curtain { name, corner, opposite, track }
+}
+
+pub fn Curtain.panel(self) -> Panel { Panel.upright(@corner, @opposite) }
+
+pub data Scene {
+  seats: List<Seat> = [],
+  points: List<Target> = [],  // A seat should see all of these.
+  lamps: List<Target> = [],   // It should see none of these.
+  fixtures: List<Fixture> = [],
+  curtains: List<Curtain> = [],
+}
+
+// Returns every panel. The fixtures come first, so that a curtain is only blamed for a view that
+// moving it might mend.
+pub fn Scene.panels(self) -> List<Panel> {
+  @fixtures.map(fixture => fixture.panel) + @curtains.map(curtain => curtain.panel())
+}
+
+// Returns the name of the panel at this position in `panels()`.
+pub fn Scene.panel_name(self, panel: Size) -> Str {
+  if panel < @fixtures.size {
+    @fixtures[panel].name
+  } else {
+    @curtains[panel - @fixtures.size].name
+  }
+}
