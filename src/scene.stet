@@ -46,6 +46,10 @@ pub data Scene {
 // Returns every panel. The fixtures come first, so that a curtain is only blamed for a view that
 // moving it might mend.
 pub fn Scene.panels(self) -> List<Panel> {
+  claim result.size == @fixtures.size + @curtains.size
+  claim every at, fixture in @fixtures { result[at] == fixture.panel }
+  claim every at, curtain in @curtains { result[@fixtures.size + at] == curtain.panel() }
+
   @fixtures.map(fixture => fixture.panel) + @curtains.map(curtain => curtain.panel())
 }
 
