@@ -7,13 +7,15 @@ import system
 import ./reader { BadRow, Incomplete, Reader }
 import ./report
 import ./scene { Scene }
-import ./views
+import ./survey as fast
+import ./views { View }
 
 type Files = List<cli.File> where it.size > 0
 
 // Finds the seats that lose the dancing or see into the wings.
 data Options {
   files: Files,  // CSV files with rows for seats, points, lamps, panels and curtains
+  plain: Bool,   // count the seats one line at a time, to check the fast way
 }
 
 Options is cli.Cli { files as "FILE" }
@@ -31,9 +33,13 @@ fn read_scene(files: [cli.File]) -> Scene {
   rows.finish() catch e { fail Failure.bad_input(e.message) }
 }
 
+fn take_survey(scene: Scene, options: Options) -> List<View> {
+  if options.plain { views.plain_survey(scene) } else { fast.survey(scene) }
+}
+
 fn run(options: Options) {
   scene = read_scene(options.files)
-  survey = views.plain_survey(scene)
+  survey = take_survey(scene, options)
   output = report.counts([("As hung", survey)]) + report.explanations(scene, survey)
   io.with_stdout(add => add(output)) catch e {
     fail Failure.write_failed("the output is incomplete: {e.text()}")

@@ -45,6 +45,7 @@ test "the report counts the seats, and explains each restricted one" with scenar
     """
   with_tool(() => {
     expect run_command("theater ballet") == CommandResult { stdout: expected }
+    expect run_command("theater ballet --plain") == CommandResult { stdout: expected }
   })
 }
 

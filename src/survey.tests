@@ -1,0 +1,80 @@
+import random
+import ./geometry { max_millimeters }
+import ./scene { Fixture, Seat, Target }
+
+// Places are drawn from a grid of 7 by 7 by 7, so that many lines graze a rim, end on a panel or
+// run along one. With a wide spacing, F32 can't tell those from lines that miss by a millimeter.
+table Grid       | spacing: Int | center: Int         | nudge: Int {
+  tiny           | 1            | 0                   | 0
+  tiny_and_far   | 1            | max_millimeters - 3 | 0
+  theater        | 3331         | 777                 | 0
+  nudged_theater | 3331         | 777                 | 1
+  largest        | 166_661      | 0                   | 0
+  nudged_largest | 166_665      | 0                   | 1
+  irregular      | 125_000      | 0                   | 125_000
+}
+
+fn Grid.coordinate(self, edit rng: random.Rng) -> Int {
+  @center + (rng.below(7) - 3) * @spacing + rng.below(2 * @nudge + 1) - @nudge
+}
+
+fn Grid.place(self, edit rng: random.Rng) -> Place {
+  Place { x: @coordinate(edit rng), y: @coordinate(edit rng), z: @coordinate(edit rng) }
+}
+
+fn scattered_scene(grid: Grid, seat_count: Int, seed: u64) -> Scene {
+  var rng = random.new(seed), scene = Scene {}
+  for _ in 0..seat_count {
+    scene.seats.push(Seat { section: "", name: "", eye: grid.place(edit rng) })
+  }
+
+  for _ in 0..4 {
+    scene.points.push(Target { name: "", place: grid.place(edit rng) })
+    scene.lamps.push(Target { name: "", place: grid.place(edit rng) })
+    corner = grid.place(edit rng)
+    panel = if rng.below(2) == 0 {
+      Panel.upright(corner, grid.place(edit rng))
+    } else {
+      Panel { corner, along: grid.place(edit rng), up: grid.place(edit rng) }
+    }
+
+    scene.fixtures.push(Fixture { name: "", panel })
+  }
+
+  scene
+}
+
+test "the survey equals the plain one, where lines graze edges" (
+  grid: Grid,
+  seat_count: u8,
+  seed: u64,
+) {
+  scene = scattered_scene(grid, seat_count, seed)
+  expect survey(scene) == plain_survey(scene)
+}
+
+test "the survey equals the plain one, however full the last block is" {
+  scene = scattered_scene(each(Grid.all), each(0, 1, 2, 63, 64, 65, 128, 1000), 7)
+  expect survey(scene) == plain_survey(scene)
+}
+
+test "nothing overflows when every place is at a limit" (seed: u64) {
+  var rng = random.new(seed), corners = List<Place>()
+  ends = [-max_millimeters, max_millimeters]
+  for x in ends {
+    for y in ends {
+      for z in ends { corners.push(Place { x, y, z }) }
+    }
+  }
+
+  rng.shuffle(edit corners)
+  scene = Scene {
+    seats: corners.map(eye => Seat { section: "", name: "", eye }),
+    points: corners.map(place => Target { name: "", place }),
+    fixtures: [
+      Fixture { name: "", panel: Panel { corner: corners[0], along: corners[1], up: corners[2] } },
+    ],
+  }
+
+  expect survey(scene) == plain_survey(scene)
+}

@@ -1,0 +1,34 @@
+#!/bin/sh
+# Runs a house larger than any ballet visits: 6,000 seats, 400 points, 40 lamps, 100 panels and 12
+# curtains. The fast survey has to print just what the plain one does.
+set -eu
+
+awk 'BEGIN {
+  for (tier = 0; tier < 3; tier++) for (row = 0; row < 40; row++) for (n = 0; n < 50; n++) {
+    x = (n - 24.5) * 0.53
+    printf "seat,Tier %d,%d-%d,%.3f,%.3f,%.3f\n", tier, row, n,
+      x, -4 - 9 * tier - 0.9 * row + x * x / 90, -0.2 + 5 * tier + 0.11 * row
+  }
+  for (i = 0; i < 400; i++)
+    printf "point,moment %d,%.3f,%.3f,%.3f\n", i, i * 37 % 101 / 12.5 - 4, 1 + i * 53 % 97 / 12, i % 3 * 1.2 + 0.05
+  for (i = 0; i < 40; i++)
+    printf "lamp,lamp %d,%.3f,%.3f,%.3f\n", i, i % 2 ? 11.5 : -11.5, 3 + int(i / 2) % 5 * 2, 1 + int(i / 10)
+  print "panel,stage lip,-15,0,-1,15,0,0"
+  print "panel,left wall,-9,0,0,-20,0,14"
+  print "panel,right wall,9,0,0,20,0,14"
+  print "panel,balcony,-15,-12,3.5,15,-12,3.5,-15,-50,7.6"
+  for (i = 0; i < 96; i++)
+    printf "panel,post %d,%.3f,%.3f,0,%.3f,%.3f,%.3f\n", i,
+      (i % 2 ? 1 : -1) * (7 + i / 20), 9 - i / 3, (i % 2 ? 1 : -1) * (7.05 + i / 20), 9.02 - i / 3, 1 + i % 5
+  for (i = 0; i < 12; i++) {
+    side = i % 2 ? 1 : -1
+    y = 1 + int(i / 2) * 1.8
+    printf "curtain,leg %d,%d,%.3f,0,%d,%.3f,12,%d,%d\n", i, side * 11, y, side * 14, y, side * 4, side * 15
+  }
+}' > house.csv
+
+"$PROGRAM" house.csv > fast
+"$PROGRAM" house.csv --plain > plain
+cmp fast plain
+grep -q 'Hidden by stage lip' fast
+grep -q 'Lamps in sight' fast
