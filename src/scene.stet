@@ -35,6 +35,48 @@ pub fn Curtain.hang(name: Str, corner: Place, opposite: Place, track: Track) -> 
 
 pub fn Curtain.panel(self) -> Panel { Panel.upright(@corner, @opposite) }
 
+// Says that only the curtain's place along its track has changed.
+pub spec fn is_slid(curtain: Curtain, original: Curtain) -> Bool {
+  curtain.name == original.name
+    and curtain.track == original.track
+    and curtain.corner == Place { ..original.corner, x: curtain.corner.x }
+    and curtain.opposite == Place { ..original.opposite, x: curtain.opposite.x }
+    and curtain.opposite.x - curtain.corner.x == original.opposite.x - original.corner.x
+}
+
+pub type Step = Millimeters where it > 0
+
+// Returns the positions to try, nearest first: where it hangs, each whole number of steps from
+// there, and both ends of the track.
+pub fn Curtain.stops(self, step: Step) -> List<Curtain> {
+  claim result.first() == self
+  claim every stop in result { is_slid(stop, self) }
+
+  room_left = min(@corner.x, @opposite.x) - @track.left
+  room_right = @track.right - max(@corner.x, @opposite.x)
+  var stops: List<Curtain> = [self]
+  for distance in 1..=max(room_left, room_right) {
+    is_whole = distance % step == 0
+    if distance == room_left or (is_whole and distance < room_left) { stops.push(@slid(-distance)) }
+    if distance == room_right or (is_whole and distance < room_right) {
+      stops.push(@slid(distance))
+    }
+  }
+
+  stops
+}
+
+fn Curtain.slid(self, by: Int) -> Curtain {
+  proved require @track.left <= min(@corner.x, @opposite.x) + by
+  proved require max(@corner.x, @opposite.x) + by <= @track.right
+
+  Curtain {
+    ..self,
+    corner: Place { ..@corner, x: @corner.x + by },
+    opposite: Place { ..@opposite, x: @opposite.x + by },
+  }
+}
+
 pub data Scene {
   seats: List<Seat> = [],
   points: List<Target> = [],  // A seat should see all of these.
