@@ -1,0 +1,140 @@
+import random
+import ./geometry { Place }
+import ./scene { Fixture, Seat, Track }
+import ./views { View, plain_survey }
+
+const step = 700
+
+fn between(edit rng: random.Rng, low: Int, high: Int) -> Int { low + rng.below(high - low + 1) }
+
+fn somewhere(edit rng: random.Rng, half_width: Int, near: Int, far: Int) -> Place {
+  Place {
+    x: between(edit rng, -half_width, half_width),
+    y: between(edit rng, near, far),
+    z: between(edit rng, 0, 4000),
+  }
+}
+
+// A small theater whose curtains may start in front of the dancers, and may be unable to leave.
+fn any_theater(seed: u64) -> Scene {
+  var rng = random.new(seed), scene = Scene {}
+  for _ in 0..6 {
+    scene.seats.push(Seat { section: "", name: "", eye: somewhere(edit rng, 6000, -15_000, -3000) })
+  }
+
+  for _ in 0..3 {
+    scene.points.push(Target { name: "", place: somewhere(edit rng, 4000, 3000, 9000) })
+    scene.lamps.push(Target { name: "", place: somewhere(edit rng, 12_000, 3000, 9000) })
+  }
+
+  tree = Panel.upright(somewhere(edit rng, 8000, 0, 2000), somewhere(edit rng, 8000, 0, 2000))
+  scene.fixtures.push(Fixture { name: "", panel: tree })
+  for _ in 0..rng.below(4) {
+    corner = Place { ..somewhere(edit rng, 8000, 0, 4000), z: 0 }
+    opposite = Place {
+      x: corner.x + between(edit rng, 500, 3000),
+      y: corner.y + rng.below(500),
+      z: 9000,
+    }
+
+    track = Track { left: corner.x - rng.below(3000), right: opposite.x + rng.below(3000) }
+    scene.curtains.push(Curtain.hang("", corner, opposite, track) else panic("it's on its track"))
+  }
+
+  scene
+}
+
+fn views_with(scene: Scene, curtains: List<Curtain>) -> List<View> {
+  plain_survey(Scene { ..scene, curtains })
+}
+
+// Returns true if every point that a seat saw before, it still sees.
+fn keeps_dancing(before: [View], after: [View]) -> Bool {
+  for seat, view in after {
+    if view.blocked.any(lost => not before[seat].blocked.any(had => had.point == lost.point)) {
+      return false
+    }
+  }
+
+  true
+}
+
+fn blocked_lines(seen: [View]) -> Int { seen.sum(view => view.blocked.size) }
+
+// Lower is better.
+fn lamp_score(seen: [View]) -> (Int, Int) {
+  (seen.count(view => view.verdict() == :sees_lamp), seen.sum(view => view.lamps_seen.size))
+}
+
+test "no seat loses a point that it sees now" (seed: u64) {
+  scene = any_theater(seed)
+  expect keeps_dancing(plain_survey(scene), views_with(scene, suggest(scene, step)))
+}
+
+test "curtains move only to show more dancing or to hide more of the lamps" (seed: u64) {
+  scene = any_theater(seed)
+  suggested = suggest(scene, step)
+  before = plain_survey(scene)
+  after = views_with(scene, suggested)
+  expect suggested == scene.curtains
+    or blocked_lines(after) < blocked_lines(before)
+    or lamp_score(after) < lamp_score(before)
+}
+
+test "no move of one curtain hides the lamps better and shows the same dancing" (seed: u64) {
+  scene = any_theater(seed)
+  suggested = suggest(scene, step)
+  after = views_with(scene, suggested)
+  for at, curtain in scene.curtains {
+    for stop in curtain.stops(step) {
+      var moved = copy suggested
+      moved[at] = stop
+      other = views_with(scene, moved)
+      if keeps_dancing(after, other) and keeps_dancing(other, after) {
+        expect lamp_score(after) <= lamp_score(other)
+      }
+    }
+  }
+}
+
+test "if every curtain can get out of the dancers' way, they all do" (seed: u64) {
+  scene = any_theater(seed)
+  bare = blocked_lines(views_with(scene, []))
+  if scene.curtains.all(
+    curtain => curtain.stops(step).any(stop => blocked_lines(views_with(scene, [stop])) == bare)
+  ) {
+    expect blocked_lines(views_with(scene, suggest(scene, step))) == bare
+  }
+}
+
+fn leg(edge: Int, y: Int, track: Track) -> Curtain {
+  Curtain.hang("", Place { x: edge, y, z: 0 }, Place { x: edge + 3000, y, z: 8000 }, track)
+    else panic("it's on its track")
+}
+
+// One seat looks straight upstage at a dancer, and off to the right at a lamp.
+fn one_seat(curtains: List<Curtain>) -> Scene {
+  Scene {
+    seats: [Seat { section: "", name: "", eye: Place { x: 0, y: -5000, z: 1000 } }],
+    points: [Target { name: "", place: Place { x: 0, y: 5000, z: 0 } }],
+    lamps: [Target { name: "", place: Place { x: 8000, y: 5000, z: 2000 } }],
+    curtains,
+  }
+}
+
+const long_track = Track { left: -1000, right: 12_000 }
+
+test "a curtain closes just far enough to hide a lamp" {
+  expect suggest(one_seat([leg(7000, 0, long_track)]), 100) == [leg(4000, 0, long_track)]
+}
+
+test "two curtains that hide the same dancer both open" {
+  suggested = suggest(one_seat([leg(-500, 0, long_track), leg(-500, 1000, long_track)]), 100)
+  expect suggested == [leg(1000, 0, long_track), leg(100, 1000, long_track)]
+}
+
+test "a curtain isn't opened for a dancer that another has to hide anyway" {
+  stuck = leg(-2500, 1000, Track { left: -2500, right: 500 })
+  scene = one_seat([leg(-500, -2000, long_track), stuck])
+  expect suggest(scene, 100) == scene.curtains
+}
