@@ -51,6 +51,7 @@ fn choose(scene: Scene, stops: [List<Curtain>]) -> List<Size> {
     for block, mask in seats { see_all_dancing[block] &= mask }
   }
 
+  // allow(slow-guard): it looks at each curtain once in a run.
   masking.best_stops(options, open_lamps, see_all_dancing)
 }
 

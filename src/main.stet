@@ -1,9 +1,13 @@
 // sightlines FILE...
 //
-// Reads a theater and a ballet, and reports what each seat loses.
+// Reads a theater and a ballet, and suggests where to hang the side curtains, and reports what each
+// seat then loses.
 import cli
 import io
 import system
+import ./curtains
+import ./geometry { max_millimeters }
+import ./meters { Meters }
 import ./reader { BadRow, Incomplete, Reader }
 import ./report
 import ./scene { Scene }
@@ -11,14 +15,17 @@ import ./survey as fast
 import ./views { View }
 
 type Files = List<cli.File> where it.size > 0
+type StepMeters = Meters where 0 < it.units <= max_millimeters, "must be from 0.001 to 500"
 
-// Finds the seats that lose the dancing or see into the wings.
+// Finds the seats that lose the dancing or see into the wings, and adjusts the side curtains.
 data Options {
-  files: Files,  // CSV files with rows for seats, points, lamps, panels and curtains
-  plain: Bool,   // count the seats one line at a time, to check the fast way
+  files: Files,             // CSV files with rows for seats, points, lamps, panels and curtains
+  keep_curtains: Bool,      // leave the curtains where they hang
+  step: StepMeters = 0.05,  // the distance between the curtain positions to try
+  plain: Bool,              // count the seats one line at a time, to check the fast way
 }
 
-Options is cli.Cli { files as "FILE" }
+Options is cli.Cli { files as "FILE", step as "--step METERS" }
 
 // The ways that a run can fail. Each one holds the message for the user.
 type Failure = bad_input(Text) | read_failed(Text) | write_failed(Text)
@@ -38,9 +45,17 @@ fn take_survey(scene: Scene, options: Options) -> List<View> {
 }
 
 fn run(options: Options) {
-  scene = read_scene(options.files)
-  survey = take_survey(scene, options)
-  output = report.counts([("As hung", survey)]) + report.explanations(scene, survey)
+  as_hung = read_scene(options.files)
+  var scene = copy as_hung, survey = take_survey(as_hung, options)
+  var output = report.counts([("As hung", survey)])
+  if not options.keep_curtains and not as_hung.curtains.is_empty() {
+    scene.curtains = curtains.suggest(as_hung, options.step.units)
+    before = replace(edit survey, take_survey(scene, options))
+    output = report.counts([("As hung", before), ("Adjusted", survey)])
+      + report.moves(as_hung.curtains, scene.curtains)
+  }
+
+  output.add(report.explanations(scene, survey))
   io.with_stdout(add => add(output)) catch e {
     fail Failure.write_failed("the output is incomplete: {e.text()}")
   }

@@ -2,7 +2,8 @@
 import server/scenarios { CommandResult, run_command, start_command }
 
 // The front row's eyes are below the stage. The leg is halfway from row B to the lamp, so it hides
-// the lamp from a seat at x once its edge is at (10 + x) / 2.
+// the lamp from B2 once its edge is at x = 4. To hide it from A2, it would have to show it to the
+// Circle.
 const theater = """
   seat,Stalls,A1,2,-2,-0.1
   seat,Stalls,A2,-2,-2,-0.1
@@ -44,8 +45,34 @@ test "the report counts the seats, and explains each restricted one" with scenar
 
     """
   with_tool(() => {
+    expect run_command("theater ballet --keep-curtains") == CommandResult { stdout: expected }
+    expect run_command("theater ballet --keep-curtains --plain")
+      == CommandResult { stdout: expected }
+  })
+}
+
+test "the leg is moved to hide the lamp, and the report is of the adjusted theater" with scenarios {
+  expected = """
+    Seats                        As hung  Adjusted
+    Clear                              2         3
+    Lose some dancing                  1         1
+    See a lamp                         1         0
+    Lose dancing and see a lamp        1         1
+
+    Curtains, as the audience sees them:
+       leg: slide 0.5 m left, to x = 4..8
+
+    1. Stalls A1
+       Hidden by stage lip: pointe shoes
+
+    2. Stalls A2
+       Hidden by stage lip: pointe shoes
+       Lamps in sight: boom
+
+    """
+  with_tool(() => {
     expect run_command("theater ballet") == CommandResult { stdout: expected }
-    expect run_command("theater ballet --plain") == CommandResult { stdout: expected }
+    expect run_command("theater ballet --step 0.3").stdout.contains("slide 0.6 m left")
   })
 }
 
@@ -57,6 +84,7 @@ test "each failure has its message and exit code" with scenarios {
       == CommandResult { exit_code: 1, stderr: "sightlines: the files have no point\n" }
     expect run_command("x")
       == CommandResult { exit_code: 2, stderr: "sightlines: \"x\": no such file or folder\n" }
+    expect run_command("theater ballet --step {each("0", "-1", "0.0001", "501")}").exit_code == 2
     expect run_command("").exit_code == 2
     expect run_command("--help").stdout.contains("usage")
   })

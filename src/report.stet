@@ -1,6 +1,7 @@
 // Puts a survey into words.
 import unicode
-import ./scene { Scene }
+import ./meters
+import ./scene { Curtain, Scene }
 import ./views { Verdict, View }
 
 // The seats that share one restricted view.
@@ -58,6 +59,22 @@ pub fn counts(columns: [(Str, [View])]) -> Text {
   } else {
     :right
   }))
+}
+
+// Tells the crew what to do with one curtain. Left and right are the audience's.
+pub fn instruction(as_hung: Curtain, suggested: Curtain) -> Text {
+  left = meters.show(min(suggested.corner.x, suggested.opposite.x))
+  right = meters.show(max(suggested.corner.x, suggested.opposite.x))
+  slide = suggested.corner.x - as_hung.corner.x
+  if slide == 0 { return "{suggested.name}: leave at x = {left}..{right}" }
+  direction = if slide < 0 { "left" } else { "right" }
+  "{suggested.name}: slide {meters.show(slide.abs())} m {direction}, to x = {left}..{right}"
+}
+
+pub fn moves(as_hung: [Curtain], suggested: [Curtain]) -> Text {
+  var text = "\nCurtains, as the audience sees them:\n"
+  for at, curtain in suggested { text.add("   {instruction(as_hung[at], curtain)}\n") }
+  text
 }
 
 pub fn explanations(scene: Scene, survey: [View]) -> Text {

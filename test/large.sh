@@ -27,8 +27,14 @@ awk 'BEGIN {
   }
 }' > house.csv
 
-"$PROGRAM" house.csv > fast
-"$PROGRAM" house.csv --plain > plain
+"$PROGRAM" house.csv --keep-curtains > fast
+"$PROGRAM" house.csv --keep-curtains --plain > plain
 cmp fast plain
 grep -q 'Hidden by stage lip' fast
 grep -q 'Lamps in sight' fast
+
+# Once the legs are adjusted, no seat in this house sees a lamp.
+"$PROGRAM" house.csv > fast
+"$PROGRAM" house.csv --plain > plain
+cmp fast plain
+grep -q '^See a lamp  *1551  *0$' fast
