@@ -97,3 +97,21 @@ test "a reader that goes away ends the tool with 141" with scenarios {
     expect process.wait_for_exit(1m) == 141
   })
 }
+
+const swan_lake: [u8] = embed "../examples/swan-lake.csv"
+const opera_house: [u8] = embed "../examples/opera-house.csv"
+const town_hall: [u8] = embed "../examples/town-hall.csv"
+
+test "one ballet gets different curtains in each of the example theaters" with scenarios {
+  files = [("ballet", swan_lake), ("opera", opera_house), ("hall", town_hall)]
+  scenarios.run(main, autostart: false, files: files, () => {
+    opera = run_command("ballet opera").stdout
+    expect opera.contains("Clear                              0       357")
+    expect opera.contains("left leg 1: slide 2.3 m right")
+
+    // These legs start in front of the dancers, so they have to open.
+    hall = run_command("ballet hall").stdout
+    expect hall.contains("Lose some dancing                 22         0")
+    expect hall.contains("left leg 1: slide 0.55 m left")
+  })
+}
