@@ -11,6 +11,7 @@ import ./meters { Meters }
 import ./reader { BadRow, Incomplete, Reader }
 import ./report
 import ./scene { Scene }
+import ./seat_map
 import ./survey as fast
 import ./views { View }
 
@@ -20,15 +21,18 @@ type StepMeters = Meters where 0 < it.units <= max_millimeters, "must be from 0.
 // Finds the seats that lose the dancing or see into the wings, and adjusts the side curtains.
 data Options {
   files: Files,             // CSV files with rows for seats, points, lamps, panels and curtains
+  map: cli.File?,           // draw the seating map in this SVG file
   keep_curtains: Bool,      // leave the curtains where they hang
   step: StepMeters = 0.05,  // the distance between the curtain positions to try
   plain: Bool,              // count the seats one line at a time, to check the fast way
 }
 
-Options is cli.Cli { files as "FILE", step as "--step METERS" }
+Options is cli.Cli {
+  files as "FILE", map as "--map FILE", step as "--step METERS"
+}
 
 // The ways that a run can fail. Each one holds the message for the user.
-type Failure = bad_input(Text) | read_failed(Text) | write_failed(Text)
+type Failure = bad_input(Text) | bad_option(Text) | read_failed(Text) | write_failed(Text)
 
 fn read_scene(files: [cli.File]) -> Scene {
   var rows = Reader.new()
@@ -40,12 +44,24 @@ fn read_scene(files: [cli.File]) -> Scene {
   rows.finish() catch e { fail Failure.bad_input(e.message) }
 }
 
+fn refuse_overwriting(map: cli.File, inputs: [cli.File]) {
+  for input in inputs {
+    is_input = io.is_same_file(map.path(), input.path()) catch e {
+      fail Failure.write_failed("{e}")
+    }
+
+    if is_input { fail Failure.bad_option("the map would overwrite {input}") }
+  }
+}
+
 fn take_survey(scene: Scene, options: Options) -> List<View> {
   if options.plain { views.plain_survey(scene) } else { fast.survey(scene) }
 }
 
 fn run(options: Options) {
   as_hung = read_scene(options.files)
+  if options.map is some(map) { refuse_overwriting(map, options.files) }
+
   var scene = copy as_hung, survey = take_survey(as_hung, options)
   var output = report.counts([("As hung", survey)])
   if not options.keep_curtains and not as_hung.curtains.is_empty() {
@@ -53,6 +69,11 @@ fn run(options: Options) {
     before = replace(edit survey, take_survey(scene, options))
     output = report.counts([("As hung", before), ("Adjusted", survey)])
       + report.moves(as_hung.curtains, scene.curtains)
+  }
+
+  if options.map is some(file) {
+    drawing = seat_map.draw(scene, as_hung.curtains, survey)
+    io.save(file.path(), drawing) catch e { fail Failure.write_failed("{e}") }
   }
 
   output.add(report.explanations(scene, survey))
@@ -70,7 +91,7 @@ fn main() -> u8 {
   run(options) catch failure {
     return match failure {
       :bad_input(message) => report_error(1, message)
-      :read_failed(message) => report_error(2, message)
+      :bad_option(message) | :read_failed(message) => report_error(2, message)
       :write_failed(message) => report_error(3, message)
     }
   }

@@ -1,5 +1,5 @@
 // These tests run the real main on a simulated machine.
-import server/scenarios { CommandResult, run_command, start_command }
+import server/scenarios { CommandResult, read_file, run_command, start_command }
 
 // The front row's eyes are below the stage. The leg is halfway from row B to the lamp, so it hides
 // the lamp from B2 once its edge is at x = 4. To hide it from A2, it would have to show it to the
@@ -60,7 +60,7 @@ test "the leg is moved to hide the lamp, and the report is of the adjusted theat
     Lose dancing and see a lamp        1         1
 
     Curtains, as the audience sees them:
-       leg: slide 0.5 m left, to x = 4..8
+       leg: slide 0.5 m left, to hang from x = 4 to 8
 
     1. Stalls A1
        Hidden by stage lip: pointe shoes
@@ -73,6 +73,23 @@ test "the leg is moved to hide the lamp, and the report is of the adjusted theat
   with_tool(() => {
     expect run_command("theater ballet") == CommandResult { stdout: expected }
     expect run_command("theater ballet --step 0.3").stdout.contains("slide 0.6 m left")
+  })
+}
+
+test "the map is of the adjusted theater, and leaves the report as it is" with scenarios {
+  with_tool(() => {
+    expect run_command("theater ballet --map map.svg") == run_command("theater ballet")
+    map = read_file("map.svg") else panic("it was saved")
+    expect map.contains("Clear: 3") and map.contains("leg: slide 0.5 m left")
+  })
+}
+
+test "the map never overwrites an input, and one that can't be saved is an error" with scenarios {
+  with_tool(() => {
+    expect run_command("theater ballet --map ./ballet")
+      == CommandResult { exit_code: 2, stderr: "sightlines: the map would overwrite ballet\n" }
+    expect read_file("ballet") == ballet
+    expect run_command("theater ballet --map missing/map.svg").exit_code == 3
   })
 }
 

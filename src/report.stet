@@ -66,9 +66,12 @@ pub fn instruction(as_hung: Curtain, suggested: Curtain) -> Text {
   left = meters.show(min(suggested.corner.x, suggested.opposite.x))
   right = meters.show(max(suggested.corner.x, suggested.opposite.x))
   slide = suggested.corner.x - as_hung.corner.x
-  if slide == 0 { return "{suggested.name}: leave at x = {left}..{right}" }
+  if slide == 0 {
+    return "{suggested.name}: leave it, from x = {left} to {right}"
+  }
+
   direction = if slide < 0 { "left" } else { "right" }
-  "{suggested.name}: slide {meters.show(slide.abs())} m {direction}, to x = {left}..{right}"
+  "{suggested.name}: slide {meters.show(slide.abs())} m {direction}, to hang from x = {left} to {right}"
 }
 
 pub fn moves(as_hung: [Curtain], suggested: [Curtain]) -> Text {

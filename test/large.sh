@@ -34,7 +34,8 @@ grep -q 'Hidden by stage lip' fast
 grep -q 'Lamps in sight' fast
 
 # Once the legs are adjusted, no seat in this house sees a lamp.
-"$PROGRAM" house.csv > fast
+"$PROGRAM" house.csv --map map.svg > fast
 "$PROGRAM" house.csv --plain > plain
 cmp fast plain
 grep -q '^See a lamp  *1551  *0$' fast
+[ "$(grep -c '<title>Tier ' map.svg)" = 6000 ]

@@ -1,0 +1,225 @@
+// Draws the seating map as an SVG: a key, a plan of the stage and the seats, and a numbered note
+// for each restricted view. The numbers are the report's.
+import markup
+import unicode/wrapping
+import ./geometry { Panel, Place }
+import ./layout { Frame, Spot, label_font_size, place_label, spot, text_width }
+import ./report { Restriction }
+import ./scene { Curtain, Scene }
+import ./views { Verdict, View }
+
+const margin = 30
+const min_width = 940
+const header_height = 130
+const note_font_size = 13
+const line_height = 18
+const head_height = 2000  // in millimeters
+
+const style: Html = embed "seat_map_style.svg"
+
+// `scene` has the curtains that `survey` was taken with, and `as_hung` has them as they were given.
+pub fn draw(scene: Scene, as_hung: [Curtain], survey: [View]) -> Text {
+  restrictions = report.restrictions(survey)
+  var plan = Plan { shapes: "", frame: spot(scene.seats[0].eye).padded(0) }
+  plan.add_stage(scene, as_hung)
+  plan.add_seats(scene, survey, restrictions)
+  plan.add_labels(scene)
+
+  plan_width = plan.frame.right - plan.frame.left
+  width = max(min_width, plan_width + 2 * margin)
+  plan_x = (width - plan_width) / 2 - plan.frame.left
+  plan_y = header_height - plan.frame.top
+
+  var notes = Notes { shapes: "", width, y: plan_y + plan.frame.bottom + margin }
+  if scene.curtains != as_hung { notes.add_curtains(as_hung, scene.curtains) }
+  notes.add_restrictions(scene, restrictions)
+
+  height = notes.y + margin
+  page: Html = """
+    <svg xmlns="http://www.w3.org/2000/svg" width="{width}" height="{height}" viewBox="0 0 {width} {height}">
+    {style}<rect class="page" width="{width}" height="{height}"/>
+    {header(survey)}
+    <g transform="translate({plan_x} {plan_y})">
+    {plan.shapes}</g>
+    {notes.shapes}</svg>
+
+    """
+  page.xml()
+}
+
+fn header(survey: [View]) -> Html {
+  var keys = List<Html>(), x = margin + 10
+  for verdict in Verdict.all {
+    label = "{verdict.label}: {views.count(survey, verdict)}"
+    keys.push("""
+      {badge(Spot { x, y: 68 }, verdict, "")}<text class="note" x="{x + 16}" y="73">{label}</text>
+      """)
+    x += text_width(label, note_font_size) + 44
+  }
+
+  """
+    <text class="title" x="{margin}" y="40">Sightlines</text>{keys}
+    <g transform="translate({margin} 98)">
+    <circle class="point" cx="10" r="5"/><text x="26" y="4">Dancing</text>
+    <circle class="lamp" cx="110" r="6"/><text x="124" y="4">Lamp</text>
+    <path class="fixture" d="M190 0h24"/><text x="222" y="4">Wall or scenery</text>
+    <path class="outline" d="M330 0h24"/><text x="362" y="4">Above or below</text>
+    <path class="curtain" d="M470 0h24"/><text x="502" y="4">Curtain</text>
+    <path class="former" d="M565 0h24"/><text x="599" y="4">Where it hung</text>
+    <path class="track" d="M695 0h24"/><text x="727" y="4">Track</text>
+    <path class="ruler" d="M780 -4v4h{2 * layout.pixels_per_meter}v-4"/><text x="866" y="4">2 m</text>
+    </g>
+    """
+}
+
+// A seat's mark, with its note's number.
+fn badge(at: Spot, verdict: Verdict, number: Str) -> Html {
+  size = if number.size <= 2 { 10 } else { 7 }
+  """
+    <g class="{verdict.name}"><circle cx="{at.x}" cy="{at.y}" r="9"/><text class="number" x="{at.x}" y="{at.y + size / 3}" font-size="{size}">{number}</text></g>
+    """
+}
+
+// The theater from above. `frame` is around all that's been drawn.
+type Plan { shapes: Html, frame: Frame, seat_marks: List<Frame> = [] }
+
+fn Plan.add_stage(edit self, scene: Scene, as_hung: [Curtain]) {
+  for fixture in scene.fixtures {
+    @add_panel(
+      fixture.panel,
+      if is_standing(fixture.panel) { "fixture" } else { "outline" },
+      fixture.name,
+    )
+  }
+
+  for at, curtain in scene.curtains {
+    left = spot(Place { ..curtain.corner, x: curtain.track.left })
+    right = spot(Place { ..curtain.corner, x: curtain.track.right })
+    @frame = @frame.joined(left.padded(4)).joined(right.padded(4))
+    @shapes.add("<path class='track' d='M{left.x} {left.y}H{right.x}'/>\n")
+    if curtain != as_hung[at] { @add_panel(as_hung[at].panel(), "former", curtain.name) }
+    @add_panel(curtain.panel(), "curtain", report.instruction(as_hung[at], curtain))
+  }
+
+  for (kind, radius, targets) in [("point", 5, scene.points[..]), ("lamp", 6, scene.lamps[..])] {
+    for target in targets {
+      at = spot(target.place)
+      @shapes.add(
+        "<circle class='{kind}' cx='{at.x}' cy='{at.y}' r='{radius}'><title>{target.name}</title></circle>\n"
+      )
+    }
+  }
+}
+
+// Returns true for an upright panel that a dancer could walk into. If the stage's lip or a border
+// were drawn as heavily, the opening would look like a wall.
+fn is_standing(panel: Panel) -> Bool {
+  along = panel.corner.to(panel.along)
+  up = panel.corner.to(panel.up)
+  lowest = panel.corner.z + min(along.z, 0) + min(up.z, 0)
+  highest = panel.corner.z + max(along.z, 0) + max(up.z, 0)
+  along.x * up.y == along.y * up.x and lowest < head_height and highest > 0
+}
+
+fn Plan.add_panel(edit self, panel: Panel, kind: Str, title: Str) {
+  (a, b, d) = (spot(panel.corner), spot(panel.along), spot(panel.up))
+  c = Spot { x: b.x + d.x - a.x, y: b.y + d.y - a.y }
+  for corner in [a, b, c, d] { @frame = @frame.joined(corner.padded(4)) }
+
+  @shapes.add("""
+    <path class="{kind}" d="M{a.x} {a.y}L{b.x} {b.y} {c.x} {c.y} {d.x} {d.y}Z"><title>{title}</title></path>
+
+    """)
+}
+
+// The middle of a panel's first edge.
+fn label_spot(panel: Panel) -> Spot {
+  (a, b) = (spot(panel.corner), spot(panel.along))
+  Spot { x: (a.x + b.x) / 2, y: (a.y + b.y) / 2 }
+}
+
+// On a crowded stage some labels are left out, and pointing at the thing still shows its name.
+fn Plan.add_labels(edit self, scene: Scene) {
+  labels = (scene.points + scene.lamps).map(target => (target.name, spot(target.place)))
+    + scene.curtains.map(curtain => (curtain.name, label_spot(curtain.panel())))
+    + scene.fixtures.map(fixture => (fixture.name, label_spot(fixture.panel)))
+  var taken = labels.map(((_, at)) => at.padded(7)) + @seat_marks
+  for (name, at) in labels {
+    @frame = @frame.joined(at.padded(7))
+    frame = place_label(name, at, edit taken) else continue
+    @frame = @frame.joined(frame)
+    @shapes.add("""
+      <text class="label" x="{(frame.left + frame.right) / 2}" y="{frame.top + label_font_size}">{name}</text>
+
+      """)
+  }
+}
+
+fn Plan.add_seats(edit self, scene: Scene, survey: [View], restrictions: [Restriction]) {
+  sections = layout.sections(scene.seats)
+  for name, section in sections {
+    frame = section.frame
+    @frame = @frame.joined(frame)
+    @shapes.add("""
+      <rect class="section" x="{frame.left}" y="{frame.top}" width="{frame.right - frame.left}" height="{frame.bottom - frame.top}" rx="8"/><text class="heading" x="{frame.left + 10}" y="{frame.top + 18}">{name}</text>
+
+      """)
+  }
+
+  var numbers = List<Text>.filled(scene.seats.size, "")
+  for index, restriction in restrictions {
+    for seat in restriction.seats { numbers[seat] = "{index + 1}" }
+  }
+
+  for index, seat in scene.seats {
+    true_spot = spot(seat.eye)
+    at = Spot { ..true_spot, y: true_spot.y + sections[seat.section].drop }
+    @seat_marks.push(Frame { ..at.padded(10), bottom: at.y + 18 })
+    verdict = survey[index].verdict()
+    reasons = if verdict == :clear {
+      "Clear"
+    } else {
+      report.reasons(scene, survey[index]).join("\n")
+    }
+
+    // A longer name would run into its neighbor's.
+    caption = if text_width(seat.name, 7) <= 22 { seat.name[..] } else { "" }
+    @shapes.add("""
+      <g><title>{seat.section} {seat.name}\n{reasons}</title>{badge(at, verdict, numbers[index])}<text class="seat" x="{at.x}" y="{at.y + 17}">{caption}</text></g>
+
+      """)
+  }
+}
+
+// The text below the plan. `y` is the top of its next line.
+type Notes { shapes: Html, width: Int, y: Int }
+
+fn Notes.add_text(edit self, text: Str, kind: Str, indent: Int) {
+  room = F64(@width - 2 * margin - indent)
+  for row in wrapping.at_spaces(text, room, word => F64(text_width(word, note_font_size) + 1)) {
+    @shapes.add(
+      "<text class='{kind}' x='{margin + indent}' y='{@y + note_font_size}'>{row}</text>\n"
+    )
+    @y += line_height
+  }
+}
+
+fn Notes.add_curtains(edit self, as_hung: [Curtain], suggested: [Curtain]) {
+  @add_text("Curtains, as the audience sees them", "heading", 0)
+  for at, curtain in suggested {
+    @add_text(report.instruction(as_hung[at], curtain), "note", 0)
+  }
+
+  @y += line_height
+}
+
+fn Notes.add_restrictions(edit self, scene: Scene, restrictions: [Restriction]) {
+  for index, restriction in restrictions {
+    @shapes.add(
+      badge(Spot { x: margin + 10, y: @y + 9 }, restriction.view.verdict(), "{index + 1}")
+    )
+    @add_text(report.seat_names(scene, restriction.seats), "heading", 28)
+    for reason in report.reasons(scene, restriction.view) { @add_text(reason, "note", 28) }
+    @y += 8
+  }
+}
