@@ -4,8 +4,8 @@ panel,stage lip,-7,0,-1.1,7,0,0
 panel,left proscenium,-6,0,0,-11,0,10
 panel,right proscenium,6,0,0,11,0,10
 panel,top of proscenium,-6,0,6.5,6,0,10
-panel,left pillar,-4.05,-10.9,-1,-3.75,-10.9,2.6
-panel,right pillar,4.05,-10.9,-1,3.75,-10.9,2.6
+panel,left pillar,-4.05,-10.45,-1,-3.75,-10.45,2.6
+panel,right pillar,4.05,-10.45,-1,3.75,-10.45,2.6
 
 # With three corners, a panel can lie at any slope.
 panel,circle overhang,-9,-9.5,2.3,9,-9.5,2.3,-9,-17,3.4

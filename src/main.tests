@@ -123,7 +123,7 @@ test "one ballet gets different curtains in each of the example theaters" with s
   files = [("ballet", swan_lake), ("opera", opera_house), ("hall", town_hall)]
   scenarios.run(main, autostart: false, files: files, () => {
     opera = run_command("ballet opera").stdout
-    expect opera.contains("Clear                              0       357")
+    expect opera.contains("Clear                              0       354")
     expect opera.contains("left leg 1: slide 2.3 m right")
 
     // These legs start in front of the dancers, so they have to open.
