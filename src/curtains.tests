@@ -1,5 +1,6 @@
 import random
 import ./geometry { Place }
+import ./plain_search
 import ./scene { Fixture, Seat, Track }
 import ./views { View, plain_survey }
 
@@ -137,4 +138,9 @@ test "a curtain isn't opened for a dancer that another has to hide anyway" {
   stuck = leg(-2500, 1000, Track { left: -2500, right: 500 })
   scene = one_seat([leg(-500, -2000, long_track), stuck])
   expect suggest(scene, 100) == scene.curtains
+}
+
+test "the suggestion is the plain search's" (seed: u64) {
+  scene = any_theater(seed)
+  expect suggest(scene, step) == plain_search.suggest(scene, step)
 }

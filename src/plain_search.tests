@@ -1,0 +1,114 @@
+// The curtain search, done plainly: each stop is tried on each line. The fast one has to agree.
+import ./geometry { Panel }
+import ./scene { Curtain, Scene, Step, Target }
+
+// A seat and a target.
+type Line = (Size, Size)
+
+fn open_lines(scene: Scene, panels: [Panel], targets: [Target]) -> List<Line> {
+  var lines = List<Line>()
+  for seat in 0..scene.seats.size {
+    for at, target in targets {
+      if not panels.any(panel => panel.crosses(scene.seats[seat].eye, target.place)) {
+        lines.push((seat, at))
+      }
+    }
+  }
+
+  lines
+}
+
+fn hides(scene: Scene, curtain: Curtain, targets: [Target], lines: [Line]) -> List<Bool> {
+  panel = curtain.panel()
+  lines.map(((seat, at)) => panel.crosses(scene.seats[seat].eye, targets[at].place))
+}
+
+fn dancing_hidden(scene: Scene, curtain: Curtain, lines: [Line]) -> Int {
+  hides(scene, curtain, scene.points, lines).count(is_hidden => is_hidden)
+}
+
+// One place where a curtain may hang, and whether it then hides each line to a lamp.
+data Option { curtain: Curtain, travel: Int, hides: List<Bool> }
+
+pub fn suggest(scene: Scene, step: Step) -> List<Curtain> {
+  fixtures = scene.fixtures.map(fixture => fixture.panel)
+  possible = open_lines(scene, fixtures, scene.points)
+  open_now = open_lines(scene, scene.panels(), scene.points)
+  least_in_the_way = scene.curtains.map(curtain => {
+    harmless = curtain.stops(step).filter(stop => dancing_hidden(scene, stop, open_now) == 0)
+    best = harmless.min_by(stop => dancing_hidden(scene, stop, possible))
+    (best else panic("it's harmless where it hangs")).panel()
+  })
+
+  promised = open_lines(scene, fixtures + least_in_the_way, scene.points)
+  lamp_lines = open_lines(scene, fixtures, scene.lamps)
+  options = scene.curtains.map(curtain => {
+    curtain.stops(step)
+      .filter(stop => dancing_hidden(scene, stop, promised) == 0)
+      .map(stop => Option {
+        curtain: stop,
+        travel: (stop.corner.x - curtain.corner.x).abs(),
+        hides: hides(scene, stop, scene.lamps, lamp_lines),
+      })
+  })
+
+  var points_seen = List.filled(scene.seats.size, 0)
+  for (seat, _) in promised { points_seen[seat] += 1 }
+  search = Search {
+    options,
+    lamp_lines,
+    sees_all_dancing: points_seen.map(count => count == scene.points.size),
+  }
+
+  picks = search.best_picks()
+  List.filled_by(picks.size, at => search.options[at][picks[at]].curtain)
+}
+
+type Search { options: List<List<Option>>, lamp_lines: List<Line>, sees_all_dancing: List<Bool> }
+
+// Returns the spoiled seats, the lamp lines and the travel. `absent` is a curtain that's taken
+// down.
+fn Search.score(self, picks: [Size], absent: Size? = none) -> (Int, Int, Int) {
+  var is_hidden = List.filled(@lamp_lines.size, false), travel = 0
+  for curtain, pick in picks {
+    if absent == curtain { continue }
+    option = @options[curtain][pick]
+    travel += option.travel
+    for line, hides_line in option.hides { is_hidden[line] |= hides_line }
+  }
+
+  var is_spoiled = List.filled(@sees_all_dancing.size, false), lines = 0
+  for line, (seat, _) in @lamp_lines {
+    if is_hidden[line] { continue }
+    lines += 1
+    is_spoiled[seat] = @sees_all_dancing[seat]
+  }
+
+  (is_spoiled.count(spoiled => spoiled), lines, travel)
+}
+
+fn Search.move_to_best(self, edit picks: [Size], curtain: Size, absent: Size? = none) {
+  scores = List.filled_by(@options[curtain].size, pick => {
+    picks[curtain] = pick
+    @score(picks, absent)
+  })
+
+  picks[curtain] = scores.find_min_by(score => score) else panic("every curtain has an option")
+}
+
+fn Search.best_picks(self) -> List<Size> {
+  var picks = List<Size>.filled(@options.size, 0), is_improving = true
+  while is_improving {
+    is_improving = false
+    for first in 0..picks.size {
+      for second in 0..picks.size {
+        var tried = copy picks
+        if first != second { @move_to_best(edit tried, first, absent: second) }
+        @move_to_best(edit tried, second)
+        if @score(tried) < @score(picks) { (picks, is_improving) = (tried, true) }
+      }
+    }
+  }
+
+  picks
+}
