@@ -1,11 +1,12 @@
 // Chooses where each curtain should hang. The dancing comes first, which leaves each curtain some
 // of its stops, and the lamps then decide among those.
 import parallel
-import ./geometry { Panel }
+import ./cloud { Cloud }
+import ./geometry { Panel, Place }
 import ./masking
 import ./scene { Curtain, Scene, Step, Target, is_slid }
-import ./shadows { House }
-import ./survey { house_of, visibility }
+import ./shadows { Cover, Scenery }
+import ./survey { house_of, seen_from }
 
 // For each target, a set of seats.
 type Lines = List<List<u64>>
@@ -46,7 +47,7 @@ fn choose(scene: Scene, stops: [List<Curtain>]) -> List<Size> {
     found.filter_map(option => option)
   })
 
-  var see_all_dancing = house.everyone()
+  var see_all_dancing = house.everything()
   for seats in promised {
     for block, mask in seats { see_all_dancing[block] &= mask }
   }
@@ -57,7 +58,7 @@ fn choose(scene: Scene, stops: [List<Curtain>]) -> List<Size> {
 
 // Returns the lines to the dancing that are open once each curtain hides as few as it can, without
 // hiding any that's open now.
-fn best_dancing(scene: Scene, house: House, fixtures: [Panel], stops: [List<Curtain>]) -> Lines {
+fn best_dancing(scene: Scene, house: Cloud, fixtures: [Panel], stops: [List<Curtain>]) -> Lines {
   possible = open_lines(house, fixtures, scene.points)
   open_now = open_lines(house, scene.panels(), scene.points)
   least_in_the_way = parallel.map(stops, own => {
@@ -77,34 +78,45 @@ fn best_dancing(scene: Scene, house: House, fixtures: [Panel], stops: [List<Curt
   open_lines(house, fixtures + least_in_the_way, scene.points)
 }
 
-fn open_lines(house: House, panels: [Panel], targets: [Target]) -> Lines {
-  parallel.map(targets, target => visibility(house, panels, target.place).seen_from)
+fn open_lines(house: Cloud, panels: [Panel], targets: [Target]) -> Lines {
+  scenery = Scenery(panels)
+  parallel.map(targets, target => seen_from(house, scenery, target.place))
 }
 
-fn hides_any(house: House, panel: Panel, targets: [Target], among: Lines) -> Bool {
+fn hides_any(house: Cloud, panel: Panel, targets: [Target], among: Lines) -> Bool {
+  alone = Scenery([panel])
   for at, target in targets {
-    if house.hidden(panel, target.place, among[at]) is not none { return true }
+    if hidden_from(house, alone, target.place, among[at]) is not none { return true }
   }
 
   false
 }
 
-fn count_hidden(house: House, panel: Panel, targets: [Target], among: Lines) -> Int {
+fn count_hidden(house: Cloud, panel: Panel, targets: [Target], among: Lines) -> Int {
+  alone = Scenery([panel])
   var count = 0
   for at, target in targets {
-    seats = house.hidden(panel, target.place, among[at]) else continue
+    seats = hidden_from(house, alone, target.place, among[at]) else continue
     count += seats.sum(mask => mask.count_ones())
   }
 
   count
 }
 
-fn lamps_hidden(house: House, panel: Panel, lamps: [Target], among: Lines) -> List<masking.Hidden> {
+fn lamps_hidden(house: Cloud, panel: Panel, lamps: [Target], among: Lines) -> List<masking.Hidden> {
+  alone = Scenery([panel])
   var hidden = List<masking.Hidden>()
   for lamp, target in lamps {
-    seats = house.hidden(panel, target.place, among[lamp]) else continue
+    seats = hidden_from(house, alone, target.place, among[lamp]) else continue
     hidden.push(masking.Hidden { lamp, seats })
   }
 
   hidden
+}
+
+// Returns the seats of `among` from which the target is hidden, or none if there aren't any.
+fn hidden_from(house: Cloud, scenery: Scenery, target: Place, among: [u64]) -> List<u64>? {
+  var open = copy among, covers = List<Cover>()
+  scenery.cast(target, house, edit open, edit covers)
+  if covers.is_empty() { none } else { List.filled_by(open.size, at => among[at] & ~open[at]) }
 }

@@ -1,65 +1,121 @@
-// Tests a panel against the lines from all the seats to one target, 64 seats at a time.
+// Tests panels against the lines from one place to all the places of a cloud.
 //
-// If the target were a light, the panel would hide it from just the seats in the panel's shadow.
-// Whether an eye is in that shadow comes down to three dot products. Vector lanes work those out in
-// F32, and a seat that's so near the shadow's edge that rounding could matter is done again in
-// whole numbers. So the answers are exact.
+// If that one place were a light, a panel would hide from it just the places in the panel's shadow.
+// Whether a place is in that shadow comes down to three dot products. Vector lanes work those out
+// in F32: first for 16 panels against the box around the whole cloud, then for one panel against
+// the boxes around 16 blocks, and last for the places in each block that the shadow's edge runs
+// through. A place that's so near the edge that rounding could matter is done again in whole
+// numbers. So the answers are exact.
+import hint
 import masks
+import ./cloud { Block, Bounds, Cloud, Triple, Triples, block_size, each_bit, lanes, lesser }
 import ./geometry { Offset, Panel, Place, max_millimeters }
 
-const block_size = 64
-
-// The eyes of up to 64 seats. An F32 holds any Millimeters exactly.
-type Block { x: [F32; block_size], y: [F32; block_size], z: [F32; block_size] }
-
-// The seats, laid out for vectors. A set of seats is a u64 for each block, with a bit for each
-// seat.
-pub type House {
-  eyes: List<Place>,
-  blocks: List<Block>,
-  low: Place,  // This and `high` are opposite corners of a box around all the eyes.
-  high: Place,
+// 16 panels. `used` has a bit for each lane that holds one.
+type Rack {
+  corners: Triples = Triples {},
+  alongs: Triples = Triples {},
+  ups: Triples = Triples {},
+  used: u16 = 0,
 }
 
-pub fn House.new(take eyes: List<Place>) -> House {
-  zeros = [F32(0); block_size]
-  var blocks = List.filled(eyes.size.ceil_div(block_size), Block { x: zeros, y: zeros, z: zeros })
-  var low = eyes.first() else Place { x: 0, y: 0, z: 0 }
-  var high = low
-  for seat, eye in eyes {
-    edit block = blocks[seat / block_size]
-    lane = seat % block_size
-    (block.x[lane], block.y[lane], block.z[lane]) = (F32(eye.x), F32(eye.y), F32(eye.z))
-    low = Place { x: min(low.x, eye.x), y: min(low.y, eye.y), z: min(low.z, eye.z) }
-    high = Place { x: max(high.x, eye.x), y: max(high.y, eye.y), z: max(high.z, eye.z) }
+// Panels, laid out for vectors.
+pub type Scenery { panels: List<Panel>, racks: List<Rack> }
+
+pub fn Scenery.new(take panels: List<Panel>) -> Scenery {
+  var racks = List.filled(panels.size.ceil_div(lanes), Rack {})
+  for at, panel in panels {
+    edit rack = racks[at / lanes]
+    lane = at % lanes
+    corner = Triple.of(panel.corner)
+    rack.corners.put(lane, corner)
+    rack.alongs.put(lane, minus(Triple.of(panel.along), corner))
+    rack.ups.put(lane, minus(Triple.of(panel.up), corner))
+    rack.used |= u16(1) << lane
   }
 
-  House { eyes, blocks, low, high }
+  Scenery { panels, racks }
 }
 
-// Returns the set of all the seats.
-pub fn House.everyone(self) -> List<u64> {
-  List.filled_by(
-    @blocks.size,
-    block => masks.bitmask_x64(lane => block * block_size + lane < @eyes.size),
-  )
-}
+// The places of one block that a panel is the first to hide.
+pub data Cover { panel: u32, block: u32, places: u64 }
 
-pub fn each_seat(seats: [u64], visit: fn(Size)) {
-  for block, mask in seats {
-    var rest = mask
-    while rest != 0 {
-      visit(block * block_size + masks.first_set_bit(rest))
-      rest = masks.clear_first_set_bit(rest)
-    }
+// Removes from the set `open` each place that a panel hides from the light, and says which panel
+// did so in `covers`, in the order of the panels and then of the blocks.
+pub simd fn Scenery.cast(
+  self,
+  light: Place,
+  cloud: Cloud,
+  edit open: [u64],
+  edit covers: List<Cover>,
+) {
+  require open.size == cloud.blocks.size
+
+  for at, rack in @racks {
+    each_bit(rack.may_shade(Triple.of(light), cloud.bounds), lane => {
+      panel = at * lanes + lane
+      shade(@panels[panel], light, cloud, edit open, (block, places) => {
+        covers.push(Cover { panel: u32(panel), block: u32(block), places })
+      })
+    })
   }
 }
 
-// Returns the seats of `among` from which the panel hides the target, or none if there aren't any.
-pub fn House.hidden(self, panel: Panel, target: Place, among: [u64]) -> List<u64>? {
-  shadow = try Shadow.cast(panel, target)
-  if shadow.misses_box(@low, @high) { return none }
-  @sweep(shadow, among)
+// A rounding is off by at most 2^-24 of the magnitudes that it works on. No clearance below has
+// been through more than 12, and this allows for 16.
+const rounding_allowance: F32 = 1.0 / 1_048_576.0
+
+inline fn minus(a: Triple, b: Triple) -> Triple {
+  Triple { x: a.x - b.x, y: a.y - b.y, z: a.z - b.z }
+}
+
+inline fn scaled(a: Triple, by: F32) -> Triple { Triple { x: a.x * by, y: a.y * by, z: a.z * by } }
+
+inline fn absolute(a: Triple) -> Triple { Triple { x: a.x.abs(), y: a.y.abs(), z: a.z.abs() } }
+
+inline fn span(a: Triple) -> F32 { a.x.abs() + a.y.abs() + a.z.abs() }
+
+inline fn dot_plus(a: Triple, b: Triple, plus: F32) -> F32 {
+  a.x.mul_add(b.x, a.y.mul_add(b.y, a.z.mul_add(b.z, plus)))
+}
+
+inline fn rounded_cross(a: Triple, b: Triple) -> Triple {
+  Triple { x: a.y * b.z - a.z * b.y, y: a.z * b.x - a.x * b.z, z: a.x * b.y - a.y * b.x }
+}
+
+// Returns a bit for each panel, unless the whole box is surely outside one of its shadow's five
+// faces. The names are Shadow's.
+inline fn Rack.may_shade(self, light: Triple, bounds: Bounds) -> u16 {
+  to_center = minus(bounds.center, light)
+  farthest = span(to_center) + span(bounds.half)
+  var clearance = [F32(0); lanes]
+  for lane in 0..lanes {
+    to_corner = minus(@corners.at(lane), light)
+    (edge_along, edge_up) = (@alongs.at(lane), @ups.at(lane))
+    along = rounded_cross(edge_up, to_corner)
+    up = rounded_cross(to_corner, edge_along)
+    depth = rounded_cross(edge_along, edge_up)
+    panel_depth = dot_plus(depth, to_corner, 0.0)
+    margin = rounding_allowance * (farthest + span(to_corner))
+      * ((span(edge_along) + span(edge_up)) * span(to_corner) + span(edge_along) * span(edge_up))
+
+    way = scaled(to_center, if panel_depth < 0.0 { -1.0 } else { 1.0 })
+    inside_edges = lesser(
+      lesser(highest(along, way, bounds.half), highest(minus(depth, along), way, bounds.half)),
+      lesser(highest(up, way, bounds.half), highest(minus(depth, up), way, bounds.half)),
+    )
+    inside = lesser(inside_edges, highest(depth, way, bounds.half) - panel_depth.abs())
+
+    // So near the panel's plane, the shadow could fall either way.
+    clearance[lane] = if panel_depth.abs() <= margin { 0.0 } else { inside + margin }
+  }
+
+  masks.bitmask_x16(lane => clearance[lane] >= 0.0) & @used
+}
+
+// Returns the largest dot product of a normal with anything in a box.
+inline fn highest(normal: Triple, center: Triple, half: Triple) -> F32 {
+  dot_plus(normal, center, dot_plus(absolute(normal), half, 0.0))
 }
 
 const max_area = 8 * max_millimeters * max_millimeters
@@ -69,130 +125,124 @@ type Area = Int where -max_area <= it <= max_area
 // A cross product of two offsets.
 type Normal { x: Area, y: Area, z: Area }
 
-fn cross(a: Offset, b: Offset) -> Normal {
+inline fn cross(a: Offset, b: Offset) -> Normal {
   Normal { x: a.y * b.z - a.z * b.y, y: a.z * b.x - a.x * b.z, z: a.x * b.y - a.y * b.x }
 }
 
-fn Normal.dot(self, way: Offset) -> Int { @x * way.x + @y * way.y + @z * way.z }
+inline fn Normal.dot(self, way: Offset) -> Int { @x * way.x + @y * way.y + @z * way.z }
 
-fn Normal.flipped(self) -> Normal { Normal { x: -@x, y: -@y, z: -@z } }
+// A dot product as a function of the place, rounded to F32.
+type Gauge { normal: Triple, at_origin: F32 }
 
-// Take the dot product of each normal with the way from the target to an eye. The line then meets
-// the panel's plane at along/depth and up/depth of the way down its two edges, and the eye is
-// beyond that plane if depth is more than panel_depth.
-type Shadow { target: Place, along: Normal, up: Normal, depth: Normal, panel_depth: Int }
+inline fn Gauge.new(normal: Normal, light: Place, sign: F32) -> Gauge {
+  at_origin = normal.dot(light.to(Place { x: 0, y: 0, z: 0 }))
+  Gauge {
+    normal: scaled(Triple { x: F32(normal.x), y: F32(normal.y), z: F32(normal.z) }, sign),
+    at_origin: F32(at_origin) * sign,
+  }
+}
 
-// Returns none if the target is in the panel's plane, where there's no shadow.
-fn Shadow.cast(panel: Panel, target: Place) -> Shadow? {
-  to_corner = target.to(panel.corner)
+inline fn Gauge.read(self, place: Triple) -> F32 { dot_plus(place, @normal, @at_origin) }
+
+// Returns a bound on the size of every partial sum in a reading, for any place in a box.
+inline fn Gauge.magnitude(self, bounds: Bounds) -> F32 {
+  highest(absolute(@normal), absolute(bounds.center), bounds.half) + @at_origin.abs()
+}
+
+// The line from the light to a place meets the panel's plane at along/depth and up/depth of the way
+// down its two edges, and the place is beyond that plane if depth is more than panel_depth. A
+// place's *clearance* is positive if it's inside all five of the shadow's faces, and rounding
+// changes it by less than `margin`.
+type Shadow { along: Gauge, up: Gauge, depth: Gauge, panel_depth: F32, margin: F32 }
+
+// Returns none if the light is in the panel's plane, where there's no shadow.
+inline fn Shadow.cast(panel: Panel, light: Place, bounds: Bounds) -> Shadow? {
+  to_corner = light.to(panel.corner)
   edge_along = panel.corner.to(panel.along)
   edge_up = panel.corner.to(panel.up)
-  along = cross(edge_up, to_corner)
-  up = cross(to_corner, edge_along)
-  depth = cross(edge_along, edge_up)
-  panel_depth = depth.dot(to_corner)
-  if panel_depth == 0 { return none }
-  if panel_depth > 0 { return Shadow { target, along, up, depth, panel_depth } }
-  Shadow {
-    target,
-    along: along.flipped(),
-    up: up.flipped(),
-    depth: depth.flipped(),
-    panel_depth: -panel_depth,
+  normal = cross(edge_along, edge_up)
+  exact_depth = normal.dot(to_corner)
+  if exact_depth == 0 { return none }
+
+  sign = F32(exact_depth).sign()
+  along = Gauge(cross(edge_up, to_corner), light, sign)
+  up = Gauge(cross(to_corner, edge_along), light, sign)
+  depth = Gauge(normal, light, sign)
+  panel_depth = F32(exact_depth).abs()
+  magnitude = along.magnitude(bounds) + up.magnitude(bounds) + depth.magnitude(bounds) + panel_depth
+  Shadow { along, up, depth, panel_depth, margin: rounding_allowance * magnitude }
+}
+
+inline fn Shadow.clearance(self, place: Triple) -> F32 {
+  (along, up, depth) = (@along.read(place), @up.read(place), @depth.read(place))
+  lesser(lesser(lesser(along, up), lesser(depth - along, depth - up)), depth - @panel_depth)
+}
+
+// Returns a bound on the clearances in a box: an upper one if `side` is 1, and a lower one if -1.
+inline fn Shadow.clearance_bound(self, box: Bounds, side: F32) -> F32 {
+  (along, up, depth) = (@along.read(box.center), @up.read(box.center), @depth.read(box.center))
+  near_along = along + side * spread(@along.normal, box)
+  near_up = up + side * spread(@up.normal, box)
+  far_along = depth - along + side * spread(minus(@depth.normal, @along.normal), box)
+  far_up = depth - up + side * spread(minus(@depth.normal, @up.normal), box)
+  beyond = depth - @panel_depth + side * spread(@depth.normal, box)
+  lesser(lesser(lesser(near_along, near_up), lesser(far_along, far_up)), beyond)
+}
+
+inline fn spread(normal: Triple, box: Bounds) -> F32 { dot_plus(absolute(normal), box.half, 0.0) }
+
+// Returns the places that are surely in the shadow, and those that may be.
+inline fn Shadow.sweep(self, block: Block) -> (u64, u64) {
+  var sure: u64 = 0, possible: u64 = 0
+  for part in 0..block_size / lanes {
+    var clearance = [F32(0); lanes]
+    for lane in 0..lanes { clearance[lane] = @clearance(block.at(part * lanes + lane)) }
+    sure |= u64(masks.bitmask_x16(lane => clearance[lane] > @margin)) << (part * lanes)
+    possible |= u64(masks.bitmask_x16(lane => clearance[lane] >= -@margin)) << (part * lanes)
+  }
+
+  (sure, possible)
+}
+
+// Removes from `open` the places that the panel hides, and passes them on a block at a time.
+inline fn shade(panel: Panel, light: Place, cloud: Cloud, edit open: [u64], found: fn(Size, u64)) {
+  shadow = Shadow.cast(panel, light, cloud.bounds) else return
+  for group, boxes in cloud.boxes {
+    var most = [F32(0); lanes], least = [F32(0); lanes]
+    for lane in 0..lanes {
+      most[lane] = shadow.clearance_bound(boxes.at(lane), 1.0)
+      least[lane] = shadow.clearance_bound(boxes.at(lane), -1.0)
+    }
+
+    touched = masks.bitmask_x16(lane => most[lane] >= -shadow.margin) & boxes.used
+    covered = masks.bitmask_x16(lane => least[lane] > shadow.margin)
+    each_bit(touched, lane => {
+      block = group * lanes + lane
+      var hidden = open[block]
+      if hidden != 0 and (covered >> lane) & 1 == 0 {
+        (sure, possible) = shadow.sweep(cloud.blocks[block])
+        doubtful = hidden & possible & ~sure
+        hidden &= sure
+        if doubtful != 0 {
+          hidden |= exactly_hidden(panel, light, cloud, block, doubtful)
+        }
+      }
+
+      if hidden != 0 {
+        open[block] &= ~hidden
+        found(block, hidden)
+      }
+    })
   }
 }
 
-fn Shadow.covers(self, eye: Place) -> Bool {
-  way = @target.to(eye)
-  depth = @depth.dot(way)
-  depth > @panel_depth and 0 <= @along.dot(way) <= depth and 0 <= @up.dot(way) <= depth
-}
+fn exactly_hidden(panel: Panel, light: Place, cloud: Cloud, block: Size, among: u64) -> u64 {
+  hint.no_inline()
 
-// Returns true if the whole box is outside one of the shadow's five faces.
-fn Shadow.misses_box(self, low: Place, high: Place) -> Bool {
-  from = @target.to(low)
-  to = @target.to(high)
-  highest(@depth.x, @depth.y, @depth.z, from, to) <= @panel_depth
-    or highest(@along.x, @along.y, @along.z, from, to) < 0
-    or highest(@up.x, @up.y, @up.z, from, to) < 0
-    or highest(@depth.x - @along.x, @depth.y - @along.y, @depth.z - @along.z, from, to) < 0
-    or highest(@depth.x - @up.x, @depth.y - @up.y, @depth.z - @up.z, from, to) < 0
-}
+  var hidden: u64 = 0
+  each_bit(among, lane => {
+    if panel.crosses(light, cloud.place(block * block_size + lane)) { hidden |= u64(1) << lane }
+  })
 
-// Returns the largest dot product of (x, y, z) with anything in a box. The difference of two
-// normals has twice a normal's range, so the sum may not fit in an Int.
-fn highest(x: Int, y: Int, z: Int, from: Offset, to: Offset) -> i128 {
-  i128(max(x * from.x, x * to.x)) + max(y * from.y, y * to.y) + max(z * from.z, z * to.z)
-}
-
-// One of a shadow's dot products as a function of the eye's place, rounded to F32.
-type Gauge { x: F32, y: F32, z: F32, at_origin: F32 }
-
-fn Gauge.new(normal: Normal, target: Place) -> Gauge {
-  at_origin = normal.dot(target.to(Place { x: 0, y: 0, z: 0 }))
-  Gauge { x: F32(normal.x), y: F32(normal.y), z: F32(normal.z), at_origin: F32(at_origin) }
-}
-
-inline fn Gauge.read(self, x: F32, y: F32, z: F32) -> F32 {
-  x.mul_add(@x, y.mul_add(@y, z.mul_add(@z, @at_origin)))
-}
-
-// Returns a bound on the size of every partial sum in a reading, for any eye in a box.
-fn Gauge.magnitude(self, low: Place, high: Place) -> F32 {
-  @x.abs() * F32(max(-low.x, high.x))
-    + @y.abs() * F32(max(-low.y, high.y))
-    + @z.abs() * F32(max(-low.z, high.z))
-    + @at_origin.abs()
-}
-
-// A rounding is off by at most 2^-24 of the magnitudes that it works on. A clearance has been
-// through five: one of its inputs, three in a reading and one in a difference. This allows for 16.
-const rounding_allowance: F32 = 1.0 / 1_048_576.0
-
-inline fn lesser(a: F32, b: F32) -> F32 {
-  if a < b { a } else { b }
-}
-
-simd fn House.sweep(self, shadow: Shadow, among: [u64]) -> List<u64>? {
-  require among.size == @blocks.size
-
-  along_gauge = Gauge(shadow.along, shadow.target)
-  up_gauge = Gauge(shadow.up, shadow.target)
-  depth_gauge = Gauge(shadow.depth, shadow.target)
-  panel_depth = F32(shadow.panel_depth)
-  margin = rounding_allowance * (
-    along_gauge.magnitude(@low, @high) + up_gauge.magnitude(@low, @high)
-      + depth_gauge.magnitude(@low, @high) + panel_depth
-  )
-
-  var hidden = List.filled(among.size, u64(0)), any_hidden: u64 = 0
-  for at, block in @blocks {
-    if among[at] == 0 { continue }
-
-    // An eye's clearance is positive if it's inside all five of the shadow's faces.
-    var clearance = [F32(0); block_size]
-    for lane in 0..block_size {
-      (x, y, z) = (block.x[lane], block.y[lane], block.z[lane])
-      along = along_gauge.read(x, y, z)
-      up = up_gauge.read(x, y, z)
-      depth = depth_gauge.read(x, y, z)
-      clearance[lane] =
-        lesser(lesser(lesser(along, up), lesser(depth - along, depth - up)), depth - panel_depth)
-    }
-
-    possible = masks.bitmask_x64(lane => clearance[lane] >= -margin) & among[at]
-    if possible == 0 { continue }
-    var inside = masks.bitmask_x64(lane => clearance[lane] > margin) & possible
-    var doubtful = possible & ~inside
-    while doubtful != 0 {
-      lane = masks.first_set_bit(doubtful)
-      if shadow.covers(@eyes[at * block_size + lane]) { inside |= u64(1) << lane }
-      doubtful = masks.clear_first_set_bit(doubtful)
-    }
-
-    hidden[at] = inside
-    any_hidden |= inside
-  }
-
-  if any_hidden == 0 { none } else { hidden }
+  hidden
 }

@@ -1,5 +1,5 @@
 import random
-import ./geometry { max_millimeters }
+import ./geometry { Panel, max_millimeters }
 import ./scene { Fixture, Seat, Target }
 
 // Places are drawn from a grid of 7 by 7 by 7, so that many lines graze a rim, end on a panel or
@@ -22,14 +22,17 @@ fn Grid.place(self, edit rng: random.Rng) -> Place {
   Place { x: @coordinate(edit rng), y: @coordinate(edit rng), z: @coordinate(edit rng) }
 }
 
-fn scattered_scene(grid: Grid, seat_count: Int, seed: u64) -> Scene {
+fn scattered_scene(grid: Grid, seat_count: Int, seed: u64, point_count: Int = 4) -> Scene {
   var rng = random.new(seed), scene = Scene {}
   for _ in 0..seat_count {
     scene.seats.push(Seat { section: "", name: "", eye: grid.place(edit rng) })
   }
 
-  for _ in 0..4 {
+  for _ in 0..point_count {
     scene.points.push(Target { name: "", place: grid.place(edit rng) })
+  }
+
+  for _ in 0..4 {
     scene.lamps.push(Target { name: "", place: grid.place(edit rng) })
     corner = grid.place(edit rng)
     panel = if rng.below(2) == 0 {
@@ -55,6 +58,11 @@ test "the survey equals the plain one, where lines graze edges" (
 
 test "the survey equals the plain one, however full the last block is" {
   scene = scattered_scene(each(Grid.all), each(0, 1, 2, 63, 64, 65, 128, 1000), 7)
+  expect survey(scene) == plain_survey(scene)
+}
+
+test "the survey equals the plain one, with many blocks of points" {
+  scene = scattered_scene(each(Grid.all), 5, 7, point_count: each(63, 64, 65, 1100))
   expect survey(scene) == plain_survey(scene)
 }
 
