@@ -10,6 +10,10 @@ import ./geometry { Place }
 pub const block_size = 64
 pub const lanes = 16
 
+// A rounding is off by at most 2^-24 of the magnitudes that it works on. Nothing that's worked out
+// in F32 goes through more than 12, and this allows for 16.
+pub const rounding_allowance: F32 = 1.0 / 1_048_576.0
+
 // One vector. An F32 holds any Millimeters exactly, and half of one.
 pub type Row = [F32; lanes]
 
@@ -23,6 +27,10 @@ pub data Triple { x: F32, y: F32, z: F32 }
 
 pub inline fn Triple.of(place: Place) -> Triple {
   Triple { x: F32(place.x), y: F32(place.y), z: F32(place.z) }
+}
+
+pub inline fn Triple.minus(self, other: Triple) -> Triple {
+  Triple { x: @x - other.x, y: @y - other.y, z: @z - other.z }
 }
 
 // A triple in each lane.
@@ -149,7 +157,7 @@ pub fn Cloud.everything(self) -> List<u64> {
   all
 }
 
-pub inline fn each_bit(mask: u64, visit: fn(Size)) {
+pub inline fn each_bit(mask: u64, visit: fn(masks.Lane64)) {
   var rest = mask
   while rest != 0 {
     visit(masks.first_set_bit(rest))

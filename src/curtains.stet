@@ -21,9 +21,17 @@ pub fn suggest(scene: Scene, step: Step) -> List<Curtain> {
       and track.left <= curtain.opposite.x <= track.right
   }
 
-  stops = scene.curtains.map(curtain => curtain.stops(step))
-  chosen = choose(scene, stops)
-  List.filled_by(stops.size, at => stops[at][chosen[at]])
+  ranked = scene.curtains.map(curtain => {
+    stops = curtain.stops(step)
+    List<Size>.filled_by(stops.count(), stop => stop).sorted_by(stop => stops.rank(stop))
+  })
+
+  positions = List.filled_by(
+    ranked.size,
+    at => ranked[at].map(stop => scene.curtains[at].at_stop(step, stop)),
+  )
+  chosen = choose(scene, positions)
+  List.filled_by(ranked.size, at => scene.curtains[at].at_stop(step, ranked[at][chosen[at]]))
 }
 
 // Returns a position in each curtain's list of stops.

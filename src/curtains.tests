@@ -87,7 +87,7 @@ test "no move of one curtain hides the lamps better and shows the same dancing" 
   suggested = suggest(scene, step)
   after = views_with(scene, suggested)
   for at, curtain in scene.curtains {
-    for stop in curtain.stops(step) {
+    for stop in plain_search.stops(curtain, step) {
       var moved = copy suggested
       moved[at] = stop
       other = views_with(scene, moved)
@@ -102,7 +102,8 @@ test "if every curtain can get out of the dancers' way, they all do" (seed: u64)
   scene = any_theater(seed)
   bare = blocked_lines(views_with(scene, []))
   if scene.curtains.all(
-    curtain => curtain.stops(step).any(stop => blocked_lines(views_with(scene, [stop])) == bare)
+    curtain => plain_search.stops(curtain, step)
+      .any(stop => blocked_lines(views_with(scene, [stop])) == bare)
   ) {
     expect blocked_lines(views_with(scene, suggest(scene, step))) == bare
   }

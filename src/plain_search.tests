@@ -1,6 +1,24 @@
 // The curtain search, done plainly: each stop is tried on each line. The fast one has to agree.
-import ./geometry { Panel }
+import ./geometry { Panel, Place }
 import ./scene { Curtain, Scene, Step, Target }
+
+// Returns the positions to try, nearest first.
+pub fn stops(curtain: Curtain, step: Step) -> List<Curtain> {
+  room_left = min(curtain.corner.x, curtain.opposite.x) - curtain.track.left
+  room_right = curtain.track.right - max(curtain.corner.x, curtain.opposite.x)
+  var slides: List<Int> = [0]
+  for distance in 1..=max(room_left, room_right) {
+    is_whole = distance % step == 0
+    if distance == room_left or (is_whole and distance < room_left) { slides.push(-distance) }
+    if distance == room_right or (is_whole and distance < room_right) { slides.push(distance) }
+  }
+
+  slides.map(by => {
+    corner = Place { ..curtain.corner, x: curtain.corner.x + by }
+    opposite = Place { ..curtain.opposite, x: curtain.opposite.x + by }
+    Curtain.hang(curtain.name, corner, opposite, curtain.track) else panic("it's on its track")
+  })
+}
 
 // A seat and a target.
 type Line = (Size, Size)
@@ -35,7 +53,7 @@ pub fn suggest(scene: Scene, step: Step) -> List<Curtain> {
   possible = open_lines(scene, fixtures, scene.points)
   open_now = open_lines(scene, scene.panels(), scene.points)
   least_in_the_way = scene.curtains.map(curtain => {
-    harmless = curtain.stops(step).filter(stop => dancing_hidden(scene, stop, open_now) == 0)
+    harmless = stops(curtain, step).filter(stop => dancing_hidden(scene, stop, open_now) == 0)
     best = harmless.min_by(stop => dancing_hidden(scene, stop, possible))
     (best else panic("it's harmless where it hangs")).panel()
   })
@@ -43,7 +61,7 @@ pub fn suggest(scene: Scene, step: Step) -> List<Curtain> {
   promised = open_lines(scene, fixtures + least_in_the_way, scene.points)
   lamp_lines = open_lines(scene, fixtures, scene.lamps)
   options = scene.curtains.map(curtain => {
-    curtain.stops(step)
+    stops(curtain, step)
       .filter(stop => dancing_hidden(scene, stop, promised) == 0)
       .map(stop => Option {
         curtain: stop,

@@ -1,5 +1,5 @@
 // What the production office supplies: a theater's seats and lamps, and a ballet's scenery.
-import ./geometry { Millimeters, Panel, Place }
+import ./geometry { Millimeters, Panel, Place, max_millimeters }
 
 pub data Seat { section: Text, name: Text, eye: Place }
 
@@ -46,24 +46,43 @@ pub spec fn is_slid(curtain: Curtain, original: Curtain) -> Bool {
 
 pub type Step = Millimeters where it > 0
 
-// Returns the positions to try, nearest first: where it hangs, each whole number of steps from
-// there, and both ends of the track.
-pub fn Curtain.stops(self, step: Step) -> List<Curtain> {
-  claim result.first() == self
-  claim every stop in result { is_slid(stop, self) }
+// The positions to try a curtain at, numbered from left to right: where it hangs, each whole number
+// of steps from there, and both ends of the track.
+pub data Stops { room_left: Room, room_right: Room, step: Step }
 
-  room_left = min(@corner.x, @opposite.x) - @track.left
-  room_right = @track.right - max(@corner.x, @opposite.x)
-  var stops: List<Curtain> = [self]
-  for distance in 1..=max(room_left, room_right) {
-    is_whole = distance % step == 0
-    if distance == room_left or (is_whole and distance < room_left) { stops.push(@slid(-distance)) }
-    if distance == room_right or (is_whole and distance < room_right) {
-      stops.push(@slid(distance))
-    }
+type Room = Int where 0 <= it <= 2 * max_millimeters
+
+pub fn Curtain.stops(self, step: Step) -> Stops {
+  Stops {
+    room_left: min(@corner.x, @opposite.x) - @track.left,
+    room_right: @track.right - max(@corner.x, @opposite.x),
+    step,
   }
+}
 
-  stops
+// Returns the stop where the curtain hangs now.
+pub fn Stops.home(self) -> Size { @room_left.ceil_div(@step) }
+
+pub fn Stops.count(self) -> Size { @home() + 1 + @room_right.ceil_div(@step) }
+
+// Returns how far to the right the curtain has to slide to reach a stop.
+pub fn Stops.slide(self, stop: Size) -> Int {
+  ((stop - @home()) * @step).clamp(-@room_left, @room_right)
+}
+
+// Returns how many stops take less of a slide than this.
+pub fn Stops.count_below(self, slide: Int) -> Size {
+  if slide <= -@room_left { return 0 }
+  if slide > @room_right { @count() } else { @home() + slide.ceil_div(@step) }
+}
+
+// Lower is better: the nearer of two stops, and the left one if they're as near.
+pub fn Stops.rank(self, stop: Size) -> (Int, Size) { (@slide(stop).abs(), stop) }
+
+pub fn Curtain.at_stop(self, step: Step, stop: Size) -> Curtain {
+  claim is_slid(result, self)
+
+  @slid(@stops(step).slide(stop))
 }
 
 fn Curtain.slid(self, by: Int) -> Curtain {

@@ -8,7 +8,9 @@
 // numbers. So the answers are exact.
 import hint
 import masks
-import ./cloud { Block, Bounds, Cloud, Triple, Triples, block_size, each_bit, lanes, lesser }
+import ./cloud {
+  Block, Bounds, Cloud, Triple, Triples, block_size, each_bit, lanes, lesser, rounding_allowance,
+}
 import ./geometry { Offset, Panel, Place, max_millimeters }
 
 // 16 panels. `used` has a bit for each lane that holds one.
@@ -29,8 +31,8 @@ pub fn Scenery.new(take panels: List<Panel>) -> Scenery {
     lane = at % lanes
     corner = Triple.of(panel.corner)
     rack.corners.put(lane, corner)
-    rack.alongs.put(lane, minus(Triple.of(panel.along), corner))
-    rack.ups.put(lane, minus(Triple.of(panel.up), corner))
+    rack.alongs.put(lane, Triple.of(panel.along).minus(corner))
+    rack.ups.put(lane, Triple.of(panel.up).minus(corner))
     rack.used |= u16(1) << lane
   }
 
@@ -61,14 +63,6 @@ pub simd fn Scenery.cast(
   }
 }
 
-// A rounding is off by at most 2^-24 of the magnitudes that it works on. No clearance below has
-// been through more than 12, and this allows for 16.
-const rounding_allowance: F32 = 1.0 / 1_048_576.0
-
-inline fn minus(a: Triple, b: Triple) -> Triple {
-  Triple { x: a.x - b.x, y: a.y - b.y, z: a.z - b.z }
-}
-
 inline fn scaled(a: Triple, by: F32) -> Triple { Triple { x: a.x * by, y: a.y * by, z: a.z * by } }
 
 inline fn absolute(a: Triple) -> Triple { Triple { x: a.x.abs(), y: a.y.abs(), z: a.z.abs() } }
@@ -86,11 +80,11 @@ inline fn rounded_cross(a: Triple, b: Triple) -> Triple {
 // Returns a bit for each panel, unless the whole box is surely outside one of its shadow's five
 // faces. The names are Shadow's.
 inline fn Rack.may_shade(self, light: Triple, bounds: Bounds) -> u16 {
-  to_center = minus(bounds.center, light)
+  to_center = bounds.center.minus(light)
   farthest = span(to_center) + span(bounds.half)
   var clearance = [F32(0); lanes]
   for lane in 0..lanes {
-    to_corner = minus(@corners.at(lane), light)
+    to_corner = @corners.at(lane).minus(light)
     (edge_along, edge_up) = (@alongs.at(lane), @ups.at(lane))
     along = rounded_cross(edge_up, to_corner)
     up = rounded_cross(to_corner, edge_along)
@@ -101,8 +95,8 @@ inline fn Rack.may_shade(self, light: Triple, bounds: Bounds) -> u16 {
 
     way = scaled(to_center, if panel_depth < 0.0 { -1.0 } else { 1.0 })
     inside_edges = lesser(
-      lesser(highest(along, way, bounds.half), highest(minus(depth, along), way, bounds.half)),
-      lesser(highest(up, way, bounds.half), highest(minus(depth, up), way, bounds.half)),
+      lesser(highest(along, way, bounds.half), highest(depth.minus(along), way, bounds.half)),
+      lesser(highest(up, way, bounds.half), highest(depth.minus(up), way, bounds.half)),
     )
     inside = lesser(inside_edges, highest(depth, way, bounds.half) - panel_depth.abs())
 
@@ -183,8 +177,8 @@ inline fn Shadow.clearance_bound(self, box: Bounds, side: F32) -> F32 {
   (along, up, depth) = (@along.read(box.center), @up.read(box.center), @depth.read(box.center))
   near_along = along + side * spread(@along.normal, box)
   near_up = up + side * spread(@up.normal, box)
-  far_along = depth - along + side * spread(minus(@depth.normal, @along.normal), box)
-  far_up = depth - up + side * spread(minus(@depth.normal, @up.normal), box)
+  far_along = depth - along + side * spread(@depth.normal.minus(@along.normal), box)
+  far_up = depth - up + side * spread(@depth.normal.minus(@up.normal), box)
   beyond = depth - @panel_depth + side * spread(@depth.normal, box)
   lesser(lesser(lesser(near_along, near_up), lesser(far_along, far_up)), beyond)
 }

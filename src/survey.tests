@@ -1,26 +1,7 @@
 import random
 import ./geometry { Panel, max_millimeters }
+import ./grids { Grid }
 import ./scene { Fixture, Seat, Target }
-
-// Places are drawn from a grid of 7 by 7 by 7, so that many lines graze a rim, end on a panel or
-// run along one. With a wide spacing, F32 can't tell those from lines that miss by a millimeter.
-table Grid       | spacing: Int | center: Int         | nudge: Int {
-  tiny           | 1            | 0                   | 0
-  tiny_and_far   | 1            | max_millimeters - 3 | 0
-  theater        | 3331         | 777                 | 0
-  nudged_theater | 3331         | 777                 | 1
-  largest        | 166_661      | 0                   | 0
-  nudged_largest | 166_665      | 0                   | 1
-  irregular      | 125_000      | 0                   | 125_000
-}
-
-fn Grid.coordinate(self, edit rng: random.Rng) -> Int {
-  @center + (rng.below(7) - 3) * @spacing + rng.below(2 * @nudge + 1) - @nudge
-}
-
-fn Grid.place(self, edit rng: random.Rng) -> Place {
-  Place { x: @coordinate(edit rng), y: @coordinate(edit rng), z: @coordinate(edit rng) }
-}
 
 fn scattered_scene(grid: Grid, seat_count: Int, seed: u64, point_count: Int = 4) -> Scene {
   var rng = random.new(seed), scene = Scene {}
