@@ -1,5 +1,6 @@
 import random
-import ./geometry { Place }
+import ./geometry { Panel, Place }
+import ./grids { Grid }
 import ./plain_search
 import ./scene { Fixture, Seat, Track }
 import ./views { View, plain_survey }
@@ -17,14 +18,17 @@ fn somewhere(edit rng: random.Rng, half_width: Int, near: Int, far: Int) -> Plac
 }
 
 // A small theater whose curtains may start in front of the dancers, and may be unable to leave.
-fn any_theater(seed: u64) -> Scene {
+fn any_theater(seed: u64, seat_count: Int = 6, point_count: Int = 3) -> Scene {
   var rng = random.new(seed), scene = Scene {}
-  for _ in 0..6 {
+  for _ in 0..seat_count {
     scene.seats.push(Seat { section: "", name: "", eye: somewhere(edit rng, 6000, -15_000, -3000) })
   }
 
-  for _ in 0..3 {
+  for _ in 0..point_count {
     scene.points.push(Target { name: "", place: somewhere(edit rng, 4000, 3000, 9000) })
+  }
+
+  for _ in 0..3 {
     scene.lamps.push(Target { name: "", place: somewhere(edit rng, 12_000, 3000, 9000) })
   }
 
@@ -144,4 +148,31 @@ test "a curtain isn't opened for a dancer that another has to hide anyway" {
 test "the suggestion is the plain search's" (seed: u64) {
   scene = any_theater(seed)
   expect suggest(scene, step) == plain_search.suggest(scene, step)
+}
+
+test "the suggestion is the plain search's, with many blocks of seats or of points" {
+  (seat_count, point_count) = each((1100, 2), (70, 70), (2, 1100))
+  scene = any_theater(each(u64(1), 2, 3, 4), seat_count, point_count)
+  expect suggest(scene, step) == plain_search.suggest(scene, step)
+}
+
+test "the suggestion is the plain search's, where lines graze edges" (grid: Grid, seed: u64) {
+  var rng = random.new(seed), scene = Scene {}
+  for _ in 0..=rng.below(12) {
+    scene.seats.push(Seat { section: "", name: "", eye: grid.place(edit rng) })
+  }
+
+  for _ in 0..=rng.below(2) {
+    scene.points.push(Target { name: "", place: grid.place(edit rng) })
+  }
+
+  for _ in 0..rng.below(8) {
+    scene.lamps.push(Target { name: "", place: grid.place(edit rng) })
+  }
+
+  for _ in 0..rng.below(6) { scene.curtains.push(grid.curtain(edit rng)) }
+  scene.fixtures.push(Fixture { name: "", panel: grid.curtain(edit rng).panel() })
+
+  grazing_step = grid.step(edit rng)
+  expect suggest(scene, grazing_step) == plain_search.suggest(scene, grazing_step)
 }

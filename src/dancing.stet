@@ -1,0 +1,186 @@
+// Finds the stops that each curtain may take, given that the dancing comes first.
+import masks
+import parallel
+import ./cloud { each_bit, lanes }
+import ./scene { Curtain, Step }
+import ./shadows { Scenery }
+import ./sights { Gaze, Sights }
+import ./slides { Fan, Rail, Reach, Span, Spans }
+
+// Some of a curtain's stops, as spans from left to right.
+pub type Freedom = List<Span>
+
+pub data Promise {
+  freedoms: List<Freedom>,     // for each curtain, the stops that hide none of the promised dancing
+  see_all_dancing: List<u64>,  // the seats that are promised every point
+}
+
+// Promises the lines to the dancing that are open once each curtain hides as few as it can, without
+// hiding any that's open now.
+pub fn promise(sights: Sights, curtains: [Curtain], step: Step) -> Promise {
+  rails = curtains.map(curtain => Rail(curtain, step))
+  no_curtains = Scenery([])
+  out_of_the_way = harmless_stops(sights, no_curtains, rails)
+
+  // A curtain that can get out of the way altogether has no effect on the promise.
+  var stuck = List<Curtain>()
+  for at, stops in out_of_the_way {
+    if stops.is_empty() { stuck.push(curtains[at]) }
+  }
+
+  if stuck.is_empty() {
+    return Promise {
+      freedoms: out_of_the_way,
+      see_all_dancing: sights.see_all_dancing(no_curtains),
+    }
+  }
+
+  stuck_rails = stuck.map(curtain => Rail(curtain, step))
+  allowed = harmless_stops(sights, Scenery(curtains.map(curtain => curtain.panel())), stuck_rails)
+  least_in_the_way = Scenery(List.filled_by(stuck.size, at => {
+    stuck[at].at_stop(step, least_harmful(sights, stuck_rails[at], allowed[at])).panel()
+  }))
+
+  Promise {
+    freedoms: harmless_stops(sights, least_in_the_way, rails),
+    see_all_dancing: sights.see_all_dancing(least_in_the_way),
+  }
+}
+
+// The seats are dealt into this many shares, for the cores to take.
+const shares = 8
+
+// The stops of a curtain that haven't been ruled out, and the reach of each span of them.
+type Candidates { spans: Freedom, reaches: List<Reach> }
+
+fn Candidates.new(rail: Rail, take spans: Freedom) -> Candidates {
+  reaches = spans.map(span => rail.reach(span))
+  Candidates { spans, reaches }
+}
+
+inline fn Candidates.boxes_in_reach(self, rail: Rail, fan: Fan) -> u16 {
+  var boxes: u16 = 0
+  for reach in @reaches { boxes |= fan.may_cross(rail, reach) }
+  boxes
+}
+
+// Returns the lines that the curtain would hide at one of these stops.
+inline fn Candidates.harmed(self, lines: Spans) -> u64 {
+  var harmed: u64 = 0
+  for span in @spans { harmed |= lines.overlapping(span) }
+  harmed
+}
+
+// Returns each curtain's stops that hide none of the dancing that can be seen past `others`.
+fn harmless_stops(sights: Sights, others: Scenery, rails: [Rail]) -> List<Freedom> {
+  all = rails.map(rail => Candidates(rail, [Span { first: 0, end: rail.stops.count() }]))
+  by_share = parallel.filled_by(shares, share => {
+    var candidates = copy all, gaze = Gaze(sights)
+    for seat in share..sights.house.size() by shares {
+      gaze.look(sights, seat, others)
+      rule_out(edit candidates, rails, sights, seat, gaze.open)
+    }
+
+    candidates
+  })
+
+  List.filled_by(rails.size, at => {
+    var stops = copy all[at].spans
+    for candidates in by_share { stops = in_both(stops, candidates[at].spans) }
+    stops
+  })
+}
+
+// One line rules out a whole span, so the candidates soon shrink to stops that few boxes reach.
+simd fn rule_out(
+  edit by_rail: [Candidates],
+  rails: [Rail],
+  sights: Sights,
+  seat: Size,
+  open: [u64],
+) {
+  eye = sights.house.place(seat)
+  for group, boxes in sights.points.boxes {
+    fan = Fan(eye, boxes)
+    for at, rail in rails {
+      edit candidates = by_rail[at]
+      each_bit(candidates.boxes_in_reach(rail, fan), lane => {
+        block = group * lanes + lane
+        if open[block] == 0 { return }
+        lines = rail.spans(eye, sights.points, block, open[block])
+        loop {
+          harmed = candidates.harmed(lines)
+          if harmed == 0 { break }
+          lost = lines.at(masks.first_set_bit(harmed))
+          rest = [
+            Span { first: 0, end: lost.first },
+            Span { first: lost.end, end: rail.stops.count() },
+          ]
+          candidates = Candidates(rail, in_both(candidates.spans, rest))
+        }
+      })
+    }
+  }
+}
+
+fn in_both(some_spans: [Span], others: [Span]) -> Freedom {
+  var both = List<Span>(), a = 0, b = 0
+  while a < some_spans.size and b < others.size {
+    (first, end) =
+      (max(some_spans[a].first, others[b].first), min(some_spans[a].end, others[b].end))
+    if first < end { both.push(Span { first, end }) }
+    if some_spans[a].end == end { a += 1 } else { b += 1 }
+  }
+
+  both
+}
+
+// Returns the nearest of the allowed stops that hide the fewest lines.
+fn least_harmful(sights: Sights, rail: Rail, allowed: Freedom) -> Size {
+  candidates = Candidates(rail, allowed)
+  by_share = parallel.filled_by(shares, share => {
+    var changes = List.filled(rail.stops.count() + 1, 0), gaze = Gaze(sights)
+    no_curtains = Scenery([])
+    for seat in share..sights.house.size() by shares {
+      gaze.look(sights, seat, no_curtains)
+      tally(edit changes, candidates, rail, sights, seat, gaze.open)
+    }
+
+    changes
+  })
+
+  var hidden = 0
+  hidden_by_stop = List.filled_by(rail.stops.count(), stop => {
+    hidden += by_share.sum(changes => changes[stop])
+    hidden
+  })
+
+  stops =
+    allowed.flat_map(span => List<Size>.filled_by(span.end - span.first, at => span.first + at))
+  stops.min_by(stop => (hidden_by_stop[stop], rail.stops.rank(stop)))
+    else panic("a curtain may stay where it hangs")
+}
+
+// Adds 1 at the stop where each line comes to be hidden, and takes 1 away where that ends. It
+// leaves out the lines that no candidate hides.
+simd fn tally(
+  edit changes: [Int],
+  candidates: Candidates,
+  rail: Rail,
+  sights: Sights,
+  seat: Size,
+  open: [u64],
+) {
+  eye = sights.house.place(seat)
+  for group, boxes in sights.points.boxes {
+    each_bit(candidates.boxes_in_reach(rail, Fan(eye, boxes)), box => {
+      block = group * lanes + box
+      lines = rail.spans(eye, sights.points, block, open[block])
+      each_bit(candidates.harmed(lines), lane => {
+        span = lines.at(lane)
+        changes[span.first] += 1
+        changes[span.end] -= 1
+      })
+    })
+  }
+}
