@@ -2,10 +2,11 @@
 // of its stops, and the lamps then decide among those.
 import parallel
 import ./dancing
+import ./lamp_lines { Lines, Masker }
 import ./masking
-import ./scene { Curtain, Scene, Step, Target, is_slid }
-import ./shadows { Cover, Scenery }
+import ./scene { Curtain, Scene, Step, is_slid }
 import ./sights { Sights }
+import ./slides { Rail }
 
 // Returns the scene's curtains, in the same order, at their suggested positions.
 pub fn suggest(scene: Scene, step: Step) -> List<Curtain> {
@@ -25,35 +26,10 @@ pub fn suggest(scene: Scene, step: Step) -> List<Curtain> {
 fn choose(scene: Scene, step: Step) -> List<Size> {
   sights = Sights(scene)
   promise = dancing.promise(sights, scene.curtains, step)
-  options = List.filled_by(scene.curtains.size, at => {
-    curtain = scene.curtains[at]
-    stops = curtain.stops(step)
-    free = promise.freedoms[at].flat_map(
-      span => List<Size>.filled_by(span.end - span.first, n => span.first + n)
-    )
-    parallel.map(free.sorted_by(stop => stops.rank(stop)), stop => masking.Option {
-      stop,
-      travel: stops.slide(stop).abs(),
-      hides: lamps_hidden(sights, curtain.at_stop(step, stop), scene.lamps),
-    })
+  lines = Lines.of(sights)
+  maskers = parallel.filled_by(scene.curtains.size, at => {
+    Masker.of(Rail(scene.curtains[at], step), promise.freedoms[at], lines, sights, scene.lamps)
   })
 
-  // allow(slow-guard): it looks at each curtain once in a run.
-  masking.best_stops(options, sights.seats_by_lamp, promise.see_all_dancing)
-}
-
-fn lamps_hidden(sights: Sights, curtain: Curtain, lamps: [Target]) -> List<masking.Hidden> {
-  alone = Scenery([curtain.panel()])
-  var hidden = List<masking.Hidden>()
-  for lamp, among in sights.seats_by_lamp {
-    var open = copy among, covers = List<Cover>()
-    alone.cast(lamps[lamp].place, sights.house, edit open, edit covers)
-    if covers.is_empty() { continue }
-    hidden.push(masking.Hidden {
-      lamp,
-      seats: List.filled_by(open.size, at => among[at] & ~open[at]),
-    })
-  }
-
-  hidden
+  masking.best_stops(maskers, lines, promise.see_all_dancing)
 }

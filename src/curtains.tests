@@ -2,7 +2,7 @@ import random
 import ./geometry { Panel, Place }
 import ./grids { Grid }
 import ./plain_search
-import ./scene { Fixture, Seat, Track }
+import ./scene { Fixture, Seat, Target, Track }
 import ./views { View, plain_survey }
 
 const step = 700
