@@ -4,27 +4,28 @@ import parallel
 import ./dancing
 import ./lamp_lines { Lines, Masker }
 import ./masking
-import ./scene { Curtain, Scene, Step, is_slid }
+import ./scene { Curtain, Step, is_slid }
 import ./sights { Sights }
 import ./slides { Rail }
 
 // Returns the scene's curtains, in the same order, at their suggested positions.
-pub fn suggest(scene: Scene, step: Step) -> List<Curtain> {
-  claim result.size == scene.curtains.size
+pub fn suggest(sights: Sights, step: Step) -> List<Curtain> {
+  claim result.size == sights.scene.curtains.size
   claim every at, curtain in result {
-    track = scene.curtains[at].track
-    is_slid(curtain, scene.curtains[at])
+    track = sights.scene.curtains[at].track
+    is_slid(curtain, sights.scene.curtains[at])
       and track.left <= curtain.corner.x <= track.right
       and track.left <= curtain.opposite.x <= track.right
   }
 
-  chosen = choose(scene, step)
-  List.filled_by(scene.curtains.size, at => scene.curtains[at].at_stop(step, chosen[at]))
+  as_hung = sights.scene.curtains[..]
+  chosen = choose(sights, step)
+  List.filled_by(as_hung.size, at => as_hung[at].at_stop(step, chosen[at]))
 }
 
 // Returns a stop for each curtain.
-fn choose(scene: Scene, step: Step) -> List<Size> {
-  sights = Sights(scene)
+fn choose(sights: Sights, step: Step) -> List<Size> {
+  scene = sights.scene
   promise = dancing.promise(sights, scene.curtains, step)
   lines = Lines.of(sights)
   maskers = parallel.filled_by(scene.curtains.size, at => {

@@ -2,7 +2,7 @@ import random
 import ./geometry { Panel, Place }
 import ./grids { Grid }
 import ./plain_search
-import ./scene { Fixture, Seat, Target, Track }
+import ./scene { Fixture, Scene, Seat, Target, Track }
 import ./views { View, plain_survey }
 
 const step = 700
@@ -49,6 +49,8 @@ fn any_theater(seed: u64, seat_count: Int = 6, point_count: Int = 3) -> Scene {
   scene
 }
 
+fn suggest_for(scene: Scene, gap: Step) -> List<Curtain> { suggest(Sights(scene), gap) }
+
 fn views_with(scene: Scene, curtains: List<Curtain>) -> List<View> {
   plain_survey(Scene { ..scene, curtains })
 }
@@ -73,12 +75,12 @@ fn lamp_score(seen: [View]) -> (Int, Int) {
 
 test "no seat loses a point that it sees now" (seed: u64) {
   scene = any_theater(seed)
-  expect keeps_dancing(plain_survey(scene), views_with(scene, suggest(scene, step)))
+  expect keeps_dancing(plain_survey(scene), views_with(scene, suggest_for(scene, step)))
 }
 
 test "curtains move only to show more dancing or to hide more of the lamps" (seed: u64) {
   scene = any_theater(seed)
-  suggested = suggest(scene, step)
+  suggested = suggest_for(scene, step)
   before = plain_survey(scene)
   after = views_with(scene, suggested)
   expect suggested == scene.curtains
@@ -88,7 +90,7 @@ test "curtains move only to show more dancing or to hide more of the lamps" (see
 
 test "no move of one curtain hides the lamps better and shows the same dancing" (seed: u64) {
   scene = any_theater(seed)
-  suggested = suggest(scene, step)
+  suggested = suggest_for(scene, step)
   after = views_with(scene, suggested)
   for at, curtain in scene.curtains {
     for stop in plain_search.stops(curtain, step) {
@@ -109,7 +111,7 @@ test "if every curtain can get out of the dancers' way, they all do" (seed: u64)
     curtain => plain_search.stops(curtain, step)
       .any(stop => blocked_lines(views_with(scene, [stop])) == bare)
   ) {
-    expect blocked_lines(views_with(scene, suggest(scene, step))) == bare
+    expect blocked_lines(views_with(scene, suggest_for(scene, step))) == bare
   }
 }
 
@@ -131,29 +133,29 @@ fn one_seat(curtains: List<Curtain>) -> Scene {
 const long_track = Track { left: -1000, right: 12_000 }
 
 test "a curtain closes just far enough to hide a lamp" {
-  expect suggest(one_seat([leg(7000, 0, long_track)]), 100) == [leg(4000, 0, long_track)]
+  expect suggest_for(one_seat([leg(7000, 0, long_track)]), 100) == [leg(4000, 0, long_track)]
 }
 
 test "two curtains that hide the same dancer both open" {
-  suggested = suggest(one_seat([leg(-500, 0, long_track), leg(-500, 1000, long_track)]), 100)
+  suggested = suggest_for(one_seat([leg(-500, 0, long_track), leg(-500, 1000, long_track)]), 100)
   expect suggested == [leg(1000, 0, long_track), leg(100, 1000, long_track)]
 }
 
 test "a curtain isn't opened for a dancer that another has to hide anyway" {
   stuck = leg(-2500, 1000, Track { left: -2500, right: 500 })
   scene = one_seat([leg(-500, -2000, long_track), stuck])
-  expect suggest(scene, 100) == scene.curtains
+  expect suggest_for(scene, 100) == scene.curtains
 }
 
 test "the suggestion is the plain search's" (seed: u64) {
   scene = any_theater(seed)
-  expect suggest(scene, step) == plain_search.suggest(scene, step)
+  expect suggest_for(scene, step) == plain_search.suggest(scene, step)
 }
 
 test "the suggestion is the plain search's, with many blocks of seats or of points" {
   (seat_count, point_count) = each((1100, 2), (70, 70), (2, 1100))
   scene = any_theater(each(u64(1), 2, 3, 4), seat_count, point_count)
-  expect suggest(scene, step) == plain_search.suggest(scene, step)
+  expect suggest_for(scene, step) == plain_search.suggest(scene, step)
 }
 
 test "the suggestion is the plain search's, where lines graze edges" (grid: Grid, seed: u64) {
@@ -174,5 +176,5 @@ test "the suggestion is the plain search's, where lines graze edges" (grid: Grid
   scene.fixtures.push(Fixture { name: "", panel: grid.curtain(edit rng).panel() })
 
   grazing_step = grid.step(edit rng)
-  expect suggest(scene, grazing_step) == plain_search.suggest(scene, grazing_step)
+  expect suggest_for(scene, grazing_step) == plain_search.suggest(scene, grazing_step)
 }

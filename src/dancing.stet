@@ -36,7 +36,7 @@ pub fn promise(sights: Sights, curtains: [Curtain], step: Step) -> Promise {
   }
 
   stuck_rails = stuck.map(curtain => Rail(curtain, step))
-  allowed = harmless_stops(sights, Scenery(curtains.map(curtain => curtain.panel())), stuck_rails)
+  allowed = harmless_stops(sights, Scenery.of(curtains), stuck_rails)
   least_in_the_way = Scenery(List.filled_by(stuck.size, at => {
     stuck[at].at_stop(step, least_harmful(sights, stuck_rails[at], allowed[at])).panel()
   }))

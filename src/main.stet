@@ -5,15 +5,13 @@
 import cli
 import io
 import system
-import ./curtains
+import ./assessment { Assessment, assess, plain_assess }
 import ./geometry { max_millimeters }
 import ./meters { Meters }
 import ./reader { BadRow, Incomplete, Reader }
 import ./report
-import ./scene { Scene }
+import ./scene { Curtain, Scene, Step }
 import ./seat_map
-import ./survey as fast
-import ./views { View }
 
 type Files = List<cli.File> where it.size > 0
 type StepMeters = Meters where 0 < it.units <= max_millimeters, "must be from 0.001 to 500"
@@ -54,29 +52,25 @@ fn refuse_overwriting(map: cli.File, inputs: [cli.File]) {
   }
 }
 
-fn take_survey(scene: Scene, options: Options) -> List<View> {
-  if options.plain { views.plain_survey(scene) } else { fast.survey(scene) }
+fn summary(as_hung: [Curtain], found: Assessment) -> Text {
+  before = found.before else return report.counts([("As hung", found.survey.counts())])
+  report.counts([("As hung", before), ("Adjusted", found.survey.counts())])
+    + report.moves(as_hung, found.curtains)
 }
 
 fn run(options: Options) {
-  as_hung = read_scene(options.files)
+  var scene = read_scene(options.files)
   if options.map is some(map) { refuse_overwriting(map, options.files) }
 
-  var scene = copy as_hung, survey = take_survey(as_hung, options)
-  var output = report.counts([("As hung", survey)])
-  if not options.keep_curtains and not as_hung.curtains.is_empty() {
-    scene.curtains = curtains.suggest(as_hung, options.step.units)
-    before = replace(edit survey, take_survey(scene, options))
-    output = report.counts([("As hung", before), ("Adjusted", survey)])
-      + report.moves(as_hung.curtains, scene.curtains)
-  }
-
+  step: Step? = if options.keep_curtains { none } else { options.step.units }
+  found = if options.plain { plain_assess(scene, step) } else { assess(scene, step) }
+  as_hung = replace(edit scene.curtains, found.curtains)
   if options.map is some(file) {
-    drawing = seat_map.draw(scene, as_hung.curtains, survey)
+    drawing = seat_map.draw(scene, as_hung, found.survey)
     io.save(file.path(), drawing) catch e { fail Failure.write_failed("{e}") }
   }
 
-  output.add(report.explanations(scene, survey))
+  output = summary(as_hung, found) + report.explanations(scene, found.survey)
   io.with_stdout(add => add(output)) catch e {
     fail Failure.write_failed("the output is incomplete: {e.text()}")
   }

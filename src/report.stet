@@ -1,21 +1,9 @@
 // Puts a survey into words.
 import unicode
 import ./meters
+import ./restrictions { Counts, Restriction, Survey }
 import ./scene { Curtain, Scene }
-import ./views { Verdict, View }
-
-// The seats that share one restricted view.
-pub data Restriction { view: View, seats: List<Size> }
-
-// Groups the restricted seats by their view, in the order of each group's first seat.
-pub fn restrictions(survey: [View]) -> List<Restriction> {
-  var seats_by_view = Map<View, List<Size>>()
-  for seat, view in survey {
-    if view.verdict() != :clear { seats_by_view.get_or_insert(view, []).push(seat) }
-  }
-
-  seats_by_view.map((view, seats) => Restriction { view, seats })
-}
+import ./views { Verdict }
 
 // Names the seats, as in "Stalls A1, A2; Circle A1".
 pub fn seat_names(scene: Scene, seats: [Size]) -> Text {
@@ -29,28 +17,27 @@ pub fn seat_names(scene: Scene, seats: [Size]) -> Text {
 }
 
 // Returns a line for each panel that's in the way, and one for the lamps that are in sight.
-pub fn reasons(scene: Scene, view: View) -> List<Text> {
-  var by_panel = Map<Size, List<Str>>()
-  for blocked in view.blocked {
-    by_panel.get_or_insert(blocked.panel, []).push(scene.points[blocked.point].name)
-  }
+pub fn reasons(scene: Scene, restriction: Restriction) -> List<Text> {
+  var lines = restriction.losses.map(loss => {
+    names = loss.points.map(point => scene.points[point].name)
+    "Hidden by {scene.panel_name(loss.panel)}: {names.join(", ")}"
+  })
 
-  var lines =
-    by_panel.map((panel, points) => "Hidden by {scene.panel_name(panel)}: {points.join(", ")}")
-  if not view.lamps_seen.is_empty() {
-    lines.push("Lamps in sight: {view.lamps_seen.map(lamp => scene.lamps[lamp].name).join(", ")}")
+  if not restriction.lamps_seen.is_empty() {
+    names = restriction.lamps_seen.map(lamp => scene.lamps[lamp].name)
+    lines.push("Lamps in sight: {names.join(", ")}")
   }
 
   lines
 }
 
 // Returns a table of seat counts, with a column for each titled survey.
-pub fn counts(columns: [(Str, [View])]) -> Text {
+pub fn counts(columns: [(Str, Counts)]) -> Text {
   var rows: List<List<Text>> = [["Seats"]]
   for (title, _) in columns { rows[0].push(title) }
   for verdict in Verdict.all {
     var row: List<Text> = [verdict.label]
-    for (_, survey) in columns { row.push("{views.count(survey, verdict)}") }
+    for (_, seats) in columns { row.push("{seats.of(verdict)}") }
     rows.push(row)
   }
 
@@ -80,11 +67,11 @@ pub fn moves(as_hung: [Curtain], suggested: [Curtain]) -> Text {
   text
 }
 
-pub fn explanations(scene: Scene, survey: [View]) -> Text {
+pub fn explanations(scene: Scene, survey: Survey) -> Text {
   var text = ""
-  for index, restriction in restrictions(survey) {
+  for index, restriction in survey.restrictions {
     text.add("\n{index + 1}. {seat_names(scene, restriction.seats)}\n")
-    for reason in reasons(scene, restriction.view) { text.add("   {reason}\n") }
+    for reason in reasons(scene, restriction) { text.add("   {reason}\n") }
   }
 
   text

@@ -4,9 +4,10 @@ import markup
 import unicode/wrapping
 import ./geometry { Panel, Place }
 import ./layout { Frame, Spot, label_font_size, place_label, spot, text_width }
-import ./report { Restriction }
+import ./report
+import ./restrictions { Counts, Restriction, Survey }
 import ./scene { Curtain, Scene }
-import ./views { Verdict, View }
+import ./views { Verdict }
 
 const margin = 30
 const min_width = 940
@@ -18,11 +19,10 @@ const head_height = 2000  // in millimeters
 const style: Html = embed "seat_map_style.svg"
 
 // `scene` has the curtains that `survey` was taken with, and `as_hung` has them as they were given.
-pub fn draw(scene: Scene, as_hung: [Curtain], survey: [View]) -> Text {
-  restrictions = report.restrictions(survey)
+pub fn draw(scene: Scene, as_hung: [Curtain], survey: Survey) -> Text {
   var plan = Plan { shapes: "", frame: spot(scene.seats[0].eye).padded(0) }
   plan.add_stage(scene, as_hung)
-  plan.add_seats(scene, survey, restrictions)
+  plan.add_seats(scene, survey)
   plan.add_labels(scene)
 
   plan_width = plan.frame.right - plan.frame.left
@@ -32,13 +32,13 @@ pub fn draw(scene: Scene, as_hung: [Curtain], survey: [View]) -> Text {
 
   var notes = Notes { shapes: "", width, y: plan_y + plan.frame.bottom + margin }
   if scene.curtains != as_hung { notes.add_curtains(as_hung, scene.curtains) }
-  notes.add_restrictions(scene, restrictions)
+  notes.add_restrictions(scene, survey.restrictions)
 
   height = notes.y + margin
   page: Html = """
     <svg xmlns="http://www.w3.org/2000/svg" width="{width}" height="{height}" viewBox="0 0 {width} {height}">
     {style}<rect class="page" width="{width}" height="{height}"/>
-    {header(survey)}
+    {header(survey.counts())}
     <g transform="translate({plan_x} {plan_y})">
     {plan.shapes}</g>
     {notes.shapes}</svg>
@@ -47,10 +47,10 @@ pub fn draw(scene: Scene, as_hung: [Curtain], survey: [View]) -> Text {
   page.xml()
 }
 
-fn header(survey: [View]) -> Html {
+fn header(counts: Counts) -> Html {
   var keys = List<Html>(), x = margin + 10
   for verdict in Verdict.all {
-    label = "{verdict.label}: {views.count(survey, verdict)}"
+    label = "{verdict.label}: {counts.of(verdict)}"
     keys.push("""
       {badge(Spot { x, y: 68 }, verdict, "")}<text class="note" x="{x + 16}" y="73">{label}</text>
       """)
@@ -155,7 +155,7 @@ fn Plan.add_labels(edit self, scene: Scene) {
   }
 }
 
-fn Plan.add_seats(edit self, scene: Scene, survey: [View], restrictions: [Restriction]) {
+fn Plan.add_seats(edit self, scene: Scene, survey: Survey) {
   sections = layout.sections(scene.seats)
   for name, section in sections {
     frame = section.frame
@@ -166,26 +166,21 @@ fn Plan.add_seats(edit self, scene: Scene, survey: [View], restrictions: [Restri
       """)
   }
 
-  var numbers = List<Text>.filled(scene.seats.size, "")
-  for index, restriction in restrictions {
-    for seat in restriction.seats { numbers[seat] = "{index + 1}" }
-  }
-
   for index, seat in scene.seats {
     true_spot = spot(seat.eye)
     at = Spot { ..true_spot, y: true_spot.y + sections[seat.section].drop }
     @seat_marks.push(Frame { ..at.padded(10), bottom: at.y + 18 })
-    verdict = survey[index].verdict()
-    reasons = if verdict == :clear {
-      "Clear"
+    note = survey.note_by_seat[index]
+    (verdict, number, reasons) = if survey.restrictions.get(note - 1) is some(restriction) {
+      (restriction.verdict(), "{note}", report.reasons(scene, restriction).join("\n"))
     } else {
-      report.reasons(scene, survey[index]).join("\n")
+      (Verdict.clear, "", "Clear")
     }
 
     // A longer name would run into its neighbor's.
     caption = if text_width(seat.name, 7) <= 22 { seat.name[..] } else { "" }
     @shapes.add("""
-      <g><title>{seat.section} {seat.name}\n{reasons}</title>{badge(at, verdict, numbers[index])}<text class="seat" x="{at.x}" y="{at.y + 17}">{caption}</text></g>
+      <g><title>{seat.section} {seat.name}\n{reasons}</title>{badge(at, verdict, number)}<text class="seat" x="{at.x}" y="{at.y + 17}">{caption}</text></g>
 
       """)
   }
@@ -215,11 +210,9 @@ fn Notes.add_curtains(edit self, as_hung: [Curtain], suggested: [Curtain]) {
 
 fn Notes.add_restrictions(edit self, scene: Scene, restrictions: [Restriction]) {
   for index, restriction in restrictions {
-    @shapes.add(
-      badge(Spot { x: margin + 10, y: @y + 9 }, restriction.view.verdict(), "{index + 1}")
-    )
+    @shapes.add(badge(Spot { x: margin + 10, y: @y + 9 }, restriction.verdict(), "{index + 1}"))
     @add_text(report.seat_names(scene, restriction.seats), "heading", 28)
-    for reason in report.reasons(scene, restriction.view) { @add_text(reason, "note", 28) }
+    for reason in report.reasons(scene, restriction) { @add_text(reason, "note", 28) }
     @y += 8
   }
 }

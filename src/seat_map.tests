@@ -1,5 +1,5 @@
 import ./scene { Fixture, Seat, Target }
-import ./views { Blocked }
+import ./views { Blocked, View }
 
 type Index = Int where 0 <= it < 2
 
@@ -41,8 +41,8 @@ test "each seat has its color and its reasons, and its number leads to its note"
   }
 
   scene = theater(survey.size)
-  map = draw(scene, [], survey)
-  explanations = report.explanations(scene, survey) + "\n"
+  map = draw(scene, [], Survey.of(survey))
+  explanations = report.explanations(scene, Survey.of(survey)) + "\n"
   for seat, view in survey {
     mark = between(map, "<title>Stalls A{seat}\n", "</text></g>")
     expect mark.contains("<g class=\"{view.verdict().name}\">")
@@ -75,6 +75,6 @@ test "each seat has its color and its reasons, and its number leads to its note"
 test "a name can't add markup" {
   var scene = theater(1)
   scene.points[0].name = "<script> & co"
-  map = draw(scene, [], [View { blocked: [Blocked { point: 0, panel: 0 }] }])
+  map = draw(scene, [], Survey.of([View { blocked: [Blocked { point: 0, panel: 0 }] }]))
   expect map.contains("&lt;script&gt; &amp; co") and not map.contains("<script")
 }

@@ -12,6 +12,7 @@ import ./cloud {
   Block, Bounds, Cloud, Triple, Triples, block_size, each_bit, lanes, lesser, rounding_allowance,
 }
 import ./geometry { Offset, Panel, Place, max_millimeters }
+import ./scene { Curtain }
 
 // 16 panels. `used` has a bit for each lane that holds one.
 type Rack {
@@ -37,6 +38,10 @@ pub fn Scenery.new(take panels: List<Panel>) -> Scenery {
   }
 
   Scenery { panels, racks }
+}
+
+pub fn Scenery.of(curtains: [Curtain]) -> Scenery {
+  Scenery(curtains.map(curtain => curtain.panel()))
 }
 
 // The places of one block that a panel is the first to hide.

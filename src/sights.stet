@@ -6,6 +6,7 @@ import ./scene { Scene }
 import ./shadows { Cover, Scenery }
 
 pub type Sights {
+  pub readonly scene: read Scene,
   pub readonly house: Cloud,  // the seats' eyes. A seat is known here by its slot.
   pub readonly points: Cloud,
   pub readonly covers_by_seat: List<List<Cover>>,  // the points that the fixtures hide
@@ -40,7 +41,7 @@ pub fn Sights.new(scene: Scene) -> Sights {
     seats
   })
 
-  Sights { house, points, covers_by_seat, seats_by_lamp }
+  Sights { scene, house, points, covers_by_seat, seats_by_lamp }
 }
 
 // Looks from one seat after another, without new lists for each.

@@ -1,44 +1,151 @@
-// What each seat can see, worked out on vectors and on all cores.
+// What each seat can see past the curtains, worked out on vectors and on all cores.
 import parallel
 import ./cloud { Cloud, block_size, each_bit, each_member }
-import ./geometry { Place }
-import ./scene { Scene, Target }
+import ./restrictions { Counts, Loss, Restriction, Survey, verdict_for }
+import ./scene { Curtain }
 import ./shadows { Cover, Scenery }
-import ./views { Blocked, View, plain_survey }
+import ./sights { Gaze, Sights }
 
-pub fn house_of(scene: Scene) -> Cloud { Cloud(scene.seats.size, at => scene.seats[at].eye) }
-
-// Returns the set of the seats that see a target.
-pub fn seen_from(house: Cloud, scenery: Scenery, target: Place) -> List<u64> {
-  var seats = house.everything(), covers = List<Cover>()
-  scenery.cast(target, house, edit seats, edit covers)
-  seats
-}
-
-// Returns the view from each seat.
-pub fn survey(scene: Scene) -> List<View> {
-  tested claim same as plain_survey
-
-  scenery = Scenery(scene.panels())
-  points = Cloud(scene.points.size, at => scene.points[at].place)
-  var views = parallel.map(scene.seats, seat => {
-    var open = points.everything(), covers = List<Cover>(), view = View {}
-    scenery.cast(seat.eye, points, edit open, edit covers)
-    for cover in covers {
-      each_bit(cover.places, lane => view.blocked.push(Blocked {
-        point: points.index_by_slot[Int(cover.block) * block_size + lane],
-        panel: cover.panel,
-      }))
-    }
-
-    view.blocked.sort_by_int(blocked => blocked.point)
-    view
-  })
-
-  house = house_of(scene)
-  for lamp, seats in parallel.map(scene.lamps, lamp => seen_from(house, scenery, lamp.place)) {
-    each_member(seats, slot => views[house.index_by_slot[slot]].lamps_seen.push(lamp))
+// Counts the seats, without working out what each one loses.
+pub fn counts(sights: Sights, curtains: [Curtain]) -> Counts {
+  scenery = Scenery.of(curtains)
+  var see_a_lamp = List.filled(sights.house.blocks.size, u64(0))
+  for seats in lamps_past(sights, scenery) {
+    for block, mask in seats { see_a_lamp[block] |= mask }
   }
 
-  views
+  see_all_dancing = sights.see_all_dancing(scenery)
+  var found = Counts {}
+  for block, everyone in sights.house.everything() {
+    for loses_dancing in [false, true] {
+      seats = if loses_dancing {
+        everyone & ~see_all_dancing[block]
+      } else {
+        see_all_dancing[block]
+      }
+
+      found.add(verdict_for(loses_dancing, false), (seats & ~see_a_lamp[block]).count_ones())
+      found.add(verdict_for(loses_dancing, true), (seats & see_a_lamp[block]).count_ones())
+    }
+  }
+
+  found
+}
+
+// Returns, for each lamp, the seats that see it.
+fn lamps_past(sights: Sights, curtains: Scenery) -> List<List<u64>> {
+  parallel.filled_by(sights.seats_by_lamp.size, lamp => {
+    var seats = copy sights.seats_by_lamp[lamp], covers = List<Cover>()
+    curtains.cast(sights.scene.lamps[lamp].place, sights.house, edit seats, edit covers)
+    seats
+  })
+}
+
+// What one seat sees, besides what the fixtures hide. `fingerprint` covers those too.
+data Outlook { curtain_covers: List<Cover> = [], lamps_seen: List<u32> = [], fingerprint: u64 = 0 }
+
+pub fn survey(sights: Sights, curtains: [Curtain]) -> Survey {
+  outlooks = outlooks_past(sights, Scenery.of(curtains))
+  var slot_by_seat = List<Size>.filled(outlooks.size, 0)
+  for slot, seat in sights.house.index_by_slot { slot_by_seat[seat] = slot }
+
+  var note_by_seat = List<Size>.filled(outlooks.size, 0), seats_by_note = List<List<Size>>()
+  var note_by_key = Map<u64, Size>()
+  for seat, slot in slot_by_seat {
+    (covers, outlook) = (sights.covers_by_seat[slot][..], outlooks[slot])
+    if covers.is_empty() and outlook == Outlook {} { continue }
+
+    // If another view has the same fingerprint, this one takes the next key that's free.
+    var key = outlook.fingerprint
+    loop {
+      note = note_by_key.get_or_insert(key, seats_by_note.size + 1)
+      note_by_seat[seat] = note
+      if note > seats_by_note.size {
+        seats_by_note.push([seat])
+        break
+      }
+
+      other = slot_by_seat[seats_by_note[note - 1][0]]
+      if sights.covers_by_seat[other] == covers and outlooks[other] == outlook {
+        seats_by_note[note - 1].push(seat)
+        break
+      }
+
+      key +%= 1
+    }
+  }
+
+  restrictions = parallel.map(seats_by_note, seats => {
+    slot = slot_by_seat[seats[0]]
+    var losses = List<Loss>()
+    add_losses(edit losses, sights.covers_by_seat[slot], sights.points, 0)
+    add_losses(
+      edit losses,
+      outlooks[slot].curtain_covers,
+      sights.points,
+      sights.scene.fixtures.size,
+    )
+    losses.sort_by(loss => loss.points[0])
+    Restriction { losses, lamps_seen: outlooks[slot].lamps_seen, seats }
+  })
+
+  Survey { restrictions, note_by_seat }
+}
+
+// Returns an outlook for each slot of the house.
+fn outlooks_past(sights: Sights, curtains: Scenery) -> List<Outlook> {
+  seats_by_lamp = lamps_past(sights, curtains)
+  var outlooks = List.filled(sights.house.size(), Outlook {})
+  outlooks.parallel_chunks(block_size, (first, edit block) => {
+    for lamp, seats in seats_by_lamp {
+      each_bit(seats[first / block_size], lane => block[lane].lamps_seen.push(u32(lamp)))
+    }
+
+    var gaze = Gaze(sights)
+    for lane, edit outlook in block {
+      gaze.look(sights, first + lane, curtains)
+      outlook.curtain_covers = gaze.covers
+      for cover in sights.covers_by_seat[first + lane] {
+        outlook.mix_in(cover.places ^ cover.panel)
+      }
+
+      for cover in gaze.covers { outlook.mix_in(cover.places ^ cover.panel) }
+      for at in 0..outlook.lamps_seen.size { outlook.mix_in(outlook.lamps_seen[at]) }
+    }
+  })
+
+  outlooks
+}
+
+fn Outlook.mix_in(edit self, part: u64) {
+  @fingerprint = (@fingerprint.rotate_left(29) +% part +% 1) *% 0x9e37_79b9_7f4a_7c15
+}
+
+// Adds a loss for each panel in `covers`, whose numbers start from `first_panel` in the scene.
+fn add_losses(edit losses: List<Loss>, covers: [Cover], cloud: Cloud, first_panel: Size) {
+  if covers.is_empty() { return }
+
+  // A set of bits puts the points back in the scene's order.
+  var hidden = List.filled(cloud.blocks.size, u64(0)), count = 0
+  for at, cover in covers {
+    indexes = cloud.index_by_slot[Int(cover.block) * block_size..]
+    each_bit(cover.places, lane => {
+      point = Int(indexes[lane])
+      hidden[point / 64] |= u64(1) << (point % 64)
+    })
+
+    count += cover.places.count_ones()
+    if at + 1 < covers.size and covers[at + 1].panel == cover.panel { continue }
+
+    var points = List.filled(count, u32(0))
+    count = 0
+    each_member(hidden, point => {
+      points[count] = u32(point)
+      count += 1
+    })
+
+    losses.push(Loss { panel: first_panel + cover.panel, points })
+    hidden.fill(0)
+    count = 0
+  }
 }

@@ -1,5 +1,5 @@
 import random
-import ./geometry { Panel, max_millimeters }
+import ./geometry { Panel, Place, max_millimeters }
 import ./grids { Grid }
 import ./scene { Fixture, Seat, Target }
 
@@ -25,7 +25,23 @@ fn scattered_scene(grid: Grid, seat_count: Int, seed: u64, point_count: Int = 4)
     scene.fixtures.push(Fixture { name: "", panel })
   }
 
+  for _ in 0..rng.below(3) { scene.curtains.push(grid.curtain(edit rng)) }
   scene
+}
+
+fn expect_plain(scene: Scene) {
+  expected = Survey.of(plain_survey(scene))
+  expect assess(scene, none).survey == expected
+  expect fast.counts(Sights(scene), scene.curtains) == expected.counts()
+}
+
+test "the counts before a search, and the survey after it, equal the plain ones" (
+  grid: Grid,
+  seed: u64,
+) {
+  var rng = random.new(seed)
+  (scene, step) = (scattered_scene(grid, 9, seed), grid.step(edit rng))
+  expect assess(scene, step) == plain_assess(scene, step)
 }
 
 test "the survey equals the plain one, where lines graze edges" (
@@ -34,17 +50,17 @@ test "the survey equals the plain one, where lines graze edges" (
   seed: u64,
 ) {
   scene = scattered_scene(grid, seat_count, seed)
-  expect survey(scene) == plain_survey(scene)
+  expect_plain(scene)
 }
 
 test "the survey equals the plain one, however full the last block is" {
   scene = scattered_scene(each(Grid.all), each(0, 1, 2, 63, 64, 65, 128, 1000), 7)
-  expect survey(scene) == plain_survey(scene)
+  expect_plain(scene)
 }
 
 test "the survey equals the plain one, with many blocks of points" {
   scene = scattered_scene(each(Grid.all), 5, 7, point_count: each(63, 64, 65, 1100))
-  expect survey(scene) == plain_survey(scene)
+  expect_plain(scene)
 }
 
 test "nothing overflows when every place is at a limit" (seed: u64) {
@@ -65,5 +81,5 @@ test "nothing overflows when every place is at a limit" (seed: u64) {
     ],
   }
 
-  expect survey(scene) == plain_survey(scene)
+  expect_plain(scene)
 }
