@@ -70,8 +70,9 @@ fn run(options: Options) {
     io.save(file.path(), drawing) catch e { fail Failure.write_failed("{e}") }
   }
 
-  output = summary(as_hung, found) + report.explanations(scene, found.survey)
-  io.with_stdout(add => add(output)) catch e {
+  // `add` can't be called while another core fills a page, but Stdout.write can.
+  top = summary(as_hung, found)
+  io.with_stdout(_ => report.write(top, scene, found.survey, page => Stdout.write(page))) catch e {
     fail Failure.write_failed("the output is incomplete: {e.text()}")
   }
 }

@@ -1,19 +1,26 @@
 // Puts a survey into words.
+import io
 import unicode
 import ./meters
+import ./pages { Page, Phrases }
 import ./restrictions { Counts, Restriction, Survey }
 import ./scene { Curtain, Scene }
 import ./views { Verdict }
 
 // Names the seats, as in "Stalls A1, A2; Circle A1".
 pub fn seat_names(scene: Scene, seats: [Size]) -> Text {
-  var by_section = Map<Text, List<Str>>()
-  for at in seats {
-    seat = scene.seats[at]
-    by_section.get_or_insert(seat.section, []).push(seat.name)
-  }
+  section = scene.seats[seats[0]].section[..]
+  if seats.all(at => scene.seats[at].section == section) { return section_names(scene, seats) }
+  seats
+    .group_by(at => scene.seats[at].section)
+    .map((_, own) => section_names(scene, own))
+    .join("; ")
+}
 
-  by_section.map((section, names) => "{section} {names.join(", ")}").join("; ")
+fn section_names(scene: Scene, seats: [Size]) -> Text {
+  var text = "{scene.seats[seats[0]].section} {scene.seats[seats[0]].name}"
+  for at in seats[1..] { text.add(", {scene.seats[at].name}") }
+  text
 }
 
 // Returns a line for each panel that's in the way, and one for the lamps that are in sight.
@@ -67,12 +74,51 @@ pub fn moves(as_hung: [Curtain], suggested: [Curtain]) -> Text {
   text
 }
 
-pub fn explanations(scene: Scene, survey: Survey) -> Text {
-  var text = ""
-  for index, restriction in survey.restrictions {
-    text.add("\n{index + 1}. {seat_names(scene, restriction.seats)}\n")
-    for reason in reasons(scene, restriction) { text.add("   {reason}\n") }
+// The phrases that reasons are made of. Each ends with what follows it in a list.
+pub data Wording { openings: Phrases, points: Phrases, lamps: Phrases }
+
+// `push` adds a phrase from its text and its ending.
+pub fn Wording.new(scene: Scene, push: fn(edit Phrases, Str, Str)) -> Wording {
+  var wording = Wording { openings: Phrases(), points: Phrases(), lamps: Phrases() }
+  for panel in 0..scene.fixtures.size + scene.curtains.size {
+    push(edit wording.openings, "Hidden by {scene.panel_name(panel)}", ": ")
   }
 
-  text
+  push(edit wording.openings, "Lamps in sight", ": ")
+  for point in scene.points { push(edit wording.points, point.name, ", ") }
+  for lamp in scene.lamps { push(edit wording.lamps, lamp.name, ", ") }
+  wording
+}
+
+// Adds a line for each panel that's in the way, and one for the lamps that are in sight. Each has
+// `lead` before it.
+pub fn Wording.add_reasons(self, edit page: Page, restriction: Restriction, lead: Str) {
+  for loss in restriction.losses {
+    page.add(lead)
+    page.add_phrase(@openings, loss.panel)
+    page.add_phrases(@points, loss.points)
+    page.drop(", ".size)
+  }
+
+  if not restriction.lamps_seen.is_empty() {
+    page.add(lead)
+    page.add_phrase(@openings, @openings.count() - 1)
+    page.add_phrases(@lamps, restriction.lamps_seen)
+    page.drop(", ".size)
+  }
+}
+
+// Writes the summary, and then a numbered note for each restricted view.
+pub fn write(summary: Str, scene: Scene, survey: Survey, out: nonblocking fn([u8]) fails io.Error) {
+  wording = Wording(scene, (edit phrases, text, ending) => phrases.push(text, ending))
+  pages.stream(survey.restrictions.size + 1, (note, edit page) => {
+    if note == 0 { return page.add(summary) }
+    restriction = survey.restrictions[note - 1]
+    page.add("\n")
+    page.add_int(note)
+    page.add(". ")
+    page.add(seat_names(scene, restriction.seats))
+    wording.add_reasons(edit page, restriction, "\n   ")
+    page.add("\n")
+  }, out)
 }

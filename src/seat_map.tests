@@ -1,3 +1,4 @@
+import ./plain_report
 import ./scene { Fixture, Seat, Target }
 import ./views { Blocked, View }
 
@@ -42,7 +43,7 @@ test "each seat has its color and its reasons, and its number leads to its note"
 
   scene = theater(survey.size)
   map = draw(scene, [], Survey.of(survey))
-  explanations = report.explanations(scene, Survey.of(survey)) + "\n"
+  explanations = plain_report.explanations(scene, Survey.of(survey)) + "\n"
   for seat, view in survey {
     mark = between(map, "<title>Stalls A{seat}\n", "</text></g>")
     expect mark.contains("<g class=\"{view.verdict().name}\">")

@@ -1,0 +1,133 @@
+// The report and the map run to megabytes, so they're written a page at a time, from buffers that
+// are used again. One core fills the next page while another hands the last one to the system.
+import hint
+import io
+
+// A buffer that text is added to. Only its first `size` bytes count, so a short piece can be copied
+// with a whole vector, and whatever comes next overwrites the excess.
+pub type Page { bytes: List<u8> = [], pub readonly size: Size = 0 }
+
+// How many bytes are copied at once. That many have to follow the start of a padded piece.
+pub const stride = 32
+
+pub fn Page.new() -> Page { Page {} }
+
+pub fn Page.contents(self) -> [u8] { @bytes[..@size] }
+
+pub inline fn Page.make_room(edit self, more: Size) {
+  if @size + more + stride > @bytes.size { @grow(more + stride) }
+}
+
+fn Page.grow(edit self, more: Size) {
+  hint.no_inline()
+
+  @bytes.grow_to(@size + more + 4096, 0)
+}
+
+pub inline fn Page.add(edit self, text: [u8]) {
+  @make_room(text.size)
+  @bytes[@size..][..text.size].copy_from(text)
+  @size += text.size
+}
+
+// Takes back the last bytes that were added.
+pub inline fn Page.drop(edit self, count: Size) { @size -= count }
+
+pub fn Page.add_int(edit self, number: Int) {
+  if not (-100_000_000 < number < 100_000_000) { return @add("{number}") }
+
+  @make_room(9)
+  @bytes[@size] = '-'
+  at = @size + Int(number < 0)
+
+  // Each step splits every group of digits in two, until each of the eight has a byte.
+  whole = u64(number.abs())
+  fours = (whole / 10_000) | ((whole % 10_000) << 32)
+  hundreds = ((fours * 10_486) >> 20) & 0x7f_0000_007f
+  twos = hundreds | ((fours - hundreds * 100) << 16)
+  tens = ((twos * 103) >> 10) & 0x000f_000f_000f_000f
+  digits = tens | ((twos - tens * 10) << 8)
+
+  zeros = min(digits.trailing_zeros() / 8, 7)
+  @bytes.store_le64(at, (digits | 0x3030_3030_3030_3030) >> (8 * zeros))
+  @size = at + 8 - zeros
+}
+
+// Pieces of text that are added again and again, such as the points' names.
+pub type Phrases { padded: List<u8> = List.filled(stride, 0), starts: List<Size> = [0] }
+
+pub fn Phrases.new() -> Phrases { Phrases {} }
+
+pub fn Phrases.count(self) -> Size { @starts.size - 1 }
+
+// Adds one phrase, which is made of two parts.
+pub fn Phrases.push(edit self, text: [u8], ending: [u8]) {
+  @padded.truncate(@padded.size - stride)
+  @padded.extend(text)
+  @padded.extend(ending)
+  @starts.push(@padded.size)
+  @padded.extend([u8(0); stride])
+}
+
+pub inline fn Page.add_phrase(edit self, phrases: Phrases, number: Size) {
+  @make_room(phrases.starts[number + 1] - phrases.starts[number])
+  @size = phrases.put(number, edit @bytes, @size)
+}
+
+// Adds these phrases, none of which may come twice.
+pub inline fn Page.add_phrases(edit self, phrases: Phrases, numbers: [u32]) {
+  @make_room(phrases.padded.size)
+  @size = phrases.put_all(numbers, edit @bytes, @size)
+}
+
+fn Phrases.put_all(self, numbers: [u32], edit bytes: [u8], from: Size) -> Size {
+  var at = from
+  for number in numbers { at = @put(number, edit bytes, at) }
+  at
+}
+
+// Returns where the phrase ends.
+inline fn Phrases.put(self, number: Size, edit bytes: [u8], at: Size) -> Size {
+  (start, end) = (@starts[number], @starts[number + 1])
+  if end - start <= stride {
+    bytes[at..at + stride].copy_from(@padded[start..start + stride])
+  } else {
+    bytes[at..at + (end - start)].copy_from(@padded[start..end])
+  }
+
+  at + (end - start)
+}
+
+// Files are written fastest in large pieces that start at a multiple of their size.
+pub const page_size = 256 * 1024
+
+// Passes to `write` all that `render` adds for the items 0 to `count - 1`. Each piece but the last
+// is a multiple of `unit` in size.
+pub inline fn stream(
+  count: Size,
+  render: pure fn(Size, edit Page),
+  write: nonblocking fn([u8]) fails io.Error,
+  unit: Size = page_size,
+) {
+  var pages: List<Page> = [Page(), Page()], left_over = List<u8>(), next = 0
+  _ = pages.pipeline(
+    Int.max_value(),
+    (_, edit page) => {
+      page.drop(page.size)
+      page.add(left_over)
+      while page.size < unit and next < count {
+        render(next, edit page)
+        next += 1
+      }
+
+      left_over.clear()
+      if next < count {
+        left_over.extend(page.contents().last_items(page.size % unit))
+      }
+
+      page.drop(left_over.size)
+      page.size > 0
+    },
+    (_, edit page) => write(page.contents()),
+  )
+}

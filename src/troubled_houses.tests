@@ -1,0 +1,78 @@
+// Makes up scenes and surveys that are awkward to put into words.
+import random
+import ./geometry { Panel, Place }
+import ./restrictions { Survey }
+import ./scene { Fixture, Scene, Seat, Target }
+import ./views { Blocked, View }
+
+const name_parts: List<Text> = [
+  "a",
+  "feet",
+  " ",
+  " ",
+  "  ",
+  ",",
+  "<&>",
+  "'\"",
+  "é",
+  "白鳥",
+  "\u{301}",
+  "\u{a0}",
+  "\u{fffe}",
+  "❤\u{fe0f}",
+]
+
+// As the reader requires, a name isn't empty, and has no space at either end.
+fn any_name(edit rng: random.Rng) -> Text {
+  var name = ""
+  for _ in 0..rng.below(7) { name.add(name_parts[rng.below(name_parts.size)]) }
+  if rng.below(15) == 0 { name.add("w".repeat(rng.below(130))) }
+  if name.trim().is_empty() { "x" } else { name.trim() }
+}
+
+fn any_place(edit rng: random.Rng, reach: Int) -> Place {
+  Place { x: rng.below(2 * reach) - reach, y: rng.below(2 * reach) - reach, z: rng.below(4000) }
+}
+
+pub fn troubled_house(seed: u64) -> (Scene, Survey) {
+  var rng = random.new(seed), scene = Scene {}
+  reach = [500, 3000, 20_000][rng.below(3)]
+  sections = List.filled_by(3, _ => any_name(edit rng))
+  for _ in 0..=rng.below(12) {
+    section = sections[rng.below(3)]
+    scene.seats.push(Seat { section, name: any_name(edit rng), eye: any_place(edit rng, reach) })
+  }
+
+  for _ in 0..=rng.below(40) {
+    scene.points.push(Target { name: any_name(edit rng), place: any_place(edit rng, reach) })
+  }
+
+  for _ in 0..rng.below(12) {
+    scene.lamps.push(Target { name: any_name(edit rng), place: any_place(edit rng, reach) })
+  }
+
+  for _ in 0..=rng.below(3) {
+    panel = Panel.upright(any_place(edit rng, reach), any_place(edit rng, reach))
+    scene.fixtures.push(Fixture { name: any_name(edit rng), panel })
+  }
+
+  views = List.filled_by(5, _ => any_view(edit rng, scene))
+  survey = Survey.of(scene.seats.map(_ => views[rng.below(5)]))
+  (scene, survey)
+}
+
+fn any_view(edit rng: random.Rng, scene: Scene) -> View {
+  var view = View {}
+  (loses_dancing, sees_lamps) = (rng.below(3) > 0, rng.below(2) > 0)
+  for point in 0..scene.points.size {
+    if loses_dancing and rng.below(3) > 0 {
+      view.blocked.push(Blocked { point, panel: rng.below(scene.fixtures.size) })
+    }
+  }
+
+  for lamp in 0..scene.lamps.size {
+    if sees_lamps and rng.below(3) > 0 { view.lamps_seen.push(lamp) }
+  }
+
+  view
+}
