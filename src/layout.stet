@@ -28,7 +28,7 @@ pub fn Frame.joined(self, other: Frame) -> Frame {
 }
 
 pub fn Frame.overlaps(self, other: Frame) -> Bool {
-  @left < other.right and other.left < @right and @top < other.bottom and other.top < @bottom
+  (@left < other.right) & (other.left < @right) & (@top < other.bottom) & (other.top < @bottom)
 }
 
 // An SVG can't measure its text, so this allows for a wide font.
@@ -45,10 +45,9 @@ pub data Section { name: Text, frame: Frame, drop: Int }
 // the page until it's clear of those before it.
 pub fn sections(seats: [Seat]) -> Map<Text, Section> {
   var frames = Map<Text, Frame>()
-  for seat in seats {
-    around = spot(seat.eye).padded(26)
-    edit frame = frames.get_or_insert(seat.section, around)
-    frame = frame.joined(around)
+  for run in seats.chunks_by(seat => seat.section[..]) {
+    edit frame = frames.get_or_insert(run[0].section, spot(run[0].eye).padded(26))
+    for seat in run { frame = frame.joined(spot(seat.eye).padded(26)) }
   }
 
   var placed = Map<Text, Section>(), taken = List<Frame>()
@@ -67,11 +66,100 @@ pub fn sections(seats: [Seat]) -> Map<Text, Section> {
   placed
 }
 
+// Returns where each seat is drawn, once its section has been moved.
+pub fn seat_spots(seats: [Seat], placed: Map<Text, Section>) -> List<Spot> {
+  var spots = List<Spot>()
+  spots.reserve_exact(seats.size)
+  for run in seats.chunks_by(seat => seat.section[..]) {
+    drop = placed[run[0].section].drop
+    for seat in run {
+      spots.push(Spot { ..spot(seat.eye), y: spot(seat.eye).y + drop })
+    }
+  }
+
+  spots
+}
+
+// What's been drawn in one area of the page. Each cell of a grid has a chain of the frames that
+// touch it, which starts in `heads`. Links are counted from 1, and 0 ends a chain.
+pub type Taken {
+  pub readonly area: Frame,
+  cell_bits: CellBits,
+  columns: Size,
+  heads: List<u32>,
+  links: List<Link> = [],
+  frames: List<Frame> = [],
+}
+
+type CellBits = Int where 0 <= it < 64
+
+data Link { frame: u32, next: u32 }
+
+pub fn Taken.new(area: Frame) -> Taken {
+  (width, height) = (area.right - area.left, area.bottom - area.top)
+
+  // Cells are 16 pixels on a side, or larger if it would take more than 128 of them to cross.
+  cell_bits = max(4, max(width, height).bit_width() - 7)
+  columns = (width >> cell_bits) + 1
+  Taken { area, cell_bits, columns, heads: List.filled(columns * ((height >> cell_bits) + 1), 0) }
+}
+
+// Returns the columns and rows of the cells that a frame touches. Both ends are included.
+inline fn Taken.cells(self, frame: Frame) -> Frame {
+  Frame {
+    left: (max(frame.left, @area.left) - @area.left) >> @cell_bits,
+    top: (max(frame.top, @area.top) - @area.top) >> @cell_bits,
+    right: (min(frame.right, @area.right) - @area.left) >> @cell_bits,
+    bottom: (min(frame.bottom, @area.bottom) - @area.top) >> @cell_bits,
+  }
+}
+
+pub fn Taken.add(edit self, frame: Frame) {
+  if not @area.overlaps(frame) { return }
+  cells = @cells(frame)
+  for row in cells.top..=cells.bottom {
+    for edit head in @heads[row * @columns..][cells.left..cells.right + 1] {
+      @links.push(Link { frame: u32(@frames.size), next: head })
+      head = u32(@links.size)
+    }
+  }
+
+  @frames.push(frame)
+}
+
+// The frame has to be inside the area.
+fn Taken.overlaps(self, frame: Frame) -> Bool {
+  cells = @cells(frame)
+  for row in cells.top..=cells.bottom {
+    for head in @heads[row * @columns..][cells.left..cells.right + 1] {
+      var next = head
+      while next != 0 {
+        link = @links[next - 1]
+        if @frames[link.frame].overlaps(frame) { return true }
+        next = link.next
+      }
+    }
+  }
+
+  false
+}
+
 pub const label_font_size = 11
 
+// Returns a frame that's around every place where `place_label` may put this label.
+pub fn label_room(width: Int, near: Spot) -> Frame {
+  Frame {
+    left: near.x - width - 12,
+    top: near.y - 38,
+    right: near.x + width + 12,
+    bottom: near.y + 38,
+  }
+}
+
 // Finds room for a label beside a spot, and adds it to `taken`. Returns none if it's too crowded.
-pub fn place_label(text: Str, near: Spot, edit taken: List<Frame>) -> Frame? {
-  width = text_width(text, label_font_size)
+pub fn place_label(width: Int, near: Spot, edit taken: Taken) -> Frame? {
+  require taken.area.joined(label_room(width, near)) == taken.area
+
   centered = -width / 2
   for (right, down) in [
     (centered, -23),
@@ -83,8 +171,8 @@ pub fn place_label(text: Str, near: Spot, edit taken: List<Frame>) -> Frame? {
   ] {
     (left, top) = (near.x + right, near.y + down)
     frame = Frame { left, top, right: left + width, bottom: top + label_font_size + 2 }
-    if not taken.any(other => other.overlaps(frame)) {
-      taken.push(frame)
+    if not taken.overlaps(frame) {
+      taken.add(frame)
       return frame
     }
   }

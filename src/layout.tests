@@ -25,8 +25,32 @@ test "a section that covers no other stays in its true place" {
 }
 
 test "labels keep apart, and one that has no room is left out" {
-  var taken = List<Frame>()
-  frames = List.filled_by(7, _ => place_label("a label", Spot { x: 0, y: 0 }, edit taken))
+  (width, near) = (text_width("a label", label_font_size), Spot { x: 0, y: 0 })
+  var taken = Taken(label_room(width, near))
+  frames = List.filled_by(7, _ => place_label(width, near, edit taken))
+  placed = frames.filter_map(frame => frame)
   expect frames[1] is not none and frames[6] is none
-  for i, frame in taken { expect not taken[..i].any(other => other.overlaps(frame)) }
+  for i, frame in placed { expect not placed[..i].any(other => other.overlaps(frame)) }
+}
+
+fn frame_at(x: i8, y: i8, size: u8, scale: Int) -> Frame {
+  (left, top) = (Int(x) * scale, Int(y) * scale)
+  Frame { left, top, right: left + Int(size) % 50 * scale, bottom: top + 13 * scale }
+}
+
+test "the grid finds just the overlaps that a list does" (
+  drawn: List<(i8, i8, u8)>,
+  asked: List<(i8, i8, u8)>,
+) {
+  scale = each(1, 300)
+  questions = asked.map(((x, y, size)) => frame_at(x, y, size, scale))
+  var area = questions.first() else return
+  for frame in questions { area = area.joined(frame) }
+
+  frames = drawn.map(((x, y, size)) => frame_at(x, y, size, scale))
+  var taken = Taken(area)
+  for frame in frames { taken.add(frame) }
+  for frame in questions {
+    expect taken.overlaps(frame) == frames.any(other => other.overlaps(frame))
+  }
 }

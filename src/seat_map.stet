@@ -22,8 +22,11 @@ const style: Html = embed "seat_map_style.svg"
 pub fn draw(scene: Scene, as_hung: [Curtain], survey: Survey) -> Text {
   var plan = Plan { shapes: "", frame: spot(scene.seats[0].eye).padded(0) }
   plan.add_stage(scene, as_hung)
-  plan.add_seats(scene, survey)
-  plan.add_labels(scene)
+  sections = layout.sections(scene.seats)
+  spots = layout.seat_spots(scene.seats, sections)
+  plan.add_sections(sections)
+  plan.add_seats(scene, survey, spots)
+  plan.add_labels(scene, spots)
 
   plan_width = plan.frame.right - plan.frame.left
   width = max(min_width, plan_width + 2 * margin)
@@ -81,7 +84,7 @@ fn badge(at: Spot, verdict: Verdict, number: Str) -> Html {
 }
 
 // The theater from above. `frame` is around all that's been drawn.
-type Plan { shapes: Html, frame: Frame, seat_marks: List<Frame> = [] }
+type Plan { shapes: Html, frame: Frame }
 
 fn Plan.add_stage(edit self, scene: Scene, as_hung: [Curtain]) {
   for fixture in scene.fixtures {
@@ -138,25 +141,41 @@ fn label_spot(panel: Panel) -> Spot {
   Spot { x: (a.x + b.x) / 2, y: (a.y + b.y) / 2 }
 }
 
+type Label { name: Str, at: Spot, width: Int }
+
+fn Label.new(name: Str, at: Spot) -> Label {
+  Label { name, at, width: text_width(name, label_font_size) }
+}
+
 // On a crowded stage some labels are left out, and pointing at the thing still shows its name.
-fn Plan.add_labels(edit self, scene: Scene) {
-  labels = (scene.points + scene.lamps).map(target => (target.name, spot(target.place)))
-    + scene.curtains.map(curtain => (curtain.name, label_spot(curtain.panel())))
-    + scene.fixtures.map(fixture => (fixture.name, label_spot(fixture.panel)))
-  var taken = labels.map(((_, at)) => at.padded(7)) + @seat_marks
-  for (name, at) in labels {
-    @frame = @frame.joined(at.padded(7))
-    frame = place_label(name, at, edit taken) else continue
+fn Plan.add_labels(edit self, scene: Scene, seat_spots: [Spot]) {
+  var labels = List<Label>()
+  for point in scene.points { labels.push(Label(point.name, spot(point.place))) }
+  for lamp in scene.lamps { labels.push(Label(lamp.name, spot(lamp.place))) }
+  for curtain in scene.curtains {
+    labels.push(Label(curtain.name, label_spot(curtain.panel())))
+  }
+
+  for fixture in scene.fixtures { labels.push(Label(fixture.name, label_spot(fixture.panel))) }
+
+  var area = (labels.first() else return).at.padded(0)
+  for label in labels { area = area.joined(layout.label_room(label.width, label.at)) }
+  var taken = layout.Taken(area)
+  for at in seat_spots { taken.add(Frame { ..at.padded(10), bottom: at.y + 18 }) }
+  for label in labels { taken.add(label.at.padded(7)) }
+
+  for label in labels {
+    @frame = @frame.joined(label.at.padded(7))
+    frame = place_label(label.width, label.at, edit taken) else continue
     @frame = @frame.joined(frame)
     @shapes.add("""
-      <text class="label" x="{(frame.left + frame.right) / 2}" y="{frame.top + label_font_size}">{name}</text>
+      <text class="label" x="{(frame.left + frame.right) / 2}" y="{frame.top + label_font_size}">{label.name}</text>
 
       """)
   }
 }
 
-fn Plan.add_seats(edit self, scene: Scene, survey: Survey) {
-  sections = layout.sections(scene.seats)
+fn Plan.add_sections(edit self, sections: Map<Text, layout.Section>) {
   for name, section in sections {
     frame = section.frame
     @frame = @frame.joined(frame)
@@ -165,11 +184,11 @@ fn Plan.add_seats(edit self, scene: Scene, survey: Survey) {
 
       """)
   }
+}
 
+fn Plan.add_seats(edit self, scene: Scene, survey: Survey, spots: [Spot]) {
   for index, seat in scene.seats {
-    true_spot = spot(seat.eye)
-    at = Spot { ..true_spot, y: true_spot.y + sections[seat.section].drop }
-    @seat_marks.push(Frame { ..at.padded(10), bottom: at.y + 18 })
+    at = spots[index]
     note = survey.note_by_seat[index]
     (verdict, number, reasons) = if survey.restrictions.get(note - 1) is some(restriction) {
       (restriction.verdict(), "{note}", report.reasons(scene, restriction).join("\n"))
