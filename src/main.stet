@@ -3,6 +3,7 @@
 // Reads a theater and a ballet, and suggests where to hang the side curtains, and reports what each
 // seat then loses.
 import cli
+import file_changes
 import io
 import system
 import ./assessment { Assessment, assess, plain_assess }
@@ -11,7 +12,7 @@ import ./meters { Meters }
 import ./reader { BadRow, Incomplete, Reader }
 import ./report
 import ./scene { Curtain, Scene, Step }
-import ./seat_map
+import ./seat_map { Drawing }
 
 type Files = List<cli.File> where it.size > 0
 type StepMeters = Meters where 0 < it.units <= max_millimeters, "must be from 0.001 to 500"
@@ -58,6 +59,18 @@ fn summary(as_hung: [Curtain], found: Assessment) -> Text {
     + report.moves(as_hung, found.curtains)
 }
 
+fn save_map(drawing: Drawing, path: Path) {
+  file_changes.save_by_writer(
+    path,
+    (edit file) => drawing.write(page => file.add(page)),
+  ) catch io.Error { reason: :invalid, .. } {
+    // A device, such as /dev/null, can only be given the whole map at once.
+    var whole = List<u8>()
+    drawing.write(page => whole.extend(page))
+    io.save(path, whole)
+  }
+}
+
 fn run(options: Options) {
   var scene = read_scene(options.files)
   if options.map is some(map) { refuse_overwriting(map, options.files) }
@@ -66,8 +79,9 @@ fn run(options: Options) {
   found = if options.plain { plain_assess(scene, step) } else { assess(scene, step) }
   as_hung = replace(edit scene.curtains, found.curtains)
   if options.map is some(file) {
-    drawing = seat_map.draw(scene, as_hung, found.survey)
-    io.save(file.path(), drawing) catch e { fail Failure.write_failed("{e}") }
+    save_map(Drawing(scene, as_hung, found.survey), file.path()) catch e {
+      fail Failure.write_failed("{e}")
+    }
   }
 
   // `add` can't be called while another core fills a page, but Stdout.write can.

@@ -74,15 +74,15 @@ pub inline fn Page.add_phrase(edit self, phrases: Phrases, number: Size) {
   @size = phrases.put(number, edit @bytes, @size)
 }
 
-// Adds these phrases, none of which may come twice.
-pub inline fn Page.add_phrases(edit self, phrases: Phrases, numbers: [u32]) {
+// Adds these phrases, which are counted from `first`. None of them may come twice.
+pub inline fn Page.add_phrases(edit self, phrases: Phrases, first: Size, numbers: [u32]) {
   @make_room(phrases.padded.size)
-  @size = phrases.put_all(numbers, edit @bytes, @size)
+  @size = phrases.put_all(first, numbers, edit @bytes, @size)
 }
 
-fn Phrases.put_all(self, numbers: [u32], edit bytes: [u8], from: Size) -> Size {
+fn Phrases.put_all(self, first: Size, numbers: [u32], edit bytes: [u8], from: Size) -> Size {
   var at = from
-  for number in numbers { at = @put(number, edit bytes, at) }
+  for number in numbers { at = @put(first + number, edit bytes, at) }
   at
 }
 

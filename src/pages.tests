@@ -24,7 +24,7 @@ test "phrases of any size are added whole" (sizes: List<u8>) {
     expected.add("{"{at}".repeat(size % 40)}, ")
   }
 
-  page.add_phrases(phrases, numbers)
+  page.add_phrases(phrases, 0, numbers)
   for number in numbers { page.add_phrase(phrases, number) }
   expect page.contents() == expected.repeat(2).bytes
 }

@@ -23,21 +23,6 @@ fn section_names(scene: Scene, seats: [Size]) -> Text {
   text
 }
 
-// Returns a line for each panel that's in the way, and one for the lamps that are in sight.
-pub fn reasons(scene: Scene, restriction: Restriction) -> List<Text> {
-  var lines = restriction.losses.map(loss => {
-    names = loss.points.map(point => scene.points[point].name)
-    "Hidden by {scene.panel_name(loss.panel)}: {names.join(", ")}"
-  })
-
-  if not restriction.lamps_seen.is_empty() {
-    names = restriction.lamps_seen.map(lamp => scene.lamps[lamp].name)
-    lines.push("Lamps in sight: {names.join(", ")}")
-  }
-
-  lines
-}
-
 // Returns a table of seat counts, with a column for each titled survey.
 pub fn counts(columns: [(Str, Counts)]) -> Text {
   var rows: List<List<Text>> = [["Seats"]]
@@ -74,38 +59,44 @@ pub fn moves(as_hung: [Curtain], suggested: [Curtain]) -> Text {
   text
 }
 
-// The phrases that reasons are made of. Each ends with what follows it in a list.
-pub data Wording { openings: Phrases, points: Phrases, lamps: Phrases }
+// The phrases that reasons are made of: the points, the lamps, and then the openings. Each ends
+// with what follows it in a list.
+pub type Wording { pub readonly phrases: Phrases, first_lamp: Size, first_opening: Size }
 
 // `push` adds a phrase from its text and its ending.
 pub fn Wording.new(scene: Scene, push: fn(edit Phrases, Str, Str)) -> Wording {
-  var wording = Wording { openings: Phrases(), points: Phrases(), lamps: Phrases() }
+  var phrases = Phrases()
+  for point in scene.points { push(edit phrases, point.name, ", ") }
+  for lamp in scene.lamps { push(edit phrases, lamp.name, ", ") }
   for panel in 0..scene.fixtures.size + scene.curtains.size {
-    push(edit wording.openings, "Hidden by {scene.panel_name(panel)}", ": ")
+    push(edit phrases, "Hidden by {scene.panel_name(panel)}", ": ")
   }
 
-  push(edit wording.openings, "Lamps in sight", ": ")
-  for point in scene.points { push(edit wording.points, point.name, ", ") }
-  for lamp in scene.lamps { push(edit wording.lamps, lamp.name, ", ") }
-  wording
+  push(edit phrases, "Lamps in sight", ": ")
+  Wording {
+    phrases,
+    first_lamp: scene.points.size,
+    first_opening: scene.points.size + scene.lamps.size,
+  }
 }
 
-// Adds a line for each panel that's in the way, and one for the lamps that are in sight. Each has
-// `lead` before it.
-pub fn Wording.add_reasons(self, edit page: Page, restriction: Restriction, lead: Str) {
-  for loss in restriction.losses {
-    page.add(lead)
-    page.add_phrase(@openings, loss.panel)
-    page.add_phrases(@points, loss.points)
-    page.drop(", ".size)
-  }
-
+// There's a reason for each panel that's in the way, and one for the lamps that are in sight. Each
+// is the phrase that opens it, and a list of names, whose phrases are counted from the one given.
+pub inline fn Wording.each_reason(self, restriction: Restriction, visit: fn(Size, Size, [u32])) {
+  for loss in restriction.losses { visit(@first_opening + loss.panel, 0, loss.points) }
   if not restriction.lamps_seen.is_empty() {
-    page.add(lead)
-    page.add_phrase(@openings, @openings.count() - 1)
-    page.add_phrases(@lamps, restriction.lamps_seen)
-    page.drop(", ".size)
+    visit(@phrases.count() - 1, @first_lamp, restriction.lamps_seen)
   }
+}
+
+// Adds each reason, with `lead` before it.
+pub fn Wording.add_reasons(self, edit page: Page, restriction: Restriction, lead: Str) {
+  @each_reason(restriction, (opening, first, names) => {
+    page.add(lead)
+    page.add_phrase(@phrases, opening)
+    page.add_phrases(@phrases, first, names)
+    page.drop(", ".size)
+  })
 }
 
 // Writes the summary, and then a numbered note for each restricted view.

@@ -1,53 +1,115 @@
 // Draws the seating map as an SVG: a key, a plan of the stage and the seats, and a numbered note
 // for each restricted view. The numbers are the report's.
+import io
 import markup
+import parallel
 import unicode/wrapping
 import ./geometry { Panel, Place }
 import ./layout { Frame, Spot, label_font_size, place_label, spot, text_width }
+import ./map_notes { Typesetter, line_height, margin }
+import ./marks { add_badge, add_escaped }
+import ./pages { Page }
 import ./report
-import ./restrictions { Counts, Restriction, Survey }
+import ./restrictions { Counts, Survey }
 import ./scene { Curtain, Scene }
 import ./views { Verdict }
 
-const margin = 30
 const min_width = 940
 const header_height = 130
-const note_font_size = 13
-const line_height = 18
 const head_height = 2000  // in millimeters
 
 const style: Html = embed "seat_map_style.svg"
 
+// A map that's been laid out. The marks for the seats and the notes are nearly all of it, and those
+// are only made as it's written. They go between `top`, `middle` and the end.
+pub type Drawing {
+  scene: read Scene,
+  survey: read Survey,
+  typesetter: Typesetter,
+  width: Int,
+  top: Text,
+  spots: List<Spot>,
+  middle: Text,
+  note_tops: List<Int>,
+}
+
 // `scene` has the curtains that `survey` was taken with, and `as_hung` has them as they were given.
-pub fn draw(scene: Scene, as_hung: [Curtain], survey: Survey) -> Text {
-  var plan = Plan { shapes: "", frame: spot(scene.seats[0].eye).padded(0) }
-  plan.add_stage(scene, as_hung)
+pub fn Drawing.new(scene: Scene, as_hung: [Curtain], survey: Survey) -> Drawing {
   sections = layout.sections(scene.seats)
   spots = layout.seat_spots(scene.seats, sections)
+  var plan = Plan { shapes: "", frame: spot(scene.seats[0].eye).padded(0) }
+  var labels = copy plan
+  (_, (typesetter, _)) = parallel.both_complete(
+    () => labels.add_labels(scene, spots),
+    () => parallel.both_complete(() => Typesetter(scene), () => plan.add_stage(scene, as_hung)),
+  )
   plan.add_sections(sections)
-  plan.add_seats(scene, survey, spots)
-  plan.add_labels(scene, spots)
 
-  plan_width = plan.frame.right - plan.frame.left
+  frame = plan.frame.joined(labels.frame)
+  plan_width = frame.right - frame.left
   width = max(min_width, plan_width + 2 * margin)
-  plan_x = (width - plan_width) / 2 - plan.frame.left
-  plan_y = header_height - plan.frame.top
+  plan_x = (width - plan_width) / 2 - frame.left
+  plan_y = header_height - frame.top
 
-  var notes = Notes { shapes: "", width, y: plan_y + plan.frame.bottom + margin }
+  var notes = Notes { shapes: "", width, y: plan_y + frame.bottom + margin }
   if scene.curtains != as_hung { notes.add_curtains(as_hung, scene.curtains) }
-  notes.add_restrictions(scene, survey.restrictions)
+  heights = parallel.map(survey.restrictions, view => typesetter.height(scene, view, width))
+  note_tops = heights.map(height => replace(edit notes.y, notes.y + height))
 
   height = notes.y + margin
-  page: Html = """
+  top: Html = """
     <svg xmlns="http://www.w3.org/2000/svg" width="{width}" height="{height}" viewBox="0 0 {width} {height}">
     {style}<rect class="page" width="{width}" height="{height}"/>
     {header(survey.counts())}
     <g transform="translate({plan_x} {plan_y})">
-    {plan.shapes}</g>
-    {notes.shapes}</svg>
-
+    {plan.shapes}
     """
-  page.xml()
+  middle = "{labels.shapes.xml()}</g>\n{notes.shapes.xml()}"
+  Drawing { scene, survey, typesetter, width, top: top.xml(), spots, middle, note_tops }
+}
+
+pub fn Drawing.write(self, out: nonblocking fn([u8]) fails io.Error) {
+  first_note = @spots.size + 2
+  pages.stream(first_note + @note_tops.size + 1, (part, edit page) => {
+    if part == 0 {
+      page.add(@top)
+    } else if part < first_note - 1 {
+      @add_seat(edit page, part - 1)
+    } else if part < first_note {
+      page.add(@middle)
+    } else if @note_tops.get(part - first_note) is some(y) {
+      restriction = @survey.restrictions[part - first_note]
+      @typesetter.add_note(edit page, @scene, restriction, part - first_note + 1, @width, y)
+    } else {
+      page.add("</svg>\n")
+    }
+  }, out)
+}
+
+fn Drawing.add_seat(self, edit page: Page, index: Size) {
+  (seat, at, note) = (@scene.seats[index], @spots[index], @survey.note_by_seat[index])
+  page.add("<g><title>")
+  add_escaped(edit page, seat.section)
+  page.add(" ")
+  add_escaped(edit page, seat.name)
+  if @survey.restrictions.get(note - 1) is some(restriction) {
+    @typesetter.wording.add_reasons(edit page, restriction, "\n")
+    page.add("</title>")
+    add_badge(edit page, at, restriction.verdict(), note)
+  } else {
+    page.add("\nClear</title>")
+    add_badge(edit page, at, :clear, 0)
+  }
+
+  page.add("<text class=\"seat\" x=\"")
+  page.add_int(at.x)
+  page.add("\" y=\"")
+  page.add_int(at.y + 17)
+  page.add("\">")
+
+  // A longer name would run into its neighbor's.
+  if text_width(seat.name, 7) <= 22 { add_escaped(edit page, seat.name) }
+  page.add("</text></g>\n")
 }
 
 fn header(counts: Counts) -> Html {
@@ -55,9 +117,9 @@ fn header(counts: Counts) -> Html {
   for verdict in Verdict.all {
     label = "{verdict.label}: {counts.of(verdict)}"
     keys.push("""
-      {badge(Spot { x, y: 68 }, verdict, "")}<text class="note" x="{x + 16}" y="73">{label}</text>
+      <g class="{verdict.name}"><circle cx="{x}" cy="68" r="9"/><text class="number" x="{x}" y="71" font-size="10"></text></g><text class="note" x="{x + 16}" y="73">{label}</text>
       """)
-    x += text_width(label, note_font_size) + 44
+    x += text_width(label, map_notes.font_size) + 44
   }
 
   """
@@ -72,14 +134,6 @@ fn header(counts: Counts) -> Html {
     <path class="track" d="M695 0h24"/><text x="727" y="4">Track</text>
     <path class="ruler" d="M780 -4v4h{2 * layout.pixels_per_meter}v-4"/><text x="866" y="4">2 m</text>
     </g>
-    """
-}
-
-// A seat's mark, with its note's number.
-fn badge(at: Spot, verdict: Verdict, number: Str) -> Html {
-  size = if number.size <= 2 { 10 } else { 7 }
-  """
-    <g class="{verdict.name}"><circle cx="{at.x}" cy="{at.y}" r="9"/><text class="number" x="{at.x}" y="{at.y + size / 3}" font-size="{size}">{number}</text></g>
     """
 }
 
@@ -186,33 +240,14 @@ fn Plan.add_sections(edit self, sections: Map<Text, layout.Section>) {
   }
 }
 
-fn Plan.add_seats(edit self, scene: Scene, survey: Survey, spots: [Spot]) {
-  for index, seat in scene.seats {
-    at = spots[index]
-    note = survey.note_by_seat[index]
-    (verdict, number, reasons) = if survey.restrictions.get(note - 1) is some(restriction) {
-      (restriction.verdict(), "{note}", report.reasons(scene, restriction).join("\n"))
-    } else {
-      (Verdict.clear, "", "Clear")
-    }
-
-    // A longer name would run into its neighbor's.
-    caption = if text_width(seat.name, 7) <= 22 { seat.name[..] } else { "" }
-    @shapes.add("""
-      <g><title>{seat.section} {seat.name}\n{reasons}</title>{badge(at, verdict, number)}<text class="seat" x="{at.x}" y="{at.y + 17}">{caption}</text></g>
-
-      """)
-  }
-}
-
-// The text below the plan. `y` is the top of its next line.
+// The curtains' notes, below the plan. `y` is the top of its next line.
 type Notes { shapes: Html, width: Int, y: Int }
 
 fn Notes.add_text(edit self, text: Str, kind: Str, indent: Int) {
   room = F64(@width - 2 * margin - indent)
-  for row in wrapping.at_spaces(text, room, word => F64(text_width(word, note_font_size) + 1)) {
+  for row in wrapping.at_spaces(text, room, word => F64(map_notes.word_width(word))) {
     @shapes.add(
-      "<text class='{kind}' x='{margin + indent}' y='{@y + note_font_size}'>{row}</text>\n"
+      "<text class='{kind}' x='{margin + indent}' y='{@y + map_notes.font_size}'>{row}</text>\n"
     )
     @y += line_height
   }
@@ -225,13 +260,4 @@ fn Notes.add_curtains(edit self, as_hung: [Curtain], suggested: [Curtain]) {
   }
 
   @y += line_height
-}
-
-fn Notes.add_restrictions(edit self, scene: Scene, restrictions: [Restriction]) {
-  for index, restriction in restrictions {
-    @shapes.add(badge(Spot { x: margin + 10, y: @y + 9 }, restriction.verdict(), "{index + 1}"))
-    @add_text(report.seat_names(scene, restriction.seats), "heading", 28)
-    for reason in report.reasons(scene, restriction) { @add_text(reason, "note", 28) }
-    @y += 8
-  }
 }

@@ -1,5 +1,7 @@
 import ./plain_report
+import ./restrictions { Restriction }
 import ./scene { Fixture, Seat, Target }
+import ./troubled_houses { troubled_house }
 import ./views { Blocked, View }
 
 type Index = Int where 0 <= it < 2
@@ -17,6 +19,12 @@ fn theater(seat_count: Int) -> Scene {
     lamps: List.filled_by(2, at => Target { name: "lamp{at}", place }),
     fixtures: List.filled_by(2, at => Fixture { name: "panel{at}", panel }),
   }
+}
+
+fn draw(scene: Scene, as_hung: [Curtain], survey: Survey) -> Text {
+  var drawn = List<u8>()
+  Drawing(scene, as_hung, survey).write(page => drawn.extend(page))
+  drawn.into_text() else panic("a map is UTF-8")
 }
 
 // Returns what's after the first `start`, as far as the next `end`.
@@ -78,4 +86,77 @@ test "a name can't add markup" {
   scene.points[0].name = "<script> & co"
   map = draw(scene, [], Survey.of([View { blocked: [Blocked { point: 0, panel: 0 }] }]))
   expect map.contains("&lt;script&gt; &amp; co") and not map.contains("<script")
+}
+
+test "the map is the plain one, byte for byte" (seed: u64) {
+  (scene, survey) = troubled_house(seed)
+  expect draw(scene, [], survey) == plain_draw(scene, [], survey)
+}
+
+// Puts the whole map together as Html, a line at a time. The fast way has to give the same bytes.
+fn plain_draw(scene: Scene, as_hung: [Curtain], survey: Survey) -> Text {
+  var plan = Plan { shapes: "", frame: spot(scene.seats[0].eye).padded(0) }
+  plan.add_stage(scene, as_hung)
+  sections = layout.sections(scene.seats)
+  spots = layout.seat_spots(scene.seats, sections)
+  plan.add_sections(sections)
+  plan.add_seats(scene, survey, spots)
+  plan.add_labels(scene, spots)
+
+  plan_width = plan.frame.right - plan.frame.left
+  width = max(min_width, plan_width + 2 * margin)
+  plan_x = (width - plan_width) / 2 - plan.frame.left
+  plan_y = header_height - plan.frame.top
+
+  var notes = Notes { shapes: "", width, y: plan_y + plan.frame.bottom + margin }
+  if scene.curtains != as_hung { notes.add_curtains(as_hung, scene.curtains) }
+  notes.add_restrictions(scene, survey.restrictions)
+
+  height = notes.y + margin
+  page: Html = """
+    <svg xmlns="http://www.w3.org/2000/svg" width="{width}" height="{height}" viewBox="0 0 {width} {height}">
+    {style}<rect class="page" width="{width}" height="{height}"/>
+    {header(survey.counts())}
+    <g transform="translate({plan_x} {plan_y})">
+    {plan.shapes}</g>
+    {notes.shapes}</svg>
+
+    """
+  page.xml()
+}
+
+fn Plan.add_seats(edit self, scene: Scene, survey: Survey, spots: [Spot]) {
+  for index, seat in scene.seats {
+    at = spots[index]
+    note = survey.note_by_seat[index]
+    (verdict, number, reasons) = if survey.restrictions.get(note - 1) is some(restriction) {
+      (restriction.verdict(), "{note}", plain_report.reasons(scene, restriction).join("\n"))
+    } else {
+      (Verdict.clear, "", "Clear")
+    }
+
+    // A longer name would run into its neighbor's.
+    caption = if text_width(seat.name, 7) <= 22 { seat.name[..] } else { "" }
+    @shapes.add("""
+      <g><title>{seat.section} {seat.name}\n{reasons}</title>{badge(at, verdict, number)}<text class="seat" x="{at.x}" y="{at.y + 17}">{caption}</text></g>
+
+      """)
+  }
+}
+
+// A seat's mark, with its note's number.
+fn badge(at: Spot, verdict: Verdict, number: Str) -> Html {
+  size = if number.size <= 2 { 10 } else { 7 }
+  """
+    <g class="{verdict.name}"><circle cx="{at.x}" cy="{at.y}" r="9"/><text class="number" x="{at.x}" y="{at.y + size / 3}" font-size="{size}">{number}</text></g>
+    """
+}
+
+fn Notes.add_restrictions(edit self, scene: Scene, restrictions: [Restriction]) {
+  for index, restriction in restrictions {
+    @shapes.add(badge(Spot { x: margin + 10, y: @y + 9 }, restriction.verdict(), "{index + 1}"))
+    @add_text(plain_report.seat_names(scene, restriction.seats), "heading", 28)
+    for reason in plain_report.reasons(scene, restriction) { @add_text(reason, "note", 28) }
+    @y += 8
+  }
 }
