@@ -1,5 +1,6 @@
 // Reads a scene from CSV files, in which each row's first cell says what the row describes.
 import csv
+import ./fingerprints { Fingerprints, mix_bytes }
 import ./geometry { Millimeters, Panel, Place, max_millimeters }
 import ./meters
 import ./scene { Curtain, Fixture, Scene, Seat, Target, Track }
@@ -19,13 +20,16 @@ table Kind | cells: Str {
 }
 
 // Collects the rows of any number of files.
-pub type Reader { scene: Scene = Scene {}, names: Set<(Text, Text)> = Set() }
+pub type Reader { scene: Scene = Scene {}, names: Fingerprints = Fingerprints() }
 
 pub fn Reader.new() -> Reader { Reader {} }
 
 pub fn Reader.add_file(edit self, text: Str) {
+  var cells = List<Str>()
   for index, line in text.trim_prefix("\u{feff}").lines() {
-    @add_line(line) catch mistake { fail BadRow { line: index + 1, message: mistake.message } }
+    @add_line(line, edit cells) catch mistake {
+      fail BadRow { line: index + 1, message: mistake.message }
+    }
   }
 }
 
@@ -37,47 +41,89 @@ pub fn Reader.finish(take self) -> Scene {
   @scene
 }
 
-fn Reader.add_line(edit self, line: Str) {
-  cells = cells_of(line)
+fn Reader.add_line(edit self, line: Str, edit cells: List<Str>) {
+  from line
+
+  if split_plain_line(line, edit cells) { return @add_row(cells) }
+  parsed = cells_of(line)
+  @add_row(parsed.map(cell => cell[..]))
+}
+
+fn Reader.add_row(edit self, cells: [Str]) {
   first = cells.first() else return
-  kind = Kind.from_name(first.lower_ascii()) else fail Mistake {
+  kind = Kind.from_name(first) else Kind.from_name(first.lower_ascii()) else fail Mistake {
     message: "expected seat, point, lamp, panel or curtain, but got \"{first}\"",
   }
 
   match (kind, cells.size) {
     (:seat, 6) => {
       if cells[1].is_empty() { fail Mistake { message: "a seat needs a section" } }
-      @reserve("seat in {cells[1]}", cells[2])
+      @reserve(:seat, cells[1], cells[2])
       @scene.seats.push(Seat { section: cells[1], name: cells[2], eye: place(cells[3..]) })
     }
     (:point, 5) => {
-      @reserve("point", cells[1])
+      @reserve(:point, "", cells[1])
       @scene.points.push(Target { name: cells[1], place: place(cells[2..]) })
     }
     (:lamp, 5) => {
-      @reserve("lamp", cells[1])
+      @reserve(:lamp, "", cells[1])
       @scene.lamps.push(Target { name: cells[1], place: place(cells[2..]) })
     }
     (:panel, 8) | (:panel, 11) => {
-      @reserve("panel or curtain", cells[1])
+      @reserve(:panel, "", cells[1])
       @scene.fixtures.push(Fixture { name: cells[1], panel: panel(cells[2..]) })
     }
     (:curtain, 10) => {
-      @reserve("panel or curtain", cells[1])
+      @reserve(:panel, "", cells[1])
       @scene.curtains.push(curtain(cells[1], cells[2..]))
     }
     else => fail Mistake { message: "a {kind.name} needs {kind.cells}" }
   }
 }
 
+// A seat's section follows its words.
+table Sort | words: Str {
+  seat     | "seat in "
+  point    | "point"
+  lamp     | "lamp"
+  panel    | "panel or curtain"
+}
+
 // An explanation names things, so each needs a name that no other of its sort has.
-fn Reader.reserve(edit self, sort: Str, name: Str) {
-  if name.is_empty() { fail Mistake { message: "a {sort} needs a name" } }
-  if @names.has((sort, name)) {
-    fail Mistake { message: "another {sort} is named \"{name}\"" }
+fn Reader.reserve(edit self, sort: Sort, section: Str, name: Str) {
+  if name.is_empty() {
+    fail Mistake { message: "a {sort.words}{section} needs a name" }
   }
 
-  @names.add((sort, name))
+  is_new = @names.add(mix_bytes(mix_bytes(u64(Int(sort)), section), name))
+  if not is_new and is_taken(@scene, sort, section, name) {
+    fail Mistake { message: "another {sort.words}{section} is named \"{name}\"" }
+  }
+}
+
+fn is_taken(scene: Scene, sort: Sort, section: Str, name: Str) -> Bool {
+  match sort {
+    :seat => scene.seats.any(seat => seat.section == section and seat.name == name)
+    :point => scene.points.any(point => point.name == name)
+    :lamp => scene.lamps.any(lamp => lamp.name == name)
+    :panel => scene.fixtures.any(panel => panel.name == name)
+      or scene.curtains.any(panel => panel.name == name)
+  }
+}
+
+const plain_bytes = ascii_set_where(c => c is ' '..='~' and c != '"')
+
+// Does what `cells_of` does, for a line that has only ASCII and no quotes or control characters.
+// Returns false for any other.
+fn split_plain_line(line: Str, edit cells: List<Str>) -> Bool {
+  from line
+
+  if line.bytes.skip(0, plain_bytes) < line.size { return false }
+  cells.clear()
+  if line.trim_start().starts_with("#") { return true }
+  for cell in line.split(',') { cells.push(cell.trim()) }
+  while cells.last() is some(last) and last.is_empty() { _ = cells.pop() }
+  true
 }
 
 // Returns no cells for a comment, and leaves out the empty ones that a spreadsheet pads rows with.
@@ -103,11 +149,11 @@ fn length(cell: Str) -> Millimeters {
 }
 
 // Reads the first three cells.
-fn place(cells: [Text]) -> Place {
+fn place(cells: [Str]) -> Place {
   Place { x: length(cells[0]), y: length(cells[1]), z: length(cells[2]) }
 }
 
-fn panel(cells: [Text]) -> Panel {
+fn panel(cells: [Str]) -> Panel {
   corner = place(cells)
   second = place(cells[3..])
   found = if cells.size == 6 {
@@ -120,7 +166,7 @@ fn panel(cells: [Text]) -> Panel {
   found
 }
 
-fn curtain(name: Str, cells: [Text]) -> Curtain {
+fn curtain(name: Str, cells: [Str]) -> Curtain {
   _ = panel(cells[..6])
   (end, other_end) = (length(cells[6]), length(cells[7]))
   track = Track { left: min(end, other_end), right: max(end, other_end) }

@@ -56,3 +56,23 @@ test "a damaged file is read or refused, without a panic" (position: u16, byte: 
   input[Int(position) % input.size] = byte
   _ = read(input.utf8_lossy()) catch _ { return }
 }
+
+test "a plain line is split as the CSV reader splits it" (choices: List<u8>) {
+  var line = "", cells = List<Str>()
+  for choice in choices {
+    line.add([",", ",", " ", "a", "b c", "#", "'", "\\", "\"", "\r", "é"][choice % 11])
+  }
+
+  if split_plain_line(line, edit cells) { expect cells.map(cell => "{cell}") == cells_of(line) }
+}
+
+test "a name is refused only if another of its sort has it" {
+  others = smallest + "lamp,feet,0,0,0\npanel,feet,1,5,0,2,6,3\n"
+  for (row, message) in [
+    ("point,feet,1,1,1", "another point is named \"feet\""),
+    ("lamp,feet,1,1,1", "another lamp is named \"feet\""),
+    ("curtain,feet,6,2,0,9,2,8,11,4", "another panel or curtain is named \"feet\""),
+  ] {
+    expect read(others + row) fails BadRow { line: 5, message }
+  }
+}

@@ -1,6 +1,7 @@
 // What each seat can see past the curtains, worked out on vectors and on all cores.
 import parallel
 import ./cloud { Cloud, block_size, each_bit, each_member }
+import ./fingerprints
 import ./restrictions { Counts, Loss, Restriction, Survey, verdict_for }
 import ./scene { Curtain }
 import ./shadows { Cover, Scenery }
@@ -117,9 +118,7 @@ fn outlooks_past(sights: Sights, curtains: Scenery) -> List<Outlook> {
   outlooks
 }
 
-fn Outlook.mix_in(edit self, part: u64) {
-  @fingerprint = (@fingerprint.rotate_left(29) +% part +% 1) *% 0x9e37_79b9_7f4a_7c15
-}
+fn Outlook.mix_in(edit self, part: u64) { @fingerprint = fingerprints.mix(@fingerprint, part) }
 
 // Adds a loss for each panel in `covers`, whose numbers start from `first_panel` in the scene.
 fn add_losses(edit losses: List<Loss>, covers: [Cover], cloud: Cloud, first_panel: Size) {
