@@ -157,6 +157,16 @@ pub fn Cloud.everything(self) -> List<u64> {
   all
 }
 
+// Returns a bit for each lane of a block. It compiles to less than masks.bitmask_x64 does.
+pub inline fn lanes_where(is_set: fn(masks.Lane64) -> Bool) -> u64 {
+  var found: u64 = 0
+  for part in 0..block_size / lanes {
+    found |= u64(masks.bitmask_x16(lane => is_set(part * lanes + lane))) << (part * lanes)
+  }
+
+  found
+}
+
 pub inline fn each_bit(mask: u64, visit: fn(masks.Lane64)) {
   var rest = mask
   while rest != 0 {

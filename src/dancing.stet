@@ -107,7 +107,13 @@ simd fn rule_out(
       each_bit(candidates.boxes_in_reach(rail, fan), lane => {
         block = group * lanes + lane
         if open[block] == 0 { return }
-        lines = rail.spans(eye, sights.points, block, open[block])
+        var suspects: u64 = 0
+        for reach in candidates.reaches {
+          suspects |= rail.may_cross(eye, sights.points.blocks[block], reach)
+        }
+
+        if suspects & open[block] == 0 { return }
+        lines = rail.spans(eye, sights.points, block, suspects & open[block])
         loop {
           harmed = candidates.harmed(lines)
           if harmed == 0 { break }

@@ -2,7 +2,7 @@
 // them. A *bundle* is the lines from one block of seats to one lamp, and a set of lines is a u64
 // for each bundle.
 import masks
-import ./cloud { block_size, lanes }
+import ./cloud { block_size, lanes_where, lanes }
 import ./dancing { Freedom }
 import ./scene { Stops, Target }
 import ./sights { Sights }
@@ -35,14 +35,7 @@ pub inline fn Hiding.at(self, lane: masks.Lane64) -> Span {
 
 pub inline fn Hiding.hidden_at(self, stop: Size) -> u64 {
   at = i32(stop)
-  var hidden: u64 = 0
-  for part in 0..block_size / lanes {
-    from = part * lanes
-    mask = masks.bitmask_x16(lane => (@first[from + lane] <= at) & (at < @end[from + lane]))
-    hidden |= u64(mask) << from
-  }
-
-  hidden
+  lanes_where(lane => (@first[lane] <= at) & (at < @end[lane]))
 }
 
 // A curtain, as the search sees it.

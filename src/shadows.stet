@@ -2,25 +2,21 @@
 //
 // If that one place were a light, a panel would hide from it just the places in the panel's shadow.
 // Whether a place is in that shadow comes down to three dot products. Vector lanes work those out
-// in F32: first for 16 panels against the box around the whole cloud, then for one panel against
-// the boxes around 16 blocks, and last for the places in each block that the shadow's edge runs
-// through. A place that's so near the edge that rounding could matter is done again in whole
-// numbers. So the answers are exact.
+// in F32: first for the boxes around 16 blocks, and then for the places in each block that the
+// shadow's edge runs through. A place that's so near the edge that rounding could matter is done
+// again in whole numbers. So the answers are exact.
 import hint
 import masks
 import ./cloud {
-  Block, Bounds, Cloud, Triple, Triples, block_size, each_bit, lanes, lesser, rounding_allowance,
+  Block, Bounds, Cloud, Triple, Triples, block_size, each_bit, greater, lanes, lesser,
+  rounding_allowance,
 }
 import ./geometry { Offset, Panel, Place, max_millimeters }
 import ./scene { Curtain }
 
-// 16 panels. `used` has a bit for each lane that holds one.
-type Rack {
-  corners: Triples = Triples {},
-  alongs: Triples = Triples {},
-  ups: Triples = Triples {},
-  used: u16 = 0,
-}
+// The boxes around 16 panels, by their lowest and highest corners. `used` has a bit for each lane
+// that holds one.
+type Rack { lows: Triples = Triples {}, highs: Triples = Triples {}, used: u16 = 0 }
 
 // Panels, laid out for vectors.
 pub type Scenery { panels: List<Panel>, racks: List<Rack> }
@@ -30,14 +26,27 @@ pub fn Scenery.new(take panels: List<Panel>) -> Scenery {
   for at, panel in panels {
     edit rack = racks[at / lanes]
     lane = at % lanes
-    corner = Triple.of(panel.corner)
-    rack.corners.put(lane, corner)
-    rack.alongs.put(lane, Triple.of(panel.along).minus(corner))
-    rack.ups.put(lane, Triple.of(panel.up).minus(corner))
+    (x, y, z) = (
+      extent(panel.corner.x, panel.along.x, panel.up.x),
+      extent(panel.corner.y, panel.along.y, panel.up.y),
+      extent(panel.corner.z, panel.along.z, panel.up.z),
+    )
+    rack.lows.put(lane, Triple { x: x.0, y: y.0, z: z.0 })
+    rack.highs.put(lane, Triple { x: x.1, y: y.1, z: z.1 })
     rack.used |= u16(1) << lane
   }
 
   Scenery { panels, racks }
+}
+
+// Returns a panel's range on one axis, and a millimeter more at each end, which covers any
+// rounding.
+fn extent(corner: Int, along: Int, up: Int) -> (F32, F32) {
+  opposite = along + up - corner
+  (
+    F32(min(min(corner, opposite), min(along, up)) - 1),
+    F32(max(max(corner, opposite), max(along, up)) + 1),
+  )
 }
 
 pub fn Scenery.of(curtains: [Curtain]) -> Scenery {
@@ -58,8 +67,9 @@ pub simd fn Scenery.cast(
 ) {
   require open.size == cloud.blocks.size
 
+  beam = Beam(Triple.of(light), cloud.bounds)
   for at, rack in @racks {
-    each_bit(rack.may_shade(Triple.of(light), cloud.bounds), lane => {
+    each_bit(beam.may_meet(rack), lane => {
       panel = at * lanes + lane
       shade(@panels[panel], light, cloud, edit open, (block, places) => {
         covers.push(Cover { panel: u32(panel), block: u32(block), places })
@@ -68,48 +78,57 @@ pub simd fn Scenery.cast(
   }
 }
 
+// All the lines from a light to a box. Most panels are nowhere near any of them.
+type Beam { x: Spread, y: Spread, z: Spread }
+
+// On one axis, some fraction of the way to the box, the lines run from that fraction of `low` to
+// that fraction of `high`, counting from the light. These are 1/low and 1/high.
+type Spread { light: F32, per_low: F32, per_high: F32 }
+
+inline fn Beam.new(light: Triple, box: Bounds) -> Beam {
+  Beam {
+    x: Spread(light.x, box.center.x, box.half.x),
+    y: Spread(light.y, box.center.y, box.half.y),
+    z: Spread(light.z, box.center.z, box.half.z),
+  }
+}
+
+// The box is made half a millimeter larger, so that no side of it is level with the light.
+inline fn Spread.new(light: F32, center: F32, half: F32) -> Spread {
+  Spread {
+    light,
+    per_low: 1.0 / (center - half - 0.5 - light),
+    per_high: 1.0 / (center + half + 0.5 - light),
+  }
+}
+
+// Narrows a range of fractions to those at which the lines reach something from `low` to `high`.
+inline fn Spread.narrow(self, fractions: (F32, F32), low: F32, high: F32) -> (F32, F32) {
+  var (from, to) = fractions
+  (at_high, at_low) = ((high - @light) * @per_low, (low - @light) * @per_high)
+  to = if @per_low > 0.0 { lesser(to, at_high) } else { to }
+  from = if @per_low > 0.0 { from } else { greater(from, at_high) }
+  from = if @per_high > 0.0 { greater(from, at_low) } else { from }
+  to = if @per_high > 0.0 { to } else { lesser(to, at_low) }
+  (from, to)
+}
+
+// Returns a bit for each panel whose box is in the beam.
+inline fn Beam.may_meet(self, rack: Rack) -> u16 {
+  rack.used & masks.bitmask_x16(lane => {
+    (low, high) = (rack.lows.at(lane), rack.highs.at(lane))
+    across = @x.narrow((0.0, 1.0), low.x, high.x)
+    (from, to) = @z.narrow(@y.narrow(across, low.y, high.y), low.z, high.z)
+    from <= to
+  })
+}
+
 inline fn scaled(a: Triple, by: F32) -> Triple { Triple { x: a.x * by, y: a.y * by, z: a.z * by } }
 
 inline fn absolute(a: Triple) -> Triple { Triple { x: a.x.abs(), y: a.y.abs(), z: a.z.abs() } }
 
-inline fn span(a: Triple) -> F32 { a.x.abs() + a.y.abs() + a.z.abs() }
-
 inline fn dot_plus(a: Triple, b: Triple, plus: F32) -> F32 {
   a.x.mul_add(b.x, a.y.mul_add(b.y, a.z.mul_add(b.z, plus)))
-}
-
-inline fn rounded_cross(a: Triple, b: Triple) -> Triple {
-  Triple { x: a.y * b.z - a.z * b.y, y: a.z * b.x - a.x * b.z, z: a.x * b.y - a.y * b.x }
-}
-
-// Returns a bit for each panel, unless the whole box is surely outside one of its shadow's five
-// faces. The names are Shadow's.
-inline fn Rack.may_shade(self, light: Triple, bounds: Bounds) -> u16 {
-  to_center = bounds.center.minus(light)
-  farthest = span(to_center) + span(bounds.half)
-  var clearance = [F32(0); lanes]
-  for lane in 0..lanes {
-    to_corner = @corners.at(lane).minus(light)
-    (edge_along, edge_up) = (@alongs.at(lane), @ups.at(lane))
-    along = rounded_cross(edge_up, to_corner)
-    up = rounded_cross(to_corner, edge_along)
-    depth = rounded_cross(edge_along, edge_up)
-    panel_depth = dot_plus(depth, to_corner, 0.0)
-    margin = rounding_allowance * (farthest + span(to_corner))
-      * ((span(edge_along) + span(edge_up)) * span(to_corner) + span(edge_along) * span(edge_up))
-
-    way = scaled(to_center, if panel_depth < 0.0 { -1.0 } else { 1.0 })
-    inside_edges = lesser(
-      lesser(highest(along, way, bounds.half), highest(depth.minus(along), way, bounds.half)),
-      lesser(highest(up, way, bounds.half), highest(depth.minus(up), way, bounds.half)),
-    )
-    inside = lesser(inside_edges, highest(depth, way, bounds.half) - panel_depth.abs())
-
-    // So near the panel's plane, the shadow could fall either way.
-    clearance[lane] = if panel_depth.abs() <= margin { 0.0 } else { inside + margin }
-  }
-
-  masks.bitmask_x16(lane => clearance[lane] >= 0.0) & @used
 }
 
 // Returns the largest dot product of a normal with anything in a box.
@@ -180,15 +199,15 @@ inline fn Shadow.clearance(self, place: Triple) -> F32 {
 // Returns a bound on the clearances in a box: an upper one if `side` is 1, and a lower one if -1.
 inline fn Shadow.clearance_bound(self, box: Bounds, side: F32) -> F32 {
   (along, up, depth) = (@along.read(box.center), @up.read(box.center), @depth.read(box.center))
-  near_along = along + side * spread(@along.normal, box)
-  near_up = up + side * spread(@up.normal, box)
-  far_along = depth - along + side * spread(@depth.normal.minus(@along.normal), box)
-  far_up = depth - up + side * spread(@depth.normal.minus(@up.normal), box)
-  beyond = depth - @panel_depth + side * spread(@depth.normal, box)
+  near_along = along + side * swing(@along.normal, box)
+  near_up = up + side * swing(@up.normal, box)
+  far_along = depth - along + side * swing(@depth.normal.minus(@along.normal), box)
+  far_up = depth - up + side * swing(@depth.normal.minus(@up.normal), box)
+  beyond = depth - @panel_depth + side * swing(@depth.normal, box)
   lesser(lesser(lesser(near_along, near_up), lesser(far_along, far_up)), beyond)
 }
 
-inline fn spread(normal: Triple, box: Bounds) -> F32 { dot_plus(absolute(normal), box.half, 0.0) }
+inline fn swing(normal: Triple, box: Bounds) -> F32 { dot_plus(absolute(normal), box.half, 0.0) }
 
 // Returns the places that are surely in the shadow, and those that may be.
 inline fn Shadow.sweep(self, block: Block) -> (u64, u64) {

@@ -6,7 +6,8 @@
 import hint
 import masks
 import ./cloud {
-  Boxes, Cloud, Row, Triple, block_size, each_bit, greater, lanes, lesser, rounding_allowance,
+  Block, Boxes, Cloud, lanes_where, Row, Triple, block_size, each_bit, greater, lanes, lesser,
+  rounding_allowance,
 }
 import ./geometry { Place }
 import ./scene { Curtain, Step, Stops }
@@ -101,14 +102,7 @@ inline fn stop_number(stop: F32) -> Size { stop.to_int(0, 1 << 24) else panic("i
 // Returns the places whose spans have one of these stops.
 pub inline fn Spans.overlapping(self, stops: Span) -> u64 {
   (first, end) = (F32(stops.first), F32(stops.end))
-  var found: u64 = 0
-  for part in 0..block_size / lanes {
-    at = part * lanes
-    mask = masks.bitmask_x16(lane => (@first[at + lane] < end) & (@end[at + lane] > first))
-    found |= u64(mask) << at
-  }
-
-  found & @crossed
+  @crossed & lanes_where(lane => (@first[lane] < end) & (@end[lane] > first))
 }
 
 inline fn Scale.count_below(self, slide: F32) -> F32 {
@@ -245,5 +239,22 @@ inline fn Slopes.may_meet(self, near: F32, far: F32, low: F32, high: F32) -> u16
   masks.bitmask_x16(lane => {
     (least, most) = extremes(@least[lane], @most[lane], near, far)
     (most >= low - margin) & (least <= high + margin)
+  })
+}
+
+// Returns a bit for each place in a block, unless the curtain surely misses the line to it within
+// this reach. It's much quicker than working out their spans.
+pub inline fn Rail.may_cross(self, light: Place, places: Block, reach: Reach) -> u64 {
+  from = Triple.of(light)
+  (near, far) = (@near.y - from.y, @far.y - from.y)
+
+  // A millimeter on each side is more than any rounding.
+  (left, right) = (reach.left - from.x - 1.0, reach.right - from.x + 1.0)
+  lanes_where(lane => {
+    line = places.at(lane).minus(from)
+    (across, deep) = (if line.y < 0.0 { -line.x } else { line.x }, line.y.abs())
+    (greater(near * across, far * across) >= left * deep)
+      & (lesser(near * across, far * across) <= right * deep)
+      & (near <= greater(line.y, 0.0))
   })
 }

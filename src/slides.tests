@@ -28,7 +28,7 @@ test "a span has just the stops that cross the line, where lines graze edges" (
   }
 }
 
-test "a fan passes over no box that a curtain shades" (grid: Grid, seed: u64) {
+test "the quick tests pass over no line that a curtain crosses" (grid: Grid, seed: u64) {
   var rng = random.new(seed)
   (curtain, step, light) = (grid.curtain(edit rng), grid.step(edit rng), grid.place(edit rng))
   rail = Rail(curtain, step)
@@ -37,6 +37,7 @@ test "a fan passes over no box that a curtain shades" (grid: Grid, seed: u64) {
     span = rail.exact_span(light, cloud.place(0)) else continue
     for stop in [span.first, span.end - 1] {
       reach = rail.reach(Span { first: stop, end: stop + 1 })
+      expect rail.may_cross(light, cloud.blocks[0], reach) & 1 == 1
       expect Fan(light, cloud.boxes[0]).may_cross(rail, reach) == 1
     }
   }
