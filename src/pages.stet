@@ -1,7 +1,8 @@
-// The report and the map run to megabytes, so they're written a page at a time, from buffers that
-// are used again. One core fills the next page while another hands the last one to the system.
+// The report and the map run to megabytes, so they're written in pieces, from buffers that are used
+// again. One core hands pieces to the system while the others make the next ones.
 import hint
 import io
+import parallel
 
 // A buffer that text is added to. Only its first `size` bytes count, so a short piece can be copied
 // with a whole vector, and whatever comes next overwrites the excess.
@@ -28,6 +29,11 @@ pub inline fn Page.add(edit self, text: [u8]) {
   @make_room(text.size)
   @bytes[@size..][..text.size].copy_from(text)
   @size += text.size
+}
+
+pub fn Page.clear(edit self) {
+  @size = 0
+  @bytes.fill(0)
 }
 
 // Takes back the last bytes that were added.
@@ -57,6 +63,8 @@ pub fn Page.add_int(edit self, number: Int) {
 pub type Phrases { padded: List<u8> = List.filled(stride, 0), starts: List<Size> = [0] }
 
 pub fn Phrases.new() -> Phrases { Phrases {} }
+
+pub fn Phrases.usual_size(self) -> Size { @padded.size / @starts.size }
 
 pub fn Phrases.count(self) -> Size { @starts.size - 1 }
 
@@ -98,36 +106,50 @@ inline fn Phrases.put(self, number: Size, edit bytes: [u8], at: Size) -> Size {
   at + (end - start)
 }
 
-// Files are written fastest in large pieces that start at a multiple of their size.
-pub const page_size = 256 * 1024
+// The cores make this many pieces of about this size, while the last lot is being written.
+const pieces_at_once = 6
+const usual_piece_size = 128 * 1024
 
-// Passes to `write` all that `render` adds for the items 0 to `count - 1`. Each piece but the last
-// is a multiple of `unit` in size.
+// Passes to `write` all that `render` adds for the items 0 to `count - 1`. `guess_size` only has to
+// be roughly right.
 pub inline fn stream(
   count: Size,
+  guess_size: fn(Size) -> Int,
   render: pure fn(Size, edit Page),
   write: nonblocking fn([u8]) fails io.Error,
-  unit: Size = page_size,
+  piece_size: Size = usual_piece_size,
 ) {
-  var pages: List<Page> = [Page(), Page()], left_over = List<u8>(), next = 0
-  _ = pages.pipeline(
-    Int.max_value(),
-    (_, edit page) => {
-      page.drop(page.size)
-      page.add(left_over)
-      while page.size < unit and next < count {
-        render(next, edit page)
-        next += 1
-      }
+  var cuts: List<Size> = [0], size = 0
+  for item in 0..count {
+    size += guess_size(item)
+    if size < piece_size and item < count - 1 { continue }
+    cuts.push(item + 1)
+    size = 0
+  }
 
-      left_over.clear()
-      if next < count {
-        left_over.extend(page.contents().last_items(page.size % unit))
-      }
+  var next = List.filled(pieces_at_once, List<u8>()), ready = copy next
+  for first in 0..cuts.size - 1 + pieces_at_once by pieces_at_once {
+    _ = parallel.both_complete(
+      () => {
+        for piece in ready { write(piece) }
+      },
+      () => next.parallel_each((at, edit piece) => {
+        piece.clear()
+        if first + at + 1 >= cuts.size { return }
 
-      page.drop(left_over.size)
-      page.size > 0
-    },
-    (_, edit page) => write(page.contents()),
-  )
+        // Another core has just read this piece, so small stores to it would each have to wait. The
+        // text is made on a page that stays in this core's cache, and copied over in bulk.
+        var page = Page()
+        for item in cuts[first + at]..cuts[first + at + 1] {
+          render(item, edit page)
+          if page.size < 8192 { continue }
+          piece.extend(page.contents())
+          page.clear()
+        }
+
+        piece.extend(page.contents())
+      }),
+    )
+    swap(edit next, edit ready)
+  }
 }

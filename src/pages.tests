@@ -29,10 +29,15 @@ test "phrases of any size are added whole" (sizes: List<u8>) {
   expect page.contents() == expected.repeat(2).bytes
 }
 
-test "a stream has every item in order, in whole units" (items: List<Text>, less: u8) {
+test "a stream has every item in order" (items: List<Text>, less: u8) {
   var pieces = List<List<u8>>()
-  unit = Int(less) % 20 + 1
-  stream(items.size, (at, edit page) => page.add(items[at]), piece => pieces.push(piece), unit)
+  piece_size = Int(less) % 20 + 1
+  stream(
+    items.size,
+    _ => 2,
+    (at, edit page) => page.add(items[at]),
+    piece => pieces.push(piece),
+    piece_size,
+  )
   expect pieces.flatten() == items.join("").bytes
-  for at, piece in pieces { expect at == pieces.size - 1 or piece.size % unit == 0 }
 }

@@ -89,6 +89,13 @@ pub inline fn Wording.each_reason(self, restriction: Restriction, visit: fn(Size
   }
 }
 
+// Returns about how many bytes a note's reasons take. Note 0 has none.
+pub fn Wording.guess_size(self, survey: Survey, note: Int) -> Int {
+  restriction = survey.restrictions.get(note - 1) else return 0
+  names = restriction.losses.sum(loss => loss.points.size) + restriction.lamps_seen.size
+  names * @phrases.usual_size()
+}
+
 // Adds each reason, with `lead` before it.
 pub fn Wording.add_reasons(self, edit page: Page, restriction: Restriction, lead: Str) {
   @each_reason(restriction, (opening, first, names) => {
@@ -102,14 +109,18 @@ pub fn Wording.add_reasons(self, edit page: Page, restriction: Restriction, lead
 // Writes the summary, and then a numbered note for each restricted view.
 pub fn write(summary: Str, scene: Scene, survey: Survey, out: nonblocking fn([u8]) fails io.Error) {
   wording = Wording(scene, (edit phrases, text, ending) => phrases.push(text, ending))
-  pages.stream(survey.restrictions.size + 1, (note, edit page) => {
-    if note == 0 { return page.add(summary) }
-    restriction = survey.restrictions[note - 1]
-    page.add("\n")
-    page.add_int(note)
-    page.add(". ")
-    page.add(seat_names(scene, restriction.seats))
-    wording.add_reasons(edit page, restriction, "\n   ")
-    page.add("\n")
-  }, out)
+  pages.stream(
+    survey.restrictions.size + 1,
+    guess_size: note => 50 + wording.guess_size(survey, note),
+    render: (note, edit page) => {
+      restriction = survey.restrictions.get(note - 1) else return page.add(summary)
+      page.add("\n")
+      page.add_int(note)
+      page.add(". ")
+      page.add(seat_names(scene, restriction.seats))
+      wording.add_reasons(edit page, restriction, "\n   ")
+      page.add("\n")
+    },
+    write: out,
+  )
 }

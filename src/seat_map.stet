@@ -68,22 +68,42 @@ pub fn Drawing.new(scene: Scene, as_hung: [Curtain], survey: Survey) -> Drawing 
   Drawing { scene, survey, typesetter, width, top: top.xml(), spots, middle, note_tops }
 }
 
+type Part = top | seat(Size) | middle | note(Size) | end
+
+fn Drawing.part_count(self) -> Size { @spots.size + @note_tops.size + 3 }
+
+inline fn Drawing.part(self, at: Size) -> Part {
+  if at == 0 { return :top }
+  if at <= @spots.size { return :seat(at - 1) }
+  if at == @spots.size + 1 { return :middle }
+  if at == @part_count() - 1 { :end } else { :note(at - @spots.size - 1) }
+}
+
 pub fn Drawing.write(self, out: nonblocking fn([u8]) fails io.Error) {
-  first_note = @spots.size + 2
-  pages.stream(first_note + @note_tops.size + 1, (part, edit page) => {
-    if part == 0 {
-      page.add(@top)
-    } else if part < first_note - 1 {
-      @add_seat(edit page, part - 1)
-    } else if part < first_note {
-      page.add(@middle)
-    } else if @note_tops.get(part - first_note) is some(y) {
-      restriction = @survey.restrictions[part - first_note]
-      @typesetter.add_note(edit page, @scene, restriction, part - first_note + 1, @width, y)
-    } else {
-      page.add("</svg>\n")
-    }
-  }, out)
+  wording = @typesetter.wording
+  pages.stream(
+    @part_count(),
+    guess_size: at => match @part(at) {
+      :top => @top.size
+      :seat(seat) => 250 + wording.guess_size(@survey, @survey.note_by_seat[seat])
+      :middle => @middle.size
+      :note(note) => 250 + wording.guess_size(@survey, note) * 3 / 2
+      :end => 0
+    },
+    render: (at, edit page) => match @part(at) {
+      :top => page.add(@top)
+      :seat(seat) => @add_seat(edit page, seat)
+      :middle => page.add(@middle)
+      :note(note) => @add_note(edit page, note)
+      :end => page.add("</svg>\n")
+    },
+    write: out,
+  )
+}
+
+fn Drawing.add_note(self, edit page: Page, note: Size) {
+  restriction = @survey.restrictions[note - 1]
+  @typesetter.add_note(edit page, @scene, restriction, note, @width, @note_tops[note - 1])
 }
 
 fn Drawing.add_seat(self, edit page: Page, index: Size) {
