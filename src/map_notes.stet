@@ -1,8 +1,8 @@
 // The map's note for each restricted view, wrapped at its spaces. The notes name the same points
 // over and over, so each name is escaped and measured once.
 import ./layout { Spot, text_width }
-import ./marks { add_badge, add_escaped, escape }
-import ./pages { Page, Phrases }
+import ./marks { add_badge, escape }
+import ./pages { Page }
 import ./report { Wording }
 import ./restrictions { Restriction }
 import ./scene { Scene }
@@ -17,154 +17,132 @@ pub fn word_width(word: Str) -> Int { text_width(word, font_size) + 1 }
 
 const space_width = word_width(" ")
 
-// Where a phrase's words are. Each width here includes the space that follows.
-data Measure {
-  words_from: Size,
-  words_to: Size,
-  final_width: Int,  // of its last word, without the comma, for the end of a list
+// How many pixels and bytes some text takes, with the space after it.
+data Extent { width: Int, size: Size }
+
+// Adds the words of a text to `escaped`, each with one space after it, and passes on their extents.
+inline fn measure_words(text: Str, edit escaped: Text, found: fn(Extent)) {
+  for word in text.split(' ') {
+    if word.is_empty() { continue }
+    start = escaped.size
+    escape(word, safe => escaped.add(safe))
+    escaped.push(' ')
+    found(Extent { width: word_width(word) + space_width, size: escaped.size - start })
+  }
 }
 
-// A width that's too much for any row, so that its phrase is added a word at a time.
-const never_fits = 1 << 62
+// Where a phrase's words are, and how wide the last of them is with no comma, at the end of a list.
+data Parts { first_word: Size, end_word: Size, final_width: Int }
 
 pub type Typesetter {
-  pub readonly wording: Wording,
-  widths: List<Int>,  // of each phrase
-  measures: List<Measure>,
-  words: Phrases,
-  word_widths: List<Int>,
+  wording: Wording,
+  extents: List<Extent>,  // of each phrase
+  parts: List<Parts>,
+  words: List<Extent>,
 }
 
 pub fn Typesetter.new(scene: Scene) -> Typesetter {
-  var widths = List<Int>(), measures = List<Measure>(), words = Phrases(), word_widths = List<Int>()
+  var extents = List<Extent>(), parts = List<Parts>(), words = List<Extent>()
+  var whole = "", escaped = ""
   wording = Wording(scene, (edit phrases, text, ending) => {
-    escape(text, safe => phrases.push(safe, ending))
-
-    words_from = word_widths.size
-    var rest = text, has_double_space = false
-    while rest.cut(' ') is (word, some(after)) {
-      rest = after
-      has_double_space |= word.is_empty()
-      if word.is_empty() { continue }
-      escape(word, safe => words.push(safe, " "))
-      word_widths.push(word_width(word) + space_width)
-    }
-
-    escape(rest, safe => words.push(safe, ending))
-    word_widths.push(word_width("{rest}{ending.trim_end()}") + space_width)
-
-    // A row has single spaces, so a phrase with any more can't be copied whole.
-    widths.push(if has_double_space { never_fits } else { word_widths[words_from..].sum() })
-    measures.push(Measure {
-      words_from,
-      words_to: word_widths.size,
-      final_width: word_width(rest) + space_width,
-    })
+    whole.clear()
+    whole.add("{text}{ending}")
+    escaped.clear()
+    first_word = words.size
+    measure_words(whole, edit escaped, word => words.push(word))
+    phrases.push(escaped, "")
+    extents.push(Extent { width: words[first_word..].sum(word => word.width), size: escaped.size })
+    final_width = word_width(text.cut_last(' ').1 else text) + space_width
+    parts.push(Parts { first_word, end_word: words.size, final_width })
   })
 
-  Typesetter { wording, widths, measures, words, word_widths }
+  Typesetter { wording, extents, parts, words }
 }
 
-// Goes along the rows of a note. `y` is the top of the row that it's on, which has `room` in all.
-// Unless `is_drawing`, it only moves, and adds nothing to the page.
-type Pen { is_drawing: Bool, room: Int, y: Int, used: Int = 0 }
+// A note's text is its heading and then its reasons, with a space or a line feed between each row
+// and the next. `row_sizes` says where to cut it.
+pub type Note { heading: Text, heading_rows: Size, row_sizes: List<u32> }
 
-inline fn Pen.start_row(edit self, edit page: Page, is_heading: Bool) {
-  @used = 0
-  if not @is_drawing { return }
-  if is_heading { page.add(heading_start) } else { page.add(note_start) }
-  page.add_int(@y + font_size)
-  page.add("'>")
+pub fn Note.height(self) -> Int { @row_sizes.size * line_height + gap }
+
+// The row that's being filled. A row's last word needs no space after it, so `room` has one extra.
+type Row { room: Int, width: Int = 0, size: Size = 0 }
+
+// `ending` is what came after the row's last word.
+inline fn Row.finish(edit self, edit row_sizes: List<u32>, ending: Str) {
+  row_sizes.push(u32(@size - ending.size))
+  (@width, @size) = (0, 0)
+}
+
+inline fn Row.add(edit self, text: Extent) {
+  @width += text.width
+  @size += text.size
+}
+
+// A word that's wider than a row has one to itself.
+inline fn Row.add_word(edit self, edit row_sizes: List<u32>, word: Extent) {
+  if @width > 0 and @width + word.width > @room { @finish(edit row_sizes, " ") }
+  @add(word)
+}
+
+inline fn Typesetter.add_phrase(self, edit row: Row, edit row_sizes: List<u32>, phrase: Size) {
+  if row.width + @extents[phrase].width <= row.room { return row.add(@extents[phrase]) }
+  parts = @parts[phrase]
+  for word in @words[parts.first_word..parts.end_word] { row.add_word(edit row_sizes, word) }
+}
+
+pub fn Typesetter.wrap(self, scene: Scene, restriction: Restriction, map_width: Int) -> Note {
+  var row = Row { room: map_width - 2 * margin - indent + space_width }
+  var heading = "", row_sizes = List<u32>()
+  names = report.seat_names(scene, restriction.seats)
+  measure_words(names, edit heading, word => row.add_word(edit row_sizes, word))
+  _ = heading.pop()
+  row.finish(edit row_sizes, " ")
+  heading_rows = row_sizes.size
+
+  @wording.each_reason(restriction, (opening, first, numbers) => {
+    @add_phrase(edit row, edit row_sizes, opening)
+    for number in numbers[..numbers.size - 1] {
+      @add_phrase(edit row, edit row_sizes, first + number)
+    }
+
+    last = @parts[first + numbers[numbers.size - 1]]
+    for word in @words[last.first_word..last.end_word - 1] { row.add_word(edit row_sizes, word) }
+    row.add_word(edit row_sizes, Extent { ..@words[last.end_word - 1], width: last.final_width })
+    row.finish(edit row_sizes, ", ")
+  })
+
+  Note { heading, heading_rows, row_sizes }
 }
 
 const heading_start: Text = "<text class='heading' x='{margin + indent}' y='"
-const note_start: Text = "<text class='note' x='{margin + indent}' y='"
-
-// `ending` is what came after the row's last word.
-inline fn Pen.end_row(edit self, edit page: Page, ending: Str) {
-  @y += line_height
-  if not @is_drawing { return }
-  page.drop(ending.size)
-  page.add("</text>\n")
-}
-
-// Makes room for a word. One that's wider than a row has one to itself.
-inline fn Pen.fit(edit self, edit page: Page, width: Int, is_heading: Bool) {
-  if @used > 0 and @used + width > @room {
-    @end_row(edit page, " ")
-    @start_row(edit page, is_heading)
-  }
-
-  @used += width
-}
-
-inline fn Typesetter.add_words(self, edit pen: Pen, edit page: Page, from: Size, to: Size) {
-  for word in from..to {
-    pen.fit(edit page, @word_widths[word], is_heading: false)
-    if pen.is_drawing { page.add_phrase(@words, word) }
-  }
-}
-
-inline fn Typesetter.add_phrase(self, edit pen: Pen, edit page: Page, phrase: Size) {
-  if @widths[phrase] <= pen.room - pen.used {
-    pen.used += @widths[phrase]
-    if pen.is_drawing { page.add_phrase(@wording.phrases, phrase) }
-  } else {
-    @add_words(edit pen, edit page, @measures[phrase].words_from, @measures[phrase].words_to)
-  }
-}
-
-inline fn Typesetter.add_rows(
-  self,
-  edit pen: Pen,
-  edit page: Page,
-  scene: Scene,
-  restriction: Restriction,
-) {
-  pen.start_row(edit page, is_heading: true)
-  for word in report.seat_names(scene, restriction.seats).split(' ') {
-    if word.is_empty() { continue }
-    pen.fit(edit page, word_width(word) + space_width, is_heading: true)
-    if pen.is_drawing {
-      add_escaped(edit page, word)
-      page.add(" ")
-    }
-  }
-
-  pen.end_row(edit page, " ")
-  @wording.each_reason(restriction, (opening, first, names) => {
-    pen.start_row(edit page, is_heading: false)
-    @add_phrase(edit pen, edit page, opening)
-    for name in names[..names.size - 1] { @add_phrase(edit pen, edit page, first + name) }
-
-    last = @measures[first + names[names.size - 1]]
-    @add_words(edit pen, edit page, last.words_from, last.words_to - 1)
-    pen.fit(edit page, last.final_width, is_heading: false)
-    if pen.is_drawing { page.add_phrase(@words, last.words_to - 1) }
-    pen.end_row(edit page, ", ")
-  })
-}
-
-// A row's last word needs no space after it, but its width includes one.
-fn room_on(map_width: Int) -> Int { map_width - 2 * margin - indent + space_width }
-
-// Returns how far down the page a note goes.
-pub fn Typesetter.height(self, scene: Scene, restriction: Restriction, map_width: Int) -> Int {
-  var pen = Pen { is_drawing: false, room: room_on(map_width), y: 0 }, unused = Page()
-  @add_rows(edit pen, edit unused, scene, restriction)
-  pen.y + gap
-}
+const reason_start: Text = "<text class='note' x='{margin + indent}' y='"
 
 pub fn Typesetter.add_note(
   self,
   edit page: Page,
-  scene: Scene,
   restriction: Restriction,
+  note: Note,
   number: Size,
-  map_width: Int,
-  y: Int,
+  top: Int,
 ) {
-  add_badge(edit page, Spot { x: margin + 10, y: y + 9 }, restriction.verdict(), number)
-  var pen = Pen { is_drawing: true, room: room_on(map_width), y }
-  @add_rows(edit pen, edit page, scene, restriction)
+  add_badge(edit page, Spot { x: margin + 10, y: top + 9 }, restriction.verdict(), number)
+
+  // The text goes on the page whole, and is taken off again once its rows have been copied.
+  start = page.size
+  page.add(note.heading)
+  @wording.add_reasons(edit page, restriction, "\n")
+  end = page.size
+
+  var from = start
+  for row, size in note.row_sizes {
+    if row < note.heading_rows { page.add(heading_start) } else { page.add(reason_start) }
+    page.add_int(top + row * line_height + font_size)
+    page.add("'>")
+    page.add_again(from, size)
+    page.add("</text>\n")
+    from += size + 1
+  }
+
+  page.remove(start, end)
 }

@@ -9,7 +9,7 @@ import parallel
 pub type Page { bytes: List<u8> = [], pub readonly size: Size = 0 }
 
 // How many bytes are copied at once. That many have to follow the start of a padded piece.
-pub const stride = 32
+const stride = 32
 
 pub fn Page.new() -> Page { Page {} }
 
@@ -31,6 +31,22 @@ pub inline fn Page.add(edit self, text: [u8]) {
   @size += text.size
 }
 
+// Adds a copy of some bytes that are on the page already.
+pub inline fn Page.add_again(edit self, from: Size, count: Size) {
+  require from + count <= @size
+
+  @make_room(count)
+  @bytes.copy_items(from, @size, count)
+  @size += count
+}
+
+pub fn Page.remove(edit self, from: Size, to: Size) {
+  require from <= to <= @size
+
+  @bytes.copy_items(to, from, @size - to)
+  @size -= to - from
+}
+
 pub fn Page.clear(edit self) {
   @size = 0
   @bytes.fill(0)
@@ -39,8 +55,8 @@ pub fn Page.clear(edit self) {
 // Takes back the last bytes that were added.
 pub inline fn Page.drop(edit self, count: Size) { @size -= count }
 
-pub fn Page.add_int(edit self, number: Int) {
-  if not (-100_000_000 < number < 100_000_000) { return @add("{number}") }
+pub inline fn Page.add_int(edit self, number: Int) {
+  if not (-100_000_000 < number < 100_000_000) { return @add_long_int(number) }
 
   @make_room(9)
   @bytes[@size] = '-'
@@ -59,8 +75,18 @@ pub fn Page.add_int(edit self, number: Int) {
   @size = at + 8 - zeros
 }
 
+fn Page.add_long_int(edit self, number: Int) {
+  hint.no_inline()
+
+  @add("{number}")
+}
+
 // Pieces of text that are added again and again, such as the points' names.
-pub type Phrases { padded: List<u8> = List.filled(stride, 0), starts: List<Size> = [0] }
+pub type Phrases {
+  padded: List<u8> = List.filled(stride, 0),
+  starts: List<Size> = [0],
+  longest: Size = 0,
+}
 
 pub fn Phrases.new() -> Phrases { Phrases {} }
 
@@ -74,36 +100,36 @@ pub fn Phrases.push(edit self, text: [u8], ending: [u8]) {
   @padded.extend(text)
   @padded.extend(ending)
   @starts.push(@padded.size)
+  @longest = max(@longest, text.size + ending.size)
   @padded.extend([u8(0); stride])
 }
 
 pub inline fn Page.add_phrase(edit self, phrases: Phrases, number: Size) {
-  @make_room(phrases.starts[number + 1] - phrases.starts[number])
-  @size = phrases.put(number, edit @bytes, @size)
+  @add(phrases.padded[phrases.starts[number]..phrases.starts[number + 1]])
 }
 
 // Adds these phrases, which are counted from `first`. None of them may come twice.
 pub inline fn Page.add_phrases(edit self, phrases: Phrases, first: Size, numbers: [u32]) {
-  @make_room(phrases.padded.size)
-  @size = phrases.put_all(first, numbers, edit @bytes, @size)
+  @make_room(min(phrases.padded.size, numbers.size * phrases.longest))
+  @size += put_phrases(phrases.padded, phrases.starts[first..], numbers, edit @bytes[@size..])
 }
 
-fn Phrases.put_all(self, first: Size, numbers: [u32], edit bytes: [u8], from: Size) -> Size {
-  var at = from
-  for number in numbers { at = @put(first + number, edit bytes, at) }
-  at
-}
+// Returns how many bytes it put.
+simd fn put_phrases(padded: [u8], starts: [Size], numbers: [u32], edit bytes: [u8]) -> Size {
+  var at = 0
+  for number in numbers {
+    (start, end) = (starts[number], starts[Int(number) + 1])
+    if end - start <= stride {
+      bytes[at..at + stride].copy_from(padded[start..start + stride])
+    } else {
+      hint.cold_path()
+      bytes[at..at + (end - start)].copy_from(padded[start..end])
+    }
 
-// Returns where the phrase ends.
-inline fn Phrases.put(self, number: Size, edit bytes: [u8], at: Size) -> Size {
-  (start, end) = (@starts[number], @starts[number + 1])
-  if end - start <= stride {
-    bytes[at..at + stride].copy_from(@padded[start..start + stride])
-  } else {
-    bytes[at..at + (end - start)].copy_from(@padded[start..end])
+    at += end - start
   }
 
-  at + (end - start)
+  at
 }
 
 // The cores make this many pieces of about this size, while the last lot is being written.

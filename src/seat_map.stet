@@ -6,10 +6,10 @@ import parallel
 import unicode/wrapping
 import ./geometry { Panel, Place }
 import ./layout { Frame, Spot, label_font_size, place_label, spot, text_width }
-import ./map_notes { Typesetter, line_height, margin }
-import ./marks { add_badge, add_escaped }
+import ./map_notes { Note, Typesetter, line_height, margin }
+import ./marks { add_badge, add_escaped, escape }
 import ./pages { Page }
-import ./report
+import ./report { Wording }
 import ./restrictions { Counts, Survey }
 import ./scene { Curtain, Scene }
 import ./views { Verdict }
@@ -25,11 +25,12 @@ const style: Html = embed "seat_map_style.svg"
 pub type Drawing {
   scene: read Scene,
   survey: read Survey,
+  tooltips: Wording,
   typesetter: Typesetter,
-  width: Int,
   top: Text,
   spots: List<Spot>,
   middle: Text,
+  notes: List<Note>,
   note_tops: List<Int>,
 }
 
@@ -39,9 +40,18 @@ pub fn Drawing.new(scene: Scene, as_hung: [Curtain], survey: Survey) -> Drawing 
   spots = layout.seat_spots(scene.seats, sections)
   var plan = Plan { shapes: "", frame: spot(scene.seats[0].eye).padded(0) }
   var labels = copy plan
-  (_, (typesetter, _)) = parallel.both_complete(
+  (_, (typesetter, tooltips)) = parallel.both_complete(
     () => labels.add_labels(scene, spots),
-    () => parallel.both_complete(() => Typesetter(scene), () => plan.add_stage(scene, as_hung)),
+    () => parallel.both_complete(
+      () => Typesetter(scene),
+      () => {
+        plan.add_stage(scene, as_hung)
+        Wording(
+          scene,
+          (edit phrases, text, ending) => escape(text, safe => phrases.push(safe, ending)),
+        )
+      },
+    ),
   )
   plan.add_sections(sections)
 
@@ -51,12 +61,13 @@ pub fn Drawing.new(scene: Scene, as_hung: [Curtain], survey: Survey) -> Drawing 
   plan_x = (width - plan_width) / 2 - frame.left
   plan_y = header_height - frame.top
 
-  var notes = Notes { shapes: "", width, y: plan_y + frame.bottom + margin }
-  if scene.curtains != as_hung { notes.add_curtains(as_hung, scene.curtains) }
-  heights = parallel.map(survey.restrictions, view => typesetter.height(scene, view, width))
-  note_tops = heights.map(height => replace(edit notes.y, notes.y + height))
+  var moves = Notes { shapes: "", width, y: plan_y + frame.bottom + margin }
+  if scene.curtains != as_hung { moves.add_curtains(as_hung, scene.curtains) }
+  notes = parallel.map(survey.restrictions, view => typesetter.wrap(scene, view, width))
+  var y = moves.y
+  note_tops = notes.map(note => replace(edit y, y + note.height()))
 
-  height = notes.y + margin
+  height = y + margin
   top: Html = """
     <svg xmlns="http://www.w3.org/2000/svg" width="{width}" height="{height}" viewBox="0 0 {width} {height}">
     {style}<rect class="page" width="{width}" height="{height}"/>
@@ -64,8 +75,8 @@ pub fn Drawing.new(scene: Scene, as_hung: [Curtain], survey: Survey) -> Drawing 
     <g transform="translate({plan_x} {plan_y})">
     {plan.shapes}
     """
-  middle = "{labels.shapes.xml()}</g>\n{notes.shapes.xml()}"
-  Drawing { scene, survey, typesetter, width, top: top.xml(), spots, middle, note_tops }
+  middle = "{labels.shapes.xml()}</g>\n{moves.shapes.xml()}"
+  Drawing { scene, survey, tooltips, typesetter, top: top.xml(), spots, middle, notes, note_tops }
 }
 
 type Part = top | seat(Size) | middle | note(Size) | end
@@ -80,14 +91,13 @@ inline fn Drawing.part(self, at: Size) -> Part {
 }
 
 pub fn Drawing.write(self, out: nonblocking fn([u8]) fails io.Error) {
-  wording = @typesetter.wording
   pages.stream(
     @part_count(),
     guess_size: at => match @part(at) {
       :top => @top.size
-      :seat(seat) => 250 + wording.guess_size(@survey, @survey.note_by_seat[seat])
+      :seat(seat) => 250 + @tooltips.guess_size(@survey, @survey.note_by_seat[seat])
       :middle => @middle.size
-      :note(note) => 250 + wording.guess_size(@survey, note) * 3 / 2
+      :note(note) => 250 + @tooltips.guess_size(@survey, note) * 3 / 2
       :end => 0
     },
     render: (at, edit page) => match @part(at) {
@@ -103,7 +113,7 @@ pub fn Drawing.write(self, out: nonblocking fn([u8]) fails io.Error) {
 
 fn Drawing.add_note(self, edit page: Page, note: Size) {
   restriction = @survey.restrictions[note - 1]
-  @typesetter.add_note(edit page, @scene, restriction, note, @width, @note_tops[note - 1])
+  @typesetter.add_note(edit page, restriction, @notes[note - 1], note, @note_tops[note - 1])
 }
 
 fn Drawing.add_seat(self, edit page: Page, index: Size) {
@@ -113,7 +123,7 @@ fn Drawing.add_seat(self, edit page: Page, index: Size) {
   page.add(" ")
   add_escaped(edit page, seat.name)
   if @survey.restrictions.get(note - 1) is some(restriction) {
-    @typesetter.wording.add_reasons(edit page, restriction, "\n")
+    @tooltips.add_reasons(edit page, restriction, "\n")
     page.add("</title>")
     add_badge(edit page, at, restriction.verdict(), note)
   } else {
