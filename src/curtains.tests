@@ -136,6 +136,12 @@ test "a curtain closes just far enough to hide a lamp" {
   expect suggest_for(one_seat([leg(7000, 0, long_track)]), 100) == [leg(4000, 0, long_track)]
 }
 
+test "a curtain closes just far enough on a track of more than 65,536 stops" {
+  track = Track { left: each(-61_535, -61_536, -70_000), right: each(10_000, 80_000) }
+  expect suggest_for(one_seat([leg(7000, 0, track)]), 1) == [leg(4000, 0, track)]
+  expect suggest_for(one_seat([leg(3000, 0, track)]), 1) == [leg(3000, 0, track)]
+}
+
 test "two curtains that hide the same dancer both open" {
   suggested = suggest_for(one_seat([leg(-500, 0, long_track), leg(-500, 1000, long_track)]), 100)
   expect suggested == [leg(1000, 0, long_track), leg(100, 1000, long_track)]

@@ -4,6 +4,7 @@
 // A choice is judged first by the seats that it spoils, which see all the dancing and would be
 // clear but for a lamp. Then it's judged by the lines that it leaves open, and then by the sliding.
 import masks
+import parallel
 import ./cloud { block_size, each_bit }
 import ./lamp_lines { Lines, Masker }
 
@@ -12,58 +13,64 @@ import ./lamp_lines { Lines, Masker }
 pub fn best_stops(maskers: [Masker], lines: Lines, see_all_dancing: [u64]) -> List<Size> {
   seat_cost = lines.all.size * block_size + 1
   problem = Problem { maskers, lines, see_all_dancing, seat_cost }
-  var setting = Setting(problem), scratch = Scratch {}
+  var setting = Setting(problem), alone = List<Move?>.filled(maskers.size, none)
 
-  // Two curtains are taken down together, since one may have to take over a lamp before the other
-  // is free to leave it. If `first` and `second` are the same, that one moves alone. The pairs are
-  // tried in rotation, until each has failed since the last improvement.
+  // Each pair of curtains is tried in rotation, until all have failed since the last improvement.
+  // The longer none has helped, the more pairs the cores try at once.
   pairs = maskers.size * maskers.size
-  var alone = List<Move?>.filled(maskers.size, none), pair = 0, failures = 0
+  var next = 0, failures = 0
   while failures < pairs {
-    (first, second) = (pair / maskers.size, pair % maskers.size)
-    var first_stop = setting.picks[first]
-    if first != second {
-      setting.expose(first, second, edit scratch.exposed)
-      first_stop = problem.best_move(first, edit scratch).stop
-    }
+    count = min(failures.clamp(1, 32), pairs - failures)
+    trials =
+      parallel.filled_by(count, ahead => setting.try_pair(problem, alone, (next + ahead) % pairs))
+    for trial in trials {
+      next = (next + 1) % pairs
+      failures += 1
+      if trial.first_stop == setting.picks[trial.first] { alone[trial.second] = trial.move }
+      if not setting.is_improved_by(problem, trial) { continue }
 
-    // Most often the first goes back where it was, which leaves the second to move alone.
-    move = if first_stop == setting.picks[first] {
-      if alone[second] is none {
-        setting.expose(second, second, edit scratch.exposed)
-        alone[second] = problem.best_move(second, edit scratch)
-      }
-
-      alone[second] else panic("it was just worked out")
-    } else {
-      hide(edit scratch.exposed, maskers[first], first_stop)
-      problem.best_move(second, edit scratch)
-    }
-
-    travel = problem.travel(first, first_stop) + problem.travel(second, move.stop)
-    travel_now =
-      problem.travel(first, setting.picks[first]) + problem.travel(second, setting.picks[second])
-    failures += 1
-    if (move.cost, travel) < (setting.cost, travel_now) {
-      setting.hang(problem, first, first_stop)
-      setting.hang(problem, second, move.stop)
+      setting.hang(problem, trial.first, trial.first_stop)
+      setting.hang(problem, trial.second, trial.move.stop)
       setting.count_covers(problem)
       alone.fill(none)
       failures = 0
+      break
     }
-
-    pair = (pair + 1) % pairs
   }
 
   setting.picks
 }
 
+data Trial { first: Size, second: Size, first_stop: Size, move: Move }
+
+// Two curtains are taken down together, since one may have to take over a lamp before the other is
+// free to leave it. If they're the same, that one moves alone. `alone` has the best move for each
+// curtain by itself, where that's known.
+fn Setting.try_pair(self, problem: Problem, alone: [Move?], pair: Size) -> Trial {
+  (first, second) = (pair / @picks.size, pair % @picks.size)
+  if first != second {
+    var exposed = @expose(first, second)
+    first_stop = problem.best_move(first, exposed).stop
+    if first_stop != @picks[first] {
+      hide(edit exposed, problem.maskers[first], first_stop)
+      return Trial { first, second, first_stop, move: problem.best_move(second, exposed) }
+    }
+  }
+
+  // Most often the first goes back where it was, which leaves the second to move alone.
+  move = alone[second] else problem.best_move(second, @expose(second, second))
+  Trial { first, second, first_stop: @picks[first], move }
+}
+
+fn Setting.is_improved_by(self, problem: Problem, trial: Trial) -> Bool {
+  (first, second) = (problem.maskers[trial.first].stops, problem.maskers[trial.second].stops)
+  travel = first.slide(trial.first_stop).abs() + second.slide(trial.move.stop).abs()
+  travel_now = first.slide(@picks[trial.first]).abs() + second.slide(@picks[trial.second]).abs()
+  (trial.move.cost, travel) < (@cost, travel_now)
+}
+
 // An open line costs 1, and a spoiled seat costs `seat_cost`, which is more than all the lines.
 type Problem { maskers: [Masker], lines: read Lines, see_all_dancing: [u64], seat_cost: Int }
-
-fn Problem.travel(self, curtain: Size, stop: Size) -> Int {
-  @maskers[curtain].stops.slide(stop).abs()
-}
 
 // A stop for each curtain, and the lines that are then hidden by no curtain, by one and by two.
 type Setting {
@@ -136,8 +143,9 @@ simd fn Setting.count_covers(edit self, problem: Problem) {
 data Exposed { bundle: Size, lines: u64 }
 
 // Lists the lines that are open once these two curtains are taken down. They may be the same one.
-simd fn Setting.expose(self, first: Size, second: Size, edit exposed: List<Exposed>) {
-  exposed.clear()
+simd fn Setting.expose(self, first: Size, second: Size) -> List<Exposed> {
+  var exposed = List<Exposed>()
+  exposed.reserve(256)
   by_both = if first == second { 0 } else { u64.max_value() }
   for from in 0..@bare.size by 64 {
     (bare, once, twice) = (@bare[from..][..64], @once[from..][..64], @twice[from..][..64])
@@ -151,49 +159,52 @@ simd fn Setting.expose(self, first: Size, second: Size, edit exposed: List<Expos
       exposed.push(Exposed { bundle: from + at, lines: open[at] })
     })
   }
+
+  exposed
 }
 
 simd fn hide(edit exposed: [Exposed], masker: Masker, stop: Size) {
   for edit open in exposed { open.lines &= ~masker.hidden_at(open.bundle, stop) }
 }
 
-// `savings` has how much more each stop takes off the cost than the one before it.
-type Scratch { exposed: List<Exposed> = [], savings: List<Int> = [] }
-
 data Move { stop: Size, cost: Int }
 
 // Returns the best stop for a curtain, against the lines that are exposed.
-simd fn Problem.best_move(self, curtain: Size, edit scratch: Scratch) -> Move {
+simd fn Problem.best_move(self, curtain: Size, exposed: [Exposed]) -> Move {
   masker = @maskers[curtain]
-  scratch.savings.clear()
-  scratch.savings.grow_by(masker.stops.count() + 1, 0)
-  exposed = scratch.exposed[..]
+
+  // How much more each stop takes off the cost than the one before it does.
+  var savings = List.filled(masker.stops.count() + 1, 0)
   var cost = 0, from = 0
   while from < exposed.size {
     block = @lines.bundles[exposed[from].bundle].block
     var to = from + 1
     while to < exposed.size and @lines.bundles[exposed[to].bundle].block == block { to += 1 }
-    cost += @add_block(masker, exposed[from..to], @see_all_dancing[block], edit scratch.savings)
+    cost += @add_block(masker, exposed[from..to], @see_all_dancing[block], edit savings)
     from = to
   }
 
-  var best = Move { stop: 0, cost: Int.max_value() }, passed = 0
+  // Up to where the curtain hangs, a later stop is nearer, and after that an earlier one is.
   home = masker.stops.home()
+  var left = Move { stop: 0, cost: Int.max_value() }, passed = 0
+  var right = left
   for span in masker.freedom {
-    for saving in scratch.savings[passed..span.first] { cost -= saving }
-    for stop in span.first..span.end {
-      cost -= scratch.savings[stop]
-      if cost < best.cost
-          or (cost == best.cost
-            and (stop <= home or masker.stops.rank(stop) < masker.stops.rank(best.stop))) {
-        best = Move { stop, cost }
-      }
+    cost -= savings[passed..span.first].sum()
+    for stop in span.first..min(span.end, home) {
+      cost -= savings[stop]
+      if cost <= left.cost { left = Move { stop, cost } }
+    }
+
+    for stop in max(span.first, home)..span.end {
+      cost -= savings[stop]
+      if cost < right.cost { right = Move { stop, cost } }
     }
 
     passed = span.end
   }
 
-  best
+  is_left = (left.cost, masker.stops.rank(left.stop)) < (right.cost, masker.stops.rank(right.stop))
+  if is_left { left } else { right }
 }
 
 // Returns the cost of one block's exposed lines, and notes what each stop would take off it.
@@ -210,21 +221,19 @@ inline fn Problem.add_block(
     line_count += open.lines.count_ones()
     spoiled |= open.lines & see_all_dancing
     beyond_help |= open.lines & ~can_hide
-    if open.lines & can_hide == 0 { continue }
-    hiding = masker.hiding(open.bundle)
-    each_bit(open.lines & can_hide, lane => {
-      savings[hiding.first[lane]] += 1
-      savings[hiding.end[lane]] -= 1
+    masker.each_span(open.bundle, open.lines & can_hide, (_, span) => {
+      savings[span.first] += 1
+      savings[span.end] -= 1
     })
   }
 
   // A seat is saved by the stops that hide all of its lines.
-  each_bit(spoiled & ~beyond_help, lane => {
+  each_bit(spoiled & ~beyond_help, seat => {
     var first = 0, end = savings.size
     for open in exposed {
-      if (open.lines >> lane) & 1 == 0 { continue }
-      span = masker.hiding(open.bundle).at(lane)
-      (first, end) = (max(first, span.first), min(end, span.end))
+      masker.each_span(open.bundle, open.lines & (u64(1) << seat), (_, span) => {
+        (first, end) = (max(first, span.first), min(end, span.end))
+      })
     }
 
     if first < end {
