@@ -1,7 +1,9 @@
 // Finds the stops that each curtain may take, given that the dancing comes first.
 import masks
 import parallel
-import ./cloud { each_bit, lanes }
+import ./beams { Racks }
+import ./cloud { Block, Cloud, each_bit, lanes }
+import ./geometry { Place }
 import ./scene { Curtain, Step }
 import ./shadows { Scenery }
 import ./sights { Gaze, Sights }
@@ -64,6 +66,12 @@ inline fn Candidates.boxes_in_reach(self, rail: Rail, fan: Fan) -> u16 {
   boxes
 }
 
+inline fn Candidates.lines_in_reach(self, rail: Rail, eye: Place, points: Block) -> u64 {
+  var lines: u64 = 0
+  for reach in @reaches { lines |= rail.may_cross(eye, points, reach) }
+  lines
+}
+
 // Returns the lines that the curtain would hide at one of these stops.
 inline fn Candidates.harmed(self, lines: Spans) -> u64 {
   var harmed: u64 = 0
@@ -71,14 +79,30 @@ inline fn Candidates.harmed(self, lines: Spans) -> u64 {
   harmed
 }
 
+// Removes every stop that hides one of these lines.
+inline fn Candidates.remove(edit self, rail: Rail, lines: Spans) {
+  loop {
+    harmed = @harmed(lines)
+    if harmed == 0 { return }
+    lost = lines.at(masks.first_set_bit(harmed))
+    rest = [Span { first: 0, end: lost.first }, Span { first: lost.end, end: rail.stops.count() }]
+    self = Candidates(rail, in_both(@spans, rest))
+  }
+}
+
 // Returns each curtain's stops that hide none of the dancing that can be seen past `others`.
 fn harmless_stops(sights: Sights, others: Scenery, rails: [Rail]) -> List<Freedom> {
   all = rails.map(rail => Candidates(rail, [Span { first: 0, end: rail.stops.count() }]))
   by_share = parallel.filled_by(shares, share => {
-    var candidates = copy all, gaze = Gaze(sights)
+    var candidates = copy all, gaze = Gaze(sights), swept = Racks(rails.size), near = List<Size>()
+    for at, rail in rails { sweep(edit swept, at, rail, all[at].spans) }
     for seat in share..sights.house.size() by shares {
+      eye = sights.house.place(seat)
+      find_near(edit near, swept, eye, sights.points)
+      near.retain(at => not candidates[at].spans.is_empty())
+      if near.is_empty() { continue }
       gaze.look(sights, seat, others)
-      rule_out(edit candidates, rails, sights, seat, gaze.open)
+      rule_out(edit candidates, edit swept, rails, near, eye, sights.points, gaze.open)
     }
 
     candidates
@@ -91,39 +115,40 @@ fn harmless_stops(sights: Sights, others: Scenery, rails: [Rail]) -> List<Freedo
   })
 }
 
-// One line rules out a whole span, so the candidates soon shrink to stops that few boxes reach.
+// Puts a box around all that a curtain passes over between these stops.
+fn sweep(edit swept: Racks, at: Size, rail: Rail, spans: [Span]) {
+  if spans.is_empty() { return }
+  (first, last) = (spans[0].first, spans[spans.size - 1].end - 1)
+  swept.put(at, rail.panel(), rail.stops.slide(first), rail.stops.slide(last))
+}
+
+simd fn find_near(edit near: List<Size>, swept: Racks, eye: Place, points: Cloud) {
+  near.clear()
+  swept.each_in_beam(eye, points.bounds, at => near.push(at))
+}
+
+// One line rules out a whole span, so the candidates soon shrink to stops that few lines reach.
 simd fn rule_out(
   edit by_rail: [Candidates],
+  edit swept: Racks,
   rails: [Rail],
-  sights: Sights,
-  seat: Size,
+  near: [Size],
+  eye: Place,
+  points: Cloud,
   open: [u64],
 ) {
-  eye = sights.house.place(seat)
-  for group, boxes in sights.points.boxes {
+  for group, boxes in points.boxes {
     fan = Fan(eye, boxes)
-    for at, rail in rails {
+    for at in near {
+      rail = rails[at]
       edit candidates = by_rail[at]
       each_bit(candidates.boxes_in_reach(rail, fan), lane => {
         block = group * lanes + lane
         if open[block] == 0 { return }
-        var suspects: u64 = 0
-        for reach in candidates.reaches {
-          suspects |= rail.may_cross(eye, sights.points.blocks[block], reach)
-        }
-
-        if suspects & open[block] == 0 { return }
-        lines = rail.spans(eye, sights.points, block, suspects & open[block])
-        loop {
-          harmed = candidates.harmed(lines)
-          if harmed == 0 { break }
-          lost = lines.at(masks.first_set_bit(harmed))
-          rest = [
-            Span { first: 0, end: lost.first },
-            Span { first: lost.end, end: rail.stops.count() },
-          ]
-          candidates = Candidates(rail, in_both(candidates.spans, rest))
-        }
+        suspects = open[block] & candidates.lines_in_reach(rail, eye, points.blocks[block])
+        if suspects == 0 { return }
+        candidates.remove(rail, rail.spans(eye, points, block, suspects))
+        sweep(edit swept, at, rail, candidates.spans)
       })
     }
   }

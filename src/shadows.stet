@@ -7,46 +7,20 @@
 // again in whole numbers. So the answers are exact.
 import hint
 import masks
+import ./beams { Racks }
 import ./cloud {
-  Block, Bounds, Cloud, Triple, Triples, block_size, each_bit, greater, lanes, lesser,
-  rounding_allowance,
+  Block, Bounds, Cloud, Triple, block_size, each_bit, lanes, lesser, rounding_allowance,
 }
 import ./geometry { Offset, Panel, Place, max_millimeters }
 import ./scene { Curtain }
 
-// The boxes around 16 panels, by their lowest and highest corners. `used` has a bit for each lane
-// that holds one.
-type Rack { lows: Triples = Triples {}, highs: Triples = Triples {}, used: u16 = 0 }
-
 // Panels, laid out for vectors.
-pub type Scenery { panels: List<Panel>, racks: List<Rack> }
+pub type Scenery { panels: List<Panel>, racks: Racks }
 
 pub fn Scenery.new(take panels: List<Panel>) -> Scenery {
-  var racks = List.filled(panels.size.ceil_div(lanes), Rack {})
-  for at, panel in panels {
-    edit rack = racks[at / lanes]
-    lane = at % lanes
-    (x, y, z) = (
-      extent(panel.corner.x, panel.along.x, panel.up.x),
-      extent(panel.corner.y, panel.along.y, panel.up.y),
-      extent(panel.corner.z, panel.along.z, panel.up.z),
-    )
-    rack.lows.put(lane, Triple { x: x.0, y: y.0, z: z.0 })
-    rack.highs.put(lane, Triple { x: x.1, y: y.1, z: z.1 })
-    rack.used |= u16(1) << lane
-  }
-
+  var racks = Racks(panels.size)
+  for at, panel in panels { racks.put(at, panel, 0, 0) }
   Scenery { panels, racks }
-}
-
-// Returns a panel's range on one axis, and a millimeter more at each end, which covers any
-// rounding.
-fn extent(corner: Int, along: Int, up: Int) -> (F32, F32) {
-  opposite = along + up - corner
-  (
-    F32(min(min(corner, opposite), min(along, up)) - 1),
-    F32(max(max(corner, opposite), max(along, up)) + 1),
-  )
 }
 
 pub fn Scenery.of(curtains: [Curtain]) -> Scenery {
@@ -67,60 +41,24 @@ pub simd fn Scenery.cast(
 ) {
   require open.size == cloud.blocks.size
 
-  beam = Beam(Triple.of(light), cloud.bounds)
-  for at, rack in @racks {
-    each_bit(beam.may_meet(rack), lane => {
-      panel = at * lanes + lane
-      shade(@panels[panel], light, cloud, edit open, (block, places) => {
-        covers.push(Cover { panel: u32(panel), block: u32(block), places })
-      })
+  @racks.each_in_beam(light, cloud.bounds, panel => {
+    shade(@panels[panel], light, cloud, edit open, (block, places) => {
+      covers.push(Cover { panel: u32(panel), block: u32(block), places })
     })
-  }
-}
-
-// All the lines from a light to a box. Most panels are nowhere near any of them.
-type Beam { x: Spread, y: Spread, z: Spread }
-
-// On one axis, some fraction of the way to the box, the lines run from that fraction of `low` to
-// that fraction of `high`, counting from the light. These are 1/low and 1/high.
-type Spread { light: F32, per_low: F32, per_high: F32 }
-
-inline fn Beam.new(light: Triple, box: Bounds) -> Beam {
-  Beam {
-    x: Spread(light.x, box.center.x, box.half.x),
-    y: Spread(light.y, box.center.y, box.half.y),
-    z: Spread(light.z, box.center.z, box.half.z),
-  }
-}
-
-// The box is made half a millimeter larger, so that no side of it is level with the light.
-inline fn Spread.new(light: F32, center: F32, half: F32) -> Spread {
-  Spread {
-    light,
-    per_low: 1.0 / (center - half - 0.5 - light),
-    per_high: 1.0 / (center + half + 0.5 - light),
-  }
-}
-
-// Narrows a range of fractions to those at which the lines reach something from `low` to `high`.
-inline fn Spread.narrow(self, fractions: (F32, F32), low: F32, high: F32) -> (F32, F32) {
-  var (from, to) = fractions
-  (at_high, at_low) = ((high - @light) * @per_low, (low - @light) * @per_high)
-  to = if @per_low > 0.0 { lesser(to, at_high) } else { to }
-  from = if @per_low > 0.0 { from } else { greater(from, at_high) }
-  from = if @per_high > 0.0 { greater(from, at_low) } else { from }
-  to = if @per_high > 0.0 { to } else { lesser(to, at_low) }
-  (from, to)
-}
-
-// Returns a bit for each panel whose box is in the beam.
-inline fn Beam.may_meet(self, rack: Rack) -> u16 {
-  rack.used & masks.bitmask_x16(lane => {
-    (low, high) = (rack.lows.at(lane), rack.highs.at(lane))
-    across = @x.narrow((0.0, 1.0), low.x, high.x)
-    (from, to) = @z.narrow(@y.narrow(across, low.y, high.y), low.z, high.z)
-    from <= to
   })
+}
+
+// Returns true if a panel hides any of the set `open`, and may then leave some out of that set.
+pub simd fn Scenery.hides_any(self, light: Place, cloud: Cloud, edit open: [u64]) -> Bool {
+  require open.size == cloud.blocks.size
+
+  var is_hidden = false
+  @racks.each_in_beam(light, cloud.bounds, panel => {
+    if is_hidden { return }
+    shade(@panels[panel], light, cloud, edit open, (_, _) => { is_hidden = true })
+  })
+
+  is_hidden
 }
 
 inline fn scaled(a: Triple, by: F32) -> Triple { Triple { x: a.x * by, y: a.y * by, z: a.z * by } }

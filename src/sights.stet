@@ -64,14 +64,15 @@ pub fn Gaze.look(edit self, sights: Sights, seat: Size, curtains: Scenery) {
 
 // Returns the set of the seats that see every point past these curtains.
 pub fn Sights.see_all_dancing(self, curtains: Scenery) -> List<u64> {
+  every_point = @points.everything()
   var seats = @house.everything()
   seats.parallel_each((block, edit mask) => {
-    var gaze = Gaze(self)
+    var points = copy every_point
     each_bit(mask, lane => {
       seat = block * block_size + lane
       if @covers_by_seat[seat].is_empty() {
-        gaze.look(self, seat, curtains)
-        if gaze.covers.is_empty() { return }
+        if not curtains.hides_any(@house.place(seat), @points, edit points) { return }
+        points.copy_from(every_point)
       }
 
       mask &= ~(u64(1) << lane)

@@ -9,7 +9,7 @@ import ./cloud {
   Block, Boxes, Cloud, lanes_where, Row, Triple, block_size, each_bit, greater, lanes, lesser,
   rounding_allowance,
 }
-import ./geometry { Place }
+import ./geometry { Panel, Place }
 import ./scene { Curtain, Step, Stops }
 
 // The stops from `first` up to, but not including, `end`.
@@ -51,6 +51,8 @@ pub fn Rail.new(curtain: Curtain, step: Step) -> Rail {
     },
   }
 }
+
+pub fn Rail.panel(self) -> Panel { Panel.upright(@front, @back) }
 
 // The slides that are left, both included.
 type Slides { least: Int, most: Int }
