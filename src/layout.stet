@@ -82,6 +82,9 @@ pub fn seat_spots(seats: [Seat], placed: Map<Text, Section>) -> List<Spot> {
 
 // What's been drawn in one area of the page. Each cell of a grid has a chain of the frames that
 // touch it, which starts in `heads`. Links are counted from 1, and 0 ends a chain.
+//
+// There are also dots, half a cell apart. In a crowd, nearly any frame has a dot that another has
+// taken, and that's quicker to find.
 pub type Taken {
   pub readonly area: Frame,
   cell_bits: CellBits,
@@ -89,9 +92,10 @@ pub type Taken {
   heads: List<u32>,
   links: List<Link> = [],
   frames: List<Frame> = [],
+  is_dot_taken: List<Bool>,
 }
 
-type CellBits = Int where 0 <= it < 64
+type CellBits = Int where 4 <= it < 64
 
 data Link { frame: u32, next: u32 }
 
@@ -101,7 +105,14 @@ pub fn Taken.new(area: Frame) -> Taken {
   // Cells are 16 pixels on a side, or larger if it would take more than 128 of them to cross.
   cell_bits = max(4, max(width, height).bit_width() - 7)
   columns = (width >> cell_bits) + 1
-  Taken { area, cell_bits, columns, heads: List.filled(columns * ((height >> cell_bits) + 1), 0) }
+  cells = columns * ((height >> cell_bits) + 1)
+  Taken {
+    area,
+    cell_bits,
+    columns,
+    heads: List.filled(cells, 0),
+    is_dot_taken: List.filled(4 * cells, false),
+  }
 }
 
 // Returns the columns and rows of the cells that a frame touches. Both ends are included.
@@ -111,6 +122,18 @@ inline fn Taken.cells(self, frame: Frame) -> Frame {
     top: (max(frame.top, @area.top) - @area.top) >> @cell_bits,
     right: (min(frame.right, @area.right) - @area.left) >> @cell_bits,
     bottom: (min(frame.bottom, @area.bottom) - @area.top) >> @cell_bits,
+  }
+}
+
+// Returns the columns and rows of the dots that are inside a frame. The far ends aren't included.
+// A dot is at the middle of a pixel, so it's never on an edge.
+inline fn Taken.dots(self, frame: Frame) -> Frame {
+  (bits, rounding) = (@cell_bits - 1, (1 << (@cell_bits - 1)) - 1)
+  Frame {
+    left: (max(frame.left, @area.left) - @area.left + rounding) >> bits,
+    top: (max(frame.top, @area.top) - @area.top + rounding) >> bits,
+    right: (min(frame.right, @area.right) - @area.left + rounding) >> bits,
+    bottom: (min(frame.bottom, @area.bottom) - @area.top + rounding) >> bits,
   }
 }
 
@@ -125,10 +148,21 @@ pub fn Taken.add(edit self, frame: Frame) {
   }
 
   @frames.push(frame)
+  dots = @dots(frame)
+  for row in dots.top..dots.bottom {
+    for column in dots.left..dots.right { @is_dot_taken[2 * row * @columns + column] = true }
+  }
 }
 
 // The frame has to be inside the area.
 fn Taken.overlaps(self, frame: Frame) -> Bool {
+  dots = @dots(frame)
+  for row in dots.top..dots.bottom {
+    for column in dots.left..dots.right {
+      if @is_dot_taken[2 * row * @columns + column] { return true }
+    }
+  }
+
   cells = @cells(frame)
   for row in cells.top..=cells.bottom {
     for head in @heads[row * @columns..][cells.left..cells.right + 1] {

@@ -21,13 +21,14 @@ const head_height = 2000  // in millimeters
 const style: Html = embed "seat_map_style.svg"
 
 // A map that's been laid out. The marks for the seats and the notes are nearly all of it, and those
-// are only made as it's written. They go between `top`, `middle` and the end.
+// are only made as it's written. They go between `stage`, `middle` and the end.
 pub type Drawing {
   scene: read Scene,
   survey: read Survey,
   tooltips: Wording,
   typesetter: Typesetter,
   top: Text,
+  stage: Text,
   spots: List<Spot>,
   middle: Text,
   notes: List<Note>,
@@ -40,20 +41,17 @@ pub fn Drawing.new(scene: Scene, as_hung: [Curtain], survey: Survey) -> Drawing 
   spots = layout.seat_spots(scene.seats, sections)
   var plan = Plan { shapes: "", frame: spot(scene.seats[0].eye).padded(0) }
   var labels = copy plan
-  (_, (typesetter, tooltips)) = parallel.both_complete(
-    () => labels.add_labels(scene, spots),
+  ((_, typesetter), (stage, tooltips)) = parallel.both_complete(
+    () => parallel.both_complete(() => labels.add_labels(scene, spots), () => Typesetter(scene)),
     () => parallel.both_complete(
-      () => Typesetter(scene),
       () => {
         plan.add_stage(scene, as_hung)
-        Wording(
-          scene,
-          (edit phrases, text, ending) => escape(text, safe => phrases.push(safe, ending)),
-        )
+        plan.add_sections(sections)
+        plan.shapes.xml()
       },
+      () => tooltips_for(scene),
     ),
   )
-  plan.add_sections(sections)
 
   frame = plan.frame.joined(labels.frame)
   plan_width = frame.right - frame.left
@@ -73,10 +71,25 @@ pub fn Drawing.new(scene: Scene, as_hung: [Curtain], survey: Survey) -> Drawing 
     {style}<rect class="page" width="{width}" height="{height}"/>
     {header(survey.counts())}
     <g transform="translate({plan_x} {plan_y})">
-    {plan.shapes}
+
     """
   middle = "{labels.shapes.xml()}</g>\n{moves.shapes.xml()}"
-  Drawing { scene, survey, tooltips, typesetter, top: top.xml(), spots, middle, notes, note_tops }
+  Drawing {
+    scene,
+    survey,
+    tooltips,
+    typesetter,
+    top: top.xml(),
+    stage,
+    spots,
+    middle,
+    notes,
+    note_tops,
+  }
+}
+
+fn tooltips_for(scene: Scene) -> Wording {
+  Wording(scene, (edit phrases, text, ending) => escape(text, safe => phrases.push(safe, ending)))
 }
 
 type Part = top | seat(Size) | middle | note(Size) | end
@@ -94,14 +107,17 @@ pub fn Drawing.write(self, out: nonblocking fn([u8]) fails io.Error) {
   pages.stream(
     @part_count(),
     guess_size: at => match @part(at) {
-      :top => @top.size
+      :top => @top.size + @stage.size
       :seat(seat) => 250 + @tooltips.guess_size(@survey, @survey.note_by_seat[seat])
       :middle => @middle.size
       :note(note) => 250 + @tooltips.guess_size(@survey, note) * 3 / 2
       :end => 0
     },
     render: (at, edit page) => match @part(at) {
-      :top => page.add(@top)
+      :top => {
+        page.add(@top)
+        page.add(@stage)
+      }
       :seat(seat) => @add_seat(edit page, seat)
       :middle => page.add(@middle)
       :note(note) => @add_note(edit page, note)
