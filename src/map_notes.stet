@@ -102,11 +102,9 @@ pub fn Typesetter.wrap(self, scene: Scene, restriction: Restriction, map_width: 
 
   @wording.each_reason(restriction, (opening, first, numbers) => {
     @add_phrase(edit row, edit row_sizes, opening)
-    for number in numbers[..numbers.size - 1] {
-      @add_phrase(edit row, edit row_sizes, first + number)
-    }
+    numbers.each_but_last(number => @add_phrase(edit row, edit row_sizes, first + number))
 
-    last = @parts[first + numbers[numbers.size - 1]]
+    last = @parts[first + numbers.last]
     for word in @words[last.first_word..last.end_word - 1] { row.add_word(edit row_sizes, word) }
     row.add_word(edit row_sizes, Extent { ..@words[last.end_word - 1], width: last.final_width })
     row.finish(edit row_sizes, ", ")

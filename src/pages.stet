@@ -3,6 +3,7 @@
 import hint
 import io
 import parallel
+import ./ascending { Ascending }
 
 // A buffer that text is added to. Only its first `size` bytes count, so a short piece can be copied
 // with a whole vector, and whatever comes next overwrites the excess.
@@ -108,17 +109,17 @@ pub inline fn Page.add_phrase(edit self, phrases: Phrases, number: Size) {
   @add(phrases.padded[phrases.starts[number]..phrases.starts[number + 1]])
 }
 
-// Adds these phrases, which are counted from `first`. None of them may come twice.
-pub inline fn Page.add_phrases(edit self, phrases: Phrases, first: Size, numbers: [u32]) {
-  @make_room(min(phrases.padded.size, numbers.size * phrases.longest))
+// Adds these phrases, which are counted from `first`.
+pub inline fn Page.add_phrases(edit self, phrases: Phrases, first: Size, numbers: Ascending) {
+  @make_room(min(phrases.padded.size, numbers.count * phrases.longest))
   @size += put_phrases(phrases.padded, phrases.starts[first..], numbers, edit @bytes[@size..])
 }
 
 // Returns how many bytes it put.
-simd fn put_phrases(padded: [u8], starts: [Size], numbers: [u32], edit bytes: [u8]) -> Size {
+simd fn put_phrases(padded: [u8], starts: [Size], numbers: Ascending, edit bytes: [u8]) -> Size {
   var at = 0
-  for number in numbers {
-    (start, end) = (starts[number], starts[Int(number) + 1])
+  numbers.each(number => {
+    (start, end) = (starts[number], starts[number + 1])
     if end - start <= stride {
       bytes[at..at + stride].copy_from(padded[start..start + stride])
     } else {
@@ -127,7 +128,7 @@ simd fn put_phrases(padded: [u8], starts: [Size], numbers: [u32], edit bytes: [u
     }
 
     at += end - start
-  }
+  })
 
   at
 }
@@ -162,6 +163,7 @@ pub inline fn stream(
       () => next.parallel_each((at, edit piece) => {
         piece.clear()
         if first + at + 1 >= cuts.size { return }
+        piece.reserve_exact(piece_size + piece_size / 2)
 
         // Another core has just read this piece, so small stores to it would each have to wait. The
         // text is made on a page that stays in this core's cache, and copied over in bulk.

@@ -16,15 +16,15 @@ test "a number is written as usual beside each power of ten" {
 }
 
 test "phrases of any size are added whole" (sizes: List<u8>) {
-  var phrases = Phrases(), numbers = List<u32>(), expected = "", page = Page()
+  var phrases = Phrases(), numbers = List<Size>(), expected = "", page = Page()
   for at, size in sizes {
     phrases.push("{at}".repeat(size % 40), ", ")
     if size % 3 == 0 { continue }
-    numbers.push(u32(at))
+    numbers.push(at)
     expected.add("{"{at}".repeat(size % 40)}, ")
   }
 
-  page.add_phrases(phrases, 0, numbers)
+  page.add_phrases(phrases, 0, Ascending.of(numbers))
   for number in numbers { page.add_phrase(phrases, number) }
   expect page.contents() == expected.repeat(2).bytes
 }

@@ -16,12 +16,12 @@ pub fn seat_names(scene: Scene, seats: [Size]) -> Text {
 // Returns a line for each panel that's in the way, and one for the lamps that are in sight.
 pub fn reasons(scene: Scene, restriction: Restriction) -> List<Text> {
   var lines = restriction.losses.map(loss => {
-    names = loss.points.map(point => scene.points[point].name)
+    names = loss.points.list().map(point => scene.points[point].name)
     "Hidden by {scene.panel_name(loss.panel)}: {names.join(", ")}"
   })
 
   if not restriction.lamps_seen.is_empty() {
-    names = restriction.lamps_seen.map(lamp => scene.lamps[lamp].name)
+    names = restriction.lamps_seen.list().map(lamp => scene.lamps[lamp].name)
     lines.push("Lamps in sight: {names.join(", ")}")
   }
 

@@ -26,7 +26,12 @@ pub fn Reader.new() -> Reader { Reader {} }
 
 pub fn Reader.add_file(edit self, text: Str) {
   var cells = List<Str>()
-  for index, line in text.trim_prefix("\u{feff}").lines() {
+  lines = text.trim_prefix("\u{feff}").lines()
+
+  // Nearly all of a file is seats or points, and room that's never used takes no memory.
+  @scene.seats.reserve(lines.size)
+  @scene.points.reserve(lines.size)
+  for index, line in lines {
     @add_line(line, edit cells) catch mistake {
       fail BadRow { line: index + 1, message: mistake.message }
     }

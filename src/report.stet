@@ -1,6 +1,7 @@
 // Puts a survey into words.
 import io
 import unicode
+import ./ascending { Ascending }
 import ./meters
 import ./pages { Page, Phrases }
 import ./restrictions { Counts, Restriction, Survey }
@@ -82,7 +83,11 @@ pub fn Wording.new(scene: Scene, push: fn(edit Phrases, Str, Str)) -> Wording {
 
 // There's a reason for each panel that's in the way, and one for the lamps that are in sight. Each
 // is the phrase that opens it, and a list of names, whose phrases are counted from the one given.
-pub inline fn Wording.each_reason(self, restriction: Restriction, visit: fn(Size, Size, [u32])) {
+pub inline fn Wording.each_reason(
+  self,
+  restriction: Restriction,
+  visit: fn(Size, Size, Ascending),
+) {
   for loss in restriction.losses { visit(@first_opening + loss.panel, 0, loss.points) }
   if not restriction.lamps_seen.is_empty() {
     visit(@phrases.count() - 1, @first_lamp, restriction.lamps_seen)
@@ -92,7 +97,7 @@ pub inline fn Wording.each_reason(self, restriction: Restriction, visit: fn(Size
 // Returns about how many bytes a note's reasons take. Note 0 has none.
 pub fn Wording.guess_size(self, survey: Survey, note: Int) -> Int {
   restriction = survey.restrictions.get(note - 1) else return 0
-  names = restriction.losses.sum(loss => loss.points.size) + restriction.lamps_seen.size
+  names = restriction.losses.sum(loss => loss.points.count) + restriction.lamps_seen.count
   names * @phrases.usual_size()
 }
 

@@ -1,12 +1,13 @@
 // A survey in the form that the report and the map tell it: each restricted view once, with the
 // seats that share it.
+import ./ascending { Ascending }
 import ./views { Verdict, View }
 
 // The points that one panel is the first to hide, in the scene's order.
-pub data Loss { panel: Size, points: List<u32> }
+pub data Loss { panel: Size, points: Ascending }
 
 // The losses are in the order of their first points.
-pub data Restriction { losses: List<Loss>, lamps_seen: List<u32>, seats: List<Size> = [] }
+pub data Restriction { losses: List<Loss>, lamps_seen: Ascending, seats: List<Size> = [] }
 
 pub table verdict_for(loses_dancing: Bool, sees_lamp: Bool) -> Verdict {
   false | false => :clear
@@ -32,14 +33,14 @@ pub fn Survey.of(views: [View]) -> Survey {
 
   var survey = Survey { restrictions: [], note_by_seat: List.filled(views.size, 0) }
   for view, seats in seats_by_view {
-    var points_by_panel = Map<Size, List<u32>>()
+    var points_by_panel = Map<Size, List<Size>>()
     for blocked in view.blocked {
-      points_by_panel.get_or_insert(blocked.panel, []).push(u32(blocked.point))
+      points_by_panel.get_or_insert(blocked.panel, []).push(blocked.point)
     }
 
     survey.restrictions.push(Restriction {
-      losses: points_by_panel.map((panel, points) => Loss { panel, points }),
-      lamps_seen: view.lamps_seen.map(lamp => u32(lamp)),
+      losses: points_by_panel.map((panel, points) => Loss { panel, points: Ascending.of(points) }),
+      lamps_seen: Ascending.of(view.lamps_seen),
       seats,
     })
 

@@ -19,10 +19,8 @@ test "grouping keeps every seat's view, and the counts" (seats: List<([Index?; 3
     expect (note == 0) == (views[seat] == View {})
     if note == 0 { continue }
     restriction = survey.restrictions[note - 1]
-    blocked = restriction.losses.flat_map(loss => loss.points.map(point => Blocked {
-      point,
-      panel: loss.panel,
-    }))
+    blocked = restriction.losses.flat_map(loss => loss.points.list()
+      .map(point => Blocked { point, panel: loss.panel }))
 
     expect blocked.sorted_by(one => one.point) == views[seat].blocked
     expect restriction.verdict() == views[seat].verdict() and restriction.seats.has(seat)

@@ -1,6 +1,7 @@
 // What each seat can see past the curtains, worked out on vectors and on all cores.
 import parallel
-import ./cloud { Cloud, block_size, each_bit, each_member }
+import ./ascending { Ascending }
+import ./cloud { Cloud, block_size, each_bit }
 import ./fingerprints
 import ./restrictions { Counts, Loss, Restriction, Survey, verdict_for }
 import ./scene { Curtain }
@@ -43,7 +44,7 @@ fn lamps_past(sights: Sights, curtains: Scenery) -> List<List<u64>> {
 }
 
 // What one seat sees, besides what the fixtures hide. `fingerprint` covers those too.
-data Outlook { curtain_covers: List<Cover> = [], lamps_seen: List<u32> = [], fingerprint: u64 = 0 }
+data Outlook { curtain_covers: List<Cover> = [], lamps_seen: List<Size> = [], fingerprint: u64 = 0 }
 
 pub fn survey(sights: Sights, curtains: [Curtain]) -> Survey {
   outlooks = outlooks_past(sights, Scenery.of(curtains))
@@ -86,8 +87,8 @@ pub fn survey(sights: Sights, curtains: [Curtain]) -> Survey {
       sights.points,
       sights.scene.fixtures.size,
     )
-    losses.sort_by(loss => loss.points[0])
-    Restriction { losses, lamps_seen: outlooks[slot].lamps_seen, seats }
+    losses.sort_by(loss => loss.points.first)
+    Restriction { losses, lamps_seen: Ascending.of(outlooks[slot].lamps_seen), seats }
   })
 
   Survey { restrictions, note_by_seat }
@@ -99,7 +100,7 @@ fn outlooks_past(sights: Sights, curtains: Scenery) -> List<Outlook> {
   var outlooks = List.filled(sights.house.size(), Outlook {})
   outlooks.parallel_chunks(block_size, (first, edit block) => {
     for lamp, seats in seats_by_lamp {
-      each_bit(seats[first / block_size], lane => block[lane].lamps_seen.push(u32(lamp)))
+      each_bit(seats[first / block_size], lane => block[lane].lamps_seen.push(lamp))
     }
 
     var gaze = Gaze(sights)
@@ -111,7 +112,7 @@ fn outlooks_past(sights: Sights, curtains: Scenery) -> List<Outlook> {
       }
 
       for cover in gaze.covers { outlook.mix_in(cover.places ^ cover.panel) }
-      for at in 0..outlook.lamps_seen.size { outlook.mix_in(outlook.lamps_seen[at]) }
+      for at in 0..outlook.lamps_seen.size { outlook.mix_in(u64(outlook.lamps_seen[at])) }
     }
   })
 
@@ -136,14 +137,7 @@ fn add_losses(edit losses: List<Loss>, covers: [Cover], cloud: Cloud, first_pane
     count += cover.places.count_ones()
     if at + 1 < covers.size and covers[at + 1].panel == cover.panel { continue }
 
-    var points = List.filled(count, u32(0))
-    count = 0
-    each_member(hidden, point => {
-      points[count] = u32(point)
-      count += 1
-    })
-
-    losses.push(Loss { panel: first_panel + cover.panel, points })
+    losses.push(Loss { panel: first_panel + cover.panel, points: Ascending.of_set(hidden, count) })
     hidden.fill(0)
     count = 0
   }
