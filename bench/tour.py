@@ -93,24 +93,22 @@ def theater(number):
     yield from seats(rng, count, tiers, half_width)
 
 
-def run(program, folder, number):
-    """Returns the seconds, the peak memory in KB, and a digest of the report and the map."""
+def run(prefix, folder, number):
+    """Returns the seconds, what was printed to standard error, and a digest of the report and the map."""
     report, drawing = f"{folder}/report.txt", f"{folder}/map.svg"
-    command = [program, f"{folder}/ballet.csv", f"{folder}/theater-{number}.csv", "--map", drawing]
+    command = prefix + [f"{folder}/ballet.csv", f"{folder}/theater-{number}.csv", "--map", drawing]
     with open(report, "wb") as output:
         start = time.perf_counter()
-        child = subprocess.Popen(command + ["--step", "0.01"] * (number % 2), stdout=output)
-        _, status, usage = os.wait4(child.pid, 0)
+        child = subprocess.run(command + ["--step", "0.01"] * (number % 2),
+                               stdout=output, stderr=subprocess.PIPE, check=True)
         seconds = time.perf_counter() - start
-    assert status == 0, command
 
     digest = hashlib.sha1()
     for path in report, drawing:
         with open(path, "rb") as file:
-            while piece := file.read(1 << 16):
-                digest.update(piece)
+            digest.update(file.read())
         os.remove(path)
-    return seconds, usage.ru_maxrss, digest.digest()
+    return seconds, child.stderr, digest.digest()
 
 
 def main(folder, *programs):
@@ -125,10 +123,13 @@ def main(folder, *programs):
     for number in range(THEATERS):
         digests = set()
         for program in programs:
-            runs = sorted(run(program, folder, number) for _ in range(rounds))
+            runs = sorted(run([program], folder, number) for _ in range(rounds))
             seconds[program] += runs[rounds // 2][0]
-            peak[program] = max(peak[program], runs[rounds // 2][1])
             digests.update(digest for _, _, digest in runs)
+
+            # A child of Python's would be charged with Python's memory, so GNU time measures it.
+            _, kilobytes, _ = run(["time", "-f", "%M", program], folder, number)
+            peak[program] = max(peak[program], int(kilobytes))
         assert len(digests) <= 1, f"the outputs differ for theater {number}"
 
     for program in programs:
