@@ -135,7 +135,7 @@ simd fn put_phrases(padded: [u8], starts: [Size], numbers: Ascending, edit bytes
 
 // The cores make this many pieces of about this size, while the last lot is being written.
 const pieces_at_once = 6
-const usual_piece_size = 128 * 1024
+const usual_piece_size = 64 * 1024
 
 // Passes to `write` all that `render` adds for the items 0 to `count - 1`. `guess_size` only has to
 // be roughly right.
