@@ -3,6 +3,7 @@
 // Reads a theater and a ballet, and suggests where to hang the side curtains, and reports what each
 // seat then loses.
 import cli
+import cores
 import file_changes
 import io
 import system
@@ -71,9 +72,17 @@ fn save_map(drawing: Drawing, path: Path) {
   }
 }
 
+// Returns true if starting the other cores would take longer than the work that they'd save.
+fn is_small(scene: Scene) -> Bool {
+  lines = scene.seats.size * (scene.points.size + scene.lamps.size)
+  lines < 10_000 and scene.fixtures.size + scene.curtains.size < 50
+}
+
 fn run(options: Options) {
   var scene = read_scene(options.files)
   if options.map is some(map) { refuse_overwriting(map, options.files) }
+
+  if is_small(scene) { cores.at_most(1) }
 
   step: Step? = if options.keep_curtains { none } else { options.step.units }
   found = if options.plain { plain_assess(scene, step) } else { assess(scene, step) }
