@@ -1,6 +1,5 @@
 // The report and the map run to megabytes, so they're written in pieces, from buffers that are used
 // again. One core hands pieces to the system while the others make the next ones.
-import hint
 import io
 import parallel
 import ./ascending { Ascending }
@@ -20,11 +19,7 @@ pub inline fn Page.make_room(edit self, more: Size) {
   if @size + more + stride > @bytes.size { @grow(more + stride) }
 }
 
-fn Page.grow(edit self, more: Size) {
-  hint.no_inline()
-
-  @bytes.grow_to(@size + more + 4096, 0)
-}
+fn Page.grow(edit self, more: Size) { @bytes.grow_to(@size + more + 4096, 0) }
 
 pub inline fn Page.add(edit self, text: [u8]) {
   @make_room(text.size)
@@ -76,11 +71,7 @@ pub inline fn Page.add_int(edit self, number: Int) {
   @size = at + 8 - zeros
 }
 
-fn Page.add_long_int(edit self, number: Int) {
-  hint.no_inline()
-
-  @add("{number}")
-}
+fn Page.add_long_int(edit self, number: Int) { @add("{number}") }
 
 // Pieces of text that are added again and again, such as the points' names.
 pub type Phrases {
@@ -123,7 +114,6 @@ simd fn put_phrases(padded: [u8], starts: [Size], numbers: Ascending, edit bytes
     if end - start <= stride {
       bytes[at..at + stride].copy_from(padded[start..start + stride])
     } else {
-      hint.cold_path()
       bytes[at..at + (end - start)].copy_from(padded[start..end])
     }
 

@@ -5,7 +5,6 @@
 // in F32: first for the boxes around 16 blocks, and then for the places in each block that the
 // shadow's edge runs through. A place that's so near the edge that rounding could matter is done
 // again in whole numbers. So the answers are exact.
-import hint
 import masks
 import ./beams { Racks }
 import ./cloud {
@@ -193,8 +192,6 @@ inline fn shade(panel: Panel, light: Place, cloud: Cloud, edit open: [u64], foun
 }
 
 fn exactly_hidden(panel: Panel, light: Place, cloud: Cloud, block: Size, among: u64) -> u64 {
-  hint.no_inline()
-
   var hidden: u64 = 0
   each_bit(among, lane => {
     if panel.crosses(light, cloud.place(block * block_size + lane)) { hidden |= u64(1) << lane }

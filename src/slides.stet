@@ -3,7 +3,6 @@
 //
 // As in shadows.stet, vector lanes do this in F32 for the lines from one place to a cloud, and a
 // line for which rounding could matter is done again in whole numbers.
-import hint
 import masks
 import ./cloud {
   Block, Boxes, Cloud, lanes_where, Row, Triple, block_size, each_bit, greater, lanes, lesser,
@@ -73,8 +72,6 @@ inline fn Slides.keep(edit self, start: Int, rate: Int, low: Int, high: Int) {
 // Returns the stops at which the curtain crosses a line. These are the fractions of Panel.crosses,
 // which are simpler for an upright panel, and each of them changes steadily as the curtain slides.
 pub fn Rail.exact_span(self, eye: Place, target: Place) -> Span? {
-  hint.no_inline()
-
   (line, corner, edge) = (eye.to(target), eye.to(@front), @front.to(@back))
   signed_whole = edge.y * line.x - edge.x * line.y
   if signed_whole == 0 or edge.z == 0 { return none }
