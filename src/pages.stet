@@ -43,10 +43,7 @@ pub fn Page.remove(edit self, from: Size, to: Size) {
   @size -= to - from
 }
 
-pub fn Page.clear(edit self) {
-  @size = 0
-  @bytes.fill(0)
-}
+pub fn Page.clear(edit self) { @size = 0 }
 
 // Takes back the last bytes that were added.
 pub inline fn Page.drop(edit self, count: Size) { @size -= count }

@@ -2,7 +2,7 @@
 import parallel
 import ./ascending { Ascending }
 import ./cloud { Cloud, block_size, each_bit }
-import ./fingerprints
+import ./fingerprints { mix }
 import ./restrictions { Counts, Loss, Restriction, Survey, verdict_for }
 import ./scene { Curtain }
 import ./shadows { Cover, Scenery }
@@ -107,19 +107,23 @@ fn outlooks_past(sights: Sights, curtains: Scenery) -> List<Outlook> {
     for lane, edit outlook in block {
       gaze.look(sights, first + lane, curtains)
       outlook.curtain_covers = gaze.covers
-      for cover in sights.covers_by_seat[first + lane] {
-        outlook.mix_in(cover.places ^ cover.panel)
-      }
-
-      for cover in gaze.covers { outlook.mix_in(cover.places ^ cover.panel) }
-      for at in 0..outlook.lamps_seen.size { outlook.mix_in(u64(outlook.lamps_seen[at])) }
+      outlook.fingerprint =
+        mix_covers(mix_covers(0, sights.covers_by_seat[first + lane]), gaze.covers)
+      for lamp in outlook.lamps_seen { outlook.fingerprint = mix(outlook.fingerprint, u64(lamp)) }
     }
   })
 
   outlooks
 }
 
-fn Outlook.mix_in(edit self, part: u64) { @fingerprint = fingerprints.mix(@fingerprint, part) }
+fn mix_covers(fingerprint: u64, covers: [Cover]) -> u64 {
+  var mixed = fingerprint
+  for cover in covers {
+    mixed = mix(mix(mixed, (u64(cover.panel) << 32) | cover.block), cover.places)
+  }
+
+  mixed
+}
 
 // Adds a loss for each panel in `covers`, whose numbers start from `first_panel` in the scene.
 fn add_losses(edit losses: List<Loss>, covers: [Cover], cloud: Cloud, first_panel: Size) {
