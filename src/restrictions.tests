@@ -1,4 +1,4 @@
-import ./views { Blocked, count }
+import ./views { Blocked }
 
 type Index = Int where 0 <= it < 2
 
@@ -14,7 +14,10 @@ test "grouping keeps every seat's view, and the counts" (seats: List<([Index?; 3
   })
 
   survey = Survey.of(views)
-  for verdict in Verdict.all { expect survey.counts().of(verdict) == count(views, verdict) }
+  for verdict in Verdict.all {
+    expect survey.counts().of(verdict) == views.count(view => view.verdict() == verdict)
+  }
+
   for seat, note in survey.note_by_seat {
     expect (note == 0) == (views[seat] == View {})
     if note == 0 { continue }

@@ -68,7 +68,3 @@ pub fn plain_survey(scene: Scene) -> List<View> {
   panels = scene.panels()
   scene.seats.map(seat => plain_view(seat.eye, scene.points, scene.lamps, panels))
 }
-
-pub fn count(views: [View], verdict: Verdict) -> Int {
-  views.count(view => view.verdict() == verdict)
-}

@@ -35,7 +35,20 @@ grep -q 'Lamps in sight' fast
 
 # Once the legs are adjusted, no seat in this house sees a lamp.
 "$PROGRAM" house.csv --map map.svg > fast
-"$PROGRAM" house.csv --plain > plain
+"$PROGRAM" house.csv --map plain.svg --plain > plain
 cmp fast plain
+cmp map.svg plain.svg
 grep -q '^See a lamp  *1551  *0$' fast
 [ "$(grep -c '<title>Tier ' map.svg)" = 6000 ]
+
+# The cores share the search and the writing, and that changes nothing. On these short tracks, the
+# legs can't all get out of the dancers' way.
+awk -F, -v OFS=, '$1 == "curtain" { s = $3 < 0 ? -1 : 1; $3 = s * 3; $6 = s * 6; $9 = s * 2; $10 = s * 7 } 1' \
+  house.csv > short.csv
+for file in house.csv short.csv; do
+  "$PROGRAM" $file --step 0.01 --map map.svg > fast
+  STET_CORES=1 "$PROGRAM" $file --step 0.01 --map alone.svg > alone
+  cmp fast alone
+  cmp map.svg alone.svg
+done
+grep -q 'Hidden by leg' fast

@@ -22,6 +22,10 @@ printf 'seat,Stalls,A1,0,-2,-0.1\npanel,lip,-9,0,-1,9,0,0\npoint,feet,0,5,0\n' >
 expect_exit 0 "$PROGRAM" in
 expect_text out 'Hidden by lip: feet'
 
+# A device can't be replaced as a file is, so it's written directly.
+expect_exit 0 "$PROGRAM" in --map /dev/null
+expect_text out 'Hidden by lip: feet'
+
 expect_exit 2 "$PROGRAM" missing
 expect_text err 'no such file or folder'
 
