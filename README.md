@@ -52,7 +52,13 @@ Only panels and curtains block a view. To find who loses the feet, add the front
 The dancing comes first. Each curtain gets out of its way as far as it can, without taking any point from a seat that sees it now. Among the positions that keep all of that dancing, the search looks for the most clear seats, then the fewest lamps in sight over all the seats, and then the least sliding. It moves one or two curtains at a time until that stops helping, so it may miss a better setting that needs several to move together.
 
 ## Speed
-Seats are tested 64 at a time in 32-bit floats, and a line that passes too near an edge for those is tested again in whole numbers. On four cores, 6,000 seats, 400 points, 40 lamps and 112 panels take 0.03 s to report on, and 1.7 s with `--plain`, which uses one core. Adjusting their 12 curtains and drawing the map brings that to 0.2 s. With `--step 0.001` it takes 4 s and 460 MB.
+On four cores, a tour of 20 theaters takes about 0.6 s, or 30 ms for each, and at most 11 MB. Each has 1,500 to 6,000 seats, 2,000 points, 120 lamps, 206 panels and 16 curtains, and gets its curtains adjusted, its report and its map. About half of that time goes to writing 310 MB of reports and maps, and syncing the maps. A finer `--step` costs little more. `--plain` takes 12 to 48 s for one of these theaters.
+
+    python3 bench/tour.py tmp/tour tmp/sightlines
+
+- Seats and points are sorted into blocks of 64 neighbors, and a box around a block or a panel settles most lines at once. Vectors test the rest in 32-bit floats, and a line that passes too near an edge for those is tested again in whole numbers.
+- The positions at which a curtain crosses a line make one unbroken span. The search works out those spans, and never tries the positions one by one.
+- The report and the map are made in pieces on several cores, and written as they're ready.
 
 ## What's proved
 - A suggested curtain has both edges on its track, and keeps its size, height and angle.
@@ -61,5 +67,7 @@ Seats are tested 64 at a time in 32-bit floats, and a line that passes too near 
 
 ## What's only tested
 - That the vector version, which runs unless you give `--plain`, gives just the plain version's views, and so its seat counts. They're compared on generated scenes full of grazing lines, and on a house of 6,000 seats.
+- That the search suggests just what a plain one does, which tries every position on every line.
 - That a suggestion never takes a point from a seat that sees it now, that curtains move only for a gain, and that no move of one curtain hides the lamps better for the same dancing.
-- Reading the files, making a rectangle from two corners, counting the seats, and the words and marks in the report and the map.
+- Reading the files, making a rectangle from two corners, and grouping and counting the seats.
+- The words and marks in the report and the map, and that a name can't add markup. The seats' marks and the notes are compared byte for byte with plain versions, on awkward names.
