@@ -26,6 +26,12 @@ pub fn Place.to(self, other: Place) -> Offset {
 
 // Returns the upright rectangle that has these two opposite corners.
 pub fn Panel.upright(corner: Place, opposite: Place) -> Panel {
+  // One edge is level and the other is plumb, and together they lead to the opposite corner.
+  spec along = between(result.corner, result.along)
+  spec up = between(result.corner, result.up)
+  claim result.corner == corner and along.z == 0 and up.x == 0 and up.y == 0
+  claim between(corner, opposite) == Vector { x: along.x, y: along.y, z: up.z }
+
   Panel { corner, along: Place { ..opposite, z: corner.z }, up: Place { ..corner, z: opposite.z } }
 }
 

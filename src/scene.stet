@@ -79,6 +79,15 @@ pub fn Stops.count_below(self, slide: Int) -> Size {
 // Lower is better: the nearer of two stops, and the left one if they're as near.
 pub fn Stops.rank(self, stop: Size) -> (Int, Size) { (@slide(stop).abs(), stop) }
 
+// The first stop to try, which is the one that ranks best, is where the curtain hangs.
+pub proof fn home_comes_first(curtain: Curtain, step: Step, other: Size) {
+  spec stops = curtain.stops(step)
+  claim stops.home() < stops.count() and curtain.at_stop(step, stops.home()) == curtain
+  claim if other < stops.count() and other != stops.home() {
+    stops.rank(stops.home()) < stops.rank(other)
+  }
+}
+
 pub fn Curtain.at_stop(self, step: Step, stop: Size) -> Curtain {
   claim is_slid(result, self)
 
@@ -116,6 +125,16 @@ pub fn Scene.panels(self) -> List<Panel> {
 
 // Returns the name of the panel at this position in `panels()`.
 pub fn Scene.panel_name(self, panel: Size) -> Str {
+  claim every at, fixture in @fixtures {
+    if panel == at { result == fixture.name and @panels()[panel] == fixture.panel }
+  }
+
+  claim every at, curtain in @curtains {
+    if panel == @fixtures.size + at {
+      result == curtain.name and @panels()[panel] == curtain.panel()
+    }
+  }
+
   if panel < @fixtures.size {
     @fixtures[panel].name
   } else {
