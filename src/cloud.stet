@@ -167,16 +167,22 @@ pub inline fn lanes_where(is_set: fn(masks.Lane64) -> Bool) -> u64 {
   found
 }
 
-pub inline fn each_bit(mask: u64, visit: fn(masks.Lane64)) {
+// Visits each lane whose bit is set, in rising order. It's passed as an Int, so that a caller's
+// invariant can name it.
+pub inline fn each_bit(mask: u64, visit: fn(Int)) {
   var rest = mask
   while rest != 0 {
+    invariant every lane in 0..64 {
+      has_bit(rest, lane) == (has_bit(mask, lane) and lane >= masks.first_set_bit(rest))
+    }
+
     visit(masks.first_set_bit(rest))
     rest = masks.clear_first_set_bit(rest)
   }
 }
 
-pub inline fn each_member(set: [u64], visit: fn(Size)) {
-  for block, mask in set { each_bit(mask, bit => visit(block * block_size + bit)) }
+pub spec fn is_member(set: [u64], number: Int) -> Bool {
+  0 <= number < block_size * set.size and has_bit(set[number / block_size], number % block_size)
 }
 
 // These are one instruction each, since they needn't look for a NaN.

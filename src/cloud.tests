@@ -23,3 +23,7 @@ test "neighbors share a block" {
   cloud = Cloud(256, at => Place { x: at * 37 % 256, y: 0, z: 0 })
   expect every slot in 0..256 { cloud.place(slot).x / block_size == slot / block_size }
 }
+
+fn each_member(set: [u64], visit: fn(Size)) {
+  for block, mask in set { each_bit(mask, bit => visit(block * block_size + bit)) }
+}
