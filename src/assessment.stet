@@ -1,15 +1,25 @@
 // Everything that's worked out about a theater, ready to be put into words.
 import ./curtains { suggest }
-import ./restrictions { Counts, Survey }
+import ./restrictions { Counts, Survey, grouping_is_true, verdicts_are_true }
 import ./scene { Curtain, Scene, Step }
 import ./sights { Sights }
 import ./survey as fast
-import ./views { plain_survey }
+import ./views { Stage, plain_survey }
 
 pub data Assessment {
   curtains: List<Curtain>,
   survey: Survey,          // with the curtains there
   before: Counts? = none,  // with them as they hung, unless there was no search
+}
+
+// Says that the survey and the counts are true, each with the curtains that it's for.
+pub spec fn Assessment.is_of(self, scene: Scene) -> Bool {
+  @survey.is_of(scene.seats, Stage.of(scene, @curtains))
+    and if @before is some(counts) {
+      counts.are_of(scene.seats, Stage.of(scene, scene.curtains))
+    } else {
+      @curtains == scene.curtains
+    }
 }
 
 // Adjusts the curtains by this step, or leaves them where they hang if it's none.
@@ -28,12 +38,24 @@ pub fn assess(scene: Scene, step: Step?) -> Assessment {
 
 // Surveys the seats one line at a time. The search is the same.
 pub fn plain_assess(scene: Scene, step: Step?) -> Assessment {
-  as_hung = Survey.of(plain_survey(scene))
+  claim result.is_of(scene)
+
+  as_hung = plain_survey_of(scene)
   if step is some(gap) and not scene.curtains.is_empty() {
     curtains = suggest(Sights(scene), gap)
-    survey = Survey.of(plain_survey(Scene { ..scene, curtains }))
+    survey = plain_survey_of(Scene { ..scene, curtains })
+    proof verdicts_are_true(as_hung, scene.seats, Stage.of(scene, scene.curtains))
     return Assessment { curtains, survey, before: as_hung.counts() }
   }
 
   Assessment { curtains: scene.curtains, survey: as_hung }
+}
+
+fn plain_survey_of(scene: Scene) -> Survey {
+  claim result.is_of(scene.seats, Stage.of(scene, scene.curtains))
+
+  views = plain_survey(scene)
+  survey = Survey.of(views)
+  proof grouping_is_true(survey, views, scene.seats, Stage.of(scene, scene.curtains))
+  survey
 }

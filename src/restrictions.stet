@@ -1,7 +1,11 @@
 // A survey in the form that the report and the map tell it: each restricted view once, with the
 // seats that share it.
 import ./ascending { Ascending }
-import ./views { Verdict, View }
+import ./geometry { Place }
+import ./scene { Seat }
+import ./views { Stage, Verdict, View }
+
+part proofs/restrictions
 
 // The points that one panel is the first to hide, in the scene's order.
 pub data Loss { panel: Size, points: Ascending }
@@ -20,34 +24,111 @@ pub fn Restriction.verdict(self) -> Verdict {
   verdict_for(not @losses.is_empty(), not @lamps_seen.is_empty())
 }
 
+// Says that each loss is real and blames the first panel in the way, and that none is left out.
+pub spec fn explain_points(losses: [Loss], eye: Place, stage: Stage) -> Bool {
+  (every loss in losses {
+    loss.points.count > 0
+      and every point in loss.points.numbers() { stage.blames(eye, point, loss.panel) }
+  })
+    and (every point in 0..stage.points.size {
+      stage.shows_point(eye, point) or any loss in losses { loss.points.numbers().has(point) }
+    })
+}
+
+// Says that these are all the lamps in sight, and no others.
+pub spec fn explain_lamps(lamps: Ascending, eye: Place, stage: Stage) -> Bool {
+  (every lamp in lamps.numbers() { stage.shows_lamp(eye, lamp) })
+    and (every lamp in 0..stage.lamps.size {
+      if stage.shows_lamp(eye, lamp) { lamps.numbers().has(lamp) }
+    })
+}
+
 // The restrictions are in the order of their first seats. A seat's note is the number of its
 // restriction, counting from 1, or 0 if it's clear.
 pub data Survey { restrictions: List<Restriction>, note_by_seat: List<Size> }
 
+// Says that a note tells the whole truth about what's seen from this eye.
+pub spec fn is_right_note(
+  restrictions: [Restriction],
+  note: Int,
+  eye: Place,
+  stage: Stage,
+) -> Bool {
+  if stage.verdict(eye) == :clear { return note == 0 }
+  1 <= note <= restrictions.size
+    and explain_points(restrictions[note - 1].losses, eye, stage)
+    and explain_lamps(restrictions[note - 1].lamps_seen, eye, stage)
+}
+
+// Says that these are just the seats that have this note.
+pub spec fn have_note(seats: [Size], note: Int, note_by_seat: [Size]) -> Bool {
+  (every seat in seats { seat < note_by_seat.size and note_by_seat[seat] == note })
+    and (every seat, own in note_by_seat {
+      if own == note { seats.has(seat) }
+    })
+}
+
+// What both versions promise of a survey: rules 1, 2 and 6 of NOTES.md.
+pub spec fn Survey.is_of(self, seats: [Seat], stage: Stage) -> Bool {
+  @note_by_seat.size == seats.size
+    and (every at, seat in seats {
+      is_right_note(@restrictions, @note_by_seat[at], seat.eye, stage)
+    })
+    and (every at, restriction in @restrictions {
+      have_note(restriction.seats, at + 1, @note_by_seat)
+    })
+}
+
 // Groups the views plainly.
 pub fn Survey.of(views: [View]) -> Survey {
-  var seats_by_view = Map<View, List<Size>>()
-  for seat, view in views {
-    if view.verdict() != :clear { seats_by_view.get_or_insert(view, []).push(seat) }
-  }
+  claim result.is_grouping_of(views)
 
-  var survey = Survey { restrictions: [], note_by_seat: List.filled(views.size, 0) }
-  for view, seats in seats_by_view {
-    var points_by_panel = Map<Size, List<Size>>()
-    for blocked in view.blocked {
-      points_by_panel.get_or_insert(blocked.panel, []).push(blocked.point)
+  var restrictions = List<Restriction>()
+  var note_by_seat = List<Size>()
+  var note_by_view = Map<View, Size>()
+  for seat, view in views {
+    invariant Survey { restrictions, note_by_seat }.is_grouping_of(views[..seat])
+    invariant every known, note in note_by_view {
+      1 <= note <= restrictions.size
+        and tells(restrictions[note - 1].losses, restrictions[note - 1].lamps_seen, known)
     }
 
-    survey.restrictions.push(Restriction {
-      losses: points_by_panel.map((panel, points) => Loss { panel, points: Ascending.of(points) }),
-      lamps_seen: Ascending.of(view.lamps_seen),
-      seats,
-    })
+    if view.verdict() == :clear {
+      note_by_seat.push(0)
+      continue
+    }
 
-    for seat in seats { survey.note_by_seat[seat] = survey.restrictions.size }
+    note = note_by_view.get_or_insert(view, restrictions.size + 1)
+    if note > restrictions.size { restrictions.push(Restriction.of(view)) }
+    restrictions[note - 1].seats.push(seat)
+    note_by_seat.push(note)
   }
 
-  survey
+  Survey { restrictions, note_by_seat }
+}
+
+fn Restriction.of(view: View) -> Restriction {
+  claim tells(result.losses, result.lamps_seen, view) and result.seats.is_empty()
+
+  var losses = List<Loss>()
+  for at, lost in view.blocked {
+    invariant every loss in losses { is_loss_in(loss, view) }
+    invariant every done in view.blocked[..at] {
+      any loss in losses { loss.panel == done.panel }
+    }
+
+    if not losses.any(loss => loss.panel == lost.panel) { losses.push(Loss.of(view, lost.panel)) }
+  }
+
+  Restriction { losses, lamps_seen: Ascending.of(view.lamps_seen) }
+}
+
+fn Loss.of(view: View, panel: Size) -> Loss {
+  proved require any lost in view.blocked { lost.panel == panel }
+  claim result.panel == panel and is_loss_in(result, view)
+
+  points = view.blocked.filter(lost => lost.panel == panel).map(lost => lost.point)
+  Loss { panel, points: Ascending.of(points) }
 }
 
 // How many seats have each verdict.
@@ -57,9 +138,56 @@ pub fn Counts.add(edit self, verdict: Verdict, seats: Int) { @by_verdict[Int(ver
 
 pub fn Counts.of(self, verdict: Verdict) -> Int { @by_verdict[Int(verdict)] }
 
+// What both versions promise of their counts, which leaves them no room to differ.
+pub spec fn Counts.are_of(self, seats: [Seat], stage: Stage) -> Bool {
+  every verdict: Verdict {
+    @of(verdict) == seats.count(seat => stage.verdict(seat.eye) == verdict)
+  }
+}
+
+// Returns the verdict on the seats that have this note.
+pub fn Survey.verdict(self, note: Size) -> Verdict {
+  if @restrictions.get(note - 1) is some(restriction) { restriction.verdict() } else { :clear }
+}
+
 pub fn Survey.counts(self) -> Counts {
+  claim every verdict: Verdict {
+    result.of(verdict) == @note_by_seat.count(note => @verdict(note) == verdict)
+  }
+
   var counts = Counts {}
-  counts.add(:clear, @note_by_seat.count(note => note == 0))
-  for restriction in @restrictions { counts.add(restriction.verdict(), restriction.seats.size) }
+  for seat, note in @note_by_seat {
+    invariant every verdict: Verdict {
+      counts.of(verdict) == @note_by_seat[..seat].count(done => @verdict(done) == verdict)
+    }
+
+    counts.add(@verdict(note), 1)
+  }
+
   counts
+}
+
+// A true survey gives each seat its true verdict, and so gives the true counts.
+pub proof fn verdicts_are_true(survey: Survey, seats: [Seat], stage: Stage) {
+  require survey.is_of(seats, stage)
+  claim every at, seat in seats {
+    survey.verdict(survey.note_by_seat[at]) == stage.verdict(seat.eye)
+  }
+
+  claim survey.counts().are_of(seats, stage)
+
+  prove every at, seat in seats {
+    survey.verdict(survey.note_by_seat[at]) == stage.verdict(seat.eye)
+  } by {
+    verdict_is_true(survey, survey.note_by_seat[at], seat.eye, stage)
+  }
+
+  prove survey.note_by_seat.map(note => survey.verdict(note))
+    == seats.map(seat => stage.verdict(seat.eye))
+  prove every verdict: Verdict {
+    survey.note_by_seat.count(note => survey.verdict(note) == verdict)
+      == seats.count(seat => stage.verdict(seat.eye) == verdict)
+  } by {
+    counts_agree(survey, seats, stage, verdict, seats.size)
+  }
 }

@@ -66,6 +66,8 @@ pub spec fn Stage.blames(self, eye: Place, point: Int, panel: Int) -> Bool {
 }
 
 pub spec fn Stage.verdict(self, eye: Place) -> Verdict {
+  opaque
+
   sees_dancing = every point in 0..@points.size { @shows_point(eye, point) }
   sees_lamp = any lamp in 0..@lamps.size { @shows_lamp(eye, lamp) }
   if sees_dancing {
