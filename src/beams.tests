@@ -8,6 +8,6 @@ test "a beam passes over no panel that crosses one of its lines" (grid: Grid, se
   for at, panel in panels { racks.put(at, panel, 0, 0) }
 
   (light, target) = (grid.place(edit rng), grid.place(edit rng))
-  racks.each_in_beam(light, Cloud(1, _ => target).bounds, at => met.push(at))
+  racks.each_in_beam(light, Cloud([target]).bounds, at => met.push(at))
   for at, panel in panels { expect met.has(at) or not panel.crosses(light, target) }
 }

@@ -5,6 +5,7 @@
 // bit for each slot.
 import masks
 import sorted
+import ./extents { Extent }
 import ./geometry { Place }
 
 pub const block_size = 64
@@ -14,7 +15,7 @@ pub const lanes = 16
 // in F32 goes through more than 12, and this allows for 16.
 pub const rounding_allowance: F32 = 1.0 / 1_048_576.0
 
-// One vector. An F32 holds any Millimeters exactly, and half of one.
+// One vector. An F32 holds any Millimeters exactly.
 pub type Row = [F32; lanes]
 
 pub data Block { x: [F32; block_size], y: [F32; block_size], z: [F32; block_size] }
@@ -47,6 +48,10 @@ pub fn Triples.put(edit self, lane: masks.Lane16, triple: Triple) {
 // An upright box, which goes `half` each way from its center.
 pub data Bounds { center: Triple, half: Triple }
 
+pub fn Bounds.of(extent: Extent) -> Bounds {
+  Bounds { center: Triple.of(extent.center()), half: Triple.of(extent.half()) }
+}
+
 // The boxes around 16 blocks. `used` has a bit for each lane that holds one.
 pub data Boxes { centers: Triples = Triples {}, halves: Triples = Triples {}, used: u16 = 0 }
 
@@ -55,103 +60,199 @@ pub inline fn Boxes.at(self, lane: masks.Lane16) -> Bounds {
 }
 
 pub type Cloud {
+  pub readonly places: List<Place>,
   pub readonly blocks: List<Block>,
+  pub readonly extents: List<Extent>,  // of each block
   pub readonly boxes: List<Boxes>,
+  pub readonly extent: Extent,
   pub readonly bounds: Bounds,
   pub readonly index_by_slot: List<u32>,  // where each place was in the list that was given
+  pub readonly slot_by_index: List<u32>,
+}
+  claim @blocks.size == (@places.size + block_size - 1) / block_size
+    and @extents.size == @blocks.size
+  claim every block in 0..@blocks.size {
+    holds(@blocks[block], @extents[block], @places, block) and @extents[block].is_within(@extent)
+  }
+  claim are_boxes_of(@boxes, @extents) and identical(@bounds, Bounds.of(@extent))
+
+// Says that a block has its share of the places in F32, and that its extent has them too.
+pub spec fn holds(block: Block, extent: Extent, places: [Place], number: Int) -> Bool {
+  every lane in 0..block_size {
+    if places.get(number * block_size + lane) is some(place) {
+      identical(block.at(lane), Triple.of(place)) and extent.has(place)
+    }
+  }
 }
 
-// A place, as it's being sorted into its slot.
-type Entry { coordinates: [i32; 3], index: u32 }
+pub spec fn is_group_of(boxes: Boxes, extents: [Extent], group: Int) -> Bool {
+  every lane in 0..lanes {
+    if extents.get(group * lanes + lane) is some(extent) {
+      has_bit(boxes.used, lane) and identical(boxes.at(lane), Bounds.of(extent))
+    } else {
+      not has_bit(boxes.used, lane)
+    }
+  }
+}
 
-pub fn Cloud.new(count: Size, place_at: fn(Size) -> Place) -> Cloud {
-  var entries = List.filled_by(count, index => {
-    place = place_at(index)
-    Entry { coordinates: [i32(place.x), i32(place.y), i32(place.z)], index: u32(index) }
-  })
+pub spec fn are_boxes_of(boxes: [Boxes], extents: [Extent]) -> Bool {
+  boxes.size == (extents.size + lanes - 1) / lanes
+    and every group in 0..boxes.size { is_group_of(boxes[group], extents, group) }
+}
 
-  gather_neighbors(edit entries)
+// Says that each slot has one of these places, and that each of them has a slot.
+pub spec fn Cloud.is_of(self, given: [Place]) -> Bool {
+  @places.size == given.size
+    and @index_by_slot.size == given.size
+    and @slot_by_index.size == given.size
+    and (every slot, index in @index_by_slot {
+      index < given.size and @places[slot] == given[index]
+    })
+    and (every index, slot in @slot_by_index {
+      slot < given.size and @index_by_slot[slot] == index
+    })
+}
 
-  var blocks = List<Block>(), boxes = List.filled(count.ceil_div(block_size * lanes), Boxes {})
-  blocks.reserve_exact(count.ceil_div(block_size))
-  for members in entries.chunks(block_size) {
-    bounds = bounds_of(members)
-    edit group = boxes[blocks.size / lanes]
-    lane = blocks.size % lanes
-    group.centers.put(lane, bounds.center)
-    group.halves.put(lane, bounds.half)
-    group.used |= u16(1) << lane
-    blocks.push(block_of(members))
+pub fn Cloud.new(given: [Place]) -> Cloud {
+  claim result.is_of(given)
+
+  index_by_slot = neighborly_order(given)
+  places = index_by_slot.map(index => given[index])
+  count = places.size.ceil_div(block_size)
+  extents = List.filled_by(count, block => Extent.around(members(places, block)))
+  blocks = List.filled_by(count, block => Block.of(members(places, block)))
+  prove every block in 0..count { holds(blocks[block], extents[block], places, block) }
+
+  var extent = extents.first() else Extent.at(Place { x: 0, y: 0, z: 0 })
+  for at, other in extents {
+    invariant every done in extents[..at] { done.is_within(extent) }
+
+    extent = extent.joined(other)
   }
 
   Cloud {
+    boxes: List.filled_by(count.ceil_div(lanes), group => Boxes.of(extents, group)),
+    bounds: Bounds.of(extent),
+    slot_by_index: inverse(index_by_slot),
+    places,
     blocks,
-    boxes,
-    bounds: bounds_of(entries),
-    index_by_slot: entries.map(entry => entry.index),
+    extents,
+    extent,
+    index_by_slot,
   }
 }
 
-fn block_of(members: [Entry]) -> Block {
+inline fn members(places: [Place], block: Size) -> [Place] {
+  places[block * block_size..min((block + 1) * block_size, places.size)]
+}
+
+fn Block.of(places: [Place]) -> Block {
+  require places.size <= block_size
+  claim every lane, place in places { identical(result.at(lane), Triple.of(place)) }
+
   zeros = [F32(0); block_size]
   var block = Block { x: zeros, y: zeros, z: zeros }
-  for lane, member in members {
-    [x, y, z] = member.coordinates
-    (block.x[lane], block.y[lane], block.z[lane]) = (F32(x), F32(y), F32(z))
+  for lane, place in places {
+    invariant every done in 0..lane { identical(block.at(done), Triple.of(places[done])) }
+
+    (block.x[lane], block.y[lane], block.z[lane]) = (F32(place.x), F32(place.y), F32(place.z))
   }
 
   block
 }
 
-fn bounds_of(entries: [Entry]) -> Bounds {
-  var low = entries.first()?.coordinates else [0; 3]
+fn Boxes.of(extents: [Extent], group: Size) -> Boxes {
+  claim is_group_of(result, extents, group)
+
+  var boxes = Boxes {}
+  for lane in 0..lanes {
+    invariant every done in 0..lane {
+      if extents.get(group * lanes + done) is some(extent) {
+        identical(boxes.at(done), Bounds.of(extent))
+      }
+    }
+
+    bounds = Bounds.of(extents.get(group * lanes + lane) else continue)
+    boxes.centers.put(lane, bounds.center)
+    boxes.halves.put(lane, bounds.half)
+  }
+
+  boxes.used = masks.bitmask_x16(lane => group * lanes + lane < extents.size)
+  boxes
+}
+
+fn inverse(order: [u32]) -> List<u32> {
+  claim result.size == order.size
+  claim every index in order {
+    index < order.size and result[index] < order.size and order[result[index]] == index
+  }
+
+  var positions = List.filled(order.size, u32(0))
+  for at, index in order {
+    invariant positions.size == order.size
+    invariant every done in order[..at] {
+      done < order.size and positions[done] < at and order[positions[done]] == done
+    }
+
+    positions[index] = u32(at)
+  }
+
+  positions
+}
+
+// Returns the index of each place, in an order that puts neighbors in one block.
+fn neighborly_order(places: [Place]) -> List<u32> {
+  claim result.size == places.size
+  claim every index in 0..places.size {
+    any found in result { found == index }
+  }
+
+  var order = List.filled_by(places.size, index => u32(index))
+  spec unsorted = order
+  gather_neighbors(edit order, places.map(place => [i32(place.x), i32(place.y), i32(place.z)]))
+  prove every index in 0..places.size { order.has(unsorted[index]) and unsorted[index] == index }
+  order
+}
+
+// Cuts the places in two across their longest side, again and again, until each part is a block.
+fn gather_neighbors(edit order: [u32], coordinates: [[i32; 3]]) {
+  claim is_permutation(order, old order)
+
+  if order.size <= block_size { return }
+  axis = longest_side(order, coordinates)
+  middle = order.size.ceil_div(block_size) / 2 * block_size
+  sorted.select_nth(edit order, middle, (a, b) => coordinates[a][axis] < coordinates[b][axis])
+  spec selected = order
+  gather_neighbors(edit order[..middle], coordinates)
+  gather_neighbors(edit order[middle..], coordinates)
+  prove is_permutation(order[..middle] + order[middle..], selected[..middle] + selected[middle..])
+}
+
+fn longest_side(order: [u32], coordinates: [[i32; 3]]) -> Int {
+  var low = coordinates[order[0]]
   var high = copy low
-  for entry in entries {
+  for index in order {
     for axis in 0..3 {
-      low[axis] = min(low[axis], entry.coordinates[axis])
-      high[axis] = max(high[axis], entry.coordinates[axis])
+      low[axis] = min(low[axis], coordinates[index][axis])
+      high[axis] = max(high[axis], coordinates[index][axis])
     }
   }
 
-  Bounds {
-    center: Triple {
-      x: F32(high[0] + low[0]) / 2.0,
-      y: F32(high[1] + low[1]) / 2.0,
-      z: F32(high[2] + low[2]) / 2.0,
-    },
-    half: Triple {
-      x: F32(high[0] - low[0]) / 2.0,
-      y: F32(high[1] - low[1]) / 2.0,
-      z: F32(high[2] - low[2]) / 2.0,
-    },
-  }
+  (x, y, z) = (high[0] - low[0], high[1] - low[1], high[2] - low[2])
+  if x >= y and x >= z { 0 } else if y >= z { 1 } else { 2 }
 }
 
-// Cuts the entries in two across their longest side, again and again, until each part is a block.
-fn gather_neighbors(edit entries: [Entry]) {
-  if entries.size <= block_size { return }
-  half = bounds_of(entries).half
-  axis = if half.x >= half.y and half.x >= half.z { 0 } else if half.y >= half.z { 1 } else { 2 }
-  middle = entries.size.ceil_div(block_size) / 2 * block_size
-  sorted.select_nth(edit entries, middle, (a, b) => a.coordinates[axis] < b.coordinates[axis])
-  gather_neighbors(edit entries[..middle])
-  gather_neighbors(edit entries[middle..])
-}
+pub fn Cloud.size(self) -> Size { @places.size }
 
-pub fn Cloud.size(self) -> Size { @index_by_slot.size }
-
-pub fn Cloud.place(self, slot: Size) -> Place {
-  block = @blocks[slot / block_size]
-  lane = slot % block_size
-  Place { x: whole(block.x[lane]), y: whole(block.y[lane]), z: whole(block.z[lane]) }
-}
-
-fn whole(length: F32) -> Int {
-  length.to_int() else panic("a block holds whole millimeters")
-}
+pub fn Cloud.place(self, slot: Size) -> Place { @places[slot] }
 
 // Returns the set of all the places.
 pub fn Cloud.everything(self) -> List<u64> {
+  claim result.size == @blocks.size
+  claim every block, mask in result {
+    every lane in 0..block_size { has_bit(mask, lane) == (block * block_size + lane < @size()) }
+  }
+
   var all = List.filled(@blocks.size, u64.max_value())
   if edit all.last() is some(last) { last >>= all.size * block_size - @size() }
   all

@@ -1,6 +1,6 @@
 test "each place gets one slot, inside its block's box" (some_places: List<Place>, copies: u8) {
   places = some_places.repeat(copies % 50)
-  cloud = Cloud(places.size, at => places[at])
+  cloud = Cloud(places)
   var indexes = List<Int>()
   each_member(cloud.everything(), slot => {
     index = cloud.index_by_slot[slot]
@@ -20,7 +20,7 @@ test "each place gets one slot, inside its block's box" (some_places: List<Place
 }
 
 test "neighbors share a block" {
-  cloud = Cloud(256, at => Place { x: at * 37 % 256, y: 0, z: 0 })
+  cloud = Cloud(List.filled_by(256, at => Place { x: at * 37 % 256, y: 0, z: 0 }))
   expect every slot in 0..256 { cloud.place(slot).x / block_size == slot / block_size }
 }
 

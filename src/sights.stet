@@ -15,9 +15,9 @@ pub type Sights {
 
 pub fn Sights.new(scene: Scene) -> Sights {
   (house, (points, fixtures)) = parallel.both_complete(
-    () => Cloud(scene.seats.size, at => scene.seats[at].eye),
+    () => Cloud(scene.seats.map(seat => seat.eye)),
     () => (
-      Cloud(scene.points.size, at => scene.points[at].place),
+      Cloud(scene.points.map(point => point.place)),
       Scenery(scene.fixtures.map(fixture => fixture.panel)),
     ),
   )

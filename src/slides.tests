@@ -19,7 +19,7 @@ test "a span has just the stops that cross the line, where lines graze edges" (
   var rng = random.new(seed)
   (curtain, step, light) = (grid.curtain(edit rng), grid.step(edit rng), grid.place(edit rng))
   rail = Rail(curtain, step)
-  cloud = Cloud(1 + rng.below(block_size), _ => grid.place(edit rng))
+  cloud = Cloud(List.filled_by(1 + rng.below(block_size), _ => grid.place(edit rng)))
   spans = rail.spans(light, cloud, 0, cloud.everything()[0])
   for lane in 0..cloud.size() {
     expected = tried_span(curtain, step, light, cloud.place(lane))
@@ -33,7 +33,7 @@ test "the quick tests pass over no line that a curtain crosses" (grid: Grid, see
   (curtain, step, light) = (grid.curtain(edit rng), grid.step(edit rng), grid.place(edit rng))
   rail = Rail(curtain, step)
   for _ in 0..30 {
-    cloud = Cloud(1 + rng.below(2), _ => grid.place(edit rng))
+    cloud = Cloud(List.filled_by(1 + rng.below(2), _ => grid.place(edit rng)))
     span = rail.exact_span(light, cloud.place(0)) else continue
     for stop in [span.first, span.end - 1] {
       reach = rail.reach(Span { first: stop, end: stop + 1 })
