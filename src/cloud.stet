@@ -246,6 +246,21 @@ pub fn Cloud.size(self) -> Size { @places.size }
 
 pub fn Cloud.place(self, slot: Size) -> Place { @places[slot] }
 
+pub spec fn Cloud.at(self, block: Int, lane: Int) -> Place {
+  @places.get(block * block_size + lane) else Place { x: 0, y: 0, z: 0 }
+}
+
+// Says that each of these lanes of a block has a place in it.
+pub spec fn Cloud.has_all(self, block: Int, mask: u64) -> Bool {
+  0 <= block < @blocks.size and every lane in 0..block_size {
+    if has_bit(mask, lane) { block * block_size + lane < @places.size }
+  }
+}
+
+pub spec fn Cloud.has_set(self, set: [u64]) -> Bool {
+  set.size == @blocks.size and every block in 0..set.size { @has_all(block, set[block]) }
+}
+
 // Returns the set of all the places.
 pub fn Cloud.everything(self) -> List<u64> {
   claim result.size == @blocks.size

@@ -53,4 +53,9 @@ pub fn Extent.half(self) -> Place {
   Place { x: half_of(@low.x, @high.x), y: half_of(@low.y, @high.y), z: half_of(@low.z, @high.z) }
 }
 
+// Returns how far it gets from the origin on each axis.
+pub fn Extent.reach(self) -> Place {
+  Place { x: max(-@low.x, @high.x), y: max(-@low.y, @high.y), z: max(-@low.z, @high.z) }
+}
+
 fn half_of(low: Millimeters, high: Millimeters) -> Millimeters { (high - low + 1) / 2 }

@@ -43,7 +43,7 @@ pub fn Panel.has_area(self) -> Bool {
 }
 
 // Returns the signed volume of the box that has these three edges.
-fn volume(a: Offset, b: Offset, c: Offset) -> Int {
+pub fn volume(a: Offset, b: Offset, c: Offset) -> Int {
   a.x * (b.y * c.z - b.z * c.y) + a.y * (b.z * c.x - b.x * c.z) + a.z * (b.x * c.y - b.y * c.x)
 }
 

@@ -67,12 +67,11 @@ pub fn Sights.see_all_dancing(self, curtains: Scenery) -> List<u64> {
   every_point = @points.everything()
   var seats = @house.everything()
   seats.parallel_each((block, edit mask) => {
-    var points = copy every_point
     each_bit(mask, lane => {
       seat = block * block_size + lane
-      if @covers_by_seat[seat].is_empty() {
-        if not curtains.hides_any(@house.place(seat), @points, edit points) { return }
-        points.copy_from(every_point)
+      if @covers_by_seat[seat].is_empty()
+          and not curtains.hides_any(@house.place(seat), @points, every_point) {
+        return
       }
 
       mask &= ~(u64(1) << lane)
