@@ -6,7 +6,7 @@
 // shadow's edge runs through. A place that's so near the edge that rounding could matter is done
 // again in whole numbers. So the answers are exact.
 import masks
-import ./beams { Racks }
+import ./beams { Beam, Racks, beam_meets }
 import ./cloud {
   Block, Bounds, Boxes, holds, is_group_of, Cloud, Triple, block_size, each_bit, lanes, lesser,
   rounding_allowance,
@@ -23,15 +23,27 @@ import ./views { is_first_in_the_way, is_in_the_way, is_visible }
 part proofs/shadows, proofs/casting
 
 // Panels, laid out for vectors.
-pub type Scenery { panels: List<Panel>, racks: Racks }
+pub type Scenery { pub readonly panels: List<Panel>, racks: Racks }
+  claim @racks.has_room_for(@panels.size)
+    and every at, panel in @panels { @racks.has_box(at, panel) }
 
 pub fn Scenery.new(take panels: List<Panel>) -> Scenery {
+  claim result.panels == old panels
+
   var racks = Racks(panels.size)
-  for at, panel in panels { racks.put(at, panel, 0, 0) }
+  for at, panel in panels {
+    invariant racks.has_room_for(panels.size)
+      and every done in 0..at { racks.has_box(done, panels[done]) }
+
+    racks.put(at, panel, 0, 0)
+  }
+
   Scenery { panels, racks }
 }
 
 pub fn Scenery.of(curtains: [Curtain]) -> Scenery {
+  claim result.panels == curtains.map(curtain => curtain.panel())
+
   Scenery(curtains.map(curtain => curtain.panel()))
 }
 
@@ -52,6 +64,40 @@ pub spec fn is_covered(covers: [Cover], block: Int, lane: Int) -> Bool {
   any cover in covers { cover.block == block and has_bit(cover.places, lane) }
 }
 
+// Says that `open` is just those of the set `start` that are in sight from the light.
+pub spec fn are_in_sight(
+  open: [u64],
+  start: [u64],
+  panels: [Panel],
+  light: Place,
+  cloud: Cloud,
+) -> Bool {
+  open.size == start.size and every block in 0..open.size {
+    every lane in 0..block_size {
+      has_bit(open[block], lane)
+        == (has_bit(start[block], lane) and is_visible(panels, light, cloud.at(block, lane)))
+    }
+  }
+}
+
+// Says that the covers are true, and have each of the set `start` that isn't in sight.
+pub spec fn cover_the_rest(
+  covers: [Cover],
+  start: [u64],
+  panels: [Panel],
+  light: Place,
+  cloud: Cloud,
+) -> Bool {
+  (every cover in covers { cover.is_true(start, panels, light, cloud) })
+    and every block in 0..start.size {
+      every lane in 0..block_size {
+        if has_bit(start[block], lane) {
+          is_covered(covers, block, lane) or is_visible(panels, light, cloud.at(block, lane))
+        }
+      }
+    }
+}
+
 // Removes from the set `open` each place that a panel hides from the light, and says which panel
 // did so in `covers`, in the order of the panels and then of the blocks.
 pub simd fn Scenery.cast(
@@ -62,23 +108,102 @@ pub simd fn Scenery.cast(
   edit covers: List<Cover>,
 ) {
   require open.size == cloud.blocks.size
+  proved require cloud.has_set(open)
+  claim are_in_sight(open, old open, @panels, light, cloud)
+  claim cover_the_rest(covers, old open, @panels, light, cloud)
 
+  covers.clear()
   start: ProofOnly<List<u64>> = proof_only(open)
-  @racks.each_in_beam(light, cloud.bounds, panel => {
-    shade(@panels, panel, light, cloud, edit open, edit covers, start)
-  })
+  proof nothing_is_cast(start, @panels, light, cloud)
+  beam = Beam(light, cloud.bounds)
+  for rack in 0..@racks.count() {
+    invariant is_cast(start, open, covers, @panels, rack * lanes, light, cloud)
+
+    @cast_rack(rack, beam, light, cloud, edit open, edit covers, start)
+  }
+
+  proof everything_is_cast(start, open, covers, @panels, @racks.count() * lanes, light, cloud)
+}
+
+inline fn Scenery.cast_rack(
+  self,
+  rack: Size,
+  beam: Beam,
+  light: Place,
+  cloud: Cloud,
+  edit open: [u64],
+  edit covers: List<Cover>,
+  start: ProofOnly<List<u64>>,
+) {
+  proved require identical(beam, Beam(light, cloud.bounds))
+  proved require is_cast(start, open, covers, @panels, rack * lanes, light, cloud)
+  claim is_cast(start, open, covers, @panels, (rack + 1) * lanes, light, cloud)
+
+  near = @near(rack, beam, light, cloud)
+  var rest = u64(near)
+  spec var done = 0
+  while rest != 0 {
+    invariant 0 <= done <= lanes
+    invariant every other in 0..64 {
+      has_bit(rest, other) == (other >= done and has_bit(near, other))
+    }
+
+    invariant is_cast(start, open, covers, @panels, rack * lanes + done, light, cloud)
+
+    lane = masks.first_set_bit(rest)
+    prove has_bit(near, lane) and done <= lane < lanes
+    proof far_panels(start, open, covers, @panels, light, cloud, rack, near, done, lane)
+    shade(@panels, rack * lanes + lane, light, cloud, edit open, edit covers, start)
+    rest = masks.clear_first_set_bit(rest)
+    spec done = lane + 1
+  }
+
+  proof far_panels(start, open, covers, @panels, light, cloud, rack, near, done, lanes)
+}
+
+// Returns a bit for each panel of one rack, unless it surely hides nothing.
+inline fn Scenery.near(self, rack: Size, beam: Beam, light: Place, cloud: Cloud) -> u16 {
+  proved require identical(beam, Beam(light, cloud.bounds))
+  claim every lane in 0..lanes {
+    has_bit(result, lane) or is_idle(@panels, rack * lanes + lane, light, cloud)
+  }
+
+  prove every lane in 0..lanes {
+    @racks.may_be_in(rack * lanes + lane, beam)
+      or is_idle(@panels, rack * lanes + lane, light, cloud)
+  } by {
+    outside_the_beam(self, rack * lanes + lane, light, cloud)
+  }
+
+  @racks.in_beam(rack, beam)
 }
 
 // Returns true if a panel hides any of the set `open`.
 pub simd fn Scenery.hides_any(self, light: Place, cloud: Cloud, open: [u64]) -> Bool {
   require open.size == cloud.blocks.size
+  proved require cloud.has_set(open)
+  claim result == not are_in_sight(open, open, @panels, light, cloud)
 
-  var is_hidden = false
-  @racks.each_in_beam(light, cloud.bounds, panel => {
-    if not is_hidden { is_hidden = shades_any(@panels[panel], light, cloud, open) }
-  })
+  beam = Beam(light, cloud.bounds)
+  for rack in 0..@racks.count() {
+    invariant every at in 0..rack * lanes { spares(@panels, at, open, light, cloud) }
 
-  is_hidden
+    near = @near(rack, beam, light, cloud)
+    for lane in 0..lanes {
+      invariant every at in 0..rack * lanes + lane { spares(@panels, at, open, light, cloud) }
+
+      at = rack * lanes + lane
+      if (near >> lane) & 1 == 0 {
+        proof idle_panel_spares(@panels, at, open, light, cloud)
+      } else if shades_any(@panels[at], light, cloud, open) {
+        proof something_is_hidden(@panels, at, open, light, cloud)
+        return true
+      }
+    }
+  }
+
+  proof nothing_is_hidden(@panels, open, light, cloud)
+  false
 }
 
 const max_area = 16 * max_millimeters * max_millimeters
@@ -350,7 +475,7 @@ inline fn shade(
   edit covers: List<Cover>,
   start: ProofOnly<List<u64>>,
 ) {
-  proved require at < panels.size, is_cast(start, open, covers, panels, at, light, cloud)
+  proved require is_cast(start, open, covers, panels, at, light, cloud)
   claim is_cast(start, open, covers, panels, at + 1, light, cloud)
 
   panel = panels[at]

@@ -30,7 +30,6 @@ pub fn Sights.new(scene: Scene) -> Sights {
       fixtures.cast(house.place(first + at), points, edit open, edit covers)
       if covers.is_empty() { continue }
       chunk[at] = copy covers
-      covers.clear()
       open.copy_from(everything)
     }
   })
@@ -58,7 +57,6 @@ pub fn Gaze.new(sights: Sights) -> Gaze {
 pub fn Gaze.look(edit self, sights: Sights, seat: Size, curtains: Scenery) {
   @open.copy_from(@everything)
   for cover in sights.covers_by_seat[seat] { @open[cover.block] &= ~cover.places }
-  @covers.clear()
   curtains.cast(sights.house.place(seat), sights.points, edit @open, edit @covers)
 }
 

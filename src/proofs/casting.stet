@@ -649,3 +649,159 @@ proof fn one_more_block(
     }
   }
 }
+
+spec fn is_idle(panels: [Panel], at: Int, light: Place, cloud: Cloud) -> Bool {
+  opaque
+
+  if panels.get(at) is some(panel) { hides_nothing(panel, light, cloud) } else { true }
+}
+
+proof fn place_is_in_extent(cloud: Cloud, slot: Int) {
+  require 0 <= slot < cloud.places.size
+  claim cloud.extent.has(cloud.places[slot])
+
+  (block, lane) = (slot / block_size, slot % block_size)
+  prove holds(cloud.blocks[block], cloud.extents[block], cloud.places, block)
+  prove cloud.places.get(block * block_size + lane) == cloud.places[slot]
+  prove cloud.extents[block].has(cloud.places[slot])
+}
+
+proof fn outside_the_beam(scenery: Scenery, at: Int, light: Place, cloud: Cloud) {
+  claim scenery.racks.may_be_in(at, Beam(light, cloud.bounds))
+    or is_idle(scenery.panels, at, light, cloud)
+
+  unfold is_idle(scenery.panels, at, light, cloud)
+  if scenery.panels.get(at) is some(panel)
+      and not scenery.racks.may_be_in(at, Beam(light, cloud.bounds)) {
+    prove every slot, place in cloud.places { not is_in_the_way(panel, light, place) } by {
+      place_is_in_extent(cloud, slot)
+      beam_meets(scenery.racks, at, panel, light, cloud.extent, place)
+    }
+  }
+}
+
+proof fn nothing_is_cast(start: [u64], panels: [Panel], light: Place, cloud: Cloud) {
+  require cloud.has_set(start)
+  claim is_cast(start, start, [], panels, 0, light, cloud)
+
+  unfold is_partly_cast(start, start, [], panels, 0, 0, light, cloud)
+  prove every block in 0..start.size {
+    is_block_cast(start[block], start[block], [], panels, 0, light, cloud, block)
+  } by {
+    unfold is_block_cast(start[block], start[block], [], panels, 0, light, cloud, block)
+  }
+}
+
+proof fn past_the_last_panel(
+  start: [u64],
+  open: [u64],
+  covers: [Cover],
+  panels: [Panel],
+  at: Int,
+  light: Place,
+  cloud: Cloud,
+) {
+  require is_cast(start, open, covers, panels, at, light, cloud), at >= panels.size
+  claim is_cast(start, open, covers, panels, at + 1, light, cloud)
+
+  unfold is_partly_cast(start, open, covers, panels, at, 0, light, cloud)
+  unfold is_partly_cast(start, open, covers, panels, at + 1, 0, light, cloud)
+  prove every block in 0..start.size {
+    is_block_cast(start[block], open[block], covers, panels, at + 1, light, cloud, block)
+  } by {
+    unfold is_block_cast(start[block], open[block], covers, panels, at, light, cloud, block)
+    unfold is_block_cast(start[block], open[block], covers, panels, at + 1, light, cloud, block)
+  }
+}
+
+proof fn far_panels(
+  start: [u64],
+  open: [u64],
+  covers: [Cover],
+  panels: [Panel],
+  light: Place,
+  cloud: Cloud,
+  rack: Int,
+  near: u16,
+  from: Int,
+  to: Int,
+) {
+  require is_cast(start, open, covers, panels, rack * lanes + from, light, cloud), rack >= 0
+  require every lane in 0..lanes {
+    has_bit(near, lane) or is_idle(panels, rack * lanes + lane, light, cloud)
+  }
+
+  require 0 <= from <= to <= lanes, every lane in from..to { not has_bit(near, lane) }
+  decreases to - from
+  claim is_cast(start, open, covers, panels, rack * lanes + to, light, cloud)
+
+  if from < to {
+    at = rack * lanes + from
+    prove not has_bit(near, from)
+    unfold is_idle(panels, at, light, cloud)
+    if at < panels.size {
+      idle_panel(start, open, covers, panels, at, light, cloud)
+    } else {
+      past_the_last_panel(start, open, covers, panels, at, light, cloud)
+    }
+
+    far_panels(start, open, covers, panels, light, cloud, rack, near, from + 1, to)
+  }
+}
+
+proof fn everything_is_cast(
+  start: [u64],
+  open: [u64],
+  covers: [Cover],
+  panels: [Panel],
+  count: Int,
+  light: Place,
+  cloud: Cloud,
+) {
+  require is_cast(start, open, covers, panels, count, light, cloud), count >= panels.size
+  claim are_in_sight(open, start, panels, light, cloud),
+    cover_the_rest(covers, start, panels, light, cloud)
+
+  unfold is_partly_cast(start, open, covers, panels, count, 0, light, cloud)
+  prove every block in 0..start.size {
+    every lane in 0..block_size {
+      has_bit(open[block], lane)
+          == (has_bit(start[block], lane) and is_visible(panels, light, cloud.at(block, lane)))
+        and (has_bit(open[block], lane)
+          or not has_bit(start[block], lane)
+          or is_covered(covers, block, lane))
+    }
+  } by {
+    unfold is_block_cast(start[block], open[block], covers, panels, count, light, cloud, block)
+  }
+}
+
+// Says that one panel, if there's such a panel, hides none of the set.
+spec fn spares(panels: [Panel], at: Int, set: [u64], light: Place, cloud: Cloud) -> Bool {
+  if panels.get(at) is some(panel) {
+    every block in 0..set.size { not hides_part(set[block], panel, light, cloud, block) }
+  } else {
+    true
+  }
+}
+
+proof fn idle_panel_spares(panels: [Panel], at: Int, set: [u64], light: Place, cloud: Cloud) {
+  require is_idle(panels, at, light, cloud), cloud.has_set(set)
+  claim spares(panels, at, set, light, cloud)
+
+  unfold is_idle(panels, at, light, cloud)
+}
+
+proof fn something_is_hidden(panels: [Panel], at: Int, set: [u64], light: Place, cloud: Cloud) {
+  require not spares(panels, at, set, light, cloud)
+  claim not are_in_sight(set, set, panels, light, cloud)
+}
+
+proof fn nothing_is_hidden(panels: [Panel], set: [u64], light: Place, cloud: Cloud) {
+  require every at in 0..panels.size { spares(panels, at, set, light, cloud) }
+  claim are_in_sight(set, set, panels, light, cloud)
+
+  prove every block in 0..set.size {
+    every at, panel in panels { not hides_part(set[block], panel, light, cloud, block) }
+  }
+}

@@ -70,3 +70,57 @@ proof fn solution_decides(found: Meeting, panel: Panel, eye: Place, target: Plac
     same_fractions_are_inside(m, solution(line, corner, along, up))
   }
 }
+
+// How far it is from the eye to a panel, as a fraction of the way to the target.
+pub spec data Share { part: Int, whole: Int }
+
+pub spec fn crossing_share(panel: Panel, eye: Place, target: Place) -> Share {
+  opaque
+
+  found = with_positive_whole(solution_for(panel, eye, target))
+  Share { part: found.sight, whole: found.whole }
+}
+
+// Says, of one axis, that this share of the way is neither below all four corners nor above them.
+pub spec fn is_between_corners(
+  share: Share,
+  eye: Int,
+  target: Int,
+  corner: Int,
+  along: Int,
+  up: Int,
+) -> Bool {
+  opposite = along + up - corner
+  low = min(min(corner, opposite), min(along, up))
+  high = max(max(corner, opposite), max(along, up))
+  share.whole * (low - eye) <= share.part * (target - eye) <= share.whole * (high - eye)
+}
+
+proof fn axis_is_between(m: Meeting, eye: Int, target: Int, corner: Int, along: Int, up: Int) {
+  require is_inside(m)
+  require m.sight * (target - eye)
+    == m.whole * (corner - eye) + m.along * (along - corner) + m.up * (up - corner)
+  claim is_between_corners(Share { part: m.sight, whole: m.whole }, eye, target, corner, along, up)
+
+  cases along >= corner, up >= corner
+}
+
+pub proof fn crossing_is_between_corners(panel: Panel, eye: Place, target: Place) {
+  spec share = crossing_share(panel, eye, target)
+
+  require panel.crosses(eye, target)
+
+  claim 0 < share.part < share.whole
+  claim is_between_corners(share, eye.x, target.x, panel.corner.x, panel.along.x, panel.up.x)
+  claim is_between_corners(share, eye.y, target.y, panel.corner.y, panel.along.y, panel.up.y)
+  claim is_between_corners(share, eye.z, target.z, panel.corner.z, panel.along.z, panel.up.z)
+
+  unfold crossing_share(panel, eye, target)
+  unfold Panel.crosses
+  found = with_positive_whole(solution_for(panel, eye, target))
+  prove is_inside(found)
+  solution_decides(found, panel, eye, target)
+  axis_is_between(found, eye.x, target.x, panel.corner.x, panel.along.x, panel.up.x)
+  axis_is_between(found, eye.y, target.y, panel.corner.y, panel.along.y, panel.up.y)
+  axis_is_between(found, eye.z, target.z, panel.corner.z, panel.along.z, panel.up.z)
+}
