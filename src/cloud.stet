@@ -68,7 +68,9 @@ pub type Cloud {
   pub readonly bounds: Bounds,
   pub readonly index_by_slot: List<u32>,  // where each place was in the list that was given
   pub readonly slot_by_index: List<u32>,
+  pub readonly full: List<u64>,  // the set of all the places
 }
+  claim @full.size == @blocks.size and is_full(@full, @places.size)
   claim @blocks.size == (@places.size + block_size - 1) / block_size
     and @extents.size == @blocks.size
   claim every block in 0..@blocks.size {
@@ -134,6 +136,7 @@ pub fn Cloud.new(given: [Place]) -> Cloud {
     boxes: List.filled_by(count.ceil_div(lanes), group => Boxes.of(extents, group)),
     bounds: Bounds.of(extent),
     slot_by_index: inverse(index_by_slot),
+    full: full_set(places.size),
     places,
     blocks,
     extents,
@@ -261,16 +264,26 @@ pub spec fn Cloud.has_set(self, set: [u64]) -> Bool {
   set.size == @blocks.size and every block in 0..set.size { @has_all(block, set[block]) }
 }
 
-// Returns the set of all the places.
-pub fn Cloud.everything(self) -> List<u64> {
-  claim result.size == @blocks.size
-  claim every block, mask in result {
-    every lane in 0..block_size { has_bit(mask, lane) == (block * block_size + lane < @size()) }
+pub spec fn is_full(set: [u64], count: Int) -> Bool {
+  every block in 0..set.size {
+    every lane in 0..block_size {
+      has_bit(set[block], lane) == (block * block_size + lane < count)
+    }
   }
+}
 
-  var all = List.filled(@blocks.size, u64.max_value())
-  if edit all.last() is some(last) { last >>= all.size * block_size - @size() }
+fn full_set(count: Size) -> List<u64> {
+  claim result.size == (count + block_size - 1) / block_size and is_full(result, count)
+
+  var all = List.filled(count.ceil_div(block_size), u64.max_value())
+  if edit all.last() is some(last) { last >>= all.size * block_size - count }
   all
+}
+
+pub inline fn has_slot(set: [u64], slot: Size) -> Bool {
+  claim result == is_member(set, slot)
+
+  (set[slot / block_size] >> (slot % block_size)) & 1 == 1
 }
 
 // Returns a bit for each lane of a block. It compiles to less than masks.bitmask_x64 does.

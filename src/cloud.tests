@@ -2,7 +2,7 @@ test "each place gets one slot, inside its block's box" (some_places: List<Place
   places = some_places.repeat(copies % 50)
   cloud = Cloud(places)
   var indexes = List<Int>()
-  each_member(cloud.everything(), slot => {
+  each_member(cloud.full, slot => {
     index = cloud.index_by_slot[slot]
     indexes.push(index)
     expect cloud.place(slot) == places[index]

@@ -20,7 +20,7 @@ test "a span has just the stops that cross the line, where lines graze edges" (
   (curtain, step, light) = (grid.curtain(edit rng), grid.step(edit rng), grid.place(edit rng))
   rail = Rail(curtain, step)
   cloud = Cloud(List.filled_by(1 + rng.below(block_size), _ => grid.place(edit rng)))
-  spans = rail.spans(light, cloud, 0, cloud.everything()[0])
+  spans = rail.spans(light, cloud, 0, cloud.full[0])
   for lane in 0..cloud.size() {
     expected = tried_span(curtain, step, light, cloud.place(lane))
     expect rail.exact_span(light, cloud.place(lane)) == expected

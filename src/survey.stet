@@ -12,13 +12,13 @@ import ./sights { Gaze, Sights }
 pub fn counts(sights: Sights, curtains: [Curtain]) -> Counts {
   scenery = Scenery.of(curtains)
   var see_a_lamp = List.filled(sights.house.blocks.size, u64(0))
-  for seats in lamps_past(sights, scenery) {
+  for seats in sights.lamps_past(scenery) {
     for block, mask in seats { see_a_lamp[block] |= mask }
   }
 
   see_all_dancing = sights.see_all_dancing(scenery)
   var found = Counts {}
-  for block, everyone in sights.house.everything() {
+  for block, everyone in sights.house.full {
     for loses_dancing in [false, true] {
       seats = if loses_dancing {
         everyone & ~see_all_dancing[block]
@@ -32,15 +32,6 @@ pub fn counts(sights: Sights, curtains: [Curtain]) -> Counts {
   }
 
   found
-}
-
-// Returns, for each lamp, the seats that see it.
-fn lamps_past(sights: Sights, curtains: Scenery) -> List<List<u64>> {
-  parallel.filled_by(sights.seats_by_lamp.size, lamp => {
-    var seats = copy sights.seats_by_lamp[lamp], covers = List<Cover>()
-    curtains.cast(sights.scene.lamps[lamp].place, sights.house, edit seats, edit covers)
-    seats
-  })
 }
 
 // What one seat sees, besides what the fixtures hide. `fingerprint` covers those too.
@@ -96,7 +87,7 @@ pub fn survey(sights: Sights, curtains: [Curtain]) -> Survey {
 
 // Returns an outlook for each slot of the house.
 fn outlooks_past(sights: Sights, curtains: Scenery) -> List<Outlook> {
-  seats_by_lamp = lamps_past(sights, curtains)
+  seats_by_lamp = sights.lamps_past(curtains)
   var outlooks = List.filled(sights.house.size(), Outlook {})
   outlooks.parallel_chunks(block_size, (first, edit block) => {
     for lamp, seats in seats_by_lamp {

@@ -802,6 +802,6 @@ proof fn nothing_is_hidden(panels: [Panel], set: [u64], light: Place, cloud: Clo
   claim are_in_sight(set, set, panels, light, cloud)
 
   prove every block in 0..set.size {
-    every at, panel in panels { not hides_part(set[block], panel, light, cloud, block) }
+    every panel in panels { not hides_part(set[block], panel, light, cloud, block) }
   }
 }
