@@ -113,3 +113,13 @@ pub fn Panel.crosses(self, eye: Place, target: Place) -> Bool {
   proof solution_decides(Meeting { whole, sight, along, up }, self, eye, target)
   0 < sight < whole and 0 <= along <= whole and 0 <= up <= whole
 }
+
+// A line is crossed or not whichever end it's seen from, so a lamp can stand in for the eye.
+pub proof fn direction_is_ignored(panel: Panel, a: Place, b: Place) {
+  claim panel.crosses(a, b) == panel.crosses(b, a)
+
+  unfold Panel.crosses
+  (there, back) = (solution_for(panel, a, b), solution_for(panel, b, a))
+  prove back.whole == -there.whole and back.sight == there.sight - there.whole
+  prove back.along == -there.along and back.up == -there.up
+}

@@ -89,7 +89,7 @@ pub proof fn home_comes_first(curtain: Curtain, step: Step, other: Size) {
 }
 
 pub fn Curtain.at_stop(self, step: Step, stop: Size) -> Curtain {
-  claim is_slid(result, self)
+  claim is_slid(result, self) and result.corner.x == @corner.x + @stops(step).slide(stop)
 
   @slid(@stops(step).slide(stop))
 }

@@ -1,37 +1,61 @@
 // What each seat can see past the curtains, worked out on vectors and on all cores.
 import parallel
 import ./ascending { Ascending }
-import ./cloud { Cloud, block_size, each_bit }
+import ./cloud { Cloud, block_size, each_bit, has_slot, is_member }
 import ./fingerprints { mix }
 import ./restrictions { Counts, Loss, Restriction, Survey, verdict_for }
 import ./scene { Curtain }
 import ./shadows { Cover, Scenery }
-import ./sights { Gaze, Sights }
+import ./sights { Gaze, Sights, are_lit, fixtures_of, see_lamp, sees_all }
+import ./views { Stage, is_in_the_way, is_visible }
+import ./geometry { Panel, Place, direction_is_ignored }
+
+part proofs/survey
 
 // Counts the seats, without working out what each one loses.
 pub fn counts(sights: Sights, curtains: [Curtain]) -> Counts {
+  spec stage = Stage.of(sights.scene, curtains)
+  claim result.are_of(sights.scene.seats, stage)
+
   scenery = Scenery.of(curtains)
-  var see_a_lamp = List.filled(sights.house.blocks.size, u64(0))
-  for seats in sights.lamps_past(scenery) {
-    for block, mask in seats { see_a_lamp[block] |= mask }
-  }
-
+  seats_by_lamp = sights.lamps_past(scenery)
+  see_a_lamp = in_any(seats_by_lamp, sights.house.blocks.size)
   see_all_dancing = sights.see_all_dancing(scenery)
+  prove stage == sights.stage(scenery.panels)
   var found = Counts {}
-  for block, everyone in sights.house.full {
-    for loses_dancing in [false, true] {
-      seats = if loses_dancing {
-        everyone & ~see_all_dancing[block]
-      } else {
-        see_all_dancing[block]
-      }
+  for seat, slot in sights.house.slot_by_index {
+    invariant found.are_of(sights.scene.seats[..seat], stage)
 
-      found.add(verdict_for(loses_dancing, false), (seats & ~see_a_lamp[block]).count_ones())
-      found.add(verdict_for(loses_dancing, true), (seats & see_a_lamp[block]).count_ones())
-    }
+    proof seat_has_slot(sights, seat)
+    proof sets_give_verdict(
+      sights, scenery.panels, seats_by_lamp, see_a_lamp, see_all_dancing, slot,
+    )
+    verdict = verdict_for(not has_slot(see_all_dancing, slot), has_slot(see_a_lamp, slot))
+    prove verdict == stage.verdict(sights.scene.seats[seat].eye)
+    found.add(verdict, 1)
   }
 
   found
+}
+
+// Returns the union of some sets, which each have this many blocks.
+fn in_any(sets: [List<u64>], blocks: Size) -> List<u64> {
+  claim result.size == blocks and is_union(result, sets)
+
+  List.filled_by(blocks, block => in_any_at(sets, block))
+}
+
+inline fn in_any_at(sets: [List<u64>], block: Size) -> u64 {
+  claim is_union_at(result, sets, block)
+
+  var union: u64 = 0
+  for at, set in sets {
+    invariant is_union_at(union, sets[..at], block)
+
+    union |= set[block]
+  }
+
+  union
 }
 
 // What one seat sees, besides what the fixtures hide. `fingerprint` covers those too.
