@@ -24,6 +24,9 @@ pub spec fn Assessment.is_of(self, scene: Scene) -> Bool {
 
 // Adjusts the curtains by this step, or leaves them where they hang if it's none.
 pub fn assess(scene: Scene, step: Step?) -> Assessment {
+  claim result.is_of(scene)
+
+  // Beyond that, the two number their notes alike, and put each note's losses in the same order.
   tested claim same as plain_assess
 
   sights = Sights(scene)

@@ -48,7 +48,7 @@ pub fn Scenery.of(curtains: [Curtain]) -> Scenery {
 }
 
 // The places of one block that a panel is the first to hide.
-pub data Cover { panel: u32, block: u32, places: u64 }
+pub data Cover { panel: u32, block: u32, places: u64 } where places != 0
 
 // Says that a cover is of places that were in the set `start`, and that it blames the right panel.
 pub spec fn Cover.is_true(self, start: [u64], panels: [Panel], light: Place, cloud: Cloud) -> Bool {

@@ -94,7 +94,7 @@ pub proof fn grouping_is_true(survey: Survey, views: [View], seats: [Seat], stag
   }
 }
 
-proof fn verdict_follows(restriction: Restriction, eye: Place, stage: Stage) {
+pub proof fn verdict_follows(restriction: Restriction, eye: Place, stage: Stage) {
   require explain_points(restriction.losses, eye, stage),
     explain_lamps(restriction.lamps_seen, eye, stage)
   claim restriction.verdict() == stage.verdict(eye)
