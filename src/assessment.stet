@@ -1,10 +1,10 @@
 // Everything that's worked out about a theater, ready to be put into words.
 import ./curtains { suggest }
 import ./restrictions { Counts, Survey, grouping_is_true, verdicts_are_true }
-import ./scene { Curtain, Scene, Step }
+import ./scene { Curtain, Scene, Step, is_slid }
 import ./sights { Sights }
 import ./survey as fast
-import ./views { Stage, plain_survey }
+import ./views { Stage, keeps_dancing, plain_survey }
 
 pub data Assessment {
   curtains: List<Curtain>,
@@ -22,9 +22,22 @@ pub spec fn Assessment.is_of(self, scene: Scene) -> Bool {
     }
 }
 
+// Says that each curtain has only slid along its track, and that no seat has lost a point by it.
+pub spec fn Assessment.is_safe_for(self, scene: Scene) -> Bool {
+  @curtains.size == scene.curtains.size
+    and (every at, curtain in @curtains {
+      track = scene.curtains[at].track
+      is_slid(curtain, scene.curtains[at])
+        and track.left <= curtain.corner.x <= track.right
+        and track.left <= curtain.opposite.x <= track.right
+    })
+    and keeps_dancing(scene.seats, Stage.of(scene, scene.curtains), Stage.of(scene, @curtains))
+}
+
 // Adjusts the curtains by this step, or leaves them where they hang if it's none.
 pub fn assess(scene: Scene, step: Step?) -> Assessment {
-  claim result.is_of(scene)
+  claim result.is_of(scene), result.is_safe_for(scene)
+  claim (result.before is none) == (step is none or scene.curtains.is_empty())
 
   // Beyond that, the two number their notes alike, and put each note's losses in the same order.
   tested claim same as plain_assess
@@ -41,7 +54,8 @@ pub fn assess(scene: Scene, step: Step?) -> Assessment {
 
 // Surveys the seats one line at a time. The search is the same.
 pub fn plain_assess(scene: Scene, step: Step?) -> Assessment {
-  claim result.is_of(scene)
+  claim result.is_of(scene), result.is_safe_for(scene)
+  claim (result.before is none) == (step is none or scene.curtains.is_empty())
 
   as_hung = plain_survey_of(scene)
   if step is some(gap) and not scene.curtains.is_empty() {

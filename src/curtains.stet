@@ -2,11 +2,13 @@
 // of its stops, and the lamps then decide among those.
 import parallel
 import ./dancing
+import ./harm { takes_dancing }
 import ./lamp_lines { Lines, Masker }
 import ./masking
 import ./scene { Curtain, Step, is_slid }
 import ./sights { Sights }
 import ./slides { Rail }
+import ./views { Stage, keeps_dancing }
 
 // Returns the scene's curtains, in the same order, at their suggested positions.
 pub fn suggest(sights: Sights, step: Step) -> List<Curtain> {
@@ -18,9 +20,19 @@ pub fn suggest(sights: Sights, step: Step) -> List<Curtain> {
       and track.left <= curtain.opposite.x <= track.right
   }
 
+  claim keeps_dancing(
+    sights.scene.seats,
+    Stage.of(sights.scene, sights.scene.curtains),
+    Stage.of(sights.scene, result),
+  )
+
   as_hung = sights.scene.curtains[..]
   chosen = choose(sights, step)
-  List.filled_by(as_hung.size, at => as_hung[at].at_stop(step, chosen[at]))
+  suggested = List.filled_by(as_hung.size, at => as_hung[at].at_stop(step, chosen[at]))
+
+  // The search isn't proved, so its answer is put to a check that is.
+  if takes_dancing(sights, suggested) { panic("the search took a point from a seat that sees it") }
+  suggested
 }
 
 // Returns a stop for each curtain.

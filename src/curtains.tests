@@ -56,7 +56,7 @@ fn views_with(scene: Scene, curtains: List<Curtain>) -> List<View> {
 }
 
 // Returns true if every point that a seat saw before, it still sees.
-fn keeps_dancing(before: [View], after: [View]) -> Bool {
+fn sees_as_much(before: [View], after: [View]) -> Bool {
   for seat, view in after {
     if view.blocked.any(lost => not before[seat].blocked.any(had => had.point == lost.point)) {
       return false
@@ -75,7 +75,22 @@ fn lamp_score(seen: [View]) -> (Int, Int) {
 
 test "no seat loses a point that it sees now" (seed: u64) {
   scene = any_theater(seed)
-  expect keeps_dancing(plain_survey(scene), views_with(scene, suggest_for(scene, step)))
+  expect sees_as_much(plain_survey(scene), views_with(scene, suggest_for(scene, step)))
+}
+
+test "no seat loses a point that it sees now, with many blocks of seats or of points" {
+  (seat_count, point_count) = each((1100, 2), (70, 70), (2, 1100))
+  scene = any_theater(each(u64(5), 6, 7, 8), seat_count, point_count)
+  expect sees_as_much(plain_survey(scene), views_with(scene, suggest_for(scene, step)))
+}
+
+test "the check on the search finds a lost point just when the plain views do" (seed: u64) {
+  var rng = random.new(seed)
+  scene = any_theater(seed, seat_count: 1 + rng.below(70))
+  moved =
+    scene.curtains.map(curtain => curtain.at_stop(step, rng.below(curtain.stops(step).count())))
+  expect takes_dancing(Sights(scene), moved)
+    == not sees_as_much(plain_survey(scene), views_with(scene, moved))
 }
 
 test "curtains move only to show more dancing or to hide more of the lamps" (seed: u64) {
@@ -97,7 +112,7 @@ test "no move of one curtain hides the lamps better and shows the same dancing" 
       var moved = copy suggested
       moved[at] = stop
       other = views_with(scene, moved)
-      if keeps_dancing(after, other) and keeps_dancing(other, after) {
+      if sees_as_much(after, other) and sees_as_much(other, after) {
         expect lamp_score(after) <= lamp_score(other)
       }
     }

@@ -10,7 +10,10 @@ import ./restrictions {
 }
 import ./scene { Curtain }
 import ./shadows { Cover, Scenery, is_covered }
-import ./sights { Gaze, Sights, are_lit, fixtures_of, see_lamp, sees_all, tell_all, blame_rightly }
+import ./sights {
+  point_has_slot, seat_has_slot, slot_has_point, Gaze, Sights, are_lit, fixtures_of, see_lamp,
+  sees_all, tell_all, blame_rightly,
+}
 import ./views { Stage, is_first_in_the_way, is_in_the_way, is_visible }
 import ./geometry { Panel, Place, direction_is_ignored }
 

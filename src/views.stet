@@ -1,6 +1,6 @@
 // What each seat can see, worked out plainly, one line at a time. The fast survey has to agree.
 import ./geometry { Panel, Place }
-import ./scene { Curtain, Scene, Target }
+import ./scene { Curtain, Scene, Seat, Target }
 
 // A point that a seat can't see, and the first panel in `Scene.panels()` that's in the way.
 pub data Blocked { point: Size, panel: Size }
@@ -74,6 +74,15 @@ pub spec fn Stage.verdict(self, eye: Place) -> Verdict {
     if sees_lamp { :sees_lamp } else { :clear }
   } else {
     if sees_lamp { :both } else { :loses_dancing }
+  }
+}
+
+// Rule 4 of NOTES.md: each point that a seat saw before, it still sees.
+pub spec fn keeps_dancing(seats: [Seat], before: Stage, after: Stage) -> Bool {
+  every seat in seats {
+    every point in 0..before.points.size {
+      if before.shows_point(seat.eye, point) { after.shows_point(seat.eye, point) }
+    }
   }
 }
 

@@ -1,7 +1,7 @@
 // Why a cast of the fixtures and then one of the curtains is as good as one of all the panels.
 part of sights
 
-proof fn panels_join(fixtures: [Panel], curtains: [Panel], eye: Place, place: Place) {
+pub proof fn panels_join(fixtures: [Panel], curtains: [Panel], eye: Place, place: Place) {
   claim is_visible(fixtures + curtains, eye, place)
     == (is_visible(fixtures, eye, place) and is_visible(curtains, eye, place))
 }
@@ -149,4 +149,31 @@ proof fn no_covers(
     prove has_bit(points.full[cover.block], lane)
       and not is_visible(fixtures, eye, points.at(cover.block, lane))
   }
+}
+
+pub proof fn seat_has_slot(sights: Sights, seat: Int) {
+  require 0 <= seat < sights.scene.seats.size
+  claim sights.house.slot_by_index.size == sights.scene.seats.size
+  claim sights.house.slot_by_index[seat] < sights.house.places.size
+  claim sights.house.places[sights.house.slot_by_index[seat]] == sights.scene.seats[seat].eye
+}
+
+pub proof fn point_has_slot(sights: Sights, point: Int) {
+  require 0 <= point < sights.scene.points.size
+  claim sights.points.slot_by_index.size == sights.scene.points.size
+
+  spec slot = Int(sights.points.slot_by_index[point])
+  claim slot < sights.points.places.size and sights.points.index_by_slot[slot] == point
+  claim sights.points.at(slot / block_size, slot % block_size) == sights.scene.points[point].place
+}
+
+pub proof fn slot_has_point(sights: Sights, block: Int, lane: Int) {
+  spec slot = block * block_size + lane
+
+  require 0 <= slot < sights.points.places.size
+
+  claim slot < sights.points.index_by_slot.size
+    and sights.points.index_by_slot[slot] < sights.scene.points.size
+  claim sights.scene.points[sights.points.index_by_slot[slot]].place
+    == sights.points.at(block, lane)
 }

@@ -1,33 +1,6 @@
 // Why sets of slots say of the scene's own seats, points and lamps what the plain survey does.
 part of survey
 
-proof fn seat_has_slot(sights: Sights, seat: Int) {
-  require 0 <= seat < sights.scene.seats.size
-  claim sights.house.slot_by_index.size == sights.scene.seats.size
-  claim sights.house.slot_by_index[seat] < sights.house.places.size
-  claim sights.house.places[sights.house.slot_by_index[seat]] == sights.scene.seats[seat].eye
-}
-
-proof fn point_has_slot(sights: Sights, point: Int) {
-  require 0 <= point < sights.scene.points.size
-  claim sights.points.slot_by_index.size == sights.scene.points.size
-
-  spec slot = Int(sights.points.slot_by_index[point])
-  claim slot < sights.points.places.size and sights.points.index_by_slot[slot] == point
-  claim sights.points.at(slot / block_size, slot % block_size) == sights.scene.points[point].place
-}
-
-proof fn slot_has_point(sights: Sights, block: Int, lane: Int) {
-  spec slot = block * block_size + lane
-
-  require 0 <= slot < sights.points.places.size
-
-  claim slot < sights.points.index_by_slot.size
-    and sights.points.index_by_slot[slot] < sights.scene.points.size
-  claim sights.scene.points[sights.points.index_by_slot[slot]].place
-    == sights.points.at(block, lane)
-}
-
 proof fn sight_goes_both_ways(panels: [Panel], a: Place, b: Place) {
   claim is_visible(panels, a, b) == is_visible(panels, b, a)
 
