@@ -180,8 +180,16 @@ test "the suggestion is the plain search's, with many blocks of seats or of poin
 }
 
 test "the suggestion is the plain search's, where lines graze edges" (grid: Grid, seed: u64) {
+  expect_plain_on_grid(grid, seed, 1, 12)
+}
+
+test "the suggestion is the plain search's, where many blocks of lines graze edges" {
+  expect_plain_on_grid(each(Grid.all), each(u64(1), 2), 200, 300)
+}
+
+fn expect_plain_on_grid(grid: Grid, seed: u64, fewest_seats: Int, most_seats: Int) {
   var rng = random.new(seed), scene = Scene {}
-  for _ in 0..=rng.below(12) {
+  for _ in 0..between(edit rng, fewest_seats, most_seats) {
     scene.seats.push(Seat { section: "", name: "", eye: grid.place(edit rng) })
   }
 

@@ -4,14 +4,16 @@ import ./scene { Curtain, Step, Track }
 
 // Places are drawn from a grid of 7 by 7 by 7, so that many lines graze a rim, end on a panel or
 // run along one. With a wide spacing, F32 can't tell those from lines that miss by a millimeter.
-pub table Grid   | spacing: Int | center: Int         | nudge: Int {
-  tiny           | 1            | 0                   | 0
-  tiny_and_far   | 1            | max_millimeters - 3 | 0
-  theater        | 3331         | 777                 | 0
-  nudged_theater | 3331         | 777                 | 1
-  largest        | 166_661      | 0                   | 0
-  nudged_largest | 166_665      | 0                   | 1
-  irregular      | 125_000      | 0                   | 125_000
+pub table Grid   | spacing: Int | center: Int            | nudge: Int {
+  tiny           | 1            | 0                      | 0
+  tiny_and_far   | 1            | max_millimeters - 3    | 0
+  close_and_far  | 333          | max_millimeters - 1000 | 1
+  meter_and_far  | 1000         | 3000 - max_millimeters | 0
+  theater        | 3331         | 777                    | 0
+  nudged_theater | 3331         | 777                    | 1
+  largest        | 166_661      | 0                      | 0
+  nudged_largest | 166_665      | 0                      | 1
+  irregular      | 125_000      | 0                      | 125_000
 }
 
 pub fn Grid.coordinate(self, edit rng: random.Rng) -> Int {
