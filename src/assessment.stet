@@ -1,6 +1,6 @@
 // Everything that's worked out about a theater, ready to be put into words.
 import ./curtains { suggest }
-import ./restrictions { Counts, Survey, grouping_is_true, verdicts_are_true }
+import ./restrictions { Counts, Survey, grouping_is_true, true_counts_are_equal, verdicts_are_true }
 import ./scene { Curtain, Scene, Step, is_slid }
 import ./sights { Sights }
 import ./survey as fast
@@ -75,4 +75,26 @@ fn plain_survey_of(scene: Scene) -> Survey {
   survey = Survey.of(views)
   proof grouping_is_true(survey, views, scene.seats, Stage.of(scene, scene.curtains))
   survey
+}
+
+// Rule 5 of NOTES.md: both versions give the same counts, before and after the curtains are moved.
+pub proof fn counts_equal_the_plain_ones(scene: Scene, step: Step?) {
+  claim if assess(scene, step) returns found and plain_assess(scene, step) returns plain {
+    found.curtains == plain.curtains
+      and found.before == plain.before
+      and found.survey.counts() == plain.survey.counts()
+  }
+
+  if assess(scene, step) returns found and plain_assess(scene, step) returns plain {
+    unfold assess
+    unfold plain_assess
+    prove found.curtains == plain.curtains
+    stage = Stage.of(scene, found.curtains)
+    verdicts_are_true(found.survey, scene.seats, stage)
+    verdicts_are_true(plain.survey, scene.seats, stage)
+    true_counts_are_equal(found.survey.counts(), plain.survey.counts(), scene.seats, stage)
+    if found.before is some(counts) and plain.before is some(plain_counts) {
+      true_counts_are_equal(counts, plain_counts, scene.seats, Stage.of(scene, scene.curtains))
+    }
+  }
 }

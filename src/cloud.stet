@@ -12,7 +12,8 @@ pub const block_size = 64
 pub const lanes = 16
 
 // A rounding is off by at most 2^-24 of the magnitudes that it works on. Nothing that's worked out
-// in F32 goes through more than 12, and this allows for 16.
+// in F32 goes through more than 12, and this allows for 16. That's proved to be enough for
+// shadows.stet, and is tested for slides.stet.
 pub const rounding_allowance: F32 = 1.0 / 1_048_576.0
 
 // One vector. An F32 holds any Millimeters exactly.
@@ -62,7 +63,7 @@ pub inline fn Boxes.at(self, lane: masks.Lane16) -> Bounds {
 pub type Cloud {
   pub readonly places: List<Place>,
   pub readonly blocks: List<Block>,
-  pub readonly extents: List<Extent>,  // of each block
+  pub readonly extents: List<Extent>,  // of each block, which is what proofs know of the boxes
   pub readonly boxes: List<Boxes>,
   pub readonly extent: Extent,
   pub readonly bounds: Bounds,

@@ -98,6 +98,8 @@ pub fn Panel.crosses(self, eye: Place, target: Place) -> Bool {
     every m: Meeting { not meet_at(m, self, eye, target) }
   }
 
+  claim if is_edge_on(self, eye, target) { not result }
+
   line = eye.to(target)
   to_corner = eye.to(@corner)
   edge_along = @corner.to(@along)

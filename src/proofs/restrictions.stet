@@ -127,3 +127,11 @@ proof fn counts_agree(survey: Survey, seats: [Seat], stage: Stage, verdict: Verd
 
   if end > 0 { counts_agree(survey, seats, stage, verdict, end - 1) }
 }
+
+pub proof fn true_counts_are_equal(a: Counts, b: Counts, seats: [Seat], stage: Stage) {
+  require a.are_of(seats, stage), b.are_of(seats, stage)
+  claim a == b
+
+  prove a.of(:clear) == b.of(:clear) and a.of(:loses_dancing) == b.of(:loses_dancing)
+  prove a.of(:sees_lamp) == b.of(:sees_lamp) and a.of(:both) == b.of(:both)
+}
