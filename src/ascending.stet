@@ -35,10 +35,7 @@ pub fn Ascending.is_empty(self) -> Bool { @count == 0 }
 pub inline fn Ascending.of_set(set: [u64], room: Size) -> Ascending {
   claim result.numbers() == members_below(set, 64 * set.size)
 
-  first_word = set.find_where(word => word != 0) else {
-    proof no_members_between(set, 0, 64 * set.size)
-    return Ascending {}
-  }
+  first_word = set.find_where(word => word != 0) else return Ascending {}
 
   first = 64 * first_word + set[first_word].trailing_zeros()
 
@@ -50,10 +47,8 @@ pub inline fn Ascending.of_set(set: [u64], room: Size) -> Ascending {
     invariant is_packed(gaps, size, skips, first, last, members_below(set, done))
     invariant 0 <= done <= 64 * word
       and every other in done..64 * word { not is_member(set, other) }
-    invariant if size == 0 { done == 0 and last == first } else { last == done - 1 }
 
     each_bit(mask, bit => {
-      invariant is_packed(gaps, size, skips, first, last, members_below(set, done))
       invariant 0 <= done <= 64 * word + bit
         and every other in done..64 * word + bit { not is_member(set, other) }
       invariant if size == 0 { done == 0 and last == first } else { last == done - 1 }
@@ -62,7 +57,6 @@ pub inline fn Ascending.of_set(set: [u64], room: Size) -> Ascending {
       prove is_member(set, first) and is_member(set, number)
       proof no_members_between(set, done, number)
       proof pack(gaps, size, skips, first, last, members_below(set, done), number)
-      prove members_below(set, number + 1) == members_below(set, done) + [number]
       spec done = number + 1
       var gap = number - last
       if gap >= skip {
@@ -74,7 +68,6 @@ pub inline fn Ascending.of_set(set: [u64], room: Size) -> Ascending {
     })
   }
 
-  prove is_member(set, first)
   proof no_members_between(set, done, 64 * set.size)
   gaps.truncate(size - 1)
   Ascending { gaps, count: size - skips, first, last }

@@ -88,7 +88,6 @@ pub proof fn counts_equal_the_plain_ones(scene: Scene, step: Step?) {
   if assess(scene, step) returns found and plain_assess(scene, step) returns plain {
     unfold assess
     unfold plain_assess
-    prove found.curtains == plain.curtains
     stage = Stage.of(scene, found.curtains)
     verdicts_are_true(found.survey, scene.seats, stage)
     verdicts_are_true(plain.survey, scene.seats, stage)

@@ -157,8 +157,6 @@ fn Block.of(places: [Place]) -> Block {
   zeros = [F32(0); block_size]
   var block = Block { x: zeros, y: zeros, z: zeros }
   for lane, place in places {
-    invariant every done in 0..lane { identical(block.at(done), Triple.of(places[done])) }
-
     (block.x[lane], block.y[lane], block.z[lane]) = (F32(place.x), F32(place.y), F32(place.z))
   }
 
@@ -170,12 +168,6 @@ fn Boxes.of(extents: [Extent], group: Size) -> Boxes {
 
   var boxes = Boxes {}
   for lane in 0..lanes {
-    invariant every done in 0..lane {
-      if extents.get(group * lanes + done) is some(extent) {
-        identical(boxes.at(done), Bounds.of(extent))
-      }
-    }
-
     bounds = Bounds.of(extents.get(group * lanes + lane) else continue)
     boxes.centers.put(lane, bounds.center)
     boxes.halves.put(lane, bounds.half)
@@ -192,14 +184,7 @@ fn inverse(order: [u32]) -> List<u32> {
   }
 
   var positions = List.filled(order.size, u32(0))
-  for at, index in order {
-    invariant positions.size == order.size
-    invariant every done in order[..at] {
-      done < order.size and positions[done] < at and order[positions[done]] == done
-    }
-
-    positions[index] = u32(at)
-  }
+  for at, index in order { positions[index] = u32(at) }
 
   positions
 }
@@ -212,9 +197,7 @@ fn neighborly_order(places: [Place]) -> List<u32> {
   }
 
   var order = List.filled_by(places.size, index => u32(index))
-  spec unsorted = order
   gather_neighbors(edit order, places.map(place => [i32(place.x), i32(place.y), i32(place.z)]))
-  prove every index in 0..places.size { order.has(unsorted[index]) and unsorted[index] == index }
   order
 }
 
@@ -226,10 +209,8 @@ fn gather_neighbors(edit order: [u32], coordinates: [[i32; 3]]) {
   axis = longest_side(order, coordinates)
   middle = order.size.ceil_div(block_size) / 2 * block_size
   sorted.select_nth(edit order, middle, (a, b) => coordinates[a][axis] < coordinates[b][axis])
-  spec selected = order
   gather_neighbors(edit order[..middle], coordinates)
   gather_neighbors(edit order[middle..], coordinates)
-  prove is_permutation(order[..middle] + order[middle..], selected[..middle] + selected[middle..])
 }
 
 fn longest_side(order: [u32], coordinates: [[i32; 3]]) -> Int {

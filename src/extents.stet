@@ -34,11 +34,7 @@ pub fn Extent.around(places: [Place]) -> Extent {
   claim every place in places { result.has(place) }
 
   var extent = Extent.at(places[0])
-  for at, place in places {
-    invariant every done in places[..at] { extent.has(done) }
-
-    extent = extent.joined(Extent.at(place))
-  }
+  for place in places { extent = extent.joined(Extent.at(place)) }
 
   extent
 }

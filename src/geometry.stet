@@ -121,6 +121,8 @@ pub proof fn direction_is_ignored(panel: Panel, a: Place, b: Place) {
   claim panel.crosses(a, b) == panel.crosses(b, a)
 
   unfold Panel.crosses
+
+  // Both ways lead to the same spot on the panel.
   (there, back) = (solution_for(panel, a, b), solution_for(panel, b, a))
   prove back.whole == -there.whole and back.sight == there.sight - there.whole
   prove back.along == -there.along and back.up == -there.up

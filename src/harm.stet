@@ -21,8 +21,6 @@ pub fn takes_dancing(sights: Sights, moved: [Curtain]) -> Bool {
   (before, after) = (Scenery.of(sights.scene.curtains), Scenery.of(moved))
   losers =
     parallel.filled_by(sights.house.blocks.size, block => has_loser(sights, block, before, after))
-  prove Stage.of(scene, scene.curtains) == sights.stage(before.panels)
-    and Stage.of(scene, moved) == sights.stage(after.panels)
   proof all_blocks_are_all_seats(sights, losers, before.panels, after.panels)
   losers.has(true)
 }
@@ -32,10 +30,6 @@ fn has_loser(sights: Sights, block: Size, before: Scenery, after: Scenery) -> Bo
 
   var was = Gaze(sights), now = Gaze(sights)
   for seat in block * block_size..min((block + 1) * block_size, sights.house.size()) {
-    invariant every done in block * block_size..seat {
-      not is_losing(sights, done, before.panels, after.panels)
-    }
-
     // Most often the curtains hide nothing from a seat, and then it doesn't matter where they were.
     now.look(sights, seat, after)
     if now.covers.is_empty() {
@@ -56,10 +50,7 @@ fn has_more(set: [u64], other: [u64]) -> Bool {
   claim result == not is_subset(set, other)
 
   for block, mask in set {
-    invariant is_subset(set[..block], other)
-
     more = mask & ~other[block]
-    prove (more == 0) == is_part_of(mask, other[block])
     if more != 0 { return true }
   }
 

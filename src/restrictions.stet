@@ -111,12 +111,7 @@ fn Restriction.of(view: View) -> Restriction {
   claim tells(result.losses, result.lamps_seen, view) and result.seats.is_empty()
 
   var losses = List<Loss>()
-  for at, lost in view.blocked {
-    invariant every loss in losses { is_loss_in(loss, view) }
-    invariant every done in view.blocked[..at] {
-      any loss in losses { loss.panel == done.panel }
-    }
-
+  for lost in view.blocked {
     if not losses.any(loss => loss.panel == lost.panel) { losses.push(Loss.of(view, lost.panel)) }
   }
 
@@ -156,13 +151,7 @@ pub fn Survey.counts(self) -> Counts {
   }
 
   var counts = Counts {}
-  for seat, note in @note_by_seat {
-    invariant every verdict: Verdict {
-      counts.of(verdict) == @note_by_seat[..seat].count(done => @verdict(done) == verdict)
-    }
-
-    counts.add(@verdict(note), 1)
-  }
+  for note in @note_by_seat { counts.add(@verdict(note), 1) }
 
   counts
 }
@@ -180,14 +169,5 @@ pub proof fn verdicts_are_true(survey: Survey, seats: [Seat], stage: Stage) {
     survey.verdict(survey.note_by_seat[at]) == stage.verdict(seat.eye)
   } by {
     verdict_is_true(survey, survey.note_by_seat[at], seat.eye, stage)
-  }
-
-  prove survey.note_by_seat.map(note => survey.verdict(note))
-    == seats.map(seat => stage.verdict(seat.eye))
-  prove every verdict: Verdict {
-    survey.note_by_seat.count(note => survey.verdict(note) == verdict)
-      == seats.count(seat => stage.verdict(seat.eye) == verdict)
-  } by {
-    counts_agree(survey, seats, stage, verdict, seats.size)
   }
 }

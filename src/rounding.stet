@@ -23,8 +23,6 @@ pub spec fn is_near(value: F32, exact: Int, size: Int, units: Int) -> Bool {
 pub proof fn conversion_is_near(number: Int) {
   require size_of(number) <= 9_000_000_000_000_000_000
   claim is_near(F32(number), number, size_of(number), 1)
-
-  cases number >= 0
 }
 
 pub proof fn sum_is_near(a: F32, b: F32) {
@@ -50,8 +48,6 @@ pub proof fn difference_is_near(a: F32, b: F32) {
 pub proof fn order_is_kept(a: F32, b: F32) {
   require is_in_range(a), is_in_range(b)
   claim if a <= b { whole(a) <= whole(b) + 2 }
-
-  cases a >= 0.0, b >= 0.0
 }
 
 pub const max_factor = 3_000_000_000_000
@@ -70,8 +66,6 @@ pub proof fn step_is_near(factor: Int, length: Int, plus: F32) {
   require size_of(factor) <= max_factor, size_of(length) <= 500_000
   require is_in_range(plus), size_of(whole(plus)) <= 6_000_000_000_000_000_000
   claim is_near_step(factor, length, plus)
-
-  prove -7e18 <= plus <= 7e18
 
   if factor >= 0 {
     if length >= 0 {

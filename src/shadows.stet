@@ -31,12 +31,7 @@ pub fn Scenery.new(take panels: List<Panel>) -> Scenery {
   claim result.panels == old panels
 
   var racks = Racks(panels.size)
-  for at, panel in panels {
-    invariant racks.has_room_for(panels.size)
-      and every done in 0..at { racks.has_box(done, panels[done]) }
-
-    racks.put(at, panel, 0, 0)
-  }
+  for at, panel in panels { racks.put(at, panel, 0, 0) }
 
   Scenery { panels, racks }
 }
@@ -114,11 +109,8 @@ pub simd fn Scenery.cast(
 
   covers.clear()
   start: ProofOnly<List<u64>> = proof_only(open)
-  proof nothing_is_cast(start, @panels, light, cloud)
   beam = Beam(light, cloud.bounds)
   for rack in 0..@racks.count() {
-    invariant is_cast(start, open, covers, @panels, rack * lanes, light, cloud)
-
     @cast_rack(rack, beam, light, cloud, edit open, edit covers, start)
   }
 
@@ -143,15 +135,11 @@ inline fn Scenery.cast_rack(
   var rest = u64(near)
   spec var done = 0
   while rest != 0 {
-    invariant 0 <= done <= lanes
     invariant every other in 0..64 {
       has_bit(rest, other) == (other >= done and has_bit(near, other))
     }
 
-    invariant is_cast(start, open, covers, @panels, rack * lanes + done, light, cloud)
-
     lane = masks.first_set_bit(rest)
-    prove has_bit(near, lane) and done <= lane < lanes
     proof far_panels(start, open, covers, @panels, light, cloud, rack, near, done, lane)
     shade(@panels, rack * lanes + lane, light, cloud, edit open, edit covers, start)
     rest = masks.clear_first_set_bit(rest)
@@ -186,8 +174,6 @@ pub simd fn Scenery.hides_any(self, light: Place, cloud: Cloud, open: [u64]) -> 
 
   beam = Beam(light, cloud.bounds)
   for rack in 0..@racks.count() {
-    invariant every at in 0..rack * lanes { spares(@panels, at, open, light, cloud) }
-
     near = @near(rack, beam, light, cloud)
     for lane in 0..lanes {
       invariant every at in 0..rack * lanes + lane { spares(@panels, at, open, light, cloud) }
@@ -196,13 +182,11 @@ pub simd fn Scenery.hides_any(self, light: Place, cloud: Cloud, open: [u64]) -> 
       if (near >> lane) & 1 == 0 {
         proof idle_panel_spares(@panels, at, open, light, cloud)
       } else if shades_any(@panels[at], light, cloud, open) {
-        proof something_is_hidden(@panels, at, open, light, cloud)
         return true
       }
     }
   }
 
-  proof nothing_is_hidden(@panels, open, light, cloud)
   false
 }
 
@@ -369,7 +353,6 @@ inline fn Shadow.sweep(self, block: Block) -> (u64, u64) {
 
   var sure: u64 = 0, possible: u64 = 0
   for part in 0..block_size / lanes {
-    invariant every lane in 0..part * lanes { is_swept(self, block, lane, sure, possible) }
     invariant every lane in part * lanes..block_size { not has_bit(sure, lane) }
 
     var clearance = [F32(0); lanes]
@@ -383,8 +366,6 @@ inline fn Shadow.sweep(self, block: Block) -> (u64, u64) {
 
     surely = masks.bitmask_x16(lane => clearance[lane] > @margin)
     possibly = masks.bitmask_x16(lane => clearance[lane] >= -@margin)
-    proof parts_join(sure, surely, part)
-    proof parts_join(possible, possibly, part)
     sure |= u64(surely) << (part * lanes)
     possible |= u64(possibly) << (part * lanes)
   }
@@ -480,25 +461,19 @@ inline fn shade(
 
   panel = panels[at]
   faces = Faces.of(panel, light) else {
-    prove every place: Place { not is_in_the_way(panel, light, place) } by {
-      faces_decide(panel, light, place)
-    }
+    prove every place: Place { not is_in_the_way(panel, light, place) }
 
     proof idle_panel(start, open, covers, panels, at, light, cloud)
     return
   }
 
   shadow = Shadow(faces, light, cloud.extent.reach())
-  prove shadow.is_cast_by(panel, light, cloud.extent)
   for group in 0..cloud.boxes.size {
-    invariant is_partly_cast(start, open, covers, panels, at, group * lanes, light, cloud)
-
     (touched, covered) = shadow.blocks_hidden(panel, light, cloud, group)
     spec var done = 0
     each_bit(touched, lane => {
       invariant 0 <= done <= min(lane, lanes)
         and every other in done..lane { not has_bit(touched, other) }
-      invariant is_partly_cast(start, open, covers, panels, at, group * lanes + done, light, cloud)
 
       block = group * lanes + lane
       proof untouched_blocks(
@@ -513,7 +488,6 @@ inline fn shade(
         hidden = shadow.hidden_in(panel, light, cloud, block, hidden)
       }
 
-      prove is_hidden_part(hidden, open[block], panel, light, cloud, block)
       proof one_more_block(start, open, covers, panels, at, block, light, cloud, hidden)
       if hidden != 0 {
         open[block] &= ~hidden
@@ -536,20 +510,13 @@ inline fn shades_any(panel: Panel, light: Place, cloud: Cloud, open: [u64]) -> B
   claim result == any block in 0..open.size { hides_part(open[block], panel, light, cloud, block) }
 
   faces = Faces.of(panel, light) else {
-    prove every place: Place { not is_in_the_way(panel, light, place) } by {
-      faces_decide(panel, light, place)
-    }
+    prove every place: Place { not is_in_the_way(panel, light, place) }
 
     return false
   }
 
   shadow = Shadow(faces, light, cloud.extent.reach())
-  prove shadow.is_cast_by(panel, light, cloud.extent)
   for group in 0..cloud.boxes.size {
-    invariant every block in 0..min(group * lanes, open.size) {
-      not hides_part(open[block], panel, light, cloud, block)
-    }
-
     (touched, covered) = shadow.blocks_hidden(panel, light, cloud, group)
     for lane in 0..lanes {
       invariant every block in 0..min(group * lanes + lane, open.size) {
@@ -565,7 +532,6 @@ inline fn shades_any(panel: Panel, light: Place, cloud: Cloud, open: [u64]) -> B
         has_bit(touched, lane),
         has_bit(covered, lane),
       )
-      prove if block < open.size { cloud.has_all(block, open[block]) }
       if (touched >> lane) & 1 == 0 {
         prove if block < open.size { not hides_part(open[block], panel, light, cloud, block) }
         continue

@@ -75,10 +75,6 @@ fn covers_for_each(eyes: [Place], fixtures: Scenery, points: Cloud) -> List<List
 
   var covers_by_seat = List.filled(eyes.size, List<Cover>())
   covers_by_seat.parallel_chunks(32, (first, edit chunk) => {
-    invariant every seat in 0..min(first, eyes.size) {
-      are_all_covers(covers_by_seat[seat], fixtures.panels, eyes[seat], points)
-    }
-
     find_covers(edit chunk, eyes, first, fixtures, points)
   })
 
@@ -99,14 +95,8 @@ fn find_covers(
 
   var open = copy points.full, covers = List<Cover>()
   for at in 0..chunk.size {
-    invariant open.size == points.full.size
-    invariant every done in 0..at {
-      are_all_covers(chunk[done], fixtures.panels, eyes[first + done], points)
-    }
-
     open.copy_from(points.full)
     fixtures.cast(eyes[first + at], points, edit open, edit covers)
-    prove are_all_covers(covers, fixtures.panels, eyes[first + at], points)
     chunk[at] = copy covers
   }
 }
@@ -132,16 +122,7 @@ fn Sights.lamp_past(self, lamp: Size, curtains: Scenery) -> List<u64> {
   claim see_lamp(result, place, fixtures_of(@scene) + curtains.panels, @house)
 
   var seats = copy @seats_by_lamp[lamp], covers = List<Cover>()
-  prove are_in_sight(seats, @house.full, fixtures_of(@scene), place, @house)
   curtains.cast(@scene.lamps[lamp].place, @house, edit seats, edit covers)
-  proof sight_carries_on(
-    seats,
-    @seats_by_lamp[lamp],
-    fixtures_of(@scene),
-    curtains.panels,
-    place,
-    @house,
-  )
   seats
 }
 
@@ -214,7 +195,6 @@ pub fn Gaze.look(edit self, sights: Sights, seat: Size, curtains: Scenery) {
   spec past_fixtures = @open
   proof uncovered_is_in_sight(@open, sights.covers_by_seat[seat], fixtures, eye, sights.points)
   curtains.cast(sights.house.place(seat), sights.points, edit @open, edit @covers)
-  proof sight_carries_on(@open, past_fixtures, fixtures, curtains.panels, eye, sights.points)
   proof covers_carry_on(
     sights.covers_by_seat[seat],
     @covers,
@@ -231,12 +211,7 @@ inline fn uncovered(edit open: [u64], points: Cloud, covers: [Cover]) {
   claim is_uncovered(open, points.full, covers)
 
   open.copy_from(points.full)
-  for at, cover in covers {
-    invariant is_uncovered(open, points.full, covers[..at])
-
-    proof one_more_cover(open, points.full, covers, at)
-    open[cover.block] &= ~cover.places
-  }
+  for cover in covers { open[cover.block] &= ~cover.places }
 }
 
 pub spec fn sees_all(panels: [Panel], eye: Place, points: Cloud) -> Bool {

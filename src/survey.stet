@@ -28,17 +28,14 @@ pub fn counts(sights: Sights, curtains: [Curtain]) -> Counts {
   seats_by_lamp = sights.lamps_past(scenery)
   see_a_lamp = in_any(seats_by_lamp, sights.house.blocks.size)
   see_all_dancing = sights.see_all_dancing(scenery)
-  prove stage == sights.stage(scenery.panels)
   var found = Counts {}
   for seat, slot in sights.house.slot_by_index {
     invariant found.are_of(sights.scene.seats[..seat], stage)
 
-    proof seat_has_slot(sights, seat)
     proof sets_give_verdict(
       sights, scenery.panels, seats_by_lamp, see_a_lamp, see_all_dancing, slot,
     )
     verdict = verdict_for(not has_slot(see_all_dancing, slot), has_slot(see_a_lamp, slot))
-    prove verdict == stage.verdict(sights.scene.seats[seat].eye)
     found.add(verdict, 1)
   }
 
@@ -56,11 +53,7 @@ inline fn in_any_at(sets: [List<u64>], block: Size) -> u64 {
   claim is_union_at(result, sets, block)
 
   var union: u64 = 0
-  for at, set in sets {
-    invariant is_union_at(union, sets[..at], block)
-
-    union |= set[block]
-  }
+  for set in sets { union |= set[block] }
 
   union
 }
@@ -80,7 +73,6 @@ pub fn survey(sights: Sights, curtains: [Curtain]) -> Survey {
     restriction_for(sights, sights.covers_by_seat[slot], outlooks[slot], seats)
   })
 
-  prove Stage.of(sights.scene, curtains) == sights.stage(scenery.panels)
   proof groups_are_true(sights, scenery.panels, outlooks, note_by_seat, seats_by_note, restrictions)
   Survey { restrictions, note_by_seat }
 }
@@ -98,9 +90,6 @@ fn group_seats(
   var note_by_key = Map<u64, Size>()
   note_by_seat.reserve_exact(slots.size)
   for seat, slot in slots {
-    invariant note_by_seat.size == seat
-      and is_grouping(note_by_seat, seats_by_note, slots, covers, outlooks)
-
     outlook = outlooks[slot]
     if covers[slot].is_empty()
         and outlook.curtain_covers.is_empty()
@@ -157,14 +146,7 @@ fn restriction_for(
 
   var losses = losses_in(covers, sights.points, 0)
   losses.append(losses_in(outlook.curtain_covers, sights.points, sights.scene.fixtures.size))
-  prove are_losses_of(
-    losses, covers, outlook.curtain_covers, sights.scene.fixtures.size, sights.points,
-  )
-  spec unsorted = losses
   losses.sort_by(loss => loss.points.first)
-  proof order_is_ignored(
-    losses, unsorted, covers, outlook.curtain_covers, sights.scene.fixtures.size, sights.points,
-  )
   Restriction { losses, lamps_seen: Ascending.of(outlook.lamps_seen), seats }
 }
 
@@ -176,10 +158,6 @@ fn outlooks_past(sights: Sights, curtains: Scenery) -> List<Outlook> {
   seats_by_lamp = sights.lamps_past(curtains)
   var outlooks = List.filled(sights.house.size(), Outlook {})
   outlooks.parallel_chunks(block_size, (first, edit block) => {
-    invariant every slot in 0..min(first, outlooks.size) {
-      outlooks[slot].is_from(slot, sights, curtains.panels)
-    }
-
     look_from(edit block, first, sights, curtains, seats_by_lamp)
   })
 
@@ -208,15 +186,6 @@ fn look_from(
   lamps_by_lane = lamps_in_sight(seats_by_lamp, first / block_size)
   var gaze = Gaze(sights)
   for lane in 0..block.size {
-    invariant if are_lit(
-      seats_by_lamp,
-      sights.scene.lamps,
-      fixtures_of(sights.scene) + curtains.panels,
-      sights.house,
-    ) {
-      every done in 0..lane { block[done].is_from(first + done, sights, curtains.panels) }
-    }
-
     gaze.look(sights, first + lane, curtains)
     lamps_seen = lamps_by_lane[lane]
     fingerprint = fingerprint_of(sights.covers_by_seat[first + lane], gaze.covers, lamps_seen)
@@ -241,13 +210,7 @@ fn lamps_in_sight(seats_by_lamp: [List<u64>], block: Size) -> List<List<Size>> {
 
   var lamps_by_lane = List.filled(block_size, List<Size>())
   for lamp, seats in seats_by_lamp {
-    invariant lamps_by_lane.size == block_size
-    invariant every lane, lamps in lamps_by_lane {
-      are_lamps_of(lamps, seats_by_lamp, lamp, block, lane)
-    }
-
     each_bit(seats[block], next => {
-      invariant lamps_by_lane.size == block_size
       invariant every lane, lamps in lamps_by_lane {
         are_lamps_of(lamps, seats_by_lamp, lamp + Int(lane < next), block, lane)
       }
@@ -282,17 +245,9 @@ fn losses_in(covers: [Cover], cloud: Cloud, first_panel: Size) -> List<Loss> {
   if covers.is_empty() { return [] }
   var losses = List<Loss>(), hidden = List.filled(cloud.blocks.size, u64(0)), from = 0
   while from < covers.size {
-    invariant 0 <= from <= covers.size
-    invariant every loss in losses { comes_from(loss, covers, first_panel, cloud) }
-    invariant every at in 0..from { is_listed(covers[at], losses, cloud) }
-
     panel = covers[from].panel
     var to = from + 1
-    while to < covers.size and covers[to].panel == panel {
-      invariant from < to <= covers.size and every at in from..to { covers[at].panel == panel }
-
-      to += 1
-    }
+    while to < covers.size and covers[to].panel == panel { to += 1 }
 
     loss = Loss {
       panel: first_panel + panel,

@@ -40,13 +40,6 @@ proof fn parts_stay_below(share: Share, way: Int, limit: Int) {
   require share.part * way <= share.whole * limit
 
   claim 0 <= count <= parts, count * way <= parts * limit + 1_000_000
-
-  prove share.part * parts - share.whole < count * share.whole <= share.part * parts
-  prove count * share.whole * way <= share.part * parts * way + share.whole * 1_000_000 by {
-    cases way >= 0
-  }
-
-  prove share.whole * (count * way) <= share.whole * (parts * limit + 1_000_000)
 }
 
 // Says that at this fraction, a line that goes `way` is short of `limit` by more than half a unit.
@@ -65,12 +58,6 @@ proof fn fraction_is_short(count: Int, way: Int, limit: Int, side: F64, edge: F6
     side <= F64(way),
     edge >= F64(limit) + 0.7
   claim is_short_of(fraction_of(count), side, edge)
-
-  prove 0.0 <= fraction_of(count) <= 1.0
-  prove fraction_of(count) * F64(way) <= F64(limit) + 0.01 by { cases way >= 0, limit >= 0 }
-  prove fraction_of(count) * side <= fraction_of(count) * F64(way) + 0.01 by {
-    cases way >= 0, side >= 0.0
-  }
 }
 
 proof fn high_edge_keeps(fraction: F64, side: F32, edge: F32) {
@@ -81,8 +68,6 @@ proof fn high_edge_keeps(fraction: F64, side: F32, edge: F32) {
     -2.1e6 <= edge <= 2.1e6
 
   claim if 1.0 / side > 0.0 { fraction <= at_edge } else { at_edge <= fraction }
-
-  cases side > 0.0, edge >= 0.0
 }
 
 proof fn low_edge_keeps(fraction: F64, side: F32, edge: F32) {
@@ -93,8 +78,6 @@ proof fn low_edge_keeps(fraction: F64, side: F32, edge: F32) {
     -2.1e6 <= edge <= 2.1e6
 
   claim if 1.0 / side > 0.0 { at_edge <= fraction } else { fraction <= at_edge }
-
-  cases side > 0.0, edge >= 0.0
 }
 
 proof fn low_side_is_clear(
@@ -209,8 +192,6 @@ proof fn box_is_met(
 
   claim beam.reaches(low, high)
 
-  unfold is_in_the_way(panel, light, place)
-  unfold is_around(low, high, panel)
   unfold beam.reaches(low, high)
   share = crossing_share(panel, light, place)
   (center, half) = (extent.center(), extent.half())
@@ -220,14 +201,8 @@ proof fn box_is_met(
   crossing_is_between_corners(panel, light, place)
   parts_stay_below(share, 0, 0)
   fraction = fraction_of(share.part * parts / share.whole)
-  prove is_kept(fraction, (0.0, 1.0))
-  prove half.x >= 0 and -500_000 <= center.x - half.x <= place.x <= center.x + half.x <= 500_000
-  prove half.y >= 0 and -500_000 <= center.y - half.y <= place.y <= center.y + half.y <= 500_000
-  prove half.z >= 0 and -500_000 <= center.z - half.z <= place.z <= center.z + half.z <= 500_000
   axis_keeps(share, (0.0, 1.0), light.x, center.x, half.x, place.x, corner.x, along.x, up.x)
-  prove is_kept(fraction, across)
   axis_keeps(share, across, light.y, center.y, half.y, place.y, corner.y, along.y, up.y)
-  prove is_kept(fraction, deep)
   axis_keeps(share, deep, light.z, center.z, half.z, place.z, corner.z, along.z, up.z)
   something_is_left(fraction, beam.z.narrow(deep, low.z, high.z))
 }

@@ -30,16 +30,6 @@ spec fn is_box_swept(shadow: Shadow, boxes: Boxes, lane: Int, touched: u16, cove
     and has_bit(covered, lane) == (shadow.bound_at(boxes, lane, false) > shadow.margin)
 }
 
-proof fn parts_join(mask: u64, more: u16, part: Int) {
-  require 0 <= part < 4
-  claim every lane in 0..block_size {
-    has_bit(mask | (u64(more) << (part * lanes)), lane)
-      == (has_bit(mask, lane) or has_bit(more, lane - part * lanes))
-  }
-
-  cases part
-}
-
 // Says that `hidden` is just those of `among` that the panel hides.
 spec fn is_hidden_part(
   hidden: u64,
@@ -81,11 +71,9 @@ proof fn lane_settles(
   claim if is_in_the_way(panel, light, cloud.at(block, lane)) { clearance >= -shadow.margin }
 
   place = cloud.at(block, lane)
-  unfold shadow.is_cast_by(panel, light, cloud.extent)
   unfold shadow.clearance_at(cloud.blocks[block], lane)
   prove identical(cloud.blocks[block].at(lane), Triple.of(place)) and cloud.extent.has(place)
   faces_decide(panel, light, place)
-  faces_are_in_range(panel, light)
   if Faces.of(panel, light) is some(faces) {
     clearance_settles(shadow, faces, light, cloud.extent.reach(), place)
   }
@@ -182,9 +170,6 @@ proof fn box_settles(
     shadow.bound_at(boxes, box, true) >= -shadow.margin
   }
 
-  unfold shadow.is_cast_by(panel, light, outer)
-  unfold shadow.bound_at(boxes, box, false)
-  unfold shadow.bound_at(boxes, box, true)
   faces_decide(panel, light, place)
   faces_are_in_range(panel, light)
   if Faces.of(panel, light) is some(faces) {
@@ -212,9 +197,7 @@ proof fn block_settles(
   claim is_block_sorted(panel, light, cloud, block, has_bit(touched, box), has_bit(covered, box))
 
   prove is_group_of(cloud.boxes[group], cloud.extents, group)
-  prove has_bit(cloud.boxes[group].used, box) == (block < cloud.blocks.size)
   if block < cloud.blocks.size {
-    prove holds(cloud.blocks[block], cloud.extents[block], cloud.places, block)
     prove every lane in 0..block_size {
       if block * block_size + lane < cloud.places.size {
         if is_in_the_way(panel, light, cloud.at(block, lane)) {
@@ -348,27 +331,6 @@ proof fn open_is_in_cloud(
   require is_partly_cast(start, open, covers, panels, at, block, light, cloud),
     0 <= block < open.size
   claim cloud.has_all(block, open[block])
-
-  unfold is_partly_cast(start, open, covers, panels, at, block, light, cloud)
-  unfold is_block_cast(start[block], open[block], covers, panels, at, light, cloud, block)
-}
-
-proof fn idle_block(
-  start: u64,
-  open: u64,
-  covers: [Cover],
-  panels: [Panel],
-  at: Int,
-  light: Place,
-  cloud: Cloud,
-  block: Int,
-) {
-  require is_block_cast(start, open, covers, panels, at, light, cloud, block), 0 <= at < panels.size
-  require is_block_sorted(panels[at], light, cloud, block, false, false)
-  claim is_block_cast(start, open, covers, panels, at + 1, light, cloud, block)
-
-  unfold is_block_cast(start, open, covers, panels, at, light, cloud, block)
-  unfold is_block_cast(start, open, covers, panels, at + 1, light, cloud, block)
 }
 
 proof fn idle_blocks(
@@ -392,23 +354,6 @@ proof fn idle_blocks(
   claim is_partly_cast(start, open, covers, panels, at, to, light, cloud)
 
   unfold is_partly_cast(start, open, covers, panels, at, from, light, cloud)
-  unfold is_partly_cast(start, open, covers, panels, at, to, light, cloud)
-  prove every block in 0..start.size {
-    is_block_cast(
-      start[block],
-      open[block],
-      covers,
-      panels,
-      at + Int(block < to),
-      light,
-      cloud,
-      block,
-    )
-  } by {
-    if from <= block < to {
-      idle_block(start[block], open[block], covers, panels, at, light, cloud, block)
-    }
-  }
 }
 
 proof fn untouched_blocks(
@@ -430,21 +375,6 @@ proof fn untouched_blocks(
   require are_blocks_sorted(panels[at], light, cloud, group, touched, covered)
   require 0 <= from <= to <= lanes, every box in from..to { not has_bit(touched, box) }
   claim is_partly_cast(start, open, covers, panels, at, group * lanes + to, light, cloud)
-
-  prove every block in group * lanes + from..group * lanes + to {
-    is_block_sorted(panels[at], light, cloud, block, false, false)
-  } by {
-    box = block - group * lanes
-    prove is_block_sorted(
-      panels[at],
-      light,
-      cloud,
-      group * lanes + box,
-      has_bit(touched, box),
-      has_bit(covered, box),
-    )
-    prove not has_bit(touched, box)
-  }
 
   idle_blocks(
     start,
@@ -472,9 +402,6 @@ proof fn all_blocks_done(
   require is_partly_cast(start, open, covers, panels, at, blocks, light, cloud),
     blocks >= cloud.blocks.size
   claim is_cast(start, open, covers, panels, at + 1, light, cloud)
-
-  unfold is_partly_cast(start, open, covers, panels, at, blocks, light, cloud)
-  unfold is_partly_cast(start, open, covers, panels, at + 1, 0, light, cloud)
 }
 
 spec fn hides_nothing(panel: Panel, light: Place, cloud: Cloud) -> Bool {
@@ -495,25 +422,6 @@ proof fn idle_panel(
   claim is_cast(start, open, covers, panels, at + 1, light, cloud)
 
   idle_blocks(start, open, covers, panels, at, light, cloud, 0, cloud.blocks.size)
-  all_blocks_done(start, open, covers, panels, at, cloud.blocks.size, light, cloud)
-}
-
-proof fn more_covers(
-  start: u64,
-  open: u64,
-  covers: [Cover],
-  cover: Cover,
-  panels: [Panel],
-  count: Int,
-  light: Place,
-  cloud: Cloud,
-  block: Int,
-) {
-  require is_block_cast(start, open, covers, panels, count, light, cloud, block)
-  claim is_block_cast(start, open, covers + [cover], panels, count, light, cloud, block)
-
-  unfold is_block_cast(start, open, covers, panels, count, light, cloud, block)
-  unfold is_block_cast(start, open, covers + [cover], panels, count, light, cloud, block)
 }
 
 proof fn covered_block(
@@ -544,41 +452,6 @@ proof fn covered_block(
   claim cover.is_true(start, panels, light, cloud)
 
   unfold is_block_cast(start[block], open, covers, panels, at, light, cloud, block)
-  unfold is_block_cast(
-    start[block],
-    open & ~cover.places,
-    covers + [cover],
-    panels,
-    at + 1,
-    light,
-    cloud,
-    block,
-  )
-  prove every lane in 0..block_size {
-    if has_bit(cover.places, lane) or is_covered(covers, block, lane) {
-      is_covered(covers + [cover], block, lane)
-    }
-  } by {
-    prove (covers + [cover])[covers.size] == cover
-  }
-}
-
-proof fn uncovered_block(
-  start: u64,
-  open: u64,
-  covers: [Cover],
-  panels: [Panel],
-  at: Int,
-  light: Place,
-  cloud: Cloud,
-  block: Int,
-) {
-  require is_block_cast(start, open, covers, panels, at, light, cloud, block), 0 <= at < panels.size
-  require is_hidden_part(0, open, panels[at], light, cloud, block)
-  claim is_block_cast(start, open, covers, panels, at + 1, light, cloud, block)
-
-  unfold is_block_cast(start, open, covers, panels, at, light, cloud, block)
-  unfold is_block_cast(start, open, covers, panels, at + 1, light, cloud, block)
 }
 
 proof fn one_more_block(
@@ -613,13 +486,9 @@ proof fn one_more_block(
   }
 
   unfold is_partly_cast(start, open, covers, panels, at, block, light, cloud)
-  if hidden == 0 {
-    unfold is_partly_cast(start, open, covers, panels, at, block + 1, light, cloud)
-    uncovered_block(start[block], open[block], covers, panels, at, light, cloud, block)
-  } else if at < 1 << 32 and block < 1 << 32 {
+  if hidden == 0 {} else if at < 1 << 32 and block < 1 << 32 {
     cover = Cover { panel: u32(at), block: u32(block), places: hidden }
     left = open.with_item_at(block, open[block] & ~hidden)
-    unfold is_partly_cast(start, left, covers + [cover], panels, at, block + 1, light, cloud)
     covered_block(start, open[block], covers, cover, panels, light, cloud)
     prove every other in 0..start.size {
       is_block_cast(
@@ -632,20 +501,6 @@ proof fn one_more_block(
         cloud,
         other,
       )
-    } by {
-      if other != block {
-        more_covers(
-          start[other],
-          open[other],
-          covers,
-          cover,
-          panels,
-          at + Int(other < block),
-          light,
-          cloud,
-          other,
-        )
-      }
     }
   }
 }
@@ -662,55 +517,18 @@ proof fn place_is_in_extent(cloud: Cloud, slot: Int) {
 
   (block, lane) = (slot / block_size, slot % block_size)
   prove holds(cloud.blocks[block], cloud.extents[block], cloud.places, block)
-  prove cloud.places.get(block * block_size + lane) == cloud.places[slot]
-  prove cloud.extents[block].has(cloud.places[slot])
 }
 
 proof fn outside_the_beam(scenery: Scenery, at: Int, light: Place, cloud: Cloud) {
   claim scenery.racks.may_be_in(at, Beam(light, cloud.bounds))
     or is_idle(scenery.panels, at, light, cloud)
 
-  unfold is_idle(scenery.panels, at, light, cloud)
   if scenery.panels.get(at) is some(panel)
       and not scenery.racks.may_be_in(at, Beam(light, cloud.bounds)) {
     prove every slot, place in cloud.places { not is_in_the_way(panel, light, place) } by {
       place_is_in_extent(cloud, slot)
       beam_meets(scenery.racks, at, panel, light, cloud.extent, place)
     }
-  }
-}
-
-proof fn nothing_is_cast(start: [u64], panels: [Panel], light: Place, cloud: Cloud) {
-  require cloud.has_set(start)
-  claim is_cast(start, start, [], panels, 0, light, cloud)
-
-  unfold is_partly_cast(start, start, [], panels, 0, 0, light, cloud)
-  prove every block in 0..start.size {
-    is_block_cast(start[block], start[block], [], panels, 0, light, cloud, block)
-  } by {
-    unfold is_block_cast(start[block], start[block], [], panels, 0, light, cloud, block)
-  }
-}
-
-proof fn past_the_last_panel(
-  start: [u64],
-  open: [u64],
-  covers: [Cover],
-  panels: [Panel],
-  at: Int,
-  light: Place,
-  cloud: Cloud,
-) {
-  require is_cast(start, open, covers, panels, at, light, cloud), at >= panels.size
-  claim is_cast(start, open, covers, panels, at + 1, light, cloud)
-
-  unfold is_partly_cast(start, open, covers, panels, at, 0, light, cloud)
-  unfold is_partly_cast(start, open, covers, panels, at + 1, 0, light, cloud)
-  prove every block in 0..start.size {
-    is_block_cast(start[block], open[block], covers, panels, at + 1, light, cloud, block)
-  } by {
-    unfold is_block_cast(start[block], open[block], covers, panels, at, light, cloud, block)
-    unfold is_block_cast(start[block], open[block], covers, panels, at + 1, light, cloud, block)
   }
 }
 
@@ -738,12 +556,7 @@ proof fn far_panels(
   if from < to {
     at = rack * lanes + from
     prove not has_bit(near, from)
-    unfold is_idle(panels, at, light, cloud)
-    if at < panels.size {
-      idle_panel(start, open, covers, panels, at, light, cloud)
-    } else {
-      past_the_last_panel(start, open, covers, panels, at, light, cloud)
-    }
+    if at < panels.size { idle_panel(start, open, covers, panels, at, light, cloud) }
 
     far_panels(start, open, covers, panels, light, cloud, rack, near, from + 1, to)
   }
@@ -762,7 +575,6 @@ proof fn everything_is_cast(
   claim are_in_sight(open, start, panels, light, cloud),
     cover_the_rest(covers, start, panels, light, cloud)
 
-  unfold is_partly_cast(start, open, covers, panels, count, 0, light, cloud)
   prove every block in 0..start.size {
     every lane in 0..block_size {
       has_bit(open[block], lane)
@@ -771,8 +583,6 @@ proof fn everything_is_cast(
           or not has_bit(start[block], lane)
           or is_covered(covers, block, lane))
     }
-  } by {
-    unfold is_block_cast(start[block], open[block], covers, panels, count, light, cloud, block)
   }
 }
 
@@ -788,20 +598,4 @@ spec fn spares(panels: [Panel], at: Int, set: [u64], light: Place, cloud: Cloud)
 proof fn idle_panel_spares(panels: [Panel], at: Int, set: [u64], light: Place, cloud: Cloud) {
   require is_idle(panels, at, light, cloud), cloud.has_set(set)
   claim spares(panels, at, set, light, cloud)
-
-  unfold is_idle(panels, at, light, cloud)
-}
-
-proof fn something_is_hidden(panels: [Panel], at: Int, set: [u64], light: Place, cloud: Cloud) {
-  require not spares(panels, at, set, light, cloud)
-  claim not are_in_sight(set, set, panels, light, cloud)
-}
-
-proof fn nothing_is_hidden(panels: [Panel], set: [u64], light: Place, cloud: Cloud) {
-  require every at in 0..panels.size { spares(panels, at, set, light, cloud) }
-  claim are_in_sight(set, set, panels, light, cloud)
-
-  prove every block in 0..set.size {
-    every panel in panels { not hides_part(set[block], panel, light, cloud, block) }
-  }
 }

@@ -101,8 +101,6 @@ proof fn axis_is_between(m: Meeting, eye: Int, target: Int, corner: Int, along: 
   require m.sight * (target - eye)
     == m.whole * (corner - eye) + m.along * (along - corner) + m.up * (up - corner)
   claim is_between_corners(Share { part: m.sight, whole: m.whole }, eye, target, corner, along, up)
-
-  cases along >= corner, up >= corner
 }
 
 pub proof fn crossing_is_between_corners(panel: Panel, eye: Place, target: Place) {
@@ -118,7 +116,6 @@ pub proof fn crossing_is_between_corners(panel: Panel, eye: Place, target: Place
   unfold crossing_share(panel, eye, target)
   unfold Panel.crosses
   found = with_positive_whole(solution_for(panel, eye, target))
-  prove is_inside(found)
   solution_decides(found, panel, eye, target)
   axis_is_between(found, eye.x, target.x, panel.corner.x, panel.along.x, panel.up.x)
   axis_is_between(found, eye.y, target.y, panel.corner.y, panel.along.y, panel.up.y)

@@ -52,13 +52,11 @@ proof fn no_covers_lose_nothing(
   claim not is_losing(sights, seat, before, after)
 
   (eye, fixed) = (sights.house.places[seat], sights.covers_by_seat[seat])
-  unfold is_losing(sights, seat, before, after)
   unfold tell_all(fixed, covers, fixtures, after, eye, sights.points)
   unfold are_all_covers(fixed, fixtures, eye, sights.points)
   prove every point in 0..sights.scene.points.size {
     if sights.stage(before).shows_point(eye, point) { sights.stage(after).shows_point(eye, point) }
   } by {
-    point_has_slot(sights, point)
     slot = Int(sights.points.slot_by_index[point])
     panels_join(fixtures, before, eye, sights.scene.points[point].place)
     prove not is_covered(fixed, slot / block_size, slot % block_size)
@@ -94,7 +92,6 @@ proof fn sets_show_a_loss(
   claim is_losing(sights, seat, before, after) == not is_subset(was, now)
 
   eye = sights.house.places[seat]
-  unfold is_losing(sights, seat, before, after)
   if is_subset(was, now) {
     prove every point in 0..sights.scene.points.size {
       if sights.stage(before).shows_point(eye, point) {
@@ -104,7 +101,6 @@ proof fn sets_show_a_loss(
       point_has_slot(sights, point)
       slot = Int(points.slot_by_index[point])
       prove has_bit(was[slot / block_size], slot % block_size)
-      prove has_bit(now[slot / block_size], slot % block_size)
     }
   } else if keeps_points(eye, sights.stage(before), sights.stage(after)) {
     prove every block in 0..was.size {
@@ -112,9 +108,7 @@ proof fn sets_show_a_loss(
         if has_bit(was[block], lane) { has_bit(now[block], lane) }
       }
     } by {
-      prove has_bit(points.full[block], lane)
       slot_has_point(sights, block, lane)
-      prove sights.stage(before).shows_point(eye, points.index_by_slot[block * block_size + lane])
     }
   }
 }
@@ -130,12 +124,7 @@ proof fn all_blocks_are_all_seats(sights: Sights, losers: [Bool], before: [Panel
   claim losers.has(true) == not is_kept
 
   if is_kept {
-    prove every slot in 0..sights.house.places.size {
-      not is_losing(sights, slot, before, after)
-    } by {
-      unfold is_losing(sights, slot, before, after)
-      prove sights.house.places[slot] == sights.scene.seats[sights.house.index_by_slot[slot]].eye
-    }
+    prove every slot in 0..sights.house.places.size { not is_losing(sights, slot, before, after) }
   } else if not losers.has(true) {
     prove every at, seat in sights.scene.seats {
       keeps_points(seat.eye, sights.stage(before), sights.stage(after))
@@ -144,7 +133,6 @@ proof fn all_blocks_are_all_seats(sights: Sights, losers: [Bool], before: [Panel
       slot = Int(sights.house.slot_by_index[at])
       unfold is_losing(sights, slot, before, after)
       prove not losers[slot / block_size]
-      prove not is_losing(sights, slot, before, after)
     }
   }
 }

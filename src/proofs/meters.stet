@@ -12,10 +12,6 @@ spec fn number_in(text: [u8], start: Int, point: Int, count: Int) -> Int {
 proof fn later_point_is_ignored(text: [u8], start: Int, point: Int, count: Int) {
   require point >= count
   claim number_in(text, start, point, count) == number_in(text, start, count, count)
-
-  prove every done in 0..count + 1 {
-    number_in(text, start, point, done) == number_in(text, start, count, done)
-  }
 }
 
 spec fn fits(text: [u8], start: Int, point: Int, at: Int) -> Bool {
@@ -62,7 +58,6 @@ proof fn number_is_worth(text: [u8], start: Int, point: Int) {
   claim total_worth(text, start, point)
     == number_in(text, start, point, size) * [1000, 100, 10, 1][max(size - point - 1, 0)]
 
-  cases size, point
   unfold number_in(text, start, point, size) 8
 }
 

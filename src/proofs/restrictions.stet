@@ -48,16 +48,6 @@ proof fn true_view_is_explained(
 ) {
   require tells(losses, lamps, view), view.is_from(eye, stage)
   claim explain_points(losses, eye, stage), explain_lamps(lamps, eye, stage)
-
-  unfold tells(losses, lamps, view)
-}
-
-proof fn true_view_is_clear(view: View, eye: Place, stage: Stage) {
-  require view.is_from(eye, stage)
-  claim (view.verdict() == :clear) == (stage.verdict(eye) == :clear)
-
-  if view.blocked.size > 0 { prove not stage.shows_point(eye, view.blocked[0].point) }
-  if view.lamps_seen.size > 0 { prove stage.shows_lamp(eye, view.lamps_seen[0]) }
 }
 
 proof fn note_is_right(
@@ -70,7 +60,6 @@ proof fn note_is_right(
   require is_note_for(restrictions, note, view), view.is_from(eye, stage)
   claim is_right_note(restrictions, note, eye, stage)
 
-  true_view_is_clear(view, eye, stage)
   if note > 0 {
     true_view_is_explained(
       restrictions[note - 1].losses,
@@ -98,15 +87,6 @@ pub proof fn verdict_follows(restriction: Restriction, eye: Place, stage: Stage)
   require explain_points(restriction.losses, eye, stage),
     explain_lamps(restriction.lamps_seen, eye, stage)
   claim restriction.verdict() == stage.verdict(eye)
-
-  if restriction.losses.size > 0 {
-    prove stage.blames(eye, restriction.losses[0].points.numbers()[0], restriction.losses[0].panel)
-    prove not stage.shows_point(eye, restriction.losses[0].points.numbers()[0])
-  }
-
-  if restriction.lamps_seen.count > 0 {
-    prove stage.shows_lamp(eye, restriction.lamps_seen.numbers()[0])
-  }
 }
 
 proof fn verdict_is_true(survey: Survey, note: Size, eye: Place, stage: Stage) {
@@ -116,22 +96,7 @@ proof fn verdict_is_true(survey: Survey, note: Size, eye: Place, stage: Stage) {
   if note > 0 { verdict_follows(survey.restrictions[note - 1], eye, stage) }
 }
 
-proof fn counts_agree(survey: Survey, seats: [Seat], stage: Stage, verdict: Verdict, end: Int) {
-  require 0 <= end <= seats.size, seats.size == survey.note_by_seat.size
-  require every at, seat in seats {
-    survey.verdict(survey.note_by_seat[at]) == stage.verdict(seat.eye)
-  }
-
-  claim survey.note_by_seat[..end].count(note => survey.verdict(note) == verdict)
-    == seats[..end].count(seat => stage.verdict(seat.eye) == verdict)
-
-  if end > 0 { counts_agree(survey, seats, stage, verdict, end - 1) }
-}
-
 pub proof fn true_counts_are_equal(a: Counts, b: Counts, seats: [Seat], stage: Stage) {
   require a.are_of(seats, stage), b.are_of(seats, stage)
   claim a == b
-
-  prove a.of(:clear) == b.of(:clear) and a.of(:loses_dancing) == b.of(:loses_dancing)
-  prove a.of(:sees_lamp) == b.of(:sees_lamp) and a.of(:both) == b.of(:both)
 }

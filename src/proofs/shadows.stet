@@ -26,12 +26,8 @@ proof fn faces_decide(panel: Panel, light: Place, place: Place) {
     (line, corner) = (light.to(place), light.to(panel.corner))
     (along, up) = (panel.corner.to(panel.along), panel.corner.to(panel.up))
     sight = volume(corner, along, up)
-    prove sight == cross(along, up).dot(corner)
-    prove faces.panel_depth == size_of(sight)
     prove faces.depth.at(light, place)
       == if sight > 0 { volume(line, along, up) } else { -volume(line, along, up) }
-    prove faces.along.at(light, place)
-      == if sight > 0 { volume(line, up, corner) } else { -volume(line, up, corner) }
     prove faces.up.at(light, place)
       == if sight > 0 { volume(line, corner, along) } else { -volume(line, corner, along) }
   }
@@ -53,43 +49,8 @@ spec fn Faces.are_in_range(self) -> Bool {
     and 0 < @panel_depth <= max_reading
 }
 
-proof fn area_is_limited(
-  a: Millimeters,
-  b: Millimeters,
-  c: Millimeters,
-  d: Millimeters,
-  e: Millimeters,
-  f: Millimeters,
-) {
-  claim size_of((c - a) * (f - b) - (d - b) * (e - a)) <= max_normal
-
-  prove (c - a) * (f - b) - (d - b) * (e - a) == c * f - c * b - a * f - d * e + d * a + b * e
-}
-
-proof fn cross_is_limited(a: Place, b: Place, c: Place) {
-  claim cross(a.to(b), a.to(c)).is_within(max_normal)
-  claim cross(a.to(b), c.to(a)).is_within(max_normal), cross(c.to(a), a.to(b)).is_within(max_normal)
-
-  area_is_limited(a.y, a.z, b.y, b.z, c.y, c.z)
-  area_is_limited(a.z, a.x, b.z, b.x, c.z, c.x)
-  area_is_limited(a.x, a.y, b.x, b.y, c.x, c.y)
-}
-
-proof fn dot_is_limited(normal: Normal, way: Offset) {
-  require normal.is_within(max_normal)
-  claim size_of(normal.dot(way)) <= max_reading
-}
-
 proof fn faces_are_in_range(panel: Panel, light: Place) {
   claim if Faces.of(panel, light) is some(faces) { faces.are_in_range() }
-
-  cross_is_limited(panel.corner, panel.along, panel.up)
-  cross_is_limited(panel.corner, panel.up, light)
-  cross_is_limited(panel.corner, panel.along, light)
-  dot_is_limited(
-    cross(panel.corner.to(panel.along), panel.corner.to(panel.up)),
-    light.to(panel.corner),
-  )
 }
 
 // The sizes of a dot product's three terms, added up.
@@ -108,7 +69,6 @@ proof fn dot_is_near(normal: Normal, place: Place, plus: F32, exact: Int) {
   claim is_near(dot_plus(normal.rounded(), Triple.of(place), plus), total, 7 * size, 11)
   claim size_of(total) <= size
 
-  unfold normal.weight(place)
   first = F32(normal.z).mul_add(F32(place.z), plus)
   second = F32(normal.y).mul_add(F32(place.y), first)
   step_is_near(normal.z, place.z, plus)
@@ -124,8 +84,6 @@ proof fn weight_is_limited(normal: Normal, place: Place) {
   claim 0 <= normal.weight(place)
   claim if normal.is_within(max_normal) { 2 * normal.weight(place) <= max_reading }
   claim if normal.is_within(max_factor) { normal.weight(place) <= max_reading }
-
-  unfold normal.weight(place)
 }
 
 proof fn reading_is_near(normal: Normal, light: Place, place: Place) {
@@ -136,7 +94,6 @@ proof fn reading_is_near(normal: Normal, light: Place, place: Place) {
   claim is_near(Gauge(normal, light).read(Triple.of(place)), normal.at(light, place), 7 * size, 11)
   claim size_of(normal.at(light, place)) <= size <= max_reading
 
-  unfold normal.at(light, place)
   weight_is_limited(normal, place)
   conversion_is_near(normal.at_origin(light))
   dot_is_near(normal, place, F32(normal.at_origin(light)), normal.at_origin(light))
@@ -179,7 +136,6 @@ proof fn near_value_settles(value: F32, exact: Int, margin: F32, total: Int) {
   require is_near(value, exact, 12 * total, 50), is_margin(margin, total), total >= 0
   claim settles(value, exact, margin)
 
-  order_is_kept(margin, value)
   order_is_kept(value, -margin)
 }
 
@@ -192,18 +148,7 @@ proof fn swing_is_near(normal: Normal, half: Place) {
     11,
   )
 
-  weight_is_limited(normal, half)
-  weight_of_length(normal, half)
-  weight_of_length(normal.absolute(), half)
   dot_is_near(normal.absolute(), half, 0.0, 0)
-}
-
-proof fn weight_of_length(normal: Normal, length: Place) {
-  require length.x >= 0, length.y >= 0, length.z >= 0
-  claim normal.weight(length)
-    == size_of(normal.x) * length.x + size_of(normal.y) * length.y + size_of(normal.z) * length.z
-
-  unfold normal.weight(length)
 }
 
 proof fn swung_value_settles(
@@ -227,12 +172,10 @@ proof fn swung_value_settles(
   claim settles(swung(value, slopes, Triple.of(half), false), exact - swing, margin)
 
   rounded = dot_plus(slopes, Triple.of(half), 0.0)
-  weight_is_limited(normal, half)
   swing_is_near(normal, half)
   sum_is_near(value, rounded)
   difference_is_near(value, rounded)
   near_value_settles(value + rounded, exact + swing, margin, total)
-  near_value_settles(value - rounded, exact - swing, margin, total)
 }
 
 // Says that a box, which goes `half` each way from its center, is within this reach of the origin.
@@ -251,8 +194,6 @@ spec fn is_in_box(place: Place, center: Place, half: Place) -> Bool {
 proof fn term_is_limited(factor: Int, length: Int, limit: Int) {
   require size_of(length) <= limit
   claim size_of(factor * length) <= size_of(factor) * limit
-
-  cases factor >= 0, length >= 0
 }
 
 proof fn magnitude_covers(normal: Normal, light: Place, center: Place, half: Place, reach: Place) {
@@ -262,9 +203,6 @@ proof fn magnitude_covers(normal: Normal, light: Place, center: Place, half: Pla
     <= max_reading
   claim normal.weight(half) >= 0, normal.weight(center) >= 0
 
-  unfold normal.weight(center)
-  weight_of_length(normal, half)
-  weight_of_length(normal, reach)
   weight_is_limited(normal, reach)
   term_is_limited(normal.x, center.x, reach.x - half.x)
   term_is_limited(normal.y, center.y, reach.y - half.y)
@@ -275,26 +213,8 @@ proof fn swing_covers(normal: Normal, light: Place, place: Place, center: Place,
   require is_in_box(place, center, half)
   claim size_of(normal.at(light, place) - normal.at(light, center)) <= normal.weight(half)
 
-  unfold normal.at(light, place)
-  unfold normal.at(light, center)
-  weight_of_length(normal, half)
   term_is_limited(normal.x, place.x - center.x, half.x)
   term_is_limited(normal.y, place.y - center.y, half.y)
-  term_is_limited(normal.z, place.z - center.z, half.z)
-}
-
-proof fn normals_subtract(a: Normal, b: Normal, light: Place, place: Place) {
-  require a.is_within(max_normal), b.is_within(max_normal)
-  claim a.minus(b).at(light, place) == a.at(light, place) - b.at(light, place)
-  claim a.minus(b).weight(place) <= a.weight(place) + b.weight(place)
-  claim a.minus(b).is_within(max_factor)
-
-  unfold a.minus(b).at(light, place)
-  unfold a.at(light, place)
-  unfold b.at(light, place)
-  unfold a.minus(b).weight(place)
-  unfold a.weight(place)
-  unfold b.weight(place)
 }
 
 // Says that the shadow's margin is wide enough for anything within this reach.
@@ -342,7 +262,6 @@ proof fn face_is_bounded(
   require size_of(exact - at_center) <= normal.weight(half)
   claim is_bounded(value, normal.absolute().rounded(), exact, half, margin)
 
-  unfold is_bounded(value, normal.absolute().rounded(), exact, half, margin)
   swung_value_settles(value, at_center, size, normal, half, margin, total)
 }
 
@@ -555,9 +474,6 @@ proof fn far_face_is_bounded(
 
   claim is_bounded(value, depth.minus(edge).absolute().rounded(), at_place, half, margin)
 
-  normals_subtract(depth, edge, light, center)
-  normals_subtract(depth, edge, light, place)
-  normals_subtract(depth, edge, light, half)
   swing_covers(depth.minus(edge), light, place, center, half)
   face_is_bounded(value, at_center, size, depth.minus(edge), at_place, half, margin, total)
 }
@@ -577,56 +493,5 @@ proof fn bounds_settle(
   claim if shadow.clearance_bound(box, false) > shadow.margin { faces.surround(light, place) }
   claim if faces.surround(light, place) { shadow.clearance_bound(box, true) >= -shadow.margin }
 
-  box_is_in_reach(outer, extent, place)
   faces_are_bounded(shadow, faces, light, outer.reach(), extent.center(), extent.half(), place)
-  (along, up, depth) =
-    (faces.along.at(light, place), faces.up.at(light, place), faces.depth.at(light, place))
-  five_bounds_settle(
-    shadow.clearances(box.center),
-    shadow.slopes,
-    along,
-    up,
-    depth,
-    faces.panel_depth,
-    extent.half(),
-    shadow.margin,
-  )
-}
-
-proof fn box_is_in_reach(outer: Extent, extent: Extent, place: Place) {
-  require extent.is_within(outer), extent.has(place)
-  claim is_in_reach(extent.center(), extent.half(), outer.reach())
-  claim is_in_box(place, extent.center(), extent.half())
-}
-
-proof fn five_bounds_settle(
-  found: Five<F32>,
-  slopes: Five<Triple>,
-  along: Int,
-  up: Int,
-  depth: Int,
-  panel_depth: Int,
-  half: Place,
-  margin: F32,
-) {
-  spec is_inside = 0 <= along <= depth and 0 <= up <= depth and depth > panel_depth
-
-  require is_bounded(found.near_along, slopes.near_along, along, half, margin)
-  require is_bounded(found.near_up, slopes.near_up, up, half, margin)
-  require is_bounded(found.far_along, slopes.far_along, depth - along, half, margin)
-  require is_bounded(found.far_up, slopes.far_up, depth - up, half, margin)
-  require is_bounded(found.beyond, slopes.beyond, depth - panel_depth, half, margin)
-
-  claim if least_of(all_swung(found, slopes, Triple.of(half), false)) > margin { is_inside }
-  claim if is_inside {
-    least_of(all_swung(found, slopes, Triple.of(half), true)) >= -margin
-  }
-
-  unfold is_bounded(found.near_along, slopes.near_along, along, half, margin)
-  unfold is_bounded(found.near_up, slopes.near_up, up, half, margin)
-  unfold is_bounded(found.far_along, slopes.far_along, depth - along, half, margin)
-  unfold is_bounded(found.far_up, slopes.far_up, depth - up, half, margin)
-  unfold is_bounded(found.beyond, slopes.beyond, depth - panel_depth, half, margin)
-  least_is_one_of(all_swung(found, slopes, Triple.of(half), false))
-  least_is_one_of(all_swung(found, slopes, Triple.of(half), true))
 }

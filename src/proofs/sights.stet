@@ -6,45 +6,12 @@ pub proof fn panels_join(fixtures: [Panel], curtains: [Panel], eye: Place, place
     == (is_visible(fixtures, eye, place) and is_visible(curtains, eye, place))
 }
 
-proof fn sight_carries_on(
-  open: [u64],
-  start: [u64],
-  fixtures: [Panel],
-  curtains: [Panel],
-  light: Place,
-  cloud: Cloud,
-) {
-  require are_in_sight(start, cloud.full, fixtures, light, cloud),
-    are_in_sight(open, start, curtains, light, cloud)
-  claim are_in_sight(open, cloud.full, fixtures + curtains, light, cloud)
-
-  prove every place: Place {
-    is_visible(fixtures + curtains, light, place)
-      == (is_visible(fixtures, light, place) and is_visible(curtains, light, place))
-  } by {
-    panels_join(fixtures, curtains, light, place)
-  }
-}
-
 spec fn is_uncovered(open: [u64], full: [u64], covers: [Cover]) -> Bool {
   open.size == full.size and every block in 0..open.size {
     every lane in 0..block_size {
       has_bit(open[block], lane)
         == (has_bit(full[block], lane) and not is_covered(covers, block, lane))
     }
-  }
-}
-
-proof fn one_more_cover(open: [u64], full: [u64], covers: [Cover], at: Int) {
-  require 0 <= at < covers.size, is_uncovered(open, full, covers[..at])
-
-  spec cover = covers[at]
-  claim if cover.block < open.size {
-    is_uncovered(
-      open.with_item_at(cover.block, open[cover.block] & ~cover.places),
-      full,
-      covers[..at + 1],
-    )
   }
 }
 
@@ -57,8 +24,6 @@ proof fn uncovered_is_in_sight(
 ) {
   require is_uncovered(open, points.full, covers), are_all_covers(covers, panels, eye, points)
   claim are_in_sight(open, points.full, panels, eye, points), points.has_set(open)
-
-  unfold are_all_covers(covers, panels, eye, points)
 }
 
 proof fn blame_carries_on(fixtures: [Panel], curtains: [Panel], at: Int, eye: Place, place: Place) {
@@ -85,8 +50,6 @@ proof fn covers_carry_on(
   require cover_the_rest(hung, start, curtains, eye, points)
   claim tell_all(fixed, hung, fixtures, curtains, eye, points)
 
-  unfold are_all_covers(fixed, fixtures, eye, points)
-  unfold tell_all(fixed, hung, fixtures, curtains, eye, points)
   prove every cover in fixed {
     every lane in 0..block_size {
       if has_bit(cover.places, lane) {
@@ -136,13 +99,8 @@ proof fn no_covers(
 
   unfold are_all_covers(covers, fixtures, eye, points)
   unfold sees_all(fixtures + curtains, eye, points)
-  prove every place: Place {
-    is_visible(fixtures + curtains, eye, place)
-      == (is_visible(fixtures, eye, place) and is_visible(curtains, eye, place))
-  } by {
-    panels_join(fixtures, curtains, eye, place)
-  }
 
+  // A cover is never empty, so its first lane is a point that a fixture hides.
   if covers.size > 0 {
     (cover, lane) = (covers[0], masks.first_set_bit(covers[0].places))
     prove cover.is_true(points.full, fixtures, eye, points) and has_bit(cover.places, lane)

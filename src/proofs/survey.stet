@@ -3,12 +3,6 @@ part of survey
 
 proof fn sight_goes_both_ways(panels: [Panel], a: Place, b: Place) {
   claim is_visible(panels, a, b) == is_visible(panels, b, a)
-
-  prove every panel in panels { is_in_the_way(panel, a, b) == is_in_the_way(panel, b, a) } by {
-    unfold is_in_the_way(panel, a, b)
-    unfold is_in_the_way(panel, b, a)
-    direction_is_ignored(panel, a, b)
-  }
 }
 
 proof fn lit_seat_sees_lamp(
@@ -26,10 +20,7 @@ proof fn lit_seat_sees_lamp(
   claim is_member(seats_by_lamp[lamp], slot) == stage.shows_lamp(sights.house.places[slot], lamp)
 
   (place, block, lane) = (sights.scene.lamps[lamp].place, slot / block_size, slot % block_size)
-  unfold see_lamp(seats_by_lamp[lamp], place, stage.panels, sights.house)
   sight_goes_both_ways(stage.panels, place, sights.house.places[slot])
-  prove sights.house.at(block, lane) == sights.house.places[slot]
-    and has_bit(sights.house.full[block], lane)
 }
 
 proof fn all_slots_are_all_points(sights: Sights, curtains: [Panel], eye: Place) {
@@ -38,7 +29,6 @@ proof fn all_slots_are_all_points(sights: Sights, curtains: [Panel], eye: Place)
     == every point in 0..stage.points.size { stage.shows_point(eye, point) }
 
   points = sights.points
-  unfold sees_all(stage.panels, eye, points)
   if sees_all(stage.panels, eye, points) {
     prove every point in 0..stage.points.size { stage.shows_point(eye, point) } by {
       point_has_slot(sights, point)
@@ -52,10 +42,7 @@ proof fn all_slots_are_all_points(sights: Sights, curtains: [Panel], eye: Place)
           or is_visible(stage.panels, eye, points.at(block, lane))
       }
     } by {
-      if block * block_size + lane < points.places.size {
-        slot_has_point(sights, block, lane)
-        prove stage.shows_point(eye, points.index_by_slot[block * block_size + lane])
-      }
+      if block * block_size + lane < points.places.size { slot_has_point(sights, block, lane) }
     }
   }
 }
@@ -90,10 +77,7 @@ proof fn sets_give_verdict(
     == stage.verdict(sights.house.places[slot])
 
   (eye, block, lane) = (sights.house.places[slot], slot / block_size, slot % block_size)
-  unfold stage.verdict(eye)
   all_slots_are_all_points(sights, curtains, eye)
-  prove sights.is_seeing_all(see_all_dancing[block], block, curtains)
-    and sights.house.at(block, lane) == eye
   prove is_member(see_all_dancing, slot) == sees_all(stage.panels, eye, sights.points)
   prove every lamp, seats in seats_by_lamp {
     has_bit(seats.get(block) else 0, lane) == stage.shows_lamp(eye, lamp)
@@ -102,8 +86,6 @@ proof fn sets_give_verdict(
   }
 
   prove is_union_at(see_a_lamp[block], seats_by_lamp, block)
-  prove is_member(see_a_lamp, slot)
-    == any lamp in 0..stage.lamps.size { stage.shows_lamp(eye, lamp) }
 }
 
 // Says that these are the lamps, among the first `count`, whose sets have this seat.
@@ -175,7 +157,6 @@ proof fn outlook_is_true(
 
   claim if is_lit { outlook.is_from(slot, sights, curtains) }
 
-  unfold outlook.is_from(slot, sights, curtains)
   if is_lit {
     prove every lamp in 0..seats_by_lamp.size {
       has_seat(seats_by_lamp, lamp, block, lane)
@@ -329,21 +310,6 @@ spec fn are_losses_of(
     and (every cover in hung { is_listed(cover, losses, cloud) })
 }
 
-proof fn order_is_ignored(
-  losses: [Loss],
-  unsorted: [Loss],
-  fixed: [Cover],
-  hung: [Cover],
-  first_curtain: Int,
-  cloud: Cloud,
-) {
-  require is_permutation(losses, unsorted),
-    are_losses_of(unsorted, fixed, hung, first_curtain, cloud)
-  claim are_losses_of(losses, fixed, hung, first_curtain, cloud)
-
-  permutation_has_same_items(losses, unsorted)
-}
-
 spec fn are_same_lamps(packed: Ascending, lamps: [Size]) -> Bool {
   (every lamp in packed.numbers() {
     any seen in lamps { seen == lamp }
@@ -363,58 +329,6 @@ spec fn is_made_of(
   ) and are_same_lamps(restriction.lamps_seen, outlook.lamps_seen)
 }
 
-proof fn point_is_blamed(
-  sights: Sights,
-  curtains: [Panel],
-  cover: Cover,
-  first: Int,
-  eye: Place,
-  point: Int,
-) {
-  spec stage = sights.stage(curtains)
-
-  require blame_rightly([cover], first, stage.panels, eye, sights.points),
-    has_point(cover, sights.points, point)
-
-  claim stage.blames(eye, point, first + cover.panel)
-
-  unfold has_point(cover, sights.points, point)
-  prove [cover][0] == cover
-  prove every lane in 0..block_size {
-    if has_bit(cover.places, lane) and point_at(sights.points, cover.block, lane) == point {
-      stage.blames(eye, point, first + cover.panel)
-    }
-  } by {
-    slot_has_point(sights, cover.block, lane)
-  }
-}
-
-proof fn loss_is_true(
-  sights: Sights,
-  curtains: [Panel],
-  loss: Loss,
-  covers: [Cover],
-  first: Int,
-  eye: Place,
-) {
-  spec stage = sights.stage(curtains)
-
-  require blame_rightly(covers, first, stage.panels, eye, sights.points),
-    comes_from(loss, covers, first, sights.points)
-
-  claim loss.points.count > 0,
-    every point in loss.points.numbers() { stage.blames(eye, point, loss.panel) }
-
-  unfold comes_from(loss, covers, first, sights.points)
-  prove every point in loss.points.numbers() {
-    every cover in covers {
-      if has_point(cover, sights.points, point) { stage.blames(eye, point, first + cover.panel) }
-    }
-  } by {
-    point_is_blamed(sights, curtains, cover, first, eye, point)
-  }
-}
-
 proof fn covered_point_is_listed(
   covers: [Cover],
   losses: [Loss],
@@ -428,18 +342,6 @@ proof fn covered_point_is_listed(
 
   claim if is_covered(covers, block, lane) {
     any loss in losses { loss.points.numbers().has(point) }
-  }
-
-  prove every cover in covers {
-    every loss in losses {
-      if cover.block == block and has_bit(cover.places, lane) and is_in_loss(cover, loss, cloud) {
-        loss.points.numbers().has(point)
-      }
-    }
-  } by {
-    unfold is_in_loss(cover, loss, cloud)
-    unfold has_point(cover, cloud, point)
-    prove has_point(cover, cloud, point)
   }
 }
 
@@ -460,27 +362,12 @@ proof fn losses_are_true(
   claim explain_points(losses, eye, stage)
 
   unfold tell_all(fixed, hung, fixtures_of(sights.scene), curtains, eye, sights.points)
-  prove every loss in losses {
-    loss.points.count > 0
-      and every point in loss.points.numbers() { stage.blames(eye, point, loss.panel) }
-  } by {
-    if comes_from(loss, fixed, 0, sights.points) {
-      loss_is_true(sights, curtains, loss, fixed, 0, eye)
-    } else {
-      loss_is_true(sights, curtains, loss, hung, first, eye)
-    }
-  }
 
   prove every point in 0..stage.points.size {
     stage.shows_point(eye, point) or any loss in losses { loss.points.numbers().has(point) }
   } by {
-    point_has_slot(sights, point)
     slot = Int(sights.points.slot_by_index[point])
     (block, lane) = (slot / block_size, slot % block_size)
-    prove point_at(sights.points, block, lane) == point
-    prove is_covered(fixed, block, lane)
-      or is_covered(hung, block, lane)
-      or is_visible(stage.panels, eye, sights.points.at(block, lane))
     covered_point_is_listed(fixed, losses, sights.points, block, lane)
     covered_point_is_listed(hung, losses, sights.points, block, lane)
   }
@@ -506,34 +393,12 @@ proof fn restriction_is_true(
       == 0)
 
   covers = sights.covers_by_seat[slot]
-  unfold outlook.is_from(slot, sights, curtains)
-  unfold is_made_of(restriction, sights, covers, outlook)
   losses_are_true(sights, curtains, restriction.losses, covers, outlook.curtain_covers, eye)
-  prove explain_lamps(restriction.lamps_seen, eye, stage)
   verdict_follows(restriction, eye, stage)
-  if covers.size > 0 {
-    prove is_listed(covers[0], restriction.losses, sights.points)
-  }
-
-  if outlook.curtain_covers.size > 0 {
-    prove is_listed(outlook.curtain_covers[0], restriction.losses, sights.points)
-  }
-
-  if outlook.lamps_seen.size > 0 {
-    prove restriction.lamps_seen.numbers().has(outlook.lamps_seen[0])
-  }
-
-  if restriction.lamps_seen.count > 0 {
-    prove any seen in outlook.lamps_seen { seen == restriction.lamps_seen.numbers()[0] }
-  }
 
   if restriction.losses.size > 0 {
     loss = restriction.losses[0]
     unfold comes_from(loss, covers, 0, sights.points)
-    unfold comes_from(loss, outlook.curtain_covers, sights.scene.fixtures.size, sights.points)
-    prove loss.points.count > 0
-    prove loss.points.numbers().has(loss.points.numbers()[0])
-    prove covers.size + outlook.curtain_covers.size > 0
   }
 }
 
@@ -561,16 +426,11 @@ proof fn note_is_true(
 
   claim is_right_note(restrictions, note, sights.scene.seats[seat].eye, sights.stage(curtains))
 
-  seat_has_slot(sights, seat)
   slot = Int(slots[seat])
-  unfold has_nothing(seat, slots, covers, outlooks)
   if note == 0 {
     nothing = Restriction { losses: [], lamps_seen: Ascending.new() }
-    unfold is_made_of(nothing, sights, covers[slot], outlooks[slot])
     restriction_is_true(sights, curtains, nothing, outlooks[slot], slot)
   } else {
-    unfold are_alike(seat, seats_by_note[note - 1][0], slots, covers, outlooks)
-    prove is_made_for(restrictions[note - 1], seats_by_note[note - 1], sights, outlooks)
     restriction_is_true(sights, curtains, restrictions[note - 1], outlooks[slot], slot)
   }
 }
