@@ -8,7 +8,7 @@
 import masks
 import ./beams { Beam, Racks, beam_meets }
 import ./cloud {
-  Block, Bounds, Boxes, holds, is_group_of, Cloud, Triple, block_size, each_bit, lanes, lesser,
+  Block, Bounds, Boxes, Cloud, Triple, block_size, each_bit, holds, is_group_of, lanes, lesser,
   rounding_allowance,
 }
 import ./extents { Extent }
@@ -93,8 +93,8 @@ pub spec fn cover_the_rest(
     }
 }
 
-// Removes from the set `open` each place that a panel hides from the light, and says which panel
-// did so in `covers`, in the order of the panels and then of the blocks.
+// Removes from the set `open` each place that a panel hides from the light, and replaces `covers`
+// with which panel did so, in the order of the panels and then of the blocks.
 pub simd fn Scenery.cast(
   self,
   light: Place,
@@ -117,6 +117,7 @@ pub simd fn Scenery.cast(
   proof everything_is_cast(start, open, covers, @panels, @racks.count() * lanes, light, cloud)
 }
 
+// `start` is what `open` was before the first panel.
 inline fn Scenery.cast_rack(
   self,
   rack: Size,
@@ -342,6 +343,7 @@ inline fn all_swung(
   }
 }
 
+// Returns the most or the least that a clearance can be in a box, given what it is at the center.
 inline fn swung(at_center: F32, slopes: Triple, half: Triple, is_upper: Bool) -> F32 {
   swing = dot_plus(slopes, half, 0.0)
   if is_upper { at_center + swing } else { at_center - swing }
@@ -505,6 +507,7 @@ inline fn shade(
   proof all_blocks_done(start, open, covers, panels, at, cloud.boxes.size * lanes, light, cloud)
 }
 
+// Returns true if one panel hides any of the set `open`.
 inline fn shades_any(panel: Panel, light: Place, cloud: Cloud, open: [u64]) -> Bool {
   proved require cloud.has_set(open)
   claim result == any block in 0..open.size { hides_part(open[block], panel, light, cloud, block) }

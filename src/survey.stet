@@ -4,18 +4,18 @@ import parallel
 import ./ascending { Ascending }
 import ./cloud { Cloud, block_size, each_bit, has_slot, is_member }
 import ./fingerprints { mix }
+import ./geometry { Panel, Place, direction_is_ignored }
 import ./restrictions {
   Counts, Loss, Restriction, Survey, explain_lamps, explain_points, have_note, is_right_note,
-  verdict_for, verdict_follows,
+  verdict_follows, verdict_for,
 }
 import ./scene { Curtain }
 import ./shadows { Cover, Scenery, is_covered }
 import ./sights {
-  point_has_slot, seat_has_slot, slot_has_point, Gaze, Sights, are_lit, fixtures_of, see_lamp,
-  sees_all, tell_all, blame_rightly,
+  Gaze, Sights, are_lit, blame_rightly, fixtures_of, point_has_slot, seat_has_slot, see_lamp,
+  sees_all, slot_has_point, tell_all,
 }
 import ./views { Stage, is_first_in_the_way, is_in_the_way, is_visible }
-import ./geometry { Panel, Place, direction_is_ignored }
 
 part proofs/survey
 
