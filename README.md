@@ -30,7 +30,7 @@ Each seat is counted in just one row. On the map, a restricted seat has the numb
 | `--step METERS` | Sets the distance between the curtain positions to try, which is 0.05 by default |
 | `--plain` | Works out the report one line at a time, with no vectors. The curtain search still uses them |
 
-It exits with 1 for a mistake in a file, 2 for a wrong option or a file that can't be read, and 3 if the map or the report can't be written. Restricted seats aren't an error.
+It exits with 1 for a mistake in a file, 2 for a wrong option or a file that can't be read, and 3 if the map or the report can't be written. It stops with 101, and writes neither, if its own check finds a fault in the curtain search. Restricted seats aren't an error.
 
 ## The files
 They're CSV with no header, and any row can go in any file, so keep one for the ballet and one for each theater. A line that starts with `#` is a comment.
@@ -61,13 +61,30 @@ On four cores, a tour of 20 theaters takes about 0.6 s, or 30 ms for each, and a
 - The report and the map are made in pieces on several cores, and written as they're ready.
 
 ## What's proved
+The proofs start from the scene as it was read, and stop at the notes, counts and curtains that are handed to the report and the map. They're about runs that finish, and don't rule out a crash.
+
+These hold both for the vector version, which runs by default, and for `--plain`:
+- A seat is marked clear if and only if it sees every point and no lamp.
+- Every other seat has a note, which lists all of its hidden points and all the lamps in its sight, and nothing else. A note lists just the seats that have it.
+- The panel that's blamed for a point crosses the line to it, and is the first that does, with the fixed panels before the curtains.
+- Each count is the true number of such seats, both as hung and as adjusted. The two versions give the same counts.
 - A suggested curtain has both edges on its track, and keeps its size, height and angle.
-- The plain version's test of a line against a panel is exact. It finds a crossing if and only if some spot between the eye and the target is on the panel or its rim, except that a panel seen edge-on hides nothing.
-- The plain version marks a seat clear if and only if it sees every point and no lamp. Each panel that it blames crosses the line, and each lamp that it lists is in sight.
+
+Those rest on these, which are proved too:
+- The test of a line against a panel is exact. It finds a crossing if and only if some spot between the eye and the target is on the panel or its rim, except that a panel seen edge-on hides nothing.
+- In the views and the counts, neither a box nor 32-bit rounding ever changes that test's answer, anywhere within the 500 m limits.
+- Two opposite corners make an upright rectangle, and a panel's number leads to that panel's name.
+
+Also, the stop that the search ranks first is where the curtain hangs, and the quick way to read a length gives just what the standard library's does.
+
+## What's checked on every run
+That a suggestion never takes a point from a seat that sees it now. The search isn't proved, so its answer is checked before it's used. The check is proved to find a lost point if and only if there is one. That the search always passes it is only tested.
 
 ## What's only tested
-- That the vector version, which runs unless you give `--plain`, gives just the plain version's views, and so its seat counts. They're compared on generated scenes full of grazing lines, and on a house of 6,000 seats.
-- That the search suggests just what a plain one does, which tries every position on every line.
-- That a suggestion never takes a point from a seat that sees it now, that curtains move only for a gain, and that no move of one curtain hides the lamps better for the same dancing.
-- Reading the files, making a rectangle from two corners, and grouping and counting the seats.
+- That the search suggests just what a plain one does, which tries every position on every line. So that curtains move only for a gain, and that no move of one curtain hides the lamps better for the same dancing, are only tested too.
+- That 32-bit rounding never changes which stops the search thinks cross a line. It's compared with whole numbers on 128,000 lines that graze or nearly graze a curtain, at any slope and up to the limits. A slip there could give a worse suggestion or fail the check, but couldn't make a view or a count wrong. `--plain` wouldn't show it, since it shares the search.
+- That both versions group the seats into the same notes, in the same order, and so print the same bytes. They're compared on generated scenes full of grazing lines, and on a house of 6,000 seats.
+- Reading the files, apart from the lengths.
 - The words and marks in the report and the map, and that a name can't add markup. The seats' marks and the notes are compared byte for byte with plain versions, on awkward names.
+
+The claims on the whole job are in src/assessment.stet, and the terms that they use are in src/views.stet and src/restrictions.stet.
