@@ -168,6 +168,15 @@ test "a curtain isn't opened for a dancer that another has to hide anyway" {
   expect suggest_for(scene, 100) == scene.curtains
 }
 
+// The first leg's track is too short for it to clear both dancers.
+test "a curtain opens for one dancer, by covering a second that another has to hide anyway" {
+  short_track = Track { left: -1000, right: 4000 }
+  stuck = leg(3000, 1000, Track { left: 3000, right: 6000 })
+  var scene = one_seat([leg(-1000, 0, short_track), stuck])
+  scene.points.push(Target { name: "", place: Place { x: 6000, y: 5000, z: 0 } })
+  expect suggest_for(scene, 100) == [leg(100, 0, short_track), stuck]
+}
+
 test "the suggestion is the plain search's" (seed: u64) {
   scene = any_theater(seed)
   expect suggest_for(scene, step) == plain_search.suggest(scene, step)
