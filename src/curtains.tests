@@ -49,6 +49,19 @@ fn any_theater(seed: u64, seat_count: Int = 6, point_count: Int = 3) -> Scene {
   scene
 }
 
+// A small theater with so many curtains, on such short tracks, that several hide the same dancing.
+fn cramped_theater(seed: u64) -> Scene {
+  var rng = random.new(~seed), scene = Scene { ..any_theater(seed), curtains: [] }
+  for _ in 0..between(edit rng, 3, 6) {
+    corner = Place { ..somewhere(edit rng, 4000, 0, 3000), z: 0 }
+    opposite = Place { x: corner.x + between(edit rng, 500, 2500), y: corner.y, z: 9000 }
+    track = Track { left: corner.x - rng.below(1500), right: opposite.x + rng.below(1500) }
+    scene.curtains.push(Curtain.hang("", corner, opposite, track) else panic("it's on its track"))
+  }
+
+  scene
+}
+
 fn suggest_for(scene: Scene, gap: Step) -> List<Curtain> { suggest(Sights(scene), gap) }
 
 fn views_with(scene: Scene, curtains: List<Curtain>) -> List<View> {
@@ -74,7 +87,7 @@ fn lamp_score(seen: [View]) -> (Int, Int) {
 }
 
 test "no seat loses a point that it sees now" (seed: u64) {
-  scene = any_theater(seed)
+  scene = each(any_theater(seed), cramped_theater(seed))
   expect sees_as_much(plain_survey(scene), views_with(scene, suggest_for(scene, step)))
 }
 
@@ -94,7 +107,7 @@ test "the check on the search finds a lost point just when the plain views do" (
 }
 
 test "curtains move only to show more dancing or to hide more of the lamps" (seed: u64) {
-  scene = any_theater(seed)
+  scene = each(any_theater(seed), cramped_theater(seed))
   suggested = suggest_for(scene, step)
   before = plain_survey(scene)
   after = views_with(scene, suggested)
@@ -103,8 +116,22 @@ test "curtains move only to show more dancing or to hide more of the lamps" (see
     or lamp_score(after) < lamp_score(before)
 }
 
+test "no move of one curtain shows more dancing and keeps all that's seen now" (seed: u64) {
+  scene = each(any_theater(seed), cramped_theater(seed))
+  suggested = suggest_for(scene, step)
+  (before, after) = (plain_survey(scene), views_with(scene, suggested))
+  for at, curtain in scene.curtains {
+    for stop in plain_search.stops(curtain, step) {
+      var moved = copy suggested
+      moved[at] = stop
+      other = views_with(scene, moved)
+      if sees_as_much(before, other) { expect blocked_lines(after) <= blocked_lines(other) }
+    }
+  }
+}
+
 test "no move of one curtain hides the lamps better and shows the same dancing" (seed: u64) {
-  scene = any_theater(seed)
+  scene = each(any_theater(seed), cramped_theater(seed))
   suggested = suggest_for(scene, step)
   after = views_with(scene, suggested)
   for at, curtain in scene.curtains {
@@ -178,7 +205,7 @@ test "a curtain opens for one dancer, by covering a second that another has to h
 }
 
 test "the suggestion is the plain search's" (seed: u64) {
-  scene = any_theater(seed)
+  scene = each(any_theater(seed), cramped_theater(seed))
   expect suggest_for(scene, step) == plain_search.suggest(scene, step)
 }
 
