@@ -49,7 +49,7 @@ Lengths are in meters, from -500 to 500, with at most three decimals. X runs to 
 Only panels and curtains block a view. To find who loses the feet, add the front of the stage as a panel, as examples/opera-house.csv does.
 
 ## How the curtains are chosen
-The dancing comes first. Each curtain gets out of its way as far as it can, without taking any point from a seat that sees it now. Among the positions that keep all of that dancing, the search looks for the most clear seats, then the fewest lamps in sight over all the seats, and then the least sliding. It moves one or two curtains at a time until that stops helping, so it may miss a better setting that needs several to move together.
+The dancing comes first. Each curtain gets out of its way as far as it can, without taking any point from a seat that sees it now. One that can't get clear hangs where it hides the fewest lines from a seat to a point, not counting those that are hidden anyway. Among the positions that keep all of that dancing, the search looks for the most clear seats, then the fewest lamps in sight over all the seats, and then the least sliding. It moves one or two curtains at a time until that stops helping, so it may miss a better setting that needs several to move together.
 
 ## Speed
 On four cores, a tour of 20 theaters takes about 0.6 s, or 30 ms for each, and at most 11 MB. Each has 1,500 to 6,000 seats, 2,000 points, 120 lamps, 206 panels and 16 curtains, and gets its curtains adjusted, its report and its map. About half of that time goes to writing 310 MB of reports and maps, and syncing the maps. A finer `--step` costs little more. `--plain` takes 12 to 48 s for one of these theaters.
@@ -81,7 +81,7 @@ Also, the stop that the search ranks first is where the curtain hangs, and the q
 That a suggestion never takes a point from a seat that sees it now. The search isn't proved, so its answer is checked before it's used. The check is proved to find a lost point if and only if there is one. That the search always passes it is only tested.
 
 ## What's only tested
-- That the search suggests just what a plain one does, which tries every position on every line. So that curtains move only for a gain, and that no move of one curtain hides the lamps better for the same dancing, are only tested too.
+- That the search suggests just what a plain one does, which tries every position on every line. So that curtains move only for a gain, and that no move of one curtain shows more dancing, or hides the lamps better for the same dancing, are only tested too.
 - That 32-bit rounding never changes which stops the search thinks cross a line. It's compared with whole numbers on 128,000 lines that graze or nearly graze a curtain, at any slope and up to the limits. A slip there could give a worse suggestion or fail the check, but couldn't make a view or a count wrong. `--plain` wouldn't show it, since it shares the search.
 - That both versions group the seats into the same notes, in the same order, and so print the same bytes. They're compared on generated scenes full of grazing lines, and on a house of 6,000 seats.
 - Reading the files, apart from the lengths.

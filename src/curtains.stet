@@ -1,7 +1,7 @@
 // Chooses where each curtain should hang. The dancing comes first, which leaves each curtain some
 // of its stops, and the lamps then decide among those.
 import parallel
-import ./dancing
+import ./dancing { Opening, Promise }
 import ./harm { takes_dancing }
 import ./lamp_lines { Lines, Masker }
 import ./masking
@@ -37,9 +37,19 @@ pub fn suggest(sights: Sights, step: Step) -> List<Curtain> {
 
 // Returns a stop for each curtain.
 fn choose(sights: Sights, step: Step) -> List<Size> {
-  scene = sights.scene
-  promise = dancing.promise(sights, scene.curtains, step)
   lines = Lines.of(sights)
+  var opening = Opening(sights, step)
+  loop {
+    stops = hide_lamps(sights, step, lines, opening.promise(sights))
+
+    // A curtain that moved for a lamp may have left another as the only one in front of a dancer.
+    // Each round promises more dancing than the last, so they come to an end.
+    if not opening.widen_from(sights, stops) { return stops }
+  }
+}
+
+fn hide_lamps(sights: Sights, step: Step, lines: Lines, promise: Promise) -> List<Size> {
+  scene = sights.scene
   maskers = parallel.filled_by(scene.curtains.size, at => {
     Masker.of(Rail(scene.curtains[at], step), promise.freedoms[at], lines, sights, scene.lamps)
   })

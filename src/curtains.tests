@@ -204,6 +204,16 @@ test "a curtain opens for one dancer, by covering a second that another has to h
   expect suggest_for(scene, 100) == [leg(100, 0, short_track), stuck]
 }
 
+// Both legs hide the first dancer, so neither gains by moving alone, until one goes to the lamp.
+test "a curtain opens for a dancer that another has left to hide a lamp" {
+  (far_track, near_track) = (Track { left: -1000, right: 4000 }, Track { left: -2000, right: 3100 })
+  stuck = leg(1000, 1000, Track { left: 1000, right: 4000 })
+  var scene = one_seat([leg(-1000, 0, far_track), leg(-2000, -1000, near_track), stuck])
+  scene.points.push(Target { name: "", place: Place { x: 6000, y: 5000, z: 0 } })
+  expected: List<Curtain> = [leg(1000, 0, far_track), leg(100, -1000, near_track), stuck]
+  expect suggest_for(scene, 100) == expected and plain_search.suggest(scene, 100) == expected
+}
+
 test "the suggestion is the plain search's" (seed: u64) {
   scene = each(any_theater(seed), cramped_theater(seed))
   expect suggest_for(scene, step) == plain_search.suggest(scene, step)

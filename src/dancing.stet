@@ -4,7 +4,7 @@ import parallel
 import ./beams { Racks }
 import ./cloud { Block, Cloud, each_bit, lanes }
 import ./geometry { Place }
-import ./scene { Curtain, Step }
+import ./scene { Step }
 import ./shadows { Scenery }
 import ./sights { Gaze, Sights }
 import ./slides { Fan, Rail, Reach, Span, Spans }
@@ -17,36 +17,84 @@ pub data Promise {
   see_all_dancing: List<u64>,  // the seats that are promised every point
 }
 
-// Promises the lines to the dancing that are open once each curtain hides as few as it can, without
-// hiding any that's open now.
-pub fn promise(sights: Sights, curtains: [Curtain], step: Step) -> Promise {
-  rails = curtains.map(curtain => Rail(curtain, step))
+// The curtains, placed to hide as few lines to the dancing as they can, without hiding any that's
+// open now. One that can get out of the way altogether has no effect on that, so only the rest,
+// which are *stuck*, are given a stop.
+pub type Opening { rails: List<Rail>, out_of_the_way: List<Freedom>, stuck: List<Stuck> }
+
+// `at` is the curtain's number in the scene, and `allowed` is the stops that hide no open line.
+type Stuck { at: Size, allowed: Freedom, stop: Size }
+
+pub fn Opening.new(sights: Sights, step: Step) -> Opening {
+  rails = sights.scene.curtains.map(curtain => Rail(curtain, step))
   no_curtains = Scenery([])
   out_of_the_way = harmless_stops(sights, no_curtains, rails)
+  var opening = Opening { rails, out_of_the_way, stuck: [] }
+  stuck = List<Size>.filled_by(rails.size, at => at).filter(at => out_of_the_way[at].is_empty())
+  if stuck.is_empty() { return opening }
 
-  // A curtain that can get out of the way altogether has no effect on the promise.
-  var stuck = List<Curtain>()
-  for at, stops in out_of_the_way {
-    if stops.is_empty() { stuck.push(curtains[at]) }
+  // Each starts as if it hung alone, or two that hide the same dancer would wait for each other.
+  allowed = harmless_stops(sights, Scenery.of(sights.scene.curtains), stuck.map(at => rails[at]))
+  for index, at in stuck {
+    stop = least_harmful(sights, no_curtains, rails[at], allowed[index], rails[at].stops.home())
+    opening.stuck.push(Stuck { at, allowed: allowed[index], stop })
   }
 
-  if stuck.is_empty() {
-    return Promise {
-      freedoms: out_of_the_way,
-      see_all_dancing: sights.see_all_dancing(no_curtains),
+  opening.widen(sights)
+  opening
+}
+
+// Moves one stuck curtain at a time, until no move shows more of the dancing.
+fn Opening.widen(edit self, sights: Sights) {
+  var is_widening = true
+  while is_widening {
+    is_widening = false
+    for index in 0..@stuck.size {
+      own = @stuck[index]
+      others = @scenery(sights, @stuck.filter(other => other.at != own.at))
+      stop = least_harmful(sights, others, @rails[own.at], own.allowed, own.stop)
+      if replace(edit @stuck[index].stop, stop) != stop { is_widening = true }
     }
   }
+}
 
-  stuck_rails = stuck.map(curtain => Rail(curtain, step))
-  allowed = harmless_stops(sights, Scenery.of(curtains), stuck_rails)
-  least_in_the_way = Scenery(List.filled_by(stuck.size, at => {
-    stuck[at].at_stop(step, least_harmful(sights, stuck_rails[at], allowed[at])).panel()
-  }))
+// Starts again from these stops, which keep the promise. Returns true if that leads to more
+// dancing.
+pub fn Opening.widen_from(edit self, sights: Sights, stops: [Size]) -> Bool {
+  if @stuck.all(own => own.stop == stops[own.at]) { return false }
+  promised = @count_open_lines(sights)
+  for edit own in @stuck { own.stop = stops[own.at] }
+  @widen(sights)
+  @count_open_lines(sights) > promised
+}
 
-  Promise {
-    freedoms: harmless_stops(sights, least_in_the_way, rails),
-    see_all_dancing: sights.see_all_dancing(least_in_the_way),
+// Promises the lines to the dancing that this opening shows.
+pub fn Opening.promise(self, sights: Sights) -> Promise {
+  in_the_way = @scenery(sights, @stuck)
+  freedoms = if @stuck.is_empty() {
+    @out_of_the_way
+  } else {
+    harmless_stops(sights, in_the_way, @rails)
   }
+
+  Promise { freedoms, see_all_dancing: sights.see_all_dancing(in_the_way) }
+}
+
+fn Opening.scenery(self, sights: Sights, stuck: [Stuck]) -> Scenery {
+  Scenery.of(stuck.map(own => {
+    sights.scene.curtains[own.at].at_stop(@rails[own.at].stops.step, own.stop)
+  }))
+}
+
+fn Opening.count_open_lines(self, sights: Sights) -> Int {
+  in_the_way = @scenery(sights, @stuck)
+  var gaze = Gaze(sights), count = 0
+  for seat in 0..sights.house.size() {
+    gaze.look(sights, seat, in_the_way)
+    count += gaze.open.sum(points => points.count_ones())
+  }
+
+  count
 }
 
 // The seats are dealt into this many shares, for the cores to take.
@@ -166,14 +214,20 @@ fn in_both(some_spans: [Span], others: [Span]) -> Freedom {
   both
 }
 
-// Returns the nearest of the allowed stops that hide the fewest lines.
-fn least_harmful(sights: Sights, rail: Rail, allowed: Freedom) -> Size {
+// Returns the allowed stop that hides the fewest of the lines that are open past `others`. That's
+// `current` unless another hides fewer, and then it's the nearest of those.
+fn least_harmful(
+  sights: Sights,
+  others: Scenery,
+  rail: Rail,
+  allowed: Freedom,
+  current: Size,
+) -> Size {
   candidates = Candidates(rail, allowed)
   by_share = parallel.filled_by(shares, share => {
     var changes = List.filled(rail.stops.count() + 1, 0), gaze = Gaze(sights)
-    no_curtains = Scenery([])
     for seat in share..sights.house.size() by shares {
-      gaze.look(sights, seat, no_curtains)
+      gaze.look(sights, seat, others)
       tally(edit changes, candidates, rail, sights, seat, gaze.open)
     }
 
@@ -188,7 +242,7 @@ fn least_harmful(sights: Sights, rail: Rail, allowed: Freedom) -> Size {
 
   stops =
     allowed.flat_map(span => List<Size>.filled_by(span.end - span.first, at => span.first + at))
-  stops.min_by(stop => (hidden_by_stop[stop], rail.stops.rank(stop)))
+  stops.min_by(stop => (hidden_by_stop[stop], stop != current, rail.stops.rank(stop)))
     else panic("a curtain may stay where it hangs")
 }
 

@@ -49,16 +49,53 @@ fn dancing_hidden(scene: Scene, curtain: Curtain, lines: [Line]) -> Int {
 data Option { curtain: Curtain, travel: Int, hides: List<Bool> }
 
 pub fn suggest(scene: Scene, step: Step) -> List<Curtain> {
-  fixtures = scene.fixtures.map(fixture => fixture.panel)
-  possible = open_lines(scene, fixtures, scene.points)
-  open_now = open_lines(scene, scene.panels(), scene.points)
-  least_in_the_way = scene.curtains.map(curtain => {
-    harmless = stops(curtain, step).filter(stop => dancing_hidden(scene, stop, open_now) == 0)
-    best = harmless.min_by(stop => dancing_hidden(scene, stop, possible))
-    (best else panic("it's harmless where it hangs")).panel()
+  possible = dancing_past(scene, [])
+  open_now = dancing_past(scene, scene.curtains)
+  allowed = scene.curtains.map(curtain => {
+    stops(curtain, step).filter(stop => dancing_hidden(scene, stop, open_now) == 0)
   })
 
-  promised = open_lines(scene, fixtures + least_in_the_way, scene.points)
+  alone = allowed.map(own => least_harmful(scene, own, possible))
+  var promised = dancing_past(scene, widened(scene, allowed, alone))
+  loop {
+    suggested = hide_lamps(scene, step, promised)
+
+    // Look for more dancing from there, with each curtain out of the way that can be.
+    start = List.filled_by(alone.size, at => {
+      if dancing_hidden(scene, alone[at], possible) == 0 { alone[at] } else { suggested[at] }
+    })
+
+    wider = dancing_past(scene, widened(scene, allowed, start))
+    if wider.size == promised.size { return suggested }
+    promised = wider
+  }
+}
+
+fn dancing_past(scene: Scene, curtains: [Curtain]) -> List<Line> {
+  open_lines(scene, Scene { ..scene, curtains }.panels(), scene.points)
+}
+
+fn least_harmful(scene: Scene, allowed: [Curtain], lines: [Line]) -> Curtain {
+  allowed.min_by(stop => dancing_hidden(scene, stop, lines))
+    else panic("it's harmless where it hangs")
+}
+
+// Moves one curtain at a time, for as long as that shows more dancing.
+fn widened(scene: Scene, allowed: [List<Curtain>], start: [Curtain]) -> List<Curtain> {
+  var curtains = copy start
+  for at in 0..curtains.size {
+    lines = dancing_past(scene, curtains[..at] + curtains[at + 1..])
+    best = least_harmful(scene, allowed[at], lines)
+    if dancing_hidden(scene, best, lines) < dancing_hidden(scene, curtains[at], lines) {
+      curtains[at] = best
+    }
+  }
+
+  if curtains == start { curtains } else { widened(scene, allowed, curtains) }
+}
+
+fn hide_lamps(scene: Scene, step: Step, promised: [Line]) -> List<Curtain> {
+  fixtures = scene.fixtures.map(fixture => fixture.panel)
   lamp_lines = open_lines(scene, fixtures, scene.lamps)
   options = scene.curtains.map(curtain => {
     stops(curtain, step)
