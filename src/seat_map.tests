@@ -81,6 +81,24 @@ test "each seat has its color and its reasons, and its number leads to its note"
   }
 }
 
+// Returns where the seat with this title is drawn.
+fn mark_of(map: Str, title: Str) -> Spot {
+  mark = between(map, "<title>{title}\n", "/>")
+  x = between(mark, "cx=\"", "\"").to_int() else panic("a mark has an x")
+  y = between(mark, "cy=\"", "\"").to_int() else panic("a mark has a y")
+  Spot { x, y }
+}
+
+test "a clear box isn't drawn over the restricted one above it" {
+  var scene = theater(0)
+  for (name, z) in [("Upper", 6000), ("Lower", 2000)] {
+    scene.seats.push(Seat { section: "Boxes", name, eye: Place { x: 6000, y: -4000, z } })
+  }
+
+  map = draw(scene, [], Survey.of([View { blocked: [Blocked { point: 0, panel: 0 }] }, View {}]))
+  expect mark_of(map, "Boxes Upper") != mark_of(map, "Boxes Lower")
+}
+
 test "a name can't add markup" {
   var scene = theater(1)
   scene.points[0].name = "<script> & co"
