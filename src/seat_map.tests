@@ -99,6 +99,31 @@ test "a clear box isn't drawn over the restricted one above it" {
   expect mark_of(map, "Boxes Upper") != mark_of(map, "Boxes Lower")
 }
 
+// In tenths of a meter, so that seats often crowd each other.
+type Near = Int where -8 <= it <= 8
+
+test "the middle of each seat's mark is clear of every other, wherever the seats are" (
+  first: (Index, Near, Near),
+  others: List<(Index, Near, Near)>,
+) {
+  var scene = theater(0)
+  for at, (section, x, y) in [first] + others {
+    eye = Place { x: 100 * x, y: 100 * y, z: 1000 * (at % 9) }
+    scene.seats.push(Seat { section: "S{section}", name: "{at}", eye })
+  }
+
+  map = draw(scene, [], Survey.of(scene.seats.map(_ => View {})))
+  radius = between(map.cut_text("Clear</title>").1 else panic("there's a seat"), " r=\"", "\"")
+      .to_int()
+    else panic("a mark has a radius")
+  marks = scene.seats.map(seat => mark_of(map, "{seat.section} {seat.name}"))
+  for at, mark in marks {
+    for other in marks[..at] {
+      expect (mark.x - other.x).pow(2) + (mark.y - other.y).pow(2) > radius.pow(2)
+    }
+  }
+}
+
 test "a name can't add markup" {
   var scene = theater(1)
   scene.points[0].name = "<script> & co"
