@@ -20,5 +20,5 @@
 - The files need at least one seat and one point. A name can't be used twice among the points, the lamps, the panels and curtains, or the seats of one section.
 - A panel with no area, a curtain that starts off its track and a name with a control character are refused.
 - Seats share a note only if they lose the same points to the same panels, and see the same lamps.
-- On the map, a section that would cover an earlier one is moved down the page. A label with no room is left out, and pointing at the thing still shows its name.
+- On the map, a section that would cover an earlier one is moved down the page. A seat that's within about 0.25 m of an earlier one of its section, as seen from above, goes in a further frame with that section's name. A label with no room is left out, and pointing at the thing still shows its name.
 - The map replaces its file, unless that's one of the inputs.

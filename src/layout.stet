@@ -37,44 +37,63 @@ pub fn text_width(text: Str, font_size: Int) -> Int {
 }
 
 pub const section_font_size = 13
+pub const seat_radius = 9
 
-// A section's frame has room for its name at the top. `drop` is how far down the page it was moved.
-pub data Section { name: Text, frame: Frame, drop: Int }
+// Some seats of one section, which are drawn together. The frame has room for the section's name at
+// the top, and `drop` is how far down the page it was moved.
+pub data Tier { section: Text, seats: List<Size>, frame: Frame, drop: Int }
 
-// A circle is above the stalls, so in a true plan it would cover them. This moves each section down
-// the page until it's clear of those before it.
-pub fn sections(seats: [Seat]) -> Map<Text, Section> {
-  var frames = Map<Text, Frame>()
-  for run in seats.chunks_by(seat => seat.section[..]) {
-    edit frame = frames.get_or_insert(run[0].section, spot(run[0].eye).padded(26))
-    for seat in run { frame = frame.joined(spot(seat.eye).padded(26)) }
-  }
+// A circle is above the stalls, and one box may be above another, so in a true plan they would
+// cover each other. This moves each tier down the page until it's clear of those before it.
+pub fn tiers(seats: [Seat]) -> List<Tier> {
+  var by_section = Map<Str, List<Size>>(), placed = List<Tier>()
+  for at, seat in seats { by_section.get_or_insert(seat.section, []).push(at) }
+  for section, own in by_section {
+    var rest = copy own
+    while not rest.is_empty() {
+      tier = take_tier(seats, edit rest)
+      around = frame_around(seats, tier)
+      right = max(around.right, around.left + text_width(section, section_font_size) + 20)
+      var frame = Frame { ..around, top: around.top - section_font_size, right }
+      while placed.first_where(other => other.frame.overlaps(frame)) is some(other) {
+        top = other.frame.bottom + 12
+        frame = Frame { ..frame, top, bottom: top + frame.bottom - frame.top }
+      }
 
-  var placed = Map<Text, Section>(), taken = List<Frame>()
-  for name, around in frames {
-    right = max(around.right, around.left + text_width(name, section_font_size) + 20)
-    var frame = Frame { ..around, top: around.top - section_font_size, right }
-    while taken.first_where(other => other.overlaps(frame)) is some(other) {
-      top = other.bottom + 12
-      frame = Frame { ..frame, top, bottom: top + frame.bottom - frame.top }
+      placed.push(Tier { section, seats: tier, frame, drop: frame.bottom - around.bottom })
     }
-
-    taken.push(frame)
-    placed[name] = Section { name, frame, drop: frame.bottom - around.bottom }
   }
 
   placed
 }
 
-// Returns where each seat is drawn, once its section has been moved.
-pub fn seat_spots(seats: [Seat], placed: Map<Text, Section>) -> List<Spot> {
-  var spots = List<Spot>()
-  spots.reserve_exact(seats.size)
-  for run in seats.chunks_by(seat => seat.section[..]) {
-    drop = placed[run[0].section].drop
-    for seat in run {
-      spots.push(Spot { ..spot(seat.eye), y: spot(seat.eye).y + drop })
+// Takes each seat out of `rest`, unless its mark would cover the middle of one that was taken.
+fn take_tier(seats: [Seat], edit rest: List<Size>) -> List<Size> {
+  var tier = List<Size>(), taken = Taken(frame_around(seats, rest))
+  for at in replace(edit rest, []) {
+    middle = spot(seats[at].eye).padded(seat_radius / 2 + 1)
+    if taken.overlaps(middle) {
+      rest.push(at)
+    } else {
+      taken.add(middle)
+      tier.push(at)
     }
+  }
+
+  tier
+}
+
+fn frame_around(seats: [Seat], chosen: [Size]) -> Frame {
+  var frame = spot(seats[chosen[0]].eye).padded(26)
+  for at in chosen { frame = frame.joined(spot(seats[at].eye).padded(26)) }
+  frame
+}
+
+// Returns where each seat is drawn, once its tier has been moved.
+pub fn seat_spots(seats: [Seat], placed: [Tier]) -> List<Spot> {
+  var spots = seats.map(seat => spot(seat.eye))
+  for tier in placed {
+    for at in tier.seats { spots[at].y += tier.drop }
   }
 
   spots

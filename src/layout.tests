@@ -1,27 +1,37 @@
 type Near = Int where -3000 <= it <= 3000
 type Level = stalls | circle | gallery
 
-test "each seat is inside its section, and no two sections overlap" (
+test "each seat is inside one frame, which has its section's name, and no two frames overlap" (
   places: List<(Level, Near, Near)>,
 ) {
   seats =
     places.map(((level, x, y)) => Seat { section: level.name, name: "", eye: Place { x, y, z: 0 } })
-  placed = sections(seats)
-  for seat in seats {
-    section = placed[seat.section]
-    at = spot(seat.eye)
-    mark = Spot { ..at, y: at.y + section.drop }.padded(10)
-    expect section.frame.joined(mark) == section.frame
-    expect placed.all(
-      (name, other) => name == seat.section or not other.frame.overlaps(section.frame)
-    )
+  placed = tiers(seats)
+  for at, mark in seat_spots(seats, placed) {
+    expect placed.count(tier => tier.seats.has(at)) == 1
+    tier = placed.first_where(tier => tier.seats.has(at)) else panic("it was counted")
+    expect tier.section == seats[at].section and tier.frame.joined(mark.padded(10)) == tier.frame
+    expect mark == Spot { ..spot(seats[at].eye), y: spot(seats[at].eye).y + tier.drop }
   }
+
+  for at, tier in placed {
+    expect not placed[..at].any(other => other.frame.overlaps(tier.frame))
+  }
+}
+
+test "seats that are shoulder to shoulder stay in one frame, whichever way their row runs" {
+  (x, y) = each((400, 0), (0, 400), (283, 283))
+  seats = List.filled_by(21, at => {
+    Seat { section: "Bench", name: "", eye: Place { x: (at - 10) * x, y: (at - 10) * y, z: 0 } }
+  })
+
+  expect tiers(seats).size == 1
 }
 
 test "a section that covers no other stays in its true place" {
   left = Seat { section: "Left box", name: "1", eye: Place { x: -9000, y: -3000, z: 3000 } }
   right = Seat { section: "Right box", name: "1", eye: Place { x: 9000, y: -3000, z: 3000 } }
-  expect sections([left, right]).all((_, section) => section.drop == 0)
+  expect tiers([left, right]).all(tier => tier.drop == 0)
 }
 
 test "labels keep apart, and one that has no room is left out" {

@@ -1,6 +1,6 @@
 // The small parts that a map has thousands of, written straight to a page.
 import markup
-import ./layout { Spot }
+import ./layout { Spot, seat_radius }
 import ./pages { Page }
 import ./views { Verdict }
 
@@ -25,7 +25,9 @@ pub fn add_badge(edit page: Page, at: Spot, verdict: Verdict, note: Size) {
   page.add_int(at.x)
   page.add("\" cy=\"")
   page.add_int(at.y)
-  page.add("\" r=\"9\"/><text class=\"number\" x=\"")
+  page.add("\" r=\"")
+  page.add_int(seat_radius)
+  page.add("\"/><text class=\"number\" x=\"")
   page.add_int(at.x)
   page.add("\" y=\"")
   page.add_int(at.y + font_size / 3)

@@ -37,8 +37,8 @@ pub type Drawing {
 
 // `scene` has the curtains that `survey` was taken with, and `as_hung` has them as they were given.
 pub fn Drawing.new(scene: Scene, as_hung: [Curtain], survey: Survey) -> Drawing {
-  sections = layout.sections(scene.seats)
-  spots = layout.seat_spots(scene.seats, sections)
+  tiers = layout.tiers(scene.seats)
+  spots = layout.seat_spots(scene.seats, tiers)
   var plan = Plan { shapes: "", frame: spot(scene.seats[0].eye).padded(0) }
   var labels = copy plan
   ((_, typesetter), (stage, tooltips)) = parallel.both_complete(
@@ -46,7 +46,7 @@ pub fn Drawing.new(scene: Scene, as_hung: [Curtain], survey: Survey) -> Drawing 
     () => parallel.both_complete(
       () => {
         plan.add_stage(scene, as_hung)
-        plan.add_sections(sections)
+        plan.add_tiers(tiers)
         plan.shapes.xml()
       },
       () => tooltips_for(scene),
@@ -275,12 +275,12 @@ fn Plan.add_labels(edit self, scene: Scene, seat_spots: [Spot]) {
   }
 }
 
-fn Plan.add_sections(edit self, sections: Map<Text, layout.Section>) {
-  for name, section in sections {
-    frame = section.frame
+fn Plan.add_tiers(edit self, tiers: [layout.Tier]) {
+  for tier in tiers {
+    frame = tier.frame
     @frame = @frame.joined(frame)
     @shapes.add("""
-      <rect class="section" x="{frame.left}" y="{frame.top}" width="{frame.right - frame.left}" height="{frame.bottom - frame.top}" rx="8"/><text class="heading" x="{frame.left + 10}" y="{frame.top + 18}">{name}</text>
+      <rect class="section" x="{frame.left}" y="{frame.top}" width="{frame.right - frame.left}" height="{frame.bottom - frame.top}" rx="8"/><text class="heading" x="{frame.left + 10}" y="{frame.top + 18}">{tier.section}</text>
 
       """)
   }

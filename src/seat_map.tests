@@ -140,9 +140,9 @@ test "the map is the plain one, byte for byte" (seed: u64) {
 fn plain_draw(scene: Scene, as_hung: [Curtain], survey: Survey) -> Text {
   var plan = Plan { shapes: "", frame: spot(scene.seats[0].eye).padded(0) }
   plan.add_stage(scene, as_hung)
-  sections = layout.sections(scene.seats)
-  spots = layout.seat_spots(scene.seats, sections)
-  plan.add_sections(sections)
+  tiers = layout.tiers(scene.seats)
+  spots = layout.seat_spots(scene.seats, tiers)
+  plan.add_tiers(tiers)
   plan.add_seats(scene, survey, spots)
   plan.add_labels(scene, spots)
 
