@@ -46,7 +46,7 @@ pub data Tier { section: Text, seats: List<Size>, frame: Frame, drop: Int }
 // A circle is above the stalls, and one box may be above another, so in a true plan they would
 // cover each other. This moves each tier down the page until it's clear of those before it.
 pub fn tiers(seats: [Seat]) -> List<Tier> {
-  var by_section = Map<Str, List<Size>>(), placed = List<Tier>()
+  var by_section = Map<Str, List<Size>>(), placed = List<Tier>(), taken = List<Frame>()
   for at, seat in seats { by_section.get_or_insert(seat.section, []).push(at) }
   for section, own in by_section {
     var rest = copy own
@@ -54,17 +54,26 @@ pub fn tiers(seats: [Seat]) -> List<Tier> {
       tier = take_tier(seats, edit rest)
       around = frame_around(seats, tier)
       right = max(around.right, around.left + text_width(section, section_font_size) + 20)
-      var frame = Frame { ..around, top: around.top - section_font_size, right }
-      while placed.first_where(other => other.frame.overlaps(frame)) is some(other) {
-        top = other.frame.bottom + 12
-        frame = Frame { ..frame, top, bottom: top + frame.bottom - frame.top }
-      }
-
+      frame = drop_clear(Frame { ..around, top: around.top - section_font_size, right }, edit taken)
       placed.push(Tier { section, seats: tier, frame, drop: frame.bottom - around.bottom })
     }
   }
 
   placed
+}
+
+// Moves a frame down until it's clear, and adds it to `taken`. That's in order from the top of the
+// page, so a frame that has been passed can't be met again.
+fn drop_clear(start: Frame, edit taken: List<Frame>) -> Frame {
+  var frame = start
+  for other in taken {
+    if not other.overlaps(frame) { continue }
+    top = other.bottom + 12
+    frame = Frame { ..frame, top, bottom: top + frame.bottom - frame.top }
+  }
+
+  taken.insert(taken.partition_point(other => other.top <= frame.top), frame)
+  frame
 }
 
 // Takes each seat out of `rest`, unless its mark would cover the middle of one that was taken.

@@ -52,3 +52,8 @@ for file in house.csv short.csv; do
   cmp map.svg alone.svg
 done
 grep -q 'Hidden by leg' fast
+
+# If every seat is given the same place, each has a frame of its own on the map.
+awk -F, -v OFS=, '$1 == "seat" { $4 = 0; $5 = -9; $6 = 1 } 1' house.csv > stacked.csv
+timeout 20 "$PROGRAM" stacked.csv --map map.svg > fast
+[ "$(grep -c '<rect class="section"' map.svg)" = 6000 ]
