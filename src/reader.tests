@@ -47,6 +47,11 @@ test "a bad row is refused, with its line and the reason" {
   }
 }
 
+test "a file whose lines end with CR alone isn't taken for one long comment" {
+  var reader = Reader.new()
+  expect reader.add_file("# The scenery\rpanel,wall,-9,0,0,9,0,9\r") fails BadRow { line: 1, .. }
+}
+
 expect read(smallest + "seat,Circle,A1,0,-15,5").seats.size == 2
 expect read("seat,Stalls,A1,0,-5,1") fails Incomplete { message: "the files have no point" }
 expect read("") fails Incomplete { message: "the files have no seat" }
