@@ -52,6 +52,40 @@ test "a file whose lines end with CR alone isn't taken for one long comment" {
   expect reader.add_file("# The scenery\rpanel,wall,-9,0,0,9,0,9\r") fails BadRow { line: 1, .. }
 }
 
+// Whatever an editor may show as the end of a line.
+table Ending          | text: Str  | is_usual: Bool {
+  lf                  | "\n"       | true
+  cr_lf               | "\r\n"     | true
+  cr                  | "\r"       | false
+  next_line           | "\u{85}"   | false
+  line_separator      | "\u{2028}" | false
+  paragraph_separator | "\u{2029}" | false
+}
+
+table Filler       | text: Str {
+  nothing          | ""
+  padding          | ",,,"
+  comment          | "# a note"
+  indented_comment | " \t# a\tcafé's 6\" riser"
+  quoted_comment   | "\"# a note, quoted\",,"
+}
+
+test "every row is read or the file is refused, whatever is between the rows" (
+  gaps: List<(Ending, Filler, Ending)>,
+) {
+  var text: Text = smallest.trim_end()
+  for at, (before, filler, after) in gaps {
+    text.add("{before.text}{filler.text}{after.text}lamp,{at},0,0,0")
+  }
+
+  scene = read(text) catch _ {
+    expect gaps.any(((before, _, after)) => not (before.is_usual and after.is_usual))
+    return
+  }
+
+  expect scene.lamps.size == gaps.size
+}
+
 expect read(smallest + "seat,Circle,A1,0,-15,5").seats.size == 2
 expect read("seat,Stalls,A1,0,-5,1") fails Incomplete { message: "the files have no point" }
 expect read("") fails Incomplete { message: "the files have no seat" }
