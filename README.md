@@ -33,7 +33,7 @@ Each seat is counted in just one row. On the map, a restricted seat has the numb
 It exits with 1 for a mistake in a file, 2 for a wrong option or a file that can't be read, and 3 if the map or the report can't be written. It stops with 101, and writes neither, if its own check finds a fault in the curtain search. Restricted seats aren't an error.
 
 ## The files
-They're CSV with no header, and any row can go in any file, so keep one for the ballet and one for each theater. A line that starts with `#` is a comment.
+They're CSV with no header, in UTF-8, with lines that end in LF or CR LF. Any row can go in any file, so keep one for the ballet and one for each theater. A line that starts with `#` is a comment.
 
 Lengths are in meters, from -500 to 500, with at most three decimals. X runs to the audience's right, Y runs upstage, and Z is the height above the stage.
 

@@ -133,6 +133,11 @@ fn split_plain_line(line: Str, edit cells: List<Str>) -> Bool {
 
 // Returns no cells for a comment, and leaves out the empty ones that a spreadsheet pads rows with.
 fn cells_of(line: Str) -> List<Text> {
+  // An editor shows these as line ends, so a comment that had one could swallow the rows after it.
+  if line.chars.any(c => c is '\r' | '\u{85}' | '\u{2028}' | '\u{2029}') {
+    fail Mistake { message: "a line has to end with LF or CR LF" }
+  }
+
   if line.trim_start().starts_with("#") or line.starts_with("\"#") { return [] }
   rows = csv.rows(line, ',') catch e { fail Mistake { message: "{e.kind.message()}" } }
   var cells: List<Text> = rows.flat_map(row => row.map(cell => copy cell.trim()))
