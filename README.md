@@ -46,10 +46,10 @@ Lengths are in meters, from -500 to 500, with at most three decimals. X runs to 
 | `panel,NAME,X,Y,Z,X,Y,Z,X,Y,Z` | A parallelogram at any slope, by one corner and the two next to it |
 | `curtain,NAME,X,Y,Z,X,Y,Z,X,X` | An upright rectangle where it hangs now, and the two ends of its track, which runs straight across the stage |
 
-Only panels and curtains block a view. To find who loses the feet, add the front of the stage as a panel, as examples/opera-house.csv does.
+Only panels and curtains block a view. To find who loses the feet, add the front of the stage as a panel, as examples/opera-house.csv does. A panel doesn't hide what lies exactly on it, from either side, so put a foot a little above the floor, and a lamp a little behind its wall.
 
 ## How the curtains are chosen
-The dancing comes first. Each curtain gets out of its way as far as it can, without taking any point from a seat that sees it now. One that can't get clear hangs where it hides the fewest lines from a seat to a point, not counting those that are hidden anyway. Among the positions that keep all of that dancing, the search looks for the most clear seats, then the fewest lamps in sight over all the seats, and then the least sliding. It moves one or two curtains at a time until that stops helping, so it may miss a better setting that needs several to move together.
+The dancing comes first. Each curtain gets out of its way as far as it can, without taking any point from a seat that sees it now. One that can't get clear hangs where it hides the fewest lines from a seat to a point, not counting those that are hidden anyway. Among the positions that keep all of that dancing, the search looks for the most clear seats, then the fewest lamps in sight over all the seats, and then the least sliding. It tries every move of one curtain, and some moves of two, until none helps. So it may miss a better setting, for the dancing or for the lamps, that needs two or more to move together. Nothing checks whether a curtain would bump into something on its track.
 
 ## Speed
 On four cores, a tour of 20 theaters takes about 0.6 s, or 30 ms for each, and at most 11 MB. Each has 1,500 to 6,000 seats, 2,000 points, 120 lamps, 206 panels and 16 curtains, and gets its curtains adjusted, its report and its map. About half of that time goes to writing 310 MB of reports and maps, and syncing the maps. A finer `--step` costs little more. `--plain` takes 12 to 48 s for one of these theaters.
@@ -71,7 +71,7 @@ These hold both for the vector version, which runs by default, and for `--plain`
 - A suggested curtain has both edges on its track, and keeps its size, height and angle.
 
 Those rest on these, which are proved too:
-- The test of a line against a panel is exact. It finds a crossing if and only if some spot between the eye and the target is on the panel or its rim, except that a panel seen edge-on hides nothing.
+- The test of a line against a panel is exact. It finds a crossing if and only if some spot between the eye and the target is on the panel or its rim. The line's two ends don't count, and a panel seen edge-on hides nothing.
 - In the views and the counts, neither a box nor 32-bit rounding ever changes that test's answer, anywhere within the 500 m limits.
 - Two opposite corners make an upright rectangle, and a panel's number leads to that panel's name.
 
@@ -85,6 +85,6 @@ That a suggestion never takes a point from a seat that sees it now. The search i
 - That 32-bit rounding never changes which stops the search thinks cross a line. It's compared with whole numbers on 128,000 lines that graze or nearly graze a curtain, at any slope and up to the limits. A slip there could give a worse suggestion or fail the check, but couldn't make a view or a count wrong. `--plain` wouldn't show it, since it shares the search.
 - That both versions group the seats into the same notes, in the same order, and so print the same bytes. They're compared on generated scenes full of grazing lines, and on a house of 6,000 seats.
 - Reading the files, apart from the lengths.
-- The words and marks in the report and the map, and that a name can't add markup. The seats' marks and the notes are compared byte for byte with plain versions, on awkward names.
+- The words and marks in the report and the map, that no seat's mark covers the middle of another, and that a name can't add markup. The seats' marks and the notes are compared byte for byte with plain versions, on awkward names.
 
 The claims on the whole job are in src/assessment.stet, and the terms that they use are in src/views.stet and src/restrictions.stet.
