@@ -1,5 +1,5 @@
 import random
-import ./geometry { Place, max_millimeters }
+import ./geometry { Panel, Place, max_millimeters }
 import ./scene { Curtain, Step, Track }
 
 // Places are drawn from a grid of 7 by 7 by 7, so that many lines graze a rim, end on a panel or
@@ -39,4 +39,11 @@ pub fn Grid.curtain(self, edit rng: random.Rng) -> Curtain {
   }
 
   Curtain.hang("", corner, opposite, track) else panic("it's on its track")
+}
+
+// Returns an upright panel, or one at any slope.
+pub fn Grid.panel(self, edit rng: random.Rng) -> Panel {
+  (corner, second) = (@place(edit rng), @place(edit rng))
+  if rng.below(2) == 0 { return Panel.upright(corner, second) }
+  Panel { corner, along: second, up: @place(edit rng) }
 }

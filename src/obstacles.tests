@@ -1,0 +1,79 @@
+import random
+import ./geometry { Millimeters, Place, max_millimeters }
+import ./grids { Grid }
+import ./plain_obstacles
+import ./scene { Track }
+
+fn at(x: Millimeters, y: Millimeters, z: Millimeters) -> Place { Place { x, y, z } }
+
+fn dot(place: Place) -> Panel { Panel { corner: place, along: place, up: place } }
+
+fn hung(corner: Place, opposite: Place) -> Curtain {
+  Curtain.hang("", corner, opposite, Track { left: -max_millimeters, right: max_millimeters })
+    else panic("it's on its track")
+}
+
+const straight = hung(at(0, 0, 0), at(2000, 0, 8000))
+const angled = hung(at(0, 0, 0), at(2000, 1000, 8000))
+
+// Returns true if the curtain can slide this far to the right, and not a millimeter more.
+fn stops_after(curtain: Curtain, obstacle: Panel, slide: Int) -> Bool {
+  not runs_into(curtain, obstacle, slide) and runs_into(curtain, obstacle, slide + 1)
+}
+
+test "a curtain's edge may touch a wall or a dancer" {
+  wall = Panel.upright(at(3000, -5000, 0), at(3000, 5000, 9000))
+  expect stops_after(each(straight, angled), wall, 1000)
+  expect stops_after(straight, dot(at(3000, 0, 1400)), 1000)
+}
+
+test "a curtain's face may not touch a lamp, a flat that lies along it, or a panel's rim" {
+  flat = Panel.upright(at(1000, 0, 0), at(3000, 1000, 500))
+  end_on = Panel.upright(at(2000, 500, 0), at(9000, 500, 500))
+  expect stops_after(angled, each(dot(at(2000, 500, 1)), flat, end_on), 999)
+}
+
+test "a curtain passes what only meets its rim" {
+  floor = Panel { corner: at(-9000, -9000, 0), along: at(9000, -9000, 0), up: at(-9000, 9000, 0) }
+  expect not runs_into(each(straight, angled), each(floor, dot(at(3000, 0, 8000))), 9000)
+  expect not runs_into(angled, Panel.upright(at(3000, 1000, 0), at(5000, 4000, 2000)), 9000)
+}
+
+test "a curtain stops where a slope rises past its hem" {
+  ramp = Panel {
+    corner: at(3000, -1000, -100),
+    along: at(5000, -1000, 100),
+    up: at(3000, 2000, -100),
+  }
+
+  expect stops_after(each(straight, angled), ramp, 2000)
+}
+
+fn expect_plain(curtain: Curtain, step: Int, stop: Size, obstacle: Panel) {
+  moved = curtain.at_stop(step, stop)
+  expect runs_into(curtain, obstacle, moved.corner.x - curtain.corner.x)
+    == plain_obstacles.runs_into(curtain, moved, obstacle)
+}
+
+test "a curtain runs into just what no plane parts it from, where rims graze" (
+  grid: Grid,
+  seed: u64,
+) {
+  var rng = random.new(seed)
+  for _ in 0..20 {
+    (curtain, step) = (grid.curtain(edit rng), grid.step(edit rng))
+    obstacle = if rng.below(4) == 0 { dot(grid.place(edit rng)) } else { grid.panel(edit rng) }
+    for stop in 0..curtain.stops(step).count() { expect_plain(curtain, step, stop, obstacle) }
+  }
+}
+
+test "nothing overflows when every place is at a limit, or a millimeter from one" (seed: u64) {
+  var rng = random.new(seed)
+  for _ in 0..20 {
+    ends = List.filled_by(15, _ => (max_millimeters - rng.below(2)) * (rng.below(2) * 2 - 1))
+    places = ends.chunks(3).map(end => at(end[0], end[1], end[2]))
+    curtain = hung(places[0], places[1])
+    obstacle = Panel { corner: places[2], along: places[3], up: places[4] }
+    for stop in 0..curtain.stops(400_000).count() { expect_plain(curtain, 400_000, stop, obstacle) }
+  }
+}
