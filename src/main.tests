@@ -132,3 +132,122 @@ test "one ballet gets different curtains in each of the example theaters" with s
     expect hall.contains("left leg 1: slide 0.55 m left")
   })
 }
+
+test "a leg in the opera house stops at a gate" with scenarios {
+  gate = "panel,gate,-6.5,1.5,0,-6.5,2.5,2"
+  files: List<(Str, [u8])> = [("ballet", swan_lake), ("opera", opera_house), ("gate", gate)]
+  scenarios.run(main, autostart: false, files: files, () => {
+    opera = run_command("ballet opera gate").stdout
+    expect opera.contains("left leg 1: slide 1 m right")
+    expect opera.contains("Clear                              0       335")
+  })
+}
+
+fn expect_report(rows: Str, options: Str, expected: Str) {
+  scenarios.run(main, autostart: false, files: [("hall.csv", rows.bytes)], () => {
+    expect run_command("hall.csv {options}") == CommandResult { stdout: expected }
+  })
+}
+
+const small_hall = """
+  seat,Stalls,A1,-4,-8,1
+  seat,Stalls,A2,0,-8,1
+  seat,Stalls,A3,4,-8,1
+  point,the great lift,0,5,2.9
+  lamp,boom,7,5,2
+
+  """
+
+test "a leg stops at a gate, but not at a floor or at a rake that it hangs in" with scenarios {
+  gate = "panel,gate,5.2,1,0,5.2,3,1"
+  floors_and_gate = """
+    panel,floor,-10,0,0,10,0,0,-10,10,0
+    panel,rake,3,1,0,10,1,0,3,3,0.2
+    panel,gate,5.35,1,0,5.35,3,1
+    """
+  expected = """
+    Seats                        As hung  Adjusted
+    Clear                              1         2
+    Lose some dancing                  0         0
+    See a lamp                         2         1
+    Lose dancing and see a lamp        0         0
+
+    Curtains, as the audience sees them:
+       leg: slide 0.65 m left, to hang from x = 5.35 to 7.35
+
+    1. Stalls A1
+       Lamps in sight: boom
+
+    """
+  rows = "{small_hall}curtain,leg,6,2,0,8,2,8,3,10\n{each(gate, floors_and_gate)}"
+  expect_report(rows, each("", "--plain"), expected)
+}
+
+test "a leg doesn't jump a post that's between two of its stops" with scenarios {
+  expected = """
+    Seats                        As hung  Adjusted
+    Clear                              0         0
+    Lose some dancing                  0         0
+    See a lamp                         3         3
+    Lose dancing and see a lamp        0         0
+
+    Curtains, as the audience sees them:
+       leg: leave it, from x = 7 to 9
+
+    1. Stalls A1, A2, A3
+       Lamps in sight: boom
+
+    """
+  rows = "{small_hall}curtain,leg,7,2,0,9,2,8,3,10\npanel,post,6.5,1.9,0,6.5,2.1,0.5"
+  expect_report(rows, "--step 3", expected)
+}
+
+test "a leg isn't sent onto a dancer, nor an angled one past a lamp" with scenarios {
+  dancer = "curtain,leg,6,2,0,8,2,8,3,10\npoint,Odette's entrance,5.8,2,1.4"
+  lamp = """
+    curtain,leg,6,2,0,8,3,8,3,10
+    lamp,shin lamp,6.35,2.5,0.5
+    panel,ground row,3,1.5,0,8,1.5,0.8
+    """
+  expected = """
+    Seats                        As hung  Adjusted
+    Clear                              1         1
+    Lose some dancing                  0         0
+    See a lamp                         2         2
+    Lose dancing and see a lamp        0         0
+
+    Curtains, as the audience sees them:
+       leg: leave it, from x = 6 to 8
+
+    1. Stalls A1, A2
+       Lamps in sight: boom
+
+    """
+  expect_report("{small_hall}{each(dancer, lamp)}", "", expected)
+}
+
+test "a leg that a wall keeps from clearing the dancing hides the least of it" with scenarios {
+  rows = """
+    seat,Stalls,A1,0,-8,1
+    seat,Stalls,A2,4,-8,1
+    seat,Stalls,A3,7,-8,1
+    point,the exit,4,6,1
+    curtain,leg,2.5,2,0,5.5,2,8,2.5,10
+    panel,wall,7.5,0,0,7.5,9,9
+    """
+  expected = """
+    Seats                        As hung  Adjusted
+    Clear                              0         2
+    Lose some dancing                  3         1
+    See a lamp                         0         0
+    Lose dancing and see a lamp        0         0
+
+    Curtains, as the audience sees them:
+       leg: slide 1.55 m right, to hang from x = 4.05 to 7.05
+
+    1. Stalls A3
+       Hidden by leg: the exit
+
+    """
+  expect_report(rows, "", expected)
+}
