@@ -1,6 +1,7 @@
 import random
 import ./geometry { Panel, Place }
 import ./grids { Grid }
+import ./plain_obstacles { can_slide }
 import ./plain_search
 import ./scene { Fixture, Scene, Seat, Target, Track }
 import ./views { View, plain_survey }
@@ -62,6 +63,28 @@ fn cramped_theater(seed: u64) -> Scene {
   scene
 }
 
+// A small theater with a point, a lamp or a low panel at any slope beside each curtain's track.
+fn cluttered_theater(seed: u64) -> Scene {
+  var rng = random.new(seed ^ 1), scene = cramped_theater(seed)
+  scene.curtains = scene.curtains[..2] + any_theater(seed).curtains
+  for curtain in copy scene.curtains {
+    x = between(edit rng, curtain.track.left, curtain.track.right)
+    place = Place { x, y: (curtain.corner.y + curtain.opposite.y) / 2, z: rng.below(3) * 500 }
+    match rng.below(4) {
+      0 => scene.points.push(Target { name: "", place })
+      1 => scene.lamps.push(Target { name: "", place })
+      else => {
+        corner = Place { ..place, y: place.y - 300 }
+        along = Place { x: x + rng.below(500), y: place.y + 300, z: rng.below(500) }
+        up = Place { x: x - rng.below(500), y: corner.y + rng.below(300), z: rng.below(500) }
+        scene.fixtures.push(Fixture { name: "", panel: Panel { corner, along, up } })
+      }
+    }
+  }
+
+  scene
+}
+
 fn suggest_for(scene: Scene, gap: Step) -> List<Curtain> { suggest(Sights(scene), gap) }
 
 fn views_with(scene: Scene, curtains: List<Curtain>) -> List<View> {
@@ -86,8 +109,13 @@ fn lamp_score(seen: [View]) -> (Int, Int) {
   (seen.count(view => view.verdict() == :sees_lamp), seen.sum(view => view.lamps_seen.size))
 }
 
+test "the crew can slide each curtain to its suggested place" (seed: u64) {
+  scene = each(any_theater(seed), cramped_theater(seed), cluttered_theater(seed))
+  for at, moved in suggest_for(scene, step) { expect can_slide(scene, scene.curtains[at], moved) }
+}
+
 test "no seat loses a point that it sees now" (seed: u64) {
-  scene = each(any_theater(seed), cramped_theater(seed))
+  scene = each(any_theater(seed), cramped_theater(seed), cluttered_theater(seed))
   expect sees_as_much(plain_survey(scene), views_with(scene, suggest_for(scene, step)))
 }
 
@@ -107,7 +135,7 @@ test "the check on the search finds a lost point just when the plain views do" (
 }
 
 test "curtains move only to show more dancing or to hide more of the lamps" (seed: u64) {
-  scene = each(any_theater(seed), cramped_theater(seed))
+  scene = each(any_theater(seed), cramped_theater(seed), cluttered_theater(seed))
   suggested = suggest_for(scene, step)
   before = plain_survey(scene)
   after = views_with(scene, suggested)
@@ -117,7 +145,7 @@ test "curtains move only to show more dancing or to hide more of the lamps" (see
 }
 
 test "no move of one curtain shows more dancing and keeps all that's seen now" (seed: u64) {
-  scene = each(any_theater(seed), cramped_theater(seed))
+  scene = each(any_theater(seed), cramped_theater(seed), cluttered_theater(seed))
   suggested = suggest_for(scene, step)
   (before, after) = (plain_survey(scene), views_with(scene, suggested))
   for at, curtain in scene.curtains {
@@ -131,7 +159,7 @@ test "no move of one curtain shows more dancing and keeps all that's seen now" (
 }
 
 test "no move of one curtain hides the lamps better and shows the same dancing" (seed: u64) {
-  scene = each(any_theater(seed), cramped_theater(seed))
+  scene = each(any_theater(seed), cramped_theater(seed), cluttered_theater(seed))
   suggested = suggest_for(scene, step)
   after = views_with(scene, suggested)
   for at, curtain in scene.curtains {
@@ -215,7 +243,7 @@ test "a curtain opens for a dancer that another has left to hide a lamp" {
 }
 
 test "the suggestion is the plain search's" (seed: u64) {
-  scene = each(any_theater(seed), cramped_theater(seed))
+  scene = each(any_theater(seed), cramped_theater(seed), cluttered_theater(seed))
   expect suggest_for(scene, step) == plain_search.suggest(scene, step)
 }
 

@@ -1,6 +1,14 @@
 // Whether a curtain runs into something, worked out another way: it does unless a plane parts them.
 import ./geometry { Offset, Panel, volume }
-import ./scene { Curtain }
+import ./scene { Curtain, Scene }
+
+// Returns true if the way from `hung` to `moved` has nothing in it that the curtain hangs clear of.
+pub fn can_slide(scene: Scene, hung: Curtain, moved: Curtain) -> Bool {
+  places = (scene.points + scene.lamps).map(target => target.place)
+  things = scene.fixtures.map(fixture => fixture.panel)
+    + places.map(place => Panel { corner: place, along: place, up: place })
+  things.all(thing => not runs_into(hung, moved, thing) or runs_into(hung, hung, thing))
+}
 
 // Asks about every instant of the curtain's way from `hung` to `moved`.
 pub fn runs_into(hung: Curtain, moved: Curtain, thing: Panel) -> Bool {

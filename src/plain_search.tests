@@ -1,5 +1,6 @@
 // The curtain search, done plainly: each stop is tried on each line. The fast one has to agree.
 import ./geometry { Panel, Place }
+import ./plain_obstacles { can_slide }
 import ./scene { Curtain, Scene, Step, Target }
 
 // Returns the positions to try, nearest first.
@@ -18,6 +19,11 @@ pub fn stops(curtain: Curtain, step: Step) -> List<Curtain> {
     opposite = Place { ..curtain.opposite, x: curtain.opposite.x + by }
     Curtain.hang(curtain.name, corner, opposite, curtain.track) else panic("it's on its track")
   })
+}
+
+// Returns those that the crew can slide it to.
+pub fn stops_in_reach(scene: Scene, curtain: Curtain, step: Step) -> List<Curtain> {
+  stops(curtain, step).filter(stop => can_slide(scene, curtain, stop))
 }
 
 // A seat and a target.
@@ -52,7 +58,7 @@ pub fn suggest(scene: Scene, step: Step) -> List<Curtain> {
   possible = dancing_past(scene, [])
   open_now = dancing_past(scene, scene.curtains)
   allowed = scene.curtains.map(curtain => {
-    stops(curtain, step).filter(stop => dancing_hidden(scene, stop, open_now) == 0)
+    stops_in_reach(scene, curtain, step).filter(stop => dancing_hidden(scene, stop, open_now) == 0)
   })
 
   alone = allowed.map(own => least_harmful(scene, own, possible))
@@ -98,7 +104,7 @@ fn hide_lamps(scene: Scene, step: Step, promised: [Line]) -> List<Curtain> {
   fixtures = scene.fixtures.map(fixture => fixture.panel)
   lamp_lines = open_lines(scene, fixtures, scene.lamps)
   options = scene.curtains.map(curtain => {
-    stops(curtain, step)
+    stops_in_reach(scene, curtain, step)
       .filter(stop => dancing_hidden(scene, stop, promised) == 0)
       .map(stop => Option {
         curtain: stop,
