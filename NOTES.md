@@ -1,10 +1,7 @@
 # Notes
 
 ## Open questions
-- **May a few seats give up some dancing, so that many lose sight of a lamp?** SPEC.md asks for both, and doesn't rank them. Here the dancing always comes first, so one far side seat can hold a curtain open, even if it's restricted anyway, and the adjusted theater can have fewer clear seats than it had as hung. To see what taking such a seat off sale would gain, leave it out of the file.
-- **Is a seat clear if it sees all the dancing, and also a lamp?** SPEC.md only says what a clear seat must see. Here it isn't clear, since it sees into the wings.
 - **Should a panel hide what lies exactly on it?** A panel has no thickness and no front, so here it doesn't, from either side. So eyes below the stage see a foot at height 0 through a floor panel, and the seat can be marked clear. A lamp that's on the back of a wall is seen through it. If it did, a floor would hide those feet from every seat, unless the files said which side each thing is on.
-- **Must a curtain keep out of the scenery, the other curtains and the dancers' places?** Here only its track limits it. It may be sent through a piece of scenery, or onto a point that has exactly its Y, which still counts as seen. For now, give a shorter track. The alternative is to stop it at whatever it would touch, which needs a clearance from the owner.
 
 ## Rules that must always hold
 1. A seat is marked clear only when every required point is visible from it, and no backstage lamp is.
@@ -13,11 +10,13 @@
 4. A suggestion never takes a point of the dancing from a seat that sees it now.
 5. The seat counts equal the plain version's exactly, even where a line grazes an edge.
 6. The map and the report explain every restricted seat.
+7. The crew can slide every curtain to its suggested place without running it into a fixed panel, a point or a lamp that it was clear of as it hung.
 
 ## Other rules
 - A line that just touches a panel's rim is blocked, so two panels that meet leave no crack.
 - If several panels cross a line, the first in the files is named, and any fixed panel before any curtain.
-- A curtain is tried where it hangs, at each whole step from there, and at both ends of its track.
+- A curtain is tried where it hangs, at each whole step from there, and at both ends of its track. So one that's stopped by something stops at the last whole step, which may leave a gap.
+- The dancing outranks the lamps, even where that leaves fewer clear seats than as hung. One far side seat can hold a curtain open, even if it's restricted anyway.
 - The files need at least one seat and one point. A name can't be used twice among the points, the lamps, the panels and curtains, or the seats of one section.
 - A panel with no area, a curtain that starts off its track and a name with a control character are refused.
 - Seats share a note only if they lose the same points to the same panels, and see the same lamps.

@@ -49,7 +49,12 @@ Lengths are in meters, from -500 to 500, with at most three decimals. X runs to 
 Only panels and curtains block a view. To find who loses the feet, add the front of the stage as a panel, as examples/opera-house.csv does. A panel doesn't hide what lies exactly on it, from either side, so put a foot a little above the floor, and a lamp a little behind its wall.
 
 ## How the curtains are chosen
-The dancing comes first. Each curtain gets out of its way as far as it can, without taking any point from a seat that sees it now. One that can't get clear hangs where it hides the fewest lines from a seat to a point, not counting those that are hidden anyway. Among the positions that keep all of that dancing, the search looks for the most clear seats, then the fewest lamps in sight over all the seats, and then the least sliding. It tries every move of one curtain, and some moves of two, until none helps. So it may miss a better setting, for the dancing or for the lamps, that needs two or more to move together. Nothing checks whether a curtain would bump into something on its track.
+A position is suggested only if the crew can slide the curtain there, without running it into a fixed panel, a point or a lamp, even for an instant. It runs into a thing when any spot of that thing, its rim included, is strictly inside the curtain's rim. That rule has these limits:
+- There's no clearance. A floor under the hem, or a wall that the edge just touches, isn't run into. A point or a lamp has no size, so a straight curtain passes one that's a millimeter upstage of it. To keep a curtain farther off, add a panel or give a shorter track.
+- A thing that a curtain already runs into as it hangs, such as a raked floor, doesn't limit that curtain at all.
+- Curtains don't limit each other.
+
+The dancing comes first. Each curtain gets out of its way as far as it can, without taking any point from a seat that sees it now. One that can't get clear, because its track is too short or something is in its way, hangs where it hides the fewest lines from a seat to a point, not counting those that are hidden anyway. Among the positions that keep all of that dancing, the search looks for the most clear seats, then the fewest lamps in sight over all the seats, and then the least sliding. It tries every move of one curtain, and some moves of two, until none helps. So it may miss a better setting, for the dancing or for the lamps, that needs two or more to move together.
 
 ## Speed
 On four cores, a tour of 20 theaters takes about 0.6 s, or 30 ms for each, and at most 11 MB. Each has 1,500 to 6,000 seats, 2,000 points, 120 lamps, 206 panels and 16 curtains, and gets its curtains adjusted, its report and its map. About half of that time goes to writing 310 MB of reports and maps, and syncing the maps. A finer `--step` costs little more. `--plain` takes 12 to 48 s for one of these theaters.

@@ -1,10 +1,12 @@
-// Chooses where each curtain should hang. The dancing comes first, which leaves each curtain some
-// of its stops, and the lamps then decide among those.
+// Chooses where each curtain should hang, among the stops that the crew can slide it to. The
+// dancing comes first, which leaves each curtain some of those, and the lamps then decide among
+// them.
 import parallel
 import ./dancing { Opening, Promise }
 import ./harm { takes_dancing }
 import ./lamp_lines { Lines, Masker }
 import ./masking
+import ./obstacles { obstacles_in, stops_in_reach }
 import ./scene { Curtain, Step, is_slid }
 import ./sights { Sights }
 import ./slides { Rail }
@@ -27,8 +29,10 @@ pub fn suggest(sights: Sights, step: Step) -> List<Curtain> {
   )
 
   as_hung = sights.scene.curtains[..]
-  chosen = choose(sights, step)
-  suggested = List.filled_by(as_hung.size, at => as_hung[at].at_stop(step, chosen[at]))
+  obstacles = obstacles_in(sights.scene)
+  stops = parallel.map(as_hung, curtain => stops_in_reach(curtain, step, obstacles))
+  chosen = choose(sights, List.filled_by(as_hung.size, at => Rail(as_hung[at], stops[at])))
+  suggested = List.filled_by(as_hung.size, at => as_hung[at].at_stop(stops[at], chosen[at]))
 
   // The search isn't proved, so its answer is put to a check that is.
   if takes_dancing(sights, suggested) { panic("the search took a point from a seat that sees it") }
@@ -36,11 +40,11 @@ pub fn suggest(sights: Sights, step: Step) -> List<Curtain> {
 }
 
 // Returns a stop for each curtain.
-fn choose(sights: Sights, step: Step) -> List<Size> {
+fn choose(sights: Sights, rails: [Rail]) -> List<Size> {
   lines = Lines.of(sights)
-  var opening = Opening(sights, step)
+  var opening = Opening(sights, rails)
   loop {
-    stops = hide_lamps(sights, step, lines, opening.promise(sights))
+    stops = hide_lamps(sights, rails, lines, opening.promise(sights))
 
     // A curtain that moved for a lamp may have left another as the only one in front of a dancer.
     // Each round promises more dancing than the last, so they come to an end.
@@ -48,10 +52,9 @@ fn choose(sights: Sights, step: Step) -> List<Size> {
   }
 }
 
-fn hide_lamps(sights: Sights, step: Step, lines: Lines, promise: Promise) -> List<Size> {
-  scene = sights.scene
-  maskers = parallel.filled_by(scene.curtains.size, at => {
-    Masker.of(Rail(scene.curtains[at], step), promise.freedoms[at], lines, sights, scene.lamps)
+fn hide_lamps(sights: Sights, rails: [Rail], lines: Lines, promise: Promise) -> List<Size> {
+  maskers = parallel.filled_by(rails.size, at => {
+    Masker.of(rails[at], promise.freedoms[at], lines, sights, sights.scene.lamps)
   })
 
   masking.best_stops(maskers, lines, promise.see_all_dancing)

@@ -128,8 +128,11 @@ test "no seat loses a point that it sees now, with many blocks of seats or of po
 test "the check on the search finds a lost point just when the plain views do" (seed: u64) {
   var rng = random.new(seed)
   scene = any_theater(seed, seat_count: 1 + rng.below(70))
-  moved =
-    scene.curtains.map(curtain => curtain.at_stop(step, rng.below(curtain.stops(step).count())))
+  moved = scene.curtains.map(curtain => {
+    stops = curtain.stops(step)
+    curtain.at_stop(stops, rng.below(stops.count()))
+  })
+
   expect takes_dancing(Sights(scene), moved)
     == not sees_as_much(plain_survey(scene), views_with(scene, moved))
 }
@@ -149,7 +152,7 @@ test "no move of one curtain shows more dancing and keeps all that's seen now" (
   suggested = suggest_for(scene, step)
   (before, after) = (plain_survey(scene), views_with(scene, suggested))
   for at, curtain in scene.curtains {
-    for stop in plain_search.stops(curtain, step) {
+    for stop in plain_search.stops_in_reach(scene, curtain, step) {
       var moved = copy suggested
       moved[at] = stop
       other = views_with(scene, moved)
@@ -163,7 +166,7 @@ test "no move of one curtain hides the lamps better and shows the same dancing" 
   suggested = suggest_for(scene, step)
   after = views_with(scene, suggested)
   for at, curtain in scene.curtains {
-    for stop in plain_search.stops(curtain, step) {
+    for stop in plain_search.stops_in_reach(scene, curtain, step) {
       var moved = copy suggested
       moved[at] = stop
       other = views_with(scene, moved)
@@ -178,7 +181,7 @@ test "if every curtain can get out of the dancers' way, they all do" (seed: u64)
   scene = any_theater(seed)
   bare = blocked_lines(views_with(scene, []))
   if scene.curtains.all(
-    curtain => plain_search.stops(curtain, step)
+    curtain => plain_search.stops_in_reach(scene, curtain, step)
       .any(stop => blocked_lines(views_with(scene, [stop])) == bare)
   ) {
     expect blocked_lines(views_with(scene, suggest_for(scene, step))) == bare

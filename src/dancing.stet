@@ -4,7 +4,6 @@ import parallel
 import ./beams { Racks }
 import ./cloud { Block, Cloud, each_bit, lanes }
 import ./geometry { Place }
-import ./scene { Step }
 import ./shadows { Scenery }
 import ./sights { Gaze, Sights }
 import ./slides { Fan, Rail, Reach, Span, Spans }
@@ -25,8 +24,7 @@ pub type Opening { rails: List<Rail>, out_of_the_way: List<Freedom>, stuck: List
 // `at` is the curtain's number in the scene, and `allowed` is the stops that hide no open line.
 type Stuck { at: Size, allowed: Freedom, stop: Size }
 
-pub fn Opening.new(sights: Sights, step: Step) -> Opening {
-  rails = sights.scene.curtains.map(curtain => Rail(curtain, step))
+pub fn Opening.new(sights: Sights, rails: [Rail]) -> Opening {
   no_curtains = Scenery([])
   out_of_the_way = harmless_stops(sights, no_curtains, rails)
   var opening = Opening { rails, out_of_the_way, stuck: [] }
@@ -82,7 +80,7 @@ pub fn Opening.promise(self, sights: Sights) -> Promise {
 
 fn Opening.scenery(self, sights: Sights, stuck: [Stuck]) -> Scenery {
   Scenery.of(stuck.map(own => {
-    sights.scene.curtains[own.at].at_stop(@rails[own.at].stops.step, own.stop)
+    sights.scene.curtains[own.at].at_stop(@rails[own.at].stops, own.stop)
   }))
 }
 

@@ -1,7 +1,48 @@
-// Finds what a curtain would run into as it slides.
+// Finds how far the crew can slide a curtain before it runs into something.
 import ./bands { Band, have_common_spot }
 import ./geometry { Offset, Panel }
-import ./scene { Curtain }
+import ./scene { Curtain, Room, Scene, Step, Stops, Target }
+
+// Returns the fixed panels, the points and the lamps. Curtains don't limit each other.
+pub fn obstacles_in(scene: Scene) -> List<Panel> {
+  scene.fixtures.map(fixture => fixture.panel)
+    + scene.points.map(as_panel)
+    + scene.lamps.map(as_panel)
+}
+
+fn as_panel(target: Target) -> Panel {
+  Panel { corner: target.place, along: target.place, up: target.place }
+}
+
+// Returns the curtain's stops, less any that it would run into something at, or on the way to.
+// What it already runs into as it hangs doesn't count.
+pub fn stops_in_reach(curtain: Curtain, step: Step, obstacles: [Panel]) -> Stops {
+  var stops = curtain.stops(step)
+  for obstacle in obstacles {
+    if runs_into(curtain, obstacle, 0) { continue }
+    stops.room_left = room_before(curtain, obstacle, -1, stops.room_left, step)
+    stops.room_right = room_before(curtain, obstacle, 1, stops.room_right, step)
+  }
+
+  stops
+}
+
+// Returns all of the room to one side if the obstacle isn't in it, and otherwise the whole steps
+// that stay clear of it. `side` is -1 for the left, and 1 for the right.
+fn room_before(curtain: Curtain, obstacle: Panel, side: Int, room: Room, step: Step) -> Room {
+  if not runs_into(curtain, obstacle, side * room) { return room }
+  var clear = 0, blocked = room.ceil_div(step)
+  while blocked - clear > 1 {
+    middle = (clear + blocked) / 2
+    if runs_into(curtain, obstacle, side * middle * step) {
+      blocked = middle
+    } else {
+      clear = middle
+    }
+  }
+
+  clear * step
+}
 
 // Returns true if a spot of the obstacle, rim included, is strictly inside the curtain's rim at any
 // instant as it slides this far to the right. A slide of 0 asks about where it hangs.

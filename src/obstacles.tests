@@ -2,7 +2,8 @@ import random
 import ./geometry { Millimeters, Place, max_millimeters }
 import ./grids { Grid }
 import ./plain_obstacles
-import ./scene { Track }
+import ./plain_search
+import ./scene { Fixture, Track }
 
 fn at(x: Millimeters, y: Millimeters, z: Millimeters) -> Place { Place { x, y, z } }
 
@@ -50,7 +51,7 @@ test "a curtain stops where a slope rises past its hem" {
 }
 
 fn expect_plain(curtain: Curtain, step: Int, stop: Size, obstacle: Panel) {
-  moved = curtain.at_stop(step, stop)
+  moved = curtain.at_stop(curtain.stops(step), stop)
   expect runs_into(curtain, obstacle, moved.corner.x - curtain.corner.x)
     == plain_obstacles.runs_into(curtain, moved, obstacle)
 }
@@ -76,4 +77,19 @@ test "nothing overflows when every place is at a limit, or a millimeter from one
     obstacle = Panel { corner: places[2], along: places[3], up: places[4] }
     for stop in 0..curtain.stops(400_000).count() { expect_plain(curtain, 400_000, stop, obstacle) }
   }
+}
+
+test "the stops in reach are the plain search's, where rims graze" (grid: Grid, seed: u64) {
+  var rng = random.new(seed)
+  (curtain, step) = (grid.curtain(edit rng), grid.step(edit rng))
+  scene = Scene {
+    points: List.filled_by(8, _ => Target { name: "", place: grid.place(edit rng) }),
+    lamps: List.filled_by(8, _ => Target { name: "", place: grid.place(edit rng) }),
+    fixtures: List.filled_by(rng.below(8), _ => Fixture { name: "", panel: grid.panel(edit rng) }),
+    curtains: [curtain, grid.curtain(edit rng)],
+  }
+
+  stops = stops_in_reach(curtain, step, obstacles_in(scene))
+  expect List.filled_by(stops.count(), stop => curtain.at_stop(stops, stop))
+    == plain_search.stops_in_reach(scene, curtain, step).sorted_by(stop => stop.corner.x)
 }

@@ -47,17 +47,23 @@ pub spec fn is_slid(curtain: Curtain, original: Curtain) -> Bool {
 pub type Step = Millimeters where it > 0
 
 // The positions to try a curtain at, numbered from left to right: where it hangs, each whole number
-// of steps from there, and both ends of the track.
+// of steps from there, and both ends of the room that it has.
 pub data Stops { room_left: Room, room_right: Room, step: Step }
 
-type Room = Int where 0 <= it <= 2 * max_millimeters
+pub type Room = Int where 0 <= it <= 2 * max_millimeters
 
+// Returns the stops on the whole track, whatever is in the way.
 pub fn Curtain.stops(self, step: Step) -> Stops {
   Stops {
     room_left: min(@corner.x, @opposite.x) - @track.left,
     room_right: @track.right - max(@corner.x, @opposite.x),
     step,
   }
+}
+
+pub fn Stops.are_on_track(self, curtain: Curtain) -> Bool {
+  whole = curtain.stops(@step)
+  @room_left <= whole.room_left and @room_right <= whole.room_right
 }
 
 // Returns the stop where the curtain hangs now.
@@ -80,18 +86,19 @@ pub fn Stops.count_below(self, slide: Int) -> Size {
 pub fn Stops.rank(self, stop: Size) -> (Int, Size) { (@slide(stop).abs(), stop) }
 
 // The first stop to try, which is the one that ranks best, is where the curtain hangs.
-pub proof fn home_comes_first(curtain: Curtain, step: Step, other: Size) {
-  spec stops = curtain.stops(step)
-  claim stops.home() < stops.count() and curtain.at_stop(step, stops.home()) == curtain
+pub proof fn home_comes_first(curtain: Curtain, stops: Stops, other: Size) {
+  require stops.are_on_track(curtain)
+  claim stops.home() < stops.count() and curtain.at_stop(stops, stops.home()) == curtain
   claim if other < stops.count() and other != stops.home() {
     stops.rank(stops.home()) < stops.rank(other)
   }
 }
 
-pub fn Curtain.at_stop(self, step: Step, stop: Size) -> Curtain {
-  claim is_slid(result, self) and result.corner.x == @corner.x + @stops(step).slide(stop)
+pub fn Curtain.at_stop(self, stops: Stops, stop: Size) -> Curtain {
+  require stops.are_on_track(self)
+  claim is_slid(result, self) and result.corner.x == @corner.x + stops.slide(stop)
 
-  @slid(@stops(step).slide(stop))
+  @slid(stops.slide(stop))
 }
 
 fn Curtain.slid(self, by: Int) -> Curtain {

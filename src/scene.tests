@@ -3,7 +3,7 @@ import ./plain_search
 fn nearest_first(curtain: Curtain, step: Step) -> List<Curtain> {
   stops = curtain.stops(step)
   numbers = List<Size>.filled_by(stops.count(), stop => stop).sorted_by(stop => stops.rank(stop))
-  numbers.map(stop => curtain.at_stop(step, stop))
+  numbers.map(stop => curtain.at_stop(stops, stop))
 }
 
 test "a curtain stops at each step, and at both ends of its track" {

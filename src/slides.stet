@@ -9,7 +9,7 @@ import ./cloud {
   rounding_allowance,
 }
 import ./geometry { Panel, Place }
-import ./scene { Curtain, Step, Stops }
+import ./scene { Curtain, Stops }
 
 // The stops from `first` up to, but not including, `end`.
 pub data Span { first: Size, end: Size }
@@ -29,11 +29,10 @@ pub type Rail {
 // Stops, in F32.
 type Scale { leftmost: F32, rightmost: F32, home: F32, count: F32, per_millimeter: F32 }
 
-pub fn Rail.new(curtain: Curtain, step: Step) -> Rail {
+pub fn Rail.new(curtain: Curtain, stops: Stops) -> Rail {
   (a, b) = (curtain.corner, curtain.opposite)
   front = Place { ..if a.y <= b.y { a } else { b }, z: min(a.z, b.z) }
   back = Place { ..if a.y <= b.y { b } else { a }, z: max(a.z, b.z) }
-  stops = curtain.stops(step)
   Rail {
     stops,
     front,
@@ -46,7 +45,7 @@ pub fn Rail.new(curtain: Curtain, step: Step) -> Rail {
       rightmost: F32(stops.room_right),
       home: F32(stops.home()),
       count: F32(stops.count()),
-      per_millimeter: 1.0 / F32(step),
+      per_millimeter: 1.0 / F32(stops.step),
     },
   }
 }

@@ -1,12 +1,13 @@
 import random
 import ./geometry { max_millimeters }
 import ./grids { Grid }
-import ./scene { Track }
+import ./scene { Step, Track }
 
 fn tried_span(curtain: Curtain, step: Step, eye: Place, target: Place) -> Span? {
+  stops = curtain.stops(step)
   crossing = List<Size>
-    .filled_by(curtain.stops(step).count(), stop => stop)
-    .filter(stop => curtain.at_stop(step, stop).panel().crosses(eye, target))
+    .filled_by(stops.count(), stop => stop)
+    .filter(stop => curtain.at_stop(stops, stop).panel().crosses(eye, target))
   span = Span { first: try crossing.first(), end: try crossing.last() + 1 }
   if span.end - span.first != crossing.size { panic("the stops that cross a line have a gap") }
   span
@@ -18,7 +19,7 @@ test "a span has just the stops that cross the line, where lines graze edges" (
 ) {
   var rng = random.new(seed)
   (curtain, step, light) = (grid.curtain(edit rng), grid.step(edit rng), grid.place(edit rng))
-  rail = Rail(curtain, step)
+  rail = Rail(curtain, curtain.stops(step))
   cloud = Cloud(List.filled_by(1 + rng.below(block_size), _ => grid.place(edit rng)))
   spans = rail.spans(light, cloud, 0, cloud.full[0])
   for lane in 0..cloud.size() {
@@ -31,7 +32,7 @@ test "a span has just the stops that cross the line, where lines graze edges" (
 test "the quick tests pass over no line that a curtain crosses" (grid: Grid, seed: u64) {
   var rng = random.new(seed)
   (curtain, step, light) = (grid.curtain(edit rng), grid.step(edit rng), grid.place(edit rng))
-  rail = Rail(curtain, step)
+  rail = Rail(curtain, curtain.stops(step))
   for _ in 0..30 {
     cloud = Cloud(List.filled_by(1 + rng.below(2), _ => grid.place(edit rng)))
     span = rail.exact_span(light, cloud.place(0)) else continue
@@ -57,7 +58,8 @@ test "nothing overflows when every place is at a limit" (seed: u64) {
   track = Track { left: -max_millimeters, right: max_millimeters }
   curtain = Curtain.hang("", limit(edit rng), limit(edit rng), track) else panic("it fits")
   (eye, target) = (limit(edit rng), limit(edit rng))
-  expect Rail(curtain, 100_000).exact_span(eye, target) == tried_span(curtain, 100_000, eye, target)
+  expect Rail(curtain, curtain.stops(100_000)).exact_span(eye, target)
+    == tried_span(curtain, 100_000, eye, target)
 }
 
 // Lines from one light that all pass through a spot on a curtain's rim at one of its stops, or miss
@@ -117,9 +119,13 @@ fn Grazing.new(edit rng: random.Rng) -> Grazing {
   past = any_coordinate(edit rng, corner.z)
   is_partway = (past - corner.z).sign() != (opposite.z - corner.z).sign()
   track = Track { left: -max_millimeters, right: max_millimeters }
-  curtain =
-    Curtain.hang("", if is_partway { Place { ..corner, z: past } } else { corner }, opposite, track)
-  Grazing { rail: Rail(curtain else panic("it fits"), step), light, targets }
+  curtain = Curtain.hang(
+    "",
+    if is_partway { Place { ..corner, z: past } } else { corner },
+    opposite,
+    track,
+  ) else panic("it fits")
+  Grazing { rail: Rail(curtain, curtain.stops(step)), light, targets }
 }
 
 fn strides_from(start: Place, stride: Place, count: Int) -> Place {
