@@ -251,3 +251,40 @@ test "a leg that a wall keeps from clearing the dancing hides the least of it" w
     """
   expect_report(rows, "", expected)
 }
+
+// The first seat's eyes are below the stage. No seat is behind the backcloth.
+const high_stage = """
+  seat,Stalls,A1,0,-3,-0.2
+  seat,Circle,A1,0,-12,4
+  panel,floor,-10,0,0,10,0,0,-10,10,0
+  panel,backcloth,-9,10,0,9,10,9
+  point,the moon,2,10,6
+
+  """
+
+test "a foot on a floor that a seat is below is refused, with any options" with scenarios {
+  rows = "{high_stage}point,pointe work,0,4,0"
+  stderr = "sightlines: the point \"pointe work\" lies on the panel \"floor\", which has seats on "
+    + "both sides. Move the point a little off the panel\n"
+  options = each("", "--keep-curtains", "--plain", "--step 1")
+  scenarios.run(main, autostart: false, files: [("hall.csv", rows.bytes)], () => {
+    expect run_command("hall.csv --map map.svg {options}") == CommandResult { exit_code: 1, stderr }
+    expect read_file("map.svg") is none
+  })
+}
+
+test "a foot just above the floor is hidden from below, and a moon on the backcloth isn't"
+    with scenarios {
+  expected = """
+    Seats                        As hung
+    Clear                              1
+    Lose some dancing                  1
+    See a lamp                         0
+    Lose dancing and see a lamp        0
+
+    1. Stalls A1
+       Hidden by floor: pointe work
+
+    """
+  expect_report("{high_stage}point,pointe work,0,4,0.001", "", expected)
+}
