@@ -1,3 +1,7 @@
+import random
+import ./geometry { Offset, volume }
+import ./grids { Grid }
+
 const smallest = "seat,Stalls,A1,0,-5,1\npoint,feet,0,4,0.05\n"
 
 fn read(text: Str) -> Scene {
@@ -114,4 +118,54 @@ test "a name is refused only if another of its sort has it" {
   ] {
     expect read(others + row) fails BadRow { line: 5, message }
   }
+}
+
+fn cells(places: [Place]) -> Text {
+  places.flat_map(place => [place.x, place.y, place.z].map(meters.show)).join(",")
+}
+
+// Returns true if the place is in the panel's plane, and between each pair of opposite edges.
+fn is_on(panel: Panel, place: Place) -> Bool {
+  (along, up, way) =
+    (panel.corner.to(panel.along), panel.corner.to(panel.up), panel.corner.to(place))
+  volume(along, up, way) == 0 and [(along, up), (up, along)].all(((edge, other)) => {
+    share = dot(way, edge) * dot(other, other) - dot(way, other) * dot(edge, other)
+    0 <= share <= dot(edge, edge) * dot(other, other) - dot(edge, other) * dot(edge, other)
+  })
+}
+
+fn dot(a: Offset, b: Offset) -> i128 { a.x * b.x + a.y * b.y + a.z * b.z }
+
+// Returns true if one seat would have to look through the panel to see what's on another's side.
+fn parts_seats(panel: Panel, eyes: [Place]) -> Bool {
+  (along, up) = (panel.corner.to(panel.along), panel.corner.to(panel.up))
+  sides = eyes.map(eye => volume(along, up, panel.corner.to(eye)).sign())
+  sides.has(1) and sides.has(-1)
+}
+
+test "files are refused just when a point on a panel could be seen through it" (
+  grid: Grid,
+  seed: u64,
+) {
+  var rng = random.new(seed), text = ""
+  eyes = List.filled_by(1 + rng.below(3), _ => grid.place(edit rng))
+  points = List.filled_by(1 + rng.below(30), _ => grid.place(edit rng))
+  panels =
+    List.filled_by(rng.below(12), _ => grid.panel(edit rng)).filter(panel => panel.has_area())
+  for at, eye in eyes { text.add("seat,Stalls,{at},{cells([eye])}\n") }
+  for at, point in points { text.add("point,{at},{cells([point])}\n") }
+  for at, panel in panels {
+    text.add("panel,{at},{cells([panel.corner, panel.along, panel.up])}\n")
+    text.add("lamp,{at},{cells([panel.corner])}\n")
+  }
+
+  for number, point in points {
+    at = panels.find_where(panel => is_on(panel, point) and parts_seats(panel, eyes)) else continue
+    message = "the point \"{number}\" lies on the panel \"{at}\", which has seats on both sides. "
+      + "Move the point a little off the panel"
+    expect read(text) fails Incomplete { message }
+    return
+  }
+
+  expect read(text).points.size == points.size
 }
