@@ -1,7 +1,7 @@
 # Notes
 
 ## Open questions
-- **Should a panel hide what lies exactly on it?** A panel has no thickness and no front, so here it doesn't, from either side. So eyes below the stage see a foot at height 0 through a floor panel, and the seat can be marked clear. A lamp that's on the back of a wall is seen through it. If it did, a floor would hide those feet from every seat, unless the files said which side each thing is on.
+None.
 
 ## Rules that must always hold
 1. A seat is marked clear only when every required point is visible from it, and no backstage lamp is.
@@ -11,6 +11,7 @@
 5. The seat counts equal the plain version's exactly, even where a line grazes an edge.
 6. The map and the report explain every restricted seat.
 7. The crew can slide every curtain to its suggested place without running it into a fixed panel, a point or a lamp that it was clear of as it hung.
+8. No report is made from files in which a point lies on a fixed panel that has seats on both sides.
 
 ## Other rules
 - A line that just touches a panel's rim is blocked, so two panels that meet leave no crack.

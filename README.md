@@ -46,7 +46,12 @@ Lengths are in meters, from -500 to 500, with at most three decimals. X runs to 
 | `panel,NAME,X,Y,Z,X,Y,Z,X,Y,Z` | A parallelogram at any slope, by one corner and the two next to it |
 | `curtain,NAME,X,Y,Z,X,Y,Z,X,X` | An upright rectangle where it hangs now, and the two ends of its track, which runs straight across the stage |
 
-Only panels and curtains block a view. To find who loses the feet, add the front of the stage as a panel, as examples/opera-house.csv does. A panel doesn't hide what lies exactly on it, from either side, so put a foot a little above the floor, and a lamp a little behind its wall.
+Only panels and curtains block a view. To find who loses the feet, add the front of the stage as a panel, as examples/opera-house.csv does.
+
+A panel doesn't hide what lies exactly on it, and the files don't say which side of it a point is on. So they're refused if a point lies on a fixed panel or its rim, and there are seats strictly on each side of that panel's plane, as with a foot at height 0 and eyes below the stage. Move the point a little off the panel, on the side where it belongs. These aren't refused, and the panel doesn't hide them from either side:
+- A point on a panel that has no seats on one side, such as a moon on the backcloth.
+- A lamp on any panel, so put one a little behind its wall.
+- A point on a curtain.
 
 ## How the curtains are chosen
 A position is suggested only if the crew can slide the curtain there, without running it into a fixed panel, a point or a lamp, even for an instant. It runs into a thing when any spot of that thing, its rim included, is strictly inside the curtain's rim. That rule has these limits:

@@ -10,7 +10,7 @@ import system
 import ./assessment { Assessment, assess, plain_assess }
 import ./geometry { max_millimeters }
 import ./meters { Meters }
-import ./reader { BadRow, Incomplete, Reader }
+import ./reader { BadRow, BadScene, Reader }
 import ./report
 import ./scene { Curtain, Scene, Step }
 import ./seat_map { Drawing }

@@ -4,10 +4,11 @@ import ./fingerprints { Fingerprints, mix_bytes }
 import ./geometry { Millimeters, Panel, Place, max_millimeters }
 import ./meters
 import ./scene { Curtain, Fixture, Scene, Seat, Target, Track }
+import ./sides { first_doubt }
 
-// A row that can't be used, or what a whole scene lacks.
+// A row that can't be used, or what's wrong with the rows as a whole.
 pub data BadRow { line: Int, message: Text }
-pub data Incomplete { message: Text }
+pub data BadScene { message: Text }
 
 type Mistake { message: Text }
 
@@ -39,10 +40,18 @@ pub fn Reader.add_file(edit self, text: Str) {
 }
 
 pub fn Reader.finish(take self) -> Scene {
-  if @scene.seats.is_empty() { fail Incomplete { message: "the files have no seat" } }
+  if @scene.seats.is_empty() { fail BadScene { message: "the files have no seat" } }
 
   // With nothing to see, every seat would pass.
-  if @scene.points.is_empty() { fail Incomplete { message: "the files have no point" } }
+  if @scene.points.is_empty() { fail BadScene { message: "the files have no point" } }
+  if first_doubt(@scene) is some(doubt) {
+    (point, panel) = (@scene.points[doubt.point].name, @scene.fixtures[doubt.fixture].name)
+    fail BadScene {
+      message: "the point \"{point}\" lies on the panel \"{panel}\", which has seats on both sides. "
+        + "Move the point a little off the panel",
+    }
+  }
+
   @scene
 }
 

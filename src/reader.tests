@@ -91,8 +91,8 @@ test "every row is read or the file is refused, whatever is between the rows" (
 }
 
 expect read(smallest + "seat,Circle,A1,0,-15,5").seats.size == 2
-expect read("seat,Stalls,A1,0,-5,1") fails Incomplete { message: "the files have no point" }
-expect read("") fails Incomplete { message: "the files have no seat" }
+expect read("seat,Stalls,A1,0,-5,1") fails BadScene { message: "the files have no point" }
+expect read("") fails BadScene { message: "the files have no seat" }
 
 test "a damaged file is read or refused, without a panic" (position: u16, byte: u8) {
   var input = copy "{smallest}panel,a,1,5,0,2,6,3\ncurtain,b,6,2,0,9,2,8,11,4".bytes
@@ -163,7 +163,7 @@ test "files are refused just when a point on a panel could be seen through it" (
     at = panels.find_where(panel => is_on(panel, point) and parts_seats(panel, eyes)) else continue
     message = "the point \"{number}\" lies on the panel \"{at}\", which has seats on both sides. "
       + "Move the point a little off the panel"
-    expect read(text) fails Incomplete { message }
+    expect read(text) fails BadScene { message }
     return
   }
 
