@@ -44,7 +44,8 @@ pub fn Opening.new(sights: Sights, rails: [Rail]) -> Opening {
 
 // Moves one stuck curtain at a time, until no move shows more of the dancing.
 fn Opening.widen(edit self, sights: Sights) {
-  var is_widening = true
+  // One that's stuck by itself already hides as little as it can.
+  var is_widening = @stuck.size > 1
   while is_widening {
     is_widening = false
     for index in 0..@stuck.size {

@@ -19,7 +19,6 @@ fn as_panel(target: Target) -> Panel {
 pub fn stops_in_reach(curtain: Curtain, step: Step, obstacles: [Panel]) -> Stops {
   var stops = curtain.stops(step)
   for obstacle in obstacles {
-    if runs_into(curtain, obstacle, 0) { continue }
     stops.room_left = room_before(curtain, obstacle, -1, stops.room_left, step)
     stops.room_right = room_before(curtain, obstacle, 1, stops.room_right, step)
   }
@@ -27,10 +26,13 @@ pub fn stops_in_reach(curtain: Curtain, step: Step, obstacles: [Panel]) -> Stops
   stops
 }
 
-// Returns all of the room to one side if the obstacle isn't in it, and otherwise the whole steps
-// that stay clear of it. `side` is -1 for the left, and 1 for the right.
+// Returns all of the room to one side if the obstacle doesn't limit it, and otherwise the whole
+// steps that stay clear of it. `side` is -1 for the left, and 1 for the right.
 fn room_before(curtain: Curtain, obstacle: Panel, side: Int, room: Room, step: Step) -> Room {
-  if not runs_into(curtain, obstacle, side * room) { return room }
+  if not runs_into(curtain, obstacle, side * room) or runs_into(curtain, obstacle, 0) {
+    return room
+  }
+
   var clear = 0, blocked = room.ceil_div(step)
   while blocked - clear > 1 {
     middle = (clear + blocked) / 2

@@ -1,6 +1,7 @@
 // A panel doesn't hide what lies on it, and the files don't say which side of it a point is on.
 // That matters if there are seats on both sides, since some of them would see the point through it.
 import ./bands { Band, have_common_spot }
+import ./extents { Extent }
 import ./geometry { Panel, Place, volume }
 import ./scene { Scene, Seat }
 
@@ -9,9 +10,13 @@ pub data Doubt { point: Size, fixture: Size }
 
 // Returns the first such point, and the first such fixture for it.
 pub fn first_doubt(scene: Scene) -> Doubt? {
+  require not scene.points.is_empty()
+
+  dancing = Extent.around(scene.points.map(point => point.place))
   var first: Doubt? = none
   for fixture, candidate in scene.fixtures {
     panel = candidate.panel
+    if not reaches(panel, dancing) { continue }
     earlier = scene.points[..first?.point else scene.points.size]
     point = earlier.find_where(target => lies_on(panel, target.place)) else continue
     if has_seats_on_both_sides(panel, scene.seats) { first = Doubt { point, fixture } }
@@ -31,16 +36,16 @@ inline fn side(panel: Panel, place: Place) -> Int {
 
 // Returns true if the place is on the panel or its rim.
 inline fn lies_on(panel: Panel, place: Place) -> Bool {
-  if side(panel, place) != 0 { return false }
-  (start, along, up) =
-    (place.to(panel.corner), panel.corner.to(panel.along), panel.corner.to(panel.up))
-  have_common_spot(
-    at_zero(start.x, along.x, up.x),
-    at_zero(start.y, along.y, up.y),
-    at_zero(start.z, along.z, up.z),
-  )
+  side(panel, place) == 0 and reaches(panel, Extent.at(place))
 }
 
-inline fn at_zero(start: Int, along: Int, up: Int) -> Band {
-  Band { start, along, up, low: 0, high: 0, is_open: false }
+// Returns true if some spot of the panel, rim included, is in the box.
+fn reaches(panel: Panel, box: Extent) -> Bool {
+  (start, along, up) = (panel.corner, panel.corner.to(panel.along), panel.corner.to(panel.up))
+  (low, high, is_open) = (box.low, box.high, false)
+  have_common_spot(
+    Band { start: start.x, along: along.x, up: up.x, low: low.x, high: high.x, is_open },
+    Band { start: start.y, along: along.y, up: up.y, low: low.y, high: high.y, is_open },
+    Band { start: start.z, along: along.z, up: up.z, low: low.z, high: high.z, is_open },
+  )
 }
