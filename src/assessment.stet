@@ -1,5 +1,6 @@
 // Everything that's worked out about a theater, ready to be put into words.
 import ./curtains { suggest }
+import ./obstacles { is_way_clear }
 import ./restrictions { Counts, Survey, grouping_is_true, true_counts_are_equal, verdicts_are_true }
 import ./scene { Curtain, Scene, Step, is_slid }
 import ./sights { Sights }
@@ -22,7 +23,8 @@ pub spec fn Assessment.is_of(self, scene: Scene) -> Bool {
     }
 }
 
-// Says that each curtain has only slid along its track, and that no seat has lost a point by it.
+// Says that each curtain has only slid along its track, with nothing in its way, and that no seat
+// has lost a point by it.
 pub spec fn Assessment.is_safe_for(self, scene: Scene) -> Bool {
   @curtains.size == scene.curtains.size
     and (every at, curtain in @curtains {
@@ -30,6 +32,7 @@ pub spec fn Assessment.is_safe_for(self, scene: Scene) -> Bool {
       is_slid(curtain, scene.curtains[at])
         and track.left <= curtain.corner.x <= track.right
         and track.left <= curtain.opposite.x <= track.right
+        and is_way_clear(scene, scene.curtains[at], curtain.corner.x - scene.curtains[at].corner.x)
     })
     and keeps_dancing(scene.seats, Stage.of(scene, scene.curtains), Stage.of(scene, @curtains))
 }

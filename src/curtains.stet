@@ -6,7 +6,7 @@ import ./dancing { Opening, Promise }
 import ./harm { takes_dancing }
 import ./lamp_lines { Lines, Masker }
 import ./masking
-import ./obstacles { obstacles_in, stops_in_reach }
+import ./obstacles { is_way_clear, obstacles_in, stops_in_reach }
 import ./scene { Curtain, Step, is_slid }
 import ./sights { Sights }
 import ./slides { Rail }
@@ -20,6 +20,11 @@ pub fn suggest(sights: Sights, step: Step) -> List<Curtain> {
     is_slid(curtain, sights.scene.curtains[at])
       and track.left <= curtain.corner.x <= track.right
       and track.left <= curtain.opposite.x <= track.right
+      and is_way_clear(
+        sights.scene,
+        sights.scene.curtains[at],
+        curtain.corner.x - sights.scene.curtains[at].corner.x,
+      )
   }
 
   claim keeps_dancing(

@@ -1,26 +1,108 @@
 // Finds how far the crew can slide a curtain before it runs into something.
-import ./bands { Band, have_common_spot }
+import ./bands { Band, Spot, are_all_at, have_common_spot }
 import ./geometry { Offset, Panel }
 import ./scene { Curtain, Room, Scene, Step, Stops, Target }
 
+part proofs/obstacles
+
+// Five fractions over `whole`: how far the curtain has slid to the right, how far to go down each
+// of its two edges, and how far to go down each of the obstacle's.
+spec data Bump { whole: Int, slid: Int, across: Int, high: Int, along: Int, up: Int }
+
+// Says that at one instant of this slide, one spot is both strictly inside the curtain's rim, and
+// on the obstacle or its rim.
+spec fn is_bump(bump: Bump, cloth: Panel, obstacle: Panel, slide: Int) -> Bool {
+  opaque
+
+  (start, other) = (cloth.corner, obstacle.corner)
+  min(slide, 0) * bump.whole <= bump.slid <= max(slide, 0) * bump.whole
+    and 0 < bump.across < bump.whole
+    and 0 < bump.high < bump.whole
+    and 0 <= bump.along <= bump.whole
+    and 0 <= bump.up <= bump.whole
+    and bump.on_cloth(start.x, cloth.along.x, cloth.up.x) + bump.slid
+      == bump.on_obstacle(other.x, obstacle.along.x, obstacle.up.x)
+    and bump.on_cloth(start.y, cloth.along.y, cloth.up.y)
+      == bump.on_obstacle(other.y, obstacle.along.y, obstacle.up.y)
+    and bump.on_cloth(start.z, cloth.along.z, cloth.up.z)
+      == bump.on_obstacle(other.z, obstacle.along.z, obstacle.up.z)
+}
+
+spec fn Bump.on_cloth(self, corner: Int, along: Int, up: Int) -> Int {
+  @whole * corner + @across * (along - corner) + @high * (up - corner)
+}
+
+spec fn Bump.on_obstacle(self, corner: Int, along: Int, up: Int) -> Int {
+  @whole * corner + @along * (along - corner) + @up * (up - corner)
+}
+
+spec fn bumps(curtain: Curtain, obstacle: Panel, slide: Int) -> Bool {
+  opaque
+
+  curtain.panel().has_area() and any bump: Bump { is_bump(bump, curtain.panel(), obstacle, slide) }
+}
+
+spec fn gets_past(curtain: Curtain, obstacle: Panel, slide: Int) -> Bool {
+  not bumps(curtain, obstacle, slide) or bumps(curtain, obstacle, 0)
+}
+
+// Rule 7 of NOTES.md: on its way this far to the right, it runs into nothing that it hung clear of.
+pub spec fn is_way_clear(scene: Scene, curtain: Curtain, slide: Int) -> Bool {
+  opaque
+
+  (every fixture in scene.fixtures { gets_past(curtain, fixture.panel, slide) })
+    and (every point in scene.points { gets_past(curtain, as_panel(point), slide) })
+    and (every lamp in scene.lamps { gets_past(curtain, as_panel(lamp), slide) })
+}
+
+pub spec fn gets_past_all(curtain: Curtain, obstacles: [Panel], slide: Int) -> Bool {
+  every obstacle in obstacles { gets_past(curtain, obstacle, slide) }
+}
+
 // Returns the fixed panels, the points and the lamps. Curtains don't limit each other.
 pub fn obstacles_in(scene: Scene) -> List<Panel> {
+  claim every curtain in scene.curtains {
+    every slide: Int {
+      gets_past_all(curtain, result, slide) == is_way_clear(scene, curtain, slide)
+    }
+  }
+
   scene.fixtures.map(fixture => fixture.panel)
     + scene.points.map(as_panel)
     + scene.lamps.map(as_panel)
 }
 
 fn as_panel(target: Target) -> Panel {
+  claim result.corner == target.place and result.along == target.place and result.up == target.place
+
   Panel { corner: target.place, along: target.place, up: target.place }
 }
 
 // Returns the curtain's stops, less any that it would run into something at, or on the way to.
 // What it already runs into as it hangs doesn't count.
 pub fn stops_in_reach(curtain: Curtain, step: Step, obstacles: [Panel]) -> Stops {
+  claim result.are_on_track(curtain)
+  claim every slide: Int {
+    result.has(slide)
+      == (curtain.stops(step).has(slide) and gets_past_all(curtain, obstacles, slide))
+  }
+
   var stops = curtain.stops(step)
-  for obstacle in obstacles {
+  for at, obstacle in obstacles {
+    invariant stops.step == step and stops.are_on_track(curtain)
+    invariant every slide: Int {
+      stops.has(slide)
+        == (curtain.stops(step).has(slide) and gets_past_all(curtain, obstacles[..at], slide))
+    }
+
+    spec before = stops
     stops.room_left = room_before(curtain, obstacle, -1, stops.room_left, step)
     stops.room_right = room_before(curtain, obstacle, 1, stops.room_right, step)
+    prove every slide: Int {
+      stops.has(slide) == (before.has(slide) and gets_past(curtain, obstacle, slide))
+    } by {
+      both_sides(curtain, obstacle, before, stops, slide)
+    }
   }
 
   stops
@@ -29,12 +111,19 @@ pub fn stops_in_reach(curtain: Curtain, step: Step, obstacles: [Panel]) -> Stops
 // Returns all of the room to one side if the obstacle doesn't limit it, and otherwise the whole
 // steps that stay clear of it. `side` is -1 for the left, and 1 for the right.
 fn room_before(curtain: Curtain, obstacle: Panel, side: Int, room: Room, step: Step) -> Room {
+  require side == -1 or side == 1
+  claim is_room_before(result, curtain, obstacle, side, room, step)
+
   if not runs_into(curtain, obstacle, side * room) or runs_into(curtain, obstacle, 0) {
     return room
   }
 
   var clear = 0, blocked = room.ceil_div(step)
   while blocked - clear > 1 {
+    invariant 0 <= clear < blocked and clear * step < room and (blocked - 1) * step < room
+    invariant not bumps(curtain, obstacle, side * clear * step)
+    invariant bumps(curtain, obstacle, side * min(blocked * step, room))
+
     middle = (clear + blocked) / 2
     if runs_into(curtain, obstacle, side * middle * step) {
       blocked = middle
@@ -49,6 +138,8 @@ fn room_before(curtain: Curtain, obstacle: Panel, side: Int, room: Room, step: S
 // Returns true if a spot of the obstacle, rim included, is strictly inside the curtain's rim at any
 // instant as it slides this far to the right. A slide of 0 asks about where it hangs.
 inline fn runs_into(curtain: Curtain, obstacle: Panel, slide: Int) -> Bool {
+  claim result == bumps(curtain, obstacle, slide)
+
   edge = curtain.corner.to(curtain.opposite)
   if edge.x == 0 and edge.y == 0 { return false }
 
@@ -71,6 +162,7 @@ inline fn runs_into(curtain: Curtain, obstacle: Panel, slide: Int) -> Bool {
     )
   }
 
+  proof bands_are_the_way(curtain, obstacle, slide, depth, height, width)
   have_common_spot(depth, height, width)
 }
 

@@ -71,8 +71,16 @@ pub fn Stops.home(self) -> Size { @room_left.ceil_div(@step) }
 
 pub fn Stops.count(self) -> Size { @home() + 1 + @room_right.ceil_div(@step) }
 
+// Says that sliding this far to the right leads to one of the stops.
+pub spec fn Stops.has(self, slide: Int) -> Bool {
+  -@room_left <= slide <= @room_right
+    and (slide.abs() % @step == 0 or slide == -@room_left or slide == @room_right)
+}
+
 // Returns how far to the right the curtain has to slide to reach a stop.
 pub fn Stops.slide(self, stop: Size) -> Int {
+  claim @has(result)
+
   ((stop - @home()) * @step).clamp(-@room_left, @room_right)
 }
 
