@@ -14,6 +14,11 @@ import ./reader { BadRow, BadScene, Reader }
 import ./report
 import ./scene { Curtain, Scene, Step }
 import ./seat_map { Drawing }
+import ./sides { has_doubt }
+
+// Rule 8 of NOTES.md: neither the report nor the map is made of a scene that has to be refused.
+claim before report.write(_, scene, _, _) { not has_doubt(scene) }
+claim before Drawing.new(scene, _, _) { not has_doubt(scene) }
 
 type Files = List<cli.File> where it.size > 0
 type StepMeters = Meters where 0 < it.units <= max_millimeters, "must be from 0.001 to 500"

@@ -4,7 +4,7 @@ import ./fingerprints { Fingerprints, mix_bytes }
 import ./geometry { Millimeters, Panel, Place, max_millimeters }
 import ./meters
 import ./scene { Curtain, Fixture, Scene, Seat, Target, Track }
-import ./sides { first_doubt }
+import ./sides { first_doubt, has_doubt }
 
 // A row that can't be used, or what's wrong with the rows as a whole.
 pub data BadRow { line: Int, message: Text }
@@ -40,6 +40,8 @@ pub fn Reader.add_file(edit self, text: Str) {
 }
 
 pub fn Reader.finish(take self) -> Scene {
+  claim if succeeds { not has_doubt(result) }
+
   if @scene.seats.is_empty() { fail BadScene { message: "the files have no seat" } }
 
   // With nothing to see, every seat would pass.

@@ -1,20 +1,80 @@
 // A panel doesn't hide what lies on it, and the files don't say which side of it a point is on.
 // That matters if there are seats on both sides, since some of them would see the point through it.
-import ./bands { Band, have_common_spot }
+import ./bands { Band, Spot, have_common_spot }
 import ./extents { Extent }
-import ./geometry { Panel, Place, volume }
+import ./geometry { Offset, Panel, Place, volume }
 import ./scene { Scene, Seat }
+
+part proofs/sides
 
 // A point that lies on a fixture with seats on both sides, by their numbers in the scene.
 pub data Doubt { point: Size, fixture: Size }
 
+// Says that going some way down each of the panel's edges leads to the place.
+spec fn is_on(panel: Panel, place: Place) -> Bool {
+  opaque
+
+  any spot: Spot { is_at(spot, panel, place) }
+}
+
+spec fn is_at(spot: Spot, panel: Panel, place: Place) -> Bool {
+  (way, along, up) =
+    (panel.corner.to(place), panel.corner.to(panel.along), panel.corner.to(panel.up))
+  spot.is_on_panel()
+    and spot.whole * way.x == spot.along * along.x + spot.up * up.x
+    and spot.whole * way.y == spot.along * along.y + spot.up * up.y
+    and spot.whole * way.z == spot.along * along.z + spot.up * up.z
+}
+
+spec fn parts_seats(panel: Panel, seats: [Seat]) -> Bool {
+  opaque
+
+  (along, up) = (panel.corner.to(panel.along), panel.corner.to(panel.up))
+  (any seat in seats { volume(panel.corner.to(seat.eye), along, up) > 0 })
+    and (any seat in seats { volume(panel.corner.to(seat.eye), along, up) < 0 })
+}
+
+spec fn is_doubt(scene: Scene, point: Int, fixture: Int) -> Bool {
+  0 <= point < scene.points.size
+    and 0 <= fixture < scene.fixtures.size
+    and is_on(scene.fixtures[fixture].panel, scene.points[point].place)
+    and parts_seats(scene.fixtures[fixture].panel, scene.seats)
+}
+
+// Rule 8 of NOTES.md is about the scenes that this is true of.
+pub spec fn has_doubt(scene: Scene) -> Bool {
+  any point in scene.points {
+    any fixture in scene.fixtures {
+      is_on(fixture.panel, point.place) and parts_seats(fixture.panel, scene.seats)
+    }
+  }
+}
+
+// Says that it's the first, among the fixtures before `end`.
+spec fn is_first(found: Doubt?, scene: Scene, end: Int) -> Bool {
+  (if found is some(first) {
+    first.fixture < end and is_doubt(scene, first.point, first.fixture)
+  })
+    and every fixture in 0..end {
+      every point in 0..scene.points.size {
+        if is_doubt(scene, point, fixture) {
+          found is some(first)
+            and (first.point < point or (first.point == point and first.fixture <= fixture))
+        }
+      }
+    }
+}
+
 // Returns the first such point, and the first such fixture for it.
 pub fn first_doubt(scene: Scene) -> Doubt? {
   require not scene.points.is_empty()
+  claim (result is not none) == has_doubt(scene), is_first(result, scene, scene.fixtures.size)
 
   dancing = Extent.around(scene.points.map(point => point.place))
   var first: Doubt? = none
   for fixture, candidate in scene.fixtures {
+    invariant is_first(first, scene, fixture)
+
     panel = candidate.panel
     if not reaches(panel, dancing) { continue }
     earlier = scene.points[..first?.point else scene.points.size]
@@ -26,6 +86,8 @@ pub fn first_doubt(scene: Scene) -> Doubt? {
 }
 
 fn has_seats_on_both_sides(panel: Panel, seats: [Seat]) -> Bool {
+  claim result == parts_seats(panel, seats)
+
   seats.any(seat => side(panel, seat.eye) > 0) and seats.any(seat => side(panel, seat.eye) < 0)
 }
 
@@ -36,11 +98,20 @@ inline fn side(panel: Panel, place: Place) -> Int {
 
 // Returns true if the place is on the panel or its rim.
 inline fn lies_on(panel: Panel, place: Place) -> Bool {
+  claim result == is_on(panel, place)
+
+  proof panel_is_in_its_plane(panel, place)
   side(panel, place) == 0 and reaches(panel, Extent.at(place))
 }
 
 // Returns true if some spot of the panel, rim included, is in the box.
 fn reaches(panel: Panel, box: Extent) -> Bool {
+  claim every place: Place {
+    if box.has(place) and is_on(panel, place) { result }
+  }
+
+  claim if result and box.low == box.high { is_on(panel, box.low) }
+
   (start, along, up) = (panel.corner, panel.corner.to(panel.along), panel.corner.to(panel.up))
   (low, high, is_open) = (box.low, box.high, false)
   have_common_spot(

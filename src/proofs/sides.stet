@@ -1,0 +1,24 @@
+// Why a place that's to one side of a panel's plane can't be on the panel.
+part of sides
+
+proof fn panel_is_in_its_plane(panel: Panel, place: Place) {
+  claim if is_on(panel, place) { side(panel, place) == 0 }
+
+  (way, along, up) =
+    (panel.corner.to(place), panel.corner.to(panel.along), panel.corner.to(panel.up))
+  prove every spot: Spot {
+    if is_at(spot, panel, place) { volume(way, along, up) == 0 }
+  } by {
+    flat_box_is_empty(spot, way, along, up)
+  }
+}
+
+proof fn flat_box_is_empty(spot: Spot, way: Offset, along: Offset, up: Offset) {
+  require spot.whole > 0
+  require spot.whole * way.x == spot.along * along.x + spot.up * up.x
+  require spot.whole * way.y == spot.along * along.y + spot.up * up.y
+  require spot.whole * way.z == spot.along * along.z + spot.up * up.z
+  claim volume(way, along, up) == 0
+
+  prove spot.whole * volume(way, along, up) == 0
+}
