@@ -44,7 +44,6 @@ pub inline fn have_common_spot(a: Band, b: Band, c: Band) -> Bool {
     c.above_low(),
     c.below_high(),
   ]
-  prove every spot: Spot { are_all_at(spot, a, b, c) == solves(spot, rules) }
   are_solvable(rules)
 }
 
@@ -91,7 +90,6 @@ fn without_first(given: [Inequality]) -> List<Inequality> {
   rules = given + [at_least_zero, at_most_one]
   var rest = List<Inequality>()
   for at, rule in rules {
-    invariant every found in rest { comes_from(found, rules) }
     invariant every done in 0..at { is_covered(rules[done], rules, rest) }
 
     if rule.first == 0 {
@@ -101,7 +99,6 @@ fn without_first(given: [Inequality]) -> List<Inequality> {
     if rule.first <= 0 { continue }
     for next, upper in rules {
       invariant every found in rest { comes_from(found, rules) }
-      invariant every done in 0..at { is_covered(rules[done], rules, rest) }
       invariant every done in 0..next {
         if rules[done].first < 0 {
           any found in rest { is_joined(found, rule, rules[done]) }

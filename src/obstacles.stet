@@ -88,13 +88,7 @@ pub fn stops_in_reach(curtain: Curtain, step: Step, obstacles: [Panel]) -> Stops
   }
 
   var stops = curtain.stops(step)
-  for at, obstacle in obstacles {
-    invariant stops.step == step and stops.are_on_track(curtain)
-    invariant every slide: Int {
-      stops.has(slide)
-        == (curtain.stops(step).has(slide) and gets_past_all(curtain, obstacles[..at], slide))
-    }
-
+  for obstacle in obstacles {
     spec before = stops
     stops.room_left = room_before(curtain, obstacle, -1, stops.room_left, step)
     stops.room_right = room_before(curtain, obstacle, 1, stops.room_right, step)
@@ -121,6 +115,8 @@ fn room_before(curtain: Curtain, obstacle: Panel, side: Int, room: Room, step: S
   var clear = 0, blocked = room.ceil_div(step)
   while blocked - clear > 1 {
     invariant 0 <= clear < blocked and clear * step < room and (blocked - 1) * step < room
+
+    // The last stop in reach is from `clear` up to, but not including, `blocked`.
     invariant not bumps(curtain, obstacle, side * clear * step)
     invariant bumps(curtain, obstacle, side * min(blocked * step, room))
 

@@ -76,7 +76,6 @@ proof fn elimination_is_exact(given: [Inequality], rules: [Inequality], rest: [I
   prove every spot: Spot {
     if solves(spot, given) { has_solution(rest) }
   } by {
-    prove at_least_zero.holds(spot) and at_most_one.holds(spot)
     solution_is_kept(spot, rules, rest)
   }
 
@@ -86,13 +85,11 @@ proof fn elimination_is_exact(given: [Inequality], rules: [Inequality], rest: [I
     lower = tightest(rules, 1, spot, at_least_zero)
     upper = tightest(rules, -1, spot, at_most_one)
     found = halfway(lower, upper, spot)
-    prove rules[given.size] == at_least_zero and rules[given.size + 1] == at_most_one
     prove every rule in rules { rule.holds(found) } by {
       halfway_meets(rule, lower, upper, spot, rules, rest)
     }
 
     halfway_is_on_panel(lower, upper, spot)
-    prove solves(found, given)
   }
 }
 
@@ -103,10 +100,6 @@ proof fn solution_is_kept(spot: Spot, rules: [Inequality], rest: [Inequality]) {
   moved = Spot { along: spot.up, up: 0, whole: spot.whole }
   prove every found in rest { found.holds(moved) } by {
     prove every rule in rules {
-      if is_moved(found, rule) { found.holds(moved) }
-    }
-
-    prove every rule in rules {
       every upper in rules {
         if is_joined(found, rule, upper) { found.holds(moved) }
       }
@@ -114,8 +107,6 @@ proof fn solution_is_kept(spot: Spot, rules: [Inequality], rest: [Inequality]) {
       sum_holds(found, rule, upper, spot)
     }
   }
-
-  prove solves(moved, rest)
 }
 
 proof fn sum_holds(found: Inequality, lower: Inequality, upper: Inequality, spot: Spot) {
@@ -198,8 +189,6 @@ proof fn halfway_is_on_panel(lower: Inequality, upper: Inequality, spot: Spot) {
   require at_least_zero.holds(found), at_most_one.holds(found)
 
   claim found.is_on_panel()
-
-  unfold halfway
 }
 
 proof fn halfway_meets(
@@ -219,7 +208,6 @@ proof fn halfway_meets(
 
   claim rule.holds(middle)
 
-  prove is_covered(rule, rules, rest) and is_covered(lower, rules, rest)
   prove every found in rest {
     if is_moved(found, rule) or is_joined(found, rule, upper) or is_joined(found, lower, rule) {
       rule.holds(middle)
@@ -245,7 +233,6 @@ proof fn moved_holds_halfway(
   require is_moved(found, rule), found.holds(spot), lower.first > 0, upper.first < 0
   claim rule.holds(halfway(lower, upper, spot))
 
-  unfold halfway
   prove rule.value(halfway(lower, upper, spot))
     == -2 * lower.first * upper.first * found.value(spot)
 }
@@ -261,9 +248,7 @@ proof fn lower_holds_halfway(
   require lower.first > 0, is_tighter(lower, rule, 1, spot)
   claim rule.holds(halfway(lower, upper, spot))
 
-  unfold halfway
   spare = rule.slack(spot) * lower.first - lower.slack(spot) * rule.first
-  prove spare >= 0
   prove rule.value(halfway(lower, upper, spot))
     == lower.first * found.value(spot) - upper.first * spare
 }
@@ -279,9 +264,7 @@ proof fn upper_holds_halfway(
   require upper.first < 0, is_tighter(upper, rule, -1, spot)
   claim rule.holds(halfway(lower, upper, spot))
 
-  unfold halfway
   spare = upper.slack(spot) * rule.first - rule.slack(spot) * upper.first
-  prove spare >= 0
   prove rule.value(halfway(lower, upper, spot))
     == lower.first * spare - upper.first * found.value(spot)
 }

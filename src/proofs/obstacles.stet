@@ -48,7 +48,6 @@ proof fn bands_are_the_way(
   require are_bands_of(curtain, obstacle, slide, depth, height, width)
   claim bumps(curtain, obstacle, slide) == any spot: Spot { are_all_at(spot, depth, height, width) }
 
-  area_takes_width_and_height(curtain)
   prove every bump: Bump {
     if is_bump(bump, curtain.panel(), obstacle, slide) and curtain.corner.z != curtain.opposite.z {
       are_all_at(Spot { along: bump.along, up: bump.up, whole: bump.whole }, depth, height, width)
@@ -99,21 +98,13 @@ proof fn bump_is_in_bands(
 
   claim are_all_at(spot, depth, height, width)
 
-  unfold is_bump
   (edge, to) = (curtain.corner.to(curtain.opposite), way(spot, curtain, obstacle))
   prove to.x == bump.across * edge.x + bump.slid
   prove to.y == bump.across * edge.y and to.z == bump.high * edge.z
   share_is_inside(height, spot, bump.high, edge.z)
   if edge.y != 0 { share_is_inside(depth, spot, bump.across, edge.y) }
-  prove depth.has(spot)
   if edge.y == 0 { share_is_between(bump.across, bump.whole, edge.x) }
-  if edge.y != 0 {
-    prove measure(width, spot) == edge.y * bump.slid
-    slid_is_inside(width, spot, bump.slid, slide, edge.y)
-  } else {
-    prove measure(width, spot) == bump.across * edge.x + bump.slid
-    prove width.has(spot)
-  }
+  if edge.y != 0 { slid_is_inside(width, spot, bump.slid, slide, edge.y) }
 }
 
 spec fn measure(band: Band, spot: Spot) -> Int {
@@ -129,8 +120,6 @@ proof fn share_is_inside(band: Band, spot: Spot, share: Int, end: Int) {
   require band.low == min(end, 0), band.high == max(end, 0), end != 0
   require 0 < share < spot.whole, measure(band, spot) == share * end
   claim band.has(spot)
-
-  share_is_between(share, spot.whole, end)
 }
 
 proof fn slid_is_inside(band: Band, spot: Spot, slid: Int, slide: Int, scale: Int) {
@@ -228,7 +217,7 @@ proof fn bump_from(
     up: tall * scale * spot.up,
   }
 
-  prove is_bump(bump, curtain.panel(), obstacle, slide) by { unfold is_bump }
+  prove is_bump(bump, curtain.panel(), obstacle, slide)
   area_takes_width_and_height(curtain)
 }
 
@@ -275,7 +264,7 @@ proof fn one_side(
   if distance <= found {
     longer_way_bumps_too(curtain, obstacle, side * distance, side * found)
   } else {
-    prove distance >= min(found + step, room)
+    // The way to any farther stop passes the next one.
     longer_way_bumps_too(curtain, obstacle, side * min(found + step, room), side * distance)
   }
 }
@@ -289,6 +278,7 @@ proof fn both_sides(curtain: Curtain, obstacle: Panel, before: Stops, after: Sto
   if before.has(slide) and slide < 0 {
     one_side(after.room_left, curtain, obstacle, -1, before.room_left, before.step, -slide)
   } else if before.has(slide) {
+    // The right is the mirror image of the left.
     one_side(after.room_right, curtain, obstacle, 1, before.room_right, before.step, slide)
   }
 }

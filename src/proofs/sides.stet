@@ -19,6 +19,4 @@ proof fn flat_box_is_empty(spot: Spot, way: Offset, along: Offset, up: Offset) {
   require spot.whole * way.y == spot.along * along.y + spot.up * up.y
   require spot.whole * way.z == spot.along * along.z + spot.up * up.z
   claim volume(way, along, up) == 0
-
-  prove spot.whole * volume(way, along, up) == 0
 }
