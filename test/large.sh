@@ -57,3 +57,19 @@ grep -q 'Hidden by leg' fast
 awk -F, -v OFS=, '$1 == "seat" { $4 = 0; $5 = -9; $6 = 1 } 1' house.csv > stacked.csv
 timeout 20 "$PROGRAM" stacked.csv --map map.svg > fast
 [ "$(grep -c '<rect class="section"' map.svg)" = 6000 ]
+
+# A wall runs upstage in each wing, so no leg gets farther in than 10 m, even by the finest step.
+printf 'panel,left wing,-10,0,0,-10,12,2\npanel,right wing,10,0,0,10,12,2\n' > wings.csv
+"$PROGRAM" house.csv wings.csv --step 0.001 > fast
+grep -q 'slide 1 m left, to hang from x = 10 to 13$' fast
+sed -n 's/.*from x = \(.*\) to \(.*\)/\1 \2/p' fast > edges
+[ "$(awk '$1 >= 10 || $2 <= -10' edges | wc -l)" = 12 ]
+
+# The front rows are below the stage, so the feet can't be put right on a floor.
+printf 'panel,floor,-15,0,0.05,15,0,0.05,-15,12,0.05\n' > floor.csv
+code=0
+"$PROGRAM" house.csv floor.csv --map refused.svg > fast 2> err || code=$?
+[ "$code" = 1 ]
+[ ! -s fast ]
+[ ! -e refused.svg ]
+grep -q '"moment 0" lies on the panel "floor"' err
