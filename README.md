@@ -30,7 +30,7 @@ Each seat is counted in just one row. On the map, a restricted seat has the numb
 | `--step METERS` | Sets the distance between the curtain positions to try, which is 0.05 by default |
 | `--plain` | Works out the report one line at a time, with no vectors. The curtain search still uses them |
 
-It exits with 1 for a mistake in a file, 2 for a wrong option or a file that can't be read, and 3 if the map or the report can't be written. It stops with 101, and writes neither, if its own check finds a fault in the curtain search. Restricted seats aren't an error.
+It exits with 1 for a mistake in the files, 2 for a wrong option or a file that can't be read, and 3 if the map or the report can't be written. It stops with 101, and writes neither, if its own check finds a fault in the curtain search. Restricted seats aren't an error.
 
 ## The files
 They're CSV with no header, in UTF-8, with lines that end in LF or CR LF. Any row can go in any file, so keep one for the ballet and one for each theater. A line that starts with `#` is a comment.
@@ -62,7 +62,7 @@ A position is suggested only if the crew can slide the curtain there, without ru
 The dancing comes first. Each curtain gets out of its way as far as it can, without taking any point from a seat that sees it now. One that can't get clear, because its track is too short or something is in its way, hangs where it hides the fewest lines from a seat to a point, not counting those that are hidden anyway. Among the positions that keep all of that dancing, the search looks for the most clear seats, then the fewest lamps in sight over all the seats, and then the least sliding. It tries every move of one curtain, and some moves of two, until none helps. So it may miss a better setting, for the dancing or for the lamps, that needs two or more to move together.
 
 ## Speed
-On four cores, a tour of 20 theaters takes about 0.6 s, or 30 ms for each, and at most 11 MB. Each has 1,500 to 6,000 seats, 2,000 points, 120 lamps, 206 panels and 16 curtains, and gets its curtains adjusted, its report and its map. About half of that time goes to writing 310 MB of reports and maps, and syncing the maps. A finer `--step` costs little more. `--plain` takes 12 to 48 s for one of these theaters.
+On four cores, a tour of 20 theaters takes about 0.6 s, or 30 ms for each, and at most 11 MB. Each has 1,500 to 6,000 seats, 2,000 points, 120 lamps, 206 panels and 16 curtains, and gets its curtains adjusted, its report and its map. About half of that time goes to writing 320 MB of reports and maps, and syncing the maps. A finer `--step` costs little more. `--plain` takes 12 to 48 s for one of these theaters.
 
     python3 bench/tour.py tmp/tour tmp/sightlines
 
@@ -79,10 +79,14 @@ These hold both for the vector version, which runs by default, and for `--plain`
 - The panel that's blamed for a point crosses the line to it, and is the first that does, with the fixed panels before the curtains.
 - Each count is the true number of such seats, both as hung and as adjusted. The two versions give the same counts.
 - A suggested curtain has both edges on its track, and keeps its size, height and angle.
+- At no instant on its way there does it run into a fixed panel, a point or a lamp that it was clear of as it hung.
+- No report or map is made if a point lies on a fixed panel that has seats on both sides.
 
 Those rest on these, which are proved too:
 - The test of a line against a panel is exact. It finds a crossing if and only if some spot between the eye and the target is on the panel or its rim. The line's two ends don't count, and a panel seen edge-on hides nothing.
 - In the views and the counts, neither a box nor 32-bit rounding ever changes that test's answer, anywhere within the 500 m limits.
+- The test of whether a sliding curtain runs into something is exact, at any angle and slope. The search is given every position that the crew can reach, and no other.
+- The check for a point on a panel with seats on both sides finds one if and only if there is one. It finds the first such point, and the first such panel for it.
 - Two opposite corners make an upright rectangle, and a panel's number leads to that panel's name.
 
 Also, the stop that the search ranks first is where the curtain hangs, and the quick way to read a length gives just what the standard library's does.
@@ -91,10 +95,11 @@ Also, the stop that the search ranks first is where the curtain hangs, and the q
 That a suggestion never takes a point from a seat that sees it now. The search isn't proved, so its answer is checked before it's used. The check is proved to find a lost point if and only if there is one. That the search always passes it is only tested.
 
 ## What's only tested
-- That the search suggests just what a plain one does, which tries every position on every line. So that curtains move only for a gain, and that no move of one curtain shows more dancing, or hides the lamps better for the same dancing, are only tested too.
+- That the search suggests just what a plain one does, which tries every position in reach on every line. So that curtains move only for a gain, and that no move of one curtain to a position in reach shows more dancing, or hides the lamps better for the same dancing, are only tested too.
 - That 32-bit rounding never changes which stops the search thinks cross a line. It's compared with whole numbers on 128,000 lines that graze or nearly graze a curtain, at any slope and up to the limits. A slip there could give a worse suggestion or fail the check, but couldn't make a view or a count wrong. `--plain` wouldn't show it, since it shares the search.
 - That both versions group the seats into the same notes, in the same order, and so print the same bytes. They're compared on generated scenes full of grazing lines, and on a house of 6,000 seats.
-- Reading the files, apart from the lengths.
+- That the numbers don't overflow in the test of what a curtain runs into, which would stop the run. It's tried with every corner at the 500 m limits.
+- Reading the files, apart from the lengths, and the messages and exit codes for those that are refused.
 - The words and marks in the report and the map, that no seat's mark covers the middle of another, and that a name can't add markup. The seats' marks and the notes are compared byte for byte with plain versions, on awkward names.
 
-The claims on the whole job are in src/assessment.stet, and the terms that they use are in src/views.stet and src/restrictions.stet.
+The claims on the whole job are in src/assessment.stet and at the top of src/main.stet. The terms that they use are in src/views.stet, src/restrictions.stet, src/obstacles.stet and src/sides.stet.
