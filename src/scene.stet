@@ -3,11 +3,24 @@ import ./geometry { Millimeters, Panel, Place, max_millimeters }
 
 pub data Seat { section: Text, name: Text, eye: Place }
 
+// The numbers of the acts in the heading that a thing is under. With none, it's in every act.
+pub type Heading = List<Size>
+
+pub fn is_in_act(heading: [Size], act: Int) -> Bool {
+  heading.is_empty() or heading.any(own => own == act)
+}
+
+pub fn share_an_act(heading: [Size], other: [Size]) -> Bool {
+  claim result == any act: Int { is_in_act(heading, act) and is_in_act(other, act) }
+
+  heading.is_empty() or heading.any(act => is_in_act(other, act))
+}
+
 // Something to look at: a point of the dancing, or a backstage lamp.
-pub data Target { name: Text, place: Place }
+pub data Target { name: Text, place: Place, heading: Heading = [] }
 
 // A panel that can't move, such as a wall, a pillar or a piece of scenery.
-pub data Fixture { name: Text, panel: Panel }
+pub data Fixture { name: Text, panel: Panel, heading: Heading = [] }
 
 // The x of each end of a track, which runs straight across the stage.
 pub data Track { left: Millimeters, right: Millimeters }

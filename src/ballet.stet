@@ -1,0 +1,46 @@
+// A ballet in one theater: all that the files give, and the scene that each act has of it.
+import ./scene { Fixture, Scene, Target, is_in_act }
+
+// Files with no heading have one act, and no names.
+pub type Ballet {
+  pub readonly whole: Scene,
+  pub readonly names: List<Text>,
+  pub readonly acts: List<Scene>,
+}
+  claim @acts.size == max(@names.size, 1)
+  claim every at, act in @acts { is_act_of(act, @whole, at) }
+
+// Says that an act has the theater's seats and curtains, and its own things in their order.
+pub spec fn is_act_of(act: Scene, whole: Scene, at: Int) -> Bool {
+  act.seats == whole.seats
+    and act.curtains == whole.curtains
+    and act.points == whole.points.filter(point => is_in_act(point.heading, at)).map(unheaded)
+    and act.lamps == whole.lamps.filter(lamp => is_in_act(lamp.heading, at)).map(unheaded)
+    and act.fixtures
+      == whole.fixtures
+        .filter(fixture => is_in_act(fixture.heading, at))
+        .map(fixture => Fixture { ..fixture, heading: [] })
+}
+
+fn unheaded(target: Target) -> Target { Target { name: target.name, place: target.place } }
+
+pub fn Ballet.new(take whole: Scene, take names: List<Text> = []) -> Ballet {
+  claim result.whole == whole and result.names == names
+
+  acts = List.filled_by(max(names.size, 1), at => act_of(whole, at))
+  Ballet { whole, names, acts }
+}
+
+fn act_of(whole: Scene, at: Size) -> Scene {
+  claim is_act_of(result, whole, at)
+
+  Scene {
+    seats: whole.seats,
+    points: whole.points.filter(point => is_in_act(point.heading, at)).map(unheaded),
+    lamps: whole.lamps.filter(lamp => is_in_act(lamp.heading, at)).map(unheaded),
+    fixtures: whole.fixtures
+      .filter(fixture => is_in_act(fixture.heading, at))
+      .map(fixture => Fixture { name: fixture.name, panel: fixture.panel }),
+    curtains: whole.curtains,
+  }
+}
