@@ -1,4 +1,5 @@
 // Everything that's worked out about a theater, ready to be put into words.
+import ./ballet { Ballet }
 import ./curtains { suggest }
 import ./obstacles { is_way_clear }
 import ./restrictions { Counts, Survey, grouping_is_true, true_counts_are_equal, verdicts_are_true }
@@ -48,7 +49,7 @@ pub fn assess(scene: Scene, step: Step?) -> Assessment {
   sights = Sights(scene)
   if step is some(gap) and not scene.curtains.is_empty() {
     before = fast.counts(sights, scene.curtains)
-    curtains = suggest(sights, gap)
+    curtains = suggest(Ballet(scene), [Sights(scene)], gap)
     return Assessment { survey: fast.survey(sights, curtains), curtains, before }
   }
 
@@ -62,7 +63,7 @@ pub fn plain_assess(scene: Scene, step: Step?) -> Assessment {
 
   as_hung = plain_survey_of(scene)
   if step is some(gap) and not scene.curtains.is_empty() {
-    curtains = suggest(Sights(scene), gap)
+    curtains = suggest(Ballet(scene), [Sights(scene)], gap)
     survey = plain_survey_of(Scene { ..scene, curtains })
     proof verdicts_are_true(as_hung, scene.seats, Stage.of(scene, scene.curtains))
     return Assessment { curtains, survey, before: as_hung.counts() }

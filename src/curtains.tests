@@ -1,6 +1,7 @@
 import random
 import ./geometry { Panel, Place }
 import ./grids { Grid }
+import ./headings { in_acts }
 import ./plain_obstacles { can_slide }
 import ./plain_search
 import ./scene { Fixture, Scene, Seat, Target, Track }
@@ -85,7 +86,11 @@ fn cluttered_theater(seed: u64) -> Scene {
   scene
 }
 
-fn suggest_for(scene: Scene, gap: Step) -> List<Curtain> { suggest(Sights(scene), gap) }
+fn suggest_for(scene: Scene, gap: Step) -> List<Curtain> { suggest_evening(Ballet(scene), gap) }
+
+fn suggest_evening(ballet: Ballet, gap: Step) -> List<Curtain> {
+  suggest(ballet, ballet.acts.map(act => Sights(act)), gap)
+}
 
 fn views_with(scene: Scene, curtains: List<Curtain>) -> List<View> {
   plain_survey(Scene { ..scene, curtains })
@@ -283,4 +288,63 @@ fn expect_plain_on_grid(grid: Grid, seed: u64, fewest_seats: Int, most_seats: In
 
   grazing_step = grid.step(edit rng)
   expect suggest_for(scene, grazing_step) == plain_search.suggest(scene, grazing_step)
+}
+
+// One of the small theaters, with more things, which are dealt out to some acts.
+fn any_ballet(seed: u64) -> Ballet {
+  var scene = each(any_theater(seed), cramped_theater(seed), cluttered_theater(seed))
+  more = any_theater(seed ^ 2)
+  scene.points += more.points
+  scene.lamps += more.lamps
+  scene.fixtures += more.fixtures
+  in_acts(scene, seed)
+}
+
+test "one setting can be reached past every act's things, and takes no point in any act" (
+  seed: u64,
+) {
+  ballet = any_ballet(seed)
+  suggested = suggest_evening(ballet, step)
+  for act in ballet.acts {
+    for at, moved in suggested { expect can_slide(act, act.curtains[at], moved) }
+    expect sees_as_much(plain_survey(act), views_with(act, suggested))
+  }
+}
+
+test "the evening's suggestion is the plain search's" (seed: u64) {
+  ballet = any_ballet(seed)
+  expect suggest_evening(ballet, step) == plain_search.suggest(ballet.whole, step, ballet.acts.size)
+}
+
+test "the evening's suggestion is the plain search's, with many blocks of seats or of points" {
+  (seat_count, point_count) = each((1100, 4), (70, 140), (2, 1100))
+  seed = each(u64(1), 2, 3, 4)
+  ballet = in_acts(any_theater(seed, seat_count, point_count), seed)
+  expect suggest_evening(ballet, step) == plain_search.suggest(ballet.whole, step, ballet.acts.size)
+}
+
+fn in_three_acts(scene: Scene) -> Ballet { Ballet(scene, ["Garden", "Lake", "Storm"]) }
+
+test "a lamp in two acts counts for more than a lamp in one" {
+  (far, near) = (Place { x: 20_000, y: 5000, z: 2000 }, Place { x: 8000, y: 5000, z: 2000 })
+  var scene = one_seat([leg(6000, 0, long_track)])
+  scene.lamps = [
+    Target { name: "", place: far, heading: [0] },
+    Target { name: "", place: near, heading: [2] },
+  ]
+  expect suggest_evening(in_three_acts(scene), 100) == [leg(7000, 0, long_track)]
+
+  scene.lamps[1].heading = [1, 2]
+  expect suggest_evening(in_three_acts(scene), 100) == [leg(4000, 0, long_track)]
+}
+
+test "a curtain stays open for a dancer that's only hidden anyway in another act" {
+  var scene = one_seat([leg(7000, 0, long_track)])
+  scene.points.push(Target { name: "", place: Place { x: 9000, y: 5000, z: 0 } })
+  wall = Panel.upright(Place { x: 8000, y: 4000, z: -1000 }, Place { x: 9000, y: 4000, z: 1000 })
+  scene.fixtures.push(Fixture { name: "", panel: wall, heading: [0, 1] })
+  expect suggest_evening(in_three_acts(scene), 100) == [leg(1400, 0, long_track)]
+
+  scene.fixtures[0].heading = [0, 1, 2]
+  expect suggest_evening(in_three_acts(scene), 100) == [leg(4000, 0, long_track)]
 }

@@ -1,4 +1,5 @@
-// Finds the stops that each curtain may take, given that the dancing comes first.
+// Finds the stops that each curtain may take, given that the dancing comes first. A line from a
+// seat to a point counts once for each act that has it.
 import masks
 import parallel
 import ./beams { Racks }
@@ -13,7 +14,7 @@ pub type Freedom = List<Span>
 
 pub data Promise {
   freedoms: List<Freedom>,     // for each curtain, the stops that hide none of the promised dancing
-  see_all_dancing: List<u64>,  // the seats that are promised every point
+  see_all_dancing: List<u64>,  // the seats that are promised every point of every act
 }
 
 // The curtains, placed to hide as few lines to the dancing as they can, without hiding any that's
@@ -24,34 +25,34 @@ pub type Opening { rails: List<Rail>, out_of_the_way: List<Freedom>, stuck: List
 // `at` is the curtain's number in the scene, and `allowed` is the stops that hide no open line.
 type Stuck { at: Size, allowed: Freedom, stop: Size }
 
-pub fn Opening.new(sights: Sights, rails: [Rail]) -> Opening {
+pub fn Opening.new(acts: [Sights], rails: [Rail]) -> Opening {
   no_curtains = Scenery([])
-  out_of_the_way = harmless_stops(sights, no_curtains, rails)
+  out_of_the_way = harmless_stops(acts, no_curtains, rails)
   var opening = Opening { rails, out_of_the_way, stuck: [] }
   stuck = List<Size>.filled_by(rails.size, at => at).filter(at => out_of_the_way[at].is_empty())
   if stuck.is_empty() { return opening }
 
   // Each starts as if it hung alone, or two that hide the same dancer would wait for each other.
-  allowed = harmless_stops(sights, Scenery.of(sights.scene.curtains), stuck.map(at => rails[at]))
+  allowed = harmless_stops(acts, Scenery.of(acts[0].scene.curtains), stuck.map(at => rails[at]))
   for index, at in stuck {
-    stop = least_harmful(sights, no_curtains, rails[at], allowed[index], rails[at].stops.home())
+    stop = least_harmful(acts, no_curtains, rails[at], allowed[index], rails[at].stops.home())
     opening.stuck.push(Stuck { at, allowed: allowed[index], stop })
   }
 
-  opening.widen(sights)
+  opening.widen(acts)
   opening
 }
 
 // Moves one stuck curtain at a time, until no move shows more of the dancing.
-fn Opening.widen(edit self, sights: Sights) {
+fn Opening.widen(edit self, acts: [Sights]) {
   // One that's stuck by itself already hides as little as it can.
   var is_widening = @stuck.size > 1
   while is_widening {
     is_widening = false
     for index in 0..@stuck.size {
       own = @stuck[index]
-      others = @scenery(sights, @stuck.filter(other => other.at != own.at))
-      stop = least_harmful(sights, others, @rails[own.at], own.allowed, own.stop)
+      others = @scenery(acts, @stuck.filter(other => other.at != own.at))
+      stop = least_harmful(acts, others, @rails[own.at], own.allowed, own.stop)
       if replace(edit @stuck[index].stop, stop) != stop { is_widening = true }
     }
   }
@@ -59,38 +60,46 @@ fn Opening.widen(edit self, sights: Sights) {
 
 // Starts again from these stops, which keep the promise. Returns true if that leads to more
 // dancing.
-pub fn Opening.widen_from(edit self, sights: Sights, stops: [Size]) -> Bool {
+pub fn Opening.widen_from(edit self, acts: [Sights], stops: [Size]) -> Bool {
   if @stuck.all(own => own.stop == stops[own.at]) { return false }
-  promised = @count_open_lines(sights)
+  promised = @count_open_lines(acts)
   for edit own in @stuck { own.stop = stops[own.at] }
-  @widen(sights)
-  @count_open_lines(sights) > promised
+  @widen(acts)
+  @count_open_lines(acts) > promised
 }
 
 // Promises the lines to the dancing that this opening shows.
-pub fn Opening.promise(self, sights: Sights) -> Promise {
-  in_the_way = @scenery(sights, @stuck)
+pub fn Opening.promise(self, acts: [Sights]) -> Promise {
+  in_the_way = @scenery(acts, @stuck)
   freedoms = if @stuck.is_empty() {
     @out_of_the_way
   } else {
-    harmless_stops(sights, in_the_way, @rails)
+    harmless_stops(acts, in_the_way, @rails)
   }
 
-  Promise { freedoms, see_all_dancing: sights.see_all_dancing(in_the_way) }
+  var see_all_dancing = copy acts[0].house.full
+  for sights in acts {
+    for block, seats in sights.see_all_dancing(in_the_way) { see_all_dancing[block] &= seats }
+  }
+
+  Promise { freedoms, see_all_dancing }
 }
 
-fn Opening.scenery(self, sights: Sights, stuck: [Stuck]) -> Scenery {
+fn Opening.scenery(self, acts: [Sights], stuck: [Stuck]) -> Scenery {
   Scenery.of(stuck.map(own => {
-    sights.scene.curtains[own.at].at_stop(@rails[own.at].stops, own.stop)
+    acts[0].scene.curtains[own.at].at_stop(@rails[own.at].stops, own.stop)
   }))
 }
 
-fn Opening.count_open_lines(self, sights: Sights) -> Int {
-  in_the_way = @scenery(sights, @stuck)
-  var gaze = Gaze(sights), count = 0
-  for seat in 0..sights.house.size() {
-    gaze.look(sights, seat, in_the_way)
-    count += gaze.open.sum(points => points.count_ones())
+fn Opening.count_open_lines(self, acts: [Sights]) -> Int {
+  in_the_way = @scenery(acts, @stuck)
+  var count = 0
+  for sights in acts {
+    var gaze = Gaze(sights)
+    for seat in 0..sights.house.size() {
+      gaze.look(sights, seat, in_the_way)
+      count += gaze.open.sum(points => points.count_ones())
+    }
   }
 
   count
@@ -138,18 +147,21 @@ inline fn Candidates.remove(edit self, rail: Rail, lines: Spans) {
 }
 
 // Returns each curtain's stops that hide none of the dancing that can be seen past `others`.
-fn harmless_stops(sights: Sights, others: Scenery, rails: [Rail]) -> List<Freedom> {
+fn harmless_stops(acts: [Sights], others: Scenery, rails: [Rail]) -> List<Freedom> {
   all = rails.map(rail => Candidates(rail, [Span { first: 0, end: rail.stops.count() }]))
   by_share = parallel.filled_by(shares, share => {
-    var candidates = copy all, gaze = Gaze(sights), swept = Racks(rails.size), near = List<Size>()
+    var candidates = copy all, swept = Racks(rails.size), near = List<Size>()
     for at, rail in rails { sweep(edit swept, at, rail, all[at].spans) }
-    for seat in share..sights.house.size() by shares {
-      eye = sights.house.place(seat)
-      find_near(edit near, swept, eye, sights.points)
-      near.retain(at => not candidates[at].spans.is_empty())
-      if near.is_empty() { continue }
-      gaze.look(sights, seat, others)
-      rule_out(edit candidates, edit swept, rails, near, eye, sights.points, gaze.open)
+    for sights in acts {
+      var gaze = Gaze(sights)
+      for seat in share..sights.house.size() by shares {
+        eye = sights.house.place(seat)
+        find_near(edit near, swept, eye, sights.points)
+        near.retain(at => not candidates[at].spans.is_empty())
+        if near.is_empty() { continue }
+        gaze.look(sights, seat, others)
+        rule_out(edit candidates, edit swept, rails, near, eye, sights.points, gaze.open)
+      }
     }
 
     candidates
@@ -216,7 +228,7 @@ fn in_both(some_spans: [Span], others: [Span]) -> Freedom {
 // Returns the allowed stop that hides the fewest of the lines that are open past `others`. That's
 // `current` unless another hides fewer, and then it's the nearest of those.
 fn least_harmful(
-  sights: Sights,
+  acts: [Sights],
   others: Scenery,
   rail: Rail,
   allowed: Freedom,
@@ -224,10 +236,13 @@ fn least_harmful(
 ) -> Size {
   candidates = Candidates(rail, allowed)
   by_share = parallel.filled_by(shares, share => {
-    var changes = List.filled(rail.stops.count() + 1, 0), gaze = Gaze(sights)
-    for seat in share..sights.house.size() by shares {
-      gaze.look(sights, seat, others)
-      tally(edit changes, candidates, rail, sights, seat, gaze.open)
+    var changes = List.filled(rail.stops.count() + 1, 0)
+    for sights in acts {
+      var gaze = Gaze(sights)
+      for seat in share..sights.house.size() by shares {
+        gaze.look(sights, seat, others)
+        tally(edit changes, candidates, rail, sights, seat, gaze.open)
+      }
     }
 
     changes

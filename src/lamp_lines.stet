@@ -1,22 +1,25 @@
 // The lines from the seats to the lamps that no fixture hides, and what each curtain can do about
-// them. A *bundle* is the lines from one block of seats to one lamp, and a set of lines is a u64
-// for each bundle.
+// them. A *bundle* is the lines from one block of seats to one lamp in one act, and a set of lines
+// is a u64 for each bundle.
 import masks
-import ./cloud { block_size, each_bit, lanes }
+import ./cloud { Cloud, block_size, each_bit, lanes }
 import ./dancing { Freedom }
-import ./scene { Stops, Target }
+import ./geometry { Place }
+import ./scene { Stops }
 import ./sights { Sights }
 import ./slides { Fan, Rail, Span, Spans }
 
 pub data Bundle { block: u32, lamp: u32 }
 
-// Only the bundles that have a line are kept, in the order of their blocks.
-pub data Lines { bundles: List<Bundle> = [], all: List<u64> = [] }
+// Only the bundles that have a line are kept, in the order of their blocks. `lamps` has a lamp once
+// for each act that it's in.
+pub data Lines { lamps: List<Place> = [], bundles: List<Bundle> = [], all: List<u64> = [] }
 
-pub fn Lines.of(sights: Sights) -> Lines {
-  var lines = Lines {}
-  for block in 0..sights.house.blocks.size {
-    for lamp, seats in sights.seats_by_lamp {
+pub fn Lines.of(acts: [Sights]) -> Lines {
+  var lines = Lines { lamps: acts.flat_map(act => act.scene.lamps.map(lamp => lamp.place)) }
+  seats_by_lamp = acts.flat_map(act => act.seats_by_lamp.map(seats => seats[..]))
+  for block in 0..acts[0].house.blocks.size {
+    for lamp, seats in seats_by_lamp {
       if seats[block] == 0 { continue }
       lines.bundles.push(Bundle { block: u32(block), lamp: u32(lamp) })
       lines.all.push(seats[block])
@@ -100,21 +103,16 @@ pub inline fn Masker.hidden_at(self, bundle: Size, stop: Size) -> u64 {
   hidden
 }
 
-pub simd fn Masker.of(
-  rail: Rail,
-  freedom: Freedom,
-  lines: Lines,
-  sights: Sights,
-  lamps: [Target],
-) -> Masker {
+pub simd fn Masker.of(rail: Rail, freedom: Freedom, lines: Lines, house: Cloud) -> Masker {
+  lamps = lines.lamps[..]
   var masker = Masker(rail.stops, freedom, lines)
   reach = rail.reach(Span { first: freedom[0].first, end: freedom[freedom.size - 1].end })
   var boxes_by_lamp = List.filled(lamps.size, u16(0)), group = -1, in_reach = List<Size>()
   for at, bundle in lines.bundles {
     if Int(bundle.block) / lanes != group {
       group = Int(bundle.block) / lanes
-      for lamp, target in lamps {
-        boxes_by_lamp[lamp] = Fan(target.place, sights.house.boxes[group]).may_cross(rail, reach)
+      for lamp, place in lamps {
+        boxes_by_lamp[lamp] = Fan(place, house.boxes[group]).may_cross(rail, reach)
       }
     }
 
@@ -124,7 +122,7 @@ pub simd fn Masker.of(
   masker.low_halves.reserve_exact(in_reach.size)
   for at in in_reach {
     bundle = lines.bundles[at]
-    masker.add(at, rail.spans(lamps[bundle.lamp].place, sights.house, bundle.block, lines.all[at]))
+    masker.add(at, rail.spans(lamps[bundle.lamp], house, bundle.block, lines.all[at]))
   }
 
   masker

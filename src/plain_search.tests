@@ -1,4 +1,5 @@
 // The curtain search, done plainly: each stop is tried on each line. The fast one has to agree.
+// A scene here has the things of all the acts, each with its heading.
 import ./geometry { Panel, Place }
 import ./plain_obstacles { can_slide }
 import ./scene { Curtain, Scene, Step, Target }
@@ -26,15 +27,22 @@ pub fn stops_in_reach(scene: Scene, curtain: Curtain, step: Step) -> List<Curtai
   stops(curtain, step).filter(stop => can_slide(scene, curtain, stop))
 }
 
-// A seat and a target.
+// A seat and a target. It's listed once for each act in which it's open.
 type Line = (Size, Size)
 
-fn open_lines(scene: Scene, panels: [Panel], targets: [Target]) -> List<Line> {
+fn is_on_stage(heading: [Size], act: Size) -> Bool { heading == [] or heading.has(act) }
+
+fn open_lines(scene: Scene, acts: Size, curtains: [Curtain], targets: [Target]) -> List<Line> {
   var lines = List<Line>()
-  for seat in 0..scene.seats.size {
-    for at, target in targets {
-      if not panels.any(panel => panel.crosses(scene.seats[seat].eye, target.place)) {
-        lines.push((seat, at))
+  for act in 0..acts {
+    fixtures = scene.fixtures.filter(fixture => is_on_stage(fixture.heading, act))
+    panels = Scene { fixtures, curtains }.panels()
+    for seat in 0..scene.seats.size {
+      for at, target in targets {
+        if not is_on_stage(target.heading, act) { continue }
+        if not panels.any(panel => panel.crosses(scene.seats[seat].eye, target.place)) {
+          lines.push((seat, at))
+        }
       }
     }
   }
@@ -54,31 +62,31 @@ fn dancing_hidden(scene: Scene, curtain: Curtain, lines: [Line]) -> Int {
 // One place where a curtain may hang, and whether it then hides each line to a lamp.
 data Option { curtain: Curtain, travel: Int, hides: List<Bool> }
 
-pub fn suggest(scene: Scene, step: Step) -> List<Curtain> {
-  possible = dancing_past(scene, [])
-  open_now = dancing_past(scene, scene.curtains)
+pub fn suggest(scene: Scene, step: Step, acts: Size = 1) -> List<Curtain> {
+  possible = dancing_past(scene, acts, [])
+  open_now = dancing_past(scene, acts, scene.curtains)
   allowed = scene.curtains.map(curtain => {
     stops_in_reach(scene, curtain, step).filter(stop => dancing_hidden(scene, stop, open_now) == 0)
   })
 
   alone = allowed.map(own => least_harmful(scene, own, possible))
-  var promised = dancing_past(scene, widened(scene, allowed, alone))
+  var promised = dancing_past(scene, acts, widened(scene, acts, allowed, alone))
   loop {
-    suggested = hide_lamps(scene, step, promised)
+    suggested = hide_lamps(scene, acts, step, promised)
 
     // Look for more dancing from there, with each curtain out of the way that can be.
     start = List.filled_by(alone.size, at => {
       if dancing_hidden(scene, alone[at], possible) == 0 { alone[at] } else { suggested[at] }
     })
 
-    wider = dancing_past(scene, widened(scene, allowed, start))
+    wider = dancing_past(scene, acts, widened(scene, acts, allowed, start))
     if wider.size == promised.size { return suggested }
     promised = wider
   }
 }
 
-fn dancing_past(scene: Scene, curtains: [Curtain]) -> List<Line> {
-  open_lines(scene, Scene { ..scene, curtains }.panels(), scene.points)
+fn dancing_past(scene: Scene, acts: Size, curtains: [Curtain]) -> List<Line> {
+  open_lines(scene, acts, curtains, scene.points)
 }
 
 fn least_harmful(scene: Scene, allowed: [Curtain], lines: [Line]) -> Curtain {
@@ -87,22 +95,21 @@ fn least_harmful(scene: Scene, allowed: [Curtain], lines: [Line]) -> Curtain {
 }
 
 // Moves one curtain at a time, for as long as that shows more dancing.
-fn widened(scene: Scene, allowed: [List<Curtain>], start: [Curtain]) -> List<Curtain> {
+fn widened(scene: Scene, acts: Size, allowed: [List<Curtain>], start: [Curtain]) -> List<Curtain> {
   var curtains = copy start
   for at in 0..curtains.size {
-    lines = dancing_past(scene, curtains[..at] + curtains[at + 1..])
+    lines = dancing_past(scene, acts, curtains[..at] + curtains[at + 1..])
     best = least_harmful(scene, allowed[at], lines)
     if dancing_hidden(scene, best, lines) < dancing_hidden(scene, curtains[at], lines) {
       curtains[at] = best
     }
   }
 
-  if curtains == start { curtains } else { widened(scene, allowed, curtains) }
+  if curtains == start { curtains } else { widened(scene, acts, allowed, curtains) }
 }
 
-fn hide_lamps(scene: Scene, step: Step, promised: [Line]) -> List<Curtain> {
-  fixtures = scene.fixtures.map(fixture => fixture.panel)
-  lamp_lines = open_lines(scene, fixtures, scene.lamps)
+fn hide_lamps(scene: Scene, acts: Size, step: Step, promised: [Line]) -> List<Curtain> {
+  lamp_lines = open_lines(scene, acts, [], scene.lamps)
   options = scene.curtains.map(curtain => {
     stops_in_reach(scene, curtain, step)
       .filter(stop => dancing_hidden(scene, stop, promised) == 0)
@@ -115,10 +122,12 @@ fn hide_lamps(scene: Scene, step: Step, promised: [Line]) -> List<Curtain> {
 
   var points_seen = List.filled(scene.seats.size, 0)
   for (seat, _) in promised { points_seen[seat] += 1 }
+  all_points =
+    scene.points.sum(point => if point.heading == [] { acts } else { point.heading.size })
   search = Search {
     options,
     lamp_lines,
-    sees_all_dancing: points_seen.map(count => count == scene.points.size),
+    sees_all_dancing: points_seen.map(count => count == all_points),
   }
 
   picks = search.best_picks()
