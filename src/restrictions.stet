@@ -133,6 +133,15 @@ pub fn Counts.add(edit self, verdict: Verdict, seats: Int) { @by_verdict[Int(ver
 
 pub fn Counts.of(self, verdict: Verdict) -> Int { @by_verdict[Int(verdict)] }
 
+pub fn Counts.among(verdicts: [Verdict]) -> Counts {
+  claim every verdict: Verdict { result.of(verdict) == verdicts.count(own => own == verdict) }
+
+  var counts = Counts {}
+  for verdict in verdicts { counts.add(verdict, 1) }
+
+  counts
+}
+
 // What both versions promise of their counts, which leaves them no room to differ.
 pub spec fn Counts.are_of(self, seats: [Seat], stage: Stage) -> Bool {
   every verdict: Verdict {
@@ -144,6 +153,9 @@ pub spec fn Counts.are_of(self, seats: [Seat], stage: Stage) -> Bool {
 pub fn Survey.verdict(self, note: Size) -> Verdict {
   if @restrictions.get(note - 1) is some(restriction) { restriction.verdict() } else { :clear }
 }
+
+// Returns the verdict on each seat.
+pub fn Survey.verdicts(self) -> List<Verdict> { @note_by_seat.map(note => @verdict(note)) }
 
 pub fn Survey.counts(self) -> Counts {
   claim every verdict: Verdict {
