@@ -1,6 +1,7 @@
 import random
 import ./geometry { Panel, Place, max_millimeters }
 import ./grids { Grid }
+import ./headings { in_acts }
 import ./scene { Fixture, Seat, Target }
 
 fn scattered_scene(grid: Grid, seat_count: Int, seed: u64, point_count: Int = 4) -> Scene {
@@ -31,8 +32,8 @@ fn scattered_scene(grid: Grid, seat_count: Int, seed: u64, point_count: Int = 4)
 
 fn expect_plain(scene: Scene) {
   expected = Survey.of(plain_survey(scene))
-  expect assess(scene, none).survey == expected
-  expect fast.counts(Sights(scene), scene.curtains) == expected.counts()
+  expect assess(Ballet(scene), none).evening.acts == [expected]
+  expect fast.verdicts(Sights(scene), scene.curtains) == expected.verdicts()
 }
 
 test "the counts before a search, and the survey after it, equal the plain ones" (
@@ -41,7 +42,8 @@ test "the counts before a search, and the survey after it, equal the plain ones"
 ) {
   var rng = random.new(seed)
   (scene, step) = (scattered_scene(grid, 9, seed), grid.step(edit rng))
-  expect assess(scene, step) == plain_assess(scene, step)
+  ballet = each(Ballet(scene), in_acts(scene, seed))
+  expect assess(ballet, step) == plain_assess(ballet, step)
 }
 
 test "the survey equals the plain one, where lines graze edges" (

@@ -39,6 +39,22 @@ fn evening_verdicts(by_act: [List<Verdict>]) -> List<Verdict> {
 // The counts for the evening, and for each act.
 pub data Tally { evening: Counts, by_act: List<Counts> }
 
+// Says that each count is the true number of such seats, with the curtains here.
+pub spec fn Tally.is_of(self, ballet: Ballet, curtains: [Curtain]) -> Bool {
+  (every verdict: Verdict {
+    @evening.of(verdict) == ballet.whole.seats.count(
+      seat => evening_verdict(ballet.acts, curtains, seat.eye) == verdict
+    )
+  })
+    and @by_act.size == ballet.acts.size
+    and every at, act in ballet.acts { @by_act[at].are_of(act.seats, Stage.of(act, curtains)) }
+}
+
+pub proof fn true_tallies_are_equal(a: Tally, b: Tally, ballet: Ballet, curtains: [Curtain]) {
+  require a.is_of(ballet, curtains), b.is_of(ballet, curtains)
+  claim a == b
+}
+
 pub fn Tally.of(by_act: [List<Verdict>]) -> Tally {
   Tally {
     evening: Counts.among(evening_verdicts(by_act)),
@@ -54,6 +70,40 @@ pub data Evening {
   tally: Tally,
   note_by_seat: List<Size>,
   seats_by_note: List<List<Size>>,
+}
+
+// What both versions promise of an evening: rules 1, 2, 5 and 6 of NOTES.md.
+pub spec fn Evening.is_of(self, ballet: Ballet, curtains: [Curtain]) -> Bool {
+  are_surveys_of(@acts, ballet, curtains)
+    and @tally.is_of(ballet, curtains)
+    and @verdicts.size == ballet.whole.seats.size
+    and @note_by_seat.size == ballet.whole.seats.size
+    and (every at, seat in ballet.whole.seats {
+      @verdicts[at] == evening_verdict(ballet.acts, curtains, seat.eye)
+        and (@note_by_seat[at] == 0) == (@verdicts[at] == :clear)
+    })
+    and are_seats_of(@seats_by_note, @note_by_seat)
+    and every survey in @acts { is_as_fine(@note_by_seat, survey.note_by_seat) }
+}
+
+pub spec fn are_surveys_of(surveys: [Survey], ballet: Ballet, curtains: [Curtain]) -> Bool {
+  surveys.size == ballet.acts.size
+    and every at, act in ballet.acts { surveys[at].is_of(act.seats, Stage.of(act, curtains)) }
+}
+
+// Says that each note lists just the seats that have it.
+pub spec fn are_seats_of(seats_by_note: [List<Size>], note_by_seat: [Size]) -> Bool {
+  (every note in note_by_seat { note <= seats_by_note.size })
+    and every at, seats in seats_by_note { have_note(seats, at + 1, note_by_seat) }
+}
+
+// Says that any two seats that share one of `notes` share one of `others` too.
+pub spec fn is_as_fine(notes: [Size], others: [Size]) -> Bool {
+  notes.size == others.size and every a in 0..notes.size {
+    every b in 0..notes.size {
+      if notes[a] == notes[b] { others[a] == others[b] }
+    }
+  }
 }
 
 pub fn Evening.of(take acts: List<Survey>) -> Evening {

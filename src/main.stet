@@ -8,6 +8,7 @@ import file_changes
 import io
 import system
 import ./assessment { Assessment, assess, plain_assess }
+import ./ballet { Ballet }
 import ./geometry { max_millimeters }
 import ./meters { Meters }
 import ./reader { BadRow, BadScene, Reader }
@@ -60,8 +61,9 @@ fn refuse_overwriting(map: cli.File, inputs: [cli.File]) {
 }
 
 fn summary(as_hung: [Curtain], found: Assessment) -> Text {
-  before = found.before else return report.counts([("As hung", found.survey.counts())])
-  report.counts([("As hung", before), ("Adjusted", found.survey.counts())])
+  after = found.evening.tally.evening
+  before = found.before else return report.counts([("As hung", after)])
+  report.counts([("As hung", before.evening), ("Adjusted", after)])
     + report.moves(as_hung, found.curtains)
 }
 
@@ -90,17 +92,20 @@ fn run(options: Options) {
   if is_small(scene) { cores.at_most(1) }
 
   step: Step? = if options.keep_curtains { none } else { options.step.units }
-  found = if options.plain { plain_assess(scene, step) } else { assess(scene, step) }
+  ballet = Ballet(scene)
+  found = if options.plain { plain_assess(ballet, step) } else { assess(ballet, step) }
   as_hung = replace(edit scene.curtains, found.curtains)
   if options.map is some(file) {
-    save_map(Drawing(scene, as_hung, found.survey), file.path()) catch e {
+    save_map(Drawing(scene, as_hung, found.evening.acts[0]), file.path()) catch e {
       fail Failure.write_failed("{e}")
     }
   }
 
   // `add` can't be called while another core fills a page, but Stdout.write can.
   top = summary(as_hung, found)
-  io.with_stdout(_ => report.write(top, scene, found.survey, page => Stdout.write(page))) catch e {
+  io.with_stdout(
+    _ => report.write(top, scene, found.evening.acts[0], page => Stdout.write(page))
+  ) catch e {
     fail Failure.write_failed("the output is incomplete: {e.text()}")
   }
 }

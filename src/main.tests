@@ -15,13 +15,13 @@ const theater = """
   curtain,leg,4.5,2,0,8.5,2,8,2,12
   """
 
-const ballet = """
+const dancers = """
   point,pointe shoes,0,5,0.05
   point,lift,0,5,2.5
   """
 
 fn with_tool(scene: fn()) {
-  files: List<(Str, [u8])> = [("theater", theater), ("ballet", ballet), ("bad", "\nlamp,x")]
+  files: List<(Str, [u8])> = [("theater", theater), ("ballet", dancers), ("bad", "\nlamp,x")]
   scenarios.run(main, autostart: false, files: files, scene)
 }
 
@@ -88,7 +88,7 @@ test "the map never overwrites an input, and one that can't be saved is an error
   with_tool(() => {
     expect run_command("theater ballet --map ./ballet")
       == CommandResult { exit_code: 2, stderr: "sightlines: the map would overwrite ballet\n" }
-    expect read_file("ballet") == ballet
+    expect read_file("ballet") == dancers
     expect run_command("theater ballet --map missing/map.svg").exit_code == 3
   })
 }

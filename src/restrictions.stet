@@ -157,25 +157,15 @@ pub fn Survey.verdict(self, note: Size) -> Verdict {
 // Returns the verdict on each seat.
 pub fn Survey.verdicts(self) -> List<Verdict> { @note_by_seat.map(note => @verdict(note)) }
 
-pub fn Survey.counts(self) -> Counts {
-  claim every verdict: Verdict {
-    result.of(verdict) == @note_by_seat.count(note => @verdict(note) == verdict)
-  }
-
-  var counts = Counts {}
-  for note in @note_by_seat { counts.add(@verdict(note), 1) }
-
-  counts
+pub spec fn are_verdicts_of(verdicts: [Verdict], seats: [Seat], stage: Stage) -> Bool {
+  verdicts.size == seats.size
+    and every at, seat in seats { verdicts[at] == stage.verdict(seat.eye) }
 }
 
-// A true survey gives each seat its true verdict, and so gives the true counts.
+// A true survey gives each seat its true verdict.
 pub proof fn verdicts_are_true(survey: Survey, seats: [Seat], stage: Stage) {
   require survey.is_of(seats, stage)
-  claim every at, seat in seats {
-    survey.verdict(survey.note_by_seat[at]) == stage.verdict(seat.eye)
-  }
-
-  claim survey.counts().are_of(seats, stage)
+  claim are_verdicts_of(survey.verdicts(), seats, stage)
 
   prove every at, seat in seats {
     survey.verdict(survey.note_by_seat[at]) == stage.verdict(seat.eye)

@@ -15,7 +15,8 @@ test "grouping keeps every seat's view, and the counts" (seats: List<([Index?; 3
 
   survey = Survey.of(views)
   for verdict in Verdict.all {
-    expect survey.counts().of(verdict) == views.count(view => view.verdict() == verdict)
+    expect Counts.among(survey.verdicts()).of(verdict)
+      == views.count(view => view.verdict() == verdict)
   }
 
   for seat, note in survey.note_by_seat {

@@ -159,7 +159,7 @@ fn plain_draw(scene: Scene, as_hung: [Curtain], survey: Survey) -> Text {
   page: Html = """
     <svg xmlns="http://www.w3.org/2000/svg" width="{width}" height="{height}" viewBox="0 0 {width} {height}">
     {style}<rect class="page" width="{width}" height="{height}"/>
-    {header(survey.counts())}
+    {header(Counts.among(survey.verdicts()))}
     <g transform="translate({plan_x} {plan_y})">
     {plan.shapes}</g>
     {notes.shapes}</svg>

@@ -6,8 +6,8 @@ import ./cloud { Cloud, block_size, each_bit, has_slot, is_member }
 import ./fingerprints { mix }
 import ./geometry { Panel, Place, direction_is_ignored }
 import ./restrictions {
-  Counts, Loss, Restriction, Survey, explain_lamps, explain_points, have_note, is_right_note,
-  verdict_follows, verdict_for,
+  Loss, Restriction, Survey, are_verdicts_of, explain_lamps, explain_points, have_note,
+  is_right_note, verdict_follows, verdict_for,
 }
 import ./scene { Curtain }
 import ./shadows { Cover, Scenery, is_covered }
@@ -15,28 +15,27 @@ import ./sights {
   Gaze, Sights, are_lit, blame_rightly, fixtures_of, point_has_slot, seat_has_slot, see_lamp,
   sees_all, slot_has_point, tell_all,
 }
-import ./views { Stage, is_first_in_the_way, is_in_the_way, is_visible }
+import ./views { Stage, Verdict, is_first_in_the_way, is_in_the_way, is_visible }
 
 part proofs/survey
 
-// Counts the seats, without working out what each one loses.
-pub fn counts(sights: Sights, curtains: [Curtain]) -> Counts {
+// Returns the verdict on each seat, without working out what it loses.
+pub fn verdicts(sights: Sights, curtains: [Curtain]) -> List<Verdict> {
   spec stage = Stage.of(sights.scene, curtains)
-  claim result.are_of(sights.scene.seats, stage)
+  claim are_verdicts_of(result, sights.scene.seats, stage)
 
   scenery = Scenery.of(curtains)
   seats_by_lamp = sights.lamps_past(scenery)
   see_a_lamp = in_any(seats_by_lamp, sights.house.blocks.size)
   see_all_dancing = sights.see_all_dancing(scenery)
-  var found = Counts {}
+  var found = List<Verdict>()
   for seat, slot in sights.house.slot_by_index {
-    invariant found.are_of(sights.scene.seats[..seat], stage)
+    invariant are_verdicts_of(found, sights.scene.seats[..seat], stage)
 
     proof sets_give_verdict(
       sights, scenery.panels, seats_by_lamp, see_a_lamp, see_all_dancing, slot,
     )
-    verdict = verdict_for(not has_slot(see_all_dancing, slot), has_slot(see_a_lamp, slot))
-    found.add(verdict, 1)
+    found.push(verdict_for(not has_slot(see_all_dancing, slot), has_slot(see_a_lamp, slot)))
   }
 
   found
