@@ -18,8 +18,8 @@ import ./seat_map { Drawing }
 import ./sides { has_doubt }
 
 // Rule 8 of NOTES.md: neither the report nor the map is made of a scene that has to be refused.
-claim before report.write(_, scene, _, _) { not has_doubt(scene) }
-claim before Drawing.new(scene, _, _) { not has_doubt(scene) }
+claim before report.write(_, ballet, _, _) { not has_doubt(ballet.whole) }
+claim before Drawing.new(ballet, _, _, _) { not has_doubt(ballet.whole) }
 
 type Files = List<cli.File> where it.size > 0
 type StepMeters = Meters where 0 < it.units <= max_millimeters, "must be from 0.001 to 500"
@@ -86,7 +86,7 @@ fn is_small(scene: Scene) -> Bool {
 }
 
 fn run(options: Options) {
-  var scene = read_scene(options.files)
+  scene = read_scene(options.files)
   if options.map is some(map) { refuse_overwriting(map, options.files) }
 
   if is_small(scene) { cores.at_most(1) }
@@ -94,18 +94,16 @@ fn run(options: Options) {
   step: Step? = if options.keep_curtains { none } else { options.step.units }
   ballet = Ballet(scene)
   found = if options.plain { plain_assess(ballet, step) } else { assess(ballet, step) }
-  as_hung = replace(edit scene.curtains, found.curtains)
+  notes = report.explain(ballet, found.evening)
   if options.map is some(file) {
-    save_map(Drawing(scene, as_hung, found.evening.acts[0]), file.path()) catch e {
+    save_map(Drawing(ballet, found.curtains, found.evening, notes), file.path()) catch e {
       fail Failure.write_failed("{e}")
     }
   }
 
   // `add` can't be called while another core fills a page, but Stdout.write can.
-  top = summary(as_hung, found)
-  io.with_stdout(
-    _ => report.write(top, scene, found.evening.acts[0], page => Stdout.write(page))
-  ) catch e {
+  top = summary(ballet.whole.curtains, found)
+  io.with_stdout(_ => report.write(top, ballet, notes, page => Stdout.write(page))) catch e {
     fail Failure.write_failed("the output is incomplete: {e.text()}")
   }
 }

@@ -1,10 +1,10 @@
 // The map's note for each restricted view, wrapped at its spaces. The notes name the same points
 // over and over, so each name is escaped and measured once.
+import ./ballet { Ballet }
 import ./layout { Spot, text_width }
 import ./marks { add_badge, escape }
 import ./pages { Page }
-import ./report { Wording }
-import ./restrictions { Restriction }
+import ./report { Explanation, Wording }
 import ./scene { Scene }
 
 pub const margin = 30
@@ -41,10 +41,10 @@ pub type Typesetter {
   words: List<Extent>,
 }
 
-pub fn Typesetter.new(scene: Scene) -> Typesetter {
+pub fn Typesetter.new(ballet: Ballet) -> Typesetter {
   var extents = List<Extent>(), parts = List<Parts>(), words = List<Extent>()
   var whole = "", escaped = ""
-  wording = Wording(scene, (edit phrases, text, ending) => {
+  wording = Wording(ballet, (edit phrases, text, ending) => {
     whole.clear()
     whole.add("{text}{ending}")
     escaped.clear()
@@ -91,24 +91,25 @@ inline fn Typesetter.add_phrase(self, edit row: Row, edit row_sizes: List<u32>, 
   for word in @words[parts.first_word..parts.end_word] { row.add_word(edit row_sizes, word) }
 }
 
-pub fn Typesetter.wrap(self, scene: Scene, restriction: Restriction, map_width: Int) -> Note {
+pub fn Typesetter.wrap(self, scene: Scene, explanation: Explanation, map_width: Int) -> Note {
   var row = Row { room: map_width - 2 * margin - indent + space_width }
   var heading = "", row_sizes = List<u32>()
-  names = report.seat_names(scene, restriction.seats)
+  names = report.seat_names(scene, explanation.seats)
   measure_words(names, edit heading, word => row.add_word(edit row_sizes, word))
   _ = heading.pop()
   row.finish(edit row_sizes, " ")
   heading_rows = row_sizes.size
 
-  @wording.each_reason(restriction, (opening, first, numbers) => {
-    @add_phrase(edit row, edit row_sizes, opening)
+  for reason in explanation.reasons {
+    first = @wording.open(reason, phrase => @add_phrase(edit row, edit row_sizes, phrase))
+    numbers = reason.names
     numbers.each_but_last(number => @add_phrase(edit row, edit row_sizes, first + number))
 
     last = @parts[first + numbers.last]
     for word in @words[last.first_word..last.end_word - 1] { row.add_word(edit row_sizes, word) }
     row.add_word(edit row_sizes, Extent { ..@words[last.end_word - 1], width: last.final_width })
     row.finish(edit row_sizes, ", ")
-  })
+  }
 
   Note { heading, heading_rows, row_sizes }
 }
@@ -119,17 +120,17 @@ const reason_start: Text = "<text class='note' x='{margin + indent}' y='"
 pub fn Typesetter.add_note(
   self,
   edit page: Page,
-  restriction: Restriction,
+  explanation: Explanation,
   note: Note,
   number: Size,
   top: Int,
 ) {
-  add_badge(edit page, Spot { x: margin + 10, y: top + 9 }, restriction.verdict(), number)
+  add_badge(edit page, Spot { x: margin + 10, y: top + 9 }, explanation.verdict, number)
 
   // The text goes on the page whole, and is taken off again once its rows have been copied.
   start = page.size
   page.add(note.heading)
-  @wording.add_reasons(edit page, restriction, "\n")
+  @wording.add_reasons(edit page, explanation.reasons, "\n")
   end = page.size
 
   var from = start

@@ -1,5 +1,7 @@
 // The report's notes, put together plainly. The fast way has to give the same bytes.
-import ./restrictions { Restriction, Survey }
+import ./ballet { Ballet }
+import ./evening { Evening }
+import ./restrictions { Restriction }
 import ./scene { Scene }
 
 // Names the seats, as in "Stalls A1, A2; Circle A1".
@@ -14,7 +16,7 @@ pub fn seat_names(scene: Scene, seats: [Size]) -> Text {
 }
 
 // Returns a line for each panel that's in the way, and one for the lamps that are in sight.
-pub fn reasons(scene: Scene, restriction: Restriction) -> List<Text> {
+fn act_reasons(scene: Scene, restriction: Restriction) -> List<Text> {
   var lines = restriction.losses.map(loss => {
     names = loss.points.list().map(point => scene.points[point].name)
     "Hidden by {scene.panel_name(loss.panel)}: {names.join(", ")}"
@@ -28,11 +30,30 @@ pub fn reasons(scene: Scene, restriction: Restriction) -> List<Text> {
   lines
 }
 
-pub fn explanations(scene: Scene, survey: Survey) -> Text {
+// Returns the lines that every act has for a seat, and then the rest, after their acts' names.
+pub fn reasons(ballet: Ballet, evening: Evening, seat: Size) -> List<Text> {
+  by_act = List<List<Text>>.filled_by(ballet.acts.size, act => {
+    survey = evening.acts[act]
+    restriction = survey.restrictions.get(survey.note_by_seat[seat] - 1) else return []
+    act_reasons(ballet.acts[act], restriction)
+  })
+
+  shared = by_act[0].filter(line => by_act.all(own => own.has(line)))
+  var lines = copy shared
+  for act, own in by_act {
+    for line in own {
+      if not shared.has(line) { lines.push("{ballet.names[act]}: {line}") }
+    }
+  }
+
+  lines
+}
+
+pub fn explanations(ballet: Ballet, evening: Evening) -> Text {
   var text = ""
-  for index, restriction in survey.restrictions {
-    text.add("\n{index + 1}. {seat_names(scene, restriction.seats)}\n")
-    for reason in reasons(scene, restriction) { text.add("   {reason}\n") }
+  for index, seats in evening.seats_by_note {
+    text.add("\n{index + 1}. {seat_names(ballet.whole, seats)}\n")
+    for reason in reasons(ballet, evening, seats[0]) { text.add("   {reason}\n") }
   }
 
   text

@@ -1,10 +1,13 @@
 // Puts a survey into words.
 import io
+import parallel
 import unicode
 import ./ascending { Ascending }
+import ./ballet { Ballet }
+import ./evening { Evening }
 import ./meters
 import ./pages { Page, Phrases }
-import ./restrictions { Counts, Restriction, Survey }
+import ./restrictions { Counts }
 import ./scene { Curtain, Scene }
 import ./views { Verdict }
 
@@ -60,70 +63,153 @@ pub fn moves(as_hung: [Curtain], suggested: [Curtain]) -> Text {
   text
 }
 
-// The phrases that reasons are made of: the points, the lamps, and then the openings. Each ends
-// with what follows it in a list.
-pub type Wording { pub readonly phrases: Phrases, first_lamp: Size, first_opening: Size }
+// One line of a note: the points that a panel hides in an act, or with no panel, the lamps that are
+// in sight. A line that's the same in every act is told once, without the act's name.
+pub data Reason { act: Size, panel: Size?, names: read Ascending, is_in_every_act: Bool = true }
 
-// `push` adds a phrase from its text and its ending.
-pub fn Wording.new(scene: Scene, push: fn(edit Phrases, Str, Str)) -> Wording {
-  var phrases = Phrases()
-  for point in scene.points { push(edit phrases, point.name, ", ") }
-  for lamp in scene.lamps { push(edit phrases, lamp.name, ", ") }
-  for panel in 0..scene.fixtures.size + scene.curtains.size {
-    push(edit phrases, "Hidden by {scene.panel_name(panel)}", ": ")
+// What one note says.
+pub data Explanation { seats: [Size], verdict: Verdict, reasons: List<Reason> }
+
+// Returns the evening's notes, in order, for both the report and the map.
+pub fn explain(ballet: Ballet, evening: Evening) -> List<Explanation> {
+  from evening
+
+  var notes = parallel.map(evening.seats_by_note, seats => {
+    Explanation {
+      seats,
+      verdict: evening.verdicts[seats[0]],
+      reasons: reasons_for(evening, seats[0]),
+    }
+  })
+
+  if ballet.acts.size > 1 {
+    wording = plain_text(ballet)
+    notes.parallel_each((_, edit note) => put_shared_first(edit note.reasons, wording))
   }
 
-  push(edit phrases, "Lamps in sight", ": ")
-  Wording {
-    phrases,
-    first_lamp: scene.points.size,
-    first_opening: scene.points.size + scene.lamps.size,
-  }
+  notes
 }
 
-// There's a reason for each panel that's in the way, and one for the lamps that are in sight. Each
-// is the phrase that opens it, and a list of names, whose phrases are counted from the one given.
-pub inline fn Wording.each_reason(
-  self,
-  restriction: Restriction,
-  visit: fn(Size, Size, Ascending),
-) {
-  for loss in restriction.losses { visit(@first_opening + loss.panel, 0, loss.points) }
-  if not restriction.lamps_seen.is_empty() {
-    visit(@phrases.count() - 1, @first_lamp, restriction.lamps_seen)
+// Act by act, there's a reason for each panel that's in the way, and one for the lamps in sight.
+fn reasons_for(evening: Evening, seat: Size) -> List<Reason> {
+  var reasons = List<Reason>()
+  for act, survey in evening.acts {
+    restriction = survey.restrictions.get(survey.note_by_seat[seat] - 1) else continue
+    for loss in restriction.losses {
+      reasons.push(Reason { act, panel: loss.panel, names: loss.points })
+    }
+
+    if not restriction.lamps_seen.is_empty() {
+      reasons.push(Reason { act, panel: none, names: restriction.lamps_seen })
+    }
   }
+
+  reasons
+}
+
+// Keeps only the first act's copy of a line that every act has, and puts those before the rest.
+// Different things may have one name in different acts, so it's the words that are compared.
+fn put_shared_first(edit reasons: List<Reason>, wording: Wording) {
+  var page = Page(), ends: List<Size> = [0]
+  for reason in reasons {
+    wording.add_reason(edit page, reason)
+    ends.push(page.size)
+  }
+
+  // For each line, how many of the first acts all have it.
+  lines = List.filled_by(reasons.size, at => page.contents()[ends[at]..ends[at + 1]])
+  var acts_by_line = Map<[u8], Size>()
+  for at, line in lines {
+    edit acts = acts_by_line.get_or_insert(line, 0)
+    if acts == reasons[at].act { acts += 1 }
+  }
+
+  for at, line in lines {
+    reasons[at].is_in_every_act = acts_by_line.get(line) == wording.starts.size
+  }
+
+  reasons.retain(reason => reason.act == 0 or not reason.is_in_every_act)
+  reasons.sort_by(reason => not reason.is_in_every_act)
+}
+
+// The phrases that reasons are made of: the acts' names, and then each act's points, lamps and
+// openings. Each ends with what follows it in a list.
+pub type Wording { pub readonly phrases: Phrases, starts: List<Starts> }
+
+// Where each sort of phrase starts, for one act.
+data Starts { points: Size, lamps: Size, hidden_by: Size, in_sight: Size }
+
+// `push` adds a phrase from its text and its ending.
+pub fn Wording.new(ballet: Ballet, push: fn(edit Phrases, Str, Str)) -> Wording {
+  var phrases = Phrases(), starts = List<Starts>()
+  for name in ballet.names { push(edit phrases, name, ": ") }
+  for act in ballet.acts {
+    points = phrases.count()
+    for point in act.points { push(edit phrases, point.name, ", ") }
+    lamps = phrases.count()
+    for lamp in act.lamps { push(edit phrases, lamp.name, ", ") }
+    hidden_by = phrases.count()
+    for panel in 0..act.fixtures.size + act.curtains.size {
+      push(edit phrases, "Hidden by {act.panel_name(panel)}", ": ")
+    }
+
+    starts.push(Starts { points, lamps, hidden_by, in_sight: phrases.count() })
+    push(edit phrases, "Lamps in sight", ": ")
+  }
+
+  Wording { phrases, starts }
+}
+
+fn plain_text(ballet: Ballet) -> Wording {
+  Wording(ballet, (edit phrases, text, ending) => phrases.push(text, ending))
+}
+
+// Passes on the phrases that open a reason, and returns the one that its names are counted from.
+pub inline fn Wording.open(self, reason: Reason, visit: fn(Size)) -> Size {
+  if not reason.is_in_every_act { visit(reason.act) }
+  starts = @starts[reason.act]
+  visit(if reason.panel is some(panel) { starts.hidden_by + panel } else { starts.in_sight })
+  if reason.panel is none { starts.lamps } else { starts.points }
 }
 
 // Returns about how many bytes a note's reasons take. Note 0 has none.
-pub fn Wording.guess_size(self, survey: Survey, note: Int) -> Int {
-  restriction = survey.restrictions.get(note - 1) else return 0
-  names = restriction.losses.sum(loss => loss.points.count) + restriction.lamps_seen.count
-  names * @phrases.usual_size()
+pub fn Wording.guess_size(self, notes: [Explanation], note: Int) -> Int {
+  explanation = notes.get(note - 1) else return 0
+  explanation.reasons.sum(reason => reason.names.count) * @phrases.usual_size()
+}
+
+inline fn Wording.add_reason(self, edit page: Page, reason: Reason) {
+  first = @open(reason, phrase => page.add_phrase(@phrases, phrase))
+  page.add_phrases(@phrases, first, reason.names)
+  page.drop(", ".size)
 }
 
 // Adds each reason, with `lead` before it.
-pub fn Wording.add_reasons(self, edit page: Page, restriction: Restriction, lead: Str) {
-  @each_reason(restriction, (opening, first, names) => {
+pub fn Wording.add_reasons(self, edit page: Page, reasons: [Reason], lead: Str) {
+  for reason in reasons {
     page.add(lead)
-    page.add_phrase(@phrases, opening)
-    page.add_phrases(@phrases, first, names)
-    page.drop(", ".size)
-  })
+    @add_reason(edit page, reason)
+  }
 }
 
 // Writes the summary, and then a numbered note for each restricted view.
-pub fn write(summary: Str, scene: Scene, survey: Survey, out: nonblocking fn([u8]) fails io.Error) {
-  wording = Wording(scene, (edit phrases, text, ending) => phrases.push(text, ending))
+pub fn write(
+  summary: Str,
+  ballet: Ballet,
+  notes: [Explanation],
+  out: nonblocking fn([u8]) fails io.Error,
+) {
+  wording = plain_text(ballet)
   pages.stream(
-    survey.restrictions.size + 1,
-    guess_size: note => 50 + wording.guess_size(survey, note),
+    notes.size + 1,
+    guess_size: note => 50 + wording.guess_size(notes, note),
     render: (note, edit page) => {
-      restriction = survey.restrictions.get(note - 1) else return page.add(summary)
+      explanation = notes.get(note - 1) else return page.add(summary)
       page.add("\n")
       page.add_int(note)
       page.add(". ")
-      page.add(seat_names(scene, restriction.seats))
-      wording.add_reasons(edit page, restriction, "\n   ")
+      page.add(seat_names(ballet.whole, explanation.seats))
+      wording.add_reasons(edit page, explanation.reasons, "\n   ")
       page.add("\n")
     },
     write: out,

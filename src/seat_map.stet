@@ -4,13 +4,15 @@ import io
 import markup
 import parallel
 import unicode/wrapping
+import ./ballet { Ballet }
+import ./evening { Evening }
 import ./geometry { Panel, Place }
 import ./layout { Frame, Spot, label_font_size, place_label, spot, text_width }
 import ./map_notes { Note, Typesetter, line_height, margin }
 import ./marks { add_badge, add_escaped, escape }
 import ./pages { Page }
-import ./report { Wording }
-import ./restrictions { Counts, Survey }
+import ./report { Explanation, Wording }
+import ./restrictions { Counts }
 import ./scene { Curtain, Scene }
 import ./views { Verdict }
 
@@ -24,7 +26,8 @@ const style: Html = embed "seat_map_style.svg"
 // are only made as it's written. They go between `stage`, `middle` and the end.
 pub type Drawing {
   scene: read Scene,
-  survey: read Survey,
+  note_by_seat: [Size],
+  explanations: [Explanation],
   tooltips: Wording,
   typesetter: Typesetter,
   top: Text,
@@ -35,21 +38,30 @@ pub type Drawing {
   note_tops: List<Int>,
 }
 
-// `scene` has the curtains that `survey` was taken with, and `as_hung` has them as they were given.
-pub fn Drawing.new(scene: Scene, as_hung: [Curtain], survey: Survey) -> Drawing {
+// `curtains` are where `evening` has them, and the ballet has them as they hung.
+pub fn Drawing.new(
+  ballet: Ballet,
+  curtains: [Curtain],
+  evening: Evening,
+  explanations: [Explanation],
+) -> Drawing {
+  scene = ballet.whole
   tiers = layout.tiers(scene.seats)
   spots = layout.seat_spots(scene.seats, tiers)
   var plan = Plan { shapes: "", frame: spot(scene.seats[0].eye).padded(0) }
   var labels = copy plan
   ((_, typesetter), (stage, tooltips)) = parallel.both_complete(
-    () => parallel.both_complete(() => labels.add_labels(scene, spots), () => Typesetter(scene)),
+    () => parallel.both_complete(
+      () => labels.add_labels(scene, curtains, spots),
+      () => Typesetter(ballet),
+    ),
     () => parallel.both_complete(
       () => {
-        plan.add_stage(scene, as_hung)
+        plan.add_stage(scene, curtains)
         plan.add_tiers(tiers)
         plan.shapes.xml()
       },
-      () => tooltips_for(scene),
+      () => tooltips_for(ballet),
     ),
   )
 
@@ -60,8 +72,8 @@ pub fn Drawing.new(scene: Scene, as_hung: [Curtain], survey: Survey) -> Drawing 
   plan_y = header_height - frame.top
 
   var moves = Notes { shapes: "", width, y: plan_y + frame.bottom + margin }
-  if scene.curtains != as_hung { moves.add_curtains(as_hung, scene.curtains) }
-  notes = parallel.map(survey.restrictions, view => typesetter.wrap(scene, view, width))
+  if curtains != scene.curtains { moves.add_curtains(scene.curtains, curtains) }
+  notes = parallel.map(explanations, view => typesetter.wrap(scene, view, width))
   var y = moves.y
   note_tops = notes.map(note => replace(edit y, y + note.height()))
 
@@ -69,14 +81,15 @@ pub fn Drawing.new(scene: Scene, as_hung: [Curtain], survey: Survey) -> Drawing 
   top: Html = """
     <svg xmlns="http://www.w3.org/2000/svg" width="{width}" height="{height}" viewBox="0 0 {width} {height}">
     {style}<rect class="page" width="{width}" height="{height}"/>
-    {header(Counts.among(survey.verdicts()))}
+    {header(evening.tally.evening)}
     <g transform="translate({plan_x} {plan_y})">
 
     """
   middle = "{labels.shapes.xml()}</g>\n{moves.shapes.xml()}"
   Drawing {
     scene,
-    survey,
+    note_by_seat: evening.note_by_seat,
+    explanations,
     tooltips,
     typesetter,
     top: top.xml(),
@@ -88,8 +101,8 @@ pub fn Drawing.new(scene: Scene, as_hung: [Curtain], survey: Survey) -> Drawing 
   }
 }
 
-fn tooltips_for(scene: Scene) -> Wording {
-  Wording(scene, (edit phrases, text, ending) => escape(text, safe => phrases.push(safe, ending)))
+fn tooltips_for(ballet: Ballet) -> Wording {
+  Wording(ballet, (edit phrases, text, ending) => escape(text, safe => phrases.push(safe, ending)))
 }
 
 type Part = top | seat(Size) | middle | note(Size) | end
@@ -108,9 +121,9 @@ pub fn Drawing.write(self, out: nonblocking fn([u8]) fails io.Error) {
     @part_count(),
     guess_size: at => match @part(at) {
       :top => @top.size + @stage.size
-      :seat(seat) => 250 + @tooltips.guess_size(@survey, @survey.note_by_seat[seat])
+      :seat(seat) => 250 + @tooltips.guess_size(@explanations, @note_by_seat[seat])
       :middle => @middle.size
-      :note(note) => 250 + @tooltips.guess_size(@survey, note) * 3 / 2
+      :note(note) => 250 + @tooltips.guess_size(@explanations, note) * 3 / 2
       :end => 0
     },
     render: (at, edit page) => match @part(at) {
@@ -128,20 +141,20 @@ pub fn Drawing.write(self, out: nonblocking fn([u8]) fails io.Error) {
 }
 
 fn Drawing.add_note(self, edit page: Page, note: Size) {
-  restriction = @survey.restrictions[note - 1]
-  @typesetter.add_note(edit page, restriction, @notes[note - 1], note, @note_tops[note - 1])
+  explanation = @explanations[note - 1]
+  @typesetter.add_note(edit page, explanation, @notes[note - 1], note, @note_tops[note - 1])
 }
 
 fn Drawing.add_seat(self, edit page: Page, index: Size) {
-  (seat, at, note) = (@scene.seats[index], @spots[index], @survey.note_by_seat[index])
+  (seat, at, note) = (@scene.seats[index], @spots[index], @note_by_seat[index])
   page.add("<g><title>")
   add_escaped(edit page, seat.section)
   page.add(" ")
   add_escaped(edit page, seat.name)
-  if @survey.restrictions.get(note - 1) is some(restriction) {
-    @tooltips.add_reasons(edit page, restriction, "\n")
+  if @explanations.get(note - 1) is some(explanation) {
+    @tooltips.add_reasons(edit page, explanation.reasons, "\n")
     page.add("</title>")
-    add_badge(edit page, at, restriction.verdict(), note)
+    add_badge(edit page, at, explanation.verdict, note)
   } else {
     page.add("\nClear</title>")
     add_badge(edit page, at, :clear, 0)
@@ -186,7 +199,7 @@ fn header(counts: Counts) -> Html {
 // The theater from above. `frame` is around all that's been drawn.
 type Plan { shapes: Html, frame: Frame }
 
-fn Plan.add_stage(edit self, scene: Scene, as_hung: [Curtain]) {
+fn Plan.add_stage(edit self, scene: Scene, curtains: [Curtain]) {
   for fixture in scene.fixtures {
     @add_panel(
       fixture.panel,
@@ -195,13 +208,14 @@ fn Plan.add_stage(edit self, scene: Scene, as_hung: [Curtain]) {
     )
   }
 
-  for at, curtain in scene.curtains {
+  for at, curtain in curtains {
+    as_hung = scene.curtains[at]
     left = spot(Place { ..curtain.corner, x: curtain.track.left })
     right = spot(Place { ..curtain.corner, x: curtain.track.right })
     @frame = @frame.joined(left.padded(4)).joined(right.padded(4))
     @shapes.add("<path class='track' d='M{left.x} {left.y}H{right.x}'/>\n")
-    if curtain != as_hung[at] { @add_panel(as_hung[at].panel(), "former", curtain.name) }
-    @add_panel(curtain.panel(), "curtain", report.instruction(as_hung[at], curtain))
+    if curtain != as_hung { @add_panel(as_hung.panel(), "former", curtain.name) }
+    @add_panel(curtain.panel(), "curtain", report.instruction(as_hung, curtain))
   }
 
   for (kind, radius, targets) in [("point", 5, scene.points[..]), ("lamp", 6, scene.lamps[..])] {
@@ -248,11 +262,11 @@ fn Label.new(name: Str, at: Spot) -> Label {
 }
 
 // On a crowded stage some labels are left out, and pointing at the thing still shows its name.
-fn Plan.add_labels(edit self, scene: Scene, seat_spots: [Spot]) {
+fn Plan.add_labels(edit self, scene: Scene, curtains: [Curtain], seat_spots: [Spot]) {
   var labels = List<Label>()
   for point in scene.points { labels.push(Label(point.name, spot(point.place))) }
   for lamp in scene.lamps { labels.push(Label(lamp.name, spot(lamp.place))) }
-  for curtain in scene.curtains {
+  for curtain in curtains {
     labels.push(Label(curtain.name, label_spot(curtain.panel())))
   }
 

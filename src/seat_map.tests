@@ -1,5 +1,5 @@
 import ./plain_report
-import ./restrictions { Restriction }
+import ./restrictions { Survey }
 import ./scene { Fixture, Seat, Target }
 import ./troubled_houses { troubled_house }
 import ./views { Blocked, View }
@@ -21,9 +21,12 @@ fn theater(seat_count: Int) -> Scene {
   }
 }
 
-fn draw(scene: Scene, as_hung: [Curtain], survey: Survey) -> Text {
+fn draw(scene: Scene, survey: Survey) -> Text { draw_evening(Ballet(scene), Evening.of([survey])) }
+
+fn draw_evening(ballet: Ballet, evening: Evening) -> Text {
   var drawn = List<u8>()
-  Drawing(scene, as_hung, survey).write(page => drawn.extend(page))
+  notes = report.explain(ballet, evening)
+  Drawing(ballet, ballet.whole.curtains, evening, notes).write(page => drawn.extend(page))
   drawn.into_text() else panic("a map is UTF-8")
 }
 
@@ -50,8 +53,8 @@ test "each seat has its color and its reasons, and its number leads to its note"
   }
 
   scene = theater(survey.size)
-  map = draw(scene, [], Survey.of(survey))
-  explanations = plain_report.explanations(scene, Survey.of(survey)) + "\n"
+  map = draw(scene, Survey.of(survey))
+  explanations = plain_report.explanations(Ballet(scene), Evening.of([Survey.of(survey)])) + "\n"
   for seat, view in survey {
     mark = between(map, "<title>Stalls A{seat}\n", "</text></g>")
     expect mark.contains("<g class=\"{view.verdict().name}\">")
@@ -95,7 +98,7 @@ test "a clear box isn't drawn over the restricted one above it" {
     scene.seats.push(Seat { section: "Boxes", name, eye: Place { x: 6000, y: -4000, z } })
   }
 
-  map = draw(scene, [], Survey.of([View { blocked: [Blocked { point: 0, panel: 0 }] }, View {}]))
+  map = draw(scene, Survey.of([View { blocked: [Blocked { point: 0, panel: 0 }] }, View {}]))
   expect mark_of(map, "Boxes Upper") != mark_of(map, "Boxes Lower")
 }
 
@@ -112,7 +115,7 @@ test "the middle of each seat's mark is clear of every other, wherever the seats
     scene.seats.push(Seat { section: "S{section}", name: "{at}", eye })
   }
 
-  map = draw(scene, [], Survey.of(scene.seats.map(_ => View {})))
+  map = draw(scene, Survey.of(scene.seats.map(_ => View {})))
   radius = between(map.cut_text("Clear</title>").1 else panic("there's a seat"), " r=\"", "\"")
       .to_int()
     else panic("a mark has a radius")
@@ -127,24 +130,25 @@ test "the middle of each seat's mark is clear of every other, wherever the seats
 test "a name can't add markup" {
   var scene = theater(1)
   scene.points[0].name = "<script> & co"
-  map = draw(scene, [], Survey.of([View { blocked: [Blocked { point: 0, panel: 0 }] }]))
+  map = draw(scene, Survey.of([View { blocked: [Blocked { point: 0, panel: 0 }] }]))
   expect map.contains("&lt;script&gt; &amp; co") and not map.contains("<script")
 }
 
 test "the map is the plain one, byte for byte" (seed: u64) {
-  (scene, survey) = troubled_house(seed)
-  expect draw(scene, [], survey) == plain_draw(scene, [], survey)
+  (ballet, evening) = troubled_house(seed, has_acts: each(false, true))
+  expect draw_evening(ballet, evening) == plain_draw(ballet, [], evening)
 }
 
 // Puts the whole map together as Html, a line at a time. The fast way has to give the same bytes.
-fn plain_draw(scene: Scene, as_hung: [Curtain], survey: Survey) -> Text {
+fn plain_draw(ballet: Ballet, curtains: [Curtain], evening: Evening) -> Text {
+  scene = ballet.whole
   var plan = Plan { shapes: "", frame: spot(scene.seats[0].eye).padded(0) }
-  plan.add_stage(scene, as_hung)
+  plan.add_stage(scene, curtains)
   tiers = layout.tiers(scene.seats)
   spots = layout.seat_spots(scene.seats, tiers)
   plan.add_tiers(tiers)
-  plan.add_seats(scene, survey, spots)
-  plan.add_labels(scene, spots)
+  plan.add_seats(ballet, evening, spots)
+  plan.add_labels(scene, curtains, spots)
 
   plan_width = plan.frame.right - plan.frame.left
   width = max(min_width, plan_width + 2 * margin)
@@ -152,14 +156,14 @@ fn plain_draw(scene: Scene, as_hung: [Curtain], survey: Survey) -> Text {
   plan_y = header_height - plan.frame.top
 
   var notes = Notes { shapes: "", width, y: plan_y + plan.frame.bottom + margin }
-  if scene.curtains != as_hung { notes.add_curtains(as_hung, scene.curtains) }
-  notes.add_restrictions(scene, survey.restrictions)
+  if curtains != scene.curtains { notes.add_curtains(scene.curtains, curtains) }
+  notes.add_restrictions(ballet, evening)
 
   height = notes.y + margin
   page: Html = """
     <svg xmlns="http://www.w3.org/2000/svg" width="{width}" height="{height}" viewBox="0 0 {width} {height}">
     {style}<rect class="page" width="{width}" height="{height}"/>
-    {header(Counts.among(survey.verdicts()))}
+    {header(evening.tally.evening)}
     <g transform="translate({plan_x} {plan_y})">
     {plan.shapes}</g>
     {notes.shapes}</svg>
@@ -168,12 +172,12 @@ fn plain_draw(scene: Scene, as_hung: [Curtain], survey: Survey) -> Text {
   page.xml()
 }
 
-fn Plan.add_seats(edit self, scene: Scene, survey: Survey, spots: [Spot]) {
-  for index, seat in scene.seats {
+fn Plan.add_seats(edit self, ballet: Ballet, evening: Evening, spots: [Spot]) {
+  for index, seat in ballet.whole.seats {
     at = spots[index]
-    note = survey.note_by_seat[index]
-    (verdict, number, reasons) = if survey.restrictions.get(note - 1) is some(restriction) {
-      (restriction.verdict(), "{note}", plain_report.reasons(scene, restriction).join("\n"))
+    note = evening.note_by_seat[index]
+    (verdict, number, reasons) = if note > 0 {
+      (evening.verdicts[index], "{note}", plain_report.reasons(ballet, evening, index).join("\n"))
     } else {
       (Verdict.clear, "", "Clear")
     }
@@ -195,11 +199,13 @@ fn badge(at: Spot, verdict: Verdict, number: Str) -> Html {
     """
 }
 
-fn Notes.add_restrictions(edit self, scene: Scene, restrictions: [Restriction]) {
-  for index, restriction in restrictions {
-    @shapes.add(badge(Spot { x: margin + 10, y: @y + 9 }, restriction.verdict(), "{index + 1}"))
-    @add_text(plain_report.seat_names(scene, restriction.seats), "heading", 28)
-    for reason in plain_report.reasons(scene, restriction) { @add_text(reason, "note", 28) }
+fn Notes.add_restrictions(edit self, ballet: Ballet, evening: Evening) {
+  for index, seats in evening.seats_by_note {
+    @shapes.add(
+      badge(Spot { x: margin + 10, y: @y + 9 }, evening.verdicts[seats[0]], "{index + 1}")
+    )
+    @add_text(plain_report.seat_names(ballet.whole, seats), "heading", 28)
+    for reason in plain_report.reasons(ballet, evening, seats[0]) { @add_text(reason, "note", 28) }
     @y += 8
   }
 }
