@@ -60,11 +60,10 @@ fn refuse_overwriting(map: cli.File, inputs: [cli.File]) {
   }
 }
 
-fn summary(as_hung: [Curtain], found: Assessment) -> Text {
-  after = found.evening.tally.evening
-  before = found.before else return report.counts([("As hung", after)])
-  report.counts([("As hung", before.evening), ("Adjusted", after)])
-    + report.moves(as_hung, found.curtains)
+fn summary(ballet: Ballet, found: Assessment) -> Text {
+  before = found.before else return report.counts(ballet.names, [("As hung", found.evening.tally)])
+  report.counts(ballet.names, [("As hung", before), ("Adjusted", found.evening.tally)])
+    + report.moves(ballet.whole.curtains, found.curtains)
 }
 
 fn save_map(drawing: Drawing, path: Path) {
@@ -102,7 +101,7 @@ fn run(options: Options) {
   }
 
   // `add` can't be called while another core fills a page, but Stdout.write can.
-  top = summary(ballet.whole.curtains, found)
+  top = summary(ballet, found)
   io.with_stdout(_ => report.write(top, ballet, notes, page => Stdout.write(page))) catch e {
     fail Failure.write_failed("the output is incomplete: {e.text()}")
   }

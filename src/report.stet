@@ -4,10 +4,9 @@ import parallel
 import unicode
 import ./ascending { Ascending }
 import ./ballet { Ballet }
-import ./evening { Evening }
+import ./evening { Evening, Tally }
 import ./meters
 import ./pages { Page, Phrases }
-import ./restrictions { Counts }
 import ./scene { Curtain, Scene }
 import ./views { Verdict }
 
@@ -27,13 +26,29 @@ fn section_names(scene: Scene, seats: [Size]) -> Text {
   text
 }
 
-// Returns a table of seat counts, with a column for each titled survey.
-pub fn counts(columns: [(Str, Counts)]) -> Text {
-  var rows: List<List<Text>> = [["Seats"]]
+pub const acts_title = "Clear in each act"
+
+// Returns a table of the evening's seat counts, with a column for each titled tally. If the acts
+// have names, a table of their clear seats follows it.
+pub fn counts(act_names: [Text], columns: [(Str, Tally)]) -> Text {
+  labels: List<Text> = Verdict.all.map(verdict => copy verdict.label)
+  seats = tabulate("Seats", labels, columns, (tally, row) => tally.evening.of(Verdict.all[row]))
+  if act_names.is_empty() { return seats }
+  acts = tabulate(acts_title, act_names, columns, (tally, row) => tally.by_act[row].of(:clear))
+  "{seats}\n{acts}"
+}
+
+fn tabulate(
+  heading: Str,
+  labels: [Text],
+  columns: [(Str, Tally)],
+  count: fn(Tally, Size) -> Int,
+) -> Text {
+  var rows: List<List<Text>> = [[heading]]
   for (title, _) in columns { rows[0].push(title) }
-  for verdict in Verdict.all {
-    var row: List<Text> = [verdict.label]
-    for (_, seats) in columns { row.push("{seats.of(verdict)}") }
+  for at, label in labels {
+    var row: List<Text> = [label]
+    for (_, tally) in columns { row.push("{count(tally, at)}") }
     rows.push(row)
   }
 

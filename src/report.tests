@@ -51,3 +51,20 @@ test "lines with the same words are told once and first, even if they're about d
 
     """
 }
+
+test "a second table has the clear seats of each act that has a name" {
+  hung = Tally.of([[:sees_lamp, :clear], [:loses_dancing, :clear]])
+  adjusted = Tally.of([[:clear, :clear], [:loses_dancing, :clear]])
+  expect counts(["Lake", "The palace ballroom"], [("As hung", hung), ("Adjusted", adjusted)]) == """
+    Seats                        As hung  Adjusted
+    Clear                              1         1
+    Lose some dancing                  0         1
+    See a lamp                         0         0
+    Lose dancing and see a lamp        1         0
+
+    Clear in each act    As hung  Adjusted
+    Lake                       1         2
+    The palace ballroom        1         1
+
+    """
+}

@@ -57,7 +57,7 @@ pub fn Drawing.new(
     ),
     () => parallel.both_complete(
       () => {
-        plan.add_stage(scene, curtains)
+        plan.add_stage(ballet, curtains)
         plan.add_tiers(tiers)
         plan.shapes.xml()
       },
@@ -71,10 +71,11 @@ pub fn Drawing.new(
   plan_x = (width - plan_width) / 2 - frame.left
   plan_y = header_height - frame.top
 
-  var moves = Notes { shapes: "", width, y: plan_y + frame.bottom + margin }
-  if curtains != scene.curtains { moves.add_curtains(scene.curtains, curtains) }
+  var preface = Notes { shapes: "", width, y: plan_y + frame.bottom + margin }
+  if not ballet.names.is_empty() { preface.add_acts(ballet.names, evening.tally.by_act) }
+  if curtains != scene.curtains { preface.add_curtains(scene.curtains, curtains) }
   notes = parallel.map(explanations, view => typesetter.wrap(scene, view, width))
-  var y = moves.y
+  var y = preface.y
   note_tops = notes.map(note => replace(edit y, y + note.height()))
 
   height = y + margin
@@ -85,7 +86,7 @@ pub fn Drawing.new(
     <g transform="translate({plan_x} {plan_y})">
 
     """
-  middle = "{labels.shapes.xml()}</g>\n{moves.shapes.xml()}"
+  middle = "{labels.shapes.xml()}</g>\n{preface.shapes.xml()}"
   Drawing {
     scene,
     note_by_seat: evening.note_by_seat,
@@ -199,12 +200,19 @@ fn header(counts: Counts) -> Html {
 // The theater from above. `frame` is around all that's been drawn.
 type Plan { shapes: Html, frame: Frame }
 
-fn Plan.add_stage(edit self, scene: Scene, curtains: [Curtain]) {
+// Returns what's shown when a thing is pointed at, as in "willow (Lake, Storm)".
+fn title_of(name: Str, heading: [Size], act_names: [Text]) -> Text {
+  if heading.is_empty() { return name }
+  "{name} ({heading.sorted().map(act => act_names[act]).join(", ")})"
+}
+
+fn Plan.add_stage(edit self, ballet: Ballet, curtains: [Curtain]) {
+  scene = ballet.whole
   for fixture in scene.fixtures {
     @add_panel(
       fixture.panel,
       if is_standing(fixture.panel) { "fixture" } else { "outline" },
-      fixture.name,
+      title_of(fixture.name, fixture.heading, ballet.names),
     )
   }
 
@@ -220,9 +228,9 @@ fn Plan.add_stage(edit self, scene: Scene, curtains: [Curtain]) {
 
   for (kind, radius, targets) in [("point", 5, scene.points[..]), ("lamp", 6, scene.lamps[..])] {
     for target in targets {
-      at = spot(target.place)
+      (at, title) = (spot(target.place), title_of(target.name, target.heading, ballet.names))
       @shapes.add(
-        "<circle class='{kind}' cx='{at.x}' cy='{at.y}' r='{radius}'><title>{target.name}</title></circle>\n"
+        "<circle class='{kind}' cx='{at.x}' cy='{at.y}' r='{radius}'><title>{title}</title></circle>\n"
       )
     }
   }
@@ -300,7 +308,7 @@ fn Plan.add_tiers(edit self, tiers: [layout.Tier]) {
   }
 }
 
-// The curtains' notes, below the plan. `y` is the top of its next line.
+// The notes on the acts and the curtains, below the plan. `y` is the top of its next line.
 type Notes { shapes: Html, width: Int, y: Int }
 
 fn Notes.add_text(edit self, text: Str, kind: Str, indent: Int) {
@@ -311,6 +319,12 @@ fn Notes.add_text(edit self, text: Str, kind: Str, indent: Int) {
     )
     @y += line_height
   }
+}
+
+fn Notes.add_acts(edit self, names: [Text], counts: [Counts]) {
+  @add_text(report.acts_title, "heading", 0)
+  for act, name in names { @add_text("{name}: {counts[act].of(:clear)}", "note", 0) }
+  @y += line_height
 }
 
 fn Notes.add_curtains(edit self, as_hung: [Curtain], suggested: [Curtain]) {

@@ -134,6 +134,32 @@ test "a name can't add markup" {
   expect map.contains("&lt;script&gt; &amp; co") and not map.contains("<script")
 }
 
+test "the map counts each act's clear seats, and names the acts of each thing under a heading" {
+  var scene = theater(2)
+  scene.points[0].heading = [1, 0]
+  scene.lamps[0].heading = [1]
+  scene.fixtures[0].heading = [0]
+  surveys = [Survey.of([View {}, View {}]), Survey.of([View {}, View { lamps_seen: [0] }])]
+  map = draw_evening(Ballet(scene, ["Lake", "<Storm>"]), Evening.of(surveys))
+  for text in [
+    "point0 (Lake, &lt;Storm&gt;)",
+    "lamp0 (&lt;Storm&gt;)",
+    "panel0 (Lake)",
+    "point1",
+    "lamp1",
+    "panel1",
+    "Stalls A1\n&lt;Storm&gt;: Lamps in sight: lamp0",
+  ] {
+    expect map.contains("<title>{text}</title>")
+  }
+
+  for text in ["Clear: 1", "See a lamp: 1", "Clear in each act", "Lake: 2", "&lt;Storm&gt;: 1"] {
+    expect map.contains(">{text}</text>")
+  }
+
+  expect not map.contains("<Storm")
+}
+
 test "the map is the plain one, byte for byte" (seed: u64) {
   (ballet, evening) = troubled_house(seed, has_acts: each(false, true))
   expect draw_evening(ballet, evening) == plain_draw(ballet, [], evening)
@@ -143,7 +169,7 @@ test "the map is the plain one, byte for byte" (seed: u64) {
 fn plain_draw(ballet: Ballet, curtains: [Curtain], evening: Evening) -> Text {
   scene = ballet.whole
   var plan = Plan { shapes: "", frame: spot(scene.seats[0].eye).padded(0) }
-  plan.add_stage(scene, curtains)
+  plan.add_stage(ballet, curtains)
   tiers = layout.tiers(scene.seats)
   spots = layout.seat_spots(scene.seats, tiers)
   plan.add_tiers(tiers)
@@ -156,6 +182,7 @@ fn plain_draw(ballet: Ballet, curtains: [Curtain], evening: Evening) -> Text {
   plan_y = header_height - plan.frame.top
 
   var notes = Notes { shapes: "", width, y: plan_y + plan.frame.bottom + margin }
+  if not ballet.names.is_empty() { notes.add_acts(ballet.names, evening.tally.by_act) }
   if curtains != scene.curtains { notes.add_curtains(scene.curtains, curtains) }
   notes.add_restrictions(ballet, evening)
 
