@@ -26,24 +26,32 @@ pub fn Fingerprints.add(edit self, fingerprint: u64) -> Bool {
   }
 
   @count += 1
-  put(edit @slots, fingerprint | (1 << 63))
+  put(edit @slots, key_of(fingerprint))
 }
 
-fn put(edit slots: [u64], key: u64) -> Bool {
+// Returns false if it surely hasn't been added.
+pub fn Fingerprints.has(self, fingerprint: u64) -> Bool {
+  @slots[slot_for(@slots, key_of(fingerprint))] != 0
+}
+
+inline fn key_of(fingerprint: u64) -> u64 { fingerprint | (1 << 63) }
+
+fn put(edit slots: [u64], key: u64) -> Bool { replace(edit slots[slot_for(slots, key)], key) == 0 }
+
+// Returns the slot that has the key, or else the empty one where it would go.
+inline fn slot_for(slots: [u64], key: u64) -> Size {
   last = slots.size - 1
   var at = Int(key & u64(last))
-  while slots[at] != 0 {
-    if slots[at] == key { return false }
-    at = (at + 1) & last
-  }
-
-  slots[at] = key
-  true
+  while slots[at] != 0 and slots[at] != key { at = (at + 1) & last }
+  at
 }
 
 test "a fingerprint is new only once" {
   var seen = Fingerprints()
   for is_new in [true, false] {
-    for number in 0..1000 { expect seen.add(mix_bytes(0, "seat {number}")) == is_new }
+    for number in 0..1000 {
+      fingerprint = mix_bytes(0, "seat {number}")
+      expect seen.has(fingerprint) != is_new and seen.add(fingerprint) == is_new
+    }
   }
 }

@@ -13,7 +13,7 @@ import ./geometry { max_millimeters }
 import ./meters { Meters }
 import ./reader { BadRow, BadScene, Reader }
 import ./report
-import ./scene { Curtain, Scene, Step }
+import ./scene { Step }
 import ./seat_map { Drawing }
 import ./sides { has_doubt }
 
@@ -26,11 +26,11 @@ type StepMeters = Meters where 0 < it.units <= max_millimeters, "must be from 0.
 
 // Finds the seats that lose the dancing or see into the wings, and adjusts the side curtains.
 data Options {
-  files: Files,             // CSV files with rows for seats, points, lamps, panels and curtains
-  map: cli.File?,           // draw the seating map in this SVG file
-  keep_curtains: Bool,      // leave the curtains where they hang
+  files: Files,  // CSV files with rows for acts, seats, points, lamps, panels and curtains
+  map: cli.File?,  // draw the seating map in this SVG file
+  keep_curtains: Bool,  // leave the curtains where they hang
   step: StepMeters = 0.05,  // the distance between the curtain positions to try
-  plain: Bool,              // count the seats one line at a time, to check the fast way
+  plain: Bool,  // count the seats one line at a time, to check the fast way
 }
 
 Options is cli.Cli {
@@ -40,7 +40,7 @@ Options is cli.Cli {
 // The ways that a run can fail. Each one holds the message for the user.
 type Failure = bad_input(Text) | bad_option(Text) | read_failed(Text) | write_failed(Text)
 
-fn read_scene(files: [cli.File]) -> Scene {
+fn read_ballet(files: [cli.File]) -> Ballet {
   var rows = Reader.new()
   for file in files {
     text = io.read_text(file.path()) catch e { fail Failure.read_failed("{e}") }
@@ -79,19 +79,18 @@ fn save_map(drawing: Drawing, path: Path) {
 }
 
 // Returns true if starting the other cores would take longer than the work that they'd save.
-fn is_small(scene: Scene) -> Bool {
-  lines = scene.seats.size * (scene.points.size + scene.lamps.size)
-  lines < 10_000 and scene.fixtures.size + scene.curtains.size < 50
+fn is_small(ballet: Ballet) -> Bool {
+  lines = ballet.acts.sum(act => act.seats.size * (act.points.size + act.lamps.size))
+  lines < 10_000 and ballet.whole.fixtures.size + ballet.whole.curtains.size < 50
 }
 
 fn run(options: Options) {
-  scene = read_scene(options.files)
+  ballet = read_ballet(options.files)
   if options.map is some(map) { refuse_overwriting(map, options.files) }
 
-  if is_small(scene) { cores.at_most(1) }
+  if is_small(ballet) { cores.at_most(1) }
 
   step: Step? = if options.keep_curtains { none } else { options.step.units }
-  ballet = Ballet(scene)
   found = if options.plain { plain_assess(ballet, step) } else { assess(ballet, step) }
   notes = report.explain(ballet, found.evening)
   if options.map is some(file) {

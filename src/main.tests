@@ -288,3 +288,146 @@ test "a foot just above the floor is hidden from below, and a moon on the backcl
     """
   expect_report("{high_stage}point,pointe work,0,4,0.001", "", expected)
 }
+
+fn expect_run(rows: Str, hall: Str, options: Str, expected: CommandResult) {
+  files = [("ballet.csv", rows.bytes), ("hall.csv", hall.bytes)]
+  scenarios.run(main, autostart: false, files: files, () => {
+    expect run_command("ballet.csv hall.csv {options}") == expected
+  })
+}
+
+const three_seats = "seat,Stalls,A1,-4,-8,1\nseat,Stalls,A2,0,-8,1\nseat,Stalls,A3,4,-8,1\n"
+const hall_with_leg: Text = "{three_seats}lamp,boom,7,5,2\ncurtain,leg,7,2,0,9,2,8,3,10\n"
+const two_acts = "act,Ballroom\npoint,the throne,0,5,1.5\nact,Lake\npoint,the entrance,6,6,1.4\n"
+
+test "each act is judged with its own things, and the notes say which act" with scenarios {
+  rows = """
+    point,the great lift,0,5,2.9
+    act,Garden
+    point,the toast,3,6,1.5
+    panel,cloth,-9,7,0,9,7,9
+    act,Lake,Storm
+    point,Rothbart,0,9,5
+    panel,willow,-2,2,0,-0.8,2,6
+    panel,cloth,-9,10,0,9,10,9
+    act,Storm
+    lamp,lightning,-6,6,4
+    act
+    point,the feet,0,2,0.1
+    """
+  stdout = """
+    Seats                        As hung
+    Clear                              0
+    Lose some dancing                  0
+    See a lamp                         1
+    Lose dancing and see a lamp        2
+
+    Clear in each act  As hung
+    Garden                   2
+    Lake                     1
+    Storm                    0
+
+    1. Stalls A1
+       Lake: Hidden by willow: the great lift, Rothbart
+       Storm: Hidden by willow: the great lift, Rothbart
+       Storm: Lamps in sight: lightning
+
+    2. Stalls A2
+       Storm: Lamps in sight: lightning
+
+    3. Stalls A3
+       Hidden by pillar: the feet
+       Storm: Lamps in sight: lightning
+
+    """
+  hall = "{three_seats}panel,pillar,2.8,-5.5,0,3.2,-5.5,3"
+  expect_run(rows, hall, each("", "--plain"), CommandResult { stdout })
+}
+
+test "a leg stays open for a dancer in another act" with scenarios {
+  stdout = """
+    Seats                        As hung  Adjusted
+    Clear                              0         1
+    Lose some dancing                  0         0
+    See a lamp                         3         2
+    Lose dancing and see a lamp        0         0
+
+    Clear in each act  As hung  Adjusted
+    Ballroom                 0         1
+    Lake                     0         1
+
+    Curtains, as the audience sees them:
+       leg: slide 0.7 m left, to hang from x = 6.3 to 8.3
+
+    1. Stalls A1, A2
+       Lamps in sight: boom
+
+    """
+  expect_run(two_acts, hall_with_leg, each("", "--plain"), CommandResult { stdout })
+}
+
+test "a leg stops at a gate that's only in one act" with scenarios {
+  rows = """
+    point,the great lift,0,5,2.9
+    act,Lake
+    panel,reeds,-4,5,0,-3,5,0.7
+    act,Garden
+    panel,gate,5.2,1,0,5.2,3,1
+    """
+  stdout = """
+    Seats                        As hung  Adjusted
+    Clear                              0         2
+    Lose some dancing                  0         0
+    See a lamp                         3         1
+    Lose dancing and see a lamp        0         0
+
+    Clear in each act  As hung  Adjusted
+    Lake                     0         2
+    Garden                   0         2
+
+    Curtains, as the audience sees them:
+       leg: slide 1.65 m left, to hang from x = 5.35 to 7.35
+
+    1. Stalls A1
+       Lamps in sight: boom
+
+    """
+  expect_run(rows, hall_with_leg, each("", "--plain"), CommandResult { stdout })
+}
+
+test "a foot may be where another act's floor is" with scenarios {
+  rows = """
+    act,Lake
+    point,the feet,0,4,0
+    act,Ballroom
+    panel,dance floor,-10,0,0,10,0,0,-10,10,0
+    point,the feet,0,4,0.1
+    """
+  stdout = """
+    Seats                        As hung
+    Clear                              0
+    Lose some dancing                  0
+    See a lamp                         3
+    Lose dancing and see a lamp        1
+
+    Clear in each act  As hung
+    Lake                     0
+    Ballroom                 0
+
+    1. Stalls A1, A2, A3
+       Lamps in sight: boom
+
+    2. Pit P1
+       Lamps in sight: boom
+       Ballroom: Hidden by dance floor: the feet
+
+    """
+  hall = "{hall_with_leg}seat,Pit,P1,0,-3,-0.2"
+  expect_run(rows, hall, "--keep-curtains", CommandResult { stdout })
+}
+
+test "two points in one act can't share a name" with scenarios {
+  rows = "act,Lake,Storm\npoint,Rothbart,0,9,5\nact,Storm\npoint,Rothbart,1,9,5\n"
+  stderr = "sightlines: ballet.csv:4: another point is named \"Rothbart\" in the same act\n"
+  expect_run(rows, three_seats, "", CommandResult { exit_code: 1, stderr })
+}

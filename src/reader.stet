@@ -1,9 +1,10 @@
-// Reads a scene from CSV files, in which each row's first cell says what the row describes.
+// Reads a ballet from CSV files, in which each row's first cell says what the row describes.
 import csv
-import ./fingerprints { Fingerprints, mix_bytes }
+import ./ballet { Ballet }
+import ./fingerprints { Fingerprints, mix, mix_bytes }
 import ./geometry { Millimeters, Panel, Place, max_millimeters }
 import ./meters
-import ./scene { Curtain, Fixture, Scene, Seat, Target, Track }
+import ./scene { Curtain, Fixture, Heading, Scene, Seat, Target, Track, share_an_act }
 import ./sides { first_doubt, has_doubt }
 
 // A row that can't be used, or what's wrong with the rows as a whole.
@@ -13,6 +14,7 @@ pub data BadScene { message: Text }
 type Mistake { message: Text }
 
 table Kind | cells: Str {
+  act      | "any number of names"
   seat     | "SECTION,NAME,X,Y,Z"
   point    | "NAME,X,Y,Z"
   lamp     | "NAME,X,Y,Z"
@@ -21,11 +23,17 @@ table Kind | cells: Str {
 }
 
 // Collects the rows of any number of files.
-pub type Reader { scene: Scene = Scene {}, names: Fingerprints = Fingerprints() }
+pub type Reader {
+  scene: Scene = Scene {},
+  acts: Set<Text> = Set(),  // in the order that they were first named
+  heading: Heading = [],
+  names: Fingerprints = Fingerprints(),
+}
 
 pub fn Reader.new() -> Reader { Reader {} }
 
 pub fn Reader.add_file(edit self, text: Str) {
+  @heading.clear()
   var cells = List<Str>()
   lines = text.trim_prefix("\u{feff}").lines()
 
@@ -39,22 +47,30 @@ pub fn Reader.add_file(edit self, text: Str) {
   }
 }
 
-pub fn Reader.finish(take self) -> Scene {
-  claim if succeeds { not has_doubt(result) }
+pub fn Reader.finish(take self) -> Ballet {
+  claim if succeeds { not has_doubt(result.whole) }
 
-  if @scene.seats.is_empty() { fail BadScene { message: "the files have no seat" } }
+  ballet = Ballet(take @scene, @acts.keys())
+  scene = ballet.whole
+  if scene.seats.is_empty() { fail BadScene { message: "the files have no seat" } }
 
   // With nothing to see, every seat would pass.
-  if @scene.points.is_empty() { fail BadScene { message: "the files have no point" } }
-  if first_doubt(@scene) is some(doubt) {
-    (point, panel) = (@scene.points[doubt.point].name, @scene.fixtures[doubt.fixture].name)
+  for act, name in ballet.names {
+    if ballet.acts[act].points.is_empty() {
+      fail BadScene { message: "the act \"{name}\" has no point" }
+    }
+  }
+
+  if scene.points.is_empty() { fail BadScene { message: "the files have no point" } }
+  if first_doubt(scene) is some(doubt) {
+    (point, panel) = (scene.points[doubt.point].name, scene.fixtures[doubt.fixture].name)
     fail BadScene {
       message: "the point \"{point}\" lies on the panel \"{panel}\", which has seats on both sides. "
         + "Move the point a little off the panel",
     }
   }
 
-  @scene
+  ballet
 }
 
 fn Reader.add_line(edit self, line: Str, edit cells: List<Str>) {
@@ -68,10 +84,17 @@ fn Reader.add_line(edit self, line: Str, edit cells: List<Str>) {
 fn Reader.add_row(edit self, cells: [Str]) {
   first = cells.first() else return
   kind = Kind.from_name(first) else Kind.from_name(first.lower_ascii()) else fail Mistake {
-    message: "expected seat, point, lamp, panel or curtain, but got \"{first}\"",
+    message: "expected act, seat, point, lamp, panel or curtain, but got \"{first}\"",
+  }
+
+  if kind is :seat | :curtain and not @heading.is_empty() {
+    fail Mistake {
+      message: "a {kind.name} can't be under a heading. End the heading with a row that's just act",
+    }
   }
 
   match (kind, cells.size) {
+    (:act, _) => @begin_heading(cells[1..])
     (:seat, 6) => {
       if cells[1].is_empty() { fail Mistake { message: "a seat needs a section" } }
       @reserve(:seat, cells[1], cells[2])
@@ -79,21 +102,36 @@ fn Reader.add_row(edit self, cells: [Str]) {
     }
     (:point, 5) => {
       @reserve(:point, "", cells[1])
-      @scene.points.push(Target { name: cells[1], place: place(cells[2..]) })
+      @scene.points.push(Target { name: cells[1], place: place(cells[2..]), heading: @heading })
     }
     (:lamp, 5) => {
       @reserve(:lamp, "", cells[1])
-      @scene.lamps.push(Target { name: cells[1], place: place(cells[2..]) })
+      @scene.lamps.push(Target { name: cells[1], place: place(cells[2..]), heading: @heading })
     }
     (:panel, 8) | (:panel, 11) => {
       @reserve(:panel, "", cells[1])
-      @scene.fixtures.push(Fixture { name: cells[1], panel: panel(cells[2..]) })
+      @scene.fixtures.push(Fixture { name: cells[1], panel: panel(cells[2..]), heading: @heading })
     }
     (:curtain, 10) => {
       @reserve(:panel, "", cells[1])
       @scene.curtains.push(curtain(cells[1], cells[2..]))
     }
     else => fail Mistake { message: "a {kind.name} needs {kind.cells}" }
+  }
+}
+
+// With no names, this ends the heading.
+fn Reader.begin_heading(edit self, names: [Str]) {
+  @heading.clear()
+  for name in names {
+    if name.is_empty() { fail Mistake { message: "an act needs a name" } }
+    @acts.add(name)
+    act = @acts.position(name) else panic("it was just added")
+    if @heading.has(act) {
+      fail Mistake { message: "this heading names \"{name}\" twice" }
+    }
+
+    @heading.push(act)
   }
 }
 
@@ -105,25 +143,41 @@ table Sort | words: Str {
   panel    | "panel or curtain"
 }
 
-// An explanation names things, so each needs a name that no other of its sort has.
+// An explanation names things, so each needs a name that no other of its sort has in its acts.
 fn Reader.reserve(edit self, sort: Sort, section: Str, name: Str) {
   if name.is_empty() {
     fail Mistake { message: "a {sort.words}{section} needs a name" }
   }
 
-  is_new = @names.add(mix_bytes(mix_bytes(u64(Int(sort)), section), name))
-  if not is_new and is_taken(@scene, sort, section, name) {
-    fail Mistake { message: "another {sort.words}{section} is named \"{name}\"" }
+  is_new = @add_name(mix_bytes(mix_bytes(u64(Int(sort)), section), name))
+  if not is_new and is_taken(@scene, sort, section, name, @heading) {
+    when = if sort == :seat or @acts.is_empty() { "" } else { " in the same act" }
+    fail Mistake { message: "another {sort.words}{section} is named \"{name}\"{when}" }
   }
 }
 
-fn is_taken(scene: Scene, sort: Sort, section: Str, name: Str) -> Bool {
+// Returns true if a name is surely new to the heading's acts. Under a heading, it's kept once for
+// each act, and once more to show that some act has it. Otherwise it's kept as it is.
+inline fn Reader.add_name(edit self, name: u64) -> Bool {
+  in_some_act = mix(name, 0)
+  if @heading.is_empty() {
+    return @names.add(name) and (@acts.is_empty() or not @names.has(in_some_act))
+  }
+
+  var is_new = not @names.has(name)
+  for act in @heading { is_new &= @names.add(mix(name, u64(act) + 1)) }
+  _ = @names.add(in_some_act)
+  is_new
+}
+
+fn is_taken(scene: Scene, sort: Sort, section: Str, name: Str, heading: [Size]) -> Bool {
   match sort {
     :seat => scene.seats.any(seat => seat.section == section and seat.name == name)
-    :point => scene.points.any(point => point.name == name)
-    :lamp => scene.lamps.any(lamp => lamp.name == name)
-    :panel => scene.fixtures.any(panel => panel.name == name)
-      or scene.curtains.any(panel => panel.name == name)
+    :point => scene.points.any(point => point.name == name and share_an_act(point.heading, heading))
+    :lamp => scene.lamps.any(lamp => lamp.name == name and share_an_act(lamp.heading, heading))
+    :panel => scene.fixtures.any(
+      panel => panel.name == name and share_an_act(panel.heading, heading)
+    ) or scene.curtains.any(panel => panel.name == name)
   }
 }
 

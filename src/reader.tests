@@ -1,12 +1,15 @@
 import random
 import ./geometry { Offset, volume }
 import ./grids { Grid }
+import ./headings { any_heading }
 
 const smallest = "seat,Stalls,A1,0,-5,1\npoint,feet,0,4,0.05\n"
 
-fn read(text: Str) -> Scene {
+fn read(text: Str) -> Scene { read_files([text]).whole }
+
+fn read_files(texts: [Str]) -> Ballet {
   var reader = Reader.new()
-  reader.add_file(text)
+  for text in texts { reader.add_file(text) }
   reader.finish()
 }
 
@@ -14,7 +17,7 @@ test "each kind of row is read, from any of the files" {
   var reader = Reader.new()
   reader.add_file(smallest + "lamp,boom,9,3,2\npanel,tree,1,5,0,2,6,3")
   reader.add_file("panel,ceiling,-9,-9,4,9,-9,4,-9,-20,5\ncurtain,leg,6,2,0,9,2,8,11,4")
-  scene = reader.finish()
+  scene = reader.finish().whole
 
   eye = Place { x: 0, y: -5000, z: 1000 }
   expect scene.seats == [Seat { section: "Stalls", name: "A1", eye }]
@@ -34,7 +37,7 @@ test "what a spreadsheet or a person adds is passed over" {
 
 test "a bad row is refused, with its line and the reason" {
   for (row, message) in [
-    ("chair,A2", "expected seat, point, lamp, panel or curtain, but got \"chair\""),
+    ("chair,A2", "expected act, seat, point, lamp, panel or curtain, but got \"chair\""),
     ("seat,A2,0,0,0", "a seat needs SECTION,NAME,X,Y,Z"),
     ("lamp,boom,0,0,0,0", "a lamp needs NAME,X,Y,Z"),
     ("lamp,boom,0,,0", "expected meters from -500 to 500 with at most 3 decimals, but got \"\""),
@@ -95,7 +98,8 @@ expect read("seat,Stalls,A1,0,-5,1") fails BadScene { message: "the files have n
 expect read("") fails BadScene { message: "the files have no seat" }
 
 test "a damaged file is read or refused, without a panic" (position: u16, byte: u8) {
-  var input = copy "{smallest}panel,a,1,5,0,2,6,3\ncurtain,b,6,2,0,9,2,8,11,4".bytes
+  var input =
+    copy "{smallest}panel,a,1,5,0,2,6,3\ncurtain,b,6,2,0,9,2,8,11,4\nact,c,d\nlamp,e,0,0,0".bytes
   input[Int(position) % input.size] = byte
   _ = read(input.utf8_lossy()) catch _ { return }
 }
@@ -117,6 +121,67 @@ test "a name is refused only if another of its sort has it" {
     ("curtain,feet,6,2,0,9,2,8,11,4", "another panel or curtain is named \"feet\""),
   ] {
     expect read(others + row) fails BadRow { line: 5, message }
+  }
+}
+
+test "a heading lasts until the next, or the end of its file, and its acts may be named again" {
+  ballet = read_files([
+    "{smallest}act,Lake,Storm\npoint,a,0,0,0\nact,Garden\nlamp,b,0,0,0",
+    "lamp,c,0,0,0\nAct, Garden ,Lake,,,\npanel,d,1,5,0,2,6,3\nact,,,\npoint,e,0,0,0\nact,lake",
+  ])
+
+  expect ballet.names == ["Lake", "Storm", "Garden", "lake"]
+  expect ballet.acts.map(act => {
+    ((act.points + act.lamps).map(own => own.name) + act.fixtures.map(own => own.name)).join(" ")
+  }) == ["feet a e c d", "feet a e c", "feet e b c d", "feet e c"]
+}
+
+test "a bad heading, or a seat or a curtain under one, is refused with its line" {
+  end_it = "can't be under a heading. End the heading with a row that's just act"
+  for (row, message) in [
+    ("act,,Storm", "an act needs a name"),
+    ("act,Storm, ,Garden", "an act needs a name"),
+    ("act,Storm,Lake,Storm", "this heading names \"Storm\" twice"),
+    ("act,\u{1b}[2J", "a cell has a control character"),
+    ("seat,Stalls,A2,0,0,0", "a seat {end_it}"),
+    ("curtain,leg,6,2,0,9,2,8,4,11", "a curtain {end_it}"),
+    ("point,feet,0,0,0", "another point is named \"feet\" in the same act"),
+  ] {
+    expect read("{smallest}act,Lake\n{row}") fails BadRow { line: 4, message }
+  }
+}
+
+test "the first act with no point is refused" {
+  message = "the act \"Storm\" has no point"
+  rows = each("act,Lake\npoint,feet,0,4,0\nact,Storm,Garden", "act,Storm\nlamp,boom,0,0,0")
+  expect read("seat,Stalls,A1,0,-5,1\n{rows}") fails BadScene { message }
+}
+
+fn heading_row(acts: [Size]) -> Text { "act{acts.map(act => ",Act {act}").join("")}\n" }
+
+fn overlap(acts: [Size], others: [Size]) -> Bool {
+  acts == [] or others == [] or Set.of(acts).has_any(Set.of(others))
+}
+
+table Thing | row: Str                        | namespace: Str {
+  point     | "point,NAME,0,0,0"              | "points"
+  lamp      | "lamp,NAME,0,0,0"               | "lamps"
+  panel     | "panel,NAME,1,5,0,2,6,3"        | "panels"
+  curtain   | "curtain,NAME,6,2,0,9,2,8,4,11" | "panels"
+}
+
+test "a name is refused just when another of its sort has it in one of its acts" (seed: u64) {
+  var rng = random.new(seed), text: Text = smallest, earlier = List<(Str, Int, Heading)>()
+  loop {
+    (thing, name) = (Thing.all[rng.below(4)], rng.below(2))
+    acts = if thing == :curtain { [] } else { any_heading(edit rng, 4) }
+    text.add("{heading_row(acts)}{thing.row.replace("NAME", "{name}")}\n")
+    if earlier.any(own => own.0 == thing.namespace and own.1 == name and overlap(own.2, acts)) {
+      expect read(text) fails BadRow { line: 4 + 2 * earlier.size, .. }
+      return
+    }
+
+    earlier.push((thing.namespace, name, acts))
   }
 }
 
@@ -153,14 +218,28 @@ test "files are refused just when a point on a panel could be seen through it" (
   panels =
     List.filled_by(rng.below(12), _ => grid.panel(edit rng)).filter(panel => panel.has_area())
   for at, eye in eyes { text.add("seat,Stalls,{at},{cells([eye])}\n") }
-  for at, point in points { text.add("point,{at},{cells([point])}\n") }
+
+  // With no acts, each heading is bare. Otherwise the first point is in them all.
+  acts = each(0, 3)
+  point_acts = List.filled_by(points.size, at => any_heading(edit rng, min(at, 1) * acts))
+  panel_acts = panels.map(_ => any_heading(edit rng, acts))
+  for at, point in points {
+    text.add("{heading_row(point_acts[at])}point,{at},{cells([point])}\n")
+  }
+
   for at, panel in panels {
+    text.add(heading_row(panel_acts[at]))
     text.add("panel,{at},{cells([panel.corner, panel.along, panel.up])}\n")
     text.add("lamp,{at},{cells([panel.corner])}\n")
   }
 
   for number, point in points {
-    at = panels.find_where(panel => is_on(panel, point) and parts_seats(panel, eyes)) else continue
+    at = List<Size>.filled_by(panels.size, own => own).find_where(own => {
+      overlap(point_acts[number], panel_acts[own])
+        and is_on(panels[own], point)
+        and parts_seats(panels[own], eyes)
+    }) else continue
+
     message = "the point \"{number}\" lies on the panel \"{at}\", which has seats on both sides. "
       + "Move the point a little off the panel"
     expect read(text) fails BadScene { message }

@@ -3,11 +3,12 @@
 import ./bands { Band, Spot, have_common_spot }
 import ./extents { Extent }
 import ./geometry { Offset, Panel, Place, volume }
-import ./scene { Scene, Seat }
+import ./scene { Scene, Seat, share_an_act }
 
 part proofs/sides
 
-// A point that lies on a fixture with seats on both sides, by their numbers in the scene.
+// A point that lies on a fixture with seats on both sides, in an act that they share, by their
+// numbers in the scene.
 pub data Doubt { point: Size, fixture: Size }
 
 // Says that going some way down each of the panel's edges leads to the place.
@@ -37,6 +38,7 @@ spec fn parts_seats(panel: Panel, seats: [Seat]) -> Bool {
 spec fn is_doubt(scene: Scene, point: Int, fixture: Int) -> Bool {
   0 <= point < scene.points.size
     and 0 <= fixture < scene.fixtures.size
+    and share_an_act(scene.points[point].heading, scene.fixtures[fixture].heading)
     and is_on(scene.fixtures[fixture].panel, scene.points[point].place)
     and parts_seats(scene.fixtures[fixture].panel, scene.seats)
 }
@@ -45,7 +47,9 @@ spec fn is_doubt(scene: Scene, point: Int, fixture: Int) -> Bool {
 pub spec fn has_doubt(scene: Scene) -> Bool {
   any point in scene.points {
     any fixture in scene.fixtures {
-      is_on(fixture.panel, point.place) and parts_seats(fixture.panel, scene.seats)
+      share_an_act(point.heading, fixture.heading)
+        and is_on(fixture.panel, point.place)
+        and parts_seats(fixture.panel, scene.seats)
     }
   }
 }
@@ -78,7 +82,10 @@ pub fn first_doubt(scene: Scene) -> Doubt? {
     panel = candidate.panel
     if not reaches(panel, dancing) { continue }
     earlier = scene.points[..first?.point else scene.points.size]
-    point = earlier.find_where(target => lies_on(panel, target.place)) else continue
+    point = earlier.find_where(target => {
+      lies_on(panel, target.place) and share_an_act(target.heading, candidate.heading)
+    }) else continue
+
     if has_seats_on_both_sides(panel, scene.seats) { first = Doubt { point, fixture } }
   }
 
