@@ -42,6 +42,15 @@ pub spec fn Assessment.is_safe_for(self, ballet: Ballet) -> Bool {
     }
 }
 
+// Returns one act's part of it, with the evening's curtains.
+pub fn Assessment.only(self, act: Size) -> Assessment {
+  Assessment {
+    curtains: @curtains,
+    evening: Evening.of([@evening.acts[act]]),
+    before: @before.map(tally => Tally { evening: tally.by_act[act], by_act: [tally.by_act[act]] }),
+  }
+}
+
 // Adjusts the curtains by this step, or leaves them where they hang if it's none.
 pub fn assess(ballet: Ballet, step: Step?) -> Assessment {
   claim result.is_of(ballet), result.is_safe_for(ballet)

@@ -44,3 +44,11 @@ fn act_of(whole: Scene, at: Size) -> Scene {
     curtains: whole.curtains,
   }
 }
+
+// Returns one act as a ballet of its own, with no headings.
+pub fn Ballet.only(self, act: Size) -> Ballet {
+  require act < @acts.size
+  claim result.whole == @acts[act] and result.acts == [@acts[act]] and result.names.is_empty()
+
+  Ballet(@acts[act])
+}

@@ -28,13 +28,14 @@ type StepMeters = Meters where 0 < it.units <= max_millimeters, "must be from 0.
 data Options {
   files: Files,  // CSV files with rows for acts, seats, points, lamps, panels and curtains
   map: cli.File?,  // draw the seating map in this SVG file
+  act: Text?,  // report and draw just this act, with the evening's curtains
   keep_curtains: Bool,  // leave the curtains where they hang
   step: StepMeters = 0.05,  // the distance between the curtain positions to try
   plain: Bool,  // count the seats one line at a time, to check the fast way
 }
 
 Options is cli.Cli {
-  files as "FILE", map as "--map FILE", step as "--step METERS"
+  files as "FILE", map as "--map FILE", act as "--act NAME", step as "--step METERS"
 }
 
 // The ways that a run can fail. Each one holds the message for the user.
@@ -48,6 +49,10 @@ fn read_ballet(files: [cli.File]) -> Ballet {
   }
 
   rows.finish() catch e { fail Failure.bad_input(e.message) }
+}
+
+fn find_act(ballet: Ballet, name: Str) -> Size {
+  ballet.names.find(name) else fail Failure.bad_option("the files have no act named \"{name}\"")
 }
 
 fn refuse_overwriting(map: cli.File, inputs: [cli.File]) {
@@ -86,14 +91,20 @@ fn is_small(ballet: Ballet) -> Bool {
 
 fn run(options: Options) {
   ballet = read_ballet(options.files)
+  only = options.act.map(name => find_act(ballet, name))
   if options.map is some(map) { refuse_overwriting(map, options.files) }
 
   if is_small(ballet) { cores.at_most(1) }
 
   step: Step? = if options.keep_curtains { none } else { options.step.units }
   found = if options.plain { plain_assess(ballet, step) } else { assess(ballet, step) }
+  act = only else return present(ballet, found, options.map)
+  present(ballet.only(act), found.only(act), options.map)
+}
+
+fn present(ballet: Ballet, found: Assessment, map: cli.File?) {
   notes = report.explain(ballet, found.evening)
-  if options.map is some(file) {
+  if map is some(file) {
     save_map(Drawing(ballet, found.curtains, found.evening, notes), file.path()) catch e {
       fail Failure.write_failed("{e}")
     }

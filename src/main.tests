@@ -431,3 +431,63 @@ test "two points in one act can't share a name" with scenarios {
   stderr = "sightlines: ballet.csv:4: another point is named \"Rothbart\" in the same act\n"
   expect_run(rows, three_seats, "", CommandResult { exit_code: 1, stderr })
 }
+
+test "one act's report is in the usual form, with the evening's curtains" with scenarios {
+  stdout = """
+    Seats                        As hung  Adjusted
+    Clear                              0         1
+    Lose some dancing                  0         0
+    See a lamp                         3         2
+    Lose dancing and see a lamp        0         0
+
+    Curtains, as the audience sees them:
+       leg: slide 0.7 m left, to hang from x = 6.3 to 8.3
+
+    1. Stalls A1, A2
+       Lamps in sight: boom
+
+    """
+  expect_run(two_acts, hall_with_leg, "--act Ballroom {each("", "--plain")}", CommandResult {
+    stdout,
+  })
+}
+
+test "one act's report and map are those of files that have only its things" with scenarios {
+  lake = "point,Rothbart,0,9,5\npanel,willow,-2,2,0,-0.8,2,6\nlamp,moon,-6,6,4\n"
+  garden = "point,the toast,3,6,1.5\npanel,cloth,-9,7,0,9,7,9\nlamp,lantern,6,6,4\n"
+  both = "act,Lake\n{lake}act,Garden\n{garden}"
+  files: List<(Str, [u8])> = [
+    ("hall", hall_with_leg),
+    ("both", both),
+    ("Lake", lake),
+    ("Garden", garden),
+  ]
+  act = each("Lake", "Garden")
+  scenarios.run(main, autostart: false, files: files, () => {
+    alone = run_command("hall {act} --keep-curtains --map alone.svg")
+    expect alone.exit_code == 0
+    expect run_command("hall both --act {act} --keep-curtains --map act.svg") == alone
+    expect read_file("act.svg") == read_file("alone.svg")
+  })
+}
+
+test "the other acts are still checked for one act's report" with scenarios {
+  (more, message) = each(
+    ("act,Laek\npanel,willow,-2,2,0,-0.8,2,6", "the act \"Laek\" has no point"),
+    (
+      "act,Storm\npoint,hand,2,2,1\npanel,mast,2,1,0,2,3,6",
+      "the point \"hand\" lies on the panel \"mast\", which has seats on both sides. "
+        + "Move the point a little off the panel",
+    ),
+  )
+
+  expected = CommandResult { exit_code: 1, stderr: "sightlines: {message}\n" }
+  rows = "act,Lake\npoint,the great lift,0,5,2.9\n{more}"
+  expect_run(rows, three_seats, each("--act Lake", "--act Garden"), expected)
+}
+
+test "an unknown act is a wrong option" with scenarios {
+  stderr = "sightlines: the files have no act named \"Garden\"\n"
+  rows = each(two_acts, "point,the throne,0,5,1.5")
+  expect_run(rows, hall_with_leg, "--act Garden", CommandResult { exit_code: 2, stderr })
+}
