@@ -3,7 +3,8 @@
     python3 bench/tour.py FOLDER PROGRAM...
 
 Each program runs once for each theater, adjusting the curtains, printing the report to a file and
-drawing the map. The programs have to agree on every byte. Set ROUNDS to run the tour more often.
+drawing the map. The programs have to agree on every byte. Set ROUNDS to run the tour more often, and
+ACTS to give the ballet that many acts, each with 2,000 points of its own.
 """
 import hashlib
 import os
@@ -21,10 +22,14 @@ def row(*cells):
 
 def ballet():
     rng = random.Random(0)
-    for number in range(2000):
-        part, low, high = rng.choice([("feet", 0.03, 0.2), ("face", 1.4, 1.8), ("lift", 2.2, 3.0)])
-        yield row("point", f"{part} {number}",
-                  rng.uniform(-5, 5), rng.uniform(1, 10), rng.uniform(low, high))
+    acts = int(os.environ.get("ACTS", 0))
+    for act in range(acts or 1):
+        if acts:
+            yield row("act", f"Act {act + 1}")
+        for number in range(2000):
+            part, low, high = rng.choice([("feet", 0.03, 0.2), ("face", 1.4, 1.8), ("lift", 2.2, 3.0)])
+            yield row("point", f"{part} {number}",
+                      rng.uniform(-5, 5), rng.uniform(1, 10), rng.uniform(low, high))
 
 
 def seats(rng, count, tiers, half_width):

@@ -133,6 +133,23 @@ test "one ballet gets different curtains in each of the example theaters" with s
   })
 }
 
+const swan_lake_in_acts: [u8] = embed "../examples/swan-lake-in-acts.csv"
+
+test "the example in acts gets one setting for the evening" with scenarios {
+  files = [("ballet", swan_lake_in_acts), ("opera", opera_house)]
+  scenarios.run(main, autostart: false, files: files, () => {
+    evening = run_command("ballet opera --map map.svg").stdout
+    expect evening.contains("Clear                              0       349")
+    expect evening.contains("Lake                     0       354")
+
+    map = read_file("map.svg") else panic("it was saved")
+    expect map.contains(">Clear: 349<") and map.contains(">Lake: 354<")
+    expect map.contains("<title>backcloth (Lake, Storm)</title>")
+    expect run_command("ballet opera --act Lake").stdout
+      .contains("Clear                              0       354")
+  })
+}
+
 test "a leg in the opera house stops at a gate" with scenarios {
   gate = "panel,gate,-6.5,1.5,0,-6.5,2.5,2"
   files: List<(Str, [u8])> = [("ballet", swan_lake), ("opera", opera_house), ("gate", gate)]

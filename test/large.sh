@@ -73,3 +73,25 @@ code=0
 [ ! -s fast ]
 [ ! -e refused.svg ]
 grep -q '"moment 0" lies on the panel "floor"' err
+
+# The same house in four acts, each with a cloth and its own dancers, who have the same names. Every
+# other lamp and post is in just two acts.
+awk -F, -v OFS=, '
+  $1 == "point" { n++; print "act,Act " (n % 4 + 1); $2 = "moment " int((n - 1) / 4); print; print "act"; next }
+  $1 == "lamp" || $2 ~ /^post/ { if (++m % 4 < 2) { print "act,Act " (m % 2 + 1) ",Act " (m % 3 ? 3 : 4); print; print "act"; next } }
+  { print }
+  END { for (act = 1; act <= 4; act++) print "act,Act " act "\npanel,cloth,-9," 9 + act ",0,9," 9 + act ",9" }
+' house.csv > acts.csv
+"$PROGRAM" acts.csv --map map.svg > fast
+"$PROGRAM" acts.csv --map plain.svg --plain > plain
+STET_CORES=1 "$PROGRAM" acts.csv --map alone.svg > alone
+for other in plain alone; do
+  cmp fast $other
+  cmp map.svg $other.svg
+done
+grep -q '^   Act 4: Hidden by stage lip' fast
+
+# One act's report has that act's row of the evening's, and the evening's curtains.
+"$PROGRAM" acts.csv --act 'Act 3' > one
+[ "$(awk '$1 == "Clear" { print $2, $3 }' one)" = "$(awk '/^Act 3 / { print $3, $4 }' fast)" ]
+[ "$(grep '^   leg' one)" = "$(grep '^   leg' fast)" ]
