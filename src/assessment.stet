@@ -1,7 +1,9 @@
 // Everything that's worked out about a ballet in one theater, ready to be put into words.
 import ./ballet { Ballet }
-import ./curtains { suggest }
-import ./evening { Evening, Tally, true_tallies_are_equal }
+import ./curtains { are_sights_of, suggest }
+import ./evening {
+  Evening, Tally, evening_is_true, one_act_is_the_evening, tally_is_true, true_tallies_are_equal,
+}
 import ./obstacles { is_way_clear }
 import ./restrictions { Survey, grouping_is_true }
 import ./scene { Curtain, Scene, Step, is_slid }
@@ -42,13 +44,18 @@ pub spec fn Assessment.is_safe_for(self, ballet: Ballet) -> Bool {
     }
 }
 
-// Returns one act's part of it, with the evening's curtains.
-pub fn Assessment.only(self, act: Size) -> Assessment {
-  Assessment {
-    curtains: @curtains,
-    evening: Evening.of([@evening.acts[act]]),
-    before: @before.map(tally => Tally { evening: tally.by_act[act], by_act: [tally.by_act[act]] }),
-  }
+// Returns one act as a ballet of its own, and its part of this, with the evening's curtains.
+pub fn Assessment.only(self, ballet: Ballet, act: Size) -> (Ballet, Assessment) {
+  proved require @is_of(ballet), act < ballet.acts.size
+  claim result.0.whole == ballet.acts[act] and result.0.acts == [ballet.acts[act]]
+  claim result.1.is_of(result.0) and result.1.curtains == @curtains
+
+  alone = ballet.only(act)
+  evening = Evening.of([@evening.acts[act]])
+  proof evening_is_true(evening, alone, @curtains)
+  proof one_act_is_the_evening(alone, ballet.whole.curtains)
+  before = @before.map(tally => Tally { evening: tally.by_act[act], by_act: [tally.by_act[act]] })
+  (alone, Assessment { curtains: @curtains, evening, before })
 }
 
 // Adjusts the curtains by this step, or leaves them where they hang if it's none.
@@ -60,18 +67,39 @@ pub fn assess(ballet: Ballet, step: Step?) -> Assessment {
   tested claim same as plain_assess
 
   as_hung = ballet.whole.curtains[..]
-  acts = ballet.acts.map(act => Sights(act))
+  acts = sights_of(ballet)
   if step is some(gap) and not as_hung.is_empty() {
-    before = Tally.of(acts.map(sights => fast.verdicts(sights, as_hung)))
+    before = tally_as_hung(ballet, acts)
     curtains = suggest(ballet, acts, gap)
-    return Assessment { evening: evening_of(acts, curtains), curtains, before }
+    return Assessment { evening: evening_of(ballet, acts, curtains), curtains, before }
   }
 
-  Assessment { curtains: as_hung, evening: evening_of(acts, as_hung) }
+  Assessment { curtains: as_hung, evening: evening_of(ballet, acts, as_hung) }
 }
 
-fn evening_of(acts: [Sights], curtains: [Curtain]) -> Evening {
-  Evening.of(acts.map(sights => fast.survey(sights, curtains)))
+fn sights_of(ballet: Ballet) -> List<Sights> {
+  claim are_sights_of(result, ballet)
+
+  ballet.acts.map(act => Sights(act))
+}
+
+fn tally_as_hung(ballet: Ballet, acts: [Sights]) -> Tally {
+  proved require are_sights_of(acts, ballet)
+  claim result.is_of(ballet, ballet.whole.curtains)
+
+  by_act = acts.map(sights => fast.verdicts(sights, ballet.whole.curtains))
+  tally = Tally.of(by_act)
+  proof tally_is_true(tally, by_act, ballet, ballet.whole.curtains)
+  tally
+}
+
+fn evening_of(ballet: Ballet, acts: [Sights], curtains: [Curtain]) -> Evening {
+  proved require are_sights_of(acts, ballet)
+  claim result.is_of(ballet, curtains)
+
+  evening = Evening.of(acts.map(sights => fast.survey(sights, curtains)))
+  proof evening_is_true(evening, ballet, curtains)
+  evening
 }
 
 // Surveys the seats one line at a time. The search is the same.
@@ -81,7 +109,7 @@ pub fn plain_assess(ballet: Ballet, step: Step?) -> Assessment {
 
   as_hung = plain_evening_of(ballet, ballet.whole.curtains)
   if step is some(gap) and not ballet.whole.curtains.is_empty() {
-    curtains = suggest(ballet, ballet.acts.map(act => Sights(act)), gap)
+    curtains = suggest(ballet, sights_of(ballet), gap)
     return Assessment {
       evening: plain_evening_of(ballet, curtains),
       curtains,
@@ -95,7 +123,10 @@ pub fn plain_assess(ballet: Ballet, step: Step?) -> Assessment {
 fn plain_evening_of(ballet: Ballet, curtains: [Curtain]) -> Evening {
   claim result.is_of(ballet, curtains)
 
-  Evening.of(ballet.acts.map(act => plain_survey_of(Scene { ..act, curtains: copy curtains })))
+  surveys = ballet.acts.map(act => plain_survey_of(Scene { ..act, curtains: copy curtains }))
+  evening = Evening.of(surveys)
+  proof evening_is_true(evening, ballet, curtains)
+  evening
 }
 
 fn plain_survey_of(scene: Scene) -> Survey {

@@ -1,5 +1,7 @@
 // A ballet in one theater: all that the files give, and the scene that each act has of it.
-import ./scene { Fixture, Scene, Target, is_in_act }
+import ./scene { Fixture, Scene, Target, belongs_to, is_in_act }
+
+part proofs/ballet
 
 // Files with no heading have one act, and no names.
 pub type Ballet {
@@ -14,12 +16,18 @@ pub type Ballet {
 pub spec fn is_act_of(act: Scene, whole: Scene, at: Int) -> Bool {
   act.seats == whole.seats
     and act.curtains == whole.curtains
-    and act.points == whole.points.filter(point => is_in_act(point.heading, at)).map(unheaded)
-    and act.lamps == whole.lamps.filter(lamp => is_in_act(lamp.heading, at)).map(unheaded)
+    and act.points == targets_in(whole.points, at)
+    and act.lamps == targets_in(whole.lamps, at)
     and act.fixtures
       == whole.fixtures
-        .filter(fixture => is_in_act(fixture.heading, at))
+        .filter(fixture => belongs_to(fixture.heading, at))
         .map(fixture => Fixture { ..fixture, heading: [] })
+}
+
+spec fn targets_in(targets: [Target], at: Int) -> [Target] {
+  targets
+    .filter(target => belongs_to(target.heading, at))
+    .map(target => Target { ..target, heading: [] })
 }
 
 fn unheaded(target: Target) -> Target { Target { name: target.name, place: target.place } }

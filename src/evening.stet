@@ -2,11 +2,13 @@
 // wrong with its view in any act.
 import ./ballet { Ballet }
 import ./geometry { Place }
-import ./restrictions { Counts, Survey, have_note, verdict_for }
-import ./scene { Curtain, Scene }
+import ./restrictions { Counts, Survey, are_verdicts_of, have_note, verdict_for, verdicts_are_true }
+import ./scene { Curtain, Scene, Seat }
 import ./views { Stage, Verdict }
 
-// Rule 1 of NOTES.md is the last line of this.
+part proofs/evening
+
+// Rule 1 of NOTES.md: a seat is clear if no act hides a point from it or shows it a lamp.
 pub spec fn evening_verdict(acts: [Scene], curtains: [Curtain], eye: Place) -> Verdict {
   opaque
 
@@ -27,6 +29,8 @@ pub spec fn evening_verdict(acts: [Scene], curtains: [Curtain], eye: Place) -> V
 
 // Returns each seat's verdict for the evening, from its verdict in each act.
 fn evening_verdicts(by_act: [List<Verdict>]) -> List<Verdict> {
+  claim are_joined(result, by_act)
+
   List.filled_by(
     by_act[0].size,
     seat => verdict_for(
@@ -50,12 +54,9 @@ pub spec fn Tally.is_of(self, ballet: Ballet, curtains: [Curtain]) -> Bool {
     and every at, act in ballet.acts { @by_act[at].are_of(act.seats, Stage.of(act, curtains)) }
 }
 
-pub proof fn true_tallies_are_equal(a: Tally, b: Tally, ballet: Ballet, curtains: [Curtain]) {
-  require a.is_of(ballet, curtains), b.is_of(ballet, curtains)
-  claim a == b
-}
-
 pub fn Tally.of(by_act: [List<Verdict>]) -> Tally {
+  claim result.is_made_of(by_act)
+
   Tally {
     evening: Counts.among(evening_verdicts(by_act)),
     by_act: by_act.map(verdicts => Counts.among(verdicts)),
@@ -107,10 +108,14 @@ pub spec fn is_as_fine(notes: [Size], others: [Size]) -> Bool {
 }
 
 pub fn Evening.of(take acts: List<Survey>) -> Evening {
+  claim result.acts == acts and result.is_joined()
+
   by_act = acts.map(survey => survey.verdicts())
   var note_by_seat = copy acts[0].note_by_seat
-  for survey in acts[1..] {
-    note_by_seat = notes_for_both(note_by_seat, survey.note_by_seat)
+  for act in 1..acts.size {
+    invariant are_notes_for(note_by_seat, acts[..act])
+
+    note_by_seat = notes_for_both(note_by_seat, acts[act].note_by_seat)
   }
 
   Evening {
@@ -124,9 +129,22 @@ pub fn Evening.of(take acts: List<Survey>) -> Evening {
 
 // Gives a note to each pair of notes that a seat has, and 0 to a pair of zeros.
 fn notes_for_both(first: [Size], second: [Size]) -> List<Size> {
+  require first.size == second.size
+  claim is_as_fine(result, first) and is_as_fine(result, second)
+  claim every seat, note in result { (note == 0) == (first[seat] == 0 and second[seat] == 0) }
+
   var note_by_pair = Map<(Size, Size), Size>(), notes = List<Size>()
   note_by_pair[(0, 0)] = 0
   for seat, note in first {
+    invariant note_by_pair.get((0, 0)) == 0 and notes.size == seat
+    invariant every pair, own in note_by_pair {
+      own < note_by_pair.size and every other, its in note_by_pair {
+        if own == its { pair == other }
+      }
+    }
+
+    invariant every done, own in notes { note_by_pair.get((first[done], second[done])) == own }
+
     notes.push(note_by_pair.get_or_insert((note, second[seat]), note_by_pair.size))
   }
 
@@ -134,8 +152,12 @@ fn notes_for_both(first: [Size], second: [Size]) -> List<Size> {
 }
 
 fn seats_with_each(note_by_seat: [Size]) -> List<List<Size>> {
+  claim are_seats_of(result, note_by_seat)
+
   var seats_by_note = List.filled(note_by_seat.max() else 0, List<Size>())
   for seat, note in note_by_seat {
+    invariant are_seats_of(seats_by_note, note_by_seat[..seat])
+
     if note > 0 { seats_by_note[note - 1].push(seat) }
   }
 

@@ -21,6 +21,11 @@ import ./sides { has_doubt }
 claim before report.write(_, ballet, _, _) { not has_doubt(ballet.whole) }
 claim before Drawing.new(ballet, _, _, _) { not has_doubt(ballet.whole) }
 
+// With `--act` those are given just one act, but all of the files have been checked by then.
+claim before present(_, _, _) {
+  any read_ballet(_) returned given { not has_doubt(given.whole) }
+}
+
 type Files = List<cli.File> where it.size > 0
 type StepMeters = Meters where 0 < it.units <= max_millimeters, "must be from 0.001 to 500"
 
@@ -42,6 +47,10 @@ Options is cli.Cli {
 type Failure = bad_input(Text) | bad_option(Text) | read_failed(Text) | write_failed(Text)
 
 fn read_ballet(files: [cli.File]) -> Ballet {
+  claim if succeeds {
+    not has_doubt(result.whole) and every act in result.acts { not has_doubt(act) }
+  }
+
   var rows = Reader.new()
   for file in files {
     text = io.read_text(file.path()) catch e { fail Failure.read_failed("{e}") }
@@ -99,10 +108,13 @@ fn run(options: Options) {
   step: Step? = if options.keep_curtains { none } else { options.step.units }
   found = if options.plain { plain_assess(ballet, step) } else { assess(ballet, step) }
   act = only else return present(ballet, found, options.map)
-  present(ballet.only(act), found.only(act), options.map)
+  (alone, own) = found.only(ballet, act)
+  present(alone, own, options.map)
 }
 
 fn present(ballet: Ballet, found: Assessment, map: cli.File?) {
+  proved require found.is_of(ballet)
+
   notes = report.explain(ballet, found.evening)
   if map is some(file) {
     save_map(Drawing(ballet, found.curtains, found.evening, notes), file.path()) catch e {

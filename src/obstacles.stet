@@ -1,4 +1,5 @@
 // Finds how far the crew can slide a curtain before it runs into something.
+import ./ballet { Ballet, act_is_part_of_whole }
 import ./bands { Band, Spot, are_all_at, have_common_spot }
 import ./geometry { Offset, Panel }
 import ./scene { Curtain, Room, Scene, Step, Stops, Target }
@@ -53,6 +54,16 @@ pub spec fn is_way_clear(scene: Scene, curtain: Curtain, slide: Int) -> Bool {
   (every fixture in scene.fixtures { gets_past(curtain, fixture.panel, slide) })
     and (every point in scene.points { gets_past(curtain, as_panel(point), slide) })
     and (every lamp in scene.lamps { gets_past(curtain, as_panel(lamp), slide) })
+}
+
+// A way that's clear of all of a ballet's things is clear in each act.
+pub proof fn way_is_clear_in_each_act(ballet: Ballet, curtain: Curtain, slide: Int) {
+  require is_way_clear(ballet.whole, curtain, slide)
+  claim every act in ballet.acts { is_way_clear(act, curtain, slide) }
+
+  prove every at, act in ballet.acts { is_way_clear(act, curtain, slide) } by {
+    act_is_part_of_whole(ballet, at)
+  }
 }
 
 pub spec fn gets_past_all(curtain: Curtain, obstacles: [Panel], slide: Int) -> Bool {

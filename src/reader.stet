@@ -5,7 +5,7 @@ import ./fingerprints { Fingerprints, mix, mix_bytes }
 import ./geometry { Millimeters, Panel, Place, max_millimeters }
 import ./meters
 import ./scene { Curtain, Fixture, Heading, Scene, Seat, Target, Track, share_an_act }
-import ./sides { first_doubt, has_doubt }
+import ./sides { acts_have_no_doubt, first_doubt, has_doubt }
 
 // A row that can't be used, or what's wrong with the rows as a whole.
 pub data BadRow { line: Int, message: Text }
@@ -48,7 +48,9 @@ pub fn Reader.add_file(edit self, text: Str) {
 }
 
 pub fn Reader.finish(take self) -> Ballet {
-  claim if succeeds { not has_doubt(result.whole) }
+  claim if succeeds {
+    not has_doubt(result.whole) and every act in result.acts { not has_doubt(act) }
+  }
 
   ballet = Ballet(take @scene, @acts.keys())
   scene = ballet.whole
@@ -70,6 +72,7 @@ pub fn Reader.finish(take self) -> Ballet {
     }
   }
 
+  proof acts_have_no_doubt(ballet)
   ballet
 }
 

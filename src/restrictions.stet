@@ -133,8 +133,12 @@ pub fn Counts.add(edit self, verdict: Verdict, seats: Int) { @by_verdict[Int(ver
 
 pub fn Counts.of(self, verdict: Verdict) -> Int { @by_verdict[Int(verdict)] }
 
+pub spec fn Counts.are_among(self, verdicts: [Verdict]) -> Bool {
+  every verdict: Verdict { @of(verdict) == verdicts.count(own => own == verdict) }
+}
+
 pub fn Counts.among(verdicts: [Verdict]) -> Counts {
-  claim every verdict: Verdict { result.of(verdict) == verdicts.count(own => own == verdict) }
+  claim result.are_among(verdicts)
 
   var counts = Counts {}
   for verdict in verdicts { counts.add(verdict, 1) }

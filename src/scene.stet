@@ -6,12 +6,18 @@ pub data Seat { section: Text, name: Text, eye: Place }
 // The numbers of the acts in the heading that a thing is under. With none, it's in every act.
 pub type Heading = List<Size>
 
+pub spec fn belongs_to(heading: [Size], act: Int) -> Bool {
+  heading.size == 0 or any own in heading { own == act }
+}
+
 pub fn is_in_act(heading: [Size], act: Int) -> Bool {
+  claim result == belongs_to(heading, act)
+
   heading.is_empty() or heading.any(own => own == act)
 }
 
 pub fn share_an_act(heading: [Size], other: [Size]) -> Bool {
-  claim result == any act: Int { is_in_act(heading, act) and is_in_act(other, act) }
+  claim result == any act: Int { belongs_to(heading, act) and belongs_to(other, act) }
 
   heading.is_empty() or heading.any(act => is_in_act(other, act))
 }

@@ -1,5 +1,6 @@
 // A panel doesn't hide what lies on it, and the files don't say which side of it a point is on.
 // That matters if there are seats on both sides, since some of them would see the point through it.
+import ./ballet { Ballet, act_is_part_of_whole }
 import ./bands { Band, Spot, have_common_spot }
 import ./extents { Extent }
 import ./geometry { Offset, Panel, Place, volume }
@@ -52,6 +53,14 @@ pub spec fn has_doubt(scene: Scene) -> Bool {
         and parts_seats(fixture.panel, scene.seats)
     }
   }
+}
+
+// The check is made on all of a ballet's things together, and that leaves no doubt in any act.
+pub proof fn acts_have_no_doubt(ballet: Ballet) {
+  require not has_doubt(ballet.whole)
+  claim every act in ballet.acts { not has_doubt(act) }
+
+  prove every at, act in ballet.acts { not has_doubt(act) } by { act_is_part_of_whole(ballet, at) }
 }
 
 // Says that it's the first, among the fixtures before `end`.
