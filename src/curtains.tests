@@ -311,6 +311,41 @@ test "one setting can be reached past every act's things, and takes no point in 
   }
 }
 
+// Returns the seats that only a lamp keeps from being clear all evening, and the lamps in sight in
+// each act. Lower is better.
+fn evening_lamp_score(acts: [List<View>]) -> (Int, Int) {
+  seats = List.filled_by(acts[0].size, seat => View {
+    blocked: acts.flat_map(seen => seen[seat].blocked),
+    lamps_seen: acts.flat_map(seen => seen[seat].lamps_seen),
+  })
+
+  lamp_score(seats)
+}
+
+test "no move of one curtain is better for the evening's dancing, or else for its lamps" (
+  seed: u64,
+) {
+  ballet = any_ballet(seed)
+  suggested = suggest_evening(ballet, step)
+  before = ballet.acts.map(plain_survey)
+  after = ballet.acts.map(act => views_with(act, suggested))
+  for at, curtain in ballet.whole.curtains {
+    for stop in plain_search.stops_in_reach(ballet.whole, curtain, step) {
+      var moved = copy suggested
+      moved[at] = stop
+      other = ballet.acts.map(act => views_with(act, moved))
+      if sees_as_much(before.flatten(), other.flatten()) {
+        expect blocked_lines(after.flatten()) <= blocked_lines(other.flatten())
+      }
+
+      if sees_as_much(after.flatten(), other.flatten())
+          and sees_as_much(other.flatten(), after.flatten()) {
+        expect evening_lamp_score(after) <= evening_lamp_score(other)
+      }
+    }
+  }
+}
+
 test "the evening's suggestion is the plain search's" (seed: u64) {
   ballet = any_ballet(seed)
   expect suggest_evening(ballet, step) == plain_search.suggest(ballet.whole, step, ballet.acts.size)
