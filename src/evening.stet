@@ -156,8 +156,6 @@ fn seats_with_each(note_by_seat: [Size]) -> List<List<Size>> {
 
   var seats_by_note = List.filled(note_by_seat.max() else 0, List<Size>())
   for seat, note in note_by_seat {
-    invariant are_seats_of(seats_by_note, note_by_seat[..seat])
-
     if note > 0 { seats_by_note[note - 1].push(seat) }
   }
 

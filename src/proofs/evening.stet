@@ -46,12 +46,8 @@ proof fn joined_is_true(by_act: [List<Verdict>], ballet: Ballet, curtains: [Curt
       and is_showing(by_act[at], seat)
         == (any lamp in 0..act.lamps.size { Stage.of(act, curtains).shows_lamp(eye, lamp) })
   } by {
-    prove act.seats == ballet.whole.seats
     prove by_act[at][seat] == Stage.of(act, curtains).verdict(eye)
-    unfold Stage.of(act, curtains).verdict(eye)
   }
-
-  unfold evening_verdict(ballet.acts, curtains, eye)
 }
 
 proof fn counts_are_true(counts: Counts, verdicts: [Verdict], seats: [Seat], stage: Stage) {
@@ -69,17 +65,11 @@ pub proof fn tally_is_true(
   claim tally.is_of(ballet, curtains)
 
   seats = ballet.whole.seats
-  prove ballet.acts[0].seats == seats and by_act[0].size == seats.size
   verdicts = range_list(0, by_act[0].size).map(seat => joined(by_act, seat))
   prove every at, seat in seats {
     verdicts[at] == evening_verdict(ballet.acts, curtains, seat.eye)
   } by {
     joined_is_true(by_act, ballet, curtains, at)
-  }
-
-  prove every verdict: Verdict {
-    verdicts.count(own => own == verdict)
-      == seats.count(seat => evening_verdict(ballet.acts, curtains, seat.eye) == verdict)
   }
 
   prove every at, act in ballet.acts {
@@ -131,8 +121,6 @@ pub proof fn evening_is_true(evening: Evening, ballet: Ballet, curtains: [Curtai
     joined_is_true(by_act, ballet, curtains, seat)
     prove every at, act in ballet.acts {
       (evening.acts[at].note_by_seat.get(seat) == 0) == (by_act[at].get(seat) == :clear)
-    } by {
-      prove act.seats == ballet.whole.seats
     }
   }
 }
