@@ -5,9 +5,9 @@ part proofs/ballet
 
 // Files with no heading have one act, and no names.
 pub type Ballet {
-  pub readonly whole: Scene,
+  pub readonly whole: Frozen<Scene>,
   pub readonly names: List<Text>,
-  pub readonly acts: List<Scene>,
+  pub readonly acts: List<Frozen<Scene>>,
 }
   claim @acts.size == max(@names.size, 1)
   claim every at, act in @acts { is_act_of(act, @whole, at) }
@@ -35,8 +35,23 @@ fn unheaded(target: Target) -> Target { Target { name: target.name, place: targe
 pub fn Ballet.new(take whole: Scene, take names: List<Text> = []) -> Ballet {
   claim result.whole == whole and result.names == names
 
-  acts = List.filled_by(max(names.size, 1), at => act_of(whole, at))
-  Ballet { whole, names, acts }
+  // With nothing under a heading, an act is the whole scene, which needn't be copied.
+  all = Frozen.of(whole)
+  acts = if has_headings(all) {
+    List.filled_by(max(names.size, 1), at => Frozen.of(act_of(all, at)))
+  } else {
+    List.filled(max(names.size, 1), all)
+  }
+
+  Ballet { whole: all, names, acts }
+}
+
+fn has_headings(scene: Scene) -> Bool {
+  claim every at: Int { result or is_act_of(scene, scene, at) }
+
+  scene.points.any(point => not point.heading.is_empty())
+    or scene.lamps.any(lamp => not lamp.heading.is_empty())
+    or scene.fixtures.any(fixture => not fixture.heading.is_empty())
 }
 
 fn act_of(whole: Scene, at: Size) -> Scene {

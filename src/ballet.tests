@@ -17,7 +17,7 @@ fn scene_with(things: [(Str, Heading)]) -> Scene {
 
 test "each act has its own things and those under no heading, in the files' order" {
   whole = scene_with([("a", [1]), ("b", []), ("c", [0, 1])])
-  expect Ballet(whole, ["Garden", "Lake", "Storm"]).acts == [
+  expect Ballet(whole, ["Garden", "Lake", "Storm"]).acts.map(act => act.value) == [
     scene_with([("b", []), ("c", [])]),
     scene_with([("a", []), ("b", []), ("c", [])]),
     scene_with([("b", [])]),
@@ -26,5 +26,5 @@ test "each act has its own things and those under no heading, in the files' orde
 
 test "a scene with no heading is one act" {
   whole = scene_with([("a", []), ("b", [])])
-  expect Ballet(whole).acts == [whole]
+  expect Ballet(whole).acts.map(act => act.value) == [whole]
 }
