@@ -113,7 +113,7 @@ These hold both for the vector version, which runs by default, and for `--plain`
 - Each count is the true number of such seats, for the evening and for each act, both as hung and as adjusted. The two versions give the same counts.
 - A suggested curtain has both edges on its track, and keeps its size, height and angle.
 - At no instant on its way there does it run into a fixed panel, a point or a lamp of any act that it was clear of as it hung.
-- With `--act`, the notes and counts are true of that one act, and the curtains are the evening's.
+- With `--act`, the notes and counts are true of that one act, and the curtains are the evening's. Finding the act by its name is only tested.
 - No report or map is made if a point lies on a fixed panel that shares an act with it and has seats on both sides, even with `--act` for another act.
 
 Those rest on these, which are proved too:
