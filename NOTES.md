@@ -1,7 +1,7 @@
 # Notes
 
 ## Open questions
-None.
+- Should the report say when `--even` leaves a pair uneven? A mirrored place may be off the track, be past something in the way, or hide dancing that a seat sees now. Rules 3, 4 and 7 outrank evening up, so such a way isn't taken, and if both ways are like that, the pair stays where the search put it. The report has to keep its form, so for now only the two curtains' places show it.
 
 ## Rules that must always hold
 Each act is judged with only its own things, and the curtains. Files with no heading are one act.
@@ -14,12 +14,14 @@ Each act is judged with only its own things, and the curtains. Files with no hea
 6. The map and the report explain every restricted seat, and agree with each other.
 7. The crew can slide every curtain to its suggested place without running it into a fixed panel, a point or a lamp of any act that it was clear of as it hung.
 8. No report is made from files in which a point lies on a fixed panel that shares an act with it and has seats on both sides, even for another act.
+9. With `--even`, all of these hold of the curtains where they end up, and the counts, the notes and the map are true of them there.
 
 ## Other rules
 - A line that just touches a panel's rim is blocked, so two panels that meet leave no crack.
 - If several panels cross a line, the first in the files is named, and any fixed panel before any curtain.
-- A curtain is tried where it hangs, at each whole step from there, and at both ends of its track. So one that's stopped by something stops at the last whole step, which may leave a gap.
-- The dancing outranks the lamps, even where that leaves fewer clear seats than as hung. One far side seat can hold a curtain open, even if it's restricted anyway.
+- A curtain is tried where it hangs, at each whole step from there, and at both ends of its track. So one that's stopped by something stops at the last whole step, which may leave a gap. A mirrored place for `--even` may be any that the crew can reach, even in that gap.
+- The dancing outranks the lamps, even where that leaves fewer clear seats than as hung. One far side seat can hold a curtain open, even if it's restricted anyway. But `--even` goes by the clear seats alone, so it may give up dancing that the search had gained, though none that's seen as hung.
+- The left curtain of a pair is the one that's on the left as they hang, even if the search takes it past the center. A curtain may touch x = 0 and have a partner. If both lie wholly in x = 0, the first in the files is the left one.
 - The files need at least one seat, and each act needs a point. The first act that has none is named.
 - Two points, two lamps or two panels may share a name only if they share no act. A curtain's name is apart from every other curtain's and panel's, and a seat's from the others of its section.
 - A panel with no area, a curtain that starts off its track and a name with a control character are refused. So are a seat or a curtain under a heading, and a heading with an empty or repeated name.
