@@ -1,0 +1,46 @@
+// Finds the curtains that hang in pairs, each as the other's mirror image in x = 0.
+import ./geometry { Place }
+import ./scene { Curtain }
+
+// Two curtains, by their numbers in the scene.
+pub data Pair { left: Size, right: Size }
+
+// Returns the pairs, in the order of their first curtains. Each curtain takes the first partner
+// that's still free.
+pub fn pairs_in(curtains: [Curtain]) -> List<Pair> {
+  var pairs = List<Pair>(), is_free = List.filled(curtains.size, true)
+  for first in 0..curtains.size {
+    for second in first + 1..curtains.size {
+      if not is_free[first] or not is_free[second] { continue }
+      if is_left_of_pair(curtains[first], curtains[second]) {
+        pairs.push(Pair { left: first, right: second })
+      } else if is_left_of_pair(curtains[second], curtains[first]) {
+        pairs.push(Pair { left: second, right: first })
+      } else {
+        continue
+      }
+
+      (is_free[first], is_free[second]) = (false, false)
+    }
+  }
+
+  pairs
+}
+
+fn is_left_of_pair(left: Curtain, right: Curtain) -> Bool {
+  max(left.corner.x, left.opposite.x) <= 0
+    and has_corner(right, mirrored(left.corner))
+    and has_corner(right, mirrored(left.opposite))
+    and has_corner(left, mirrored(right.corner))
+    and has_corner(left, mirrored(right.opposite))
+}
+
+fn mirrored(place: Place) -> Place { Place { ..place, x: -place.x } }
+
+// Returns true for any of the four corners, whichever two the files gave.
+fn has_corner(curtain: Curtain, place: Place) -> Bool {
+  (corner, opposite) = (curtain.corner, curtain.opposite)
+  (place.z == corner.z or place.z == opposite.z)
+    and ((place.x, place.y) == (corner.x, corner.y)
+      or (place.x, place.y) == (opposite.x, opposite.y))
+}
