@@ -113,6 +113,18 @@ pub fn stops_in_reach(curtain: Curtain, step: Step, obstacles: [Panel]) -> Stops
   stops
 }
 
+// Returns the curtain this far to the right, which needn't be a stop, if the crew can slide it
+// there.
+pub fn slid_in_reach(curtain: Curtain, slide: Int, obstacles: [Panel]) -> Curtain? {
+  track = curtain.stops(1)
+  if slide < -track.room_left or slide > track.room_right { return none }
+  is_blocked = obstacles.any(obstacle => {
+    runs_into(curtain, obstacle, slide) and not runs_into(curtain, obstacle, 0)
+  })
+
+  if is_blocked { none } else { curtain.slid(slide) }
+}
+
 // Returns all of the room to one side if the obstacle doesn't limit it, and otherwise the whole
 // steps that stay clear of it. `side` is -1 for the left, and 1 for the right.
 fn room_before(curtain: Curtain, obstacle: Panel, side: Int, room: Room, step: Step) -> Room {

@@ -93,3 +93,30 @@ test "the stops in reach are the plain search's, where rims graze" (grid: Grid, 
   expect List.filled_by(stops.count(), stop => curtain.at_stop(stops, stop))
     == plain_search.stops_in_reach(scene, curtain, step).sorted_by(stop => stop.corner.x)
 }
+
+test "a curtain can slide right up to a wall or the end of its track, and no farther" {
+  wall = Panel.upright(at(3037, -5000, 0), at(3037, 5000, 9000))
+  expect slid_in_reach(straight, 1037, [wall]) == hung(at(1037, 0, 0), at(3037, 0, 8000))
+  expect slid_in_reach(straight, each(1038, 9000), [wall]) is none
+  expect slid_in_reach(straight, each(-500_000, 498_000), []) is not none
+  expect slid_in_reach(straight, each(-500_001, 498_001), []) is none
+}
+
+test "a place is in reach just when the plain version says so, where rims graze" (
+  grid: Grid,
+  seed: u64,
+) {
+  var rng = random.new(seed)
+  (curtain, step) = (grid.curtain(edit rng), grid.step(edit rng))
+  scene = Scene {
+    points: List.filled_by(8, _ => Target { name: "", place: grid.place(edit rng) }),
+    fixtures: List.filled_by(rng.below(8), _ => Fixture { name: "", panel: grid.panel(edit rng) }),
+  }
+
+  for stop in 0..curtain.stops(step).count() {
+    moved = curtain.at_stop(curtain.stops(step), stop)
+    expected: Curtain? = if plain_obstacles.can_slide(scene, curtain, moved) { moved } else { none }
+    expect slid_in_reach(curtain, moved.corner.x - curtain.corner.x, obstacles_in(scene))
+      == expected
+  }
+}

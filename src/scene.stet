@@ -128,7 +128,7 @@ pub fn Curtain.at_stop(self, stops: Stops, stop: Size) -> Curtain {
   @slid(stops.slide(stop))
 }
 
-fn Curtain.slid(self, by: Int) -> Curtain {
+pub fn Curtain.slid(self, by: Int) -> Curtain {
   proved require @track.left <= min(@corner.x, @opposite.x) + by
   proved require max(@corner.x, @opposite.x) + by <= @track.right
 
