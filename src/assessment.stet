@@ -4,6 +4,7 @@ import ./curtains { are_sights_of, suggest }
 import ./evening {
   Evening, Tally, evening_is_true, one_act_is_the_evening, tally_is_true, true_tallies_are_equal,
 }
+import ./mirroring { even_up }
 import ./obstacles { is_way_clear }
 import ./restrictions { Survey, grouping_is_true }
 import ./scene { Curtain, Scene, Step, is_slid }
@@ -58,8 +59,9 @@ pub fn Assessment.only(self, ballet: Ballet, act: Size) -> (Ballet, Assessment) 
   (alone, Assessment { curtains: @curtains, evening, before })
 }
 
-// Adjusts the curtains by this step, or leaves them where they hang if it's none.
-pub fn assess(ballet: Ballet, step: Step?) -> Assessment {
+// Adjusts the curtains by this step, and then evens up the pairs if `is_even`. With no step, it
+// leaves them where they hang.
+pub fn assess(ballet: Ballet, step: Step?, is_even: Bool) -> Assessment {
   claim result.is_of(ballet), result.is_safe_for(ballet)
   claim (result.before is none) == (step is none or ballet.whole.curtains.is_empty())
 
@@ -70,11 +72,18 @@ pub fn assess(ballet: Ballet, step: Step?) -> Assessment {
   acts = sights_of(ballet)
   if step is some(gap) and not as_hung.is_empty() {
     before = tally_as_hung(ballet, acts)
-    curtains = suggest(ballet, acts, gap)
+    curtains = setting_for(ballet, acts, gap, is_even)
     return Assessment { evening: evening_of(ballet, acts, curtains), curtains, before }
   }
 
   Assessment { curtains: as_hung, evening: evening_of(ballet, acts, as_hung) }
+}
+
+fn setting_for(ballet: Ballet, acts: [Sights], step: Step, is_even: Bool) -> List<Curtain> {
+  proved require are_sights_of(acts, ballet)
+
+  chosen = suggest(ballet, acts, step)
+  if is_even { even_up(ballet, acts, chosen) } else { chosen }
 }
 
 fn sights_of(ballet: Ballet) -> List<Sights> {
@@ -103,13 +112,13 @@ fn evening_of(ballet: Ballet, acts: [Sights], curtains: [Curtain]) -> Evening {
 }
 
 // Surveys the seats one line at a time. The search is the same.
-pub fn plain_assess(ballet: Ballet, step: Step?) -> Assessment {
+pub fn plain_assess(ballet: Ballet, step: Step?, is_even: Bool) -> Assessment {
   claim result.is_of(ballet), result.is_safe_for(ballet)
   claim (result.before is none) == (step is none or ballet.whole.curtains.is_empty())
 
   as_hung = plain_evening_of(ballet, ballet.whole.curtains)
   if step is some(gap) and not ballet.whole.curtains.is_empty() {
-    curtains = suggest(ballet, sights_of(ballet), gap)
+    curtains = setting_for(ballet, sights_of(ballet), gap, is_even)
     return Assessment {
       evening: plain_evening_of(ballet, curtains),
       curtains,
@@ -139,14 +148,16 @@ fn plain_survey_of(scene: Scene) -> Survey {
 }
 
 // Rule 5 of NOTES.md: both versions give the same counts, before and after the curtains are moved.
-pub proof fn counts_equal_the_plain_ones(ballet: Ballet, step: Step?) {
-  claim if assess(ballet, step) returns found and plain_assess(ballet, step) returns plain {
+pub proof fn counts_equal_the_plain_ones(ballet: Ballet, step: Step?, is_even: Bool) {
+  claim if assess(ballet, step, is_even) returns found
+      and plain_assess(ballet, step, is_even) returns plain {
     found.curtains == plain.curtains
       and found.before == plain.before
       and found.evening.tally == plain.evening.tally
   }
 
-  if assess(ballet, step) returns found and plain_assess(ballet, step) returns plain {
+  if assess(ballet, step, is_even) returns found
+      and plain_assess(ballet, step, is_even) returns plain {
     unfold assess
     unfold plain_assess
     true_tallies_are_equal(found.evening.tally, plain.evening.tally, ballet, found.curtains)

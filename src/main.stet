@@ -34,6 +34,7 @@ data Options {
   files: Files,  // CSV files with rows for acts, seats, points, lamps, panels and curtains
   map: cli.File?,  // draw the seating map in this SVG file
   act: Text?,  // report and draw just this act, with the evening's curtains
+  even: Bool,  // make each pair of legs mirror each other, where that's safe
   keep_curtains: Bool,  // leave the curtains where they hang
   step: StepMeters = 0.05,  // the distance between the curtain positions to try
   plain: Bool,  // count the seats one line at a time, to check the fast way
@@ -106,7 +107,12 @@ fn run(options: Options) {
   if is_small(ballet) { cores.at_most(1) }
 
   step: Step? = if options.keep_curtains { none } else { options.step.units }
-  found = if options.plain { plain_assess(ballet, step) } else { assess(ballet, step) }
+  found = if options.plain {
+    plain_assess(ballet, step, options.even)
+  } else {
+    assess(ballet, step, options.even)
+  }
+
   act = only else return present(ballet, found, options.map)
   (alone, own) = found.only(ballet, act)
   present(alone, own, options.map)
