@@ -4,7 +4,6 @@ import ./curtains { are_sights_of, suggest }
 import ./evening {
   Evening, Tally, evening_is_true, one_act_is_the_evening, tally_is_true, true_tallies_are_equal,
 }
-import ./mirroring { even_up }
 import ./obstacles { is_way_clear }
 import ./restrictions { Survey, grouping_is_true }
 import ./scene { Curtain, Scene, Step, is_slid }
@@ -72,18 +71,11 @@ pub fn assess(ballet: Ballet, step: Step?, is_even: Bool) -> Assessment {
   acts = sights_of(ballet)
   if step is some(gap) and not as_hung.is_empty() {
     before = tally_as_hung(ballet, acts)
-    curtains = setting_for(ballet, acts, gap, is_even)
+    curtains = suggest(ballet, acts, gap, is_even)
     return Assessment { evening: evening_of(ballet, acts, curtains), curtains, before }
   }
 
   Assessment { curtains: as_hung, evening: evening_of(ballet, acts, as_hung) }
-}
-
-fn setting_for(ballet: Ballet, acts: [Sights], step: Step, is_even: Bool) -> List<Curtain> {
-  proved require are_sights_of(acts, ballet)
-
-  chosen = suggest(ballet, acts, step)
-  if is_even { even_up(ballet, acts, chosen) } else { chosen }
 }
 
 fn sights_of(ballet: Ballet) -> List<Sights> {
@@ -118,7 +110,7 @@ pub fn plain_assess(ballet: Ballet, step: Step?, is_even: Bool) -> Assessment {
 
   as_hung = plain_evening_of(ballet, ballet.whole.curtains)
   if step is some(gap) and not ballet.whole.curtains.is_empty() {
-    curtains = setting_for(ballet, sights_of(ballet), gap, is_even)
+    curtains = suggest(ballet, sights_of(ballet), gap, is_even)
     return Assessment {
       evening: plain_evening_of(ballet, curtains),
       curtains,

@@ -8,6 +8,7 @@ import ./dancing { Opening, Promise }
 import ./harm { takes_dancing }
 import ./lamp_lines { Lines, Masker }
 import ./masking
+import ./mirroring { even_up }
 import ./obstacles { is_way_clear, obstacles_in, stops_in_reach }
 import ./scene { Curtain, Step, is_slid }
 import ./sights { Sights }
@@ -19,8 +20,9 @@ pub spec fn are_sights_of(acts: [Sights], ballet: Ballet) -> Bool {
   acts.size == ballet.acts.size and every at, sights in acts { sights.scene == ballet.acts[at] }
 }
 
-// Returns the ballet's curtains, in the same order, at their suggested positions.
-pub fn suggest(ballet: Ballet, acts: [Sights], step: Step) -> List<Curtain> {
+// Returns the ballet's curtains, in the same order, at their suggested positions. If `is_even`, the
+// pairs are then evened up.
+pub fn suggest(ballet: Ballet, acts: [Sights], step: Step, is_even: Bool = false) -> List<Curtain> {
   spec whole = ballet.whole
 
   proved require are_sights_of(acts, ballet)
@@ -42,7 +44,8 @@ pub fn suggest(ballet: Ballet, acts: [Sights], step: Step) -> List<Curtain> {
   obstacles = obstacles_in(ballet.whole)
   stops = parallel.map(as_hung, curtain => stops_in_reach(curtain, step, obstacles))
   chosen = choose(acts, List.filled_by(as_hung.size, at => Rail(as_hung[at], stops[at])))
-  suggested = List.filled_by(as_hung.size, at => as_hung[at].at_stop(stops[at], chosen[at]))
+  found = List.filled_by(as_hung.size, at => as_hung[at].at_stop(stops[at], chosen[at]))
+  suggested = if is_even { even_up(ballet, acts, found) } else { found }
 
   // The search isn't proved, so its answer is put to a check that is.
   if acts.any(sights => takes_dancing(sights, suggested)) {

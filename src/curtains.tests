@@ -1,4 +1,5 @@
 import random
+import ./dancing
 import ./geometry { Panel, Place }
 import ./grids { Grid }
 import ./headings { in_acts }
@@ -382,4 +383,21 @@ test "a curtain stays open for a dancer that's only hidden anyway in another act
 
   scene.fixtures[0].heading = [0, 1, 2]
   expect suggest_evening(in_three_acts(scene), 100) == [leg(4000, 0, long_track)]
+}
+
+test "a curtain is harmless just when the plain views lose no point, where lines graze edges" (
+  grid: Grid,
+  seed: u64,
+) {
+  var rng = random.new(seed)
+  scene = Scene {
+    seats: List.filled_by(3, _ => Seat { section: "", name: "", eye: grid.place(edit rng) }),
+    points: List.filled_by(2, _ => Target { name: "", place: grid.place(edit rng) }),
+    fixtures: [Fixture { name: "", panel: grid.panel(edit rng) }],
+    curtains: [grid.curtain(edit rng)],
+  }
+
+  placed = List.filled_by(20, _ => grid.curtain(edit rng))
+  expect dancing.are_harmless([Sights(scene)], placed)
+    == placed.map(curtain => sees_as_much(plain_survey(scene), views_with(scene, [curtain])))
 }

@@ -5,6 +5,7 @@ import parallel
 import ./beams { Racks }
 import ./cloud { Block, Cloud, each_bit, lanes }
 import ./geometry { Place }
+import ./scene { Curtain, Stops }
 import ./shadows { Scenery }
 import ./sights { Gaze, Sights }
 import ./slides { Fan, Rail, Reach, Span, Spans }
@@ -103,6 +104,13 @@ fn Opening.count_open_lines(self, acts: [Sights]) -> Int {
   }
 
   count
+}
+
+// Returns true for each of these curtains that, just where it is, hides no dancing that's seen now.
+pub fn are_harmless(acts: [Sights], placed: [Curtain]) -> List<Bool> {
+  if placed.is_empty() { return [] }
+  rails = placed.map(curtain => Rail(curtain, Stops { room_left: 0, room_right: 0, step: 1 }))
+  harmless_stops(acts, Scenery.of(acts[0].scene.curtains), rails).map(stops => not stops.is_empty())
 }
 
 // The seats are dealt into this many shares, for the cores to take.

@@ -1,74 +1,83 @@
 // Evens up each pair of legs, by having one mirror the place that the search chose for the other.
 import ./ballet { Ballet }
-import ./evening { Tally }
+import ./dancing
 import ./geometry { Panel }
-import ./harm { takes_dancing }
 import ./obstacles { obstacles_in, slid_in_reach }
 import ./pairs { Pair, pairs_in }
+import ./prospects { Prospect }
 import ./scene { Curtain }
 import ./sights { Sights }
-import ./survey
 
-// Returns the ballet's curtains with each pair evened in turn, starting from the search's setting.
-pub fn even_up(ballet: Ballet, acts: [Sights], take setting: List<Curtain>) -> List<Curtain> {
+// One way to even a pair: the curtain `mover` goes to `place`, and its partner stays.
+data Way { mover: Size, partner: Size, place: Curtain }
+
+// Returns the setting that the search chose, with each pair evened in turn. A way is only taken if
+// the crew can reach it, and it hides no dancing that's seen now. So a pair may stay uneven.
+pub fn even_up(ballet: Ballet, acts: [Sights], chosen: [Curtain]) -> List<Curtain> {
+  as_hung = ballet.whole.curtains[..]
   obstacles = obstacles_in(ballet.whole)
-  for pair in pairs_in(ballet.whole.curtains) {
-    setting = even_pair(ballet, acts, obstacles, pair, setting)
+  in_reach = pairs_in(as_hung).flat_map(pair => ways_in_reach(as_hung, chosen, obstacles, pair))
+  var setting = copy chosen
+  for way in best_for_each_pair(acts, chosen, harmless(acts, in_reach)) {
+    setting[way.mover] = way.place
   }
 
   setting
 }
 
-// A way that isn't safe is never taken, so a pair with no safe way stays as it is.
-fn even_pair(
-  ballet: Ballet,
-  acts: [Sights],
+// The way that's farther toward the wings comes first. A pair that's even already has none.
+fn ways_in_reach(
+  as_hung: [Curtain],
+  chosen: [Curtain],
   obstacles: [Panel],
   pair: Pair,
-  take setting: List<Curtain>,
-) -> List<Curtain> {
-  as_hung = ballet.whole.curtains[..]
-  left_inward = setting[pair.left].corner.x - as_hung[pair.left].corner.x
-  right_inward = as_hung[pair.right].corner.x - setting[pair.right].corner.x
-  if left_inward == right_inward { return setting }
+) -> List<Way> {
+  (left, right) = (pair.left, pair.right)
+  left_inward = chosen[left].corner.x - as_hung[left].corner.x
+  right_inward = as_hung[right].corner.x - chosen[right].corner.x
+  if left_inward == right_inward { return [] }
 
-  (outer, inner) = if left_inward < right_inward {
-    (pair.left, pair.right)
-  } else {
-    (pair.right, pair.left)
-  }
-
-  opened = mirror(ballet, acts, obstacles, setting, inner, outer)
-  closed = mirror(ballet, acts, obstacles, setting, outer, inner)
-  if opened is some(wide) and closed is some(narrow) {
-    return if clear_seats(acts, narrow) > clear_seats(acts, wide) { narrow } else { wide }
-  }
-
-  opened else closed else setting
+  (outer, inner) = if left_inward < right_inward { (left, right) } else { (right, left) }
+  [(inner, outer), (outer, inner)].filter_map(((mover, partner)) => {
+    slide = as_hung[partner].corner.x - chosen[partner].corner.x
+    Way { mover, partner, place: try slid_in_reach(as_hung[mover], slide, obstacles) }
+  })
 }
 
-// Returns the setting with one curtain mirroring its partner's place. That's none if the crew can't
-// slide it there, or if it would take a point from a seat that sees it as the curtains hang.
-fn mirror(
-  ballet: Ballet,
-  acts: [Sights],
-  obstacles: [Panel],
-  setting: [Curtain],
-  mover: Size,
-  partner: Size,
-) -> List<Curtain>? {
-  as_hung = ballet.whole.curtains[..]
-  slide = as_hung[partner].corner.x - setting[partner].corner.x
-  moved = try slid_in_reach(as_hung[mover], slide, obstacles)
+// Whether a curtain takes a point that's seen now doesn't depend on where the others end up.
+fn harmless(acts: [Sights], ways: [Way]) -> List<Way> {
+  var kept = List<Way>()
+  for at, is_harmless in dancing.are_harmless(acts, ways.map(way => way.place)) {
+    if is_harmless { kept.push(ways[at]) }
+  }
 
-  // The others take nothing where they are, so only this one has to be checked.
-  if acts.any(sights => takes_dancing(sights, [moved])) { return none }
-
-  var mirrored = copy setting
-  mirrored[mover] = moved
-  mirrored
+  kept
 }
 
-fn clear_seats(acts: [Sights], setting: [Curtain]) -> Int {
-  Tally.of(acts.map(sights => survey.verdicts(sights, setting))).evening.of(:clear)
+// Takes the pairs in turn, and returns the first of each one's ways that leaves the most seats
+// clear.
+fn best_for_each_pair(acts: [Sights], chosen: [Curtain], ways: [Way]) -> List<Way> {
+  turns = ways.chunks_by(way => min(way.mover, way.partner)).list()
+  if turns.all(own => own.size == 1) { return copy ways }
+
+  // For each turn, from the last, the prospect past the curtains that stay and the later pairs.
+  staying =
+    List<Size>.filled_by(chosen.size, at => at).filter(at => not ways.any(way => way.mover == at))
+  var later: List<Prospect> = [Prospect.past(acts, staying.map(at => chosen[at]))]
+  for own in reverse turns[1..] {
+    waiting = Prospect.past(acts, [chosen[own[0].mover], chosen[own[0].partner]])
+    later.push(waiting.joined(later[later.size - 1]))
+  }
+
+  var best = List<Way>(), earlier = Prospect.past(acts, [])
+  for own in turns {
+    others = (later.pop() else panic("each turn has one")).joined(earlier)
+    tried = own.map(way => Prospect.past(acts, [way.place, chosen[way.partner]]))
+    winner = tried.find_min_by(pair => -pair.joined(others).count_clear_seats())
+      else panic("each turn has a way")
+    earlier = earlier.joined(tried[winner])
+    best.push(own[winner])
+  }
+
+  best
 }

@@ -79,6 +79,19 @@ test "a pair is judged with the earlier pairs where they've got to" {
   expect evened(scene, [-7000, 3000, -7000, 3000]) == [-7000, 6000, -4000, 3000]
 }
 
+test "a pair is judged with every other curtain, whichever of them hide the lamp" {
+  var scene = with_lamp()
+  scene.curtains = scene.curtains + scene.curtains + scene.curtains + [leg(8000)]
+  edges = List.filled_by(3, _ => each(3000, 4000, 6000))
+  alone = each(3000, 8000)
+
+  // Only the last pair that hides the lamp closes, and only if the curtain with no partner doesn't.
+  closing = if alone == 3000 { none } else { edges.find_last_where(edge => edge == 3000) }
+  expected = List.filled_by(3, pair => if closing == pair { [-4000, 3000] } else { [-7000, 6000] })
+  expect evened(scene, edges.flat_map(edge => [-7000, edge]) + [alone])
+    == expected.flat_map(pair => pair) + [alone]
+}
+
 fn between(edit rng: random.Rng, low: Int, high: Int) -> Int { low + rng.below(high - low + 1) }
 
 fn somewhere(edit rng: random.Rng, half_width: Int, near: Int, far: Int) -> Place {
@@ -130,13 +143,29 @@ fn expect_plain(scene: Scene, seed: u64) {
   ballet = each(Ballet(scene), in_acts(scene, seed))
   acts = ballet.acts.map(act => Sights(act))
   chosen = suggest(ballet, acts, 700)
-  setting = even_up(ballet, acts, chosen)
+  setting = suggest(ballet, acts, 700, is_even: true)
   expect plain_mirroring.is_safe(ballet, setting)
   expect setting == plain_mirroring.even_up(ballet, chosen)
 }
 
 test "the evened setting is safe, and is the plain version's" (seed: u64) {
   expect_plain(paired_theater(seed, 6), seed)
+}
+
+// The search seldom leaves several pairs with two safe ways each, but any safe setting will do.
+test "any safe setting is evened as the plain version does it" (seed: u64) {
+  var rng = random.new(~seed)
+  scene = paired_theater(seed, 6)
+  ballet = each(Ballet(scene), in_acts(scene, seed))
+  var start = copy scene.curtains
+  for own, curtain in scene.curtains {
+    stops = curtain.stops(100)
+    start[own] = curtain.at_stop(stops, rng.below(stops.count()))
+    if not plain_mirroring.is_safe(ballet, start) { start[own] = curtain }
+  }
+
+  expect even_up(ballet, ballet.acts.map(act => Sights(act)), start)
+    == plain_mirroring.even_up(ballet, start)
 }
 
 test "the evened setting is safe, and is the plain version's, with many blocks of seats" {
