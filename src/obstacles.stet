@@ -2,7 +2,7 @@
 import ./ballet { Ballet, act_is_part_of_whole }
 import ./bands { Band, Spot, are_all_at, have_common_spot }
 import ./geometry { Offset, Panel }
-import ./scene { Curtain, Room, Scene, Step, Stops, Target }
+import ./scene { Curtain, Room, Scene, Step, Stops, Target, is_slid }
 
 part proofs/obstacles
 
@@ -116,6 +116,14 @@ pub fn stops_in_reach(curtain: Curtain, step: Step, obstacles: [Panel]) -> Stops
 // Returns the curtain this far to the right, which needn't be a stop, if the crew can slide it
 // there.
 pub fn slid_in_reach(curtain: Curtain, slide: Int, obstacles: [Panel]) -> Curtain? {
+  claim (result is not none)
+    == (curtain.track.left <= min(curtain.corner.x, curtain.opposite.x) + slide
+      and max(curtain.corner.x, curtain.opposite.x) + slide <= curtain.track.right
+      and gets_past_all(curtain, obstacles, slide))
+  claim if result is some(moved) {
+    is_slid(moved, curtain) and moved.corner.x == curtain.corner.x + slide
+  }
+
   track = curtain.stops(1)
   if slide < -track.room_left or slide > track.room_right { return none }
   is_blocked = obstacles.any(obstacle => {
