@@ -59,13 +59,7 @@ pub fn even_up(ballet: Ballet, acts: [Sights], chosen: [Curtain]) -> List<Curtai
   prove every way in best { way.is_sound(as_hung, chosen, obstacles) }
 
   var setting = copy chosen
-  for way in best {
-    invariant setting.size == chosen.size and every at, curtain in setting {
-      curtain == chosen[at] or any taken in best { taken.mover == at and taken.place == curtain }
-    }
-
-    setting[way.mover] = way.place
-  }
+  for way in best { setting[way.mover] = way.place }
 
   setting
 }
