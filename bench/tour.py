@@ -4,7 +4,8 @@
 
 Each program runs once for each theater, adjusting the curtains, printing the report to a file and
 drawing the map. The programs have to agree on every byte. Set ROUNDS to run the tour more often, and
-ACTS to give the ballet that many acts, each with 2,000 points of its own.
+ACTS to give the ballet that many acts, each with 2,000 points of its own. Set PAIRS to hang
+the legs in pairs, and EVEN as well to run with --even.
 """
 import hashlib
 import os
@@ -91,7 +92,8 @@ def theater(number):
 
     for leg in range(16):
         side, y = leg % 2 * 2 - 1, 1.2 + leg // 2 * 1.3
-        edge = rng.uniform(3.6, 5) if rng.random() < 0.25 else rng.uniform(6.5, 10)
+        if side < 0 or "PAIRS" not in os.environ:
+            edge = rng.uniform(3.6, 5) if rng.random() < 0.25 else rng.uniform(6.5, 10)
         yield row("curtain", f"{'left' if side < 0 else 'right'} leg {leg // 2 + 1}",
                   side * edge, y, 0.0, side * (edge + 3), y, 10.0, side * 3.5, side * 13.5)
 
@@ -102,6 +104,7 @@ def run(prefix, folder, number):
     """Returns the seconds, what was printed to standard error, and a digest of the report and the map."""
     report, drawing = f"{folder}/report.txt", f"{folder}/map.svg"
     command = prefix + [f"{folder}/ballet.csv", f"{folder}/theater-{number}.csv", "--map", drawing]
+    command += ["--even"] * ("EVEN" in os.environ)
     with open(report, "wb") as output:
         start = time.perf_counter()
         child = subprocess.run(command + ["--step", "0.01"] * (number % 2),

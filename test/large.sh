@@ -95,3 +95,32 @@ grep -q '^   Act 4: Hidden by stage lip' fast
 "$PROGRAM" acts.csv --act 'Act 3' > one
 [ "$(awk '$1 == "Clear" { print $2, $3 }' one)" = "$(awk '/^Act 3 / { print $3, $4 }' fast)" ]
 [ "$(grep '^   leg' one)" = "$(grep '^   leg' fast)" ]
+
+# With a dancer in one wing and the booms nearer in the other, the search leaves the legs uneven.
+{
+  awk -F, -v OFS=, '$1 == "lamp" && $3 < 0 { $3 = -10.5 } 1' acts.csv
+  printf 'act,Act 2\npoint,entrance,7.5,9,1.4\n'
+} > lopsided.csv
+count_uneven() {
+  sed -n 's/^   leg .*from x = \(.*\) to \(.*\)/\1 \2/p' "$1" | paste - - | awk '$1 != -$4' | wc -l
+}
+
+"$PROGRAM" lopsided.csv > uneven
+"$PROGRAM" lopsided.csv --even --map map.svg > fast
+"$PROGRAM" lopsided.csv --even --map plain.svg --plain > plain
+cmp fast plain
+cmp map.svg plain.svg
+[ "$(count_uneven uneven)" = 5 ]
+[ "$(count_uneven fast)" = 0 ]
+
+# The evened report has the counts and the notes of a house whose legs already hang there.
+sed -n 's/^   \(leg .*\):.*from x = \(.*\) to \(.*\)/\1,\2,\3/p' fast > edges
+awk -F, -v OFS=, '
+  NR == FNR { from[$1] = $2; to[$1] = $3; next }
+  $1 == "curtain" { $3 = from[$2]; $6 = to[$2] } 1
+' edges lopsided.csv > rehung.csv
+"$PROGRAM" rehung.csv --keep-curtains > kept
+for report in fast kept; do
+  awk '/^(Clear  |Lose|See|Act)/ { print $NF } /^1\. /, 0' $report > $report.facts
+done
+cmp fast.facts kept.facts
