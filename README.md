@@ -27,9 +27,10 @@ Each seat is counted in just one row. On the map, a restricted seat has the numb
 |-|-|
 | `--map FILE` | Draws the seating map, as an SVG |
 | `--act NAME` | Gives the report and the map of just that act, with the evening's curtains |
+| `--even` | Evens up each pair of legs, where that's safe |
 | `--keep-curtains` | Leaves the curtains where they hang |
 | `--step METERS` | Sets the distance between the curtain positions to try, which is 0.05 by default |
-| `--plain` | Works out the report one line at a time, with no vectors. The curtain search still uses them |
+| `--plain` | Works out the report one line at a time, with no vectors. The curtain search and `--even` still use them |
 
 It exits with 1 for a mistake in the files, 2 for a wrong option, an unknown act or a file that can't be read, and 3 if the map or the report can't be written. It stops with 101, and writes neither, if its own check finds a fault in the curtain search. Restricted seats aren't an error.
 
@@ -92,11 +93,23 @@ A position is suggested only if the crew can slide the curtain there, without ru
 
 The dancing comes first. Each curtain gets out of its way as far as it can, without taking any point from a seat that sees it now. One that can't get clear, because its track is too short or something is in its way, hangs where it hides the fewest lines from a seat to a point, not counting those that are hidden anyway. Among the positions that keep all of that dancing, the search looks for the most clear seats, then the fewest lamps in sight over all the seats, and then the least sliding. It tries every move of one curtain, and some moves of two, until none helps. So it may miss a better setting, for the dancing or for the lamps, that needs two or more to move together.
 
+## Evening up the legs
+    tmp/sightlines examples/swan-lake-in-acts.csv examples/opera-house.csv --even
+
+Two curtains are a pair if, as they hang now, each is exactly the other's mirror image in x = 0, and neither reaches across that line. Their names, their tracks and which corners the files give don't matter. In the files' order, each curtain takes the first partner that's still free.
+
+With `--even`, the setting is chosen as above, and then the pairs are evened one at a time, in the order of their first curtains. Either the left one mirrors the right one's place, or the right one mirrors the left one's. The way that leaves more seats clear all evening is taken, with the other curtains where they've got to so far. On a tie, it's the way that puts each farther toward its own wing. The mirrored place needn't be a whole step from where the curtain hangs. A curtain with no partner stays where the search put it.
+
+A way is never taken if it's off the track, if the crew can't slide the curtain there, or if it takes a point from a seat that sees it now. **If that rules out both ways, the pair stays uneven,** where the search put it.
+
+Evening up may cost clear seats, or dancing that the search had gained. In the example it leaves 346 clear, and not 349. The report and the map give each curtain's whole slide, and are of the curtains where they end up. With `--keep-curtains`, the option changes nothing.
+
 ## Speed
-On four cores, a tour of 20 theaters takes about 0.6 s, or 30 ms for each, and at most 12 MB. Each has 1,500 to 6,000 seats, 2,000 points, 120 lamps, 206 panels and 16 curtains, and gets its curtains adjusted, its report and its map. About half of that time goes to writing 320 MB of reports and maps, and syncing the maps. A finer `--step` costs little more. `--plain` takes 12 to 48 s for one of these theaters. With four acts of 2,000 points each, the tour takes about three times as long, and at most 28 MB.
+On four cores, a tour of 20 theaters takes about 0.6 s, or 30 ms for each, and at most 12 MB. Each has 1,500 to 6,000 seats, 2,000 points, 120 lamps, 206 panels and 16 curtains, and gets its curtains adjusted, its report and its map. About half of that time goes to writing 320 MB of reports and maps, and syncing the maps. A finer `--step` costs little more. `--plain` takes 12 to 48 s for one of these theaters. With four acts of 2,000 points each, the tour takes about three times as long, and at most 28 MB. With the legs hung in pairs, `--even` adds up to a fifth to the time, and about a third to the memory.
 
     python3 bench/tour.py tmp/tour tmp/sightlines
     ACTS=4 python3 bench/tour.py tmp/tour tmp/sightlines
+    PAIRS=1 EVEN=1 python3 bench/tour.py tmp/tour tmp/sightlines
 
 - Seats and points are sorted into blocks of 64 neighbors, and a box around a block or a panel settles most lines at once. Vectors test the rest in 32-bit floats, and a line that passes too near an edge for those is tested again in whole numbers.
 - The positions at which a curtain crosses a line make one unbroken span. The search works out those spans, and never tries the positions one by one.
@@ -105,7 +118,7 @@ On four cores, a tour of 20 theaters takes about 0.6 s, or 30 ms for each, and a
 ## What's proved
 The proofs start from the things as they were read, each with its heading. They stop at each act's notes, the evening's groups of seats, and the counts and curtains that are handed to the report and the map. They're about runs that finish, and don't rule out a crash.
 
-These hold both for the vector version, which runs by default, and for `--plain`:
+These hold both for the vector version, which runs by default, and for `--plain`, with or without `--even`:
 - Each act is judged with just the things under its headings or under none, and the curtains.
 - A seat is marked clear for the evening if and only if, in every act, it sees all of that act's points and none of its lamps.
 - Every other seat has a note. For each act, that has all of its hidden points and all the lamps in its sight, and nothing else. A note lists just the seats that have it, and their views are the same in every act. Turning that into lines is only tested.
@@ -123,17 +136,20 @@ Those rest on these, which are proved too:
 - The check for a point on a panel with seats on both sides finds one if and only if there is one. It finds the first such point, and the first such panel for it.
 - Two opposite corners make an upright rectangle, and a panel's number leads to that panel's name.
 
+Any curtain that `--even` moves from the search's place has a mirror image as they hang, and goes to the mirror image of the search's place for that one. Which way is taken is only tested.
+
 Also, the stop that the search ranks first is where the curtain hangs, and the quick way to read a length gives just what the standard library's does.
 
 ## What's checked on every run
-That a suggestion never takes a point from a seat that sees it now, in any act. The search isn't proved, so its answer is checked before it's used. The check is proved to find a lost point if and only if there is one. That the search always passes it is only tested.
+That a suggestion never takes a point from a seat that sees it now, in any act. The search isn't proved, so its answer is checked before it's used, and after any evening up. The check is proved to find a lost point if and only if there is one. That the search and the evening up always pass it is only tested.
 
 ## What's only tested
 - That the search suggests just what a plain one does, which tries every position in reach on every line of every act. So that curtains move only for a gain, and that no move of one curtain to a position in reach shows more dancing, or hides the lamps better for the same dancing, are only tested too.
+- That `--even` finds every pair, evens each one that has a safe way, and takes the better way. It's compared with a plain version that surveys the whole house for each way. `--plain` wouldn't show a slip there, since it shares that code.
 - That 32-bit rounding never changes which stops the search thinks cross a line. It's compared with whole numbers on 128,000 lines that graze or nearly graze a curtain, at any slope and up to the limits. A slip there could give a worse suggestion or fail the check, but couldn't make a view or a count wrong. `--plain` wouldn't show it, since it shares the search.
 - That both versions group the seats into the same notes, in the same order, and so print the same bytes. They're compared on generated scenes full of grazing lines, and on a house of 6,000 seats.
 - That the numbers don't overflow in the test of what a curtain runs into, which would stop the run. It's tried with every corner at the 500 m limits.
 - Reading the files, apart from the lengths. That includes which heading a thing is under, which names clash, and the messages and exit codes for those that are refused.
 - The words and marks in the report and the map, which lines are the same in every act, that no seat's mark covers the middle of another, and that a name can't add markup. The seats' marks and the notes are compared byte for byte with plain versions, on awkward names.
 
-The claims on the whole job are in src/assessment.stet and at the top of src/main.stet. The terms that they use are in src/ballet.stet, src/evening.stet, src/views.stet, src/restrictions.stet, src/obstacles.stet and src/sides.stet.
+The claims on the whole job are in src/assessment.stet and at the top of src/main.stet. The terms that they use are in src/ballet.stet, src/evening.stet, src/views.stet, src/restrictions.stet, src/obstacles.stet and src/sides.stet. Those on `--even` are in src/pairs.stet and src/mirroring.stet.
