@@ -116,29 +116,29 @@ On four cores, a tour of 20 theaters takes about 0.6 s, or 30 ms for each, and a
 - The report and the map are made in pieces on several cores, and written as they're ready.
 
 ## What's proved
-The proofs start from the things as they were read, each with its heading. They stop at each act's notes, the evening's groups of seats, and the counts and curtains that are handed to the report and the map. They're about runs that finish, and don't rule out a crash.
+The proofs cover the work between reading the files and writing the answer. Reading the rows, and turning the results into the report's words and the map's marks, are only tested. The proofs don't rule out a crash, and don't say that the suggested setting is a good one.
 
 These hold both for the vector version, which runs by default, and for `--plain`, with or without `--even`:
 - Each act is judged with just the things under its headings or under none, and the curtains.
 - A seat is marked clear for the evening if and only if, in every act, it sees all of that act's points and none of its lamps.
-- Every other seat has a note. For each act, that has all of its hidden points and all the lamps in its sight, and nothing else. A note lists just the seats that have it, and their views are the same in every act. Turning that into lines is only tested.
+- Every other seat has a note. For each act, that has all of its hidden points and all the lamps in its sight, and nothing else. A note lists just the seats that have it, and seats share one only if it's true of each of them.
 - The panel that's blamed for a point stands in that act, crosses the line to it, and is the first that does, with the fixed panels before the curtains.
 - Each count is the true number of such seats, for the evening and for each act, both as hung and as adjusted. The two versions give the same counts.
 - A suggested curtain has both edges on its track, and keeps its size, height and angle.
-- At no instant on its way there does it run into a fixed panel, a point or a lamp of any act that it was clear of as it hung.
+- At no instant on its way there does it run into a fixed panel, a point or a lamp of any act that it was clear of as it hung. It may still run into another curtain.
 - With `--act`, the notes and counts are true of that one act, and the curtains are the evening's. Finding the act by its name is only tested.
 - No report or map is made if a point lies on a fixed panel that shares an act with it and has seats on both sides, even with `--act` for another act.
 
+With `--even`, a curtain either stays where the search put it, or goes to the mirror image of where the search put a curtain that mirrors it as they hang. That the two end up even is only tested.
+
 Those rest on these, which are proved too:
 - The test of a line against a panel is exact. It finds a crossing if and only if some spot between the eye and the target is on the panel or its rim. The line's two ends don't count, and a panel seen edge-on hides nothing.
-- In the views and the counts, neither a box nor 32-bit rounding ever changes that test's answer, anywhere within the 500 m limits.
-- The test of whether a sliding curtain runs into something is exact, at any angle and slope. The search is given every position that the crew can reach, and no other.
+- In the views and the counts, the shortcuts under Speed never change that test's answer, anywhere within the 500 m limits.
+- The test of whether a sliding curtain runs into something is exact, at any angle and slope. The search is given each whole step and each end of the track that the crew can reach, and no other position.
 - The check for a point on a panel with seats on both sides finds one if and only if there is one. It finds the first such point, and the first such panel for it.
 - Two opposite corners make an upright rectangle, and a panel's number leads to that panel's name.
 
-Any curtain that `--even` moves from the search's place has a mirror image as they hang, and goes to the mirror image of the search's place for that one. Which way is taken is only tested.
-
-Also, the stop that the search ranks first is where the curtain hangs, and the quick way to read a length gives just what the standard library's does.
+Two smaller things are proved as well. Where a curtain hangs counts as less sliding than any other position, and the quick way to read a length gives just what the standard library's does.
 
 ## What's checked on every run
 That a suggestion never takes a point from a seat that sees it now, in any act. The search isn't proved, so its answer is checked before it's used, and after any evening up. The check is proved to find a lost point if and only if there is one. That the search and the evening up always pass it is only tested.
@@ -146,7 +146,7 @@ That a suggestion never takes a point from a seat that sees it now, in any act. 
 ## What's only tested
 - That the search suggests just what a plain one does, which tries every position in reach on every line of every act. So that curtains move only for a gain, and that no move of one curtain to a position in reach shows more dancing, or hides the lamps better for the same dancing, are only tested too.
 - That `--even` finds every pair, evens each one that has a safe way, and takes the better way. It's compared with a plain version that surveys the whole house for each way. `--plain` wouldn't show a slip there, since it shares that code.
-- That 32-bit rounding never changes which stops the search thinks cross a line. It's compared with whole numbers on 128,000 lines that graze or nearly graze a curtain, at any slope and up to the limits. A slip there could give a worse suggestion or fail the check, but couldn't make a view or a count wrong. `--plain` wouldn't show it, since it shares the search.
+- That 32-bit rounding never changes the positions at which the search thinks that a curtain crosses a line. It's compared with whole numbers on 128,000 lines that graze or nearly graze a curtain, at any slope and up to the limits. A slip there could give a worse suggestion or fail the check, but couldn't make a view or a count wrong. `--plain` wouldn't show it, since it shares the search.
 - That both versions group the seats into the same notes, in the same order, and so print the same bytes. They're compared on generated scenes full of grazing lines, and on a house of 6,000 seats.
 - That the numbers don't overflow in the test of what a curtain runs into, which would stop the run. It's tried with every corner at the 500 m limits.
 - Reading the files, apart from the lengths. That includes which heading a thing is under, which names clash, and the messages and exit codes for those that are refused.
