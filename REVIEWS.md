@@ -65,3 +65,57 @@ README.md or NOTES.md allows each of these, but each could hurt a user. The wors
        curtain,back,6,4,0,7,4,8,5,9
 
 Putting the dancing before the lamps left fewer clear seats than as hung in about 1 in 200 of the generated scenes, as NOTES.md says that it may.
+
+## 2027-01-09, a second look
+**No bug found.** This looked where the review above didn't.
+
+### What was tried
+- 180 cases on the 20 theaters of bench/tour.py, with and without acts, `--even` and a fine step. The report and the map were the same on one, three and four cores. Moving everything by 470 m left the report as it was, and shuffling the seats left the counts and the curtains. Hanging the curtains as suggested gave the same notes with `--keep-curtains`. Without `--even`, a second search from there moved nothing. Six runs of a build without AVX-512 gave the same bytes too.
+- About 140,000 damaged copies of the examples, with stray quotes, line ends, odd Unicode and moved rows. None caused a panic. For the 35,000 that were accepted, the map was well-formed XML, and its notes had the report's words.
+- A map sent to standard output, a pipe, a folder and a full disk; a closed output; and files in Latin-1 and UTF-16. Each worked or was refused.
+- README.md's times and memory, which hold for the tour. Also about 21,000 timed searches at `--step 0.001` (see 13), 2,000 acts (see 14), 5,000 seats at one spot and 20,000 sections.
+- There was no browser, so the map still hasn't been seen as a picture. By the widths of DejaVu Sans, no note ran off the page in nine maps, some with names in capitals.
+
+### For the owner to decide
+As above, the worst come first, and where no seat is given, begin the file with `seat,Stalls,A1,0,-8,1`.
+
+9. **Should a curtain stop at a foot that's at height 0?** A foot in the curtain's plane is only on its hem, so it isn't run into, and a curtain doesn't hide what's on it. Here the crew is told to hang the leg from x = 4.2 to 7.2, right on the dancer, and the seat is marked clear. With the foot at height 0.001, the leg stays where it is.
+
+       point,foot,5,2,0
+       lamp,boom,5.5,5,2
+       curtain,right,7,2,0,10,2,8,3,12
+
+10. **Should a panel whose three corners don't make a right angle be pointed out?** If a rectangle's corners are given in order around it, they make a slanted parallelogram that leaves half of it open. This flat is meant to be 4 m square, and the seat sees the point through it and is marked clear. With `-2,3,4` first, the point is hidden.
+
+        point,lift,0,5,1
+        panel,flat,-2,3,0,-2,3,4,2,3,4
+
+    Three decimal commas in an upright panel's row are taken the same way. `panel,willow,1,5,4,0,3,5,4,2,5` is accepted, and doesn't hide `point,entrance,3,6,1`, as `panel,willow,1.5,4,0,3.5,4,2.5` does.
+
+11. **Should an act's name that starts with `#` be refused?** A remark beside the row that ends a heading makes a new act, as a misspelling does in 3. Here the willow is left out of the Lake, and the seat is marked clear.
+
+        act,Lake
+        point,entrance,3,6,1
+        act,# the rest is in every act
+        point,bow,0,2,1
+        panel,willow,2,4,0,3,4,2
+
+12. **Should the map say that a section was moved?** The panels among its seats stay behind. Put the Circle's rows before the Stalls' in examples/opera-house.csv, and give it with swan-lake.csv. The pillars are then drawn in the Circle, whose seats they don't block. Stalls J7, which is right behind one, is drawn 13 m farther back, with nothing to say so.
+
+13. **Should README.md warn that a fine `--step` can be slow?** It says that one "costs little more". With many curtains that can't get clear of a close grid of points, this took 4 s by default, 12 s at `--step 0.01` and 39 s at `--step 0.001`, or 135 s on one core. The counts differed by one seat. It isn't listed as a bug, since it has 16 curtains scattered over the stage, and was the slowest of 474 like it. About 17,000 likelier layouts of legs and sliding flats, with 1,500 seats, each took about a second or less.
+
+        python3 bench/tour.py tmp/tour
+        grep -v ^curtain tmp/tour/theater-17.csv > tmp/slow.csv
+        python3 - >> tmp/slow.csv <<'END'
+        import random
+        r = random.Random(242)
+        for i in range(2000): print(f"point,{i},{(i%200-100)*.054:.3f},{8+i//200*.1:.1f},1.5")
+        for i in range(16):
+            x, y, w = r.uniform(-6,4), r.uniform(1,7), r.uniform(.5,4)
+            print(f"curtain,{i},{x:.2f},{y:.2f},0,{x+w:.2f},{y:.2f},8,{x-r.uniform(0,5):.2f},{x+w+r.uniform(0,5):.2f}")
+        END
+        tmp/sightlines tmp/slow.csv --step 0.001
+
+14. **Will anyone make an act of each cue?** That's the way to let dancers hide each other, but each act takes about 3 MB in a house of 6,000 seats, even with just five points and five panels of its own. With `--even` and `--map`, 500 acts took 4 s and 1.6 GB, and 2,000 took 20 s and 6.3 GB.
+
+15. **Should `--map out > out` be refused?** The map replaces the file that the report is going to, so the report is lost, and the exit code is 0.
