@@ -720,3 +720,31 @@ test "the map has the evened curtains, with their whole slides" with scenarios {
     expect map.count("right leg: slide 2.55 m left, to hang from x = 4.45 to 7.45") == 2
   })
 }
+
+test "scenery that's taken for the map is left as it is, and an old map is replaced"
+    with scenarios {
+  scenery = "panel,tree,-1,1,0,1,1,6\n"
+  files: List<(Str, [u8])> = [
+    ("scenery.csv", scenery),
+    ("hall.csv", three_seats + great_lift),
+    ("old.svg", "<svg xmlns=\"http://www.w3.org/2000/svg\"></svg>\n"),
+  ]
+  stderr = "sightlines: the map would overwrite scenery.csv, which doesn't begin with <svg\n"
+  stdout = """
+    Seats                        As hung
+    Clear                              2
+    Lose some dancing                  1
+    See a lamp                         0
+    Lose dancing and see a lamp        0
+
+    1. Stalls A2
+       Hidden by tree: the great lift
+
+    """
+  scenarios.run(main, autostart: false, files: files, () => {
+    expect run_command("--map scenery.csv hall.csv") == CommandResult { exit_code: 2, stderr }
+    expect read_file("scenery.csv") == scenery
+    expect run_command("--map old.svg scenery.csv hall.csv") == CommandResult { stdout }
+    expect read_file("old.svg") is some(map) and map.contains("Clear: 2")
+  })
+}
