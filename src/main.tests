@@ -1,5 +1,8 @@
 // These tests run the real main on a simulated machine.
-import server/scenarios { CommandResult, read_file, run_command, start_command }
+import file_details
+import server/scenarios {
+  CommandResult, read_file, read_file_bytes, run_command, start_command, write_file,
+}
 
 // The front row's eyes are below the stage. The leg is halfway from row B to the lamp, so it hides
 // the lamp from B2 once its edge is at x = 4. To hide it from A2, it would have to show it to the
@@ -746,5 +749,44 @@ test "scenery that's taken for the map is left as it is, and an old map is repla
     expect read_file("scenery.csv") == scenery
     expect run_command("--map old.svg scenery.csv hall.csv") == CommandResult { stdout }
     expect read_file("old.svg") is some(map) and map.contains("Clear: 2")
+  })
+}
+
+// How a file may begin. Anything may follow.
+table Opening     | text: Str {
+  nothing         | ""
+  svg             | "<svg"
+  part_of_svg     | "<sv"
+  capitals        | "<SVG"
+  blank           | " <svg"
+  byte_order_mark | "\u{feff}<svg"
+  xml             | "<?xml version=\"1.0\"?><svg"
+}
+
+test "the map replaces a file just when that's empty or begins with <svg, even through a link" (
+  opening: Opening,
+  rest: List<u8>,
+) with scenarios {
+  held = concat([opening.text, each(rest, [])])
+  name = each("file", "link")
+  with_tool(() => {
+    write_file("file", held)
+    file_details.make_symlink("file", "link")
+    ran = run_command("theater ballet --map {name}")
+    if held.is_empty() or held.starts_with("<svg") {
+      expect ran == run_command("theater ballet --map new.svg")
+      expect read_file("file") is some(map) and read_file("new.svg") == map
+    } else {
+      expect ran.exit_code == 2 and ran.stdout == "" and ran.stderr.contains(name)
+      expect read_file_bytes("file") == held
+    }
+  })
+}
+
+test "a map can be drawn over the last one" with scenarios {
+  with_tool(() => {
+    for _ in 0..2 {
+      expect run_command("theater ballet --map map.svg").exit_code == 0
+    }
   })
 }
