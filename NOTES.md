@@ -1,8 +1,5 @@
 # Notes
 
-## Open questions
-- Should the report say when `--even` leaves a pair uneven? A mirrored place may be off the track, be past something in the way, or hide dancing that a seat sees now. Rules 3, 4 and 7 outrank evening up, so such a way isn't taken, and if both ways are like that, the pair stays where the search put it. The report has to keep its form, so for now only the two curtains' places show it.
-
 ## Rules that must always hold
 Each act is judged with only its own things, and the curtains. Files with no heading are one act.
 
@@ -14,7 +11,8 @@ Each act is judged with only its own things, and the curtains. Files with no hea
 6. The map and the report explain every restricted seat, and agree with each other.
 7. The crew can slide every curtain to its suggested place without running it into a fixed panel, a point or a lamp of any act that it was clear of as it hung.
 8. No report is made from files in which a point lies on a fixed panel that shares an act with it and has seats on both sides, even for another act.
-9. With `--even`, all of these hold of the curtains where they end up, and the counts, the notes and the map are true of them there.
+9. With `--even`, all of these hold of the curtains where they end up, and the counts, the notes and the map are true of them there. The tracks, what's in the way and the dancing seen now all outrank evening up, and the report keeps its form when a pair stays uneven.
+10. The map never replaces a file, unless that is empty or begins with `<svg`.
 
 ## Other rules
 - A line that just touches a panel's rim is blocked, so two panels that meet leave no crack.
@@ -31,4 +29,4 @@ Each act is judged with only its own things, and the curtains. Files with no hea
 - Whether a reason is the same in every act goes by its words alone, even if they name a different cloth in each.
 - Files that name just one act still get the table of acts, and no reason has the act's name before it.
 - On the map, a section that would cover an earlier one is moved down the page. A seat that's within about 0.25 m of an earlier one of its section, as seen from above, goes in a further frame with that section's name. A label with no room is left out, and pointing at the thing still shows its name. Where two things are at one spot of the plan, that's the one on top.
-- The map replaces its file, unless that's one of the inputs.
+- The map never replaces an input, or a file with contents that can't be read. A name such as /dev/stdout counts as a link to what it stands for, so it's refused if that's an ordinary file with other contents. A mistake in the files is reported before any of these.

@@ -32,7 +32,9 @@ Each seat is counted in just one row. On the map, a restricted seat has the numb
 | `--step METERS` | Sets the distance between the curtain positions to try, which is 0.05 by default |
 | `--plain` | Works out the report one line at a time, with no vectors. The curtain search and `--even` still use them |
 
-It exits with 1 for a mistake in the files, 2 for a wrong option, an unknown act or a file that can't be read, and 3 if the map or the report can't be written. It stops with 101, and writes neither, if its own check finds a fault in the curtain search. Restricted seats aren't an error.
+The map replaces a file only if that's empty or begins with `<svg`, as these maps do. Any other ordinary file, even through a link, is left untouched, and there's no report. **Anyone's SVG may be replaced,** since nothing more than its start is looked at.
+
+It exits with 1 for a mistake in the files, 2 for a wrong option, an unknown act, a file that can't be read or one that the map may not replace, and 3 if the map or the report can't be written. It stops with 101, and writes neither, if its own check finds a fault in the curtain search. Restricted seats aren't an error.
 
 ## The files
 They're CSV with no header, in UTF-8, with lines that end in LF or CR LF. Any row can go in any file, so keep one for the ballet and one for each theater. A line that starts with `#` is a comment.
@@ -149,6 +151,7 @@ That a suggestion never takes a point from a seat that sees it now, in any act. 
 - That 32-bit rounding never changes the positions at which the search thinks that a curtain crosses a line. It's compared with whole numbers on 128,000 lines that graze or nearly graze a curtain, at any slope and up to the limits. A slip there could give a worse suggestion or fail the check, but couldn't make a view or a count wrong. `--plain` wouldn't show it, since it shares the search.
 - That both versions group the seats into the same notes, in the same order, and so print the same bytes. They're compared on generated scenes full of grazing lines, and on a house of 6,000 seats.
 - That the numbers don't overflow in the test of what a curtain runs into, which would stop the run. It's tried with every corner at the 500 m limits.
+- That the map replaces just the files that it may. It's proved that only saving the map changes a file, and that it checks first, but the check itself is tested. It would miss a file that another program saves there while the map is being written.
 - Reading the files, apart from the lengths. That includes which heading a thing is under, which names clash, and the messages and exit codes for those that are refused.
 - The words and marks in the report and the map, which lines are the same in every act, that no seat's mark covers the middle of another, and that a name can't add markup. The seats' marks and the notes are compared byte for byte with plain versions, on awkward names.
 

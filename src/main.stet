@@ -26,6 +26,11 @@ claim before present(_, _, _) {
   any read_ballet(_) returned given { not has_doubt(given.whole) }
 }
 
+// Rule 10: no file is changed but the map's, and that one is looked at first.
+claim never uses files except [files.read, save_map]
+
+const svg_tag = "<svg"
+
 type Files = List<cli.File> where it.size > 0
 type StepMeters = Meters where 0 < it.units <= max_millimeters, "must be from 0.001 to 500"
 
@@ -73,6 +78,22 @@ fn refuse_overwriting(map: cli.File, inputs: [cli.File]) {
 
     if is_input { fail Failure.bad_option("the map would overwrite {input}") }
   }
+
+  refuse_unless_replaceable(map)
+}
+
+// An ordinary file has to be empty or begin as a map does. Opening anything else could disturb it.
+fn refuse_unless_replaceable(map: cli.File) {
+  found = io.stat(map.path()) catch e { fail Failure.write_failed("{e}") }
+  if not (found is some(file) and file.kind == :file and file.size > 0) { return }
+
+  start = io.open(map.path()).read_exact(0, svg_tag.size) catch e {
+    fail Failure.read_failed("{e}")
+  }
+
+  if start != svg_tag.bytes {
+    fail Failure.bad_option("the map would overwrite {map}, which doesn't begin with {svg_tag}")
+  }
 }
 
 fn summary(ballet: Ballet, found: Assessment) -> Text {
@@ -81,7 +102,14 @@ fn summary(ballet: Ballet, found: Assessment) -> Text {
     + report.moves(ballet.whole.curtains, found.curtains)
 }
 
-fn save_map(drawing: Drawing, path: Path) {
+fn save_map(drawing: Drawing, map: cli.File) {
+  claim before file_changes.save_by_writer(_, _, _) { refuse_unless_replaceable(map) returned _ }
+  claim before io.save(_, _, _) { refuse_unless_replaceable(map) returned _ }
+
+  // The search may have taken long enough for someone to save a file there.
+  refuse_unless_replaceable(map)
+
+  path = map.path()
   file_changes.save_by_writer(
     path,
     (edit file) => drawing.write(page => file.add(page)),
@@ -123,7 +151,7 @@ fn present(ballet: Ballet, found: Assessment, map: cli.File?) {
 
   notes = report.explain(ballet, found.evening)
   if map is some(file) {
-    save_map(Drawing(ballet, found.curtains, found.evening, notes), file.path()) catch e {
+    save_map(Drawing(ballet, found.curtains, found.evening, notes), file) catch io.Error(e) {
       fail Failure.write_failed("{e}")
     }
   }

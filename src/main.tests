@@ -790,3 +790,12 @@ test "a map can be drawn over the last one" with scenarios {
     }
   })
 }
+
+test "a file that can't be read isn't replaced, unless it's empty" with scenarios {
+  (held, exit_code) = each(("<svg", 2), ("", 0))
+  with_tool(() => {
+    write_file("map.svg", held)
+    file_details.chmod("map.svg", 0o200)
+    expect run_command("theater ballet --map map.svg").exit_code == exit_code
+  })
+}

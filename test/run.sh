@@ -26,6 +26,22 @@ expect_text out 'Hidden by lip: feet'
 expect_exit 0 "$PROGRAM" in --map /dev/null
 expect_text out 'Hidden by lip: feet'
 
+# Nor is a pipe read to see how it begins, which would never end.
+"$PROGRAM" in --map /dev/stdout | cat > piped
+expect_text piped '</svg>'
+mkfifo pipe
+expect_exit 3 timeout 20 "$PROGRAM" in --map pipe
+
+# A link to an ordinary file doesn't make it a device, even from /dev.
+echo scenery > kept
+ln -s kept link
+for name in kept link /dev/fd/3; do
+  expect_exit 2 "$PROGRAM" in --map $name 3>> kept
+  expect_text err "would overwrite $name"
+  [ ! -s out ]
+  [ "$(cat kept)" = scenery ]
+done
+
 expect_exit 2 "$PROGRAM" missing
 expect_text err 'no such file or folder'
 
