@@ -799,3 +799,66 @@ test "a file that can't be read isn't replaced, unless it's empty" with scenario
     expect run_command("theater ballet --map map.svg").exit_code == exit_code
   })
 }
+
+const middle_seat = "seat,Stalls,A1,0,-8,1\n"
+
+// The leg overlaps this by a millimeter.
+const side_wall = "panel,wall,7.999,0,0,7.999,10,9\n"
+const side_wall_by_three_corners = "panel,wall,7.999,10,9,7.999,0,9,7.999,10,0\n"
+
+test "a leg isn't sent through a wall that it overlaps" with scenarios {
+  rows = "{middle_seat}point,entrance,7,4,1.4\n{each(side_wall, side_wall_by_three_corners)}"
+  expected = """
+    Seats                        As hung  Adjusted
+    Clear                              0         0
+    Lose some dancing                  1         1
+    See a lamp                         0         0
+    Lose dancing and see a lamp        0         0
+
+    Curtains, as the audience sees them:
+       right: leave it, from x = 4 to 8
+
+    1. Stalls A1
+       Hidden by right: entrance
+
+    """
+  expect_report("{rows}curtain,right,4,2,0,8,2,8,4,12", each("", "--plain"), expected)
+}
+
+test "a leg may back away from a wall, along a flat and over a rake" with scenarios {
+  rows = """
+    point,entrance,7,4,1.4
+    panel,rake,-10,0,0.002,10,0,0,-10,10,0.3
+    panel,low flat,3,2,0,5,2,0.5
+    curtain,right,4,2,0,8,2,8,0,12
+    """
+  expected = """
+    Seats                        As hung  Adjusted
+    Clear                              0         1
+    Lose some dancing                  1         0
+    See a lamp                         0         0
+    Lose dancing and see a lamp        0         0
+
+    Curtains, as the audience sees them:
+       right: slide 2.2 m left, to hang from x = 1.8 to 5.8
+
+    """
+  expect_report("{middle_seat}{side_wall}{rows}", each("", "--plain"), expected)
+}
+
+test "a leg isn't evened through one act's wall that it overlaps" with scenarios {
+  rows = """
+    point,entrance,-7,4,1.4
+    curtain,left,-4,2,0,-8,2,8,-4,-12
+    curtain,right,4,2,0,8,2,8,4,12
+    act,Garden
+    act,Lake
+
+    """
+  scenarios.run(main, autostart: false, () => {
+    write_file("open", middle_seat + rows)
+    write_file("walled", middle_seat + rows + side_wall)
+    expect run_command("open --even").stdout.contains("right: slide 1.85 m right")
+    expect run_command("walled --even").stdout.contains("right: leave it")
+  })
+}
