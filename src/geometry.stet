@@ -42,6 +42,22 @@ pub fn Panel.has_area(self) -> Bool {
   a.y * b.z != a.z * b.y or a.z * b.x != a.x * b.z or a.x * b.y != a.y * b.x
 }
 
+// Returns true if the panel is exactly vertical.
+pub fn Panel.is_upright(self) -> Bool {
+  // Seen from above, its corners are on one line.
+  claim result
+    == ((@along.x - @corner.x) * (@up.y - @corner.y)
+      == (@along.y - @corner.y) * (@up.x - @corner.x))
+
+  @across(Offset { x: 0, y: 0, z: 1 }) == 0
+}
+
+// Returns a number that's positive if this way leads toward one side of the panel's plane, negative
+// if toward the other, and 0 if it runs along the plane.
+pub inline fn Panel.across(self, way: Offset) -> Int {
+  volume(way, @corner.to(@along), @corner.to(@up))
+}
+
 // Returns the signed volume of the box that has these three edges.
 pub fn volume(a: Offset, b: Offset, c: Offset) -> Int {
   a.x * (b.y * c.z - b.z * c.y) + a.y * (b.z * c.x - b.x * c.z) + a.z * (b.x * c.y - b.y * c.x)

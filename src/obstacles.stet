@@ -1,7 +1,7 @@
 // Finds how far the crew can slide a curtain before it runs into something.
 import ./ballet { Ballet, act_is_part_of_whole }
 import ./bands { Band, Spot, are_all_at, have_common_spot }
-import ./geometry { Offset, Panel }
+import ./geometry { Offset, Panel, volume }
 import ./scene { Curtain, Room, Scene, Step, Stops, Target, is_slid }
 
 part proofs/obstacles
@@ -43,11 +43,40 @@ spec fn bumps(curtain: Curtain, obstacle: Panel, slide: Int) -> Bool {
   curtain.panel().has_area() and any bump: Bump { is_bump(bump, curtain.panel(), obstacle, slide) }
 }
 
-spec fn gets_past(curtain: Curtain, obstacle: Panel, slide: Int) -> Bool {
-  not bumps(curtain, obstacle, slide) or bumps(curtain, obstacle, 0)
+// An instant at which the curtain has gone `part` over `whole` of its way.
+spec data Instant { part: Int, whole: Int }
+
+// Returns how far the curtain's middle is from the panel's plane at this instant of a slide. The
+// unit depends only on the panel and `instant.whole`.
+spec fn gap_at(instant: Instant, curtain: Curtain, panel: Panel, slide: Int) -> Int {
+  (along, up) = (panel.corner.to(panel.along), panel.corner.to(panel.up))
+  corners = volume(panel.corner.to(curtain.corner), along, up)
+    + volume(panel.corner.to(curtain.opposite), along, up)
+  per_millimeter = 2 * volume(Offset { x: 1, y: 0, z: 0 }, along, up)
+  (instant.whole * corners + instant.part * slide * per_millimeter).abs()
 }
 
-// Rule 7 of NOTES.md: on its way this far to the right, it runs into nothing that it hung clear of.
+// Says that at some instant of this slide, the curtain's middle is nearer to the panel's plane than
+// it was as it hung.
+spec fn gets_nearer(curtain: Curtain, panel: Panel, slide: Int) -> Bool {
+  opaque
+
+  any instant: Instant {
+    0 < instant.part <= instant.whole
+      and gap_at(instant, curtain, panel, slide) < gap_at(instant, curtain, panel, 0)
+  }
+}
+
+spec fn gets_past(curtain: Curtain, obstacle: Panel, slide: Int) -> Bool {
+  if bumps(curtain, obstacle, 0) {
+    not (obstacle.is_upright() and gets_nearer(curtain, obstacle, slide))
+  } else {
+    not bumps(curtain, obstacle, slide)
+  }
+}
+
+// Rule 7 of NOTES.md: on its way this far to the right, it runs into nothing that it hung clear of,
+// and goes no farther through an upright panel that it hung in.
 pub spec fn is_way_clear(scene: Scene, curtain: Curtain, slide: Int) -> Bool {
   opaque
 

@@ -1,13 +1,32 @@
 // Whether a curtain runs into something, worked out another way: it does unless a plane parts them.
-import ./geometry { Offset, Panel, volume }
+import ./geometry { Offset, Panel, Place, volume }
 import ./scene { Curtain, Scene }
 
-// Returns true if the way from `hung` to `moved` has nothing in it that the curtain hangs clear of.
+// Returns true if the way from `hung` to `moved` has nothing in it that the curtain hangs clear of,
+// and doesn't set off toward an upright panel that it hangs in.
 pub fn can_slide(scene: Scene, hung: Curtain, moved: Curtain) -> Bool {
   places = (scene.points + scene.lamps).map(target => target.place)
   things = scene.fixtures.map(fixture => fixture.panel)
     + places.map(place => Panel { corner: place, along: place, up: place })
-  things.all(thing => not runs_into(hung, moved, thing) or runs_into(hung, hung, thing))
+  things.all(thing => {
+    if not runs_into(hung, hung, thing) { return not runs_into(hung, moved, thing) }
+    not (is_vertical(thing) and sets_off_toward(hung, moved, thing))
+  })
+}
+
+// A panel is vertical if it's seen edge-on from above.
+fn is_vertical(panel: Panel) -> Bool {
+  corners = [panel.corner, panel.along, panel.up].map(corner => Place { ..corner, z: 0 })
+  not Panel { corner: corners[0], along: corners[1], up: corners[2] }.has_area()
+}
+
+// Tries so small a part of a millimeter that the curtain's middle can't get past the panel's plane.
+fn sets_off_toward(hung: Curtain, moved: Curtain, panel: Panel) -> Bool {
+  (along, up) = (panel.corner.to(panel.along), panel.corner.to(panel.up))
+  ends = [hung.corner, hung.opposite].map(end => i128(volume(along, up, panel.corner.to(end))))
+  before = (ends[0] + ends[1]) * (1 << 50)
+  after = before + volume(along, up, axes[0]) * (moved.corner.x - hung.corner.x).sign()
+  after.abs() < before.abs()
 }
 
 // Asks about every instant of the curtain's way from `hung` to `moved`.
