@@ -118,8 +118,7 @@ fn as_panel(target: Target) -> Panel {
   Panel { corner: target.place, along: target.place, up: target.place }
 }
 
-// Returns the curtain's stops, less any that it would run into something at, or on the way to.
-// What it already runs into as it hangs doesn't count.
+// Returns the curtain's stops, less any that something keeps it from getting to.
 pub fn stops_in_reach(curtain: Curtain, step: Step, obstacles: [Panel]) -> Stops {
   claim result.are_on_track(curtain)
   claim every slide: Int {
@@ -155,33 +154,29 @@ pub fn slid_in_reach(curtain: Curtain, slide: Int, obstacles: [Panel]) -> Curtai
 
   track = curtain.stops(1)
   if slide < -track.room_left or slide > track.room_right { return none }
-  is_blocked = obstacles.any(obstacle => {
-    runs_into(curtain, obstacle, slide) and not runs_into(curtain, obstacle, 0)
-  })
-
+  is_blocked = obstacles.any(obstacle => is_stopped(curtain, obstacle, slide))
   if is_blocked { none } else { curtain.slid(slide) }
 }
 
 // Returns all of the room to one side if the obstacle doesn't limit it, and otherwise the whole
-// steps that stay clear of it. `side` is -1 for the left, and 1 for the right.
+// steps that it allows. `side` is -1 for the left, and 1 for the right.
 fn room_before(curtain: Curtain, obstacle: Panel, side: Int, room: Room, step: Step) -> Room {
   require side == -1 or side == 1
   claim is_room_before(result, curtain, obstacle, side, room, step)
 
-  if not runs_into(curtain, obstacle, side * room) or runs_into(curtain, obstacle, 0) {
-    return room
-  }
+  if not is_stopped(curtain, obstacle, side * room) { return room }
 
+  proof direction_decides(curtain, obstacle, 0)
   var clear = 0, blocked = room.ceil_div(step)
   while blocked - clear > 1 {
     invariant 0 <= clear < blocked and clear * step < room and (blocked - 1) * step < room
 
     // The last stop in reach is from `clear` up to, but not including, `blocked`.
-    invariant not bumps(curtain, obstacle, side * clear * step)
-    invariant bumps(curtain, obstacle, side * min(blocked * step, room))
+    invariant gets_past(curtain, obstacle, side * clear * step)
+    invariant not gets_past(curtain, obstacle, side * min(blocked * step, room))
 
     middle = (clear + blocked) / 2
-    if runs_into(curtain, obstacle, side * middle * step) {
+    if is_stopped(curtain, obstacle, side * middle * step) {
       blocked = middle
     } else {
       clear = middle
@@ -189,6 +184,28 @@ fn room_before(curtain: Curtain, obstacle: Panel, side: Int, room: Room, step: S
   }
 
   clear * step
+}
+
+// Returns true if the obstacle keeps the curtain from sliding this far to the right. One that it
+// already runs into as it hangs only does so if it's upright, and the curtain sets off toward it.
+inline fn is_stopped(curtain: Curtain, obstacle: Panel, slide: Int) -> Bool {
+  claim result == not gets_past(curtain, obstacle, slide)
+
+  proof longer_way_bumps_too(curtain, obstacle, 0, slide)
+  if not runs_into(curtain, obstacle, slide) { return false }
+  if not runs_into(curtain, obstacle, 0) { return true }
+  obstacle.is_upright() and heads_for(curtain, obstacle, slide)
+}
+
+// Returns true if a slide this way starts to bring the curtain's middle nearer to a panel's plane.
+fn heads_for(curtain: Curtain, panel: Panel, slide: Int) -> Bool {
+  claim result == gets_nearer(curtain, panel, slide)
+
+  middle =
+    panel.across(panel.corner.to(curtain.corner)) + panel.across(panel.corner.to(curtain.opposite))
+  rightward = panel.across(Offset { x: 1, y: 0, z: 0 })
+  proof direction_decides(curtain, panel, slide)
+  middle.sign() * rightward.sign() * slide.sign() < 0
 }
 
 // Returns true if a spot of the obstacle, rim included, is strictly inside the curtain's rim at any

@@ -50,6 +50,34 @@ test "a curtain stops where a slope rises past its hem" {
   expect stops_after(each(straight, angled), ramp, 2000)
 }
 
+// Returns whether the curtain can slide a millimeter and a long way, to the left and to the right.
+fn ways_past(curtain: Curtain, obstacle: Panel) -> List<Bool> {
+  [-9000, -1, 1, 9000].map(slide => slid_in_reach(curtain, slide, [obstacle]) is not none)
+}
+
+fn wall_at(x: Millimeters) -> Panel { Panel.upright(at(x, -5000, 0), at(x, 5000, 9000)) }
+
+test "a curtain may only back away from a wall that it hangs in, unless its middle is in it" {
+  curtain = each(straight, angled)
+  expect ways_past(curtain, wall_at(each(1001, 1999))) == [true, true, false, false]
+  expect ways_past(curtain, wall_at(each(1, 999))) == [false, false, true, true]
+  expect ways_past(curtain, wall_at(1000)) == [true, true, true, true]
+}
+
+test "a curtain's middle may be half a millimeter from a wall" {
+  odd = hung(at(0, 0, 0), at(2001, 0, 8000))
+  expect ways_past(odd, wall_at(1000)) == [false, false, true, true]
+  expect ways_past(odd, wall_at(1001)) == [true, true, false, false]
+}
+
+test "a curtain isn't limited by a flat along its track, a leaning wall or a dancer that it's in" {
+  flat = Panel.upright(at(1500, 0, 0), at(5000, 0, 500))
+  leaning = Panel { ..wall_at(1900), up: at(1901, -5000, 9000) }
+  obstacle = each(flat, leaning, dot(at(1900, 0, 1400)))
+  expect runs_into(straight, obstacle, 0)
+  expect ways_past(straight, obstacle) == [true, true, true, true]
+}
+
 fn expect_plain(curtain: Curtain, step: Int, stop: Size, obstacle: Panel) {
   moved = curtain.at_stop(curtain.stops(step), stop)
   expect runs_into(curtain, obstacle, moved.corner.x - curtain.corner.x)
@@ -76,6 +104,10 @@ test "nothing overflows when every place is at a limit, or a millimeter from one
     curtain = hung(places[0], places[1])
     obstacle = Panel { corner: places[2], along: places[3], up: places[4] }
     for stop in 0..curtain.stops(400_000).count() { expect_plain(curtain, 400_000, stop, obstacle) }
+    for slide in [-1, 1] {
+      expect heads_for(curtain, obstacle, slide)
+        == plain_obstacles.sets_off_toward(curtain, slide, obstacle)
+    }
   }
 }
 

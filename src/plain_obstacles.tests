@@ -10,7 +10,7 @@ pub fn can_slide(scene: Scene, hung: Curtain, moved: Curtain) -> Bool {
     + places.map(place => Panel { corner: place, along: place, up: place })
   things.all(thing => {
     if not runs_into(hung, hung, thing) { return not runs_into(hung, moved, thing) }
-    not (is_vertical(thing) and sets_off_toward(hung, moved, thing))
+    not (is_vertical(thing) and sets_off_toward(hung, moved.corner.x - hung.corner.x, thing))
   })
 }
 
@@ -21,11 +21,11 @@ fn is_vertical(panel: Panel) -> Bool {
 }
 
 // Tries so small a part of a millimeter that the curtain's middle can't get past the panel's plane.
-fn sets_off_toward(hung: Curtain, moved: Curtain, panel: Panel) -> Bool {
+pub fn sets_off_toward(hung: Curtain, slide: Int, panel: Panel) -> Bool {
   (along, up) = (panel.corner.to(panel.along), panel.corner.to(panel.up))
   ends = [hung.corner, hung.opposite].map(end => i128(volume(along, up, panel.corner.to(end))))
   before = (ends[0] + ends[1]) * (1 << 50)
-  after = before + volume(along, up, axes[0]) * (moved.corner.x - hung.corner.x).sign()
+  after = before + volume(along, up, axes[0]) * slide.sign()
   after.abs() < before.abs()
 }
 

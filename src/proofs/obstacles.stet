@@ -232,6 +232,48 @@ proof fn longer_way_bumps_too(curtain: Curtain, obstacle: Panel, near: Int, far:
   }
 }
 
+proof fn direction_decides(curtain: Curtain, panel: Panel, slide: Int) {
+  spec middle =
+    panel.across(panel.corner.to(curtain.corner)) + panel.across(panel.corner.to(curtain.opposite))
+  spec rightward = panel.across(Offset { x: 1, y: 0, z: 0 })
+  claim gets_nearer(curtain, panel, slide) == (middle.sign() * rightward.sign() * slide.sign() < 0)
+
+  unfold gets_nearer
+  change = 2 * slide * rightward
+  prove every instant: Instant {
+    gap_at(instant, curtain, panel, slide) == (instant.whole * middle + instant.part * change).abs()
+      and gap_at(instant, curtain, panel, 0) == (instant.whole * middle).abs()
+  }
+
+  prove every instant: Instant {
+    if 0 < instant.part <= instant.whole and middle.sign() * rightward.sign() * slide.sign() >= 0 {
+      gap_at(instant, curtain, panel, slide) >= gap_at(instant, curtain, panel, 0)
+    }
+  } by {
+    like_signs_add_up(instant, middle, change)
+  }
+
+  // This is too soon for its middle to have passed the plane.
+  soon = Instant { part: 1, whole: change.abs() + 1 }
+  prove if middle.sign() * rightward.sign() * slide.sign() < 0 {
+    gap_at(soon, curtain, panel, slide) < gap_at(soon, curtain, panel, 0)
+  }
+}
+
+proof fn like_signs_add_up(instant: Instant, start: Int, change: Int) {
+  require 0 < instant.part <= instant.whole, start.sign() * change.sign() >= 0
+  claim (instant.whole * start + instant.part * change).abs() >= (instant.whole * start).abs()
+}
+
+proof fn shorter_way_gets_past_too(curtain: Curtain, obstacle: Panel, near: Int, far: Int) {
+  require 0 <= near <= far or far <= near <= 0
+  claim if gets_past(curtain, obstacle, far) { gets_past(curtain, obstacle, near) }
+
+  longer_way_bumps_too(curtain, obstacle, near, far)
+  direction_decides(curtain, obstacle, near)
+  direction_decides(curtain, obstacle, far)
+}
+
 // Says that the curtain gets this far to one side, and not to the next stop if there is one.
 spec fn is_room_before(
   found: Int,
@@ -262,10 +304,10 @@ proof fn one_side(
   claim (distance <= found) == gets_past(curtain, obstacle, side * distance)
 
   if distance <= found {
-    longer_way_bumps_too(curtain, obstacle, side * distance, side * found)
+    shorter_way_gets_past_too(curtain, obstacle, side * distance, side * found)
   } else {
     // The way to any farther stop passes the next one.
-    longer_way_bumps_too(curtain, obstacle, side * min(found + step, room), side * distance)
+    shorter_way_gets_past_too(curtain, obstacle, side * min(found + step, room), side * distance)
   }
 }
 
