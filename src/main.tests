@@ -862,3 +862,54 @@ test "a leg isn't evened through one act's wall that it overlaps" with scenarios
     expect run_command("walled --even").stdout.contains("right: leave it")
   })
 }
+
+test "a leg isn't sent onto a foot at the height of its hem" with scenarios {
+  foot = "point,foot,5,2,{each("0", "0.001")}\n"
+  leg = each("curtain,right,7,2,0,10,2,8,3,12", "curtain,right,7,2,8,10,2,0,3,12")
+  expected = """
+    Seats                        As hung  Adjusted
+    Clear                              0         0
+    Lose some dancing                  0         0
+    See a lamp                         1         1
+    Lose dancing and see a lamp        0         0
+
+    Curtains, as the audience sees them:
+       right: leave it, from x = 7 to 10
+
+    1. Stalls A1
+       Lamps in sight: boom
+
+    """
+  expect_report("{middle_seat}{foot}lamp,boom,5.5,5,2\n{leg}", "", expected)
+}
+
+test "a leg isn't evened onto one act's foot at the height of its hem" with scenarios {
+  rows = """
+    point,the great lift,0,5,2.9
+    act,Garden
+    point,the toast,3,6,1.5
+    act,Lake
+    point,the waiting swan,-6,2,0
+    """
+  stage = "lamp,right boom,7,5,2\npanel,floor,-12,0,0,12,0,0,-12,10,0\n{two_legs}"
+  stdout = """
+    Seats                        As hung  Adjusted
+    Clear                              0         0
+    Lose some dancing                  0         0
+    See a lamp                         3         3
+    Lose dancing and see a lamp        0         0
+
+    Clear in each act  As hung  Adjusted
+    Garden                   0         0
+    Lake                     0         0
+
+    Curtains, as the audience sees them:
+       left leg: leave it, from x = -10 to -7
+       right leg: leave it, from x = 7 to 10
+
+    1. Stalls A1, A2, A3
+       Lamps in sight: right boom
+
+    """
+  expect_run(rows, three_seats + stage, "--even", CommandResult { stdout })
+}
