@@ -1,7 +1,7 @@
 // Finds how far the crew can slide a curtain before it runs into something.
 import ./ballet { Ballet, act_is_part_of_whole }
 import ./bands { Band, Spot, are_all_at, have_common_spot }
-import ./geometry { Offset, Panel, volume }
+import ./geometry { Offset, Panel, Place, volume }
 import ./scene { Curtain, Room, Scene, Step, Stops, Target, is_slid }
 
 part proofs/obstacles
@@ -75,14 +75,42 @@ spec fn gets_past(curtain: Curtain, obstacle: Panel, slide: Int) -> Bool {
   }
 }
 
+// Two fractions over `whole`: how far the curtain has slid to the right, and how far to go along
+// it.
+spec data Pass { whole: Int, slid: Int, across: Int }
+
+// Says that at one instant of this slide, the place is strictly between the curtain's two sides, as
+// seen from above.
+spec fn is_pass(pass: Pass, curtain: Curtain, place: Place, slide: Int) -> Bool {
+  (edge, way) = (curtain.corner.to(curtain.opposite), curtain.corner.to(place))
+  min(slide, 0) * pass.whole <= pass.slid <= max(slide, 0) * pass.whole
+    and 0 < pass.across < pass.whole
+    and pass.whole * way.x == pass.across * edge.x + pass.slid
+    and pass.whole * way.y == pass.across * edge.y
+}
+
+// Says that the curtain runs into a point or a lamp at this place, which may be right at its hem.
+spec fn sweeps(curtain: Curtain, place: Place, slide: Int) -> Bool {
+  opaque
+
+  (one, other) = (curtain.corner.z, curtain.opposite.z)
+  curtain.panel().has_area()
+    and min(one, other) <= place.z < max(one, other)
+    and any pass: Pass { is_pass(pass, curtain, place, slide) }
+}
+
+spec fn spares(curtain: Curtain, target: Target, slide: Int) -> Bool {
+  not sweeps(curtain, target.place, slide) or sweeps(curtain, target.place, 0)
+}
+
 // Rule 7 of NOTES.md: on its way this far to the right, it runs into nothing that it hung clear of,
 // and goes no farther through an upright panel that it hung in.
 pub spec fn is_way_clear(scene: Scene, curtain: Curtain, slide: Int) -> Bool {
   opaque
 
   (every fixture in scene.fixtures { gets_past(curtain, fixture.panel, slide) })
-    and (every point in scene.points { gets_past(curtain, as_panel(point), slide) })
-    and (every lamp in scene.lamps { gets_past(curtain, as_panel(lamp), slide) })
+    and (every point in scene.points { spares(curtain, point, slide) })
+    and (every lamp in scene.lamps { spares(curtain, lamp, slide) })
 }
 
 // A way that's clear of all of a ballet's things is clear in each act.

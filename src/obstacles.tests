@@ -152,3 +152,23 @@ test "a place is in reach just when the plain version says so, where rims graze"
       == expected
   }
 }
+
+// The scenes above seldom have a point or a lamp that alone decides how far a curtain gets.
+test "a point or a lamp at the hem or the top stops a curtain just when the plain version says so" (
+  grid: Grid,
+  seed: u64,
+) {
+  var rng = random.new(seed)
+  curtain = grid.curtain(edit rng)
+  stops = curtain.stops(grid.step(edit rng))
+  for _ in 0..20 {
+    rim = [curtain.corner.z, curtain.opposite.z][rng.below(2)]
+    z = Millimeters.of(rim + rng.below(3) - 1) else continue
+    y = (curtain.corner.y + curtain.opposite.y) / 2
+    target = Target { name: "", place: at(grid.coordinate(edit rng), y, z) }
+    scene = if rng.below(2) == 0 { Scene { points: [target] } } else { Scene { lamps: [target] } }
+    moved = curtain.at_stop(stops, rng.below(stops.count()))
+    found = slid_in_reach(curtain, moved.corner.x - curtain.corner.x, obstacles_in(scene))
+    expect (found is not none) == plain_obstacles.can_slide(scene, curtain, moved)
+  }
+}

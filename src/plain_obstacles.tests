@@ -5,12 +5,38 @@ import ./scene { Curtain, Scene }
 // Returns true if the way from `hung` to `moved` has nothing in it that the curtain hangs clear of,
 // and doesn't set off toward an upright panel that it hangs in.
 pub fn can_slide(scene: Scene, hung: Curtain, moved: Curtain) -> Bool {
-  places = (scene.points + scene.lamps).map(target => target.place)
-  things = scene.fixtures.map(fixture => fixture.panel)
-    + places.map(place => Panel { corner: place, along: place, up: place })
-  things.all(thing => {
-    if not runs_into(hung, hung, thing) { return not runs_into(hung, moved, thing) }
-    not (is_vertical(thing) and sets_off_toward(hung, moved.corner.x - hung.corner.x, thing))
+  slide = moved.corner.x - hung.corner.x
+  for fixture in scene.fixtures {
+    is_stopped = if runs_into(hung, hung, fixture.panel) {
+      is_vertical(fixture.panel) and sets_off_toward(hung, slide, fixture.panel)
+    } else {
+      runs_into(hung, moved, fixture.panel)
+    }
+
+    if is_stopped { return false }
+  }
+
+  (scene.points + scene.lamps).all(
+    target => not runs_over(hung, moved, target.place) or runs_over(hung, hung, target.place)
+  )
+}
+
+// A point or a lamp is run into alike at any height from the hem up to, but not including, the top.
+fn runs_over(hung: Curtain, moved: Curtain, place: Place) -> Bool {
+  (hem, top) = (min(hung.corner.z, hung.opposite.z), max(hung.corner.z, hung.opposite.z))
+  if place.z < hem or place.z >= top { return false }
+
+  strip = Curtain.hang(
+    "",
+    Place { ..hung.corner, z: -1 },
+    Place { ..hung.opposite, z: 1 },
+    hung.track,
+  ) else panic("it's on its track")
+  spot = Place { ..place, z: 0 }
+  runs_into(strip, strip.slid(moved.corner.x - hung.corner.x), Panel {
+    corner: spot,
+    along: spot,
+    up: spot,
   })
 }
 
