@@ -88,7 +88,8 @@ With `--act`, the report and the map look as they do with no headings. All of th
 ## How the curtains are chosen
 There's one setting for the whole evening. Below, the things of every act count, a seat is clear only if it's clear all evening, and a hidden point or a lamp in sight counts once for each act in which it's so.
 
-A position is suggested only if the crew can slide the curtain there, without running it into a fixed panel, a point or a lamp, even for an instant. It runs into a thing when any spot of that thing, its rim included, is strictly inside the curtain's rim. That rule has these limits:
+A position is suggested only if the crew can slide the curtain there, without running it into a fixed panel, a point or a lamp, even for an instant. It runs into a thing when any spot of that thing, its rim included, is strictly inside the curtain's rim. A point or a lamp at exactly the height of the hem is run into too, just as one slightly higher is. That rule has these limits:
+- A foot below the hem isn't run into, even by a millimeter. So give a curtain's hem as no higher than the feet.
 - There's no clearance. A floor under the hem, or a wall that the edge just touches, isn't run into. A point or a lamp has no size, so a straight curtain passes one that's a millimeter upstage of it. To keep a curtain farther off, add a panel or give a shorter track.
 - If a curtain already runs into an upright fixed panel as it hangs, it may back away, but may not set off in a direction that brings its middle nearer to that panel's plane. Upright means exactly vertical, whether two corners give it or three.
 - Nothing else that it already runs into limits it at all: a raked floor, a wall that leans by a millimeter, a flat that's parallel to the track, a panel whose plane has the curtain's middle in it, a point or a lamp.
@@ -128,7 +129,7 @@ These hold both for the vector version, which runs by default, and for `--plain`
 - The panel that's blamed for a point stands in that act, crosses the line to it, and is the first that does, with the fixed panels before the curtains.
 - Each count is the true number of such seats, for the evening and for each act, both as hung and as adjusted. The two versions give the same counts.
 - A suggested curtain has both edges on its track, and keeps its size, height and angle.
-- At no instant on its way there does it run into a fixed panel, a point or a lamp of any act that it was clear of as it hung. Nor is its middle ever nearer to the plane of an upright fixed panel that it hung in. It may still run into another curtain.
+- At no instant on its way there does it run into a fixed panel, a point or a lamp of any act that it was clear of as it hung, even a point or a lamp at its hem. Nor is its middle ever nearer to the plane of an upright fixed panel that it hung in. It may still run into another curtain.
 - With `--act`, the notes and counts are true of that one act, and the curtains are the evening's. Finding the act by its name is only tested.
 - No report or map is made if a point lies on a fixed panel that shares an act with it and has seats on both sides, even with `--act` for another act.
 

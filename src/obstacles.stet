@@ -1,7 +1,7 @@
 // Finds how far the crew can slide a curtain before it runs into something.
 import ./ballet { Ballet, act_is_part_of_whole }
 import ./bands { Band, Spot, are_all_at, have_common_spot }
-import ./geometry { Offset, Panel, Place, volume }
+import ./geometry { Offset, Panel, Place, max_millimeters, volume }
 import ./scene { Curtain, Room, Scene, Step, Stops, Target, is_slid }
 
 part proofs/obstacles
@@ -136,14 +136,32 @@ pub fn obstacles_in(scene: Scene) -> List<Panel> {
   }
 
   scene.fixtures.map(fixture => fixture.panel)
-    + scene.points.map(as_panel)
-    + scene.lamps.map(as_panel)
+    + scene.points.map(as_post)
+    + scene.lamps.map(as_post)
 }
 
-fn as_panel(target: Target) -> Panel {
-  claim result.corner == target.place and result.along == target.place and result.up == target.place
+// A point or a lamp is given a millimeter of height, so that a hem runs into it, as it doesn't into
+// a floor. One at the greatest height needs none, since no curtain hangs above that.
+fn as_post(target: Target) -> Panel {
+  claim every curtain: Curtain {
+    every slide: Int {
+      gets_past(curtain, result, slide) == spares(curtain, target, slide)
+    }
+  }
 
-  Panel { corner: target.place, along: target.place, up: target.place }
+  place = target.place
+  post = Panel.upright(place, Place { ..place, z: min(place.z + 1, max_millimeters) })
+  prove every curtain: Curtain {
+    every slide: Int {
+      gets_past(curtain, post, slide) == spares(curtain, target, slide)
+    }
+  } by {
+    post_stands_in(curtain, post, slide)
+    post_stands_in(curtain, post, 0)
+    direction_decides(curtain, post, slide)
+  }
+
+  post
 }
 
 // Returns the curtain's stops, less any that something keeps it from getting to.

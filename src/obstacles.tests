@@ -73,9 +73,17 @@ test "a curtain's middle may be half a millimeter from a wall" {
 test "a curtain isn't limited by a flat along its track, a leaning wall or a dancer that it's in" {
   flat = Panel.upright(at(1500, 0, 0), at(5000, 0, 500))
   leaning = Panel { ..wall_at(1900), up: at(1901, -5000, 9000) }
-  obstacle = each(flat, leaning, dot(at(1900, 0, 1400)))
+  obstacle = each(flat, leaning, as_post(Target { name: "", place: at(1900, 0, 0) }))
   expect runs_into(straight, obstacle, 0)
   expect ways_past(straight, obstacle) == [true, true, true, true]
+}
+
+test "a point or a lamp is run into from the hem up to, but not including, the top" {
+  (hem, top) = each((0, 8000), (0, 1), (-max_millimeters, max_millimeters))
+  curtain = hung(at(0, -500, top), at(2000, 500, hem))
+  z = Millimeters.of(each(hem - 1, hem, top - 1, top)) else return
+  post = as_post(Target { name: "", place: at(3000, 0, z) })
+  expect runs_into(curtain, post, 9000) == (hem <= z < top)
 }
 
 fn expect_plain(curtain: Curtain, step: Int, stop: Size, obstacle: Panel) {

@@ -221,6 +221,50 @@ proof fn bump_from(
   area_takes_width_and_height(curtain)
 }
 
+spec fn is_post(post: Panel) -> Bool {
+  post.along == post.corner
+    and post.up == Place { ..post.corner, z: min(post.corner.z + 1, max_millimeters) }
+}
+
+proof fn post_stands_in(curtain: Curtain, post: Panel, slide: Int) {
+  require is_post(post)
+  claim bumps(curtain, post, slide) == sweeps(curtain, post.corner, slide)
+
+  area_takes_width_and_height(curtain)
+  prove every bump: Bump {
+    if curtain.panel().has_area() and is_bump(bump, curtain.panel(), post, slide) {
+      sweeps(curtain, post.corner, slide)
+    }
+  } by {
+    bump_is_a_pass(bump, curtain, post, slide)
+  }
+
+  (one, other) = (curtain.corner.z, curtain.opposite.z)
+  prove every pass: Pass {
+    if curtain.panel().has_area()
+        and min(one, other) <= post.corner.z < max(one, other)
+        and is_pass(pass, curtain, post.corner, slide) {
+      bumps(curtain, post, slide)
+    }
+  } by {
+    halfway_up = Spot { along: 0, up: 1, whole: 2 }
+    bump_from(halfway_up, curtain, post, slide, pass.whole, 2 * pass.slid, 2 * pass.across)
+  }
+}
+
+proof fn bump_is_a_pass(bump: Bump, curtain: Curtain, post: Panel, slide: Int) {
+  require is_post(post), curtain.panel().has_area(), is_bump(bump, curtain.panel(), post, slide)
+  claim sweeps(curtain, post.corner, slide)
+
+  area_takes_width_and_height(curtain)
+  (edge, to) = (curtain.corner.to(curtain.opposite), curtain.corner.to(post.corner))
+  share_is_between(bump.high, bump.whole, edge.z)
+  prove to.z * bump.whole <= bump.high * edge.z <= (to.z + 1) * bump.whole
+  prove min(edge.z, 0) <= to.z < max(edge.z, 0)
+  pass = Pass { whole: bump.whole, slid: bump.slid, across: bump.across }
+  prove is_pass(pass, curtain, post.corner, slide)
+}
+
 proof fn longer_way_bumps_too(curtain: Curtain, obstacle: Panel, near: Int, far: Int) {
   require 0 <= near <= far or far <= near <= 0
   claim if bumps(curtain, obstacle, near) { bumps(curtain, obstacle, far) }
