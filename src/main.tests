@@ -913,3 +913,16 @@ test "a leg isn't evened onto one act's foot at the height of its hem" with scen
     """
   expect_run(rows, three_seats + stage, "--even", CommandResult { stdout })
 }
+
+test "a flat whose corners are given in order around it is refused" with scenarios {
+  rows = "{middle_seat}point,lift,0,5,1\n"
+  stderr = "sightlines: hall.csv:3: these corners make a right angle at the second. "
+    + "Put that corner first\n"
+  scenarios.run(main, autostart: false, () => {
+    write_file("hall.csv", "{rows}panel,flat,-2,3,0,-2,3,4,2,3,4")
+    expect run_command("hall.csv") == CommandResult { exit_code: 1, stderr }
+
+    write_file("hall.csv", "{rows}panel,flat,-2,3,4,-2,3,0,2,3,4")
+    expect run_command("hall.csv").stdout.contains("Hidden by flat: lift")
+  })
+}
