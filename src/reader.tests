@@ -248,3 +248,38 @@ test "files are refused just when a point on a panel could be seen through it" (
 
   expect read(text).points.size == points.size
 }
+
+fn length_squared(from: Place, to: Place) -> i128 { dot(from.to(to), from.to(to)) }
+
+// Returns the corner that makes a right angle with the other two, by Pythagoras.
+fn square_corner(corners: [Place]) -> Size? {
+  List<Size>.filled_by(3, at => at).find_where(at => {
+    (own, a, b) = (corners[at], corners[(at + 1) % 3], corners[(at + 2) % 3])
+    length_squared(own, a) + length_squared(own, b) == length_squared(a, b)
+  })
+}
+
+test "three corners of a rectangle are read as that or refused, and any others are read as given" (
+  grid: Grid,
+  seed: u64,
+) {
+  var rng = random.new(seed)
+  for _ in 0..20 {
+    drawn = grid.panel(edit rng)
+    if not drawn.has_area() { continue }
+    var corners = [drawn.corner, drawn.along, drawn.up]
+    rng.shuffle(edit corners)
+
+    var reader = Reader.new()
+    row = "panel,flat,{cells(corners)}"
+    if square_corner(corners) is some(at) and at > 0 {
+      message = "these corners make a right angle at the {["second", "third"][at - 1]}. "
+        + "Put that corner first"
+      expect reader.add_file(row) fails BadRow { line: 1, message }
+    } else {
+      reader.add_file(row)
+      expect reader.scene.panels()
+        == [Panel { corner: corners[0], along: corners[1], up: corners[2] }]
+    }
+  }
+}
