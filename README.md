@@ -52,6 +52,8 @@ Lengths are in meters, from -500 to 500, with at most three decimals. X runs to 
 | `act,NAME` or `act,NAME,NAME,…` | A heading, which puts the points, lamps and panels under it in just those acts |
 | `act` | The end of a heading |
 
+Three corners that make an exact right angle at the second or the third are refused, since a rectangle's corners in that order make another shape. Put the corner with the right angle first. **Corners that are only nearly square aren't caught,** even if they miss by a millimeter, and are read as a slanted parallelogram.
+
 Only panels and curtains block a view. To find who loses the feet, add the front of the stage as a panel, as examples/opera-house.csv does.
 
 A panel doesn't hide what lies exactly on it, and the files don't say which side of it a point is on. So they're refused if a point lies on a fixed panel or its rim, in an act that they share, and there are seats strictly on each side of that panel's plane, as with a foot at height 0 and eyes below the stage. Move the point a little off the panel, on the side where it belongs. These aren't refused, and the panel doesn't hide them from either side:
@@ -154,7 +156,7 @@ That a suggestion never takes a point from a seat that sees it now, in any act. 
 - That both versions group the seats into the same notes, in the same order, and so print the same bytes. They're compared on generated scenes full of grazing lines, and on a house of 6,000 seats.
 - That the numbers don't overflow in the test of what a curtain runs into, which would stop the run. It's tried with every corner at the 500 m limits.
 - That the map replaces just the files that it may. It's proved that only saving the map changes a file, and that it checks first, but the check itself is tested. It would miss a file that another program saves there while the map is being written.
-- Reading the files, apart from the lengths. That includes which heading a thing is under, which names clash, and the messages and exit codes for those that are refused.
+- Reading the files, apart from the lengths. That includes which heading a thing is under, which names clash, which corners are in the wrong order, and the messages and exit codes for those that are refused.
 - The words and marks in the report and the map, which lines are the same in every act, that no seat's mark covers the middle of another, and that a name can't add markup. The seats' marks and the notes are compared byte for byte with plain versions, on awkward names.
 
 The claims on the whole job are in src/assessment.stet and at the top of src/main.stet. The terms that they use are in src/ballet.stet, src/evening.stet, src/views.stet, src/restrictions.stet, src/obstacles.stet and src/sides.stet. Those on `--even` are in src/pairs.stet and src/mirroring.stet.

@@ -24,6 +24,12 @@ pub fn Place.to(self, other: Place) -> Offset {
   Offset { x: other.x - @x, y: other.y - @y, z: other.z - @z }
 }
 
+// Returns true if the ways from here to two other places make exactly a right angle.
+pub fn Place.is_square_corner(self, one: Place, other: Place) -> Bool {
+  (a, b) = (@to(one), @to(other))
+  a.x * b.x + a.y * b.y + a.z * b.z == 0
+}
+
 // Returns the upright rectangle that has these two opposite corners.
 pub fn Panel.upright(corner: Place, opposite: Place) -> Panel {
   // One edge is level and the other is plumb, and together they lead to the opposite corner.

@@ -241,7 +241,15 @@ fn panel(cells: [Str]) -> Panel {
   }
 
   if not found.has_area() { fail Mistake { message: "these corners enclose no area" } }
+
+  // These would be a rectangle's corners in the wrong order, which make another shape.
+  if found.along.is_square_corner(found.corner, found.up) { fail misplaced_corner("second") }
+  if found.up.is_square_corner(found.corner, found.along) { fail misplaced_corner("third") }
   found
+}
+
+fn misplaced_corner(which: Str) -> Mistake {
+  Mistake { message: "these corners make a right angle at the {which}. Put that corner first" }
 }
 
 fn curtain(name: Str, cells: [Str]) -> Curtain {

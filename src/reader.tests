@@ -47,6 +47,11 @@ test "a bad row is refused, with its line and the reason" {
     ("seat,,A2,0,0,0", "a seat needs a section"),
     ("seat,Stalls,A1,1,1,1", "another seat in Stalls is named \"A1\""),
     ("panel,floor,0,0,0,5,5,0", "these corners enclose no area"),
+    ("panel,floor,0,0,0,5,5,0,5,5,0", "these corners enclose no area"),
+    (
+      "panel,rake,0,0,0,5,8,1,5,0,0",
+      "these corners make a right angle at the third. Put that corner first",
+    ),
     ("curtain,leg,6,2,0,9,2,0,4,11", "these corners enclose no area"),
     ("curtain,leg,6,2,0,9,2,8,4,8.999", "both edges of a curtain have to be on its track"),
   ] {
@@ -93,6 +98,7 @@ test "every row is read or the file is refused, whatever is between the rows" (
   expect scene.lamps.size == gaps.size
 }
 
+expect read(smallest + "panel,nearly square,-2,3,0,-2,3,4,2,3,4.001").fixtures.size == 1
 expect read(smallest + "seat,Circle,A1,0,-15,5").seats.size == 2
 expect read("seat,Stalls,A1,0,-5,1") fails BadScene { message: "the files have no point" }
 expect read("") fails BadScene { message: "the files have no seat" }
@@ -215,8 +221,10 @@ test "files are refused just when a point on a panel could be seen through it" (
   var rng = random.new(seed), text = ""
   eyes = List.filled_by(1 + rng.below(3), _ => grid.place(edit rng))
   points = List.filled_by(1 + rng.below(30), _ => grid.place(edit rng))
-  panels =
-    List.filled_by(rng.below(12), _ => grid.panel(edit rng)).filter(panel => panel.has_area())
+  panels = List.filled_by(rng.below(12), _ => grid.panel(edit rng)).filter(panel => {
+    panel.has_area() and square_corner([panel.corner, panel.along, panel.up]) is none | some(0)
+  })
+
   for at, eye in eyes { text.add("seat,Stalls,{at},{cells([eye])}\n") }
 
   // With no acts, each heading is bare. Otherwise the first point is in them all.
