@@ -926,3 +926,28 @@ test "a flat whose corners are given in order around it is refused" with scenari
     expect run_command("hall.csv").stdout.contains("Hidden by flat: lift")
   })
 }
+
+test "a foot on a floor that every seat is below is refused" with scenarios {
+  rows = """
+    seat,Stalls,A1,0,-8,-0.3
+    panel,backcloth,-9,10,0,9,10,9
+    panel,floor,-7,0,0,{each("7,0,0,-7,10,0", "-7,10,0,7,0,0")}
+    point,the moon,2,10,6
+    point,pointe work,0,4,0
+    """
+  stderr = "sightlines: the point \"pointe work\" lies on the panel \"floor\", which has a seat "
+    + "below it. Move the point a little off the panel\n"
+  expect_run(rows, "", "", CommandResult { exit_code: 1, stderr })
+}
+
+test "a foot on a floor that no seat is below, and a lamp on any floor, are accepted"
+    with scenarios {
+  rows = each(
+    "seat,Stalls,A1,0,-8,0\nseat,Stalls,A2,0,-8,1\npoint,foot,0,4,0",
+    "seat,Stalls,A1,0,-8,-0.3\npoint,lift,0,4,2\nlamp,footlight,0,1,0",
+  )
+  scenarios.run(main, autostart: false, () => {
+    write_file("hall.csv", "{rows}\npanel,floor,-7,0,0,7,0,0,-7,10,0")
+    expect run_command("hall.csv").exit_code == 0
+  })
+}
