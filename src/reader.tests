@@ -214,6 +214,17 @@ fn parts_seats(panel: Panel, eyes: [Place]) -> Bool {
   sides.has(1) and sides.has(-1)
 }
 
+// Returns true if the panel's plane is higher than an eye, at that eye's place on the plan.
+fn is_over_a_seat(panel: Panel, eyes: [Place]) -> Bool {
+  (a, b) = (panel.corner.to(panel.along), panel.corner.to(panel.up))
+  whole = i128(a.x * b.y - a.y * b.x)
+  whole != 0 and eyes.any(eye => {
+    way = panel.corner.to(eye)
+    (along, up) = (i128(way.x * b.y - way.y * b.x), i128(a.x * way.y - a.y * way.x))
+    (along * a.z + up * b.z) * whole > way.z * whole * whole
+  })
+}
+
 test "files are refused just when a point on a panel could be seen through it" (
   grid: Grid,
   seed: u64,
@@ -245,10 +256,11 @@ test "files are refused just when a point on a panel could be seen through it" (
     at = List<Size>.filled_by(panels.size, own => own).find_where(own => {
       overlap(point_acts[number], panel_acts[own])
         and is_on(panels[own], point)
-        and parts_seats(panels[own], eyes)
+        and (parts_seats(panels[own], eyes) or is_over_a_seat(panels[own], eyes))
     }) else continue
 
-    message = "the point \"{number}\" lies on the panel \"{at}\", which has seats on both sides. "
+    seats = if parts_seats(panels[at], eyes) { "seats on both sides" } else { "a seat below it" }
+    message = "the point \"{number}\" lies on the panel \"{at}\", which has {seats}. "
       + "Move the point a little off the panel"
     expect read(text) fails BadScene { message }
     return

@@ -1,5 +1,6 @@
 // A panel doesn't hide what lies on it, and the files don't say which side of it a point is on.
 // That matters if there are seats on both sides, since some of them would see the point through it.
+// It also matters if a seat is below it, since the point may well be standing on top.
 import ./ballet { Ballet, act_is_part_of_whole }
 import ./bands { Band, Spot, have_common_spot }
 import ./extents { Extent }
@@ -8,8 +9,8 @@ import ./scene { Scene, Seat, share_an_act }
 
 part proofs/sides
 
-// A point that lies on a fixture with seats on both sides, in an act that they share, by their
-// numbers in the scene.
+// A point that lies on a fixture with seats on both sides or a seat below it, in an act that they
+// share, by their numbers in the scene.
 pub data Doubt { point: Size, fixture: Size }
 
 // Says that going some way down each of the panel's edges leads to the place.
@@ -36,12 +37,36 @@ spec fn parts_seats(panel: Panel, seats: [Seat]) -> Bool {
     and (any seat in seats { volume(panel.corner.to(seat.eye), along, up) < 0 })
 }
 
+// Says that going straight up from the place, by some fraction of millimeters, leads to the panel's
+// plane, which it isn't in already.
+spec fn is_below(place: Place, panel: Panel) -> Bool {
+  opaque
+
+  (along, up) = (panel.corner.to(panel.along), panel.corner.to(panel.up))
+  start = volume(panel.corner.to(place), along, up)
+  per_millimeter = volume(Offset { x: 0, y: 0, z: 1 }, along, up)
+  start != 0 and any climb: Climb { climb.is_to_zero(start, per_millimeter) }
+}
+
+spec data Climb { part: Int, whole: Int }
+
+spec fn Climb.is_to_zero(self, start: Int, per_millimeter: Int) -> Bool {
+  @part > 0 and @whole > 0 and @whole * start + @part * per_millimeter == 0
+}
+
+// Says that a seat might see what lies on the panel through it.
+spec fn may_be_seen_through(panel: Panel, seats: [Seat]) -> Bool {
+  opaque
+
+  parts_seats(panel, seats) or any seat in seats { is_below(seat.eye, panel) }
+}
+
 spec fn is_doubt(scene: Scene, point: Int, fixture: Int) -> Bool {
   0 <= point < scene.points.size
     and 0 <= fixture < scene.fixtures.size
     and share_an_act(scene.points[point].heading, scene.fixtures[fixture].heading)
     and is_on(scene.fixtures[fixture].panel, scene.points[point].place)
-    and parts_seats(scene.fixtures[fixture].panel, scene.seats)
+    and may_be_seen_through(scene.fixtures[fixture].panel, scene.seats)
 }
 
 // Rule 8 of NOTES.md is about the scenes that this is true of.
@@ -50,7 +75,7 @@ pub spec fn has_doubt(scene: Scene) -> Bool {
     any fixture in scene.fixtures {
       share_an_act(point.heading, fixture.heading)
         and is_on(fixture.panel, point.place)
-        and parts_seats(fixture.panel, scene.seats)
+        and may_be_seen_through(fixture.panel, scene.seats)
     }
   }
 }
