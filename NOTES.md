@@ -10,7 +10,7 @@ Each act is judged with only its own things, and the curtains. Files with no hea
 5. The seat counts equal the plain version's exactly, for the evening and for each act, even where a line grazes an edge.
 6. The map and the report explain every restricted seat, and agree with each other.
 7. The crew can slide every curtain to its suggested place without running it into a fixed panel, a point or a lamp of any act that it was clear of as it hung. A point or a lamp at the height of its hem counts, but a floor there doesn't. A curtain that hangs in an upright fixed panel of any act never sets off in a direction that brings its middle nearer to that panel's plane.
-8. No report is made from files in which a point lies on a fixed panel that shares an act with it and has seats on both sides, even for another act.
+8. No report is made from files in which a point lies on a fixed panel that shares an act with it and has seats on both sides, or isn't upright and has a seat below its plane, even for another act.
 9. With `--even`, all of these hold of the curtains where they end up, and the counts, the notes and the map are true of them there. The tracks, what's in the way and the dancing seen now all outrank evening up, and the report keeps its form when a pair stays uneven.
 10. The map never replaces a file, unless that is empty or begins with `<svg`.
 

@@ -56,8 +56,9 @@ Three corners that make an exact right angle at the second or the third are refu
 
 Only panels and curtains block a view. To find who loses the feet, add the front of the stage as a panel, as examples/opera-house.csv does.
 
-A panel doesn't hide what lies exactly on it, and the files don't say which side of it a point is on. So they're refused if a point lies on a fixed panel or its rim, in an act that they share, and there are seats strictly on each side of that panel's plane, as with a foot at height 0 and eyes below the stage. Move the point a little off the panel, on the side where it belongs. These aren't refused, and the panel doesn't hide them from either side:
-- A point on a panel that has no seats on one side, such as a moon on the backcloth.
+A panel doesn't hide what lies exactly on it, and the files don't say which side of it a point is on. So they're refused if a point lies on a fixed panel or its rim, in an act that they share, and either there are seats strictly on each side of that panel's plane, or the panel isn't upright and any seat is strictly below its plane. That catches a foot at height 0 with eyes below the stage, and also a point on a ceiling. Move the point a little off the panel, on the side where it belongs. These aren't refused, and the panel doesn't hide them from either side:
+- A point on an upright panel that has no seats on one side, such as a moon on the backcloth.
+- A point on any other panel that has no seat below it, such as a foot on the floor of a low stage.
 - A lamp on any panel, so put one a little behind its wall.
 - A point on a curtain.
 
@@ -133,7 +134,7 @@ These hold both for the vector version, which runs by default, and for `--plain`
 - A suggested curtain has both edges on its track, and keeps its size, height and angle.
 - At no instant on its way there does it run into a fixed panel, a point or a lamp of any act that it was clear of as it hung, even a point or a lamp at its hem. Nor is its middle ever nearer to the plane of an upright fixed panel that it hung in. It may still run into another curtain.
 - With `--act`, the notes and counts are true of that one act, and the curtains are the evening's. Finding the act by its name is only tested.
-- No report or map is made if a point lies on a fixed panel that shares an act with it and has seats on both sides, even with `--act` for another act.
+- No report or map is made if a point lies on a fixed panel that shares an act with it and has seats on both sides or a seat below its plane, even with `--act` for another act.
 
 With `--even`, a curtain either stays where the search put it, or goes to the mirror image of where the search put a curtain that mirrors it as they hang. That the two end up even is only tested.
 
@@ -141,7 +142,7 @@ Those rest on these, which are proved too:
 - The test of a line against a panel is exact. It finds a crossing if and only if some spot between the eye and the target is on the panel or its rim. The line's two ends don't count, and a panel seen edge-on hides nothing.
 - In the views and the counts, the shortcuts under Speed never change that test's answer, anywhere within the 500 m limits.
 - The test of whether a sliding curtain runs into something is exact, at any angle and slope. The search is given each whole step and each end of the track that the crew can reach, and no other position.
-- The check for a point on a panel with seats on both sides finds one if and only if there is one. It finds the first such point, and the first such panel for it.
+- The check for a point on a panel with seats on both sides, or with a seat below it, finds one if and only if there is one. It finds the first such point, and the first such panel for it.
 - Two opposite corners make an upright rectangle, and a panel's number leads to that panel's name.
 
 Two smaller things are proved as well. Where a curtain hangs counts as less sliding than any other position, and the quick way to read a length gives just what the standard library's does.

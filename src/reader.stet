@@ -67,8 +67,8 @@ pub fn Reader.finish(take self) -> Ballet {
   if first_doubt(scene) is some(doubt) {
     (point, panel) = (scene.points[doubt.point].name, scene.fixtures[doubt.fixture].name)
     fail BadScene {
-      message: "the point \"{point}\" lies on the panel \"{panel}\", which has seats on both sides. "
-        + "Move the point a little off the panel",
+      message: "the point \"{point}\" lies on the panel \"{panel}\", which has "
+        + "{doubt.seating.words}. Move the point a little off the panel",
     }
   }
 

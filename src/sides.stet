@@ -11,7 +11,12 @@ part proofs/sides
 
 // A point that lies on a fixture with seats on both sides or a seat below it, in an act that they
 // share, by their numbers in the scene.
-pub data Doubt { point: Size, fixture: Size }
+pub data Doubt { point: Size, fixture: Size, seating: Seating }
+
+pub table Seating | words: Str {
+  both_sides      | "seats on both sides"
+  below           | "a seat below it"
+}
 
 // Says that going some way down each of the panel's edges leads to the place.
 spec fn is_on(panel: Panel, place: Place) -> Bool {
@@ -120,10 +125,20 @@ pub fn first_doubt(scene: Scene) -> Doubt? {
       lies_on(panel, target.place) and share_an_act(target.heading, candidate.heading)
     }) else continue
 
-    if has_seats_on_both_sides(panel, scene.seats) { first = Doubt { point, fixture } }
+    if doubtful_seating(panel, scene.seats) is some(seating) {
+      first = Doubt { point, fixture, seating }
+    }
   }
 
   first
+}
+
+fn doubtful_seating(panel: Panel, seats: [Seat]) -> Seating? {
+  claim (result is not none) == may_be_seen_through(panel, seats)
+
+  if has_seats_on_both_sides(panel, seats) { return :both_sides }
+  if seats.any(seat => lies_below(panel, seat.eye)) { return :below }
+  none
 }
 
 fn has_seats_on_both_sides(panel: Panel, seats: [Seat]) -> Bool {
@@ -133,8 +148,15 @@ fn has_seats_on_both_sides(panel: Panel, seats: [Seat]) -> Bool {
 }
 
 // Returns a number that's positive on one side of the panel's plane, and negative on the other.
-inline fn side(panel: Panel, place: Place) -> Int {
-  volume(panel.corner.to(place), panel.corner.to(panel.along), panel.corner.to(panel.up))
+inline fn side(panel: Panel, place: Place) -> Int { panel.across(panel.corner.to(place)) }
+
+// Returns true if the place is strictly below the panel's plane. Nothing is below an upright one.
+inline fn lies_below(panel: Panel, place: Place) -> Bool {
+  claim result == is_below(place, panel)
+
+  (start, upward) = (side(panel, place), panel.across(Offset { x: 0, y: 0, z: 1 }))
+  proof signs_decide_climb(start, upward)
+  start.sign() * upward.sign() < 0
 }
 
 // Returns true if the place is on the panel or its rim.
