@@ -157,7 +157,6 @@ fn as_post(target: Target) -> Panel {
     }
   } by {
     post_stands_in(curtain, post, slide)
-    post_stands_in(curtain, post, 0)
     direction_decides(curtain, post, slide)
   }
 
@@ -212,7 +211,6 @@ fn room_before(curtain: Curtain, obstacle: Panel, side: Int, room: Room, step: S
 
   if not is_stopped(curtain, obstacle, side * room) { return room }
 
-  proof direction_decides(curtain, obstacle, 0)
   var clear = 0, blocked = room.ceil_div(step)
   while blocked - clear > 1 {
     invariant 0 <= clear < blocked and clear * step < room and (blocked - 1) * step < room

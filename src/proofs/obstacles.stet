@@ -230,7 +230,6 @@ proof fn post_stands_in(curtain: Curtain, post: Panel, slide: Int) {
   require is_post(post)
   claim bumps(curtain, post, slide) == sweeps(curtain, post.corner, slide)
 
-  area_takes_width_and_height(curtain)
   prove every bump: Bump {
     if curtain.panel().has_area() and is_bump(bump, curtain.panel(), post, slide) {
       sweeps(curtain, post.corner, slide)
@@ -282,7 +281,6 @@ proof fn direction_decides(curtain: Curtain, panel: Panel, slide: Int) {
   spec rightward = panel.across(Offset { x: 1, y: 0, z: 0 })
   claim gets_nearer(curtain, panel, slide) == (middle.sign() * rightward.sign() * slide.sign() < 0)
 
-  unfold gets_nearer
   change = 2 * slide * rightward
   prove every instant: Instant {
     gap_at(instant, curtain, panel, slide) == (instant.whole * middle + instant.part * change).abs()
