@@ -136,9 +136,13 @@ pub fn first_doubt(scene: Scene) -> Doubt? {
 fn doubtful_seating(panel: Panel, seats: [Seat]) -> Seating? {
   claim (result is not none) == may_be_seen_through(panel, seats)
 
-  if has_seats_on_both_sides(panel, seats) { return :both_sides }
-  if seats.any(seat => lies_below(panel, seat.eye)) { return :below }
-  none
+  if panel.is_upright() {
+    return if has_seats_on_both_sides(panel, seats) { :both_sides } else { none }
+  }
+
+  // Of any other panel's two sides, one is below it.
+  if not seats.any(seat => lies_below(panel, seat.eye)) { return none }
+  if has_seats_on_both_sides(panel, seats) { :both_sides } else { :below }
 }
 
 fn has_seats_on_both_sides(panel: Panel, seats: [Seat]) -> Bool {
