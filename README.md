@@ -112,7 +112,7 @@ A way is never taken if it's off the track, if the crew can't slide the curtain 
 Evening up may cost clear seats, or dancing that the search had gained. In the example it leaves 346 clear, and not 349. The report and the map give each curtain's whole slide, and are of the curtains where they end up. With `--keep-curtains`, the option changes nothing.
 
 ## Speed
-On four cores, a tour of 20 theaters takes about 0.6 s, or 30 ms for each, and at most 12 MB. Each has 1,500 to 6,000 seats, 2,000 points, 120 lamps, 206 panels and 16 curtains, and gets its curtains adjusted, its report and its map. About half of that time goes to writing 320 MB of reports and maps, and syncing the maps. A finer `--step` costs little more. `--plain` takes 12 to 48 s for one of these theaters. With four acts of 2,000 points each, the tour takes about three times as long, and at most 28 MB. With the legs hung in pairs, `--even` adds up to a fifth to the time, and about a third to the memory.
+On four cores, a tour of 20 theaters takes about 0.6 s, or 30 ms for each, and at most 16 MB. Each has 1,500 to 6,000 seats, 2,000 points, 120 lamps, 206 panels and 16 curtains, and gets its curtains adjusted, its report and its map. About half of that time goes to writing 450 MB of reports and maps, and syncing the maps. A finer `--step` costs little more. `--plain` takes 12 to 48 s for one of these theaters. With four acts of 2,000 points each, the tour takes about three times as long, and at most 40 MB. With the legs hung in pairs, `--even` adds up to a fifth to the time, and up to a third to the memory.
 
     python3 bench/tour.py tmp/tour tmp/sightlines
     ACTS=4 python3 bench/tour.py tmp/tour tmp/sightlines
