@@ -26,7 +26,7 @@ claim before present(_, _, _) {
   any read_ballet(_) returned given { not has_doubt(given.whole) }
 }
 
-// Rule 10: no file is changed but the map's, and that one is looked at first.
+// Rule 9: no file is changed but the map's, and that one is looked at first.
 claim never uses files except [files.read, save_map]
 
 const svg_tag = "<svg"
