@@ -4,6 +4,11 @@ import server/scenarios {
   CommandResult, read_file, read_file_bytes, run_command, start_command, write_file,
 }
 
+// Takes a test's steps on a machine that has these files, each with its name and its contents.
+fn with_files(files: [(Str, [u8])], steps: fn()) {
+  scenarios.run(main, autostart: false, files: files, steps)
+}
+
 // The front row's eyes are below the stage. The leg is halfway from row B to the lamp, so it hides
 // the lamp from B2 once its edge is at x = 4. To hide it from A2, it would have to show it to the
 // Circle.
@@ -23,13 +28,10 @@ const dancers = """
   point,lift,0,5,2.5
   """
 
-fn with_tool(scene: fn()) {
-  files: List<(Str, [u8])> = [("theater", theater), ("ballet", dancers), ("bad", "\nlamp,x")]
-  scenarios.run(main, autostart: false, files: files, scene)
-}
+const small_theater: List<(Str, [u8])> = [("theater", theater), ("ballet", dancers)]
 
 test "the report counts the seats, and explains each restricted one" with scenarios {
-  expected = """
+  stdout = """
     Seats                        As hung
     Clear                              2
     Lose some dancing                  1
@@ -47,15 +49,14 @@ test "the report counts the seats, and explains each restricted one" with scenar
        Lamps in sight: boom
 
     """
-  with_tool(() => {
-    expect run_command("theater ballet --keep-curtains") == CommandResult { stdout: expected }
-    expect run_command("theater ballet --keep-curtains --plain")
-      == CommandResult { stdout: expected }
+  with_files(small_theater, () => {
+    expect run_command("theater ballet --keep-curtains") == CommandResult { stdout }
+    expect run_command("theater ballet --keep-curtains --plain") == CommandResult { stdout }
   })
 }
 
 test "the leg is moved to hide the lamp, and the report is of the adjusted theater" with scenarios {
-  expected = """
+  stdout = """
     Seats                        As hung  Adjusted
     Clear                              2         3
     Lose some dancing                  1         1
@@ -73,14 +74,14 @@ test "the leg is moved to hide the lamp, and the report is of the adjusted theat
        Lamps in sight: boom
 
     """
-  with_tool(() => {
-    expect run_command("theater ballet") == CommandResult { stdout: expected }
+  with_files(small_theater, () => {
+    expect run_command("theater ballet") == CommandResult { stdout }
     expect run_command("theater ballet --step 0.3").stdout.contains("slide 0.6 m left")
   })
 }
 
 test "the map is of the adjusted theater, and leaves the report as it is" with scenarios {
-  with_tool(() => {
+  with_files(small_theater, () => {
     expect run_command("theater ballet --map map.svg") == run_command("theater ballet")
     map = read_file("map.svg") else panic("it was saved")
     expect map.contains("Clear: 3") and map.contains("leg: slide 0.5 m left")
@@ -88,7 +89,7 @@ test "the map is of the adjusted theater, and leaves the report as it is" with s
 }
 
 test "the map never overwrites an input, and one that can't be saved is an error" with scenarios {
-  with_tool(() => {
+  with_files(small_theater, () => {
     expect run_command("theater ballet --map ./ballet")
       == CommandResult { exit_code: 2, stderr: "sightlines: the map would overwrite ballet\n" }
     expect read_file("ballet") == dancers
@@ -97,7 +98,7 @@ test "the map never overwrites an input, and one that can't be saved is an error
 }
 
 test "each failure has its message and exit code" with scenarios {
-  with_tool(() => {
+  with_files([("theater", theater), ("ballet", dancers), ("bad", "\nlamp,x")], () => {
     expect run_command("theater bad")
       == CommandResult { exit_code: 1, stderr: "sightlines: bad:2: a lamp needs NAME,X,Y,Z\n" }
     expect run_command("theater")
@@ -111,7 +112,7 @@ test "each failure has its message and exit code" with scenarios {
 }
 
 test "a reader that goes away ends the tool with 141" with scenarios {
-  with_tool(() => {
+  with_files(small_theater, () => {
     process = start_command("theater ballet")
     process.close_output()
     expect process.wait_for_exit(1m) == 141
@@ -123,8 +124,7 @@ const opera_house: [u8] = embed "../examples/opera-house.csv"
 const town_hall: [u8] = embed "../examples/town-hall.csv"
 
 test "one ballet gets different curtains in each of the example theaters" with scenarios {
-  files = [("ballet", swan_lake), ("opera", opera_house), ("hall", town_hall)]
-  scenarios.run(main, autostart: false, files: files, () => {
+  with_files([("ballet", swan_lake), ("opera", opera_house), ("hall", town_hall)], () => {
     opera = run_command("ballet opera").stdout
     expect opera.contains("Clear                              0       354")
     expect opera.contains("left leg 1: slide 2.3 m right")
@@ -139,8 +139,7 @@ test "one ballet gets different curtains in each of the example theaters" with s
 const swan_lake_in_acts: [u8] = embed "../examples/swan-lake-in-acts.csv"
 
 test "the example in acts gets one setting for the evening" with scenarios {
-  files = [("ballet", swan_lake_in_acts), ("opera", opera_house)]
-  scenarios.run(main, autostart: false, files: files, () => {
+  with_files([("ballet", swan_lake_in_acts), ("opera", opera_house)], () => {
     evening = run_command("ballet opera --map map.svg").stdout
     expect evening.contains("Clear                              0       349")
     expect evening.contains("Lake                     0       354")
@@ -155,17 +154,10 @@ test "the example in acts gets one setting for the evening" with scenarios {
 
 test "a leg in the opera house stops at a gate" with scenarios {
   gate = "panel,gate,-6.5,1.5,0,-6.5,2.5,2"
-  files: List<(Str, [u8])> = [("ballet", swan_lake), ("opera", opera_house), ("gate", gate)]
-  scenarios.run(main, autostart: false, files: files, () => {
+  with_files([("ballet", swan_lake), ("opera", opera_house), ("gate", gate)], () => {
     opera = run_command("ballet opera gate").stdout
     expect opera.contains("left leg 1: slide 1 m right")
     expect opera.contains("Clear                              0       335")
-  })
-}
-
-fn expect_report(rows: Str, options: Str, expected: Str) {
-  scenarios.run(main, autostart: false, files: [("hall.csv", rows.bytes)], () => {
-    expect run_command("hall.csv {options}") == CommandResult { stdout: expected }
   })
 }
 
@@ -185,7 +177,7 @@ test "a leg stops at a gate, but not at a floor or at a rake that it hangs in" w
     panel,rake,3,1,0,10,1,0,3,3,0.2
     panel,gate,5.35,1,0,5.35,3,1
     """
-  expected = """
+  stdout = """
     Seats                        As hung  Adjusted
     Clear                              1         2
     Lose some dancing                  0         0
@@ -200,11 +192,13 @@ test "a leg stops at a gate, but not at a floor or at a rake that it hangs in" w
 
     """
   rows = "{small_hall}curtain,leg,6,2,0,8,2,8,3,10\n{each(gate, floors_and_gate)}"
-  expect_report(rows, each("", "--plain"), expected)
+  with_files([("hall", rows)], () => {
+    expect run_command("hall {each("", "--plain")}") == CommandResult { stdout }
+  })
 }
 
 test "a leg doesn't jump a post that's between two of its stops" with scenarios {
-  expected = """
+  stdout = """
     Seats                        As hung  Adjusted
     Clear                              0         0
     Lose some dancing                  0         0
@@ -219,7 +213,9 @@ test "a leg doesn't jump a post that's between two of its stops" with scenarios 
 
     """
   rows = "{small_hall}curtain,leg,7,2,0,9,2,8,3,10\npanel,post,6.5,1.9,0,6.5,2.1,0.5"
-  expect_report(rows, "--step 3", expected)
+  with_files([("hall", rows)], () => {
+    expect run_command("hall --step 3") == CommandResult { stdout }
+  })
 }
 
 test "a leg isn't sent onto a dancer, nor an angled one past a lamp" with scenarios {
@@ -229,7 +225,7 @@ test "a leg isn't sent onto a dancer, nor an angled one past a lamp" with scenar
     lamp,shin lamp,6.35,2.5,0.5
     panel,ground row,3,1.5,0,8,1.5,0.8
     """
-  expected = """
+  stdout = """
     Seats                        As hung  Adjusted
     Clear                              1         1
     Lose some dancing                  0         0
@@ -243,7 +239,9 @@ test "a leg isn't sent onto a dancer, nor an angled one past a lamp" with scenar
        Lamps in sight: boom
 
     """
-  expect_report("{small_hall}{each(dancer, lamp)}", "", expected)
+  with_files([("hall", "{small_hall}{each(dancer, lamp)}")], () => {
+    expect run_command("hall") == CommandResult { stdout }
+  })
 }
 
 test "a leg that a wall keeps from clearing the dancing hides the least of it" with scenarios {
@@ -255,7 +253,7 @@ test "a leg that a wall keeps from clearing the dancing hides the least of it" w
     curtain,leg,2.5,2,0,5.5,2,8,2.5,10
     panel,wall,7.5,0,0,7.5,9,9
     """
-  expected = """
+  stdout = """
     Seats                        As hung  Adjusted
     Clear                              0         2
     Lose some dancing                  3         1
@@ -269,7 +267,7 @@ test "a leg that a wall keeps from clearing the dancing hides the least of it" w
        Hidden by leg: the exit
 
     """
-  expect_report(rows, "", expected)
+  with_files([("hall", rows)], () => { expect run_command("hall") == CommandResult { stdout } })
 }
 
 // The first seat's eyes are below the stage. No seat is behind the backcloth.
@@ -287,15 +285,15 @@ test "a foot on a floor that a seat is below is refused, with any options" with 
   stderr = "sightlines: the point \"pointe work\" lies on the panel \"floor\", which has seats on "
     + "both sides. Move the point a little off the panel\n"
   options = each("", "--keep-curtains", "--plain", "--step 1")
-  scenarios.run(main, autostart: false, files: [("hall.csv", rows.bytes)], () => {
-    expect run_command("hall.csv --map map.svg {options}") == CommandResult { exit_code: 1, stderr }
+  with_files([("hall", rows)], () => {
+    expect run_command("hall --map map.svg {options}") == CommandResult { exit_code: 1, stderr }
     expect read_file("map.svg") is none
   })
 }
 
 test "a foot just above the floor is hidden from below, and a moon on the backcloth isn't"
     with scenarios {
-  expected = """
+  stdout = """
     Seats                        As hung
     Clear                              1
     Lose some dancing                  1
@@ -306,13 +304,8 @@ test "a foot just above the floor is hidden from below, and a moon on the backcl
        Hidden by floor: pointe work
 
     """
-  expect_report("{high_stage}point,pointe work,0,4,0.001", "", expected)
-}
-
-fn expect_run(rows: Str, hall: Str, options: Str, expected: CommandResult) {
-  files = [("ballet.csv", rows.bytes), ("hall.csv", hall.bytes)]
-  scenarios.run(main, autostart: false, files: files, () => {
-    expect run_command("ballet.csv hall.csv {options}") == expected
+  with_files([("hall", "{high_stage}point,pointe work,0,4,0.001")], () => {
+    expect run_command("hall") == CommandResult { stdout }
   })
 }
 
@@ -361,7 +354,9 @@ test "each act is judged with its own things, and the notes say which act" with 
 
     """
   hall = "{three_seats}panel,pillar,2.8,-5.5,0,3.2,-5.5,3"
-  expect_run(rows, hall, each("", "--plain"), CommandResult { stdout })
+  with_files([("ballet", rows), ("hall", hall)], () => {
+    expect run_command("ballet hall {each("", "--plain")}") == CommandResult { stdout }
+  })
 }
 
 test "a leg stays open for a dancer in another act" with scenarios {
@@ -383,7 +378,9 @@ test "a leg stays open for a dancer in another act" with scenarios {
        Lamps in sight: boom
 
     """
-  expect_run(two_acts, hall_with_leg, each("", "--plain"), CommandResult { stdout })
+  with_files([("ballet", two_acts), ("hall", hall_with_leg)], () => {
+    expect run_command("ballet hall {each("", "--plain")}") == CommandResult { stdout }
+  })
 }
 
 test "a leg stops at a gate that's only in one act" with scenarios {
@@ -412,7 +409,9 @@ test "a leg stops at a gate that's only in one act" with scenarios {
        Lamps in sight: boom
 
     """
-  expect_run(rows, hall_with_leg, each("", "--plain"), CommandResult { stdout })
+  with_files([("ballet", rows), ("hall", hall_with_leg)], () => {
+    expect run_command("ballet hall {each("", "--plain")}") == CommandResult { stdout }
+  })
 }
 
 test "a foot may be where another act's floor is" with scenarios {
@@ -443,13 +442,17 @@ test "a foot may be where another act's floor is" with scenarios {
 
     """
   hall = "{hall_with_leg}seat,Pit,P1,0,-3,-0.2"
-  expect_run(rows, hall, "--keep-curtains", CommandResult { stdout })
+  with_files([("ballet", rows), ("hall", hall)], () => {
+    expect run_command("ballet hall --keep-curtains") == CommandResult { stdout }
+  })
 }
 
 test "two points in one act can't share a name" with scenarios {
   rows = "act,Lake,Storm\npoint,Rothbart,0,9,5\nact,Storm\npoint,Rothbart,1,9,5\n"
-  stderr = "sightlines: ballet.csv:4: another point is named \"Rothbart\" in the same act\n"
-  expect_run(rows, three_seats, "", CommandResult { exit_code: 1, stderr })
+  stderr = "sightlines: ballet:4: another point is named \"Rothbart\" in the same act\n"
+  with_files([("ballet", rows), ("hall", three_seats)], () => {
+    expect run_command("ballet hall") == CommandResult { exit_code: 1, stderr }
+  })
 }
 
 test "one act's report is in the usual form, with the evening's curtains" with scenarios {
@@ -467,8 +470,9 @@ test "one act's report is in the usual form, with the evening's curtains" with s
        Lamps in sight: boom
 
     """
-  expect_run(two_acts, hall_with_leg, "--act Ballroom {each("", "--plain")}", CommandResult {
-    stdout,
+  with_files([("ballet", two_acts), ("hall", hall_with_leg)], () => {
+    expect run_command("ballet hall --act Ballroom {each("", "--plain")}")
+      == CommandResult { stdout }
   })
 }
 
@@ -483,7 +487,7 @@ test "one act's report and map are those of files that have only its things" wit
     ("Garden", garden),
   ]
   act = each("Lake", "Garden")
-  scenarios.run(main, autostart: false, files: files, () => {
+  with_files(files, () => {
     alone = run_command("hall {act} --keep-curtains --map alone.svg")
     expect alone.exit_code == 0
     expect run_command("hall both --act {act} --keep-curtains --map act.svg") == alone
@@ -503,13 +507,17 @@ test "the other acts are still checked for one act's report" with scenarios {
 
   expected = CommandResult { exit_code: 1, stderr: "sightlines: {message}\n" }
   rows = "act,Lake\npoint,the great lift,0,5,2.9\n{more}"
-  expect_run(rows, three_seats, each("--act Lake", "--act Garden"), expected)
+  with_files([("ballet", rows), ("hall", three_seats)], () => {
+    expect run_command("ballet hall {each("--act Lake", "--act Garden")}") == expected
+  })
 }
 
 test "an unknown act is a wrong option" with scenarios {
   stderr = "sightlines: the files have no act named \"Garden\"\n"
   rows = each(two_acts, "point,the throne,0,5,1.5")
-  expect_run(rows, hall_with_leg, "--act Garden", CommandResult { exit_code: 2, stderr })
+  with_files([("ballet", rows), ("hall", hall_with_leg)], () => {
+    expect run_command("ballet hall --act Garden") == CommandResult { exit_code: 2, stderr }
+  })
 }
 
 const great_lift = "point,the great lift,0,5,2.9\n"
@@ -543,8 +551,9 @@ test "a pair is evened the way that leaves more seats clear" with scenarios {
        right leg: slide 2.55 m left, to hang from x = 4.45 to 7.45
 
     """
-  options = "--even {each("", "--plain")}"
-  expect_run(great_lift, hall_with_booms, options, CommandResult { stdout })
+  with_files([("ballet", great_lift), ("hall", hall_with_booms)], () => {
+    expect run_command("ballet hall --even {each("", "--plain")}") == CommandResult { stdout }
+  })
 }
 
 test "a leg opens with its partner, rather than have that one hide the dancing" with scenarios {
@@ -568,8 +577,9 @@ test "a leg opens with its partner, rather than have that one hide the dancing" 
        Lamps in sight: left boom
 
     """
-  options = "--even {each("", "--plain")}"
-  expect_run(lift_and_entrance, three_seats + stage, options, CommandResult { stdout })
+  with_files([("ballet", lift_and_entrance), ("hall", three_seats + stage)], () => {
+    expect run_command("ballet hall --even {each("", "--plain")}") == CommandResult { stdout }
+  })
 }
 
 test "a pair that the search leaves even stays there" with scenarios {
@@ -593,8 +603,9 @@ test "a pair that the search leaves even stays there" with scenarios {
        Hidden by right leg: the entrance
 
     """
-  options = "--even {each("", "--plain")}"
-  expect_run(lift_and_entrance, three_seats + stage, options, CommandResult { stdout })
+  with_files([("ballet", lift_and_entrance), ("hall", three_seats + stage)], () => {
+    expect run_command("ballet hall --even {each("", "--plain")}") == CommandResult { stdout }
+  })
 }
 
 test "an angled pair is evened, and curtains of different heights aren't a pair" with scenarios {
@@ -620,8 +631,9 @@ test "an angled pair is evened, and curtains of different heights aren't a pair"
        right tab: leave it, from x = 7 to 10
 
     """
-  options = "--even {each("", "--plain")}"
-  expect_run(great_lift, three_seats + stage, options, CommandResult { stdout })
+  with_files([("ballet", great_lift), ("hall", three_seats + stage)], () => {
+    expect run_command("ballet hall --even {each("", "--plain")}") == CommandResult { stdout }
+  })
 }
 
 test "a mirrored place needn't be a whole step away" with scenarios {
@@ -645,8 +657,10 @@ test "a mirrored place needn't be a whole step away" with scenarios {
        Lamps in sight: right boom
 
     """
-  options = "--even --step 0.5 {each("", "--plain")}"
-  expect_run(great_lift, three_seats + stage, options, CommandResult { stdout })
+  with_files([("ballet", great_lift), ("hall", three_seats + stage)], () => {
+    expect run_command("ballet hall --even --step 0.5 {each("", "--plain")}")
+      == CommandResult { stdout }
+  })
 }
 
 test "a pair is evened for the whole evening" with scenarios {
@@ -666,8 +680,9 @@ test "a pair is evened for the whole evening" with scenarios {
        right leg: slide 2.55 m left, to hang from x = 4.45 to 7.45
 
     """
-  options = "--even {each("", "--plain")}"
-  expect_run(garden_and_storm, three_seats + two_legs, options, CommandResult { stdout })
+  with_files([("ballet", garden_and_storm), ("hall", three_seats + two_legs)], () => {
+    expect run_command("ballet hall --even {each("", "--plain")}") == CommandResult { stdout }
+  })
 }
 
 test "one act's report has the evening's evened pairs" with scenarios {
@@ -683,8 +698,10 @@ test "one act's report has the evening's evened pairs" with scenarios {
        right leg: slide 2.55 m left, to hang from x = 4.45 to 7.45
 
     """
-  options = "--even --act Garden {each("", "--plain")}"
-  expect_run(garden_and_storm, three_seats + two_legs, options, CommandResult { stdout })
+  with_files([("ballet", garden_and_storm), ("hall", three_seats + two_legs)], () => {
+    expect run_command("ballet hall --even --act Garden {each("", "--plain")}")
+      == CommandResult { stdout }
+  })
 }
 
 test "curtains that are kept aren't evened" with scenarios {
@@ -702,12 +719,14 @@ test "curtains that are kept aren't evened" with scenarios {
        Lamps in sight: left boom, right boom
 
     """
-  options = "--even --keep-curtains {each("", "--plain")}"
-  expect_run(great_lift, hall_with_booms, options, CommandResult { stdout })
+  with_files([("ballet", great_lift), ("hall", hall_with_booms)], () => {
+    expect run_command("ballet hall --even --keep-curtains {each("", "--plain")}")
+      == CommandResult { stdout }
+  })
 }
 
 test "with no pairs, evening up changes nothing" with scenarios {
-  with_tool(() => {
+  with_files(small_theater, () => {
     expect run_command("theater ballet --even --map even.svg")
       == run_command("theater ballet --map usual.svg")
     expect read_file("even.svg") is some(map) and read_file("usual.svg") == map
@@ -715,8 +734,7 @@ test "with no pairs, evening up changes nothing" with scenarios {
 }
 
 test "the map has the evened curtains, with their whole slides" with scenarios {
-  files: List<(Str, [u8])> = [("hall", hall_with_booms), ("ballet", great_lift)]
-  scenarios.run(main, autostart: false, files: files, () => {
+  with_files([("hall", hall_with_booms), ("ballet", great_lift)], () => {
     expect run_command("hall ballet --even --map map.svg").exit_code == 0
     map = read_file("map.svg") else panic("it was drawn")
     expect map.count("left leg: slide 2.55 m right, to hang from x = -7.45 to -4.45") == 2
@@ -744,7 +762,7 @@ test "scenery that's taken for the map is left as it is, and an old map is repla
        Hidden by tree: the great lift
 
     """
-  scenarios.run(main, autostart: false, files: files, () => {
+  with_files(files, () => {
     expect run_command("--map scenery.csv hall.csv") == CommandResult { exit_code: 2, stderr }
     expect read_file("scenery.csv") == scenery
     expect run_command("--map old.svg scenery.csv hall.csv") == CommandResult { stdout }
@@ -769,7 +787,7 @@ test "the map replaces a file just when that's empty or begins with <svg, even t
 ) with scenarios {
   held = concat([opening.text, each(rest, [])])
   name = each("file", "link")
-  with_tool(() => {
+  with_files(small_theater, () => {
     write_file("file", held)
     file_details.make_symlink("file", "link")
     ran = run_command("theater ballet --map {name}")
@@ -784,7 +802,7 @@ test "the map replaces a file just when that's empty or begins with <svg, even t
 }
 
 test "a map can be drawn over the last one" with scenarios {
-  with_tool(() => {
+  with_files(small_theater, () => {
     for _ in 0..2 {
       expect run_command("theater ballet --map map.svg").exit_code == 0
     }
@@ -793,7 +811,7 @@ test "a map can be drawn over the last one" with scenarios {
 
 test "a file that can't be read isn't replaced, unless it's empty" with scenarios {
   (held, exit_code) = each(("<svg", 2), ("", 0))
-  with_tool(() => {
+  with_files(small_theater, () => {
     write_file("map.svg", held)
     file_details.chmod("map.svg", 0o200)
     expect run_command("theater ballet --map map.svg").exit_code == exit_code
@@ -808,7 +826,7 @@ const side_wall_by_three_corners = "panel,wall,7.999,10,9,7.999,0,9,7.999,10,0\n
 
 test "a leg isn't sent through a wall that it overlaps" with scenarios {
   rows = "{middle_seat}point,entrance,7,4,1.4\n{each(side_wall, side_wall_by_three_corners)}"
-  expected = """
+  stdout = """
     Seats                        As hung  Adjusted
     Clear                              0         0
     Lose some dancing                  1         1
@@ -822,7 +840,9 @@ test "a leg isn't sent through a wall that it overlaps" with scenarios {
        Hidden by right: entrance
 
     """
-  expect_report("{rows}curtain,right,4,2,0,8,2,8,4,12", each("", "--plain"), expected)
+  with_files([("hall", "{rows}curtain,right,4,2,0,8,2,8,4,12")], () => {
+    expect run_command("hall {each("", "--plain")}") == CommandResult { stdout }
+  })
 }
 
 test "a leg may back away from a wall, along a flat and over a rake" with scenarios {
@@ -832,7 +852,7 @@ test "a leg may back away from a wall, along a flat and over a rake" with scenar
     panel,low flat,3,2,0,5,2,0.5
     curtain,right,4,2,0,8,2,8,0,12
     """
-  expected = """
+  stdout = """
     Seats                        As hung  Adjusted
     Clear                              0         1
     Lose some dancing                  1         0
@@ -843,7 +863,9 @@ test "a leg may back away from a wall, along a flat and over a rake" with scenar
        right: slide 2.2 m left, to hang from x = 1.8 to 5.8
 
     """
-  expect_report("{middle_seat}{side_wall}{rows}", each("", "--plain"), expected)
+  with_files([("hall", "{middle_seat}{side_wall}{rows}")], () => {
+    expect run_command("hall {each("", "--plain")}") == CommandResult { stdout }
+  })
 }
 
 test "a leg isn't evened through one act's wall that it overlaps" with scenarios {
@@ -855,9 +877,7 @@ test "a leg isn't evened through one act's wall that it overlaps" with scenarios
     act,Lake
 
     """
-  scenarios.run(main, autostart: false, () => {
-    write_file("open", middle_seat + rows)
-    write_file("walled", middle_seat + rows + side_wall)
+  with_files([("open", middle_seat + rows), ("walled", middle_seat + rows + side_wall)], () => {
     expect run_command("open --even").stdout.contains("right: slide 1.85 m right")
     expect run_command("walled --even").stdout.contains("right: leave it")
   })
@@ -866,7 +886,7 @@ test "a leg isn't evened through one act's wall that it overlaps" with scenarios
 test "a leg isn't sent onto a foot at the height of its hem" with scenarios {
   foot = "point,foot,5,2,{each("0", "0.001")}\n"
   leg = each("curtain,right,7,2,0,10,2,8,3,12", "curtain,right,7,2,8,10,2,0,3,12")
-  expected = """
+  stdout = """
     Seats                        As hung  Adjusted
     Clear                              0         0
     Lose some dancing                  0         0
@@ -880,7 +900,9 @@ test "a leg isn't sent onto a foot at the height of its hem" with scenarios {
        Lamps in sight: boom
 
     """
-  expect_report("{middle_seat}{foot}lamp,boom,5.5,5,2\n{leg}", "", expected)
+  with_files([("hall", "{middle_seat}{foot}lamp,boom,5.5,5,2\n{leg}")], () => {
+    expect run_command("hall") == CommandResult { stdout }
+  })
 }
 
 test "a leg isn't evened onto one act's foot at the height of its hem" with scenarios {
@@ -911,19 +933,20 @@ test "a leg isn't evened onto one act's foot at the height of its hem" with scen
        Lamps in sight: right boom
 
     """
-  expect_run(rows, three_seats + stage, "--even", CommandResult { stdout })
+  with_files([("ballet", rows), ("hall", three_seats + stage)], () => {
+    expect run_command("ballet hall --even") == CommandResult { stdout }
+  })
 }
 
 test "a flat whose corners are given in order around it is refused" with scenarios {
   rows = "{middle_seat}point,lift,0,5,1\n"
-  stderr = "sightlines: hall.csv:3: these corners make a right angle at the second. "
+  stderr = "sightlines: hall:3: these corners make a right angle at the second. "
     + "Put that corner first\n"
-  scenarios.run(main, autostart: false, () => {
-    write_file("hall.csv", "{rows}panel,flat,-2,3,0,-2,3,4,2,3,4")
-    expect run_command("hall.csv") == CommandResult { exit_code: 1, stderr }
-
-    write_file("hall.csv", "{rows}panel,flat,-2,3,4,-2,3,0,2,3,4")
-    expect run_command("hall.csv").stdout.contains("Hidden by flat: lift")
+  in_order = "{rows}panel,flat,-2,3,0,-2,3,4,2,3,4"
+  mended = "{rows}panel,flat,-2,3,4,-2,3,0,2,3,4"
+  with_files([("hall", in_order), ("mended", mended)], () => {
+    expect run_command("hall") == CommandResult { exit_code: 1, stderr }
+    expect run_command("mended").stdout.contains("Hidden by flat: lift")
   })
 }
 
@@ -937,7 +960,9 @@ test "a foot on a floor that every seat is below is refused" with scenarios {
     """
   stderr = "sightlines: the point \"pointe work\" lies on the panel \"floor\", which has a seat "
     + "below it. Move the point a little off the panel\n"
-  expect_run(rows, "", "", CommandResult { exit_code: 1, stderr })
+  with_files([("ballet", rows), ("empty", "")], () => {
+    expect run_command("ballet empty") == CommandResult { exit_code: 1, stderr }
+  })
 }
 
 test "a foot on a floor that no seat is below, and a lamp on any floor, are accepted"
@@ -946,8 +971,7 @@ test "a foot on a floor that no seat is below, and a lamp on any floor, are acce
     "seat,Stalls,A1,0,-8,0\nseat,Stalls,A2,0,-8,1\npoint,foot,0,4,0",
     "seat,Stalls,A1,0,-8,-0.3\npoint,lift,0,4,2\nlamp,footlight,0,1,0",
   )
-  scenarios.run(main, autostart: false, () => {
-    write_file("hall.csv", "{rows}\npanel,floor,-7,0,0,7,0,0,-7,10,0")
-    expect run_command("hall.csv").exit_code == 0
+  with_files([("hall", "{rows}\npanel,floor,-7,0,0,7,0,0,-7,10,0")], () => {
+    expect run_command("hall").exit_code == 0
   })
 }
