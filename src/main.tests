@@ -1,34 +1,11 @@
 // These tests run the real main on a simulated machine.
-import file_details
-import server/scenarios {
-  CommandResult, read_file, read_file_bytes, run_command, start_command, write_file,
-}
+import server/scenarios { CommandResult, read_file, run_command, start_command }
+import ./command/halls { dancers, great_lift, middle_seat, small_theater, theater, three_seats }
 
 // Takes a test's steps on a machine that has these files, each with its name and its contents.
-fn with_files(files: [(Str, [u8])], steps: fn()) {
+pub fn with_files(files: [(Str, [u8])], steps: fn()) {
   scenarios.run(main, autostart: false, files: files, steps)
 }
-
-// The front row's eyes are below the stage. The leg is halfway from row B to the lamp, so it hides
-// the lamp from B2 once its edge is at x = 4. To hide it from A2, it would have to show it to the
-// Circle.
-const theater = """
-  seat,Stalls,A1,2,-2,-0.1
-  seat,Stalls,A2,-2,-2,-0.1
-  seat,Stalls,B1,2,-6,1
-  seat,Stalls,B2,-2,-6,1
-  seat,Circle,A1,4,-6,5
-  panel,stage lip,-9,0,-1,9,0,0
-  lamp,boom,10,10,2
-  curtain,leg,4.5,2,0,8.5,2,8,2,12
-  """
-
-const dancers = """
-  point,pointe shoes,0,5,0.05
-  point,lift,0,5,2.5
-  """
-
-const small_theater: List<(Str, [u8])> = [("theater", theater), ("ballet", dancers)]
 
 test "the report counts the seats, and explains each restricted one" with scenarios {
   stdout = """
@@ -77,23 +54,6 @@ test "the leg is moved to hide the lamp, and the report is of the adjusted theat
   with_files(small_theater, () => {
     expect run_command("theater ballet") == CommandResult { stdout }
     expect run_command("theater ballet --step 0.3").stdout.contains("slide 0.6 m left")
-  })
-}
-
-test "the map is of the adjusted theater, and leaves the report as it is" with scenarios {
-  with_files(small_theater, () => {
-    expect run_command("theater ballet --map map.svg") == run_command("theater ballet")
-    map = read_file("map.svg") else panic("it was saved")
-    expect map.contains("Clear: 3") and map.contains("leg: slide 0.5 m left")
-  })
-}
-
-test "the map never overwrites an input, and one that can't be saved is an error" with scenarios {
-  with_files(small_theater, () => {
-    expect run_command("theater ballet --map ./ballet")
-      == CommandResult { exit_code: 2, stderr: "sightlines: the map would overwrite ballet\n" }
-    expect read_file("ballet") == dancers
-    expect run_command("theater ballet --map missing/map.svg").exit_code == 3
   })
 }
 
@@ -309,7 +269,6 @@ test "a foot just above the floor is hidden from below, and a moon on the backcl
   })
 }
 
-const three_seats = "seat,Stalls,A1,-4,-8,1\nseat,Stalls,A2,0,-8,1\nseat,Stalls,A3,4,-8,1\n"
 const hall_with_leg: Text = "{three_seats}lamp,boom,7,5,2\ncurtain,leg,7,2,0,9,2,8,3,10\n"
 const two_acts = "act,Ballroom\npoint,the throne,0,5,1.5\nact,Lake\npoint,the entrance,6,6,1.4\n"
 
@@ -520,7 +479,6 @@ test "an unknown act is a wrong option" with scenarios {
   })
 }
 
-const great_lift = "point,the great lift,0,5,2.9\n"
 const lift_and_entrance: Text = "{great_lift}point,the entrance,8,4,1.4\n"
 const two_legs = """
   curtain,left leg,-7,2,0,-10,2,8,-3,-12
@@ -741,84 +699,6 @@ test "the map has the evened curtains, with their whole slides" with scenarios {
     expect map.count("right leg: slide 2.55 m left, to hang from x = 4.45 to 7.45") == 2
   })
 }
-
-test "scenery that's taken for the map is left as it is, and an old map is replaced"
-    with scenarios {
-  scenery = "panel,tree,-1,1,0,1,1,6\n"
-  files: List<(Str, [u8])> = [
-    ("scenery.csv", scenery),
-    ("hall.csv", three_seats + great_lift),
-    ("old.svg", "<svg xmlns=\"http://www.w3.org/2000/svg\"></svg>\n"),
-  ]
-  stderr = "sightlines: the map would overwrite scenery.csv, which doesn't begin with <svg\n"
-  stdout = """
-    Seats                        As hung
-    Clear                              2
-    Lose some dancing                  1
-    See a lamp                         0
-    Lose dancing and see a lamp        0
-
-    1. Stalls A2
-       Hidden by tree: the great lift
-
-    """
-  with_files(files, () => {
-    expect run_command("--map scenery.csv hall.csv") == CommandResult { exit_code: 2, stderr }
-    expect read_file("scenery.csv") == scenery
-    expect run_command("--map old.svg scenery.csv hall.csv") == CommandResult { stdout }
-    expect read_file("old.svg") is some(map) and map.contains("Clear: 2")
-  })
-}
-
-// How a file may begin. Anything may follow.
-table Opening     | text: Str {
-  nothing         | ""
-  svg             | "<svg"
-  part_of_svg     | "<sv"
-  capitals        | "<SVG"
-  blank           | " <svg"
-  byte_order_mark | "\u{feff}<svg"
-  xml             | "<?xml version=\"1.0\"?><svg"
-}
-
-test "the map replaces a file just when that's empty or begins with <svg, even through a link" (
-  opening: Opening,
-  rest: List<u8>,
-) with scenarios {
-  held = concat([opening.text, each(rest, [])])
-  name = each("file", "link")
-  with_files(small_theater, () => {
-    write_file("file", held)
-    file_details.make_symlink("file", "link")
-    ran = run_command("theater ballet --map {name}")
-    if held.is_empty() or held.starts_with("<svg") {
-      expect ran == run_command("theater ballet --map new.svg")
-      expect read_file("file") is some(map) and read_file("new.svg") == map
-    } else {
-      expect ran.exit_code == 2 and ran.stdout == "" and ran.stderr.contains(name)
-      expect read_file_bytes("file") == held
-    }
-  })
-}
-
-test "a map can be drawn over the last one" with scenarios {
-  with_files(small_theater, () => {
-    for _ in 0..2 {
-      expect run_command("theater ballet --map map.svg").exit_code == 0
-    }
-  })
-}
-
-test "a file that can't be read isn't replaced, unless it's empty" with scenarios {
-  (held, exit_code) = each(("<svg", 2), ("", 0))
-  with_files(small_theater, () => {
-    write_file("map.svg", held)
-    file_details.chmod("map.svg", 0o200)
-    expect run_command("theater ballet --map map.svg").exit_code == exit_code
-  })
-}
-
-const middle_seat = "seat,Stalls,A1,0,-8,1\n"
 
 // The leg overlaps this by a millimeter.
 const side_wall = "panel,wall,7.999,0,0,7.999,10,9\n"
