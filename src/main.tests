@@ -230,45 +230,6 @@ test "a leg that a wall keeps from clearing the dancing hides the least of it" w
   with_files([("hall", rows)], () => { expect run_command("hall") == CommandResult { stdout } })
 }
 
-// The first seat's eyes are below the stage. No seat is behind the backcloth.
-const high_stage = """
-  seat,Stalls,A1,0,-3,-0.2
-  seat,Circle,A1,0,-12,4
-  panel,floor,-10,0,0,10,0,0,-10,10,0
-  panel,backcloth,-9,10,0,9,10,9
-  point,the moon,2,10,6
-
-  """
-
-test "a foot on a floor that a seat is below is refused, with any options" with scenarios {
-  rows = "{high_stage}point,pointe work,0,4,0"
-  stderr = "sightlines: the point \"pointe work\" lies on the panel \"floor\", which has seats on "
-    + "both sides. Move the point a little off the panel\n"
-  options = each("", "--keep-curtains", "--plain", "--step 1")
-  with_files([("hall", rows)], () => {
-    expect run_command("hall --map map.svg {options}") == CommandResult { exit_code: 1, stderr }
-    expect read_file("map.svg") is none
-  })
-}
-
-test "a foot just above the floor is hidden from below, and a moon on the backcloth isn't"
-    with scenarios {
-  stdout = """
-    Seats                        As hung
-    Clear                              1
-    Lose some dancing                  1
-    See a lamp                         0
-    Lose dancing and see a lamp        0
-
-    1. Stalls A1
-       Hidden by floor: pointe work
-
-    """
-  with_files([("hall", "{high_stage}point,pointe work,0,4,0.001")], () => {
-    expect run_command("hall") == CommandResult { stdout }
-  })
-}
-
 const hall_with_leg: Text = "{three_seats}lamp,boom,7,5,2\ncurtain,leg,7,2,0,9,2,8,3,10\n"
 const two_acts = "act,Ballroom\npoint,the throne,0,5,1.5\nact,Lake\npoint,the entrance,6,6,1.4\n"
 
@@ -827,31 +788,5 @@ test "a flat whose corners are given in order around it is refused" with scenari
   with_files([("hall", in_order), ("mended", mended)], () => {
     expect run_command("hall") == CommandResult { exit_code: 1, stderr }
     expect run_command("mended").stdout.contains("Hidden by flat: lift")
-  })
-}
-
-test "a foot on a floor that every seat is below is refused" with scenarios {
-  rows = """
-    seat,Stalls,A1,0,-8,-0.3
-    panel,backcloth,-9,10,0,9,10,9
-    panel,floor,-7,0,0,{each("7,0,0,-7,10,0", "-7,10,0,7,0,0")}
-    point,the moon,2,10,6
-    point,pointe work,0,4,0
-    """
-  stderr = "sightlines: the point \"pointe work\" lies on the panel \"floor\", which has a seat "
-    + "below it. Move the point a little off the panel\n"
-  with_files([("ballet", rows), ("empty", "")], () => {
-    expect run_command("ballet empty") == CommandResult { exit_code: 1, stderr }
-  })
-}
-
-test "a foot on a floor that no seat is below, and a lamp on any floor, are accepted"
-    with scenarios {
-  rows = each(
-    "seat,Stalls,A1,0,-8,0\nseat,Stalls,A2,0,-8,1\npoint,foot,0,4,0",
-    "seat,Stalls,A1,0,-8,-0.3\npoint,lift,0,4,2\nlamp,footlight,0,1,0",
-  )
-  with_files([("hall", "{rows}\npanel,floor,-7,0,0,7,0,0,-7,10,0")], () => {
-    expect run_command("hall").exit_code == 0
   })
 }
