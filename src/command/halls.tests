@@ -23,3 +23,6 @@ pub const small_theater: List<(Str, [u8])> = [("theater", theater), ("ballet", d
 pub const middle_seat = "seat,Stalls,A1,0,-8,1\n"
 pub const three_seats = "seat,Stalls,A1,-4,-8,1\nseat,Stalls,A2,0,-8,1\nseat,Stalls,A3,4,-8,1\n"
 pub const great_lift = "point,the great lift,0,5,2.9\n"
+
+// A leg whose edge is at x = 8 overlaps this by a millimeter.
+pub const side_wall = "panel,wall,7.999,0,0,7.999,10,9\n"
