@@ -1,7 +1,7 @@
 // A ballet in acts, and `--act`.
 import server/scenarios { CommandResult, read_file, run_command }
 import /src/main { with_files }
-import ./halls { three_seats }
+import ./halls { middle_seat, three_seats }
 
 const hall_with_leg: Text = "{three_seats}lamp,boom,7,5,2\ncurtain,leg,7,2,0,9,2,8,3,10\n"
 const two_acts = "act,Ballroom\npoint,the throne,0,5,1.5\nact,Lake\npoint,the entrance,6,6,1.4\n"
@@ -49,6 +49,27 @@ test "each act is judged with its own things, and the notes say which act" with 
   hall = "{three_seats}panel,pillar,2.8,-5.5,0,3.2,-5.5,3"
   with_files([("ballet", rows), ("hall", hall)], () => {
     expect run_command("ballet hall {each("", "--plain")}") == CommandResult { stdout }
+  })
+}
+
+test "a single act has the table of acts, and its name is before no reason" with scenarios {
+  rows = "act,Lake\npoint,entrance,3,6,1\npanel,willow,2,4,0,3,4,2\n"
+  stdout = """
+    Seats                        As hung
+    Clear                              1
+    Lose some dancing                  1
+    See a lamp                         0
+    Lose dancing and see a lamp        0
+
+    Clear in each act  As hung
+    Lake                     1
+
+    1. Stalls A1
+       Hidden by willow: entrance
+
+    """
+  with_files([("ballet", rows), ("hall", "{middle_seat}seat,Stalls,A2,6,-8,1\n")], () => {
+    expect run_command("ballet hall") == CommandResult { stdout }
   })
 }
 

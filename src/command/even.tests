@@ -65,6 +65,31 @@ test "a leg opens with its partner, rather than have that one hide the dancing" 
   })
 }
 
+test "a pair stays uneven, with no remark, if neither leg's track reaches" with scenarios {
+  rows = """
+    point,lift,0,5,2.9
+    lamp,boom,3.9,5,2
+    lamp,far boom,-11.7,5,2
+    curtain,left,-6,2,0,-7,2,8,-6,-12
+    curtain,right,6,2,0,7,2,8,2,7
+    """
+  stdout = """
+    Seats                        As hung  Adjusted
+    Clear                              0         1
+    Lose some dancing                  0         0
+    See a lamp                         1         0
+    Lose dancing and see a lamp        0         0
+
+    Curtains, as the audience sees them:
+       left: slide 2 m left, to hang from x = -9 to -8
+       right: slide 3 m left, to hang from x = 3 to 4
+
+    """
+  with_files([("hall", middle_seat + rows)], () => {
+    expect run_command("hall --even") == CommandResult { stdout }
+  })
+}
+
 test "a pair that the search leaves even stays there" with scenarios {
   stage = """
     lamp,left boom,-7,4,2

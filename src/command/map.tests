@@ -2,7 +2,7 @@
 import file_details
 import server/scenarios { CommandResult, read_file, read_file_bytes, run_command, write_file }
 import /src/main { with_files }
-import ./halls { dancers, great_lift, small_theater, three_seats }
+import ./halls { dancers, great_lift, middle_seat, small_theater, three_seats }
 
 test "the map is of the adjusted theater, and leaves the report as it is" with scenarios {
   with_files(small_theater, () => {
@@ -18,6 +18,14 @@ test "the map never overwrites an input, and one that can't be saved is an error
       == CommandResult { exit_code: 2, stderr: "sightlines: the map would overwrite ballet\n" }
     expect read_file("ballet") == dancers
     expect run_command("theater ballet --map missing/map.svg").exit_code == 3
+  })
+}
+
+test "the map doesn't overwrite an input that's empty" with scenarios {
+  stderr = "sightlines: the map would overwrite spare\n"
+  with_files([("hall", "{middle_seat}point,lift,0,5,2.9\n"), ("spare", "")], () => {
+    expect run_command("hall spare --map spare") == CommandResult { exit_code: 2, stderr }
+    expect read_file("spare") == ""
   })
 }
 

@@ -17,6 +17,32 @@ test "each failure has its message and exit code" with scenarios {
   })
 }
 
+test "a seat under a heading, or a curtain off its track, is refused with its line" with scenarios {
+  (rows, message) = each(
+    (
+      "point,lift,0,5,2.9\nact,Lake\n{middle_seat}",
+      "a seat can't be under a heading. End the heading with a row that's just act",
+    ),
+    (
+      "{middle_seat}point,lift,0,5,2.9\ncurtain,leg,6,2,0,9,2,8,4,8.999\n",
+      "both edges of a curtain have to be on its track",
+    ),
+  )
+
+  stderr = "sightlines: hall:3: {message}\n"
+  with_files([("hall", rows)], () => {
+    expect run_command("hall") == CommandResult { exit_code: 1, stderr }
+  })
+}
+
+test "a later file whose lines end with CR alone is refused by its own name" with scenarios {
+  scenery = "# The scenery\rpanel,wall,-9,0,0,9,0,9\r"
+  stderr = "sightlines: scenery:1: a line has to end with LF or CR LF\n"
+  with_files([("hall", "{middle_seat}point,lift,0,5,2.9\n"), ("scenery", scenery)], () => {
+    expect run_command("hall scenery") == CommandResult { exit_code: 1, stderr }
+  })
+}
+
 test "a flat whose corners are given in order around it is refused" with scenarios {
   rows = "{middle_seat}point,lift,0,5,1\n"
   stderr = "sightlines: hall:3: these corners make a right angle at the second. "
