@@ -1,5 +1,6 @@
 import random
 import ./dancing
+import ./draws { between, somewhere }
 import ./geometry { Panel, Place }
 import ./grids { Grid }
 import ./headings { in_acts }
@@ -9,16 +10,6 @@ import ./scene { Fixture, Scene, Seat, Target, Track }
 import ./views { View, plain_survey }
 
 const step = 700
-
-fn between(edit rng: random.Rng, low: Int, high: Int) -> Int { low + rng.below(high - low + 1) }
-
-fn somewhere(edit rng: random.Rng, half_width: Int, near: Int, far: Int) -> Place {
-  Place {
-    x: between(edit rng, -half_width, half_width),
-    y: between(edit rng, near, far),
-    z: between(edit rng, 0, 4000),
-  }
-}
 
 // A small theater whose curtains may start in front of the dancers, and may be unable to leave.
 fn any_theater(seed: u64, seat_count: Int = 6, point_count: Int = 3) -> Scene {

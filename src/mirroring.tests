@@ -1,5 +1,6 @@
 import random
 import ./curtains { suggest }
+import ./draws { between, somewhere }
 import ./geometry { Millimeters, Place }
 import ./headings { in_acts }
 import ./plain_mirroring
@@ -90,12 +91,6 @@ test "a pair is judged with every other curtain, whichever of them hide the lamp
   expected = List.filled_by(3, pair => if closing == pair { [-4000, 3000] } else { [-7000, 6000] })
   expect evened(scene, edges.flat_map(edge => [-7000, edge]) + [alone])
     == expected.flat_map(pair => pair) + [alone]
-}
-
-fn between(edit rng: random.Rng, low: Int, high: Int) -> Int { low + rng.below(high - low + 1) }
-
-fn somewhere(edit rng: random.Rng, half_width: Int, near: Int, far: Int) -> Place {
-  at(between(edit rng, -half_width, half_width), between(edit rng, near, far), rng.below(3000))
 }
 
 // Hangs a curtain by any two opposite corners, on a track of any length.

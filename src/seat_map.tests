@@ -31,7 +31,7 @@ fn draw_evening(ballet: Ballet, evening: Evening) -> Text {
 }
 
 // Returns what's after the first `start`, as far as the next `end`.
-fn between(text: Str, start: Str, end: Str) -> Str {
+fn text_between(text: Str, start: Str, end: Str) -> Str {
   (_, some(rest)) = text.cut_text(start) else panic("there's no {start}")
   rest.cut_text(end).0
 }
@@ -56,15 +56,15 @@ test "each seat has its color and its reasons, and its number leads to its note"
   map = draw(scene, Survey.of(survey))
   explanations = plain_report.explanations(Ballet(scene), Evening.of([Survey.of(survey)])) + "\n"
   for seat, view in survey {
-    mark = between(map, "<title>Stalls A{seat}\n", "</text></g>")
+    mark = text_between(map, "<title>Stalls A{seat}\n", "</text></g>")
     expect mark.contains("<g class=\"{view.verdict().name}\">")
     number = mark.cut_last('>').1 else panic("a mark has tags")
     expect number.is_empty() == (view == View {})
     if number.is_empty() { continue }
 
     tooltip = mark.cut_text("</title>").0
-    printed = between(explanations, "\n{number}. ", "\n\n")
-    drawn = between(
+    printed = text_between(explanations, "\n{number}. ", "\n\n")
+    drawn = text_between(
       map.cut_text("</g>\n<g class=").1 else panic("there are notes"),
       ">{number}</text></g>",
       "<g ",
@@ -73,7 +73,7 @@ test "each seat has its color and its reasons, and its number leads to its note"
     for text in [tooltip, printed, drawn] {
       expect text.count("point") == view.blocked.size
       for blocked in view.blocked {
-        expect between(text, "Hidden by panel{blocked.panel}: ", "\n")
+        expect text_between(text, "Hidden by panel{blocked.panel}: ", "\n")
           .contains("point{blocked.point}")
       }
 
@@ -86,9 +86,9 @@ test "each seat has its color and its reasons, and its number leads to its note"
 
 // Returns where the seat with this title is drawn.
 fn mark_of(map: Str, title: Str) -> Spot {
-  mark = between(map, "<title>{title}\n", "/>")
-  x = between(mark, "cx=\"", "\"").to_int() else panic("a mark has an x")
-  y = between(mark, "cy=\"", "\"").to_int() else panic("a mark has a y")
+  mark = text_between(map, "<title>{title}\n", "/>")
+  x = text_between(mark, "cx=\"", "\"").to_int() else panic("a mark has an x")
+  y = text_between(mark, "cy=\"", "\"").to_int() else panic("a mark has a y")
   Spot { x, y }
 }
 
@@ -116,7 +116,7 @@ test "the middle of each seat's mark is clear of every other, wherever the seats
   }
 
   map = draw(scene, Survey.of(scene.seats.map(_ => View {})))
-  radius = between(map.cut_text("Clear</title>").1 else panic("there's a seat"), " r=\"", "\"")
+  radius = text_between(map.cut_text("Clear</title>").1 else panic("there's a seat"), " r=\"", "\"")
       .to_int()
     else panic("a mark has a radius")
   marks = scene.seats.map(seat => mark_of(map, "{seat.section} {seat.name}"))

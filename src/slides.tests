@@ -1,4 +1,5 @@
 import random
+import ./draws { between }
 import ./geometry { max_millimeters }
 import ./grids { Grid }
 import ./scene { Step, Track }
@@ -66,8 +67,6 @@ test "nothing overflows when every place is at a limit" (seed: u64) {
 // it by the least that they can. A grid's few round numbers seldom bring out the worst rounding, so
 // these have any slope and length, and may lie anywhere up to the limits.
 data Grazing { rail: Rail, light: Place, targets: List<Place> }
-
-fn between(edit rng: random.Rng, low: Int, high: Int) -> Int { low + rng.below(high - low + 1) }
 
 // Returns a length of up to `most`, with short ones as likely as long ones.
 fn any_length(edit rng: random.Rng, most: Int) -> Int {
