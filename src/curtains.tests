@@ -6,6 +6,7 @@ import ./grids { Grid }
 import ./headings { in_acts }
 import ./plain_obstacles { can_slide }
 import ./plain_search
+import ./props { hung, leg, one_seat }
 import ./scene { Fixture, Scene, Seat, Target, Track }
 import ./views { View, plain_survey }
 
@@ -37,7 +38,7 @@ fn any_theater(seed: u64, seat_count: Int = 6, point_count: Int = 3) -> Scene {
     }
 
     track = Track { left: corner.x - rng.below(3000), right: opposite.x + rng.below(3000) }
-    scene.curtains.push(Curtain.hang("", corner, opposite, track) else panic("it's on its track"))
+    scene.curtains.push(hung(corner, opposite, track))
   }
 
   scene
@@ -50,7 +51,7 @@ fn cramped_theater(seed: u64) -> Scene {
     corner = Place { ..somewhere(edit rng, 4000, 0, 3000), z: 0 }
     opposite = Place { x: corner.x + between(edit rng, 500, 2500), y: corner.y, z: 9000 }
     track = Track { left: corner.x - rng.below(1500), right: opposite.x + rng.below(1500) }
-    scene.curtains.push(Curtain.hang("", corner, opposite, track) else panic("it's on its track"))
+    scene.curtains.push(hung(corner, opposite, track))
   }
 
   scene
@@ -185,60 +186,58 @@ test "if every curtain can get out of the dancers' way, they all do" (seed: u64)
   }
 }
 
-fn leg(edge: Int, y: Int, track: Track) -> Curtain {
-  Curtain.hang("", Place { x: edge, y, z: 0 }, Place { x: edge + 3000, y, z: 8000 }, track)
-    else panic("it's on its track")
+// A leg that's 3 m wide.
+fn wide_leg(left_edge: Int, y: Int, track: Track) -> Curtain {
+  leg(left_edge, left_edge + 3000, y, track)
 }
 
-// One seat looks straight upstage at a dancer, and off to the right at a lamp.
-fn one_seat(curtains: List<Curtain>) -> Scene {
-  Scene {
-    seats: [Seat { section: "", name: "", eye: Place { x: 0, y: -5000, z: 1000 } }],
-    points: [Target { name: "", place: Place { x: 0, y: 5000, z: 0 } }],
-    lamps: [Target { name: "", place: Place { x: 8000, y: 5000, z: 2000 } }],
-    curtains,
-  }
+// The one seat also looks off to the right, at a lamp.
+fn with_lamp(curtains: List<Curtain>) -> Scene {
+  lamp = Target { name: "", place: Place { x: 8000, y: 5000, z: 2000 } }
+  Scene { ..one_seat(curtains), lamps: [lamp] }
 }
 
 const long_track = Track { left: -1000, right: 12_000 }
 
 test "a curtain closes just far enough to hide a lamp" {
-  expect suggest_for(one_seat([leg(7000, 0, long_track)]), 100) == [leg(4000, 0, long_track)]
+  expect suggest_for(with_lamp([wide_leg(7000, 0, long_track)]), 100)
+    == [wide_leg(4000, 0, long_track)]
 }
 
 test "a curtain closes just far enough on a track of more than 65,536 stops" {
   track = Track { left: each(-61_535, -61_536, -70_000), right: each(10_000, 80_000) }
-  expect suggest_for(one_seat([leg(7000, 0, track)]), 1) == [leg(4000, 0, track)]
-  expect suggest_for(one_seat([leg(3000, 0, track)]), 1) == [leg(3000, 0, track)]
+  expect suggest_for(with_lamp([wide_leg(7000, 0, track)]), 1) == [wide_leg(4000, 0, track)]
+  expect suggest_for(with_lamp([wide_leg(3000, 0, track)]), 1) == [wide_leg(3000, 0, track)]
 }
 
 test "two curtains that hide the same dancer both open" {
-  suggested = suggest_for(one_seat([leg(-500, 0, long_track), leg(-500, 1000, long_track)]), 100)
-  expect suggested == [leg(1000, 0, long_track), leg(100, 1000, long_track)]
+  suggested =
+    suggest_for(with_lamp([wide_leg(-500, 0, long_track), wide_leg(-500, 1000, long_track)]), 100)
+  expect suggested == [wide_leg(1000, 0, long_track), wide_leg(100, 1000, long_track)]
 }
 
 test "a curtain isn't opened for a dancer that another has to hide anyway" {
-  stuck = leg(-2500, 1000, Track { left: -2500, right: 500 })
-  scene = one_seat([leg(-500, -2000, long_track), stuck])
+  stuck = wide_leg(-2500, 1000, Track { left: -2500, right: 500 })
+  scene = with_lamp([wide_leg(-500, -2000, long_track), stuck])
   expect suggest_for(scene, 100) == scene.curtains
 }
 
 // The first leg's track is too short for it to clear both dancers.
 test "a curtain opens for one dancer, by covering a second that another has to hide anyway" {
   short_track = Track { left: -1000, right: 4000 }
-  stuck = leg(3000, 1000, Track { left: 3000, right: 6000 })
-  var scene = one_seat([leg(-1000, 0, short_track), stuck])
+  stuck = wide_leg(3000, 1000, Track { left: 3000, right: 6000 })
+  var scene = with_lamp([wide_leg(-1000, 0, short_track), stuck])
   scene.points.push(Target { name: "", place: Place { x: 6000, y: 5000, z: 0 } })
-  expect suggest_for(scene, 100) == [leg(100, 0, short_track), stuck]
+  expect suggest_for(scene, 100) == [wide_leg(100, 0, short_track), stuck]
 }
 
 // Both legs hide the first dancer, so neither gains by moving alone, until one goes to the lamp.
 test "a curtain opens for a dancer that another has left to hide a lamp" {
   (far_track, near_track) = (Track { left: -1000, right: 4000 }, Track { left: -2000, right: 3100 })
-  stuck = leg(1000, 1000, Track { left: 1000, right: 4000 })
-  var scene = one_seat([leg(-1000, 0, far_track), leg(-2000, -1000, near_track), stuck])
+  stuck = wide_leg(1000, 1000, Track { left: 1000, right: 4000 })
+  var scene = with_lamp([wide_leg(-1000, 0, far_track), wide_leg(-2000, -1000, near_track), stuck])
   scene.points.push(Target { name: "", place: Place { x: 6000, y: 5000, z: 0 } })
-  expected: List<Curtain> = [leg(1000, 0, far_track), leg(100, -1000, near_track), stuck]
+  expected: List<Curtain> = [wide_leg(1000, 0, far_track), wide_leg(100, -1000, near_track), stuck]
   expect suggest_for(scene, 100) == expected and plain_search.suggest(scene, 100) == expected
 }
 
@@ -354,26 +353,26 @@ fn in_three_acts(scene: Scene) -> Ballet { Ballet(scene, ["Garden", "Lake", "Sto
 
 test "a lamp in two acts counts for more than a lamp in one" {
   (far, near) = (Place { x: 20_000, y: 5000, z: 2000 }, Place { x: 8000, y: 5000, z: 2000 })
-  var scene = one_seat([leg(6000, 0, long_track)])
+  var scene = with_lamp([wide_leg(6000, 0, long_track)])
   scene.lamps = [
     Target { name: "", place: far, heading: [0] },
     Target { name: "", place: near, heading: [2] },
   ]
-  expect suggest_evening(in_three_acts(scene), 100) == [leg(7000, 0, long_track)]
+  expect suggest_evening(in_three_acts(scene), 100) == [wide_leg(7000, 0, long_track)]
 
   scene.lamps[1].heading = [1, 2]
-  expect suggest_evening(in_three_acts(scene), 100) == [leg(4000, 0, long_track)]
+  expect suggest_evening(in_three_acts(scene), 100) == [wide_leg(4000, 0, long_track)]
 }
 
 test "a curtain stays open for a dancer that's only hidden anyway in another act" {
-  var scene = one_seat([leg(7000, 0, long_track)])
+  var scene = with_lamp([wide_leg(7000, 0, long_track)])
   scene.points.push(Target { name: "", place: Place { x: 9000, y: 5000, z: 0 } })
   wall = Panel.upright(Place { x: 8000, y: 4000, z: -1000 }, Place { x: 9000, y: 4000, z: 1000 })
   scene.fixtures.push(Fixture { name: "", panel: wall, heading: [0, 1] })
-  expect suggest_evening(in_three_acts(scene), 100) == [leg(1400, 0, long_track)]
+  expect suggest_evening(in_three_acts(scene), 100) == [wide_leg(1400, 0, long_track)]
 
   scene.fixtures[0].heading = [0, 1, 2]
-  expect suggest_evening(in_three_acts(scene), 100) == [leg(4000, 0, long_track)]
+  expect suggest_evening(in_three_acts(scene), 100) == [wide_leg(4000, 0, long_track)]
 }
 
 test "a curtain is harmless just when the plain views lose no point, where lines graze edges" (

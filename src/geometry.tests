@@ -1,4 +1,4 @@
-fn at(x: Millimeters, y: Millimeters, z: Millimeters) -> Place { Place { x, y, z } }
+import ./props { at }
 
 // It's 2 m wide and 3 m tall, and halfway between the eye and the targets.
 const flat = Panel.upright(at(-1000, 0, 0), at(1000, 0, 3000))

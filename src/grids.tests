@@ -1,5 +1,6 @@
 import random
 import ./geometry { Panel, Place, max_millimeters }
+import ./props { hung }
 import ./scene { Curtain, Step, Track }
 
 // Places are drawn from a grid of 7 by 7 by 7, so that many lines graze a rim, end on a panel or
@@ -38,7 +39,7 @@ pub fn Grid.curtain(self, edit rng: random.Rng) -> Curtain {
     right: max(max(corner.x, opposite.x), @coordinate(edit rng)),
   }
 
-  Curtain.hang("", corner, opposite, track) else panic("it's on its track")
+  hung(corner, opposite, track)
 }
 
 // Returns an upright panel, or one at any slope.

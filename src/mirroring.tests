@@ -4,56 +4,48 @@ import ./draws { between, somewhere }
 import ./geometry { Millimeters, Place }
 import ./headings { in_acts }
 import ./plain_mirroring
+import ./props { at, hung, leg, one_seat }
 import ./scene { Fixture, Scene, Seat, Target, Track }
-
-fn at(x: Millimeters, y: Millimeters, z: Millimeters) -> Place { Place { x, y, z } }
 
 fn target(x: Millimeters, y: Millimeters) -> Target { Target { name: "", place: at(x, y, 1000) } }
 
 const long_track = Track { left: -12_000, right: 12_000 }
 
 // A leg that's 1 m wide, and halfway from the seat to y = 5 m.
-fn leg(left_edge: Int, track: Track = long_track) -> Curtain {
-  Curtain.hang("", at(left_edge, 0, 0), at(left_edge + 1000, 0, 8000), track)
-    else panic("it's on its track")
+fn narrow_leg(left_edge: Int, track: Track = long_track) -> Curtain {
+  leg(left_edge, left_edge + 1000, track: track)
 }
 
-// The legs hang 6 m from the center. One seat looks straight upstage at a dancer.
-fn one_seat() -> Scene {
-  Scene {
-    seats: [Seat { section: "", name: "", eye: at(0, -5000, 1000) }],
-    points: [target(0, 5000)],
-    curtains: [leg(-7000), leg(6000)],
-  }
-}
+// The legs hang 6 m from the center.
+fn one_pair() -> Scene { one_seat([narrow_leg(-7000), narrow_leg(6000)]) }
 
 // Evens up a setting with these left edges, and returns the new ones.
 fn evened(scene: Scene, edges: [Int]) -> List<Int> {
   ballet = Ballet(scene)
-  setting = List.filled_by(edges.size, own => leg(edges[own], scene.curtains[own].track))
+  setting = List.filled_by(edges.size, own => narrow_leg(edges[own], scene.curtains[own].track))
   result = even_up(ballet, ballet.acts.map(act => Sights(act)), setting)
   expect result == plain_mirroring.even_up(ballet, setting)
   result.map(curtain => curtain.corner.x)
 }
 
 // Only the right leg, at x = 3 m, hides this lamp.
-fn with_lamp() -> Scene { Scene { ..one_seat(), lamps: [target(7000, 5000)] } }
+fn with_lamp() -> Scene { Scene { ..one_pair(), lamps: [target(7000, 5000)] } }
 
 test "the way with more clear seats is taken" {
   expect evened(with_lamp(), [-7000, 3000]) == [-4000, 3000]
 }
 
 test "on a tie, each leg goes toward its own wing, even from beyond the center" {
-  expect evened(one_seat(), [-7000, 3000]) == [-7000, 6000]
-  expect evened(one_seat(), [-7000, 9000]) == [-10_000, 9000]
-  expect evened(one_seat(), [8000, 2000]) == [-3000, 2000]
+  expect evened(one_pair(), [-7000, 3000]) == [-7000, 6000]
+  expect evened(one_pair(), [-7000, 9000]) == [-10_000, 9000]
+  expect evened(one_pair(), [8000, 2000]) == [-3000, 2000]
 }
 
 test "a better way isn't taken if it's off the track, blocked, or takes a point" {
   wall = Panel.upright(at(-3001, -100, 0), at(-3001, 100, 500))
   var scene = with_lamp()
   match each(0..4) {
-    0 => scene.curtains[0] = leg(-7000, Track { left: -12_000, right: -3001 })
+    0 => scene.curtains[0] = narrow_leg(-7000, Track { left: -12_000, right: -3001 })
     1 => scene.fixtures.push(Fixture { name: "", panel: wall })
     2 => scene.points.push(target(-5000, 0))
     else => scene.points.push(target(-7000, 5000))
@@ -63,7 +55,7 @@ test "a better way isn't taken if it's off the track, blocked, or takes a point"
 }
 
 test "a pair with no safe way stays where the search put it" {
-  scene = Scene { ..one_seat(), points: [target(-7000, 5000), target(19_000, 5000)] }
+  scene = Scene { ..one_pair(), points: [target(-7000, 5000), target(19_000, 5000)] }
   expect evened(scene, [-10_000, 3000]) == [-10_000, 3000]
 }
 
@@ -82,7 +74,7 @@ test "a pair is judged with the earlier pairs where they've got to" {
 
 test "a pair is judged with every other curtain, whichever of them hide the lamp" {
   var scene = with_lamp()
-  scene.curtains = scene.curtains + scene.curtains + scene.curtains + [leg(8000)]
+  scene.curtains = scene.curtains + scene.curtains + scene.curtains + [narrow_leg(8000)]
   edges = List.filled_by(3, _ => each(3000, 4000, 6000))
   alone = each(3000, 8000)
 
@@ -98,8 +90,7 @@ fn hung_anyhow(edit rng: random.Rng, a: Place, b: Place) -> Curtain {
   (one, other) = if rng.below(2) == 0 { (a, b) } else { (b, a) }
   z = rng.below(2) * 8000
   track = Track { left: min(a.x, b.x) - rng.below(8000), right: max(a.x, b.x) + rng.below(8000) }
-  Curtain.hang("", Place { ..one, z }, Place { ..other, z: 8000 - z }, track)
-    else panic("it's on its track")
+  hung(Place { ..one, z }, Place { ..other, z: 8000 - z }, track)
 }
 
 // A small theater whose legs are mostly in pairs, in any order. Some have a twin, and some have

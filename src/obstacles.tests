@@ -3,16 +3,10 @@ import ./geometry { Millimeters, Place, max_millimeters }
 import ./grids { Grid }
 import ./plain_obstacles
 import ./plain_search
-import ./scene { Fixture, Track }
-
-fn at(x: Millimeters, y: Millimeters, z: Millimeters) -> Place { Place { x, y, z } }
+import ./props { at, hung }
+import ./scene { Fixture }
 
 fn dot(place: Place) -> Panel { Panel { corner: place, along: place, up: place } }
-
-fn hung(corner: Place, opposite: Place) -> Curtain {
-  Curtain.hang("", corner, opposite, Track { left: -max_millimeters, right: max_millimeters })
-    else panic("it's on its track")
-}
 
 const straight = hung(at(0, 0, 0), at(2000, 0, 8000))
 const angled = hung(at(0, 0, 0), at(2000, 1000, 8000))

@@ -1,13 +1,5 @@
-import ./geometry { Millimeters }
+import ./props { at, hung, leg }
 import ./scene { Track }
-
-fn at(x: Millimeters, y: Millimeters, z: Millimeters) -> Place { Place { x, y, z } }
-
-fn hung(corner: Place, opposite: Place) -> Curtain {
-  Curtain.hang("", corner, opposite, Track { left: -20, right: 30 }) else panic("it's on its track")
-}
-
-fn leg(from: Millimeters, to: Millimeters) -> Curtain { hung(at(from, 2, 0), at(to, 2, 8)) }
 
 fn pair(left: Size, right: Size) -> Pair { Pair { left, right } }
 
@@ -23,6 +15,11 @@ test "mirror images are a pair, whichever corners the files give" {
 
   expect pairs_in([left, angled]) == [pair(0, 1)]
   expect pairs_in([angled, left]) == [pair(1, 0)]
+}
+
+test "mirror images are a pair, whatever their tracks" {
+  left = hung(at(-7, 2, 0), at(-10, 3, 8), Track { left: -20, right: each(-7, 30) })
+  expect pairs_in([left, angled]) == [pair(0, 1)]
 }
 
 test "curtains that differ by a millimeter, or slant the same way, aren't a pair" {

@@ -2,7 +2,8 @@ import random
 import ./draws { between }
 import ./geometry { max_millimeters }
 import ./grids { Grid }
-import ./scene { Step, Track }
+import ./props { hung }
+import ./scene { Step }
 
 fn tried_span(curtain: Curtain, step: Step, eye: Place, target: Place) -> Span? {
   stops = curtain.stops(step)
@@ -56,8 +57,7 @@ fn limit(edit rng: random.Rng) -> Place {
 
 test "nothing overflows when every place is at a limit" (seed: u64) {
   var rng = random.new(seed)
-  track = Track { left: -max_millimeters, right: max_millimeters }
-  curtain = Curtain.hang("", limit(edit rng), limit(edit rng), track) else panic("it fits")
+  curtain = hung(limit(edit rng), limit(edit rng))
   (eye, target) = (limit(edit rng), limit(edit rng))
   expect Rail(curtain, curtain.stops(100_000)).exact_span(eye, target)
     == tried_span(curtain, 100_000, eye, target)
@@ -117,13 +117,7 @@ fn Grazing.new(edit rng: random.Rng) -> Grazing {
   // The spot may be partway up an edge, and not at the corner.
   past = any_coordinate(edit rng, corner.z)
   is_partway = (past - corner.z).sign() != (opposite.z - corner.z).sign()
-  track = Track { left: -max_millimeters, right: max_millimeters }
-  curtain = Curtain.hang(
-    "",
-    if is_partway { Place { ..corner, z: past } } else { corner },
-    opposite,
-    track,
-  ) else panic("it fits")
+  curtain = hung(if is_partway { Place { ..corner, z: past } } else { corner }, opposite)
   Grazing { rail: Rail(curtain, curtain.stops(step)), light, targets }
 }
 
