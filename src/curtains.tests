@@ -8,7 +8,7 @@ import ./plain_obstacles { can_slide }
 import ./plain_search
 import ./props { hung, leg, one_seat }
 import ./scene { Fixture, Scene, Seat, Target, Track }
-import ./views { View, plain_survey }
+import ./views { Blocked, View, plain_survey }
 
 const step = 700
 
@@ -145,34 +145,47 @@ test "curtains move only to show more dancing or to hide more of the lamps" (see
     or lamp_score(after) < lamp_score(before)
 }
 
-test "no move of one curtain shows more dancing and keeps all that's seen now" (seed: u64) {
-  scene = each(any_theater(seed), cramped_theater(seed), cluttered_theater(seed))
-  suggested = suggest_for(scene, step)
-  (before, after) = (plain_survey(scene), views_with(scene, suggested))
-  for at, curtain in scene.curtains {
-    for stop in plain_search.stops_in_reach(scene, curtain, step) {
+// Tries each curtain at each stop in reach. No such move may show more dancing and keep all that's
+// seen now, or hide the lamps better and show the same dancing.
+fn expect_no_better_move(ballet: Ballet) {
+  suggested = suggest_evening(ballet, step)
+  (before, after) = (evening_views(ballet, ballet.whole.curtains), evening_views(ballet, suggested))
+  for at, curtain in ballet.whole.curtains {
+    for stop in plain_search.stops_in_reach(ballet.whole, curtain, step) {
       var moved = copy suggested
       moved[at] = stop
-      other = views_with(scene, moved)
+      other = evening_views(ballet, moved)
       if sees_as_much(before, other) { expect blocked_lines(after) <= blocked_lines(other) }
-    }
-  }
-}
-
-test "no move of one curtain hides the lamps better and shows the same dancing" (seed: u64) {
-  scene = each(any_theater(seed), cramped_theater(seed), cluttered_theater(seed))
-  suggested = suggest_for(scene, step)
-  after = views_with(scene, suggested)
-  for at, curtain in scene.curtains {
-    for stop in plain_search.stops_in_reach(scene, curtain, step) {
-      var moved = copy suggested
-      moved[at] = stop
-      other = views_with(scene, moved)
       if sees_as_much(after, other) and sees_as_much(other, after) {
         expect lamp_score(after) <= lamp_score(other)
       }
     }
   }
+}
+
+// Returns what's wrong with each seat's view, act after act. Each act's points are given numbers of
+// their own, so that a point that's gained in one act can't make up for a loss in another.
+fn evening_views(ballet: Ballet, curtains: List<Curtain>) -> List<View> {
+  var views = ballet.whole.seats.map(_ => View {}), first_point = 0
+  for act in ballet.acts {
+    for seat, view in views_with(act, curtains) {
+      views[seat].blocked += view.blocked.map(lost => Blocked {
+        ..lost,
+        point: first_point + lost.point,
+      })
+
+      views[seat].lamps_seen += view.lamps_seen
+    }
+
+    first_point += act.points.size
+  }
+
+  views
+}
+
+test "no move of one curtain is better for the dancing, or else for the lamps" (seed: u64) {
+  scene = each(any_theater(seed), cramped_theater(seed), cluttered_theater(seed))
+  expect_no_better_move(Ballet(scene))
 }
 
 test "if every curtain can get out of the dancers' way, they all do" (seed: u64) {
@@ -302,39 +315,10 @@ test "one setting can be reached past every act's things, and takes no point in 
   }
 }
 
-// Returns the seats that only a lamp keeps from being clear all evening, and the lamps in sight in
-// each act. Lower is better.
-fn evening_lamp_score(acts: [List<View>]) -> (Int, Int) {
-  seats = List.filled_by(acts[0].size, seat => View {
-    blocked: acts.flat_map(seen => seen[seat].blocked),
-    lamps_seen: acts.flat_map(seen => seen[seat].lamps_seen),
-  })
-
-  lamp_score(seats)
-}
-
 test "no move of one curtain is better for the evening's dancing, or else for its lamps" (
   seed: u64,
 ) {
-  ballet = any_ballet(seed)
-  suggested = suggest_evening(ballet, step)
-  before = ballet.acts.map(plain_survey)
-  after = ballet.acts.map(act => views_with(act, suggested))
-  for at, curtain in ballet.whole.curtains {
-    for stop in plain_search.stops_in_reach(ballet.whole, curtain, step) {
-      var moved = copy suggested
-      moved[at] = stop
-      other = ballet.acts.map(act => views_with(act, moved))
-      if sees_as_much(before.flatten(), other.flatten()) {
-        expect blocked_lines(after.flatten()) <= blocked_lines(other.flatten())
-      }
-
-      if sees_as_much(after.flatten(), other.flatten())
-          and sees_as_much(other.flatten(), after.flatten()) {
-        expect evening_lamp_score(after) <= evening_lamp_score(other)
-      }
-    }
-  }
+  expect_no_better_move(any_ballet(seed))
 }
 
 test "the evening's suggestion is the plain search's" (seed: u64) {
