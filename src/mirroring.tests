@@ -29,10 +29,10 @@ fn evened(scene: Scene, edges: [Int]) -> List<Int> {
 }
 
 // Only the right leg, at x = 3 m, hides this lamp.
-fn with_lamp() -> Scene { Scene { ..one_pair(), lamps: [target(7000, 5000)] } }
+fn pair_with_lamp() -> Scene { Scene { ..one_pair(), lamps: [target(7000, 5000)] } }
 
 test "the way with more clear seats is taken" {
-  expect evened(with_lamp(), [-7000, 3000]) == [-4000, 3000]
+  expect evened(pair_with_lamp(), [-7000, 3000]) == [-4000, 3000]
 }
 
 test "on a tie, each leg goes toward its own wing, even from beyond the center" {
@@ -43,7 +43,7 @@ test "on a tie, each leg goes toward its own wing, even from beyond the center" 
 
 test "a better way isn't taken if it's off the track, blocked, or takes a point" {
   wall = Panel.upright(at(-3001, -100, 0), at(-3001, 100, 500))
-  var scene = with_lamp()
+  var scene = pair_with_lamp()
   match each(0..4) {
     0 => scene.curtains[0] = narrow_leg(-7000, Track { left: -12_000, right: -3001 })
     1 => scene.fixtures.push(Fixture { name: "", panel: wall })
@@ -61,19 +61,19 @@ test "a pair with no safe way stays where the search put it" {
 
 // The right leg goes back in front of a dancer, since the left one would hide another if it closed.
 test "dancing that only the search had gained may be given up" {
-  scene = Scene { ..with_lamp(), points: [target(13_000, 5000), target(-7000, 5000)] }
+  scene = Scene { ..pair_with_lamp(), points: [target(13_000, 5000), target(-7000, 5000)] }
   expect evened(scene, [-7000, 3000]) == [-7000, 6000]
 }
 
 test "a pair is judged with the earlier pairs where they've got to" {
   // The first pair opens, since the second hides the lamp too. Then the second has to close.
-  var scene = with_lamp()
+  var scene = pair_with_lamp()
   scene.curtains += copy scene.curtains
   expect evened(scene, [-7000, 3000, -7000, 3000]) == [-7000, 6000, -4000, 3000]
 }
 
 test "a pair is judged with every other curtain, whichever of them hide the lamp" {
-  var scene = with_lamp()
+  var scene = pair_with_lamp()
   scene.curtains = scene.curtains + scene.curtains + scene.curtains + [narrow_leg(8000)]
   edges = List.filled_by(3, _ => each(3000, 4000, 6000))
   alone = each(3000, 8000)

@@ -1,4 +1,4 @@
-// Evening up the pairs, done plainly from the ticket's words. The fast version has to agree.
+// Evening up the pairs, done plainly, as README.md describes it. The fast version has to agree.
 import ./ballet { Ballet }
 import ./geometry { Place }
 import ./plain_obstacles { can_slide }
