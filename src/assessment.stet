@@ -4,7 +4,7 @@ import ./curtains { are_sights_of, suggest }
 import ./evening {
   Evening, Tally, evening_is_true, one_act_is_the_evening, tally_is_true, true_tallies_are_equal,
 }
-import ./obstacles { is_way_clear }
+import ./obstacle_rule { is_way_clear }
 import ./restrictions { Survey, grouping_is_true }
 import ./scene { Curtain, Scene, Step, is_slid }
 import ./sights { Sights }

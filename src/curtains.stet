@@ -9,7 +9,8 @@ import ./harm { takes_dancing }
 import ./lamp_lines { Lines, Masker }
 import ./masking
 import ./mirroring { even_up }
-import ./obstacles { is_way_clear, obstacles_in, stops_in_reach }
+import ./obstacle_rule { is_way_clear }
+import ./obstacles { obstacles_in, stops_in_reach }
 import ./scene { Curtain, Step, is_slid }
 import ./sights { Sights }
 import ./slides { Rail }

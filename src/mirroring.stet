@@ -2,7 +2,8 @@
 import ./ballet { Ballet }
 import ./dancing
 import ./geometry { Panel }
-import ./obstacles { gets_past_all, is_way_clear, obstacles_in, slid_in_reach }
+import ./obstacle_rule { gets_past_all, is_way_clear }
+import ./obstacles { obstacles_in, slid_in_reach }
 import ./pairs { Pair, are_mirror_images, pairs_in }
 import ./prospects { Prospect }
 import ./scene { Curtain, is_slid }

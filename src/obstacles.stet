@@ -1,137 +1,16 @@
 // Finds how far the crew can slide a curtain before it runs into something.
-import ./ballet { Ballet, act_is_part_of_whole }
 import ./bands { Band, Spot, are_all_at, have_common_spot }
-import ./geometry { Offset, Panel, Place, max_millimeters, volume }
+import ./geometry { Offset, Panel, Place, max_millimeters }
+import ./obstacle_rule as rule { Bump, Instant, Pass, gap_at, is_bump, is_pass }
 import ./scene { Curtain, Room, Scene, Step, Stops, Target, is_slid }
 
 part proofs/obstacles
-
-// Five fractions over `whole`: how far the curtain has slid to the right, how far to go down each
-// of its two edges, and how far to go down each of the obstacle's.
-spec data Bump { whole: Int, slid: Int, across: Int, high: Int, along: Int, up: Int }
-
-// Says that at one instant of this slide, one spot is both strictly inside the curtain's rim, and
-// on the obstacle or its rim.
-spec fn is_bump(bump: Bump, cloth: Panel, obstacle: Panel, slide: Int) -> Bool {
-  opaque
-
-  (start, other) = (cloth.corner, obstacle.corner)
-  min(slide, 0) * bump.whole <= bump.slid <= max(slide, 0) * bump.whole
-    and 0 < bump.across < bump.whole
-    and 0 < bump.high < bump.whole
-    and 0 <= bump.along <= bump.whole
-    and 0 <= bump.up <= bump.whole
-    and bump.on_cloth(start.x, cloth.along.x, cloth.up.x) + bump.slid
-      == bump.on_obstacle(other.x, obstacle.along.x, obstacle.up.x)
-    and bump.on_cloth(start.y, cloth.along.y, cloth.up.y)
-      == bump.on_obstacle(other.y, obstacle.along.y, obstacle.up.y)
-    and bump.on_cloth(start.z, cloth.along.z, cloth.up.z)
-      == bump.on_obstacle(other.z, obstacle.along.z, obstacle.up.z)
-}
-
-spec fn Bump.on_cloth(self, corner: Int, along: Int, up: Int) -> Int {
-  @whole * corner + @across * (along - corner) + @high * (up - corner)
-}
-
-spec fn Bump.on_obstacle(self, corner: Int, along: Int, up: Int) -> Int {
-  @whole * corner + @along * (along - corner) + @up * (up - corner)
-}
-
-spec fn bumps(curtain: Curtain, obstacle: Panel, slide: Int) -> Bool {
-  opaque
-
-  curtain.panel().has_area() and any bump: Bump { is_bump(bump, curtain.panel(), obstacle, slide) }
-}
-
-// An instant at which the curtain has gone `part` over `whole` of its way.
-spec data Instant { part: Int, whole: Int }
-
-// Returns how far the curtain's middle is from the panel's plane at this instant of a slide. The
-// unit depends only on the panel and `instant.whole`.
-spec fn gap_at(instant: Instant, curtain: Curtain, panel: Panel, slide: Int) -> Int {
-  (along, up) = (panel.corner.to(panel.along), panel.corner.to(panel.up))
-  corners = volume(panel.corner.to(curtain.corner), along, up)
-    + volume(panel.corner.to(curtain.opposite), along, up)
-  per_millimeter = 2 * volume(Offset { x: 1, y: 0, z: 0 }, along, up)
-  (instant.whole * corners + instant.part * slide * per_millimeter).abs()
-}
-
-// Says that at some instant of this slide, the curtain's middle is nearer to the panel's plane than
-// it was as it hung.
-spec fn gets_nearer(curtain: Curtain, panel: Panel, slide: Int) -> Bool {
-  opaque
-
-  any instant: Instant {
-    0 < instant.part <= instant.whole
-      and gap_at(instant, curtain, panel, slide) < gap_at(instant, curtain, panel, 0)
-  }
-}
-
-spec fn gets_past(curtain: Curtain, obstacle: Panel, slide: Int) -> Bool {
-  if bumps(curtain, obstacle, 0) {
-    not (obstacle.is_upright() and gets_nearer(curtain, obstacle, slide))
-  } else {
-    not bumps(curtain, obstacle, slide)
-  }
-}
-
-// Two fractions over `whole`: how far the curtain has slid to the right, and how far to go along
-// it.
-spec data Pass { whole: Int, slid: Int, across: Int }
-
-// Says that at one instant of this slide, the place is strictly between the curtain's two sides, as
-// seen from above.
-spec fn is_pass(pass: Pass, curtain: Curtain, place: Place, slide: Int) -> Bool {
-  (edge, way) = (curtain.corner.to(curtain.opposite), curtain.corner.to(place))
-  min(slide, 0) * pass.whole <= pass.slid <= max(slide, 0) * pass.whole
-    and 0 < pass.across < pass.whole
-    and pass.whole * way.x == pass.across * edge.x + pass.slid
-    and pass.whole * way.y == pass.across * edge.y
-}
-
-// Says that the curtain runs into a point or a lamp at this place, which may be right at its hem.
-spec fn sweeps(curtain: Curtain, place: Place, slide: Int) -> Bool {
-  opaque
-
-  (one, other) = (curtain.corner.z, curtain.opposite.z)
-  curtain.panel().has_area()
-    and min(one, other) <= place.z < max(one, other)
-    and any pass: Pass { is_pass(pass, curtain, place, slide) }
-}
-
-spec fn spares(curtain: Curtain, target: Target, slide: Int) -> Bool {
-  not sweeps(curtain, target.place, slide) or sweeps(curtain, target.place, 0)
-}
-
-// Rule 7 of NOTES.md: on its way this far to the right, it runs into nothing that it hung clear of,
-// and goes no farther through an upright panel that it hung in.
-pub spec fn is_way_clear(scene: Scene, curtain: Curtain, slide: Int) -> Bool {
-  opaque
-
-  (every fixture in scene.fixtures { gets_past(curtain, fixture.panel, slide) })
-    and (every point in scene.points { spares(curtain, point, slide) })
-    and (every lamp in scene.lamps { spares(curtain, lamp, slide) })
-}
-
-// A way that's clear of all of a ballet's things is clear in each act.
-pub proof fn way_is_clear_in_each_act(ballet: Ballet, curtain: Curtain, slide: Int) {
-  require is_way_clear(ballet.whole, curtain, slide)
-  claim every act in ballet.acts { is_way_clear(act, curtain, slide) }
-
-  prove every at, act in ballet.acts { is_way_clear(act, curtain, slide) } by {
-    act_is_part_of_whole(ballet, at)
-  }
-}
-
-pub spec fn gets_past_all(curtain: Curtain, obstacles: [Panel], slide: Int) -> Bool {
-  every obstacle in obstacles { gets_past(curtain, obstacle, slide) }
-}
 
 // Returns the fixed panels, the points and the lamps. Curtains don't limit each other.
 pub fn obstacles_in(scene: Scene) -> List<Panel> {
   claim every curtain in scene.curtains {
     every slide: Int {
-      gets_past_all(curtain, result, slide) == is_way_clear(scene, curtain, slide)
+      rule.gets_past_all(curtain, result, slide) == rule.is_way_clear(scene, curtain, slide)
     }
   }
 
@@ -145,7 +24,7 @@ pub fn obstacles_in(scene: Scene) -> List<Panel> {
 fn as_post(target: Target) -> Panel {
   claim every curtain: Curtain {
     every slide: Int {
-      gets_past(curtain, result, slide) == spares(curtain, target, slide)
+      rule.gets_past(curtain, result, slide) == rule.spares(curtain, target, slide)
     }
   }
 
@@ -153,7 +32,7 @@ fn as_post(target: Target) -> Panel {
   post = Panel.upright(place, Place { ..place, z: min(place.z + 1, max_millimeters) })
   prove every curtain: Curtain {
     every slide: Int {
-      gets_past(curtain, post, slide) == spares(curtain, target, slide)
+      rule.gets_past(curtain, post, slide) == rule.spares(curtain, target, slide)
     }
   } by {
     post_stands_in(curtain, post, slide)
@@ -168,7 +47,7 @@ pub fn stops_in_reach(curtain: Curtain, step: Step, obstacles: [Panel]) -> Stops
   claim result.are_on_track(curtain)
   claim every slide: Int {
     result.has(slide)
-      == (curtain.stops(step).has(slide) and gets_past_all(curtain, obstacles, slide))
+      == (curtain.stops(step).has(slide) and rule.gets_past_all(curtain, obstacles, slide))
   }
 
   var stops = curtain.stops(step)
@@ -177,7 +56,7 @@ pub fn stops_in_reach(curtain: Curtain, step: Step, obstacles: [Panel]) -> Stops
     stops.room_left = room_before(curtain, obstacle, -1, stops.room_left, step)
     stops.room_right = room_before(curtain, obstacle, 1, stops.room_right, step)
     prove every slide: Int {
-      stops.has(slide) == (before.has(slide) and gets_past(curtain, obstacle, slide))
+      stops.has(slide) == (before.has(slide) and rule.gets_past(curtain, obstacle, slide))
     } by {
       both_sides(curtain, obstacle, before, stops, slide)
     }
@@ -192,7 +71,7 @@ pub fn slid_in_reach(curtain: Curtain, slide: Int, obstacles: [Panel]) -> Curtai
   claim (result is not none)
     == (curtain.track.left <= min(curtain.corner.x, curtain.opposite.x) + slide
       and max(curtain.corner.x, curtain.opposite.x) + slide <= curtain.track.right
-      and gets_past_all(curtain, obstacles, slide))
+      and rule.gets_past_all(curtain, obstacles, slide))
   claim if result is some(moved) {
     is_slid(moved, curtain) and moved.corner.x == curtain.corner.x + slide
   }
@@ -216,8 +95,8 @@ fn room_before(curtain: Curtain, obstacle: Panel, side: Int, room: Room, step: S
     invariant 0 <= clear < blocked and clear * step < room and (blocked - 1) * step < room
 
     // The last stop in reach is from `clear` up to, but not including, `blocked`.
-    invariant gets_past(curtain, obstacle, side * clear * step)
-    invariant not gets_past(curtain, obstacle, side * min(blocked * step, room))
+    invariant rule.gets_past(curtain, obstacle, side * clear * step)
+    invariant not rule.gets_past(curtain, obstacle, side * min(blocked * step, room))
 
     middle = (clear + blocked) / 2
     if is_stopped(curtain, obstacle, side * middle * step) {
@@ -233,7 +112,7 @@ fn room_before(curtain: Curtain, obstacle: Panel, side: Int, room: Room, step: S
 // Returns true if the obstacle keeps the curtain from sliding this far to the right. One that it
 // already runs into as it hangs only does so if it's upright, and the curtain sets off toward it.
 inline fn is_stopped(curtain: Curtain, obstacle: Panel, slide: Int) -> Bool {
-  claim result == not gets_past(curtain, obstacle, slide)
+  claim result == not rule.gets_past(curtain, obstacle, slide)
 
   proof longer_way_bumps_too(curtain, obstacle, 0, slide)
   if not runs_into(curtain, obstacle, slide) { return false }
@@ -243,7 +122,7 @@ inline fn is_stopped(curtain: Curtain, obstacle: Panel, slide: Int) -> Bool {
 
 // Returns true if a slide this way starts to bring the curtain's middle nearer to a panel's plane.
 fn heads_for(curtain: Curtain, panel: Panel, slide: Int) -> Bool {
-  claim result == gets_nearer(curtain, panel, slide)
+  claim result == rule.gets_nearer(curtain, panel, slide)
 
   middle =
     panel.across(panel.corner.to(curtain.corner)) + panel.across(panel.corner.to(curtain.opposite))
@@ -255,7 +134,7 @@ fn heads_for(curtain: Curtain, panel: Panel, slide: Int) -> Bool {
 // Returns true if a spot of the obstacle, rim included, is strictly inside the curtain's rim at any
 // instant as it slides this far to the right. A slide of 0 asks about where it hangs.
 inline fn runs_into(curtain: Curtain, obstacle: Panel, slide: Int) -> Bool {
-  claim result == bumps(curtain, obstacle, slide)
+  claim result == rule.bumps(curtain, obstacle, slide)
 
   edge = curtain.corner.to(curtain.opposite)
   if edge.x == 0 and edge.y == 0 { return false }

@@ -46,7 +46,8 @@ proof fn bands_are_the_way(
   width: Band,
 ) {
   require are_bands_of(curtain, obstacle, slide, depth, height, width)
-  claim bumps(curtain, obstacle, slide) == any spot: Spot { are_all_at(spot, depth, height, width) }
+  claim rule.bumps(curtain, obstacle, slide)
+    == any spot: Spot { are_all_at(spot, depth, height, width) }
 
   prove every bump: Bump {
     if is_bump(bump, curtain.panel(), obstacle, slide) and curtain.corner.z != curtain.opposite.z {
@@ -57,7 +58,7 @@ proof fn bands_are_the_way(
   }
 
   prove every spot: Spot {
-    if are_all_at(spot, depth, height, width) { bumps(curtain, obstacle, slide) }
+    if are_all_at(spot, depth, height, width) { rule.bumps(curtain, obstacle, slide) }
   } by {
     if curtain.corner.y == curtain.opposite.y {
       straight_bump(spot, curtain, obstacle, slide, depth, height, width)
@@ -140,7 +141,7 @@ proof fn straight_bump(
 ) {
   require are_bands_of(curtain, obstacle, slide, depth, height, width)
   require are_all_at(spot, depth, height, width), curtain.corner.y == curtain.opposite.y
-  claim bumps(curtain, obstacle, slide)
+  claim rule.bumps(curtain, obstacle, slide)
 
   (edge, to) = (curtain.corner.to(curtain.opposite), way(spot, curtain, obstacle))
   prove to.y == 0 and min(edge.z, 0) * spot.whole < to.z < max(edge.z, 0) * spot.whole
@@ -172,7 +173,7 @@ proof fn angled_bump(
 ) {
   require are_bands_of(curtain, obstacle, slide, depth, height, width)
   require are_all_at(spot, depth, height, width), curtain.corner.y != curtain.opposite.y
-  claim bumps(curtain, obstacle, slide)
+  claim rule.bumps(curtain, obstacle, slide)
 
   (edge, to) = (curtain.corner.to(curtain.opposite), way(spot, curtain, obstacle))
   prove min(edge.z, 0) * spot.whole < to.z < max(edge.z, 0) * spot.whole
@@ -205,7 +206,7 @@ proof fn bump_from(
   require scale * to.x == across * edge.x + slid, scale * to.y == across * edge.y
   require min(edge.z, 0) * spot.whole < to.z < max(edge.z, 0) * spot.whole
 
-  claim bumps(curtain, obstacle, slide)
+  claim rule.bumps(curtain, obstacle, slide)
 
   (tall, high) = if edge.z > 0 { (Int(edge.z), to.z) } else { (-edge.z, -to.z) }
   bump = Bump {
@@ -228,11 +229,11 @@ spec fn is_post(post: Panel) -> Bool {
 
 proof fn post_stands_in(curtain: Curtain, post: Panel, slide: Int) {
   require is_post(post)
-  claim bumps(curtain, post, slide) == sweeps(curtain, post.corner, slide)
+  claim rule.bumps(curtain, post, slide) == rule.sweeps(curtain, post.corner, slide)
 
   prove every bump: Bump {
     if curtain.panel().has_area() and is_bump(bump, curtain.panel(), post, slide) {
-      sweeps(curtain, post.corner, slide)
+      rule.sweeps(curtain, post.corner, slide)
     }
   } by {
     bump_is_a_pass(bump, curtain, post, slide)
@@ -243,7 +244,7 @@ proof fn post_stands_in(curtain: Curtain, post: Panel, slide: Int) {
     if curtain.panel().has_area()
         and min(one, other) <= post.corner.z < max(one, other)
         and is_pass(pass, curtain, post.corner, slide) {
-      bumps(curtain, post, slide)
+      rule.bumps(curtain, post, slide)
     }
   } by {
     halfway_up = Spot { along: 0, up: 1, whole: 2 }
@@ -253,7 +254,7 @@ proof fn post_stands_in(curtain: Curtain, post: Panel, slide: Int) {
 
 proof fn bump_is_a_pass(bump: Bump, curtain: Curtain, post: Panel, slide: Int) {
   require is_post(post), curtain.panel().has_area(), is_bump(bump, curtain.panel(), post, slide)
-  claim sweeps(curtain, post.corner, slide)
+  claim rule.sweeps(curtain, post.corner, slide)
 
   area_takes_width_and_height(curtain)
   (edge, to) = (curtain.corner.to(curtain.opposite), curtain.corner.to(post.corner))
@@ -266,7 +267,7 @@ proof fn bump_is_a_pass(bump: Bump, curtain: Curtain, post: Panel, slide: Int) {
 
 proof fn longer_way_bumps_too(curtain: Curtain, obstacle: Panel, near: Int, far: Int) {
   require 0 <= near <= far or far <= near <= 0
-  claim if bumps(curtain, obstacle, near) { bumps(curtain, obstacle, far) }
+  claim if rule.bumps(curtain, obstacle, near) { rule.bumps(curtain, obstacle, far) }
 
   prove every bump: Bump {
     if is_bump(bump, curtain.panel(), obstacle, near) {
@@ -279,7 +280,8 @@ proof fn direction_decides(curtain: Curtain, panel: Panel, slide: Int) {
   spec middle =
     panel.across(panel.corner.to(curtain.corner)) + panel.across(panel.corner.to(curtain.opposite))
   spec rightward = panel.across(Offset { x: 1, y: 0, z: 0 })
-  claim gets_nearer(curtain, panel, slide) == (middle.sign() * rightward.sign() * slide.sign() < 0)
+  claim rule.gets_nearer(curtain, panel, slide)
+    == (middle.sign() * rightward.sign() * slide.sign() < 0)
 
   change = 2 * slide * rightward
   prove every instant: Instant {
@@ -309,7 +311,7 @@ proof fn like_signs_add_up(instant: Instant, start: Int, change: Int) {
 
 proof fn shorter_way_gets_past_too(curtain: Curtain, obstacle: Panel, near: Int, far: Int) {
   require 0 <= near <= far or far <= near <= 0
-  claim if gets_past(curtain, obstacle, far) { gets_past(curtain, obstacle, near) }
+  claim if rule.gets_past(curtain, obstacle, far) { rule.gets_past(curtain, obstacle, near) }
 
   longer_way_bumps_too(curtain, obstacle, near, far)
   direction_decides(curtain, obstacle, near)
@@ -325,11 +327,11 @@ spec fn is_room_before(
   room: Int,
   step: Step,
 ) -> Bool {
-  gets_past(curtain, obstacle, side * found)
+  rule.gets_past(curtain, obstacle, side * found)
     and (found == room
       or (0 <= found < room
         and found % step == 0
-        and not gets_past(curtain, obstacle, side * min(found + step, room))))
+        and not rule.gets_past(curtain, obstacle, side * min(found + step, room))))
 }
 
 proof fn one_side(
@@ -343,7 +345,7 @@ proof fn one_side(
 ) {
   require side == -1 or side == 1, is_room_before(found, curtain, obstacle, side, room, step)
   require 0 <= distance <= room, distance % step == 0 or distance == room
-  claim (distance <= found) == gets_past(curtain, obstacle, side * distance)
+  claim (distance <= found) == rule.gets_past(curtain, obstacle, side * distance)
 
   if distance <= found {
     shorter_way_gets_past_too(curtain, obstacle, side * distance, side * found)
@@ -357,7 +359,7 @@ proof fn both_sides(curtain: Curtain, obstacle: Panel, before: Stops, after: Sto
   require after.step == before.step
   require is_room_before(after.room_left, curtain, obstacle, -1, before.room_left, before.step)
   require is_room_before(after.room_right, curtain, obstacle, 1, before.room_right, before.step)
-  claim after.has(slide) == (before.has(slide) and gets_past(curtain, obstacle, slide))
+  claim after.has(slide) == (before.has(slide) and rule.gets_past(curtain, obstacle, slide))
 
   if before.has(slide) and slide < 0 {
     one_side(after.room_left, curtain, obstacle, -1, before.room_left, before.step, -slide)
