@@ -1,7 +1,10 @@
-// Finds how far the crew can slide a curtain before it runs into something.
+// Finds how far the crew can slide a curtain before it runs into something. `gets_past`,
+// `heads_for` and `runs_into` are each proved equal to the rule's term of the same name.
 import ./bands { Band, Spot, are_all_at, have_common_spot }
 import ./geometry { Offset, Panel, Place, max_millimeters }
-import ./obstacle_rule as rule { Bump, Instant, Pass, gap_at, is_bump, is_pass }
+import ./obstacle_rule as rule {
+  Contact, Instant, TargetContact, gap_at, is_contact, is_target_contact,
+}
 import ./scene { Curtain, Room, Scene, Step, Stops, Target, is_slid }
 
 part proofs/obstacles
@@ -24,7 +27,7 @@ pub fn obstacles_in(scene: Scene) -> List<Panel> {
 fn as_post(target: Target) -> Panel {
   claim every curtain: Curtain {
     every slide: Int {
-      rule.gets_past(curtain, result, slide) == rule.spares(curtain, target, slide)
+      rule.gets_past(curtain, result, slide) == rule.gets_past_target(curtain, target, slide)
     }
   }
 
@@ -32,7 +35,7 @@ fn as_post(target: Target) -> Panel {
   post = Panel.upright(place, Place { ..place, z: min(place.z + 1, max_millimeters) })
   prove every curtain: Curtain {
     every slide: Int {
-      rule.gets_past(curtain, post, slide) == rule.spares(curtain, target, slide)
+      rule.gets_past(curtain, post, slide) == rule.gets_past_target(curtain, target, slide)
     }
   } by {
     post_stands_in(curtain, post, slide)
@@ -78,8 +81,8 @@ pub fn slid_in_reach(curtain: Curtain, slide: Int, obstacles: [Panel]) -> Curtai
 
   track = curtain.stops(1)
   if slide < -track.room_left or slide > track.room_right { return none }
-  is_blocked = obstacles.any(obstacle => is_stopped(curtain, obstacle, slide))
-  if is_blocked { none } else { curtain.slid(slide) }
+  is_clear = obstacles.all(obstacle => gets_past(curtain, obstacle, slide))
+  if is_clear { curtain.slid(slide) } else { none }
 }
 
 // Returns all of the room to one side if the obstacle doesn't limit it, and otherwise the whole
@@ -88,7 +91,7 @@ fn room_before(curtain: Curtain, obstacle: Panel, side: Int, room: Room, step: S
   require side == -1 or side == 1
   claim is_room_before(result, curtain, obstacle, side, room, step)
 
-  if not is_stopped(curtain, obstacle, side * room) { return room }
+  if gets_past(curtain, obstacle, side * room) { return room }
 
   var clear = 0, blocked = room.ceil_div(step)
   while blocked - clear > 1 {
@@ -99,30 +102,30 @@ fn room_before(curtain: Curtain, obstacle: Panel, side: Int, room: Room, step: S
     invariant not rule.gets_past(curtain, obstacle, side * min(blocked * step, room))
 
     middle = (clear + blocked) / 2
-    if is_stopped(curtain, obstacle, side * middle * step) {
-      blocked = middle
-    } else {
+    if gets_past(curtain, obstacle, side * middle * step) {
       clear = middle
+    } else {
+      blocked = middle
     }
   }
 
   clear * step
 }
 
-// Returns true if the obstacle keeps the curtain from sliding this far to the right. One that it
-// already runs into as it hangs only does so if it's upright, and the curtain sets off toward it.
-inline fn is_stopped(curtain: Curtain, obstacle: Panel, slide: Int) -> Bool {
-  claim result == not rule.gets_past(curtain, obstacle, slide)
+// Returns true if the obstacle lets the curtain slide this far to the right. One that it already
+// runs into as it hangs only stops it if that's upright, and the curtain heads for it.
+inline fn gets_past(curtain: Curtain, obstacle: Panel, slide: Int) -> Bool {
+  claim result == rule.gets_past(curtain, obstacle, slide)
 
-  proof longer_way_bumps_too(curtain, obstacle, 0, slide)
-  if not runs_into(curtain, obstacle, slide) { return false }
-  if not runs_into(curtain, obstacle, 0) { return true }
-  obstacle.is_upright() and heads_for(curtain, obstacle, slide)
+  proof longer_way_runs_into_too(curtain, obstacle, 0, slide)
+  if not runs_into(curtain, obstacle, slide) { return true }
+  if not runs_into(curtain, obstacle, 0) { return false }
+  not (obstacle.is_upright() and heads_for(curtain, obstacle, slide))
 }
 
 // Returns true if a slide this way starts to bring the curtain's middle nearer to a panel's plane.
 fn heads_for(curtain: Curtain, panel: Panel, slide: Int) -> Bool {
-  claim result == rule.gets_nearer(curtain, panel, slide)
+  claim result == rule.heads_for(curtain, panel, slide)
 
   middle =
     panel.across(panel.corner.to(curtain.corner)) + panel.across(panel.corner.to(curtain.opposite))
@@ -134,7 +137,7 @@ fn heads_for(curtain: Curtain, panel: Panel, slide: Int) -> Bool {
 // Returns true if a spot of the obstacle, rim included, is strictly inside the curtain's rim at any
 // instant as it slides this far to the right. A slide of 0 asks about where it hangs.
 inline fn runs_into(curtain: Curtain, obstacle: Panel, slide: Int) -> Bool {
-  claim result == rule.bumps(curtain, obstacle, slide)
+  claim result == rule.runs_into(curtain, obstacle, slide)
 
   edge = curtain.corner.to(curtain.opposite)
   if edge.x == 0 and edge.y == 0 { return false }

@@ -177,11 +177,11 @@ pub simd fn Scenery.hides_any(self, light: Place, cloud: Cloud, open: [u64]) -> 
   for rack in 0..@racks.count() {
     near = @near(rack, beam, light, cloud)
     for lane in 0..lanes {
-      invariant every at in 0..rack * lanes + lane { spares(@panels, at, open, light, cloud) }
+      invariant every at in 0..rack * lanes + lane { hides_none(@panels, at, open, light, cloud) }
 
       at = rack * lanes + lane
       if (near >> lane) & 1 == 0 {
-        proof idle_panel_spares(@panels, at, open, light, cloud)
+        proof idle_panel_hides_none(@panels, at, open, light, cloud)
       } else if shades_any(@panels[at], light, cloud, open) {
         return true
       }

@@ -587,7 +587,7 @@ proof fn everything_is_cast(
 }
 
 // Says that one panel, if there's such a panel, hides none of the set.
-spec fn spares(panels: [Panel], at: Int, set: [u64], light: Place, cloud: Cloud) -> Bool {
+spec fn hides_none(panels: [Panel], at: Int, set: [u64], light: Place, cloud: Cloud) -> Bool {
   if panels.get(at) is some(panel) {
     every block in 0..set.size { not hides_part(set[block], panel, light, cloud, block) }
   } else {
@@ -595,7 +595,7 @@ spec fn spares(panels: [Panel], at: Int, set: [u64], light: Place, cloud: Cloud)
   }
 }
 
-proof fn idle_panel_spares(panels: [Panel], at: Int, set: [u64], light: Place, cloud: Cloud) {
+proof fn idle_panel_hides_none(panels: [Panel], at: Int, set: [u64], light: Place, cloud: Cloud) {
   require is_idle(panels, at, light, cloud), cloud.has_set(set)
-  claim spares(panels, at, set, light, cloud)
+  claim hides_none(panels, at, set, light, cloud)
 }

@@ -46,24 +46,30 @@ proof fn bands_are_the_way(
   width: Band,
 ) {
   require are_bands_of(curtain, obstacle, slide, depth, height, width)
-  claim rule.bumps(curtain, obstacle, slide)
+  claim rule.runs_into(curtain, obstacle, slide)
     == any spot: Spot { are_all_at(spot, depth, height, width) }
 
-  prove every bump: Bump {
-    if is_bump(bump, curtain.panel(), obstacle, slide) and curtain.corner.z != curtain.opposite.z {
-      are_all_at(Spot { along: bump.along, up: bump.up, whole: bump.whole }, depth, height, width)
+  prove every contact: Contact {
+    if is_contact(contact, curtain.panel(), obstacle, slide)
+        and curtain.corner.z != curtain.opposite.z {
+      are_all_at(
+        Spot { along: contact.along, up: contact.up, whole: contact.whole },
+        depth,
+        height,
+        width,
+      )
     }
   } by {
-    bump_is_in_bands(bump, curtain, obstacle, slide, depth, height, width)
+    contact_is_in_bands(contact, curtain, obstacle, slide, depth, height, width)
   }
 
   prove every spot: Spot {
-    if are_all_at(spot, depth, height, width) { rule.bumps(curtain, obstacle, slide) }
+    if are_all_at(spot, depth, height, width) { rule.runs_into(curtain, obstacle, slide) }
   } by {
     if curtain.corner.y == curtain.opposite.y {
-      straight_bump(spot, curtain, obstacle, slide, depth, height, width)
+      straight_contact(spot, curtain, obstacle, slide, depth, height, width)
     } else {
-      angled_bump(spot, curtain, obstacle, slide, depth, height, width)
+      angled_contact(spot, curtain, obstacle, slide, depth, height, width)
     }
   }
 }
@@ -83,8 +89,8 @@ spec fn way(spot: Spot, curtain: Curtain, obstacle: Panel) -> Way {
   }
 }
 
-proof fn bump_is_in_bands(
-  bump: Bump,
+proof fn contact_is_in_bands(
+  contact: Contact,
   curtain: Curtain,
   obstacle: Panel,
   slide: Int,
@@ -92,20 +98,21 @@ proof fn bump_is_in_bands(
   height: Band,
   width: Band,
 ) {
-  spec spot = Spot { along: bump.along, up: bump.up, whole: bump.whole }
+  spec spot = Spot { along: contact.along, up: contact.up, whole: contact.whole }
 
   require are_bands_of(curtain, obstacle, slide, depth, height, width)
-  require is_bump(bump, curtain.panel(), obstacle, slide), curtain.corner.z != curtain.opposite.z
+  require is_contact(contact, curtain.panel(), obstacle, slide),
+    curtain.corner.z != curtain.opposite.z
 
   claim are_all_at(spot, depth, height, width)
 
   (edge, to) = (curtain.corner.to(curtain.opposite), way(spot, curtain, obstacle))
-  prove to.x == bump.across * edge.x + bump.slid
-  prove to.y == bump.across * edge.y and to.z == bump.high * edge.z
-  share_is_inside(height, spot, bump.high, edge.z)
-  if edge.y != 0 { share_is_inside(depth, spot, bump.across, edge.y) }
-  if edge.y == 0 { share_is_between(bump.across, bump.whole, edge.x) }
-  if edge.y != 0 { slid_is_inside(width, spot, bump.slid, slide, edge.y) }
+  prove to.x == contact.across * edge.x + contact.slid
+  prove to.y == contact.across * edge.y and to.z == contact.high * edge.z
+  share_is_inside(height, spot, contact.high, edge.z)
+  if edge.y != 0 { share_is_inside(depth, spot, contact.across, edge.y) }
+  if edge.y == 0 { share_is_between(contact.across, contact.whole, edge.x) }
+  if edge.y != 0 { slid_is_inside(width, spot, contact.slid, slide, edge.y) }
 }
 
 spec fn measure(band: Band, spot: Spot) -> Int {
@@ -130,7 +137,7 @@ proof fn slid_is_inside(band: Band, spot: Spot, slid: Int, slide: Int, scale: In
   claim band.has(spot)
 }
 
-proof fn straight_bump(
+proof fn straight_contact(
   spot: Spot,
   curtain: Curtain,
   obstacle: Panel,
@@ -141,7 +148,7 @@ proof fn straight_bump(
 ) {
   require are_bands_of(curtain, obstacle, slide, depth, height, width)
   require are_all_at(spot, depth, height, width), curtain.corner.y == curtain.opposite.y
-  claim rule.bumps(curtain, obstacle, slide)
+  claim rule.runs_into(curtain, obstacle, slide)
 
   (edge, to) = (curtain.corner.to(curtain.opposite), way(spot, curtain, obstacle))
   prove to.y == 0 and min(edge.z, 0) * spot.whole < to.z < max(edge.z, 0) * spot.whole
@@ -151,7 +158,7 @@ proof fn straight_bump(
   slid = max(min(slide, 0) * whole, min(max(slide, 0) * whole, 2 * to.x - edge.x * spot.whole))
   prove min(edge.x, 0) * whole < 2 * to.x - slid < max(edge.x, 0) * whole
   doubled = Spot { along: 2 * spot.along, up: 2 * spot.up, whole }
-  bump_from(
+  contact_from(
     doubled,
     curtain,
     obstacle,
@@ -162,7 +169,7 @@ proof fn straight_bump(
   )
 }
 
-proof fn angled_bump(
+proof fn angled_contact(
   spot: Spot,
   curtain: Curtain,
   obstacle: Panel,
@@ -173,7 +180,7 @@ proof fn angled_bump(
 ) {
   require are_bands_of(curtain, obstacle, slide, depth, height, width)
   require are_all_at(spot, depth, height, width), curtain.corner.y != curtain.opposite.y
-  claim rule.bumps(curtain, obstacle, slide)
+  claim rule.runs_into(curtain, obstacle, slide)
 
   (edge, to) = (curtain.corner.to(curtain.opposite), way(spot, curtain, obstacle))
   prove min(edge.z, 0) * spot.whole < to.z < max(edge.z, 0) * spot.whole
@@ -181,14 +188,14 @@ proof fn angled_bump(
   aside = edge.y * to.x - edge.x * to.y
   prove measure(width, spot) == aside
   if edge.y > 0 {
-    bump_from(spot, curtain, obstacle, slide, edge.y, aside, to.y)
+    contact_from(spot, curtain, obstacle, slide, edge.y, aside, to.y)
   } else {
-    bump_from(spot, curtain, obstacle, slide, -edge.y, -aside, -to.y)
+    contact_from(spot, curtain, obstacle, slide, -edge.y, -aside, -to.y)
   }
 }
 
 // `slid` and `across` are fractions over `scale * spot.whole`.
-proof fn bump_from(
+proof fn contact_from(
   spot: Spot,
   curtain: Curtain,
   obstacle: Panel,
@@ -206,10 +213,10 @@ proof fn bump_from(
   require scale * to.x == across * edge.x + slid, scale * to.y == across * edge.y
   require min(edge.z, 0) * spot.whole < to.z < max(edge.z, 0) * spot.whole
 
-  claim rule.bumps(curtain, obstacle, slide)
+  claim rule.runs_into(curtain, obstacle, slide)
 
   (tall, high) = if edge.z > 0 { (Int(edge.z), to.z) } else { (-edge.z, -to.z) }
-  bump = Bump {
+  contact = Contact {
     whole: tall * scale * spot.whole,
     slid: tall * slid,
     across: tall * across,
@@ -218,7 +225,7 @@ proof fn bump_from(
     up: tall * scale * spot.up,
   }
 
-  prove is_bump(bump, curtain.panel(), obstacle, slide)
+  prove is_contact(contact, curtain.panel(), obstacle, slide)
   area_takes_width_and_height(curtain)
 }
 
@@ -229,49 +236,69 @@ spec fn is_post(post: Panel) -> Bool {
 
 proof fn post_stands_in(curtain: Curtain, post: Panel, slide: Int) {
   require is_post(post)
-  claim rule.bumps(curtain, post, slide) == rule.sweeps(curtain, post.corner, slide)
+  claim rule.runs_into(curtain, post, slide) == rule.runs_into_target(curtain, post.corner, slide)
 
-  prove every bump: Bump {
-    if curtain.panel().has_area() and is_bump(bump, curtain.panel(), post, slide) {
-      rule.sweeps(curtain, post.corner, slide)
+  prove every contact: Contact {
+    if curtain.panel().has_area() and is_contact(contact, curtain.panel(), post, slide) {
+      rule.runs_into_target(curtain, post.corner, slide)
     }
   } by {
-    bump_is_a_pass(bump, curtain, post, slide)
+    post_contact_is_target_contact(contact, curtain, post, slide)
   }
 
   (one, other) = (curtain.corner.z, curtain.opposite.z)
-  prove every pass: Pass {
+  prove every target_contact: TargetContact {
     if curtain.panel().has_area()
         and min(one, other) <= post.corner.z < max(one, other)
-        and is_pass(pass, curtain, post.corner, slide) {
-      rule.bumps(curtain, post, slide)
+        and is_target_contact(target_contact, curtain, post.corner, slide) {
+      rule.runs_into(curtain, post, slide)
     }
   } by {
     halfway_up = Spot { along: 0, up: 1, whole: 2 }
-    bump_from(halfway_up, curtain, post, slide, pass.whole, 2 * pass.slid, 2 * pass.across)
+    contact_from(
+      halfway_up,
+      curtain,
+      post,
+      slide,
+      target_contact.whole,
+      2 * target_contact.slid,
+      2 * target_contact.across,
+    )
   }
 }
 
-proof fn bump_is_a_pass(bump: Bump, curtain: Curtain, post: Panel, slide: Int) {
-  require is_post(post), curtain.panel().has_area(), is_bump(bump, curtain.panel(), post, slide)
-  claim rule.sweeps(curtain, post.corner, slide)
+proof fn post_contact_is_target_contact(
+  contact: Contact,
+  curtain: Curtain,
+  post: Panel,
+  slide: Int,
+) {
+  require is_post(post),
+    curtain.panel().has_area(),
+    is_contact(contact, curtain.panel(), post, slide)
+  claim rule.runs_into_target(curtain, post.corner, slide)
 
   area_takes_width_and_height(curtain)
   (edge, to) = (curtain.corner.to(curtain.opposite), curtain.corner.to(post.corner))
-  share_is_between(bump.high, bump.whole, edge.z)
-  prove to.z * bump.whole <= bump.high * edge.z <= (to.z + 1) * bump.whole
+  share_is_between(contact.high, contact.whole, edge.z)
+  prove to.z * contact.whole <= contact.high * edge.z <= (to.z + 1) * contact.whole
   prove min(edge.z, 0) <= to.z < max(edge.z, 0)
-  pass = Pass { whole: bump.whole, slid: bump.slid, across: bump.across }
-  prove is_pass(pass, curtain, post.corner, slide)
+  target_contact = TargetContact {
+    whole: contact.whole,
+    slid: contact.slid,
+    across: contact.across,
+  }
+
+  prove is_target_contact(target_contact, curtain, post.corner, slide)
 }
 
-proof fn longer_way_bumps_too(curtain: Curtain, obstacle: Panel, near: Int, far: Int) {
+proof fn longer_way_runs_into_too(curtain: Curtain, obstacle: Panel, near: Int, far: Int) {
   require 0 <= near <= far or far <= near <= 0
-  claim if rule.bumps(curtain, obstacle, near) { rule.bumps(curtain, obstacle, far) }
+  claim if rule.runs_into(curtain, obstacle, near) { rule.runs_into(curtain, obstacle, far) }
 
-  prove every bump: Bump {
-    if is_bump(bump, curtain.panel(), obstacle, near) {
-      is_bump(bump, curtain.panel(), obstacle, far)
+  prove every contact: Contact {
+    if is_contact(contact, curtain.panel(), obstacle, near) {
+      is_contact(contact, curtain.panel(), obstacle, far)
     }
   }
 }
@@ -280,7 +307,7 @@ proof fn direction_decides(curtain: Curtain, panel: Panel, slide: Int) {
   spec middle =
     panel.across(panel.corner.to(curtain.corner)) + panel.across(panel.corner.to(curtain.opposite))
   spec rightward = panel.across(Offset { x: 1, y: 0, z: 0 })
-  claim rule.gets_nearer(curtain, panel, slide)
+  claim rule.heads_for(curtain, panel, slide)
     == (middle.sign() * rightward.sign() * slide.sign() < 0)
 
   change = 2 * slide * rightward
@@ -313,7 +340,7 @@ proof fn shorter_way_gets_past_too(curtain: Curtain, obstacle: Panel, near: Int,
   require 0 <= near <= far or far <= near <= 0
   claim if rule.gets_past(curtain, obstacle, far) { rule.gets_past(curtain, obstacle, near) }
 
-  longer_way_bumps_too(curtain, obstacle, near, far)
+  longer_way_runs_into_too(curtain, obstacle, near, far)
   direction_decides(curtain, obstacle, near)
   direction_decides(curtain, obstacle, far)
 }
