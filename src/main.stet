@@ -4,12 +4,13 @@
 // seat then loses.
 import cli
 import cores
-import file_changes
 import io
 import system
 import ./assessment { Assessment, assess, plain_assess }
 import ./ballet { Ballet }
+import ./failure { Failure }
 import ./geometry { max_millimeters }
+import ./map_file
 import ./meters { Meters }
 import ./reader { BadRow, BadScene, Reader }
 import ./report
@@ -27,9 +28,7 @@ claim before present(_, _, _) {
 }
 
 // Rule 9: no file is changed but the map's, and that one is looked at first.
-claim never uses files except [files.read, save_map]
-
-const svg_tag = "<svg"
+claim never uses files except [files.read, map_file.save]
 
 type Files = List<cli.File> where it.size > 0
 type StepMeters = Meters where 0 < it.units <= max_millimeters, "must be from 0.001 to 500"
@@ -49,9 +48,6 @@ Options is cli.Cli {
   files as "FILE", map as "--map FILE", act as "--act NAME", step as "--step METERS"
 }
 
-// The ways that a run can fail. Each one holds the message for the user.
-type Failure = bad_input(Text) | bad_option(Text) | read_failed(Text) | write_failed(Text)
-
 fn read_ballet(files: [cli.File]) -> Ballet {
   claim if succeeds {
     not has_doubt(result.whole) and every act in result.acts { not has_doubt(act) }
@@ -70,55 +66,10 @@ fn find_act(ballet: Ballet, name: Str) -> Size {
   ballet.names.find(name) else fail Failure.bad_option("the files have no act named \"{name}\"")
 }
 
-fn refuse_overwriting(map: cli.File, inputs: [cli.File]) {
-  for input in inputs {
-    is_input = io.is_same_file(map.path(), input.path()) catch e {
-      fail Failure.write_failed("{e}")
-    }
-
-    if is_input { fail Failure.bad_option("the map would overwrite {input}") }
-  }
-
-  refuse_unless_replaceable(map)
-}
-
-// An ordinary file has to be empty or begin as a map does. Opening anything else could disturb it.
-fn refuse_unless_replaceable(map: cli.File) {
-  found = io.stat(map.path()) catch e { fail Failure.write_failed("{e}") }
-  if not (found is some(file) and file.kind == :file and file.size > 0) { return }
-
-  start = io.open(map.path()).read_exact(0, svg_tag.size) catch e {
-    fail Failure.read_failed("{e}")
-  }
-
-  if start != svg_tag.bytes {
-    fail Failure.bad_option("the map would overwrite {map}, which doesn't begin with {svg_tag}")
-  }
-}
-
 fn summary(ballet: Ballet, found: Assessment) -> Text {
   before = found.before else return report.counts(ballet.names, [("As hung", found.evening.tally)])
   report.counts(ballet.names, [("As hung", before), ("Adjusted", found.evening.tally)])
     + report.moves(ballet.whole.curtains, found.curtains)
-}
-
-fn save_map(drawing: Drawing, map: cli.File) {
-  claim before file_changes.save_by_writer(_, _, _) { refuse_unless_replaceable(map) returned _ }
-  claim before io.save(_, _, _) { refuse_unless_replaceable(map) returned _ }
-
-  // The search may have taken long enough for someone to save a file there.
-  refuse_unless_replaceable(map)
-
-  path = map.path()
-  file_changes.save_by_writer(
-    path,
-    (edit file) => drawing.write(page => file.add(page)),
-  ) catch io.Error { reason: :invalid, .. } {
-    // A device, such as /dev/null, can only be given the whole map at once.
-    var whole = List<u8>()
-    drawing.write(page => whole.extend(page))
-    io.save(path, whole)
-  }
 }
 
 // Returns true if starting the other cores would take longer than the work that they'd save.
@@ -130,7 +81,7 @@ fn is_small(ballet: Ballet) -> Bool {
 fn run(options: Options) {
   ballet = read_ballet(options.files)
   only = options.act.map(name => find_act(ballet, name))
-  if options.map is some(map) { refuse_overwriting(map, options.files) }
+  if options.map is some(map) { map_file.check(map, options.files) }
 
   if is_small(ballet) { cores.at_most(1) }
 
@@ -151,9 +102,7 @@ fn present(ballet: Ballet, found: Assessment, map: cli.File?) {
 
   notes = report.explain(ballet, found.evening)
   if map is some(file) {
-    save_map(Drawing(ballet, found.curtains, found.evening, notes), file) catch io.Error(e) {
-      fail Failure.write_failed("{e}")
-    }
+    map_file.save(Drawing(ballet, found.curtains, found.evening, notes), file)
   }
 
   // `add` can't be called while another core fills a page, but Stdout.write can.
