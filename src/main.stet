@@ -66,12 +66,6 @@ fn find_act(ballet: Ballet, name: Str) -> Size {
   ballet.names.find(name) else fail Failure.bad_option("the files have no act named \"{name}\"")
 }
 
-fn summary(ballet: Ballet, found: Assessment) -> Text {
-  before = found.before else return report.counts(ballet.names, [("As hung", found.evening.tally)])
-  report.counts(ballet.names, [("As hung", before), ("Adjusted", found.evening.tally)])
-    + report.moves(ballet.whole.curtains, found.curtains)
-}
-
 // Returns true if starting the other cores would take longer than the work that they'd save.
 fn is_small(ballet: Ballet) -> Bool {
   lines = ballet.acts.sum(act => act.seats.size * (act.points.size + act.lamps.size))
@@ -106,7 +100,7 @@ fn present(ballet: Ballet, found: Assessment, map: cli.File?) {
   }
 
   // `add` can't be called while another core fills a page, but Stdout.write can.
-  top = summary(ballet, found)
+  top = report.summary(ballet, found)
   io.with_stdout(_ => report.write(top, ballet, notes, page => Stdout.write(page))) catch e {
     fail Failure.write_failed("the output is incomplete: {e.text()}")
   }

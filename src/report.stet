@@ -3,6 +3,7 @@ import io
 import parallel
 import unicode
 import ./ascending { Ascending }
+import ./assessment { Assessment }
 import ./ballet { Ballet }
 import ./evening { Evening, Tally }
 import ./meters
@@ -26,11 +27,18 @@ fn section_names(scene: Scene, seats: [Size]) -> Text {
   text
 }
 
+// Returns the top of the report: the counts, and the curtains' moves if there was a search.
+pub fn summary(ballet: Ballet, found: Assessment) -> Text {
+  before = found.before else return counts(ballet.names, [("As hung", found.evening.tally)])
+  counts(ballet.names, [("As hung", before), ("Adjusted", found.evening.tally)])
+    + moves(ballet.whole.curtains, found.curtains)
+}
+
 pub const acts_title = "Clear in each act"
 
 // Returns a table of the evening's seat counts, with a column for each titled tally. If the acts
 // have names, a table of their clear seats follows it.
-pub fn counts(act_names: [Text], columns: [(Str, Tally)]) -> Text {
+fn counts(act_names: [Text], columns: [(Str, Tally)]) -> Text {
   labels: List<Text> = Verdict.all.map(verdict => copy verdict.label)
   seats = tabulate("Seats", labels, columns, (tally, row) => tally.evening.of(Verdict.all[row]))
   if act_names.is_empty() { return seats }
@@ -72,7 +80,7 @@ pub fn instruction(as_hung: Curtain, suggested: Curtain) -> Text {
   "{suggested.name}: slide {meters.show(slide.abs())} m {direction}, to hang from x = {left} to {right}"
 }
 
-pub fn moves(as_hung: [Curtain], suggested: [Curtain]) -> Text {
+fn moves(as_hung: [Curtain], suggested: [Curtain]) -> Text {
   var text = "\nCurtains, as the audience sees them:\n"
   for at, curtain in suggested { text.add("   {instruction(as_hung[at], curtain)}\n") }
   text
@@ -207,9 +215,9 @@ pub fn Wording.add_reasons(self, edit page: Page, reasons: [Reason], lead: Str) 
   }
 }
 
-// Writes the summary, and then a numbered note for each restricted view.
+// Writes `top`, and then a numbered note for each restricted view.
 pub fn write(
-  summary: Str,
+  top: Str,
   ballet: Ballet,
   notes: [Explanation],
   out: nonblocking fn([u8]) fails io.Error,
@@ -219,7 +227,7 @@ pub fn write(
     notes.size + 1,
     guess_size: note => 50 + wording.guess_size(notes, note),
     render: (note, edit page) => {
-      explanation = notes.get(note - 1) else return page.add(summary)
+      explanation = notes.get(note - 1) else return page.add(top)
       page.add("\n")
       page.add_int(note)
       page.add(". ")
