@@ -11,6 +11,10 @@ import ./sights { Sights }
 import ./survey as fast
 import ./views { Stage, keeps_dancing, plain_survey }
 
+// What to do with the curtains: leave them where they hang, or search at this step, and then even
+// up the pairs if `is_even`.
+pub type Request = keep_curtains | adjust_curtains(step: Step, is_even: Bool)
+
 pub data Assessment {
   curtains: List<Curtain>,
   evening: Evening,       // with the curtains there
@@ -58,20 +62,19 @@ pub fn Assessment.only(self, ballet: Ballet, act: Size) -> (Ballet, Assessment) 
   (alone, Assessment { curtains: @curtains, evening, before })
 }
 
-// Adjusts the curtains by this step, and then evens up the pairs if `is_even`. With no step, it
-// leaves them where they hang.
-pub fn assess(ballet: Ballet, step: Step?, is_even: Bool) -> Assessment {
+// Places the curtains as requested, and surveys the seats with them there.
+pub fn assess(ballet: Ballet, request: Request) -> Assessment {
   claim result.is_of(ballet), result.is_safe_for(ballet)
-  claim (result.before is none) == (step is none or ballet.whole.curtains.is_empty())
+  claim (result.before is none) == (request is :keep_curtains or ballet.whole.curtains.is_empty())
 
   // Beyond that, the two number their notes alike, and put each note's losses in the same order.
   tested claim same as plain_assess
 
   as_hung = ballet.whole.curtains[..]
   acts = sights_of(ballet)
-  if step is some(gap) and not as_hung.is_empty() {
+  if request is :adjust_curtains(step, is_even) and not as_hung.is_empty() {
     before = tally_as_hung(ballet, acts)
-    curtains = suggest(ballet, acts, gap, is_even)
+    curtains = suggest(ballet, acts, step, is_even)
     return Assessment { evening: evening_of(ballet, acts, curtains), curtains, before }
   }
 
@@ -104,13 +107,13 @@ fn evening_of(ballet: Ballet, acts: [Sights], curtains: [Curtain]) -> Evening {
 }
 
 // Surveys the seats one line at a time. The search is the same.
-pub fn plain_assess(ballet: Ballet, step: Step?, is_even: Bool) -> Assessment {
+pub fn plain_assess(ballet: Ballet, request: Request) -> Assessment {
   claim result.is_of(ballet), result.is_safe_for(ballet)
-  claim (result.before is none) == (step is none or ballet.whole.curtains.is_empty())
+  claim (result.before is none) == (request is :keep_curtains or ballet.whole.curtains.is_empty())
 
   as_hung = plain_evening_of(ballet, ballet.whole.curtains)
-  if step is some(gap) and not ballet.whole.curtains.is_empty() {
-    curtains = suggest(ballet, sights_of(ballet), gap, is_even)
+  if request is :adjust_curtains(step, is_even) and not ballet.whole.curtains.is_empty() {
+    curtains = suggest(ballet, sights_of(ballet), step, is_even)
     return Assessment {
       evening: plain_evening_of(ballet, curtains),
       curtains,
@@ -140,16 +143,14 @@ fn plain_survey_of(scene: Scene) -> Survey {
 }
 
 // Rule 5 of NOTES.md: both versions give the same counts, before and after the curtains are moved.
-pub proof fn counts_equal_the_plain_ones(ballet: Ballet, step: Step?, is_even: Bool) {
-  claim if assess(ballet, step, is_even) returns found
-      and plain_assess(ballet, step, is_even) returns plain {
+pub proof fn counts_equal_the_plain_ones(ballet: Ballet, request: Request) {
+  claim if assess(ballet, request) returns found and plain_assess(ballet, request) returns plain {
     found.curtains == plain.curtains
       and found.before == plain.before
       and found.evening.tally == plain.evening.tally
   }
 
-  if assess(ballet, step, is_even) returns found
-      and plain_assess(ballet, step, is_even) returns plain {
+  if assess(ballet, request) returns found and plain_assess(ballet, request) returns plain {
     unfold assess
     unfold plain_assess
     true_tallies_are_equal(found.evening.tally, plain.evening.tally, ballet, found.curtains)

@@ -32,7 +32,7 @@ fn scattered_scene(grid: Grid, seat_count: Int, seed: u64, point_count: Int = 4)
 
 fn expect_plain(scene: Scene) {
   expected = Survey.of(plain_survey(scene))
-  expect assess(Ballet(scene), none, false).evening.acts == [expected]
+  expect assess(Ballet(scene), :keep_curtains).evening.acts == [expected]
   expect fast.verdicts(Sights(scene), scene.curtains) == expected.verdicts()
 }
 
@@ -43,7 +43,8 @@ test "the counts before a search, and the survey after it, equal the plain ones"
   var rng = random.new(seed)
   (scene, step) = (scattered_scene(grid, 9, seed), grid.step(edit rng))
   ballet = each(Ballet(scene), in_acts(scene, seed))
-  expect assess(ballet, step, false) == plain_assess(ballet, step, false)
+  request: Request = :adjust_curtains(step, is_even: false)
+  expect assess(ballet, request) == plain_assess(ballet, request)
 }
 
 test "the survey equals the plain one, where lines graze edges" (

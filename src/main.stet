@@ -6,7 +6,7 @@ import cli
 import cores
 import io
 import system
-import ./assessment { Assessment, assess, plain_assess }
+import ./assessment { Assessment, Request, assess, plain_assess }
 import ./ballet { Ballet }
 import ./failure { Failure }
 import ./geometry { max_millimeters }
@@ -14,7 +14,6 @@ import ./map_file
 import ./meters { Meters }
 import ./reader { BadRow, BadScene, Reader }
 import ./report
-import ./scene { Step }
 import ./seat_map { Drawing }
 import ./sides { has_doubt }
 
@@ -79,12 +78,13 @@ fn run(options: Options) {
 
   if is_small(ballet) { cores.at_most(1) }
 
-  step: Step? = if options.keep_curtains { none } else { options.step.units }
-  found = if options.plain {
-    plain_assess(ballet, step, options.even)
+  request: Request = if options.keep_curtains {
+    :keep_curtains
   } else {
-    assess(ballet, step, options.even)
+    :adjust_curtains(step: options.step.units, is_even: options.even)
   }
+
+  found = if options.plain { plain_assess(ballet, request) } else { assess(ballet, request) }
 
   act = only else return present(ballet, found, options.map)
   (alone, own) = found.only(ballet, act)
