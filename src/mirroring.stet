@@ -76,13 +76,13 @@ fn ways_in_reach(
   claim every way in result { way.is_sound(as_hung, chosen, obstacles) }
 
   (left, right) = (pair.left, pair.right)
-  left_inward = chosen[left].corner.x - as_hung[left].corner.x
-  right_inward = as_hung[right].corner.x - chosen[right].corner.x
+  left_inward = chosen[left].slide_from(as_hung[left])
+  right_inward = -chosen[right].slide_from(as_hung[right])
   if left_inward == right_inward { return [] }
 
   (outer, inner) = if left_inward < right_inward { (left, right) } else { (right, left) }
   [(inner, outer), (outer, inner)].filter_map(((mover, partner)) => {
-    slide = as_hung[partner].corner.x - chosen[partner].corner.x
+    slide = -chosen[partner].slide_from(as_hung[partner])
     Way { mover, partner, place: try slid_in_reach(as_hung[mover], slide, obstacles) }
   })
 }

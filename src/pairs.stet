@@ -55,7 +55,7 @@ pub fn pairs_in(curtains: [Curtain]) -> List<Pair> {
 fn is_left_of_pair(left: Curtain, right: Curtain) -> Bool {
   claim result == are_left_and_right(left, right)
 
-  max(left.corner.x, left.opposite.x) <= 0
+  left.right_edge() <= 0
     and has_corner(right, mirrored(left.corner))
     and has_corner(right, mirrored(left.opposite))
     and has_corner(left, mirrored(right.corner))

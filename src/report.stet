@@ -69,9 +69,9 @@ fn tabulate(
 
 // Tells the crew what to do with one curtain. Left and right are the audience's.
 pub fn instruction(as_hung: Curtain, suggested: Curtain) -> Text {
-  left = meters.show(min(suggested.corner.x, suggested.opposite.x))
-  right = meters.show(max(suggested.corner.x, suggested.opposite.x))
-  slide = suggested.corner.x - as_hung.corner.x
+  left = meters.show(suggested.left_edge())
+  right = meters.show(suggested.right_edge())
+  slide = suggested.slide_from(as_hung)
   if slide == 0 {
     return "{suggested.name}: leave it, from x = {left} to {right}"
   }

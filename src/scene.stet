@@ -31,6 +31,8 @@ pub data Fixture { name: Text, panel: Panel, heading: Heading = [] }
 // The x of each end of a track, which runs straight across the stage.
 pub data Track { left: Millimeters, right: Millimeters }
 
+fn Track.has(self, x: Int) -> Bool { @left <= x <= @right }
+
 // An upright panel, given by two opposite corners, that slides along a track.
 pub type Curtain {
   pub readonly name: Text,
@@ -45,14 +47,18 @@ pub Curtain is Equal
 
 // Returns none if an edge would be off the track.
 pub fn Curtain.hang(name: Str, corner: Place, opposite: Place, track: Track) -> Curtain? {
-  if min(corner.x, opposite.x) < track.left or max(corner.x, opposite.x) > track.right {
-    return none
-  }
-
+  if not (track.has(corner.x) and track.has(opposite.x)) { return none }
   Curtain { name, corner, opposite, track }
 }
 
 pub fn Curtain.panel(self) -> Panel { Panel.upright(@corner, @opposite) }
+
+pub fn Curtain.left_edge(self) -> Millimeters { min(@corner.x, @opposite.x) }
+
+pub fn Curtain.right_edge(self) -> Millimeters { max(@corner.x, @opposite.x) }
+
+// Returns how far it has slid to the right, from where the same curtain hung.
+pub fn Curtain.slide_from(self, as_hung: Curtain) -> Int { @corner.x - as_hung.corner.x }
 
 // Says that only the curtain's place along its track has changed.
 pub spec fn is_slid(curtain: Curtain, original: Curtain) -> Bool {
@@ -73,11 +79,7 @@ pub type Room = Int where 0 <= it <= 2 * max_millimeters
 
 // Returns the stops on the whole track, whatever is in the way.
 pub fn Curtain.stops(self, step: Step) -> Stops {
-  Stops {
-    room_left: min(@corner.x, @opposite.x) - @track.left,
-    room_right: @track.right - max(@corner.x, @opposite.x),
-    step,
-  }
+  Stops { room_left: @left_edge() - @track.left, room_right: @track.right - @right_edge(), step }
 }
 
 pub fn Stops.are_on_track(self, curtain: Curtain) -> Bool {
@@ -129,8 +131,7 @@ pub fn Curtain.at_stop(self, stops: Stops, stop: Size) -> Curtain {
 }
 
 pub fn Curtain.slid(self, by: Int) -> Curtain {
-  proved require @track.left <= min(@corner.x, @opposite.x) + by
-  proved require max(@corner.x, @opposite.x) + by <= @track.right
+  proved require @track.left <= @left_edge() + by and @right_edge() + by <= @track.right
 
   Curtain {
     ..self,

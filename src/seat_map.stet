@@ -243,7 +243,7 @@ fn is_standing(panel: Panel) -> Bool {
   up = panel.corner.to(panel.up)
   lowest = panel.corner.z + min(along.z, 0) + min(up.z, 0)
   highest = panel.corner.z + max(along.z, 0) + max(up.z, 0)
-  along.x * up.y == along.y * up.x and lowest < head_height and highest > 0
+  panel.is_upright() and lowest < head_height and highest > 0
 }
 
 fn Plan.add_panel(edit self, panel: Panel, kind: Str, title: Str) {
