@@ -7,7 +7,7 @@ import ./cloud { Block, Cloud, each_bit, lanes }
 import ./geometry { Place }
 import ./scene { Curtain, Stops }
 import ./shadows { Scenery }
-import ./sights { Gaze, Sights }
+import ./sights { Gaze, Sights, see_all_evening }
 import ./slides { Fan, Rail, Reach, Span, Spans }
 
 // Some of a curtain's stops, as spans from left to right.
@@ -78,12 +78,7 @@ pub fn Opening.promise(self, acts: [Sights]) -> Promise {
     harmless_stops(acts, in_the_way, @rails)
   }
 
-  var see_all_dancing = copy acts[0].house.full
-  for sights in acts {
-    for block, seats in sights.see_all_dancing(in_the_way) { see_all_dancing[block] &= seats }
-  }
-
-  Promise { freedoms, see_all_dancing }
+  Promise { freedoms, see_all_dancing: see_all_evening(acts, in_the_way) }
 }
 
 fn Opening.scenery(self, acts: [Sights], stuck: [Stuck]) -> Scenery {

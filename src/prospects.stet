@@ -2,15 +2,14 @@
 // each can be put together, so moving one pair doesn't mean looking past all the others again.
 import ./scene { Curtain }
 import ./shadows { Scenery }
-import ./sights { Sights }
+import ./sights { Sights, see_all_evening }
 
 // Each of these is a set of seats. `seats_by_lamp` has a lamp once for each act that it's in.
 pub type Prospect { see_all_dancing: List<u64>, seats_by_lamp: List<List<u64>> }
 
 pub fn Prospect.past(acts: [Sights], curtains: [Curtain]) -> Prospect {
   scenery = Scenery.of(curtains)
-  var see_all_dancing = copy acts[0].house.full
-  for sights in acts { keep(edit see_all_dancing, sights.see_all_dancing(scenery)) }
+  see_all_dancing = see_all_evening(acts, scenery)
   Prospect { see_all_dancing, seats_by_lamp: acts.flat_map(sights => sights.lamps_past(scenery)) }
 }
 

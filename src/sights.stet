@@ -228,6 +228,16 @@ pub fn Sights.see_all_dancing(self, curtains: Scenery) -> List<u64> {
   parallel.filled_by(@house.blocks.size, block => @see_all_in(block, curtains))
 }
 
+// Returns the set of the seats that see every point of every act past these curtains.
+pub fn see_all_evening(acts: [Sights], curtains: Scenery) -> List<u64> {
+  var seats = copy acts[0].house.full
+  for sights in acts {
+    for block, in_act in sights.see_all_dancing(curtains) { seats[block] &= in_act }
+  }
+
+  seats
+}
+
 pub spec fn Sights.is_seeing_all(self, mask: u64, block: Int, curtains: [Panel]) -> Bool {
   every lane in 0..block_size {
     has_bit(mask, lane)
