@@ -1,15 +1,14 @@
 // Everything that's worked out about a ballet in one theater, ready to be put into words.
 import ./ballet { Ballet }
-import ./curtains { are_sights_of, suggest }
+import ./curtains { are_safe_for, are_sights_of, suggest }
 import ./evening {
   Evening, Tally, evening_is_true, one_act_is_the_evening, tally_is_true, true_tallies_are_equal,
 }
-import ./obstacle_rule { is_way_clear }
 import ./restrictions { Survey, grouping_is_true }
-import ./scene { Curtain, Scene, Step, is_slid }
+import ./scene { Curtain, Scene, Step }
 import ./sights { Sights }
 import ./survey as fast
-import ./views { Stage, keeps_dancing, plain_survey }
+import ./views { Stage, plain_survey }
 
 // What to do with the curtains: leave them where they hang, or search at this step, and then even
 // up the pairs if `is_even`.
@@ -31,23 +30,6 @@ pub spec fn Assessment.is_of(self, ballet: Ballet) -> Bool {
     }
 }
 
-// Says that each curtain has only slid along its track, with nothing of any act in its way, and
-// that no seat has lost a point by it in any act.
-pub spec fn Assessment.is_safe_for(self, ballet: Ballet) -> Bool {
-  whole = ballet.whole
-  @curtains.size == whole.curtains.size
-    and (every at, curtain in @curtains {
-      track = whole.curtains[at].track
-      is_slid(curtain, whole.curtains[at])
-        and track.left <= curtain.corner.x <= track.right
-        and track.left <= curtain.opposite.x <= track.right
-        and is_way_clear(whole, whole.curtains[at], curtain.corner.x - whole.curtains[at].corner.x)
-    })
-    and every act in ballet.acts {
-      keeps_dancing(act.seats, Stage.of(act, act.curtains), Stage.of(act, @curtains))
-    }
-}
-
 // Returns one act as a ballet of its own, and its part of this, with the evening's curtains.
 pub fn Assessment.only(self, ballet: Ballet, act: Size) -> (Ballet, Assessment) {
   proved require @is_of(ballet), act < ballet.acts.size
@@ -64,7 +46,7 @@ pub fn Assessment.only(self, ballet: Ballet, act: Size) -> (Ballet, Assessment) 
 
 // Places the curtains as requested, and surveys the seats with them there.
 pub fn assess(ballet: Ballet, request: Request) -> Assessment {
-  claim result.is_of(ballet), result.is_safe_for(ballet)
+  claim result.is_of(ballet), are_safe_for(result.curtains, ballet)
   claim (result.before is none) == (request is :keep_curtains or ballet.whole.curtains.is_empty())
 
   // Beyond that, the two number their notes alike, and put each note's losses in the same order.
@@ -108,7 +90,7 @@ fn evening_of(ballet: Ballet, acts: [Sights], curtains: [Curtain]) -> Evening {
 
 // Surveys the seats one line at a time. The search is the same.
 pub fn plain_assess(ballet: Ballet, request: Request) -> Assessment {
-  claim result.is_of(ballet), result.is_safe_for(ballet)
+  claim result.is_of(ballet), are_safe_for(result.curtains, ballet)
   claim (result.before is none) == (request is :keep_curtains or ballet.whole.curtains.is_empty())
 
   as_hung = plain_evening_of(ballet, ballet.whole.curtains)

@@ -21,25 +21,28 @@ pub spec fn are_sights_of(acts: [Sights], ballet: Ballet) -> Bool {
   acts.size == ballet.acts.size and every at, sights in acts { sights.scene == ballet.acts[at] }
 }
 
+// Says that each curtain has only slid along its track, with nothing of any act in its way, and
+// that no seat has lost a point by it in any act.
+pub spec fn are_safe_for(curtains: [Curtain], ballet: Ballet) -> Bool {
+  whole = ballet.whole
+  curtains.size == whole.curtains.size
+    and (every at, curtain in curtains {
+      track = whole.curtains[at].track
+      is_slid(curtain, whole.curtains[at])
+        and track.left <= curtain.corner.x <= track.right
+        and track.left <= curtain.opposite.x <= track.right
+        and is_way_clear(whole, whole.curtains[at], curtain.corner.x - whole.curtains[at].corner.x)
+    })
+    and every act in ballet.acts {
+      keeps_dancing(act.seats, Stage.of(act, act.curtains), Stage.of(act, curtains))
+    }
+}
+
 // Returns the ballet's curtains, in the same order, at their suggested positions. If `is_even`, the
 // pairs are then evened up.
 pub fn suggest(ballet: Ballet, acts: [Sights], step: Step, is_even: Bool = false) -> List<Curtain> {
-  spec whole = ballet.whole
-
   proved require are_sights_of(acts, ballet)
-
-  claim result.size == whole.curtains.size
-  claim every at, curtain in result {
-    track = whole.curtains[at].track
-    is_slid(curtain, whole.curtains[at])
-      and track.left <= curtain.corner.x <= track.right
-      and track.left <= curtain.opposite.x <= track.right
-      and is_way_clear(whole, whole.curtains[at], curtain.corner.x - whole.curtains[at].corner.x)
-  }
-
-  claim every act in ballet.acts {
-    keeps_dancing(act.seats, Stage.of(act, act.curtains), Stage.of(act, result))
-  }
+  claim are_safe_for(result, ballet)
 
   as_hung = ballet.whole.curtains[..]
   obstacles = obstacles_in(ballet.whole)

@@ -101,21 +101,6 @@ pub spec fn View.is_from(self, eye: Place, stage: Stage) -> Bool {
 }
 
 fn plain_view(eye: Place, points: [Target], lamps: [Target], panels: [Panel]) -> View {
-  claim (result.verdict() == :clear)
-    == ((every point in points { is_visible(panels, eye, point.place) })
-      and (every lamp in lamps { not is_visible(panels, eye, lamp.place) }))
-
-  // The panel that's named really crosses the line, and the lamp that's named is really in sight.
-  claim every blocked in result.blocked {
-    blocked.point < points.size
-      and blocked.panel < panels.size
-      and panels[blocked.panel].crosses(eye, points[blocked.point].place)
-  }
-
-  claim every lamp in result.lamps_seen {
-    lamp < lamps.size and is_visible(panels, eye, lamps[lamp].place)
-  }
-
   spec stage = Stage { points, lamps, panels }
   claim result.is_from(eye, stage)
 
