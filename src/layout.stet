@@ -7,14 +7,14 @@ import ./scene { Seat }
 const millimeters_per_pixel = 25
 pub const pixels_per_meter = 1000 / millimeters_per_pixel
 
-pub data Spot { x: Int, y: Int }
+pub data Pixel { x: Int, y: Int }
 pub data Frame { left: Int, top: Int, right: Int, bottom: Int }
 
-pub fn spot(place: Place) -> Spot {
-  Spot { x: place.x / millimeters_per_pixel, y: -place.y / millimeters_per_pixel }
+pub fn pixel_of(place: Place) -> Pixel {
+  Pixel { x: place.x / millimeters_per_pixel, y: -place.y / millimeters_per_pixel }
 }
 
-pub fn Spot.padded(self, by: Int) -> Frame {
+pub fn Pixel.padded(self, by: Int) -> Frame {
   Frame { left: @x - by, top: @y - by, right: @x + by, bottom: @y + by }
 }
 
@@ -80,7 +80,7 @@ fn drop_clear(start: Frame, edit taken: List<Frame>) -> Frame {
 fn take_tier(seats: [Seat], edit rest: List<Size>) -> List<Size> {
   var tier = List<Size>(), taken = Taken(frame_around(seats, rest))
   for at in replace(edit rest, []) {
-    middle = spot(seats[at].eye).padded(seat_radius / 2 + 1)
+    middle = pixel_of(seats[at].eye).padded(seat_radius / 2 + 1)
     if taken.overlaps(middle) {
       rest.push(at)
     } else {
@@ -93,19 +93,19 @@ fn take_tier(seats: [Seat], edit rest: List<Size>) -> List<Size> {
 }
 
 fn frame_around(seats: [Seat], chosen: [Size]) -> Frame {
-  var frame = spot(seats[chosen[0]].eye).padded(26)
-  for at in chosen { frame = frame.joined(spot(seats[at].eye).padded(26)) }
+  var frame = pixel_of(seats[chosen[0]].eye).padded(26)
+  for at in chosen { frame = frame.joined(pixel_of(seats[at].eye).padded(26)) }
   frame
 }
 
 // Returns where each seat is drawn, once its tier has been moved.
-pub fn seat_spots(seats: [Seat], placed: [Tier]) -> List<Spot> {
-  var spots = seats.map(seat => spot(seat.eye))
+pub fn seat_pixels(seats: [Seat], placed: [Tier]) -> List<Pixel> {
+  var pixels = seats.map(seat => pixel_of(seat.eye))
   for tier in placed {
-    for at in tier.seats { spots[at].y += tier.drop }
+    for at in tier.seats { pixels[at].y += tier.drop }
   }
 
-  spots
+  pixels
 }
 
 // What's been drawn in one area of the page. Each cell of a grid has a chain of the frames that
@@ -209,7 +209,7 @@ fn Taken.overlaps(self, frame: Frame) -> Bool {
 pub const label_font_size = 11
 
 // Returns a frame that's around every place where `place_label` may put this label.
-pub fn label_room(width: Int, near: Spot) -> Frame {
+pub fn label_room(width: Int, near: Pixel) -> Frame {
   Frame {
     left: near.x - width - 12,
     top: near.y - 38,
@@ -218,8 +218,8 @@ pub fn label_room(width: Int, near: Spot) -> Frame {
   }
 }
 
-// Finds room for a label beside a spot, and adds it to `taken`. Returns none if it's too crowded.
-pub fn place_label(width: Int, near: Spot, edit taken: Taken) -> Frame? {
+// Finds room for a label beside a pixel, and adds it to `taken`. Returns none if it's too crowded.
+pub fn place_label(width: Int, near: Pixel, edit taken: Taken) -> Frame? {
   require taken.area.joined(label_room(width, near)) == taken.area
 
   centered = -width / 2

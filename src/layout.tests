@@ -7,11 +7,11 @@ test "each seat is inside one frame, which has its section's name, and no two fr
   seats =
     places.map(((level, x, y)) => Seat { section: level.name, name: "", eye: Place { x, y, z: 0 } })
   placed = tiers(seats)
-  for at, mark in seat_spots(seats, placed) {
+  for at, mark in seat_pixels(seats, placed) {
     expect placed.count(tier => tier.seats.has(at)) == 1
     tier = placed.first_where(tier => tier.seats.has(at)) else panic("it was counted")
     expect tier.section == seats[at].section and tier.frame.joined(mark.padded(10)) == tier.frame
-    expect mark == Spot { ..spot(seats[at].eye), y: spot(seats[at].eye).y + tier.drop }
+    expect mark == Pixel { ..pixel_of(seats[at].eye), y: pixel_of(seats[at].eye).y + tier.drop }
   }
 
   for at, tier in placed {
@@ -35,7 +35,7 @@ test "a section that covers no other stays in its true place" {
 }
 
 test "labels keep apart, and one that has no room is left out" {
-  (width, near) = (text_width("a label", label_font_size), Spot { x: 0, y: 0 })
+  (width, near) = (text_width("a label", label_font_size), Pixel { x: 0, y: 0 })
   var taken = Taken(label_room(width, near))
   frames = List.filled_by(7, _ => place_label(width, near, edit taken))
   placed = frames.filter_map(frame => frame)

@@ -1,7 +1,7 @@
 // The map's note for each restricted view, wrapped at its spaces. The notes name the same points
 // over and over, so each name is escaped and measured once.
 import ./ballet { Ballet }
-import ./layout { Spot, text_width }
+import ./layout { Pixel, text_width }
 import ./marks { add_badge, escape }
 import ./pages { Page }
 import ./report { Explanation, Wording }
@@ -18,16 +18,17 @@ pub fn word_width(word: Str) -> Int { text_width(word, font_size) + 1 }
 const space_width = word_width(" ")
 
 // How many pixels and bytes some text takes, with the space after it.
-data Extent { width: Int, size: Size }
+data Measure { width: Int, size: Size }
 
-// Adds the words of a text to `escaped`, each with one space after it, and passes on their extents.
-inline fn measure_words(text: Str, edit escaped: Text, found: fn(Extent)) {
+// Adds the words of a text to `escaped`, each with one space after it, and passes on their
+// measures.
+inline fn measure_words(text: Str, edit escaped: Text, found: fn(Measure)) {
   for word in text.split(' ') {
     if word.is_empty() { continue }
     start = escaped.size
     escape(word, safe => escaped.add(safe))
     escaped.push(' ')
-    found(Extent { width: word_width(word) + space_width, size: escaped.size - start })
+    found(Measure { width: word_width(word) + space_width, size: escaped.size - start })
   }
 }
 
@@ -36,13 +37,13 @@ data Parts { first_word: Size, end_word: Size, final_width: Int }
 
 pub type Typesetter {
   wording: Wording,
-  extents: List<Extent>,  // of each phrase
+  measures: List<Measure>,  // of each phrase
   parts: List<Parts>,
-  words: List<Extent>,
+  words: List<Measure>,
 }
 
 pub fn Typesetter.new(ballet: Ballet) -> Typesetter {
-  var extents = List<Extent>(), parts = List<Parts>(), words = List<Extent>()
+  var measures = List<Measure>(), parts = List<Parts>(), words = List<Measure>()
   var whole = "", escaped = ""
   wording = Wording(ballet, (edit phrases, text, ending) => {
     whole.clear()
@@ -51,12 +52,16 @@ pub fn Typesetter.new(ballet: Ballet) -> Typesetter {
     first_word = words.size
     measure_words(whole, edit escaped, word => words.push(word))
     phrases.push(escaped, "")
-    extents.push(Extent { width: words[first_word..].sum(word => word.width), size: escaped.size })
+    measures.push(Measure {
+      width: words[first_word..].sum(word => word.width),
+      size: escaped.size,
+    })
+
     final_width = word_width(text.cut_last(' ').1 else text) + space_width
     parts.push(Parts { first_word, end_word: words.size, final_width })
   })
 
-  Typesetter { wording, extents, parts, words }
+  Typesetter { wording, measures, parts, words }
 }
 
 // A note's text is its heading and then its reasons, with a space or a line feed between each row
@@ -74,19 +79,19 @@ inline fn Row.finish(edit self, edit row_sizes: List<u32>, ending: Str) {
   (@width, @size) = (0, 0)
 }
 
-inline fn Row.add(edit self, text: Extent) {
+inline fn Row.add(edit self, text: Measure) {
   @width += text.width
   @size += text.size
 }
 
 // A word that's wider than a row has one to itself.
-inline fn Row.add_word(edit self, edit row_sizes: List<u32>, word: Extent) {
+inline fn Row.add_word(edit self, edit row_sizes: List<u32>, word: Measure) {
   if @width > 0 and @width + word.width > @room { @finish(edit row_sizes, " ") }
   @add(word)
 }
 
 inline fn Typesetter.add_phrase(self, edit row: Row, edit row_sizes: List<u32>, phrase: Size) {
-  if row.width + @extents[phrase].width <= row.room { return row.add(@extents[phrase]) }
+  if row.width + @measures[phrase].width <= row.room { return row.add(@measures[phrase]) }
   parts = @parts[phrase]
   for word in @words[parts.first_word..parts.end_word] { row.add_word(edit row_sizes, word) }
 }
@@ -107,7 +112,7 @@ pub fn Typesetter.wrap(self, scene: Scene, explanation: Explanation, map_width: 
 
     last = @parts[first + numbers.last]
     for word in @words[last.first_word..last.end_word - 1] { row.add_word(edit row_sizes, word) }
-    row.add_word(edit row_sizes, Extent { ..@words[last.end_word - 1], width: last.final_width })
+    row.add_word(edit row_sizes, Measure { ..@words[last.end_word - 1], width: last.final_width })
     row.finish(edit row_sizes, ", ")
   }
 
@@ -125,7 +130,7 @@ pub fn Typesetter.add_note(
   number: Size,
   top: Int,
 ) {
-  add_badge(edit page, Spot { x: margin + 10, y: top + 9 }, explanation.verdict, number)
+  add_badge(edit page, Pixel { x: margin + 10, y: top + 9 }, explanation.verdict, number)
 
   // The text goes on the page whole, and is taken off again once its rows have been copied.
   start = page.size

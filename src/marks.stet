@@ -1,6 +1,6 @@
 // The small parts that a map has thousands of, written straight to a page.
 import markup
-import ./layout { Spot, seat_radius }
+import ./layout { Pixel, seat_radius }
 import ./pages { Page }
 import ./views { Verdict }
 
@@ -17,7 +17,7 @@ pub inline fn escape(text: Str, use: fn(Str)) {
 pub fn add_escaped(edit page: Page, text: Str) { escape(text, safe => page.add(safe)) }
 
 // Adds a seat's mark, with its note's number unless that's 0.
-pub fn add_badge(edit page: Page, at: Spot, verdict: Verdict, note: Size) {
+pub fn add_badge(edit page: Page, at: Pixel, verdict: Verdict, note: Size) {
   font_size = if note < 100 { 10 } else { 7 }
   page.add("<g class=\"")
   page.add(verdict.name)

@@ -100,23 +100,23 @@ fn Reader.add_row(edit self, cells: [Str]) {
     (:act, _) => @begin_heading(cells[1..])
     (:seat, 6) => {
       if cells[1].is_empty() { fail Mistake { message: "a seat needs a section" } }
-      @reserve(:seat, cells[1], cells[2])
+      @add_unique_name(:seat, cells[1], cells[2])
       @scene.seats.push(Seat { section: cells[1], name: cells[2], eye: place(cells[3..]) })
     }
     (:point, 5) => {
-      @reserve(:point, "", cells[1])
+      @add_unique_name(:point, "", cells[1])
       @scene.points.push(Target { name: cells[1], place: place(cells[2..]), heading: @heading })
     }
     (:lamp, 5) => {
-      @reserve(:lamp, "", cells[1])
+      @add_unique_name(:lamp, "", cells[1])
       @scene.lamps.push(Target { name: cells[1], place: place(cells[2..]), heading: @heading })
     }
     (:panel, 8) | (:panel, 11) => {
-      @reserve(:panel, "", cells[1])
+      @add_unique_name(:panel, "", cells[1])
       @scene.fixtures.push(Fixture { name: cells[1], panel: panel(cells[2..]), heading: @heading })
     }
     (:curtain, 10) => {
-      @reserve(:panel, "", cells[1])
+      @add_unique_name(:panel, "", cells[1])
       @scene.curtains.push(curtain(cells[1], cells[2..]))
     }
     else => fail Mistake { message: "a {kind.name} needs {kind.cells}" }
@@ -147,12 +147,12 @@ table Sort | words: Str {
 }
 
 // An explanation names things, so each needs a name that no other of its sort has in its acts.
-fn Reader.reserve(edit self, sort: Sort, section: Str, name: Str) {
+fn Reader.add_unique_name(edit self, sort: Sort, section: Str, name: Str) {
   if name.is_empty() {
     fail Mistake { message: "a {sort.words}{section} needs a name" }
   }
 
-  is_new = @add_name(mix_bytes(mix_bytes(u64(Int(sort)), section), name))
+  is_new = @add_fingerprint(mix_bytes(mix_bytes(u64(Int(sort)), section), name))
   if not is_new and is_taken(@scene, sort, section, name, @heading) {
     when = if sort == :seat or @acts.is_empty() { "" } else { " in the same act" }
     fail Mistake { message: "another {sort.words}{section} is named \"{name}\"{when}" }
@@ -161,7 +161,7 @@ fn Reader.reserve(edit self, sort: Sort, section: Str, name: Str) {
 
 // Returns true if a name is surely new to the heading's acts. Under a heading, it's kept once for
 // each act, and once more to show that some act has it. Otherwise it's kept as it is.
-inline fn Reader.add_name(edit self, name: u64) -> Bool {
+inline fn Reader.add_fingerprint(edit self, name: u64) -> Bool {
   in_some_act = mix(name, 0)
   if @heading.is_empty() {
     return @names.add(name) and (@acts.is_empty() or not @names.has(in_some_act))

@@ -7,7 +7,7 @@ import unicode/wrapping
 import ./ballet { Ballet }
 import ./evening { Evening }
 import ./geometry { Panel, Place }
-import ./layout { Frame, Spot, label_font_size, place_label, spot, text_width }
+import ./layout { Frame, Pixel, label_font_size, place_label, pixel_of, text_width }
 import ./map_notes { Note, Typesetter, line_height, margin }
 import ./marks { add_badge, add_escaped, escape }
 import ./pages { Page }
@@ -32,7 +32,7 @@ pub type Drawing {
   typesetter: Typesetter,
   top: Text,
   stage: Text,
-  spots: List<Spot>,
+  seat_pixels: List<Pixel>,
   middle: Text,
   notes: List<Note>,
   note_tops: List<Int>,
@@ -47,12 +47,12 @@ pub fn Drawing.new(
 ) -> Drawing {
   scene = ballet.whole
   tiers = layout.tiers(scene.seats)
-  spots = layout.seat_spots(scene.seats, tiers)
-  var plan = Plan { shapes: "", frame: spot(scene.seats[0].eye).padded(0) }
+  seat_pixels = layout.seat_pixels(scene.seats, tiers)
+  var plan = Plan { shapes: "", frame: pixel_of(scene.seats[0].eye).padded(0) }
   var labels = copy plan
   ((_, typesetter), (stage, tooltips)) = parallel.both_complete(
     () => parallel.both_complete(
-      () => labels.add_labels(scene, curtains, spots),
+      () => labels.add_labels(scene, curtains, seat_pixels),
       () => Typesetter(ballet),
     ),
     () => parallel.both_complete(
@@ -71,7 +71,7 @@ pub fn Drawing.new(
   plan_x = (width - plan_width) / 2 - frame.left
   plan_y = header_height - frame.top
 
-  var preface = Notes { shapes: "", width, y: plan_y + frame.bottom + margin }
+  var preface = Preface { shapes: "", width, y: plan_y + frame.bottom + margin }
   if not ballet.names.is_empty() { preface.add_acts(ballet.names, evening.tally.by_act) }
   if curtains != scene.curtains { preface.add_curtains(scene.curtains, curtains) }
   notes = parallel.map(explanations, view => typesetter.wrap(scene, view, width))
@@ -95,7 +95,7 @@ pub fn Drawing.new(
     typesetter,
     top: top.xml(),
     stage,
-    spots,
+    seat_pixels,
     middle,
     notes,
     note_tops,
@@ -108,13 +108,13 @@ fn tooltips_for(ballet: Ballet) -> Wording {
 
 type Part = top | seat(Size) | middle | note(Size) | end
 
-fn Drawing.part_count(self) -> Size { @spots.size + @note_tops.size + 3 }
+fn Drawing.part_count(self) -> Size { @seat_pixels.size + @note_tops.size + 3 }
 
 inline fn Drawing.part(self, at: Size) -> Part {
   if at == 0 { return :top }
-  if at <= @spots.size { return :seat(at - 1) }
-  if at == @spots.size + 1 { return :middle }
-  if at == @part_count() - 1 { :end } else { :note(at - @spots.size - 1) }
+  if at <= @seat_pixels.size { return :seat(at - 1) }
+  if at == @seat_pixels.size + 1 { return :middle }
+  if at == @part_count() - 1 { :end } else { :note(at - @seat_pixels.size - 1) }
 }
 
 pub fn Drawing.write(self, out: nonblocking fn([u8]) fails io.Error) {
@@ -147,7 +147,7 @@ fn Drawing.add_note(self, edit page: Page, note: Size) {
 }
 
 fn Drawing.add_seat(self, edit page: Page, index: Size) {
-  (seat, at, note) = (@scene.seats[index], @spots[index], @note_by_seat[index])
+  (seat, at, note) = (@scene.seats[index], @seat_pixels[index], @note_by_seat[index])
   page.add("<g><title>")
   add_escaped(edit page, seat.section)
   page.add(" ")
@@ -218,8 +218,8 @@ fn Plan.add_stage(edit self, ballet: Ballet, curtains: [Curtain]) {
 
   for at, curtain in curtains {
     as_hung = scene.curtains[at]
-    left = spot(Place { ..curtain.corner, x: curtain.track.left })
-    right = spot(Place { ..curtain.corner, x: curtain.track.right })
+    left = pixel_of(Place { ..curtain.corner, x: curtain.track.left })
+    right = pixel_of(Place { ..curtain.corner, x: curtain.track.right })
     @frame = @frame.joined(left.padded(4)).joined(right.padded(4))
     @shapes.add("<path class='track' d='M{left.x} {left.y}H{right.x}'/>\n")
     if curtain != as_hung { @add_panel(as_hung.panel(), "former", curtain.name) }
@@ -228,7 +228,7 @@ fn Plan.add_stage(edit self, ballet: Ballet, curtains: [Curtain]) {
 
   for (kind, radius, targets) in [("point", 5, scene.points[..]), ("lamp", 6, scene.lamps[..])] {
     for target in targets {
-      (at, title) = (spot(target.place), title_of(target.name, target.heading, ballet.names))
+      (at, title) = (pixel_of(target.place), title_of(target.name, target.heading, ballet.names))
       @shapes.add(
         "<circle class='{kind}' cx='{at.x}' cy='{at.y}' r='{radius}'><title>{title}</title></circle>\n"
       )
@@ -247,8 +247,8 @@ fn is_standing(panel: Panel) -> Bool {
 }
 
 fn Plan.add_panel(edit self, panel: Panel, kind: Str, title: Str) {
-  (a, b, d) = (spot(panel.corner), spot(panel.along), spot(panel.up))
-  c = Spot { x: b.x + d.x - a.x, y: b.y + d.y - a.y }
+  (a, b, d) = (pixel_of(panel.corner), pixel_of(panel.along), pixel_of(panel.up))
+  c = Pixel { x: b.x + d.x - a.x, y: b.y + d.y - a.y }
   for corner in [a, b, c, d] { @frame = @frame.joined(corner.padded(4)) }
 
   @shapes.add("""
@@ -258,32 +258,32 @@ fn Plan.add_panel(edit self, panel: Panel, kind: Str, title: Str) {
 }
 
 // The middle of a panel's first edge.
-fn label_spot(panel: Panel) -> Spot {
-  (a, b) = (spot(panel.corner), spot(panel.along))
-  Spot { x: (a.x + b.x) / 2, y: (a.y + b.y) / 2 }
+fn label_pixel(panel: Panel) -> Pixel {
+  (a, b) = (pixel_of(panel.corner), pixel_of(panel.along))
+  Pixel { x: (a.x + b.x) / 2, y: (a.y + b.y) / 2 }
 }
 
-type Label { name: Str, at: Spot, width: Int }
+type Label { name: Str, at: Pixel, width: Int }
 
-fn Label.new(name: Str, at: Spot) -> Label {
+fn Label.new(name: Str, at: Pixel) -> Label {
   Label { name, at, width: text_width(name, label_font_size) }
 }
 
 // On a crowded stage some labels are left out, and pointing at the thing still shows its name.
-fn Plan.add_labels(edit self, scene: Scene, curtains: [Curtain], seat_spots: [Spot]) {
+fn Plan.add_labels(edit self, scene: Scene, curtains: [Curtain], seat_pixels: [Pixel]) {
   var labels = List<Label>()
-  for point in scene.points { labels.push(Label(point.name, spot(point.place))) }
-  for lamp in scene.lamps { labels.push(Label(lamp.name, spot(lamp.place))) }
+  for point in scene.points { labels.push(Label(point.name, pixel_of(point.place))) }
+  for lamp in scene.lamps { labels.push(Label(lamp.name, pixel_of(lamp.place))) }
   for curtain in curtains {
-    labels.push(Label(curtain.name, label_spot(curtain.panel())))
+    labels.push(Label(curtain.name, label_pixel(curtain.panel())))
   }
 
-  for fixture in scene.fixtures { labels.push(Label(fixture.name, label_spot(fixture.panel))) }
+  for fixture in scene.fixtures { labels.push(Label(fixture.name, label_pixel(fixture.panel))) }
 
   var area = (labels.first() else return).at.padded(0)
   for label in labels { area = area.joined(layout.label_room(label.width, label.at)) }
   var taken = layout.Taken(area)
-  for at in seat_spots { taken.add(Frame { ..at.padded(10), bottom: at.y + 18 }) }
+  for at in seat_pixels { taken.add(Frame { ..at.padded(10), bottom: at.y + 18 }) }
   for label in labels { taken.add(label.at.padded(7)) }
 
   for label in labels {
@@ -308,10 +308,11 @@ fn Plan.add_tiers(edit self, tiers: [layout.Tier]) {
   }
 }
 
-// The notes on the acts and the curtains, below the plan. `y` is the top of its next line.
-type Notes { shapes: Html, width: Int, y: Int }
+// The lists of the acts and the curtains, which go between the plan and the notes. `y` is the top
+// of the next line.
+type Preface { shapes: Html, width: Int, y: Int }
 
-fn Notes.add_text(edit self, text: Str, kind: Str, indent: Int) {
+fn Preface.add_text(edit self, text: Str, kind: Str, indent: Int) {
   room = F64(@width - 2 * margin - indent)
   for row in wrapping.at_spaces(text, room, word => F64(map_notes.word_width(word))) {
     @shapes.add(
@@ -321,13 +322,13 @@ fn Notes.add_text(edit self, text: Str, kind: Str, indent: Int) {
   }
 }
 
-fn Notes.add_acts(edit self, names: [Text], counts: [Counts]) {
+fn Preface.add_acts(edit self, names: [Text], counts: [Counts]) {
   @add_text(report.acts_title, "heading", 0)
   for act, name in names { @add_text("{name}: {counts[act].of(:clear)}", "note", 0) }
   @y += line_height
 }
 
-fn Notes.add_curtains(edit self, as_hung: [Curtain], suggested: [Curtain]) {
+fn Preface.add_curtains(edit self, as_hung: [Curtain], suggested: [Curtain]) {
   @add_text("Curtains, as the audience sees them", "heading", 0)
   for at, curtain in suggested {
     @add_text(report.instruction(as_hung[at], curtain), "note", 0)

@@ -85,11 +85,11 @@ test "each seat has its color and its reasons, and its number leads to its note"
 }
 
 // Returns where the seat with this title is drawn.
-fn mark_of(map: Str, title: Str) -> Spot {
+fn mark_of(map: Str, title: Str) -> Pixel {
   mark = text_between(map, "<title>{title}\n", "/>")
   x = text_between(mark, "cx=\"", "\"").to_int() else panic("a mark has an x")
   y = text_between(mark, "cy=\"", "\"").to_int() else panic("a mark has a y")
-  Spot { x, y }
+  Pixel { x, y }
 }
 
 test "a clear box isn't drawn over the restricted one above it" {
@@ -168,40 +168,40 @@ test "the map is the plain one, byte for byte" (seed: u64) {
 // Puts the whole map together as Html, a line at a time. The fast way has to give the same bytes.
 fn plain_draw(ballet: Ballet, curtains: [Curtain], evening: Evening) -> Text {
   scene = ballet.whole
-  var plan = Plan { shapes: "", frame: spot(scene.seats[0].eye).padded(0) }
+  var plan = Plan { shapes: "", frame: pixel_of(scene.seats[0].eye).padded(0) }
   plan.add_stage(ballet, curtains)
   tiers = layout.tiers(scene.seats)
-  spots = layout.seat_spots(scene.seats, tiers)
+  seat_pixels = layout.seat_pixels(scene.seats, tiers)
   plan.add_tiers(tiers)
-  plan.add_seats(ballet, evening, spots)
-  plan.add_labels(scene, curtains, spots)
+  plan.add_seats(ballet, evening, seat_pixels)
+  plan.add_labels(scene, curtains, seat_pixels)
 
   plan_width = plan.frame.right - plan.frame.left
   width = max(min_width, plan_width + 2 * margin)
   plan_x = (width - plan_width) / 2 - plan.frame.left
   plan_y = header_height - plan.frame.top
 
-  var notes = Notes { shapes: "", width, y: plan_y + plan.frame.bottom + margin }
-  if not ballet.names.is_empty() { notes.add_acts(ballet.names, evening.tally.by_act) }
-  if curtains != scene.curtains { notes.add_curtains(scene.curtains, curtains) }
-  notes.add_restrictions(ballet, evening)
+  var below = Preface { shapes: "", width, y: plan_y + plan.frame.bottom + margin }
+  if not ballet.names.is_empty() { below.add_acts(ballet.names, evening.tally.by_act) }
+  if curtains != scene.curtains { below.add_curtains(scene.curtains, curtains) }
+  below.add_restrictions(ballet, evening)
 
-  height = notes.y + margin
+  height = below.y + margin
   page: Html = """
     <svg xmlns="http://www.w3.org/2000/svg" width="{width}" height="{height}" viewBox="0 0 {width} {height}">
     {style}<rect class="page" width="{width}" height="{height}"/>
     {header(evening.tally.evening)}
     <g transform="translate({plan_x} {plan_y})">
     {plan.shapes}</g>
-    {notes.shapes}</svg>
+    {below.shapes}</svg>
 
     """
   page.xml()
 }
 
-fn Plan.add_seats(edit self, ballet: Ballet, evening: Evening, spots: [Spot]) {
+fn Plan.add_seats(edit self, ballet: Ballet, evening: Evening, seat_pixels: [Pixel]) {
   for index, seat in ballet.whole.seats {
-    at = spots[index]
+    at = seat_pixels[index]
     note = evening.note_by_seat[index]
     (verdict, number, reasons) = if note > 0 {
       (evening.verdicts[index], "{note}", plain_report.reasons(ballet, evening, index).join("\n"))
@@ -219,17 +219,17 @@ fn Plan.add_seats(edit self, ballet: Ballet, evening: Evening, spots: [Spot]) {
 }
 
 // A seat's mark, with its note's number.
-fn badge(at: Spot, verdict: Verdict, number: Str) -> Html {
+fn badge(at: Pixel, verdict: Verdict, number: Str) -> Html {
   size = if number.size <= 2 { 10 } else { 7 }
   """
     <g class="{verdict.name}"><circle cx="{at.x}" cy="{at.y}" r="9"/><text class="number" x="{at.x}" y="{at.y + size / 3}" font-size="{size}">{number}</text></g>
     """
 }
 
-fn Notes.add_restrictions(edit self, ballet: Ballet, evening: Evening) {
+fn Preface.add_restrictions(edit self, ballet: Ballet, evening: Evening) {
   for index, seats in evening.seats_by_note {
     @shapes.add(
-      badge(Spot { x: margin + 10, y: @y + 9 }, evening.verdicts[seats[0]], "{index + 1}")
+      badge(Pixel { x: margin + 10, y: @y + 9 }, evening.verdicts[seats[0]], "{index + 1}")
     )
     @add_text(plain_report.seat_names(ballet.whole, seats), "heading", 28)
     for reason in plain_report.reasons(ballet, evening, seats[0]) { @add_text(reason, "note", 28) }
