@@ -5,7 +5,7 @@ import parallel
 import ./beams { Racks }
 import ./cloud { Block, Cloud, each_bit, lanes }
 import ./geometry { Place }
-import ./scene { Curtain, Stops }
+import ./scene { Curtain }
 import ./shadows { Scenery }
 import ./sights { Gaze, Sights, see_all_evening }
 import ./slides { Fan, Rail, Reach, Span, Spans }
@@ -104,7 +104,9 @@ fn Opening.count_open_lines(self, acts: [Sights]) -> Int {
 // Returns true for each of these curtains that, just where it is, hides no dancing that's seen now.
 pub fn are_harmless(acts: [Sights], placed: [Curtain]) -> List<Bool> {
   if placed.is_empty() { return [] }
-  rails = placed.map(curtain => Rail(curtain, Stops { room_left: 0, room_right: 0, step: 1 }))
+
+  // The search's own test does this on vectors. Each curtain has one stop, which it keeps or loses.
+  rails = placed.map(Rail.held_still)
   harmless_stops(acts, Scenery.of(acts[0].scene.curtains), rails).map(stops => not stops.is_empty())
 }
 

@@ -86,27 +86,31 @@ fn Setting.new(problem: Problem) -> Setting {
   // The sets are padded, so that vectors can go through them 64 bundles at a time.
   no_lines = List.filled(problem.lines.all.size.round_up(64), u64(0))
   var setting = Setting {
-    picks: problem.maskers.map(masker => masker.stops.count()),
+    picks: problem.maskers.map(nearest_stop),
     hidden_by_curtain: List.filled(problem.maskers.size, no_lines),
     bare: no_lines,
     once: no_lines,
     twice: no_lines,
   }
 
-  for curtain, masker in problem.maskers {
-    nearest = masker.freedom
-      .map(span => masker.stops.home().clamp(span.first, span.end - 1))
-      .min_by(stop => masker.stops.rank(stop))
-    setting.hang(problem, curtain, nearest else panic("every curtain has a stop"))
-  }
-
+  for curtain in 0..problem.maskers.size { setting.find_hidden(problem, curtain) }
   setting.count_covers(problem)
   setting
 }
 
-simd fn Setting.hang(edit self, problem: Problem, curtain: Size, stop: Size) {
-  if replace(edit @picks[curtain], stop) == stop { return }
-  masker = problem.maskers[curtain]
+// Returns the stop that takes the least sliding, of those that the curtain may take.
+fn nearest_stop(masker: Masker) -> Size {
+  nearest_in_each = masker.freedom.map(span => masker.stops.home().clamp(span.first, span.end - 1))
+  nearest_in_each.min_by(stop => masker.stops.rank(stop)) else panic("every curtain has a stop")
+}
+
+fn Setting.hang(edit self, problem: Problem, curtain: Size, stop: Size) {
+  if replace(edit @picks[curtain], stop) != stop { @find_hidden(problem, curtain) }
+}
+
+// Works out the lines that a curtain hides at its stop.
+simd fn Setting.find_hidden(edit self, problem: Problem, curtain: Size) {
+  (masker, stop) = (problem.maskers[curtain], @picks[curtain])
   edit hidden = @hidden_by_curtain[curtain]
   for bundle in 0..masker.can_hide.size { hidden[bundle] = masker.hidden_at(bundle, stop) }
 }

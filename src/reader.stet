@@ -240,7 +240,7 @@ fn panel(cells: [Str]) -> Panel {
     Panel { corner, along: second, up: place(cells[6..]) }
   }
 
-  if not found.has_area() { fail Mistake { message: "these corners enclose no area" } }
+  refuse_without_area(found)
 
   // These would be a rectangle's corners in the wrong order, which make another shape.
   if found.along.is_square_corner(found.corner, found.up) { fail misplaced_corner("second") }
@@ -248,14 +248,19 @@ fn panel(cells: [Str]) -> Panel {
   found
 }
 
+fn refuse_without_area(shape: Panel) {
+  if not shape.has_area() { fail Mistake { message: "these corners enclose no area" } }
+}
+
 fn misplaced_corner(which: Str) -> Mistake {
   Mistake { message: "these corners make a right angle at the {which}. Put that corner first" }
 }
 
 fn curtain(name: Str, cells: [Str]) -> Curtain {
-  _ = panel(cells[..6])
+  (corner, opposite) = (place(cells), place(cells[3..]))
+  refuse_without_area(Panel.upright(corner, opposite))
   (end, other_end) = (length(cells[6]), length(cells[7]))
   track = Track { left: min(end, other_end), right: max(end, other_end) }
-  Curtain.hang(name, place(cells), place(cells[3..]), track)
+  Curtain.hang(name, corner, opposite, track)
     else fail Mistake { message: "both edges of a curtain have to be on its track" }
 }

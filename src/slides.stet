@@ -50,6 +50,11 @@ pub fn Rail.new(curtain: Curtain, stops: Stops) -> Rail {
   }
 }
 
+// Returns a rail whose only stop is where the curtain is. With no room, any step would do.
+pub fn Rail.held_still(curtain: Curtain) -> Rail {
+  Rail(curtain, Stops { room_left: 0, room_right: 0, step: 1 })
+}
+
 pub fn Rail.panel(self) -> Panel { Panel.upright(@front, @back) }
 
 // The slides that are left, both included.
