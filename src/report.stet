@@ -8,6 +8,7 @@ import ./ballet { Ballet }
 import ./evening { Evening, Tally }
 import ./meters
 import ./pages { Page, Phrases }
+import ./restrictions { for_note }
 import ./scene { Curtain, Scene }
 import ./views { Verdict }
 
@@ -117,7 +118,7 @@ pub fn explain(ballet: Ballet, evening: Evening) -> List<Explanation> {
 fn reasons_for(evening: Evening, seat: Size) -> List<Reason> {
   var reasons = List<Reason>()
   for act, survey in evening.acts {
-    restriction = survey.restrictions.get(survey.note_by_seat[seat] - 1) else continue
+    restriction = for_note(survey.restrictions, survey.note_by_seat[seat]) else continue
     for loss in restriction.losses {
       reasons.push(Reason { act, panel: loss.panel, names: loss.points })
     }
@@ -196,8 +197,8 @@ pub inline fn Wording.open(self, reason: Reason, visit: fn(Size)) -> Size {
 }
 
 // Returns about how many bytes a note's reasons take. Note 0 has none.
-pub fn Wording.guess_size(self, notes: [Explanation], note: Int) -> Int {
-  explanation = notes.get(note - 1) else return 0
+pub fn Wording.guess_size(self, notes: [Explanation], note: Size) -> Int {
+  explanation = for_note(notes, note) else return 0
   explanation.reasons.sum(reason => reason.names.count) * @phrases.usual_size()
 }
 
@@ -227,7 +228,8 @@ pub fn write(
     notes.size + 1,
     guess_size: note => 50 + wording.guess_size(notes, note),
     render: (note, edit page) => {
-      explanation = notes.get(note - 1) else return page.add(top)
+      // The notes are numbered from 1, which leaves item 0 for the top.
+      explanation = for_note(notes, note) else return page.add(top)
       page.add("\n")
       page.add_int(note)
       page.add(". ")

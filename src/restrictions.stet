@@ -47,6 +47,11 @@ pub spec fn explain_lamps(lamps: Ascending, eye: Place, stage: Stage) -> Bool {
 // restriction, counting from 1, or 0 if it's clear.
 pub data Survey { restrictions: List<Restriction>, note_by_seat: List<Size> }
 
+// Looks up a note in a list that has an item for each, from note 1. A clear seat's note has none.
+pub inline fn for_note<T>(items: [T], note: Size) -> read T? {
+  if note == 0 { none } else { items[note - 1] }
+}
+
 // Says that a note tells the whole truth about what's seen from this eye.
 pub spec fn is_right_note(
   restrictions: [Restriction],
@@ -155,7 +160,7 @@ pub spec fn Counts.are_of(self, seats: [Seat], stage: Stage) -> Bool {
 
 // Returns the verdict on the seats that have this note.
 pub fn Survey.verdict(self, note: Size) -> Verdict {
-  if @restrictions.get(note - 1) is some(restriction) { restriction.verdict() } else { :clear }
+  if for_note(@restrictions, note) is some(restriction) { restriction.verdict() } else { :clear }
 }
 
 // Returns the verdict on each seat.

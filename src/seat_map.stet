@@ -12,7 +12,7 @@ import ./map_notes { Note, Typesetter, line_height, margin }
 import ./marks { add_badge, add_escaped, escape }
 import ./pages { Page }
 import ./report { Explanation, Wording }
-import ./restrictions { Counts }
+import ./restrictions { Counts, for_note }
 import ./scene { Curtain, Scene }
 import ./views { Verdict }
 
@@ -152,7 +152,7 @@ fn Drawing.add_seat(self, edit page: Page, index: Size) {
   add_escaped(edit page, seat.section)
   page.add(" ")
   add_escaped(edit page, seat.name)
-  if @explanations.get(note - 1) is some(explanation) {
+  if for_note(@explanations, note) is some(explanation) {
     @tooltips.add_reasons(edit page, explanation.reasons, "\n")
     page.add("</title>")
     add_badge(edit page, at, explanation.verdict, note)
