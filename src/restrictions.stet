@@ -49,7 +49,7 @@ pub data Survey { restrictions: List<Restriction>, note_by_seat: List<Size> }
 
 // Looks up a note in a list that has an item for each, from note 1. A clear seat's note has none.
 pub inline fn for_note<T>(items: [T], note: Size) -> read T? {
-  if note == 0 { none } else { items[note - 1] }
+  if note == 0 { none } else { items.get(note - 1) }
 }
 
 // Says that a note tells the whole truth about what's seen from this eye.
