@@ -1,7 +1,7 @@
 # Notes
 
 ## Rules that must always hold
-Each act is judged with only its own things, and the curtains. Files with no heading are one act. The rules hold of the curtains where they end up, so they all outrank `--even`.
+Each act is judged with only its own things, and the curtains. Files with no heading are one act. The rules hold of the curtains where they end up, even with `--even`.
 
 1. A seat is marked clear for the evening if and only if, in every act, it sees all of that act's points and none of its lamps.
 2. Each blocked view names a panel that stands in that act, and really crosses the line.
@@ -19,7 +19,6 @@ Each act is judged with only its own things, and the curtains. Files with no hea
 - A curtain's name has to differ from every other curtain's and panel's, and a seat's from the others of its section.
 - A panel with no area, a curtain that starts off its track, a name with a control character and a heading with an empty or repeated name are refused.
 - Empty cells at the end of a row are a spreadsheet's padding, in a heading too. So `act,Lake,` names one act and `act,` ends the heading, but `act,,Lake` is refused.
-- Acts' names are compared exactly, so `Lake` and `lake` are two acts.
 - A mistake in the files is reported before a map's file is refused.
 
 ### The curtains
@@ -30,6 +29,6 @@ Each act is judged with only its own things, and the curtains. Files with no hea
 ### The report and the map
 - Seats share a note only if, in every act, they lose the same points to the same panels, and see the same lamps.
 - Whether a reason is the same in every act goes by its words alone, even if they name a different cloth in each. So with just one act, no reason has the act's name before it, though files that name that act still get the table of acts.
-- A section that would cover an earlier one is moved down the page. A seat that's within about 0.25 m of an earlier one of its section, as seen from above, goes in a further frame with that section's name.
+- On the map, a seat that's within about 0.25 m of an earlier one of its section, as seen from above, goes in a further frame with that section's name.
 - A label with no room is left out, and pointing at the thing still shows its name. Where two things are at one spot of the plan, that's the one on top.
 - As the map's file, a name such as /dev/stdout counts as a link to what it stands for. So it's refused if that's an ordinary file with other contents.

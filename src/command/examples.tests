@@ -2,6 +2,19 @@
 import server/scenarios { read_file, run_command }
 import /src/main { with_files }
 
+const readme: Str = embed "../../README.md"
+const small_ballet: Str = embed "../../examples/small-ballet.csv"
+const small_hall: Str = embed "../../examples/small-hall.csv"
+
+test "README.md shows its first example's whole files, and their whole report" with scenarios {
+  with_files([("ballet", small_ballet), ("hall", small_hall)], () => {
+    report = run_command("ballet hall --map map.svg").stdout
+    for shown in [small_ballet, small_hall, report] {
+      expect readme.contains("```text\n{shown}```")
+    }
+  })
+}
+
 const swan_lake: [u8] = embed "../../examples/swan-lake.csv"
 const swan_lake_in_acts: [u8] = embed "../../examples/swan-lake-in-acts.csv"
 const opera_house: [u8] = embed "../../examples/opera-house.csv"
