@@ -1,7 +1,7 @@
 # sightlines
 A touring ballet puts the same scenery into very different theaters. This command finds the seats that can't see all of the dancing, or that can see a backstage lamp. It suggests where to hang the side curtains, which are called legs, and explains each view that's still restricted.
 
-The seat counts and the reasons for them are proved right, and it's proved that the crew can slide each curtain to its place. How good the suggestion is, the reading of the files and the drawing of the map are only tested. [How sure you can be](#how-sure-you-can-be) says just what that covers.
+What each seat sees is proved to be worked out exactly, and each suggested curtain is proved to stay on its track. Reading the files, choosing a good setting, wording the report and drawing the map are only tested. [How sure you can be](#how-sure-you-can-be) says just what that covers.
 
 ## A first example
 One file describes the ballet, and another the theater. Lengths are in meters. X runs to the audience's right, Y runs upstage, and Z is the height above the stage.
